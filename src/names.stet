@@ -1,0 +1,13 @@
+// The names that appear in paths and in definitions.
+
+const name_bytes = ascii_set("abcdefghijklmnopqrstuvwxyz0123456789-_")
+
+// A name has one spelling, so no member can pass for another by case or by a look-alike script.
+pub type Name = Text where is_name(it), "must have 1 to 40 of a-z, 0-9, - and _"
+
+fn is_name(text: Str) -> Bool {
+  1 <= text.size <= 40 and text.bytes.all(byte => name_bytes.has(byte))
+}
+
+expect is_name("rail-fan_2") and is_name("a".repeat(40))
+expect not is_name(each("", "Ann", "a/b", "a b", "..", "аnn", "a".repeat(41)))

@@ -11,3 +11,24 @@ fn is_name(text: Str) -> Bool {
 
 expect is_name("rail-fan_2") and is_name("a".repeat(40))
 expect not is_name(each("", "Ann", "a/b", "a b", "..", "аnn", "a".repeat(41)))
+
+// A feed is written as its curator's name and its own, as in "ann/trains".
+pub data FeedId { curator: Name, name: Name }
+
+pub FeedId is Ordered
+
+pub FeedId is Shown {
+  fn text(self) -> Text { "{@curator}/{@name}" }
+}
+
+pub FeedId is FromText {
+  misfit = "must be a curator's name, a slash and a feed's name"
+
+  fn read(text: Str) -> FeedId? {
+    (curator, name) = text.cut('/')
+    FeedId { curator: try Name.of(curator), name: try Name.of(try name) }
+  }
+}
+
+expect FeedId.read("ann/trains") == FeedId { curator: "ann", name: "trains" }
+expect FeedId.read(each("ann", "ann/", "/trains", "ann/trains/old")) is none

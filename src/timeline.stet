@@ -25,6 +25,8 @@ pub spec fn Timeline.covers(self, time: Moment) -> Bool {
   any span in @spans { span.from <= time < span.until }
 }
 
+pub fn empty() -> Timeline { Timeline {} }
+
 // The timeline of a release that arrives at this time, and stays.
 pub fn starting(from: Moment) -> Timeline {
   require start_of_time <= from < end_of_time
@@ -124,7 +126,7 @@ pub fn at_least(count: Int, inputs: [Timeline]) -> Timeline {
 
 pub fn Timeline.without(self, other: Timeline) -> Timeline {
   claim every time: Moment {
-    result.covers(time) == (is_in_time(time) and @covers(time) and not other.covers(time))
+    result.covers(time) == (@covers(time) and not other.covers(time))
   }
 
   var found = Timeline {}, from = start_of_time
@@ -135,6 +137,14 @@ pub fn Timeline.without(self, other: Timeline) -> Timeline {
   }
 
   found
+}
+
+pub fn Timeline.during(self, other: Timeline) -> Timeline {
+  claim every time: Moment {
+    result.covers(time) == (@covers(time) and other.covers(time))
+  }
+
+  @without(@without(other))
 }
 
 pub spec fn Timeline.has_lasted(self, delay: Duration, time: Moment) -> Bool {

@@ -1,0 +1,145 @@
+// What a curator may write to define a feed, and what it means for one release.
+import json { Json }
+import ./names { FeedId, Name }
+import ./timeline { Timeline }
+
+pub type Definition =
+  | picks  // what the feed's own curator has picked for it
+  | author(Name)
+  | feed(FeedId)
+  | any_of(Parts)
+  | all_of(Parts)
+  | at_least(AtLeast)
+  | minus(Minus)
+  | tagged(Tagged)
+  | delay(Delay)
+
+pub Definition is Json
+
+pub type Parts = List<Definition> where it.size >= 1, "can't be empty"
+pub type Count = Int where 1 <= it <= max_terms
+pub type DelaySeconds = Int where 1 <= it <= 366 * 86_400
+
+pub data AtLeast { count: Count, of: Parts }
+pub data Minus { from: Definition, without: Definition }
+pub data Tagged { tag: Name, of: Definition }
+pub data Delay { seconds: DelaySeconds, of: Definition }
+
+pub const max_terms = 100
+pub const max_nesting = 16
+
+// All that a definition can depend on, for one release in one feed.
+pub data Facts {
+  author: Name,
+  tags: List<Name>,
+  published: Timeline,  // from when it was posted until it's withdrawn
+  picked: Timeline,
+  feeds: Map<FeedId, Timeline>,  // A feed that never has the release is left out.
+}
+
+// The meaning of a definition, one moment at a time.
+pub spec fn Definition.admits(self, facts: Facts, time: Moment) -> Bool {
+  // Nothing that a curator writes can bring in a release that's withdrawn.
+  claim if result { facts.published.covers(time) }
+
+  match self {
+    :picks => facts.published.covers(time) and facts.picked.covers(time)
+    :author(name) => facts.published.covers(time) and facts.author == name
+    :feed(id) =>
+      facts.published.covers(time) and facts.feeds.has(id) and facts.feeds[id].covers(time)
+    :any_of(parts) => parts.count(part => part.admits(facts, time)) >= 1
+    :all_of(parts) => parts.count(part => part.admits(facts, time)) >= parts.size
+    :at_least(rule) => rule.of.count(part => part.admits(facts, time)) >= rule.count
+    :minus(rule) => rule.from.admits(facts, time) and not rule.without.admits(facts, time)
+    :tagged(rule) => facts.tags.has(rule.tag) and rule.of.admits(facts, time)
+    :delay(rule) => every earlier: Moment {
+      if 0s <= time - earlier <= rule.seconds * 1s { rule.of.admits(facts, earlier) }
+    }
+  }
+}
+
+pub fn Definition.evaluate(self, facts: Facts) -> Timeline {
+  claim every time: Moment { result.covers(time) == @admits(facts, time) }
+
+  match self {
+    :picks => facts.picked.during(facts.published)
+    :author(name) => if facts.author == name { copy facts.published } else { timeline.empty() }
+    :feed(id) => (facts.feeds.get(id) else return timeline.empty()).during(facts.published)
+    :any_of(parts) => chosen_by(1, parts, facts)
+    :all_of(parts) => chosen_by(parts.size, parts, facts)
+    :at_least(rule) => chosen_by(rule.count, rule.of, facts)
+    :minus(rule) => rule.from.evaluate(facts).without(rule.without.evaluate(facts))
+    :tagged(rule) => if facts.tags.has(rule.tag) {
+      rule.of.evaluate(facts)
+    } else {
+      timeline.empty()
+    }
+    :delay(rule) => rule.of.evaluate(facts).delayed(rule.seconds * 1s)
+  }
+}
+
+fn chosen_by(count: Int, parts: [Definition], facts: Facts) -> Timeline {
+  require count >= 1
+  claim every time: Moment {
+    result.covers(time) == (parts.count(part => part.admits(facts, time)) >= count)
+  }
+
+  timeline.at_least(count, parts.map(part => part.evaluate(facts)))
+}
+
+// Calls `visit` on this term and on each one inside it, along with how deep that one is.
+fn Definition.each_term(self, depth: Int, visit: fn(Definition, Int)) {
+  visit(self, depth)
+  match self {
+    :picks | :author(_) | :feed(_) => {}
+    :any_of(parts) | :all_of(parts) => for part in parts { part.each_term(depth + 1, visit) }
+    :at_least(rule) => for part in rule.of { part.each_term(depth + 1, visit) }
+    :minus(rule) => {
+      rule.from.each_term(depth + 1, visit)
+      rule.without.each_term(depth + 1, visit)
+    }
+    :tagged(rule) => rule.of.each_term(depth + 1, visit)
+    :delay(rule) => rule.of.each_term(depth + 1, visit)
+  }
+}
+
+// What a definition reads, each once and in the order that it's written.
+pub data Sources { feeds: List<FeedId> = [], authors: List<Name> = [], has_picks: Bool = false }
+
+pub fn Definition.sources(self) -> Sources {
+  var sources = Sources {}
+  @each_term(1, (term, _) => match term {
+    :picks => sources.has_picks = true
+    :author(name) => sources.authors.push_unique(name)
+    :feed(id) => sources.feeds.push_unique(id)
+    :any_of(_) | :all_of(_) | :at_least(_) | :minus(_) | :tagged(_) | :delay(_) => {}
+  })
+
+  sources
+}
+
+pub fn Definition.term_count(self) -> Int {
+  var count = 0
+  @each_term(1, (_, _) => count += 1)
+  count
+}
+
+pub type Flaw = too_many_terms | too_deep | count_too_high | repeated_part
+
+// Why this definition can't be accepted, whatever other feeds there are.
+pub fn Definition.flaw(self) -> Flaw? {
+  if @term_count() > max_terms { return :too_many_terms }
+
+  var flaw: Flaw? = none
+  @each_term(1, (term, depth) => {
+    if depth > max_nesting { flaw = :too_deep }
+    if term is :at_least(rule) {
+      if rule.count > rule.of.size { flaw = :count_too_high }
+
+      // A feed that was listed twice would have two votes.
+      if rule.of.any(part => rule.of.count(other => other == part) > 1) { flaw = :repeated_part }
+    }
+  })
+
+  flaw
+}

@@ -1,10 +1,16 @@
 // These tests break each rule in `State.rules` on purpose. The routes never do, so nothing else
 // would notice if a rule were weakened or removed.
 
+fn release_by(author: Name, version: Version) -> Release {
+  Release { author, addon: "rails", version, posted_at: Moment.epoch() }
+}
+
 fn sample() -> State {
   var state = State {}
   state.members.insert("ann's id", "ann")
   state.members.insert("bo's id", "bo")
+  state.releases.insert("live", release_by("ann", "1"))
+  state.releases.insert("gone", Release { ..release_by("ann", "2"), withdrawn_at: Moment.epoch() })
   state
 }
 
@@ -22,4 +28,24 @@ test "a member chooses their own name, once" {
   expect not is_allowed("ann", state => state.members.insert("cy's id", "cy"))
   expect not is_allowed("ann", state => state.members.put("ann's id", "anna"))
   expect not is_allowed("ann", state => state.members.remove("ann's id"))
+}
+
+fn set_withdrawn(edit state: State, id: Str, time: Moment?) {
+  expect state.releases.update(id, release => { release.withdrawn_at = time })
+}
+
+test "only its author posts or withdraws a release" {
+  name = each("ann", "bo", "nobody")
+  is_author = name == "ann"
+  expect is_allowed(name, state => state.releases.insert("new", release_by("ann", "3")))
+    == is_author
+  expect is_allowed(name, state => set_withdrawn(edit state, "live", Moment.epoch())) == is_author
+}
+
+test "a release never changes, except to be withdrawn for good" {
+  expect not is_allowed("ann", state => set_withdrawn(edit state, "gone", none))
+  expect not is_allowed("ann", state => set_withdrawn(edit state, "gone", Moment.epoch() + 1h))
+  expect not is_allowed("ann", state => state.releases.put("live", release_by("ann", "3")))
+  expect not is_allowed("bo", state => state.releases.put("live", release_by("bo", "1")))
+  expect not is_allowed("ann", state => state.releases.remove("live"))
 }

@@ -1,0 +1,45 @@
+// One version of an add-on.
+import ./names { Name }
+import ./timeline { Timeline }
+
+pub type ReleaseId = Text
+
+const version_bytes =
+  ascii_set_where(byte => byte.is_digit() or byte.is_letter() or byte is '.' | '-' | '+' | '_')
+
+pub type Version = Text
+  where 1 <= it.size <= 40 and it.bytes.all(byte => version_bytes.has(byte)),
+    "must have 1 to 40 letters, digits, dots, -, + and _"
+
+pub type Tags = List<Name> where it.size <= 10
+
+pub type Link = Text
+  where it.size <= 500 and it.starts_with("https://"),
+    "must start with https://, and have at most 500 bytes"
+
+pub type Notes = Text where it.size <= 2_000
+
+pub data Release {
+  author: Name,
+  addon: Name,
+  version: Version,
+  tags: Tags = [],
+  url: Link? = none,
+  notes: Notes = "",
+  posted_at: Moment,
+  withdrawn_at: Moment? = none,
+}
+
+pub fn Release.published(self) -> Timeline {
+  claim every time: Moment {
+    result.covers(time)
+      == (@posted_at <= time < timeline.end_of_time and not @is_withdrawn_by(time))
+  }
+
+  posted = timeline.starting(@posted_at)
+  posted.without(timeline.starting(@withdrawn_at else return posted))
+}
+
+pub spec fn Release.is_withdrawn_by(self, time: Moment) -> Bool {
+  @withdrawn_at is some(withdrawn_at) and withdrawn_at <= time
+}

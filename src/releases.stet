@@ -1,0 +1,102 @@
+// The routes by which authors post and withdraw releases, and anyone looks them up.
+import error
+import json { Json }
+import server/http { Anyone, Request, Response, SignedIn }
+import server/verbs { Verbs }
+import ./names { Name }
+import ./release { Link, Notes, Release, ReleaseId, Tags, Version }
+import ./state { database }
+
+const max_releases_per_author = 5_000
+
+pub fn add_routes(edit router: http.Router<Text>) {
+  router.read("GET /releases", list)
+  router.read("GET /releases/:id", show)
+  router.write("POST /releases", post)
+  router.write("POST /releases/:id/withdraw", withdraw)
+}
+
+pub data ReleaseReply is Json {
+  id: ReleaseId,
+  author: Name,
+  addon: Name,
+  version: Version,
+  tags: Tags,
+  url: Link?,
+  notes: Notes,
+  posted_at: Moment,
+  withdrawn_at: Moment?,
+}
+
+pub fn reply_for(id: ReleaseId, release: Release) -> ReleaseReply {
+  Release { author, addon, version, tags, url, notes, posted_at, withdrawn_at } = release
+  ReleaseReply { id, author, addon, version, tags, url, notes, posted_at, withdrawn_at }
+}
+
+pub type PageSize = Int where 1 <= it <= 200
+
+data Search is http.Query { author: Name?, from: Text = "", limit: PageSize = 50 }
+data ReleasePage is Json { releases: List<ReleaseReply>, next: Text? }
+
+fn list(_: Anyone, request: Request, search: Search) -> ReleasePage {
+  database.read(request, state => {
+    page = match search.author {
+      some(author) => state.releases
+        .all_with_key(it => it.author, author)
+        .reversed()
+        .page(search.from, search.limit, (id, release) => reply_for(id, release))
+      none => state.releases.all()
+        .reversed()
+        .page(search.from, search.limit, (id, release) => reply_for(id, release))
+    }
+
+    ReleasePage { releases: page.items, next: page.next }
+  })
+}
+
+fn show(_: Anyone, id: ReleaseId) -> ReleaseReply {
+  reply_for(id, error.found(database.state().releases.get(id)))
+}
+
+data NewRelease is Json {
+  addon: Name,
+  version: Version,
+  tags: Tags = [],
+  url: Link?,
+  notes: Notes = "",
+}
+
+fn post(caller: SignedIn<Text>, request: Request, new: NewRelease) -> Response {
+  database.write(request, caller, (state, tx) => {
+    author = state.writer(tx)
+    if state.releases.count_by(it => it.author, author) >= max_releases_per_author {
+      fail error.conflict("an author may post {max_releases_per_author} releases", code: "quota")
+    }
+
+    NewRelease { addon, version, tags, url, notes } = new
+    release = Release { author, addon, version, tags, url, notes, posted_at: state.now(tx.now) }
+    id = tx.new_id()
+    if state.releases.has_conflict(id, release) {
+      fail error.conflict("you've already posted that version", code: "version_taken")
+    }
+
+    state.releases.insert(id, release)
+    http.json_of(201, reply_for(id, release))
+  })
+}
+
+fn withdraw(caller: SignedIn<Text>, request: Request, id: ReleaseId) -> Response {
+  database.write(request, caller, (state, tx) => {
+    var release = error.found(state.releases.get(id))
+    if release.author != state.writer(tx) {
+      fail error.forbidden("only its author can withdraw a release", code: "not_yours")
+    }
+
+    if release.withdrawn_at is none {
+      release.withdrawn_at = state.now(tx.now)
+      state.releases.put(id, release)
+    }
+
+    http.json_of(200, reply_for(id, release))
+  })
+}

@@ -1,6 +1,7 @@
 // These tests run the real server on a simulated network, disk and clock.
 import json
-import server/scenarios { TestClient, anonymous, as_user, kill, start, wait }
+import tasks
+import server/scenarios { Reply, TestClient, anonymous, as_user, kill, start, wait }
 
 fn with_server(scenario: fn()) { scenarios.run(main, scenario) }
 
@@ -57,5 +58,80 @@ test "a version is posted once, and withdrawn only by its author" with scenarios
     wait(1h)
     expect ann.post("/releases/{id}/withdraw", "").status() == 200
     expect anonymous().get("/releases/{id}").text_at("withdrawn_at") == withdrawn_at
+  })
+}
+
+fn define(curator: TestClient, name: Str, definition: Str) -> Reply {
+  curator.put("/feeds/{curator.name}/{name}", "\{\"definition\":{definition}}")
+}
+
+// A definition that has whatever this feed has.
+fn same_as(feed: Str) -> Text { json.object().put("feed", feed).finish() }
+
+test "a definition that would make a loop is refused, with the loop shown" with scenarios {
+  with_server(() => {
+    (ann, bo) = (sign_up("ann"), sign_up("bo"))
+    expect define(ann, "a", same_as("ann/a")).json_at("feeds") == `["ann/a","ann/a"]`
+    expect anonymous().get("/feeds/ann/a").status() == 404
+
+    expect define(ann, "a", `"picks"`).status() == 201
+    expect define(bo, "b", `{"delay":{"seconds":60,"of":{"feed":"ann/a"}}}`).status() == 201
+    expect define(bo, "c", `{"minus":{"from":"picks","without":{"feed":"bo/b"}}}`).status() == 201
+
+    // Two ways to the same feed aren't a loop.
+    expect define(ann, "d", `{"all_of":[{"feed":"bo/c"},{"feed":"ann/a"}]}`).status() == 201
+
+    refused = define(ann, "a", `{"any_of":["picks",{"feed":"bo/c"}]}`)
+    expect refused.status() == 409 and refused.text_at("error") == "loop"
+    expect refused.json_at("feeds") == `["ann/a","bo/c","bo/b","ann/a"]`
+    expect anonymous().get("/feeds/ann/a").text_at("definition") == "picks"
+  })
+}
+
+test "when two curators close a loop at the same time, one is refused" with scenarios {
+  with_server(() => {
+    curators = [sign_up("ann"), sign_up("bo")]
+    for curator in curators { expect define(curator, "a", `"picks"`).status() == 201 }
+    statuses = simulate(only: [], () => tasks.map_index(2, i => {
+      define(curators[i], "a", same_as("{curators[1 - i].name}/a")).status()
+    }))
+
+    expect statuses.sorted() == [200, 409]
+  })
+}
+
+test "a definition has to be the curator's own, and make sense" with scenarios {
+  with_server(() => {
+    (ann, bo) = (sign_up("ann"), sign_up("bo"))
+    expect bo.put("/feeds/ann/a", `{"definition":"picks"}`).status() == 403
+    expect define(ann, "a", same_as("bo/b")).text_at("error") == "no_such_feed"
+    expect define(ann, "a", `{"author":"cy"}`).text_at("error") == "no_such_author"
+    expect define(ann, "a", `{"at_least":{"count":2,"of":["picks"]}}`).status() == 400
+    expect define(ann, "a", `{"any_of":[`.repeat(4_000) + `"picks"` + "]}".repeat(4_000)).status()
+      == 400
+    expect anonymous().get("/feeds").int_at("feeds.size") == 0
+  })
+}
+
+test "the deepest definition is read back after a restart" with scenarios {
+  with_server(() => {
+    deepest = `{"at_least":{"count":1,"of":[`.repeat(15) + same_as("ann/a") + "]}}".repeat(15)
+    ann = sign_up("ann")
+    expect define(ann, "a", `"picks"`).status() == 201
+    expect define(ann, "deep", deepest).status() == 201
+    kill()
+    start([])
+    expect ann.get("/feeds/ann/deep").json_at("definition") == deepest
+  })
+}
+
+test "a curator has at most 100 feeds, and can still change them" with scenarios {
+  with_server(() => {
+    (ann, anna) = (sign_up("ann"), sign_up("anna"))
+    for number in 0..100 { expect define(ann, "{number}", `"picks"`).status() == 201 }
+    expect define(ann, "more", `"picks"`).text_at("error") == "quota"
+    expect define(ann, "0", `{"author":"ann"}`).status() == 200
+    expect define(anna, "more", `"picks"`).status() == 201
+    expect anonymous().get("/feeds?curator=ann&limit=200").int_at("feeds.size") == 100
   })
 }

@@ -1,7 +1,9 @@
 // The stored data, and the rules that every change to it has to pass.
 import server/saved_state { Tx }
 import server/store { InMemory, Index, Table }
-import ./names { Name }
+import ./definition { Definition }
+import ./names { FeedId, Name }
+import ./network
 import ./release { Release, ReleaseId, Version }
 
 pub data MemberIndexes { name: Index<Name> }
@@ -19,10 +21,27 @@ pub ReleaseIndexes is store.Indexes<ReleaseId, Release> {
   }
 }
 
+pub type Description = Text where it.size <= 500
+
+pub data Feed { description: Description = "", definition: Definition }
+
+// The readers of a feed or of an author are the feeds whose definitions name them.
+pub data FeedIndexes { curator: Index<Name>, reads_feed: Index<FeedId>, reads_author: Index<Name> }
+
+pub FeedIndexes is store.Indexes<FeedId, Feed> {
+  fn add_keys(edit self, id: FeedId, feed: Feed) {
+    @curator.add(id.curator)
+    sources = feed.definition.sources()
+    for input in sources.feeds { @reads_feed.add(input) }
+    for name in sources.authors { @reads_author.add(name) }
+  }
+}
+
 pub type State {
   // Each member's name, by the id that they sign in as.
   pub members: Table<Text, Name, InMemory, MemberIndexes> = Table(),
   pub releases: Table<ReleaseId, Release, InMemory, ReleaseIndexes> = Table(),
+  pub feeds: Table<FeedId, Feed, InMemory, FeedIndexes> = Table(),
   last_change: Moment = Moment.epoch(),
 }
 
@@ -48,7 +67,7 @@ pub State is saved_state.Stored {
 
   fn rules(before: State, after: State, edit tx: Tx) {
     // A new table won't compile until it's listed here. Give it a rule, or write `name: _`.
-    State { members, releases, last_change: _ } = after
+    State { members, releases, feeds, last_change: _ } = after
     writer = before.members.get(tx.user_id)
 
     // Definitions refer to people by name, so whoever took over a name would take over its readers.
@@ -70,5 +89,20 @@ pub State is saved_state.Stored {
     })
 
     tx.guard_rule("a release never changes, except to be withdrawn for good", only_withdrawn)
+
+    only_curator = feeds.all_changes(before.feeds, (id, _, _) => writer == id.curator)
+    tx.guard_rule("only its curator changes a feed", only_curator)
+
+    // A new loop has to pass through a feed that changed.
+    no_loop =
+      feeds.all_changes(before.feeds, (id, _, _) => not network.depends_on_itself(after, id))
+    tx.guard_rule("no feed depends on itself", no_loop)
+
+    inputs_exist = feeds.all_changes(before.feeds, (id, _, row) => match row {
+      some(feed) => feed.definition.sources().feeds.all(input => feeds.has(input))
+      none => feeds.count_by(it => it.reads_feed, id) == 0
+    })
+
+    tx.guard_rule("every feed that a definition names exists", inputs_exist)
   }
 }

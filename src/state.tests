@@ -5,12 +5,17 @@ fn release_by(author: Name, version: Version) -> Release {
   Release { author, addon: "rails", version, posted_at: Moment.epoch() }
 }
 
+const base = FeedId { curator: "ann", name: "base" }
+const top = FeedId { curator: "ann", name: "top" }
+
 fn sample() -> State {
   var state = State {}
   state.members.insert("ann's id", "ann")
   state.members.insert("bo's id", "bo")
   state.releases.insert("live", release_by("ann", "1"))
   state.releases.insert("gone", Release { ..release_by("ann", "2"), withdrawn_at: Moment.epoch() })
+  state.feeds.insert(base, Feed { definition: :picks })
+  state.feeds.insert(top, Feed { definition: :feed(base) })
   state
 }
 
@@ -48,4 +53,23 @@ test "a release never changes, except to be withdrawn for good" {
   expect not is_allowed("ann", state => state.releases.put("live", release_by("ann", "3")))
   expect not is_allowed("bo", state => state.releases.put("live", release_by("bo", "1")))
   expect not is_allowed("ann", state => state.releases.remove("live"))
+}
+
+test "only its curator changes a feed" {
+  name = each("ann", "bo")
+  expect is_allowed(name, state => state.feeds.put(top, Feed { definition: :picks }))
+    == (name == "ann")
+  expect is_allowed(name, state => state.feeds.remove(top)) == (name == "ann")
+}
+
+test "no feed depends on itself" {
+  expect not is_allowed("ann", state => state.feeds.put(base, Feed {
+    definition: :feed(each(base, top)),
+  }))
+}
+
+test "every feed that a definition names exists" {
+  missing = FeedId { curator: "bo", name: "base" }
+  expect not is_allowed("ann", state => state.feeds.put(top, Feed { definition: :feed(missing) }))
+  expect not is_allowed("ann", state => state.feeds.remove(base))
 }

@@ -1,0 +1,132 @@
+// The routes by which curators define feeds, and anyone looks them up.
+import error
+import json { Json }
+import server/http { Anyone, Request, Response, SignedIn }
+import server/saved_state { Tx }
+import server/verbs { Verbs }
+import ./definition { Definition, Flaw, max_nesting, max_terms }
+import ./names { FeedId, Name }
+import ./network
+import ./releases { PageSize }
+import ./state { Description, Feed, State, database }
+
+const max_feeds_per_curator = 100
+
+// A single pick may concern every feed, so this bounds the work that one change has to queue.
+const max_feeds = 20_000
+
+pub fn add_routes(edit router: http.Router<Text>) {
+  router.read("GET /feeds", list)
+  router.read("GET /feeds/:curator/:name", show)
+  router.write("PUT /feeds/:curator/:name", define)
+}
+
+// The id of a feed that the change's member may edit. It needn't exist.
+pub fn own_id(state: State, tx: Tx, curator: Name, name: Name) -> FeedId {
+  if curator != state.writer(tx) {
+    fail error.forbidden("only its curator can change a feed", code: "not_yours")
+  }
+
+  FeedId { curator, name }
+}
+
+data FeedReply is Json { id: FeedId, description: Description, definition: Definition }
+
+fn reply_for(status: u16, id: FeedId, feed: Feed) -> Response {
+  reply = FeedReply { id, description: feed.description, definition: feed.definition }
+  http.json(status, json.encode_deep(reply) catch _ { panic("a saved definition isn't that deep") })
+}
+
+data Search is http.Query { curator: Name?, from: Text = "", limit: PageSize = 50 }
+data FeedSummary is Json { id: FeedId, description: Description }
+data FeedPage is Json { feeds: List<FeedSummary>, next: Text? }
+
+fn summary_of(id: FeedId, feed: Feed) -> FeedSummary? {
+  FeedSummary { id, description: feed.description }
+}
+
+fn list(_: Anyone, request: Request, search: Search) -> FeedPage {
+  database.read(request, state => {
+    page = match search.curator {
+      some(curator) => state.feeds
+        .all_with_key(it => it.curator, curator)
+        .page(search.from, search.limit, summary_of)
+      none => state.feeds.all().page(search.from, search.limit, summary_of)
+    }
+
+    FeedPage { feeds: page.items, next: page.next }
+  })
+}
+
+fn show(_: Anyone, curator: Name, name: Name) -> Response {
+  id = FeedId { curator, name }
+  reply_for(200, id, error.found(database.state().feeds.get(id)))
+}
+
+data NewFeed is Json { description: Description = "", definition: Definition }
+
+fn define(
+  caller: SignedIn<Text>,
+  request: Request,
+  curator: Name,
+  name: Name,
+  new: NewFeed,
+) -> Response {
+  if new.definition.flaw() is some(flaw) { fail flaw_error(flaw) }
+
+  sources = new.definition.sources()
+  database.write(request, caller, (state, tx) => {
+    id = own_id(state, tx, curator, name)
+    is_new = not state.feeds.has(id)
+    if is_new { check_room(state, curator) }
+
+    feed = Feed { description: new.description, definition: new.definition }
+    state.feeds.put(id, feed)
+
+    // These look at the network as it would be. A refusal discards the edit.
+    if sources.feeds.first_where(input => not state.feeds.has(input)) is some(input) {
+      return refusal(422, Refusal { error: "no_such_feed", message: "there's no feed {input}" })
+    }
+
+    if sources.authors.first_where(author => state.members.count_by(it => it.name, author) == 0)
+        is some(author) {
+      return refusal(422, Refusal {
+        error: "no_such_author",
+        message: "there's no author {author}",
+      })
+    }
+
+    if network.find_loop(state, id) is some(path) {
+      message = "{id} would depend on itself: {path.map(step => "{step}").join(" -> ")}"
+      return refusal(409, Refusal { error: "loop", message, feeds: path })
+    }
+
+    reply_for(if is_new { 201 } else { 200 }, id, feed)
+  })
+}
+
+fn check_room(state: State, curator: Name) {
+  if state.feeds.count_by(it => it.curator, curator) >= max_feeds_per_curator {
+    fail error.conflict("a curator may have {max_feeds_per_curator} feeds", code: "quota")
+  }
+
+  if state.feeds.size() >= max_feeds {
+    fail error.conflict("the service may have {max_feeds} feeds", code: "quota")
+  }
+}
+
+fn flaw_error(flaw: Flaw) -> error.Error {
+  reason: error.Sentence = match flaw {
+    :too_many_terms => "a definition may have {max_terms} terms"
+    :too_deep => "a definition may be nested {max_nesting} deep"
+    :count_too_high => "at_least asks for more parts than it lists"
+    :repeated_part => "at_least lists the same part twice"
+  }
+
+  error.bad_request(reason, code: "bad_definition")
+}
+
+// An error that names feeds. It has the shape of the library's errors, which can't hold names.
+data Refusal is Json { error: Text, message: Text, feeds: List<FeedId>? = none }
+
+fn refusal(status: u16, body: Refusal) -> Response { http.json(status, json.encode(body)) }

@@ -30,6 +30,12 @@ pub fn own_id(state: State, tx: Tx, curator: Name, name: Name) -> FeedId {
   FeedId { curator, name }
 }
 
+// Fails with 404 unless there's such a feed.
+pub fn existing(state: State, id: FeedId) -> FeedId {
+  if not state.feeds.has(id) { fail error.not_found() }
+  id
+}
+
 data FeedReply is Json { id: FeedId, description: Description, definition: Definition }
 
 fn reply_for(status: u16, id: FeedId, feed: Feed) -> Response {

@@ -11,6 +11,7 @@ import server/members
 import server/saved_state
 import ./accounts
 import ./feeds
+import ./picks
 import ./releases
 import ./state { database }
 
@@ -18,6 +19,7 @@ fn add_routes(edit router: http.Router<Text>) {
   accounts.add_routes(edit router)
   releases.add_routes(edit router)
   feeds.add_routes(edit router)
+  picks.add_routes(edit router)
   router.health("/healthz", () => true)
 }
 

@@ -135,3 +135,59 @@ test "a curator has at most 100 feeds, and can still change them" with scenarios
     expect anonymous().get("/feeds?curator=ann&limit=200").int_at("feeds.size") == 100
   })
 }
+
+fn pick(curator: TestClient, feed: Str, release: Str) -> Reply {
+  curator.put("/feeds/{curator.name}/{feed}/picks/{release}", "")
+}
+
+fn take_back(curator: TestClient, feed: Str, release: Str) -> Reply {
+  curator.delete("/feeds/{curator.name}/{feed}/picks/{release}")
+}
+
+test "picking and taking back can both be repeated" with scenarios {
+  with_server(() => {
+    ann = sign_up("ann")
+    id = post_release(ann, "1")
+    expect define(ann, "a", `"picks"`).status() == 201
+    expect pick(ann, "a", id).status() == 204
+    listed = anonymous().get("/feeds/ann/a/picks")
+    expect listed.text_at("picks.0.release") == id
+
+    wait(1h)
+    expect pick(ann, "a", id).status() == 204
+    expect anonymous().get("/feeds/ann/a/picks").body == listed.body
+    for _ in 0..2 { expect take_back(ann, "a", id).status() == 204 }
+    expect anonymous().get("/feeds/ann/a/picks").int_at("picks.size") == 0
+  })
+}
+
+test "a pick that would do nothing, or isn't the curator's, is refused" with scenarios {
+  with_server(() => {
+    (ann, bo) = (sign_up("ann"), sign_up("bo"))
+    id = post_release(ann, "1")
+    expect define(ann, "a", `"picks"`).status() == 201
+    expect define(ann, "b", same_as("ann/a")).status() == 201
+    expect bo.put("/feeds/ann/a/picks/{id}", "").status() == 403
+    expect bo.delete("/feeds/ann/a/picks/{id}").status() == 403
+    expect pick(ann, "a", "unknown").status() == 404 and pick(ann, "c", id).status() == 404
+    expect pick(ann, "b", id).text_at("error") == "no_picks"
+    expect ann.post("/releases/{id}/withdraw", "").status() == 200
+    expect pick(ann, "a", id).text_at("error") == "withdrawn"
+  })
+}
+
+test "a release is picked for a feed at most 20 times" with scenarios {
+  with_server(() => {
+    ann = sign_up("ann")
+    id = post_release(ann, "1")
+    expect define(ann, "a", `"picks"`).status() == 201
+    for _ in 0..20 {
+      expect pick(ann, "a", id).status() == 204
+      wait(1s)
+      expect take_back(ann, "a", id).status() == 204
+      wait(1s)
+    }
+
+    expect pick(ann, "a", id).text_at("error") == "quota"
+  })
+}

@@ -37,7 +37,7 @@ pub fn Release.published(self) -> Timeline {
   }
 
   posted = timeline.starting(@posted_at)
-  posted.without(timeline.starting(@withdrawn_at else return posted))
+  posted.ended_at(@withdrawn_at else return posted)
 }
 
 pub spec fn Release.is_withdrawn_by(self, time: Moment) -> Bool {

@@ -5,6 +5,7 @@ import ./definition { Definition }
 import ./names { FeedId, Name }
 import ./network
 import ./release { Release, ReleaseId, Version }
+import ./timeline { Timeline }
 
 pub data MemberIndexes { name: Index<Name> }
 
@@ -37,11 +38,26 @@ pub FeedIndexes is store.Indexes<FeedId, Feed> {
   }
 }
 
+// One release in one feed.
+pub type Cell = (FeedId, ReleaseId)
+
+pub data PickIndexes { curator: Index<Name>, release: Index<ReleaseId> }
+
+pub PickIndexes is store.Indexes<Cell, Timeline> {
+  fn add_keys(edit self, cell: Cell, _picked: Timeline) {
+    (feed, release) = cell
+    @curator.add(feed.curator)
+    @release.add(release)
+  }
+}
+
 pub type State {
   // Each member's name, by the id that they sign in as.
   pub members: Table<Text, Name, InMemory, MemberIndexes> = Table(),
   pub releases: Table<ReleaseId, Release, InMemory, ReleaseIndexes> = Table(),
   pub feeds: Table<FeedId, Feed, InMemory, FeedIndexes> = Table(),
+  // A pick that has ended is kept, since a delay further on may depend on when it did.
+  pub picks: Table<Cell, Timeline, InMemory, PickIndexes> = Table(),
   last_change: Moment = Moment.epoch(),
 }
 
@@ -67,7 +83,7 @@ pub State is saved_state.Stored {
 
   fn rules(before: State, after: State, edit tx: Tx) {
     // A new table won't compile until it's listed here. Give it a rule, or write `name: _`.
-    State { members, releases, feeds, last_change: _ } = after
+    State { members, releases, feeds, picks, last_change: _ } = after
     writer = before.members.get(tx.user_id)
 
     // Definitions refer to people by name, so whoever took over a name would take over its readers.
@@ -104,5 +120,8 @@ pub State is saved_state.Stored {
     })
 
     tx.guard_rule("every feed that a definition names exists", inputs_exist)
+
+    only_own_picks = picks.all_changes(before.picks, ((feed, _), _, _) => writer == feed.curator)
+    tx.guard_rule("only its curator picks for a feed", only_own_picks)
   }
 }

@@ -73,3 +73,9 @@ test "every feed that a definition names exists" {
   expect not is_allowed("ann", state => state.feeds.put(top, Feed { definition: :feed(missing) }))
   expect not is_allowed("ann", state => state.feeds.remove(base))
 }
+
+test "only its curator picks for a feed" {
+  name = each("ann", "bo")
+  picked = timeline.starting(Moment.epoch())
+  expect is_allowed(name, state => state.picks.put((base, "live"), picked)) == (name == "ann")
+}

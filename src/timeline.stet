@@ -139,6 +139,22 @@ pub fn Timeline.without(self, other: Timeline) -> Timeline {
   found
 }
 
+pub fn Timeline.or_from(self, from: Moment) -> Timeline {
+  require start_of_time <= from < end_of_time
+  claim every time: Moment {
+    result.covers(time) == (@covers(time) or from <= time < end_of_time)
+  }
+
+  at_least(1, [self, starting(from)])
+}
+
+pub fn Timeline.ended_at(self, until: Moment) -> Timeline {
+  require start_of_time <= until < end_of_time
+  claim every time: Moment { result.covers(time) == (@covers(time) and time < until) }
+
+  @without(starting(until))
+}
+
 pub fn Timeline.during(self, other: Timeline) -> Timeline {
   claim every time: Moment {
     result.covers(time) == (@covers(time) and other.covers(time))

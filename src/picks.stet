@@ -1,0 +1,95 @@
+// The routes by which a curator picks releases for a feed by hand, and takes picks back.
+import error
+import json { Json }
+import server/http { Anyone, Request, Response, SignedIn }
+import server/verbs { Verbs }
+import ./feeds
+import ./names { FeedId, Name }
+import ./release { ReleaseId }
+import ./releases { PageSize }
+import ./state { Cell, State, database }
+import ./timeline
+
+// Both count picks that have been taken back, since those are kept.
+const max_picks_per_curator = 50_000
+const max_times_picked = 20
+
+pub fn add_routes(edit router: http.Router<Text>) {
+  router.read("GET /feeds/:curator/:name/picks", list)
+  router.write("PUT /feeds/:curator/:name/picks/:release", add)
+  router.write("DELETE /feeds/:curator/:name/picks/:release", remove)
+}
+
+data Wanted is http.Query { from: Text = "", limit: PageSize = 50 }
+data PickReply is Json { release: ReleaseId, since: Moment }
+data PickPage is Json { picks: List<PickReply>, next: Text? }
+
+fn list(_: Anyone, request: Request, curator: Name, name: Name, wanted: Wanted) -> PickPage {
+  clock = Clock.now()
+  database.read(request, state => {
+    rows = state.picks.all().under(feeds.existing(state, FeedId { curator, name })).reversed()
+    page = rows.page(wanted.from, wanted.limit, ((_, release), picked) => {
+      PickReply { release, since: try picked.since(state.now(clock)) }
+    })
+
+    PickPage { picks: page.items, next: page.next }
+  })
+}
+
+fn add(
+  caller: SignedIn<Text>,
+  request: Request,
+  curator: Name,
+  name: Name,
+  release: ReleaseId,
+) -> Response {
+  database.write(request, caller, (state, tx) => {
+    id = feeds.own_id(state, tx, curator, name)
+    feed = error.found(state.feeds.get(id))
+    if error.found(state.releases.get(release)).withdrawn_at is not none {
+      fail error.conflict("its author has withdrawn that release", code: "withdrawn")
+    }
+
+    if not feed.definition.sources().has_picks {
+      fail error.conflict("this feed's definition doesn't use picks", code: "no_picks")
+    }
+
+    pick(edit state, (id, release), state.now(tx.now))
+    http.empty(204)
+  })
+}
+
+fn remove(
+  caller: SignedIn<Text>,
+  request: Request,
+  curator: Name,
+  name: Name,
+  release: ReleaseId,
+) -> Response {
+  database.write(request, caller, (state, tx) => {
+    id = feeds.existing(state, feeds.own_id(state, tx, curator, name))
+    if not state.releases.has(release) { fail error.not_found() }
+    take_back(edit state, (id, release), state.now(tx.now))
+    http.empty(204)
+  })
+}
+
+// Picking what's already picked changes nothing, so it doesn't restart a delay.
+pub fn pick(edit state: State, cell: Cell, now: Moment) {
+  if not state.picks.has(cell)
+      and state.picks.count_by(it => it.curator, cell.0.curator) >= max_picks_per_curator {
+    fail error.conflict("a curator may make {max_picks_per_curator} picks", code: "quota")
+  }
+
+  picked = (state.picks.get(cell) else timeline.empty()).or_from(now)
+  if picked.spans.size > max_times_picked {
+    fail error.conflict("a feed may pick one release {max_times_picked} times", code: "quota")
+  }
+
+  state.picks.put(cell, picked)
+}
+
+pub fn take_back(edit state: State, cell: Cell, now: Moment) {
+  picked = state.picks.get(cell) else return
+  state.picks.put(cell, picked.ended_at(now))
+}

@@ -12,6 +12,7 @@ import server/saved_state
 import ./accounts
 import ./feeds
 import ./picks
+import ./propagation
 import ./releases
 import ./state { database }
 
@@ -20,6 +21,7 @@ fn add_routes(edit router: http.Router<Text>) {
   releases.add_routes(edit router)
   feeds.add_routes(edit router)
   picks.add_routes(edit router)
+  propagation.add_jobs(edit router)
   router.health("/healthz", () => true)
 }
 

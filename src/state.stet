@@ -4,6 +4,7 @@ import server/store { InMemory, Index, Table }
 import ./definition { Definition }
 import ./names { FeedId, Name }
 import ./network
+import ./propagation
 import ./release { Release, ReleaseId, Version }
 import ./timeline { Timeline }
 
@@ -51,6 +52,22 @@ pub PickIndexes is store.Indexes<Cell, Timeline> {
   }
 }
 
+// A cell whose entry may be out of date. It has no time if its timeline is too long to save.
+pub data Waiting { due: Moment? }
+pub data BacklogIndexes { due: store.Due }
+
+pub BacklogIndexes is store.Indexes<Cell, Waiting> {
+  fn add_keys(edit self, _cell: Cell, waiting: Waiting) { @due.add(waiting.due) }
+}
+
+// A feed whose definition has changed. Its entries after `done` may be out of date.
+pub data Rebuild { done: ReleaseId, due: Moment }
+pub data RebuildIndexes { due: store.Due }
+
+pub RebuildIndexes is store.Indexes<FeedId, Rebuild> {
+  fn add_keys(edit self, _id: FeedId, rebuild: Rebuild) { @due.add(rebuild.due) }
+}
+
 pub type State {
   // Each member's name, by the id that they sign in as.
   pub members: Table<Text, Name, InMemory, MemberIndexes> = Table(),
@@ -58,7 +75,13 @@ pub type State {
   pub feeds: Table<FeedId, Feed, InMemory, FeedIndexes> = Table(),
   // A pick that has ended is kept, since a delay further on may depend on when it did.
   pub picks: Table<Cell, Timeline, InMemory, PickIndexes> = Table(),
-  last_change: Moment = Moment.epoch(),
+
+  // These three follow from the others, and only propagation.stet edits them.
+  pub entries: Table<Cell, Timeline> = Table(),
+  pub backlog: Table<Cell, Waiting, InMemory, BacklogIndexes> = Table(),
+  pub rebuilds: Table<FeedId, Rebuild, InMemory, RebuildIndexes> = Table(),
+
+  pub last_change: Moment = Moment.epoch(),
 }
 
 pub State is store.Tables
@@ -79,11 +102,13 @@ pub State is saved_state.Stored {
 
   fn add_to_change(before: State, edit after: State, edit tx: Tx) {
     after.last_change = before.now(tx.now)
+    propagation.follow(before, edit after, tx.now, propagation.Budget {})
   }
 
   fn rules(before: State, after: State, edit tx: Tx) {
     // A new table won't compile until it's listed here. Give it a rule, or write `name: _`.
-    State { members, releases, feeds, picks, last_change: _ } = after
+    State { members, releases, feeds, picks, entries: _, backlog: _, rebuilds: _, last_change: _ } =
+      after
     writer = before.members.get(tx.user_id)
 
     // Definitions refer to people by name, so whoever took over a name would take over its readers.

@@ -1,0 +1,92 @@
+// A slow, plain model of the spec, in a small world where time passes in whole ticks. It keeps a
+// log of what people did, and answers each question from scratch, with none of the program's code.
+import random
+import ./definition { AtLeast, Definition, Delay, Minus, Tagged }
+import ./names { FeedId, Name }
+
+pub const tick = 1h
+pub const feed_count = 5
+pub const authors: List<Name> = ["ann", "bo"]
+
+pub fn feed_id(number: Int) -> FeedId { FeedId { curator: authors[number % 2], name: "f{number}" } }
+
+pub data Posted { author: Name, has_tag: Bool, at: Int, withdrawn: Int? = none }
+data Picking { feed: FeedId, release: Int, is_picked: Bool, at: Int }
+
+pub data Model {
+  now: Int = 0,
+  releases: List<Posted> = [],
+  pickings: List<Picking> = [],
+  feeds: Map<FeedId, Definition> = Map(),
+}
+
+pub fn Model.set_picked(edit self, feed: FeedId, release: Int, is_picked: Bool) {
+  @pickings.push(Picking { feed, release, is_picked, at: @now })
+}
+
+pub fn Model.has(self, feed: FeedId, release: Int, at: Int) -> Bool {
+  @feeds.get(feed) is some(rule) and @passes(rule, feed, release, at)
+}
+
+fn Model.passes(self, rule: Definition, feed: FeedId, release: Int, at: Int) -> Bool {
+  posted = @releases[release]
+  if at < posted.at or (posted.withdrawn is some(withdrawn) and withdrawn <= at) { return false }
+  match rule {
+    :picks => {
+      latest = @pickings.last_where(it => it.feed == feed and it.release == release and it.at <= at)
+      latest is some(picking) and picking.is_picked
+    }
+    :author(name) => posted.author == name
+    :feed(other) => @has(other, release, at)
+    :any_of(parts) => parts.any(part => @passes(part, feed, release, at))
+    :all_of(parts) => parts.all(part => @passes(part, feed, release, at))
+    :at_least(vote) => vote.of.count(part => @passes(part, feed, release, at)) >= vote.count
+    :minus(pair) =>
+      @passes(pair.from, feed, release, at) and not @passes(pair.without, feed, release, at)
+    :tagged(filter) => posted.has_tag and @passes(filter.of, feed, release, at)
+    :delay(delay) => {
+      for earlier in at - delay.seconds / tick.seconds()..=at {
+        if not @passes(delay.of, feed, release, earlier) { return false }
+      }
+
+      true
+    }
+  }
+}
+
+// Whether a feed with this definition would depend on `target`.
+pub fn Model.leads_to(self, rule: Definition, target: FeedId) -> Bool {
+  match rule {
+    :picks | :author(_) => false
+    :feed(other) => other == target or @leads_to(@feeds[other], target)
+    :any_of(parts) | :all_of(parts) => parts.any(part => @leads_to(part, target))
+    :at_least(vote) => vote.of.any(part => @leads_to(part, target))
+    :minus(pair) => @leads_to(pair.from, target) or @leads_to(pair.without, target)
+    :tagged(filter) => @leads_to(filter.of, target)
+    :delay(delay) => @leads_to(delay.of, target)
+  }
+}
+
+// A random definition, which may name any of these feeds.
+pub fn random_definition(edit rng: random.Rng, feeds: [FeedId], depth: Int = 2) -> Definition {
+  if depth == 0 or rng.below(5) == 0 {
+    kind = rng.below(6)
+    if kind == 0 { return :author(authors[rng.below(2)]) }
+    return if kind <= 2 or feeds.is_empty() { :picks } else { :feed(feeds[rng.below(feeds.size)]) }
+  }
+
+  first = random_definition(edit rng, feeds, depth - 1)
+  second = random_definition(edit rng, feeds, depth - 1)
+  match rng.below(9) {
+    0 | 1 => :any_of([first, second])
+    2 => :all_of([first, second])
+    3 => {
+      // The wrappers keep the three parts distinct, which the service insists on.
+      third = random_definition(edit rng, feeds, depth - 1)
+      :at_least(AtLeast { count: 2, of: [first, :any_of([second]), :all_of([third])] })
+    }
+    4 | 5 => :minus(Minus { from: first, without: second })
+    6 => :tagged(Tagged { tag: "trains", of: first })
+    else => :delay(Delay { seconds: (1 + rng.below(2)) * tick.seconds(), of: first })
+  }
+}

@@ -1,0 +1,24 @@
+import random
+import ./model { feed_count, feed_id }
+import ./world { World, release_id, time_of }
+
+test "once the jobs are done, every saved entry is what the model makes from scratch" (seed: u32) {
+  var rng = random.new(seed)
+  var run = World { budget: Budget { ..world.random_budget(edit rng), max_spans: 64 } }
+  for _ in 0..4 {
+    for _ in 0..25 { run.step(edit rng) }
+    while run.run_job(edit rng) {}
+    expect run.state.backlog.size() == 0
+
+    for number in 0..feed_count {
+      for release in 0..run.model.releases.size {
+        entry = saved_entry(run.state, (feed_id(number), release_id(release)))
+
+        // This goes past the present, since an entry also says when a delay will end.
+        for at in 0..run.model.now + 5 {
+          expect entry.has(time_of(at)) == run.model.has(feed_id(number), release, at)
+        }
+      }
+    }
+  }
+}

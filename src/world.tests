@@ -1,0 +1,103 @@
+// Takes random steps in both the model and a State, with no server around it.
+import random
+import ./model { Model, Posted, authors, feed_count, feed_id, tick }
+import ./network
+import ./picks
+import ./propagation { Budget }
+import ./release { Release, ReleaseId }
+import ./state { Feed, State }
+import ./names { FeedId, Name }
+import ./definition { Definition }
+
+const max_releases = 5
+
+pub data World { budget: Budget, model: Model = Model {}, state: State = State {} }
+
+pub fn time_of(ticks: Int) -> Moment { Moment.epoch() + ticks * tick }
+
+pub fn release_id(number: Int) -> ReleaseId { "r{number}" }
+
+pub fn World.now(self) -> Moment { time_of(@model.now) }
+
+// The small budgets leave work over after nearly every change, and refuse to save some timelines.
+pub fn random_budget(edit rng: random.Rng) -> Budget {
+  match rng.below(4) {
+    0 => Budget {}
+    1 => Budget { effort: 1, batch: 1 }
+    2 => Budget { effort: 400, batch: 2 }
+    else => Budget { effort: 400, batch: 2, max_spans: 1 }
+  }
+}
+
+pub fn World.step(edit self, edit rng: random.Rng) {
+  before = copy @state
+  feed = feed_id(rng.below(feed_count))
+  release = rng.below(max_releases)
+  can_pick = @model.feeds.has(feed) and release < @model.releases.size
+  match rng.below(20) {
+    0..=1 => if @model.releases.size < max_releases {
+      @post(authors[rng.below(2)], rng.below(2) == 0)
+    }
+    2 => if release < @model.releases.size and rng.below(3) == 0 { @withdraw(release) }
+    3..=6 => @define(feed, model.random_definition(edit rng, @model.feeds.keys()))
+    7..=11 => if can_pick {
+      @model.set_picked(feed, release, true)
+      picks.pick(edit @state, (feed, release_id(release)), @now())
+    }
+    12..=13 => if can_pick {
+      @model.set_picked(feed, release, false)
+      picks.take_back(edit @state, (feed, release_id(release)), @now())
+    }
+    14..=16 => @model.now += 1
+    else => _ = @run_job(edit rng)
+  }
+
+  propagation.follow(before, edit @state, @now(), @budget)
+}
+
+fn World.post(edit self, author: Name, has_tag: Bool) {
+  number = @model.releases.size
+  @model.releases.push(Posted { author, has_tag, at: @model.now })
+  tags: List<Name> = if has_tag { ["trains"] } else { [] }
+  release = Release { author, addon: "rails", version: "{number}", tags, posted_at: @now() }
+  @state.releases.insert(release_id(number), release)
+}
+
+fn World.withdraw(edit self, number: Int) {
+  if @model.releases[number].withdrawn is not none { return }
+  @model.releases[number].withdrawn = @model.now
+  now = @now()
+  expect @state.releases.update(release_id(number), release => { release.withdrawn_at = now })
+}
+
+fn World.define(edit self, feed: FeedId, definition: Definition) {
+  var changed = copy @state
+  changed.feeds.put(feed, Feed { definition })
+  would_loop = @model.leads_to(definition, feed)
+  expect network.depends_on_itself(changed, feed) == would_loop
+
+  if network.find_loop(changed, feed) is some(path) {
+    expect would_loop and path.size >= 2 and path.first() == feed and path.last() == feed
+    for i in 1..path.size { expect network.inputs(changed, path[i - 1]).has(path[i]) }
+  } else {
+    expect not would_loop
+    @model.feeds[feed] = definition
+    @state.feeds.put(feed, Feed { definition })
+  }
+}
+
+// Runs one of the background steps that are waiting, and returns false if there are none.
+pub fn World.run_job(edit self, edit rng: random.Rng) -> Bool {
+  cells = @state.backlog.all_by(it => it.due.index).keys()
+  feeds = @state.rebuilds.all().keys()
+  if cells.is_empty() and feeds.is_empty() { return false }
+
+  chosen = rng.below(cells.size + feeds.size)
+  if chosen < cells.size {
+    propagation.work_on_backlog(edit @state, cells[chosen], @now(), @budget)
+  } else {
+    propagation.work_on_rebuild(edit @state, feeds[chosen - cells.size], @now(), @budget)
+  }
+
+  true
+}

@@ -10,6 +10,7 @@ import server/http
 import server/members
 import server/saved_state
 import ./accounts
+import ./entries
 import ./feeds
 import ./picks
 import ./propagation
@@ -21,6 +22,7 @@ fn add_routes(edit router: http.Router<Text>) {
   releases.add_routes(edit router)
   feeds.add_routes(edit router)
   picks.add_routes(edit router)
+  entries.add_routes(edit router)
   propagation.add_jobs(edit router)
   router.health("/healthz", () => true)
 }

@@ -1,7 +1,9 @@
 // These tests run the real server on a simulated network, disk and clock.
 import json
 import tasks
-import server/scenarios { Reply, TestClient, anonymous, as_user, kill, start, wait }
+import server/scenarios {
+  Reply, TestClient, anonymous, as_user, day, kill, move_clock, start, wait,
+}
 
 fn with_server(scenario: fn()) { scenarios.run(main, scenario) }
 
@@ -189,5 +191,91 @@ test "a release is picked for a feed at most 20 times" with scenarios {
     }
 
     expect pick(ann, "a", id).text_at("error") == "quota"
+  })
+}
+
+// The ids of the releases on a page of entries.
+fn ids_in(page: Reply) -> List<Text> {
+  List.filled_by(page.int_at("entries.size"), i => page.text_at("entries.{i}.release.id"))
+}
+
+fn entries_of(feed: Str) -> List<Text> { ids_in(anonymous().get("/feeds/{feed}/entries")) }
+
+// Signs up a curator who has a feed of picks, called "picks".
+fn curator_with_picks(name: Str) -> TestClient {
+  curator = sign_up(name)
+  expect define(curator, "picks", `"picks"`).status() == 201
+  curator
+}
+
+const two_of_three = `
+  {"delay": {"seconds": 604800, "of": {"minus": {
+    "from": {"at_least": {"count": 2, "of": [
+      {"feed": "ann/picks"}, {"feed": "bo/picks"}, {"feed": "cy/picks"}]}},
+    "without": {"feed": "di/picks"}}}}}
+  `
+
+test "two of these three, minus that one, after a week's delay" with scenarios {
+  with_server(() => {
+    (ann, bo) = (curator_with_picks("ann"), curator_with_picks("bo"))
+    (cy, di) = (curator_with_picks("cy"), curator_with_picks("di"))
+    expect define(ann, "safe", two_of_three).status() == 201
+    id = post_release(ann, "1")
+    expect pick(ann, "picks", id).status() == 204
+    wait(day)
+    expect pick(bo, "picks", id).status() == 204
+
+    // It keeps two votes throughout, though they aren't the same two.
+    wait(day)
+    expect pick(cy, "picks", id).status() == 204 and take_back(ann, "picks", id).status() == 204
+    wait(6 * day - 1m)
+    expect entries_of("ann/safe").is_empty()
+
+    // The delay ends while the server is down.
+    kill()
+    wait(1m)
+    start([])
+    expect entries_of("ann/safe") == [id]
+
+    // A feed that's defined later agrees at once.
+    expect define(bo, "safe", two_of_three).status() == 201
+    expect entries_of("bo/safe") == [id]
+
+    expect pick(di, "picks", id).status() == 204
+    expect entries_of("ann/safe").is_empty() and entries_of("bo/safe").is_empty()
+  })
+}
+
+test "a withdrawn release stays out, even if the clock is set back" with scenarios {
+  with_server(() => {
+    ann = curator_with_picks("ann")
+    id = post_release(ann, "1")
+    expect pick(ann, "picks", id).status() == 204
+    wait(2h)
+    expect entries_of("ann/picks") == [id]
+    expect ann.post("/releases/{id}/withdraw", "").status() == 200
+    move_clock(-1h)
+    expect entries_of("ann/picks").is_empty()
+
+    later = post_release(ann, "2")
+    expect pick(ann, "picks", later).status() == 204
+    expect entries_of("ann/picks") == [later]
+  })
+}
+
+test "entries come in pages, with the latest arrival first" with scenarios {
+  with_server(() => {
+    ann = curator_with_picks("ann")
+    ids = [post_release(ann, "1"), post_release(ann, "2"), post_release(ann, "3")]
+    for i in [1, 2, 0] {
+      wait(1s)
+      expect pick(ann, "picks", ids[i]).status() == 204
+    }
+
+    first = ann.get("/feeds/ann/picks/entries?limit=2")
+    expect ids_in(first) == [ids[0], ids[2]]
+    expect ids_in(ann.get("/feeds/ann/picks/entries?from={first.text_at("next")}")) == [ids[1]]
+    expect ann.get("/feeds/ann/picks/entries?from=nonsense").status() == 400
+    expect ann.get("/feeds/ann/other/entries").status() == 404
   })
 }

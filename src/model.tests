@@ -54,6 +54,19 @@ fn Model.passes(self, rule: Definition, feed: FeedId, release: Int, at: Int) -> 
   }
 }
 
+// The releases that any of these feeds has now, each with the tick since which one always has.
+// The latest arrival is first.
+pub fn Model.supplied(self, feeds: [FeedId]) -> List<(Int, Int)> {
+  var found = List<(Int, Int)>()
+  for release in 0..@releases.size {
+    var since = @now + 1
+    while feeds.any(feed => @has(feed, release, since - 1)) { since -= 1 }
+    if since <= @now { found.push((since, release)) }
+  }
+
+  found.sorted().reversed()
+}
+
 // Whether a feed with this definition would depend on `target`.
 pub fn Model.leads_to(self, rule: Definition, target: FeedId) -> Bool {
   match rule {

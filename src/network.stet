@@ -13,6 +13,19 @@ pub fn readers(state: State, id: FeedId) -> List<FeedId> {
   state.feeds.all_with_key(it => it.reads_feed, id).keys()
 }
 
+// These feeds and all that they depend on, each after the feeds that it reads.
+pub fn upstream(state: State, feeds: [FeedId]) -> List<FeedId> {
+  var edges = List<(FeedId, FeedId)>()
+  _ = graph.reachable(feeds, feed => {
+    found = inputs(state, feed)
+    for input in found { edges.push((feed, input)) }
+    found
+  })
+
+  :sorted(order) = graph.dependency_order(feeds, edges) else panic("no feed depends on itself")
+  order
+}
+
 pub fn depends_on_itself(state: State, id: FeedId) -> Bool {
   graph.reachable(inputs(state, id), feed => inputs(state, feed)).has(id)
 }

@@ -5,7 +5,9 @@
 // keep an author from withdrawing a release. What's left is saved, and done in the background.
 //
 // So after every change, each entry is what its feed's definition makes of the entries that it
-// reads, unless it's *unsettled*: in the backlog, or not yet reached by its feed's rebuild.
+// reads, unless it's *unsettled*: in the backlog, or not yet reached by its feed's rebuild. Read
+// entries through view.stet, which allows for those.
+import system
 import server/http
 import server/jobs
 import ./names { FeedId }
@@ -82,6 +84,13 @@ pub fn work_on_rebuild(edit state: State, feed: FeedId, clock: Moment, budget: B
   rebuild = state.rebuilds.get(feed) else panic("a row that's due is there")
   cells = take_batch(edit state, feed, rebuild.done, clock, budget)
   settle(edit state, cells, clock, budget)
+}
+
+// The releases whose entries in this feed may be out of date. Some may be listed twice.
+pub fn unsettled(state: State, feed: FeedId) -> List<ReleaseId> {
+  waiting = state.backlog.all().under(feed).keys().map(cell => copy cell.1)
+  rebuild = state.rebuilds.get(feed) else return waiting
+  waiting + candidates(state, feed, rebuild.done, system.no_limit)
 }
 
 // Moves a rebuild past its next few cells, and returns them for the caller to settle.

@@ -52,6 +52,15 @@ pub PickIndexes is store.Indexes<Cell, Timeline> {
   }
 }
 
+pub data EntryIndexes { arrival: Index<(FeedId, Moment, ReleaseId)> }
+
+pub EntryIndexes is store.Indexes<Cell, Timeline> {
+  fn add_keys(edit self, cell: Cell, entry: Timeline) {
+    (feed, release) = cell
+    for span in entry.spans { @arrival.add((feed, span.from, release)) }
+  }
+}
+
 // A cell whose entry may be out of date. It has no time if its timeline is too long to save.
 pub data Waiting { due: Moment? }
 pub data BacklogIndexes { due: store.Due }
@@ -77,7 +86,7 @@ pub type State {
   pub picks: Table<Cell, Timeline, InMemory, PickIndexes> = Table(),
 
   // These three follow from the others, and only propagation.stet edits them.
-  pub entries: Table<Cell, Timeline> = Table(),
+  pub entries: Table<Cell, Timeline, InMemory, EntryIndexes> = Table(),
   pub backlog: Table<Cell, Waiting, InMemory, BacklogIndexes> = Table(),
   pub rebuilds: Table<FeedId, Rebuild, InMemory, RebuildIndexes> = Table(),
 

@@ -1,0 +1,97 @@
+// Lists what some feeds supply between them, each release once, with the latest arrival first.
+import ./names { FeedId }
+import ./release { ReleaseId }
+import ./state { State }
+import ./timeline { Timeline }
+import ./view
+
+// A place in a list, which is also the cursor for the page after it.
+pub data Position { since: Moment, release: ReleaseId }
+
+pub Position is Ordered
+
+pub Position is Shown {
+  fn text(self) -> Text { "{@since.micros()}.{@release}" }
+}
+
+pub Position is FromText {
+  misfit = "must be an earlier page's next"
+
+  fn read(text: Str) -> Position? {
+    (micros, release) = text.cut('.')
+    Position { since: try Moment.checked_from_micros(try micros.to_int()), release: try release }
+  }
+}
+
+pub data Item { position: Position, suppliers: List<FeedId> }
+pub data Page { items: List<Item>, next: Position? }
+
+// When a release is supplied, given its timeline in each feed.
+pub fn supplied(entries: [Timeline]) -> Timeline {
+  claim every time: Moment {
+    result.covers(time) == entries.any(entry => entry.covers(time))
+  }
+
+  timeline.at_least(1, entries)
+}
+
+// A time at which a release may have arrived, and the feed whose index it came from, if any.
+data Arrival { position: Position, feed: FeedId? }
+
+fn is_later(a: Arrival, b: Arrival) -> Bool { a.position > b.position }
+
+// A release's stay in the list began when one of its spans in one of the feeds did. So this merges
+// the feeds' arrivals, and keeps those that began a stay which is still going on.
+pub fn page(state: State, feeds: [FeedId], now: Moment, from: Position?, limit: Int) -> Page {
+  require limit >= 1
+
+  seen = view.of_feeds(state, feeds)
+  var last = from else Position { since: now + 1us, release: "" }
+  var arrivals = Heap<Arrival>(), items = List<Item>()
+  for feed in feeds {
+    if arrival_before(state, feed, last) is some(arrival) { arrivals.push(arrival, is_later) }
+    for release in seen.corrected(feed) {
+      for span in seen.entry(state, feed, release).spans {
+        arrivals.push(
+          Arrival { position: Position { since: span.from, release }, feed: none },
+          is_later,
+        )
+      }
+    }
+  }
+
+  while arrivals.pop(is_later) is some(Arrival { position, feed }) {
+    if feed is some(source) and arrival_before(state, source, position) is some(earlier) {
+      arrivals.push(earlier, is_later)
+    }
+
+    if position >= last { continue }
+    last = position
+
+    entries = feeds.map(each => seen.entry(state, each, position.release))
+    if supplied(entries).since(now) != position.since { continue }
+    if items.size == limit { return Page { next: items[limit - 1].position, items } }
+
+    var suppliers = List<FeedId>()
+    for at, entry in entries {
+      if entry.has(now) { suppliers.push(feeds[at]) }
+    }
+
+    items.push(Item { position, suppliers })
+  }
+
+  Page { items, next: none }
+}
+
+fn arrival_before(state: State, feed: FeedId, position: Position) -> Arrival? {
+  earlier = state.entries
+    .all_by(it => it.arrival)
+    .under(feed)
+    .before((feed, position.since, position.release))
+  for row in earlier.reversed() {
+    (_, since, release) = row.walk_key()
+    return Arrival { position: Position { since, release }, feed }
+  }
+
+  none
+}

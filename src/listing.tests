@@ -1,0 +1,36 @@
+import random
+import ./world { World, release_id, time_of }
+
+fn all_pages(run: World, feeds: [FeedId], limit: Int) -> List<Item> {
+  var items = List<Item>(), from: Position? = none
+  loop {
+    found = page(run.state, feeds, run.now(), from, limit)
+    expect found.items.size == limit or (found.items.size < limit and found.next is none)
+    items.extend(found.items)
+    from = Position.read("{found.next else return items}")
+  }
+}
+
+fn expected_items(run: World, feeds: [FeedId]) -> List<Item> {
+  run.model.supplied(feeds).map(((since, release)) => Item {
+    position: Position { since: time_of(since), release: release_id(release) },
+    suppliers: feeds.filter(feed => run.model.has(feed, release, run.model.now)),
+  })
+}
+
+test "after every step, whatever work is left over, lists are what the model makes from scratch" (
+  seed: u32,
+) {
+  var rng = random.new(seed)
+  var run = World { budget: world.random_budget(edit rng) }
+  for _ in 0..80 {
+    run.step(edit rng)
+    feeds = run.model.feeds.keys()
+    for feed in feeds {
+      expect all_pages(run, [feed], 2) == expected_items(run, [feed])
+    }
+
+    several = feeds.filter(_ => rng.below(2) == 0)
+    expect all_pages(run, several, 1 + rng.below(3)) == expected_items(run, several)
+  }
+}

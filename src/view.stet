@@ -1,0 +1,47 @@
+// Reads feeds as they'll be once the background work is done, so that nobody sees one half updated.
+import ./names { FeedId }
+import ./network
+import ./propagation
+import ./recipe
+import ./release { ReleaseId }
+import ./state { State }
+import ./timeline { Timeline }
+
+// The true timelines of the cells whose saved entries are wrong. Usually there are none.
+pub type View { corrections: Map<FeedId, Map<ReleaseId, Timeline>> = Map() }
+
+// A view of every release in these feeds, and in the feeds that they depend on.
+pub fn of_feeds(state: State, feeds: [FeedId]) -> View {
+  correct(state, feeds, feed => propagation.unsettled(state, feed))
+}
+
+fn correct(state: State, feeds: [FeedId], unsettled_in: fn(FeedId) -> List<ReleaseId>) -> View {
+  var view = View {}
+  if state.backlog.size() == 0 and state.rebuilds.size() == 0 { return view }
+
+  for feed in network.upstream(state, feeds) {
+    current = recipe.of(state, feed) else panic("only feeds that exist are read")
+    var doubtful = Set.of(unsettled_in(feed))
+    for input in current.sources.feeds { doubtful.extend(view.corrected(input)) }
+
+    for release in doubtful {
+      facts = current.facts(state, release, input => view.entry(state, input, release))
+      entry = current.definition.evaluate(facts)
+      if entry != propagation.saved_entry(state, (feed, release)) {
+        view.corrections.get_or_insert(feed, Map())[release] = entry
+      }
+    }
+  }
+
+  view
+}
+
+pub fn View.entry(self, state: State, feed: FeedId, release: ReleaseId) -> Timeline {
+  if @corrections.get(feed)?.get(release) is some(entry) { return entry }
+  propagation.saved_entry(state, (feed, release))
+}
+
+// The releases that the saved entries, and so their index, have wrong for this feed.
+pub fn View.corrected(self, feed: FeedId) -> List<ReleaseId> {
+  @corrections.get(feed)?.keys() else []
+}

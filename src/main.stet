@@ -12,6 +12,7 @@ import server/saved_state
 import ./accounts
 import ./entries
 import ./feeds
+import ./inbox
 import ./picks
 import ./propagation
 import ./releases
@@ -23,6 +24,7 @@ fn add_routes(edit router: http.Router<Text>) {
   feeds.add_routes(edit router)
   picks.add_routes(edit router)
   entries.add_routes(edit router)
+  inbox.add_routes(edit router)
   propagation.add_jobs(edit router)
   router.health("/healthz", () => true)
 }

@@ -1,6 +1,7 @@
 // These tests run the real server on a simulated network, disk and clock.
 import json
 import tasks
+import server/two_worlds
 import server/scenarios {
   Reply, TestClient, anonymous, as_user, day, kill, move_clock, start, wait,
 }
@@ -277,5 +278,77 @@ test "entries come in pages, with the latest arrival first" with scenarios {
     expect ids_in(ann.get("/feeds/ann/picks/entries?from={first.text_at("next")}")) == [ids[1]]
     expect ann.get("/feeds/ann/picks/entries?from=nonsense").status() == 400
     expect ann.get("/feeds/ann/other/entries").status() == 404
+  })
+}
+
+fn subscribe(member: TestClient, feed: Str) {
+  expect member.put("/subscriptions/{feed}", "").status() == 204
+}
+
+fn inbox_of(member: TestClient) -> List<Text> { ids_in(member.get("/inbox")) }
+
+test "a release is in an inbox once, until no subscribed feed supplies it" with scenarios {
+  with_server(() => {
+    (ann, bo, cy) = (curator_with_picks("ann"), curator_with_picks("bo"), sign_up("cy"))
+    id = post_release(ann, "1")
+    for curator in [ann, bo] {
+      subscribe(cy, "{curator.name}/picks")
+      expect pick(curator, "picks", id).status() == 204
+      wait(1h)
+    }
+
+    both = cy.get("/inbox")
+    expect ids_in(both) == [id]
+      and both.json_at("entries.0.supplied_by") == `["ann/picks","bo/picks"]`
+
+    // It keeps its place when the feed that brought it drops it.
+    expect take_back(ann, "picks", id).status() == 204
+    one = cy.get("/inbox")
+    expect ids_in(one) == [id] and one.json_at("entries.0.supplied_by") == `["bo/picks"]`
+    expect one.text_at("entries.0.since") == both.text_at("entries.0.since")
+
+    expect cy.delete("/subscriptions/bo/picks").status() == 204
+    expect inbox_of(cy).is_empty()
+    expect cy.get("/subscriptions").json_at("feeds") == `["ann/picks"]`
+    expect cy.put("/subscriptions/bo/other", "").status() == 404
+    expect anonymous().get("/inbox").status() == 401
+  })
+}
+
+test "when a release moves from one feed to another, it never leaves the inbox" with scenarios {
+  with_server(() => {
+    (ann, cy) = (curator_with_picks("ann"), sign_up("cy"))
+    id = post_release(ann, "1")
+    expect define(ann, "rest", `{"minus":{"from":{"author":"ann"},"without":{"feed":"ann/picks"}}}`)
+        .status()
+      == 201
+    for feed in ["ann/picks", "ann/rest"] { subscribe(cy, feed) }
+
+    _ = simulate(
+      only: [],
+      () => tasks.map_index(
+        2,
+        task => for _ in 0..2 {
+          if task == 0 {
+            expect pick(ann, "picks", id).status() == 204
+              and take_back(ann, "picks", id).status() == 204
+          } else {
+            expect inbox_of(cy) == [id] and inbox_of(cy) == [id]
+          }
+        },
+      ),
+    )
+  })
+}
+
+test "nobody else can tell what Cy subscribes to" with scenarios {
+  two_worlds.run(with_server, worlds => {
+    (ann, cy) = (curator_with_picks("ann"), sign_up("cy"))
+    expect pick(ann, "picks", post_release(ann, "1")).status() == 204
+    _ = worlds.secretly(
+      owner: cy,
+      outsiders: [ann, anonymous()],
+      () => cy.put("/subscriptions/ann/picks", ""),
+    )
   })
 }

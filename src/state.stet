@@ -52,6 +52,8 @@ pub PickIndexes is store.Indexes<Cell, Timeline> {
   }
 }
 
+pub data Subscription {}
+
 pub data EntryIndexes { arrival: Index<(FeedId, Moment, ReleaseId)> }
 
 pub EntryIndexes is store.Indexes<Cell, Timeline> {
@@ -85,6 +87,9 @@ pub type State {
   // A pick that has ended is kept, since a delay further on may depend on when it did.
   pub picks: Table<Cell, Timeline, InMemory, PickIndexes> = Table(),
 
+  // By member id and feed.
+  pub subscriptions: Table<(Text, FeedId), Subscription> = Table(),
+
   // These three follow from the others, and only propagation.stet edits them.
   pub entries: Table<Cell, Timeline, InMemory, EntryIndexes> = Table(),
   pub backlog: Table<Cell, Waiting, InMemory, BacklogIndexes> = Table(),
@@ -116,8 +121,18 @@ pub State is saved_state.Stored {
 
   fn rules(before: State, after: State, edit tx: Tx) {
     // A new table won't compile until it's listed here. Give it a rule, or write `name: _`.
-    State { members, releases, feeds, picks, entries: _, backlog: _, rebuilds: _, last_change: _ } =
-      after
+    State {
+      members,
+      releases,
+      feeds,
+      picks,
+      subscriptions,
+      entries: _,
+      backlog: _,
+      rebuilds: _,
+      last_change: _,
+    } = after
+
     writer = before.members.get(tx.user_id)
 
     // Definitions refer to people by name, so whoever took over a name would take over its readers.
@@ -157,5 +172,9 @@ pub State is saved_state.Stored {
 
     only_own_picks = picks.all_changes(before.picks, ((feed, _), _, _) => writer == feed.curator)
     tx.guard_rule("only its curator picks for a feed", only_own_picks)
+
+    only_subscriber =
+      subscriptions.all_changes(before.subscriptions, ((member, _), _, _) => member == tx.user_id)
+    tx.guard_rule("only its subscriber changes a subscription", only_subscriber)
   }
 }

@@ -16,6 +16,7 @@ fn sample() -> State {
   state.releases.insert("gone", Release { ..release_by("ann", "2"), withdrawn_at: Moment.epoch() })
   state.feeds.insert(base, Feed { definition: :picks })
   state.feeds.insert(top, Feed { definition: :feed(base) })
+  state.subscriptions.insert(("bo's id", top), Subscription {})
   state
 }
 
@@ -78,4 +79,12 @@ test "only its curator picks for a feed" {
   name = each("ann", "bo")
   picked = timeline.starting(Moment.epoch())
   expect is_allowed(name, state => state.picks.put((base, "live"), picked)) == (name == "ann")
+}
+
+test "only its subscriber changes a subscription" {
+  name = each("ann", "bo")
+  is_subscriber = name == "bo"
+  expect is_allowed(name, state => state.subscriptions.put(("bo's id", base), Subscription {}))
+    == is_subscriber
+  expect is_allowed(name, state => state.subscriptions.remove(("bo's id", top))) == is_subscriber
 }

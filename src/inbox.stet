@@ -1,0 +1,57 @@
+// The routes for a member's subscriptions, and for the one inbox that those fill. An inbox isn't
+// stored: it's the union of its feeds, taken as it's read.
+import error
+import json { Json }
+import server/http { Request, Response, SignedIn }
+import server/verbs { Verbs }
+import ./entries { EntryPage, Wanted }
+import ./feeds
+import ./names { FeedId, Name }
+import ./state { State, Subscription, database }
+
+const max_subscriptions = 200
+
+pub fn add_routes(edit router: http.Router<Text>) {
+  router.read("GET /subscriptions", list_subscriptions)
+  router.write("PUT /subscriptions/:curator/:name", subscribe)
+  router.write("DELETE /subscriptions/:curator/:name", unsubscribe)
+  router.read("GET /inbox", list_entries)
+}
+
+// This takes the caller, and not an id, so that no route can ask for someone else's.
+fn subscribed(state: State, caller: SignedIn<Text>) -> List<FeedId> {
+  state.subscriptions.all().under(caller.id).keys().map(((_, feed)) => feed)
+}
+
+data SubscriptionList is Json { feeds: List<FeedId> }
+
+fn list_subscriptions(caller: SignedIn<Text>, request: Request) -> SubscriptionList {
+  database.read(request, state => SubscriptionList { feeds: subscribed(state, caller) })
+}
+
+fn subscribe(caller: SignedIn<Text>, request: Request, curator: Name, name: Name) -> Response {
+  database.write(request, caller, (state, tx) => {
+    key = (tx.user_id, feeds.existing(state, FeedId { curator, name }))
+    if not state.subscriptions.has(key) {
+      if state.subscriptions.count_under(tx.user_id) >= max_subscriptions {
+        fail error.conflict("a member may have {max_subscriptions} subscriptions", code: "quota")
+      }
+
+      state.subscriptions.insert(key, Subscription {})
+    }
+
+    http.empty(204)
+  })
+}
+
+fn unsubscribe(caller: SignedIn<Text>, request: Request, curator: Name, name: Name) -> Response {
+  database.write(request, caller, (state, tx) => {
+    state.subscriptions.remove((tx.user_id, feeds.existing(state, FeedId { curator, name })))
+    http.empty(204)
+  })
+}
+
+fn list_entries(caller: SignedIn<Text>, request: Request, wanted: Wanted) -> EntryPage {
+  clock = Clock.now()
+  database.read(request, state => entries.page_of(state, subscribed(state, caller), clock, wanted))
+}

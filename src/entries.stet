@@ -1,15 +1,19 @@
-// The route that lists what a feed has now.
+// The routes that list what a feed has now, and say why.
+import error
 import json { Json }
-import server/http { Anyone, Request }
+import server/http { Anyone, Request, Response }
 import server/verbs { Verbs }
+import ./explanation
 import ./feeds
 import ./listing { Position }
 import ./names { FeedId, Name }
+import ./release { ReleaseId }
 import ./releases { PageSize, ReleaseReply }
 import ./state { State, database }
 
 pub fn add_routes(edit router: http.Router<Text>) {
   router.read("GET /feeds/:curator/:name/entries", list)
+  router.read("GET /feeds/:curator/:name/why/:release", why)
 }
 
 pub data Wanted is http.Query { from: Position?, limit: PageSize = 50 }
@@ -32,5 +36,20 @@ fn list(_: Anyone, request: Request, curator: Name, name: Name, wanted: Wanted) 
   clock = Clock.now()
   database.read(request, state => {
     page_of(state, [feeds.existing(state, FeedId { curator, name })], clock, wanted)
+  })
+}
+
+pub fn why_in(state: State, suppliers: [FeedId], release: ReleaseId, clock: Moment) -> Response {
+  if not state.releases.has(release) { fail error.not_found() }
+  answer = explanation.of(state, suppliers, release, state.now(clock))
+  http.json(200, json.encode_deep(answer) catch _ {
+    panic("a reason is as deep as its definition")
+  })
+}
+
+fn why(_: Anyone, request: Request, curator: Name, name: Name, release: ReleaseId) -> Response {
+  clock = Clock.now()
+  database.read(request, state => {
+    why_in(state, [feeds.existing(state, FeedId { curator, name })], release, clock)
   })
 }

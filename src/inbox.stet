@@ -7,6 +7,7 @@ import server/verbs { Verbs }
 import ./entries { EntryPage, Wanted }
 import ./feeds
 import ./names { FeedId, Name }
+import ./release { ReleaseId }
 import ./state { State, Subscription, database }
 
 const max_subscriptions = 200
@@ -16,6 +17,7 @@ pub fn add_routes(edit router: http.Router<Text>) {
   router.write("PUT /subscriptions/:curator/:name", subscribe)
   router.write("DELETE /subscriptions/:curator/:name", unsubscribe)
   router.read("GET /inbox", list_entries)
+  router.read("GET /inbox/why/:release", why)
 }
 
 // This takes the caller, and not an id, so that no route can ask for someone else's.
@@ -54,4 +56,9 @@ fn unsubscribe(caller: SignedIn<Text>, request: Request, curator: Name, name: Na
 fn list_entries(caller: SignedIn<Text>, request: Request, wanted: Wanted) -> EntryPage {
   clock = Clock.now()
   database.read(request, state => entries.page_of(state, subscribed(state, caller), clock, wanted))
+}
+
+fn why(caller: SignedIn<Text>, request: Request, release: ReleaseId) -> Response {
+  clock = Clock.now()
+  database.read(request, state => entries.why_in(state, subscribed(state, caller), release, clock))
 }

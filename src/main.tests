@@ -116,7 +116,7 @@ test "a definition has to be the curator's own, and make sense" with scenarios {
   })
 }
 
-test "the deepest definition is read back after a restart" with scenarios {
+test "the deepest definition is read back after a restart, and explained" with scenarios {
   with_server(() => {
     deepest = `{"at_least":{"count":1,"of":[`.repeat(15) + same_as("ann/a") + "]}}".repeat(15)
     ann = sign_up("ann")
@@ -125,6 +125,7 @@ test "the deepest definition is read back after a restart" with scenarios {
     kill()
     start([])
     expect ann.get("/feeds/ann/deep").json_at("definition") == deepest
+    expect ann.get("/feeds/ann/deep/why/{post_release(ann, "1")}").status() == 200
   })
 }
 
@@ -350,5 +351,41 @@ test "nobody else can tell what Cy subscribes to" with scenarios {
       outsiders: [ann, anonymous()],
       () => cy.put("/subscriptions/ann/picks", ""),
     )
+  })
+}
+
+test "a subscriber can ask why a release is missing, and why it's present" with scenarios {
+  with_server(() => {
+    (ann, bo) = (curator_with_picks("ann"), curator_with_picks("bo"))
+    (cy, di) = (curator_with_picks("cy"), curator_with_picks("di"))
+    expect define(ann, "safe", two_of_three).status() == 201
+    id = post_release(ann, "1")
+    why = "/inbox/why/{id}"
+    expect cy.get(why).text_at("because") == "there are no subscriptions"
+    expect cy.get("/inbox/why/unknown").status() == 404
+
+    subscribe(cy, "ann/safe")
+    expect pick(ann, "picks", id).status() == 204
+    expect cy.get(why).text_at("because")
+      == "ann/safe doesn't have it: it isn't included: it's in 1 of 3, and needs 2"
+
+    expect pick(bo, "picks", id).status() == 204
+    waiting = cy.get(why)
+    expect waiting.json_at("present") == "false"
+    wait(7 * day)
+    arrived = anonymous().get("/feeds/ann/safe/why/{id}")
+    expect arrived.json_at("present") == "true"
+      and arrived.text_at("since") == waiting.text_at("arrives_at")
+    expect arrived.text_at("feeds.2.feed") == "bo/picks"
+    expect arrived.text_at("feeds.2.reason.because")
+      .starts_with("the curator picked it at 2027-03-01")
+
+    expect pick(di, "picks", id).status() == 204
+    expect cy.get(why).text_at("because")
+      == "ann/safe doesn't have it: it's excluded: it's in di/picks"
+    subscribe(cy, "di/picks")
+    expect cy.get(why).text_at("because") == "it's in 1 of these 2 feeds"
+    expect ann.post("/releases/{id}/withdraw", "").status() == 200
+    expect cy.get(why).text_at("because").starts_with("its author withdrew it at 2027-03-08")
   })
 }

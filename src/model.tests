@@ -28,7 +28,7 @@ pub fn Model.has(self, feed: FeedId, release: Int, at: Int) -> Bool {
   @feeds.get(feed) is some(rule) and @passes(rule, feed, release, at)
 }
 
-fn Model.passes(self, rule: Definition, feed: FeedId, release: Int, at: Int) -> Bool {
+pub fn Model.passes(self, rule: Definition, feed: FeedId, release: Int, at: Int) -> Bool {
   posted = @releases[release]
   if at < posted.at or (posted.withdrawn is some(withdrawn) and withdrawn <= at) { return false }
   match rule {

@@ -15,6 +15,11 @@ pub fn of_feeds(state: State, feeds: [FeedId]) -> View {
   correct(state, feeds, feed => propagation.unsettled(state, feed))
 }
 
+// A view of just one release in those feeds.
+pub fn of_release(state: State, feeds: [FeedId], release: ReleaseId) -> View {
+  correct(state, feeds, _ => [release])
+}
+
 fn correct(state: State, feeds: [FeedId], unsettled_in: fn(FeedId) -> List<ReleaseId>) -> View {
   var view = View {}
   if state.backlog.size() == 0 and state.rebuilds.size() == 0 { return view }

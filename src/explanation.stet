@@ -1,0 +1,165 @@
+// Says why a release is in a feed or an inbox, or why it's missing.
+import json { Json }
+import ./definition { Definition, Facts }
+import ./listing
+import ./names { FeedId }
+import ./recipe
+import ./release { ReleaseId }
+import ./releases { ReleaseReply }
+import ./state { State }
+import ./timeline { Timeline, end_of_time }
+import ./view
+
+// This is more than a member's subscriptions, so each of those is always explained.
+const max_feeds_explained = 250
+
+// Each feed is explained once, and not wherever it's named, which could take exponential space.
+pub data Explanation is Json {
+  release: ReleaseReply,
+  present: Bool,
+  because: Text,
+  since: Moment?,
+
+  // These say what a delay will do, if nobody changes anything first.
+  arrives_at: Moment?,
+  leaves_at: Moment?,
+
+  supplied_by: List<FeedId>,
+  // the feeds that were asked about, and then those they read, nearest first
+  feeds: List<FeedReason>,
+  unexplained: List<FeedId>,  // feeds that are named in those, and that there wasn't room for
+}
+
+pub data FeedReason { feed: FeedId, reason: Reason }
+
+// What one term of a definition makes of the release. Its parts are in the definition's order.
+pub data Reason {
+  term: Text,
+  present: Bool,
+  because: Text,
+  feed: FeedId? = none,
+  parts: List<Reason>? = none,
+}
+
+// Explains what these feeds supply between them.
+pub fn of(state: State, asked: [FeedId], id: ReleaseId, now: Moment) -> Explanation {
+  seen = view.of_release(state, asked, id)
+  var named = Set.of(asked), order = copy asked, feeds = List<FeedReason>()
+  while feeds.size < min(order.size, max_feeds_explained) {
+    feed = order[feeds.size]
+    current = recipe.of(state, feed) else panic("only feeds that exist are read")
+    facts = current.facts(state, id, input => seen.entry(state, input, id))
+    feeds.push(FeedReason { feed, reason: reason_for(current.definition, facts, now) })
+    for input in current.sources.feeds {
+      if not named.has(input) { order.push(input) }
+      named.add(input)
+    }
+  }
+
+  release = state.releases.get(id) else panic("the route has looked it up")
+  supplied = listing.supplied(asked.map(feed => seen.entry(state, feed, id)))
+  supplied_by = asked.filter(feed => seen.entry(state, feed, id).has(now))
+  present = supplied.has(now)
+  stay = supplied.span_from(now)
+  because = if release.withdrawn_at is some(time) {
+    "its author withdrew it at {time}"
+  } else {
+    match asked {
+      [] => "there are no subscriptions"
+      [only] =>
+        "{only} {if present { "has it" } else { "doesn't have it" }}: {feeds[0].reason.because}"
+      else => "it's in {supplied_by.size} of these {asked.size} feeds"
+    }
+  }
+
+  Explanation {
+    release: releases.reply_for(id, release),
+    present,
+    because,
+    since: supplied.since(now),
+    arrives_at: if present { none } else { stay?.from },
+    leaves_at: if stay is some(span) and span.until < end_of_time { span.until } else { none },
+    supplied_by,
+    unexplained: copy order[feeds.size..],
+    feeds,
+  }
+}
+
+fn reason_for(rule: Definition, facts: Facts, now: Moment) -> Reason {
+  claim result.present == rule.admits(facts, now)
+
+  parts = match rule {
+    :picks | :author(_) | :feed(_) => List<Reason>()
+    :any_of(inner) | :all_of(inner) => inner.map(part => reason_for(part, facts, now))
+    :at_least(vote) => vote.of.map(part => reason_for(part, facts, now))
+    :minus(pair) => [reason_for(pair.from, facts, now), reason_for(pair.without, facts, now)]
+    :tagged(filter) => [reason_for(filter.of, facts, now)]
+    :delay(delay) => [reason_for(delay.of, facts, now)]
+  }
+
+  present = rule.evaluate(facts).has(now)
+  Reason {
+    term: term_name(rule),
+    present,
+    because: if facts.published.has(now) {
+      sentence(rule, facts, now, present, parts)
+    } else {
+      "it's withdrawn"
+    },
+    feed: if rule is :feed(id) { id } else { none },
+    parts: if parts.is_empty() { none } else { parts },
+  }
+}
+
+table term_name(rule: Definition) -> Str {
+  :picks       => "picks"
+  :author(_)   => "author"
+  :feed(_)     => "feed"
+  :any_of(_)   => "any_of"
+  :all_of(_)   => "all_of"
+  :at_least(_) => "at_least"
+  :minus(_)    => "minus"
+  :tagged(_)   => "tagged"
+  :delay(_)    => "delay"
+}
+
+// Why a term has or lacks a release that isn't withdrawn.
+fn sentence(rule: Definition, facts: Facts, now: Moment, present: Bool, parts: [Reason]) -> Text {
+  match rule {
+    :picks => pick_sentence(facts.picked, now)
+    :author(name) => if present {
+      "it's by {name}"
+    } else {
+      "it's by {facts.author}, and not {name}"
+    }
+    :feed(id) => if present { "it's in {id}" } else { "it isn't in {id}" }
+    :any_of(_) => vote_sentence(1, parts)
+    :all_of(_) => vote_sentence(parts.size, parts)
+    :at_least(vote) => vote_sentence(vote.count, parts)
+    :minus(_) => match (parts[0].present, parts[1].present) {
+      (false, _) => "it isn't included: {parts[0].because}"
+      (true, true) => "it's excluded: {parts[1].because}"
+      (true, false) => "it's included, and isn't excluded"
+    }
+    :tagged(filter) => match (facts.tags.has(filter.tag), present) {
+      (false, _) => "it isn't tagged {filter.tag}"
+      (true, false) => "it's tagged {filter.tag}, but {parts[0].because}"
+      (true, true) => "it's tagged {filter.tag}, and {parts[0].because}"
+    }
+    :delay(delay) => {
+      since = delay.of.evaluate(facts).since(now) else return copy parts[0].because
+      end = since + delay.seconds * 1s
+      "it has qualified since {since}, {if present { "and its wait ended at" } else { "but has to wait until" }} {end}"
+    }
+  }
+}
+
+fn pick_sentence(picked: Timeline, now: Moment) -> Text {
+  if picked.since(now) is some(since) { return "the curator picked it at {since}" }
+  last = picked.spans.last() else return "the curator hasn't picked it"
+  "the curator took the pick back at {last.until}"
+}
+
+fn vote_sentence(needed: Int, parts: [Reason]) -> Text {
+  "it's in {parts.count(part => part.present)} of {parts.size}, and needs {needed}"
+}

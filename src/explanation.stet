@@ -65,7 +65,7 @@ pub fn of(state: State, asked: [FeedId], id: ReleaseId, now: Moment) -> Explanat
     "its author withdrew it at {time}"
   } else {
     match asked {
-      [] => "there are no subscriptions"
+      [] => "you subscribe to no feed that exists"
       [only] =>
         "{only} {if present { "has it" } else { "doesn't have it" }}: {feeds[0].reason.because}"
       else => "it's in {supplied_by.size} of these {asked.size} feeds"

@@ -19,6 +19,7 @@ pub fn add_routes(edit router: http.Router<Text>) {
   router.read("GET /feeds", list)
   router.read("GET /feeds/:curator/:name", show)
   router.write("PUT /feeds/:curator/:name", define)
+  router.write("DELETE /feeds/:curator/:name", delete)
 }
 
 // The id of a feed that the change's member may edit. It needn't exist.
@@ -109,6 +110,26 @@ fn define(
 
     reply_for(if is_new { 201 } else { 200 }, id, feed)
   })
+}
+
+fn delete(caller: SignedIn<Text>, request: Request, curator: Name, name: Name) -> Response {
+  database.write(request, caller, (state, tx) => {
+    id = existing(state, own_id(state, tx, curator, name))
+    readers = network.readers(state, id)
+    if not readers.is_empty() {
+      message = "other feeds are made from {id}"
+      return refusal(409, Refusal { error: "in_use", message, feeds: readers })
+    }
+
+    remove(edit state, id)
+    http.empty(204)
+  })
+}
+
+// The feed's entries are cleared by a rebuild, as for any other change to a definition.
+pub fn remove(edit state: State, id: FeedId) {
+  state.feeds.remove(id)
+  _ = state.picks.remove_range(:under(id))
 }
 
 fn check_room(state: State, curator: Name) {

@@ -25,10 +25,17 @@ fn subscribed(state: State, caller: SignedIn<Text>) -> List<FeedId> {
   state.subscriptions.all().under(caller.id).keys().map(((_, feed)) => feed)
 }
 
-data SubscriptionList is Json { feeds: List<FeedId> }
+fn suppliers(state: State, caller: SignedIn<Text>) -> List<FeedId> {
+  subscribed(state, caller).filter(feed => state.feeds.has(feed))
+}
+
+data SubscriptionList is Json { feeds: List<FeedId>, deleted: List<FeedId> }
 
 fn list_subscriptions(caller: SignedIn<Text>, request: Request) -> SubscriptionList {
-  database.read(request, state => SubscriptionList { feeds: subscribed(state, caller) })
+  database.read(request, state => SubscriptionList {
+    feeds: suppliers(state, caller),
+    deleted: subscribed(state, caller).filter(feed => not state.feeds.has(feed)),
+  })
 }
 
 fn subscribe(caller: SignedIn<Text>, request: Request, curator: Name, name: Name) -> Response {
@@ -48,17 +55,17 @@ fn subscribe(caller: SignedIn<Text>, request: Request, curator: Name, name: Name
 
 fn unsubscribe(caller: SignedIn<Text>, request: Request, curator: Name, name: Name) -> Response {
   database.write(request, caller, (state, tx) => {
-    state.subscriptions.remove((tx.user_id, feeds.existing(state, FeedId { curator, name })))
+    state.subscriptions.remove((tx.user_id, FeedId { curator, name }))
     http.empty(204)
   })
 }
 
 fn list_entries(caller: SignedIn<Text>, request: Request, wanted: Wanted) -> EntryPage {
   clock = Clock.now()
-  database.read(request, state => entries.page_of(state, subscribed(state, caller), clock, wanted))
+  database.read(request, state => entries.page_of(state, suppliers(state, caller), clock, wanted))
 }
 
 fn why(caller: SignedIn<Text>, request: Request, release: ReleaseId) -> Response {
   clock = Clock.now()
-  database.read(request, state => entries.why_in(state, subscribed(state, caller), release, clock))
+  database.read(request, state => entries.why_in(state, suppliers(state, caller), release, clock))
 }

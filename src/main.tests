@@ -361,7 +361,7 @@ test "a subscriber can ask why a release is missing, and why it's present" with 
     expect define(ann, "safe", two_of_three).status() == 201
     id = post_release(ann, "1")
     why = "/inbox/why/{id}"
-    expect cy.get(why).text_at("because") == "there are no subscriptions"
+    expect cy.get(why).text_at("because") == "you subscribe to no feed that exists"
     expect cy.get("/inbox/why/unknown").status() == 404
 
     subscribe(cy, "ann/safe")
@@ -387,5 +387,30 @@ test "a subscriber can ask why a release is missing, and why it's present" with 
     expect cy.get(why).text_at("because") == "it's in 1 of these 2 feeds"
     expect ann.post("/releases/{id}/withdraw", "").status() == 200
     expect cy.get(why).text_at("because").starts_with("its author withdrew it at 2027-03-08")
+  })
+}
+
+test "a feed can be deleted once no other is made from it" with scenarios {
+  with_server(() => {
+    (ann, bo) = (curator_with_picks("ann"), sign_up("bo"))
+    id = post_release(ann, "1")
+    expect pick(ann, "picks", id).status() == 204
+    expect define(bo, "copy", same_as("ann/picks")).status() == 201
+    subscribe(bo, "ann/picks")
+    expect bo.delete("/feeds/ann/picks").status() == 403
+
+    refused = ann.delete("/feeds/ann/picks")
+    expect refused.status() == 409 and refused.json_at("feeds") == `["bo/copy"]`
+    expect bo.delete("/feeds/bo/copy").status() == 204
+      and ann.delete("/feeds/ann/picks").status() == 204
+    expect ann.delete("/feeds/ann/picks").status() == 404
+    expect inbox_of(bo).is_empty() and bo.get("/inbox/why/{id}").json_at("present") == "false"
+    expect bo.get("/subscriptions").body == `{"feeds":[],"deleted":["ann/picks"]}`
+
+    // A new feed of that name has the old one's subscribers, but not its picks.
+    expect define(ann, "picks", `"picks"`).status() == 201
+    expect inbox_of(bo).is_empty()
+    expect pick(ann, "picks", id).status() == 204
+    expect inbox_of(bo) == [id]
   })
 }

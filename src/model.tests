@@ -24,6 +24,14 @@ pub fn Model.set_picked(edit self, feed: FeedId, release: Int, is_picked: Bool) 
   @pickings.push(Picking { feed, release, is_picked, at: @now })
 }
 
+// Returns false if another feed is made from this one.
+pub fn Model.delete(edit self, feed: FeedId) -> Bool {
+  if @feeds.any((_, rule) => @leads_to(rule, feed)) { return false }
+  _ = @feeds.swap_remove(feed)
+  @pickings.retain(it => it.feed != feed)
+  true
+}
+
 pub fn Model.has(self, feed: FeedId, release: Int, at: Int) -> Bool {
   @feeds.get(feed) is some(rule) and @passes(rule, feed, release, at)
 }

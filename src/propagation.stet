@@ -51,7 +51,7 @@ pub fn add_jobs(edit router: http.Router<Text>) {
 pub fn follow(before: State, edit after: State, clock: Moment, budget: Budget) {
   var cells = List<Cell>(), redefined = List<FeedId>()
   _ = after.picks.all_changes(before.picks, (cell, _, _) => {
-    cells.push(cell)
+    if after.feeds.has(cell.0) { cells.push(cell) }  // A deleted feed is left to its rebuild.
     true
   })
 

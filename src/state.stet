@@ -87,7 +87,7 @@ pub type State {
   // A pick that has ended is kept, since a delay further on may depend on when it did.
   pub picks: Table<Cell, Timeline, InMemory, PickIndexes> = Table(),
 
-  // By member id and feed.
+  // By member id and feed. One outlasts its feed, so deleting a feed edits nobody else's rows.
   pub subscriptions: Table<(Text, FeedId), Subscription> = Table(),
 
   // These three follow from the others, and only propagation.stet edits them.

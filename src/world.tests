@@ -1,5 +1,6 @@
 // Takes random steps in both the model and a State, with no server around it.
 import random
+import ./feeds
 import ./model { Model, Posted, authors, feed_count, feed_id, tick }
 import ./network
 import ./picks
@@ -34,7 +35,7 @@ pub fn World.step(edit self, edit rng: random.Rng) {
   feed = feed_id(rng.below(feed_count))
   release = rng.below(max_releases)
   can_pick = @model.feeds.has(feed) and release < @model.releases.size
-  match rng.below(20) {
+  match rng.below(21) {
     0..=1 => if @model.releases.size < max_releases {
       @post(authors[rng.below(2)], rng.below(2) == 0)
     }
@@ -49,6 +50,7 @@ pub fn World.step(edit self, edit rng: random.Rng) {
       picks.take_back(edit @state, (feed, release_id(release)), @now())
     }
     14..=16 => @model.now += 1
+    17 => if @model.delete(feed) { feeds.remove(edit @state, feed) }
     else => _ = @run_job(edit rng)
   }
 
@@ -89,14 +91,14 @@ fn World.define(edit self, feed: FeedId, definition: Definition) {
 // Runs one of the background steps that are waiting, and returns false if there are none.
 pub fn World.run_job(edit self, edit rng: random.Rng) -> Bool {
   cells = @state.backlog.all_by(it => it.due.index).keys()
-  feeds = @state.rebuilds.all().keys()
-  if cells.is_empty() and feeds.is_empty() { return false }
+  rebuilds = @state.rebuilds.all().keys()
+  if cells.is_empty() and rebuilds.is_empty() { return false }
 
-  chosen = rng.below(cells.size + feeds.size)
+  chosen = rng.below(cells.size + rebuilds.size)
   if chosen < cells.size {
     propagation.work_on_backlog(edit @state, cells[chosen], @now(), @budget)
   } else {
-    propagation.work_on_rebuild(edit @state, feeds[chosen - cells.size], @now(), @budget)
+    propagation.work_on_rebuild(edit @state, rebuilds[chosen - cells.size], @now(), @budget)
   }
 
   true

@@ -1,10 +1,13 @@
 // These tests run the real server on a simulated network, disk and clock.
 import json
 import tasks
-import server/two_worlds
+import server/access_test { Customer }
+import server/request_search
 import server/scenarios {
-  Reply, TestClient, anonymous, as_user, day, kill, move_clock, start, wait,
+  Reply, TestClient, anonymous, as_user, day, kill, move_clock, power_loss, start, stored_rows,
+  wait,
 }
+import server/two_worlds
 
 fn with_server(scenario: fn()) { scenarios.run(main, scenario) }
 
@@ -413,4 +416,109 @@ test "a feed can be deleted once no other is made from it" with scenarios {
     expect pick(ann, "picks", id).status() == 204
     expect inbox_of(bo) == [id]
   })
+}
+
+test "whatever fails, an acknowledged change is kept, and is in every feed or in none"
+    with scenarios {
+  with_server(() => {
+    (ann, bo) = (curator_with_picks("ann"), sign_up("bo"))
+    (first, second) = (post_release(ann, "1"), post_release(ann, "2"))
+    expect pick(ann, "picks", first).status() == 204
+    expect define(bo, "copy", same_as("ann/picks")).status() == 201
+    subscribe(bo, "bo/copy")
+
+    replies = simulate(() => tasks.map_index(2, task => {
+      if task == 0 {
+        ann.post("/releases/{first}/withdraw", "")
+      } else {
+        pick(ann, "picks", second)
+      }
+    }))
+
+    is_withdrawn = ann.get("/releases/{first}").contains("withdrawn_at")
+    is_picked = ann.get("/feeds/ann/picks/picks").contains(second)
+    if replies[0].end is :status(200) { expect is_withdrawn }
+    if replies[1].end is :status(204) { expect is_picked }
+    for ids in [entries_of("ann/picks"), entries_of("bo/copy"), inbox_of(bo)] {
+      expect ids.has(first) == not is_withdrawn and ids.has(second) == is_picked
+    }
+  })
+}
+
+// Follows the pages to their end.
+fn count_entries(feed: Str) -> Int {
+  var count = 0, from = ""
+  loop {
+    page = anonymous().get("/feeds/{feed}/entries?limit=200&from={from}")
+    count += page.int_at("entries.size")
+    if not page.contains(`"next"`) { return count }
+    from = page.text_at("next")
+  }
+}
+
+test "work that's too much for one change is finished in the background, even after a power loss"
+    with scenarios {
+  set_time_limit(120s)
+  with_server(() => {
+    ann = curator_with_picks("ann")
+    for version in 0..520 { _ = post_release(ann, "{version}") }
+    expect define(ann, "a", same_as("ann/picks")).status() == 201
+    expect define(ann, "b", same_as("ann/a")).status() == 201
+
+    expect define(ann, "picks", `{"author":"ann"}`).status() == 200
+    power_loss()
+    expect not stored_rows("rebuilds").is_empty() and not stored_rows("backlog").is_empty()
+    start([])
+    expect count_entries("ann/b") == 520
+
+    wait(1m)
+    expect stored_rows("rebuilds").is_empty() and stored_rows("backlog").is_empty()
+    expect stored_rows("entries").size == 3 * 520 and count_entries("ann/b") == 520
+  })
+}
+
+const each_term: List<Text> = [
+  `{"author":"NAME"}`,
+  `{"feed":"NAME/picks"}`,
+  `{"any_of":["picks"]}`,
+  `{"all_of":["picks"]}`,
+  `{"at_least":{"count":1,"of":["picks"]}}`,
+  `{"minus":{"from":{"author":"NAME"},"without":{"feed":"NAME/picks"}}}`,
+  `{"tagged":{"tag":"trains","of":"picks"}}`,
+  `{"delay":{"seconds":60,"of":{"feed":"NAME/picks"}}}`,
+]
+
+// The next two tests find each route by themselves, starting from these requests.
+fn set_up_customer(name: Str) -> Customer {
+  (owner, spare) = (curator_with_picks(name), log_in(name))
+  id = post_release(owner, "1")
+  expect pick(owner, "picks", id).status() == 204
+  expect pick(owner, "picks", post_release(owner, "2")).status() == 204
+  for i, term in each_term {
+    expect define(owner, "term-{i}", term.replace("NAME", name)).status() == 201
+  }
+
+  subscribe(owner, "{name}/picks")
+  expect ids_in(owner.get("/inbox?from={owner.get("/inbox?limit=1").text_at("next")}")) == [id]
+  Customer { people: [owner], leavers: [(spare, spare.new_request("POST", "/logout", ""))] }
+}
+
+test "no route lets one member change another's data" with scenarios {
+  set_time_limit(5m)
+
+  // Anyone may read releases and feeds, and name them in a definition, a pick or a subscription.
+  access_test.run(with_server, set_up_customer, [
+    :shared("GET /releases/*"),
+    :shared("GET /feeds/*"),
+    :shared_input("PUT /feeds/:curator/:name", "author"),
+    :shared_input("PUT /feeds/:curator/:name", "feed"),
+    :shared_input("PUT /feeds/:curator/:name/picks/:release", "release"),
+    :shared_input("DELETE /feeds/:curator/:name/picks/:release", "release"),
+    :shared_input("GET /inbox/why/:release", "release"),
+    :shared_input("/subscriptions/:curator/:name", "curator"),
+  ])
+}
+
+test "no sequence of requests breaks a rule" (seed: request_search.Seed) with scenarios {
+  request_search.run(with_server, seed, set_up_customer)
 }

@@ -138,13 +138,15 @@ pub State is saved_state.Stored {
     // Definitions refer to people by name, so whoever took over a name would take over its readers.
     names_are_fixed =
       members.all_changes(before.members, (id, was, _) => was is none and id == tx.user_id)
-    tx.guard_rule("a member chooses their own name, once", names_are_fixed)
+    kept_names_are_fixed = tx.keeps_rule("a member chooses their own name, once", names_are_fixed)
+    proved require kept_names_are_fixed
 
     only_author = releases.all_changes(before.releases, (_, _, row) => {
       row is some(release) and writer == release.author
     })
 
-    tx.guard_rule("only its author posts or withdraws a release", only_author)
+    kept_only_author = tx.keeps_rule("only its author posts or withdraws a release", only_author)
+    proved require kept_only_author
 
     // Curators vouch for a release as it was when they picked it.
     only_withdrawn = releases.all_changes(before.releases, (_, was, row) => match (was, row) {
@@ -153,10 +155,13 @@ pub State is saved_state.Stored {
       (some(earlier), some(later)) => earlier == Release { ..later, withdrawn_at: none }
     })
 
-    tx.guard_rule("a release never changes, except to be withdrawn for good", only_withdrawn)
+    kept_only_withdrawn =
+      tx.keeps_rule("a release never changes, except to be withdrawn for good", only_withdrawn)
+    proved require kept_only_withdrawn
 
     only_curator = feeds.all_changes(before.feeds, (id, _, _) => writer == id.curator)
-    tx.guard_rule("only its curator changes a feed", only_curator)
+    kept_only_curator = tx.keeps_rule("only its curator changes a feed", only_curator)
+    proved require kept_only_curator
 
     // A new loop has to pass through a feed that changed.
     no_loop =
@@ -171,10 +176,13 @@ pub State is saved_state.Stored {
     tx.guard_rule("every feed that a definition names exists", inputs_exist)
 
     only_own_picks = picks.all_changes(before.picks, ((feed, _), _, _) => writer == feed.curator)
-    tx.guard_rule("only its curator picks for a feed", only_own_picks)
+    kept_only_own_picks = tx.keeps_rule("only its curator picks for a feed", only_own_picks)
+    proved require kept_only_own_picks
 
     only_subscriber =
       subscriptions.all_changes(before.subscriptions, ((member, _), _, _) => member == tx.user_id)
-    tx.guard_rule("only its subscriber changes a subscription", only_subscriber)
+    kept_only_subscriber =
+      tx.keeps_rule("only its subscriber changes a subscription", only_subscriber)
+    proved require kept_only_subscriber
   }
 }

@@ -26,13 +26,20 @@ pub fn upstream(state: State, feeds: [FeedId]) -> List<FeedId> {
   order
 }
 
+// A feed that nothing reads is in no loop, so making a new one needs no search.
+fn has_readers(state: State, id: FeedId) -> Bool {
+  state.feeds.count_by(it => it.reads_feed, id) > 0
+}
+
 pub fn depends_on_itself(state: State, id: FeedId) -> Bool {
-  graph.reachable(inputs(state, id), feed => inputs(state, feed)).has(id)
+  has_readers(state, id) and graph.reachable(inputs(state, id), feed => inputs(state, feed)).has(id)
 }
 
 // Returns a shortest loop through this feed, if there is one. It begins and ends with the feed, and
 // each feed in it reads the next.
 pub fn find_loop(state: State, id: FeedId) -> List<FeedId>? {
+  if not has_readers(state, id) { return none }
+
   var read_by = Map<FeedId, FeedId>(), queue = Deque<FeedId>()
   queue.push_back(id)
   while not read_by.has(id) {

@@ -11,9 +11,14 @@ import ./release { ReleaseId }
 import ./releases { PageSize, ReleaseReply }
 import ./state { State, database }
 
+// A read that comes during a large rebuild does that work for itself, so it may need longer.
+pub const may_be_slow = http.Options { slow: :cut }
+
 pub fn add_routes(edit router: http.Router<Text>) {
-  router.read("GET /feeds/:curator/:name/entries", list)
-  router.read("GET /feeds/:curator/:name/why/:release", why)
+  router.with(may_be_slow, group => {
+    group.read("GET /feeds/:curator/:name/entries", list)
+    group.read("GET /feeds/:curator/:name/why/:release", why)
+  })
 }
 
 pub data Wanted is http.Query { from: Position?, limit: PageSize = 50 }

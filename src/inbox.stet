@@ -16,8 +16,10 @@ pub fn add_routes(edit router: http.Router<Text>) {
   router.read("GET /subscriptions", list_subscriptions)
   router.write("PUT /subscriptions/:curator/:name", subscribe)
   router.write("DELETE /subscriptions/:curator/:name", unsubscribe)
-  router.read("GET /inbox", list_entries)
-  router.read("GET /inbox/why/:release", why)
+  router.with(entries.may_be_slow, group => {
+    group.read("GET /inbox", list_entries)
+    group.read("GET /inbox/why/:release", why)
+  })
 }
 
 // This takes the caller, and not an id, so that no route can ask for someone else's.

@@ -92,8 +92,18 @@ fn fill_an_inbox(ann: Member, reader: Member) {
     }
   }
 
+  one_more = ann.api.send("/releases", web.Request {
+    method: "POST",
+    body: :json(`{"addon":"a","version":"1"}`),
+  })
+
+  check(one_more.status() == some(409), "a 5,001st release is refused")
+
   votes = List.filled_by(99, number => feed("left/{number}")).join(",")
   ann.define("wide", "\{\"at_least\":\{\"count\":99,\"of\":[{votes}]}}")
+  too_many = reader.api.send("/subscriptions/ann/wide", web.Request { method: "PUT" })
+  check(too_many.status() == some(409), "a 201st subscription is refused")
+
   ann.withdraw(releases[0])
   check(ann.entries("wide").size == 50, "the widest definition has a full page")
   check(

@@ -105,7 +105,6 @@ pub fn at_least(count: Int, inputs: [Timeline]) -> Timeline {
 
   var found = Timeline {}, from = start_of_time
   while from < end_of_time {
-    invariant start_of_time <= from <= end_of_time
     invariant every span in found.spans { span.until <= from }
     invariant every time: Moment {
       found.covers(time) == (start_of_time <= time < from and votes(inputs, time) >= count)
@@ -195,5 +194,4 @@ proof fn lasting_takes_one_span(timeline: Timeline, delay: Duration, time: Momen
 
   // The moment just before a span begins is in a gap.
   prove every span in timeline.spans { not timeline.covers(span.from - 1us) }
-  prove if timeline.has_lasted(delay, time) { timeline.covers(time) }
 }

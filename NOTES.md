@@ -20,3 +20,31 @@
 5. When I ask why a release is present or missing, the answer agrees with the feed or the inbox.
 6. Nobody else can change my releases, feeds, picks or subscriptions, or see what I subscribe to.
 7. What the service has acknowledged survives a crash.
+
+## Other rules
+- Any member may be an author, a curator and a subscriber. An account can't be renamed or deleted,
+  since definitions refer to people by name.
+- The name of a member, a feed, an add-on or a tag has 1 to 40 of a-z, 0-9, - and _.
+- Each version of an add-on is its own release, and a newer one doesn't replace an older one. An
+  author can't edit a release, or post the same version again, even after withdrawing it.
+- A pick is refused if the release is withdrawn, or the feed's definition has no `"picks"`. A feed
+  keeps its picks when it's redefined, and its list of picks still shows one whose release was withdrawn.
+- Picking again what's already picked doesn't restart a delay. Taking it back and picking it again does.
+- A definition may only name feeds and authors that exist. `at_least` can't list a part twice, or ask
+  for more than it lists.
+- An entry's `since` is when its present stay began under today's definitions and subscriptions. So a
+  new subscription or definition brings in older releases at their own places, and not at the top,
+  and may move an entry across a cursor that a client is holding.
+- Deleting a feed deletes its picks. Its subscriptions are listed as `deleted`, and work again if the
+  curator makes another feed of that name.
+- An explanation covers the nearest 250 feeds, and names the next ones in `unexplained`.
+- The service's time never goes back past its last change. If the machine's clock is set back, delays
+  stand still until it has caught up.
+- Quotas get 409 `quota`. A member may have 5,000 releases, 100 feeds, 50,000 picks and 200
+  subscriptions, and may pick one release for one feed 20 times. Withdrawn releases and picks that
+  were taken back count. The service may have 20,000 feeds.
+- A definition may have 100 terms, nested 16 deep, and a delay may be from a second to 366 days. A
+  release may have 10 tags, 2,000 bytes of notes and an https link of 500. A description has 500 bytes.
+- What others build on my feeds and releases can't stop me changing them, apart from deleting a feed
+  that's in use. A feed that's built to be too expensive fails to be read, with a 5xx, and so do the
+  feeds and inboxes that depend on it.

@@ -1,3 +1,101 @@
 # Feeds made from other feeds
 
-An HTTP service where curators of game add-ons build feeds from each other's feeds.
+An HTTP service where curators of game add-ons build feeds from each other's feeds. Authors post
+releases, curators pick them and combine feeds, and subscribers get one inbox. Anyone can ask why a
+release is present or missing. NOTES.md has the decisions that the spec left open.
+
+    stet build    # writes tmp/main
+    tmp/main      # serves http://127.0.0.1:8080, and saves in data/. Set HOST, PORT or DATA to change those.
+
+## Try it
+
+    url=127.0.0.1:8080
+    field() { sed -E "s/.*\"$1\":\"([^\"]*)\".*/\1/"; }
+    ann="Authorization: Bearer $(curl -s $url/join --json '{"name":"ann","password":"a long password"}' | field token)"
+
+    id=$(curl -s $url/releases -H "$ann" --json '{"addon":"rails","version":"1.0","tags":["trains"]}' | field id)
+    curl -X PUT $url/feeds/ann/best -H "$ann" --json '{"definition":"picks"}'
+    curl -X PUT $url/feeds/ann/settled -H "$ann" --json '{"definition":{"delay":{"seconds":5,"of":{"feed":"ann/best"}}}}'
+    curl -X PUT $url/subscriptions/ann/settled -H "$ann"
+    curl -X PUT $url/feeds/ann/best/picks/$id -H "$ann"
+
+    curl $url/inbox/why/$id -H "$ann"    # it's missing, and has to wait until `arrives_at`
+    sleep 5; curl $url/inbox -H "$ann"   # it's there
+
+    # This is refused: ann/best -> ann/settled -> ann/best
+    curl -X PUT $url/feeds/ann/best -H "$ann" --json '{"definition":{"feed":"ann/settled"}}'
+
+## Definitions
+
+A definition is one of these terms, where each `D` is another.
+
+| Term | It has |
+|-|-|
+| `"picks"` | what the curator has picked for this feed |
+| `{"author": "ann"}` | that author's releases |
+| `{"feed": "ann/best"}` | what that feed has |
+| `{"any_of": [D, …]}`, `{"all_of": [D, …]}` | what any of them has, or all of them |
+| `{"at_least": {"count": 2, "of": [D, …]}}` | what that many of them have |
+| `{"minus": {"from": D, "without": D}}` | what the first has and the second doesn't |
+| `{"tagged": {"tag": "trains", "of": D}}` | those of its releases that have the tag |
+| `{"delay": {"seconds": 604800, "of": D}}` | what it has had for that long, without a break |
+
+So "anything chosen by two of these three, minus that one, after a week's delay" is:
+
+    {"delay": {"seconds": 604800, "of": {"minus": {
+      "from": {"at_least": {"count": 2, "of": [
+        {"feed": "ann/picks"}, {"feed": "bo/picks"}, {"feed": "cy/picks"}]}},
+      "without": {"feed": "di/picks"}}}}}
+
+## Routes
+
+Those marked * need `Authorization: Bearer TOKEN`.
+
+| Route | |
+|-|-|
+| `POST /join`, `POST /login`, `POST /logout`* | The first two take `name` and `password`, and give a `token` |
+| `POST /releases`* | Takes `addon` and `version`, and optionally `tags`, `url` and `notes` |
+| `POST /releases/:id/withdraw`* | Takes it out of every feed, for good |
+| `GET /releases?author=`, `GET /releases/:id` | |
+| `PUT /feeds/:curator/:name`* | Makes or replaces a feed, from a `definition` and an optional `description`. A loop gets 409 `loop`, with the path in `feeds` |
+| `DELETE /feeds/:curator/:name`* | Gets 409 `in_use`, with the readers in `feeds`, while other feeds name it |
+| `GET /feeds?curator=`, `GET /feeds/:curator/:name` | |
+| `PUT`* or `DELETE`* `/feeds/:curator/:name/picks/:release` | Picks a release, or takes the pick back |
+| `GET /feeds/:curator/:name/picks` | |
+| `PUT`* or `DELETE`* `/subscriptions/:curator/:name`, `GET /subscriptions`* | |
+| `GET /feeds/:curator/:name/entries`, `GET /inbox`* | The latest arrival is first. Each has `release`, `since` and `supplied_by` |
+| `GET /feeds/:curator/:name/why/:release`, `GET /inbox/why/:release`* | Gives `present` and `because`, `arrives_at` and `leaves_at` if a delay will change that, and in `feeds` a reason for each term of each feed involved |
+| `GET /healthz` | |
+
+Lists of releases, feeds, picks and entries take `limit` (50, or up to 200) and `from`, which is the
+previous page's `next`. An error is `{"error": CODE, "message": TEXT}`. A write may have an
+`Idempotency-Key` header.
+
+## How it works
+
+For each release, a feed saves a *timeline*: the spans of time in which it has that release, including
+those that a delay has yet to begin (src/timeline.stet). A change works out again just the timelines
+that it affects (src/propagation.stet). If there are too many for one change, the rest are done in the
+background, and reads meanwhile work out what they need for themselves (src/view.stet).
+
+## What's proved, and what isn't
+
+**Proved**
+- Given a release's history and its timelines in the feeds that a definition names, evaluating the
+  definition gives what the table above says, at every moment, and nothing once it's withdrawn.
+- Merging feeds' timelines for an inbox has a release exactly when one of them does.
+- Given the same facts, each term's `present` in an explanation is what that term means.
+- No route or job changes another member's name, releases, feeds, picks or subscriptions, and a
+  release never changes except to be withdrawn for good. This trusts the library's sign-in and store.
+
+**Checked on every change,** which is refused otherwise: no feed depends on itself, and every feed
+that a definition names exists.
+
+**Only tested**
+- That the right facts reach those proved steps. So that whole feeds, inboxes and explanations equal
+  what the definitions produce from scratch is tested, against a plain model, after each step of
+  random histories, with and without background work left over. So are paging, and the loop shown.
+- The wording of explanations, the quotas, and that subscriptions are private.
+- That acknowledged changes survive crashes and disk faults, and that concurrent changes are safe.
+- Size: test/run.stet runs the built server with a million entries, a chain of 2,000 feeds, and
+  definitions that are built to be expensive.

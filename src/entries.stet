@@ -9,6 +9,7 @@ import ./listing { Position }
 import ./names { FeedId, Name }
 import ./release { ReleaseId }
 import ./releases { PageSize, ReleaseReply }
+import ./service_clock { Reading }
 import ./state { State, database }
 
 // A read that comes during a large rebuild does that work for itself, so it may need longer.
@@ -26,7 +27,7 @@ pub data Wanted is http.Query { from: Position?, limit: PageSize = 50 }
 data EntryReply is Json { release: ReleaseReply, since: Moment, supplied_by: List<FeedId> }
 pub data EntryPage is Json { entries: List<EntryReply>, next: Position? }
 
-pub fn page_of(state: State, suppliers: [FeedId], clock: Moment, wanted: Wanted) -> EntryPage {
+pub fn page_of(state: State, suppliers: [FeedId], clock: Reading, wanted: Wanted) -> EntryPage {
   page = listing.page(state, suppliers, state.now(clock), wanted.from, wanted.limit)
   entries = page.items.map(item => {
     Position { since, release: id } = item.position
@@ -38,13 +39,13 @@ pub fn page_of(state: State, suppliers: [FeedId], clock: Moment, wanted: Wanted)
 }
 
 fn list(_: Anyone, request: Request, curator: Name, name: Name, wanted: Wanted) -> EntryPage {
-  clock = Clock.now()
+  clock = service_clock.read()
   database.read(request, state => {
     page_of(state, [feeds.existing(state, FeedId { curator, name })], clock, wanted)
   })
 }
 
-pub fn why_in(state: State, suppliers: [FeedId], release: ReleaseId, clock: Moment) -> Response {
+pub fn why_in(state: State, suppliers: [FeedId], release: ReleaseId, clock: Reading) -> Response {
   if not state.releases.has(release) { fail error.not_found() }
   answer = explanation.of(state, suppliers, release, state.now(clock))
   http.json(200, json.encode_deep(answer) catch _ {
@@ -53,7 +54,7 @@ pub fn why_in(state: State, suppliers: [FeedId], release: ReleaseId, clock: Mome
 }
 
 fn why(_: Anyone, request: Request, curator: Name, name: Name, release: ReleaseId) -> Response {
-  clock = Clock.now()
+  clock = service_clock.read()
   database.read(request, state => {
     why_in(state, [feeds.existing(state, FeedId { curator, name })], release, clock)
   })

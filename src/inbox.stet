@@ -8,6 +8,7 @@ import ./entries { EntryPage, Wanted }
 import ./feeds
 import ./names { FeedId, Name }
 import ./release { ReleaseId }
+import ./service_clock
 import ./state { State, Subscription, database }
 
 const max_subscriptions = 200
@@ -63,11 +64,11 @@ fn unsubscribe(caller: SignedIn<Text>, request: Request, curator: Name, name: Na
 }
 
 fn list_entries(caller: SignedIn<Text>, request: Request, wanted: Wanted) -> EntryPage {
-  clock = Clock.now()
+  clock = service_clock.read()
   database.read(request, state => entries.page_of(state, suppliers(state, caller), clock, wanted))
 }
 
 fn why(caller: SignedIn<Text>, request: Request, release: ReleaseId) -> Response {
-  clock = Clock.now()
+  clock = service_clock.read()
   database.read(request, state => entries.why_in(state, suppliers(state, caller), release, clock))
 }

@@ -16,6 +16,7 @@ import ./inbox
 import ./picks
 import ./propagation
 import ./releases
+import ./service_clock
 import ./state { database }
 
 fn add_routes(edit router: http.Router<Text>) {
@@ -26,6 +27,7 @@ fn add_routes(edit router: http.Router<Text>) {
   entries.add_routes(edit router)
   inbox.add_routes(edit router)
   propagation.add_jobs(edit router)
+  service_clock.add_jobs(edit router)
   router.health("/healthz", () => true)
 }
 
@@ -42,7 +44,7 @@ fn main() {
 
   // Check the settings first, since opening the data may upgrade it, and that can't be undone.
   http_config.validate(host)
-  with saved_state.Store = database.open() {
+  with saved_state.Store = database.open(), service_clock.Latest = service_clock.Mark.new() {
     cores.each(config.core_count(port), _ => {
       http.serve(
         host,

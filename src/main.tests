@@ -268,6 +268,51 @@ test "a withdrawn release stays out, even if the clock is set back" with scenari
   })
 }
 
+// Ann subscribes to "ann/late", which has her picks after an hour's delay.
+fn waiting_for_own_picks() -> TestClient {
+  ann = curator_with_picks("ann")
+  expect define(ann, "late", `{"delay":{"seconds":3600,"of":{"feed":"ann/picks"}}}`).status() == 201
+  subscribe(ann, "ann/late")
+  ann
+}
+
+test "a release whose delay has ended stays, even if the clock is set back" with scenarios {
+  with_server(() => {
+    ann = waiting_for_own_picks()
+    id = post_release(ann, "1")
+    expect pick(ann, "picks", id).status() == 204
+    wait(2h)
+    expect inbox_of(ann) == [id]
+    move_clock(-90m)
+    expect inbox_of(ann) == [id] and entries_of("ann/late") == [id]
+    for path in ["/inbox/why/{id}", "/feeds/ann/late/why/{id}"] {
+      expect ann.get(path).json_at("present") == "true"
+    }
+
+    wait(2s)
+    power_loss()
+    start([])
+    expect inbox_of(ann) == [id]
+  })
+}
+
+test "a delay stands still while the clock catches up, and isn't cut short" with scenarios {
+  with_server(() => {
+    ann = waiting_for_own_picks()
+    id = post_release(ann, "1")
+    wait(5h)
+    expect inbox_of(ann).is_empty()
+    move_clock(-3h)
+    expect pick(ann, "picks", id).status() == 204
+    expect entries_of("ann/picks") == [id] and inbox_of(ann).is_empty()
+
+    wait(3h + 59m)
+    expect inbox_of(ann).is_empty()
+    wait(2m)
+    expect inbox_of(ann) == [id]
+  })
+}
+
 test "entries come in pages, with the latest arrival first" with scenarios {
   with_server(() => {
     ann = curator_with_picks("ann")

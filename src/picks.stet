@@ -7,6 +7,7 @@ import ./feeds
 import ./names { FeedId, Name }
 import ./release { ReleaseId }
 import ./releases { PageSize }
+import ./service_clock
 import ./state { Cell, State, database }
 import ./timeline
 
@@ -25,7 +26,7 @@ data PickReply is Json { release: ReleaseId, since: Moment }
 data PickPage is Json { picks: List<PickReply>, next: Text? }
 
 fn list(_: Anyone, request: Request, curator: Name, name: Name, wanted: Wanted) -> PickPage {
-  clock = Clock.now()
+  clock = service_clock.read()
   database.read(request, state => {
     rows = state.picks.all().under(feeds.existing(state, FeedId { curator, name })).reversed()
     page = rows.page(wanted.from, wanted.limit, ((_, release), picked) => {
@@ -43,6 +44,7 @@ fn add(
   name: Name,
   release: ReleaseId,
 ) -> Response {
+  clock = service_clock.read()
   database.write(request, caller, (state, tx) => {
     id = feeds.own_id(state, tx, curator, name)
     feed = error.found(state.feeds.get(id))
@@ -54,7 +56,8 @@ fn add(
       fail error.conflict("this feed's definition doesn't use picks", code: "no_picks")
     }
 
-    pick(edit state, (id, release), state.now(tx.now))
+    now = state.date_change(tx, clock)
+    pick(edit state, (id, release), now)
     http.empty(204)
   })
 }
@@ -66,10 +69,12 @@ fn remove(
   name: Name,
   release: ReleaseId,
 ) -> Response {
+  clock = service_clock.read()
   database.write(request, caller, (state, tx) => {
     id = feeds.existing(state, feeds.own_id(state, tx, curator, name))
     if not state.releases.has(release) { fail error.not_found() }
-    take_back(edit state, (id, release), state.now(tx.now))
+    now = state.date_change(tx, clock)
+    take_back(edit state, (id, release), now)
     http.empty(204)
   })
 }

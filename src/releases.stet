@@ -5,6 +5,7 @@ import server/http { Anyone, Request, Response, SignedIn }
 import server/verbs { Verbs }
 import ./names { Name }
 import ./release { Link, Notes, Release, ReleaseId, Tags, Version }
+import ./service_clock
 import ./state { database }
 
 const max_releases_per_author = 5_000
@@ -67,6 +68,7 @@ data NewRelease is Json {
 }
 
 fn post(caller: SignedIn<Text>, request: Request, new: NewRelease) -> Response {
+  clock = service_clock.read()
   database.write(request, caller, (state, tx) => {
     author = state.writer(tx)
     if state.releases.count_by(it => it.author, author) >= max_releases_per_author {
@@ -74,7 +76,8 @@ fn post(caller: SignedIn<Text>, request: Request, new: NewRelease) -> Response {
     }
 
     NewRelease { addon, version, tags, url, notes } = new
-    release = Release { author, addon, version, tags, url, notes, posted_at: state.now(tx.now) }
+    posted_at = state.date_change(tx, clock)
+    release = Release { author, addon, version, tags, url, notes, posted_at }
     id = tx.new_id()
     if state.releases.has_conflict(id, release) {
       fail error.conflict("you've already posted that version", code: "version_taken")
@@ -86,6 +89,7 @@ fn post(caller: SignedIn<Text>, request: Request, new: NewRelease) -> Response {
 }
 
 fn withdraw(caller: SignedIn<Text>, request: Request, id: ReleaseId) -> Response {
+  clock = service_clock.read()
   database.write(request, caller, (state, tx) => {
     var release = error.found(state.releases.get(id))
     if release.author != state.writer(tx) {
@@ -93,7 +97,7 @@ fn withdraw(caller: SignedIn<Text>, request: Request, id: ReleaseId) -> Response
     }
 
     if release.withdrawn_at is none {
-      release.withdrawn_at = state.now(tx.now)
+      release.withdrawn_at = state.date_change(tx, clock)
       state.releases.put(id, release)
     }
 

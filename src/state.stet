@@ -6,6 +6,7 @@ import ./names { FeedId, Name }
 import ./network
 import ./propagation
 import ./release { Release, ReleaseId, Version }
+import ./service_clock { Reading }
 import ./timeline { Timeline }
 
 pub data MemberIndexes { name: Index<Name> }
@@ -102,9 +103,15 @@ pub State is store.Tables
 
 pub const database = saved_state.Database<State>.new()
 
-// The time to read or change feeds at. It's never before a saved change, so setting the machine's
-// clock back can't undo a withdrawal.
-pub fn State.now(self, clock: Moment) -> Moment { max(clock, @last_change) }
+// The time to read feeds at. It's never before a saved change, so setting the machine's clock back
+// can't undo a withdrawal, even across a restart.
+pub fn State.now(self, clock: Reading) -> Moment { max(clock.time, @last_change) }
+
+// Returns the time at which this change takes effect, and keeps later reads from being before it.
+pub fn State.date_change(edit self, tx: Tx, clock: Reading) -> Moment {
+  @last_change = max(@now(clock), tx.now)
+  @last_change
+}
 
 // The name of the member that a signed-in route's change is for.
 pub fn State.writer(self, tx: Tx) -> Name {
@@ -115,7 +122,7 @@ pub State is saved_state.Stored {
   keeps_members = true
 
   fn add_to_change(before: State, edit after: State, edit tx: Tx) {
-    after.last_change = before.now(tx.now)
+    after.last_change = max(after.last_change, tx.now)
     propagation.follow(before, edit after, tx.now, propagation.Budget {})
   }
 
@@ -130,7 +137,7 @@ pub State is saved_state.Stored {
       entries: _,
       backlog: _,
       rebuilds: _,
-      last_change: _,
+      last_change,
     } = after
 
     writer = before.members.get(tx.user_id)
@@ -159,6 +166,13 @@ pub State is saved_state.Stored {
       tx.keeps_rule("a release never changes, except to be withdrawn for good", only_withdrawn)
     proved require kept_only_withdrawn
 
+    at_once = releases.all_changes(before.releases, (_, _, row) => {
+      (row?.withdrawn_at else last_change) <= last_change
+    })
+
+    kept_at_once = tx.keeps_rule("a withdrawal takes effect at once", at_once)
+    proved require kept_at_once
+
     only_curator = feeds.all_changes(before.feeds, (id, _, _) => writer == id.curator)
     kept_only_curator = tx.keeps_rule("only its curator changes a feed", only_curator)
     proved require kept_only_curator
@@ -184,5 +198,8 @@ pub State is saved_state.Stored {
     kept_only_subscriber =
       tx.keeps_rule("only its subscriber changes a subscription", only_subscriber)
     proved require kept_only_subscriber
+
+    kept_time_goes_on = tx.keeps_rule("time never goes back", last_change >= before.last_change)
+    proved require kept_time_goes_on
   }
 }

@@ -8,8 +8,9 @@ fn release_by(author: Name, version: Version) -> Release {
 const base = FeedId { curator: "ann", name: "base" }
 const top = FeedId { curator: "ann", name: "top" }
 
+// Its last change is an hour ahead of the clock, as if that had been set back.
 fn sample() -> State {
-  var state = State {}
+  var state = State { last_change: Moment.epoch() + 1h }
   state.members.insert("ann's id", "ann")
   state.members.insert("bo's id", "bo")
   state.releases.insert("live", release_by("ann", "1"))
@@ -87,4 +88,13 @@ test "only its subscriber changes a subscription" {
   expect is_allowed(name, state => state.subscriptions.put(("bo's id", base), Subscription {}))
     == is_subscriber
   expect is_allowed(name, state => state.subscriptions.remove(("bo's id", top))) == is_subscriber
+}
+
+test "a withdrawal takes effect at once" {
+  expect not is_allowed("ann", state => set_withdrawn(edit state, "live", state.last_change + 1us))
+}
+
+test "time never goes back" {
+  expect is_allowed("ann", state => state.last_change += 1us)
+  expect not is_allowed("ann", state => state.last_change -= 1us)
 }

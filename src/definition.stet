@@ -106,16 +106,66 @@ fn Definition.each_term(self, depth: Int, visit: fn(Definition, Int)) {
 // What a definition reads, each once and in the order that it's written.
 pub data Sources { feeds: List<FeedId> = [], authors: List<Name> = [], has_picks: Bool = false }
 
-pub fn Definition.sources(self) -> Sources {
-  var sources = Sources {}
-  @each_term(1, (term, _) => match term {
-    :picks => sources.has_picks = true
-    :author(name) => sources.authors.push_unique(name)
-    :feed(id) => sources.feeds.push_unique(id)
-    :any_of(_) | :all_of(_) | :at_least(_) | :minus(_) | :tagged(_) | :delay(_) => {}
-  })
+// Whether this is `leaf`, or has it somewhere inside. A leaf is "picks", an author or a feed.
+pub spec fn Definition.mentions(self, leaf: Definition) -> Bool {
+  match self {
+    :picks => leaf is :picks
+    :author(name) => leaf is :author(other) and other == name
+    :feed(id) => leaf is :feed(other) and other == id
+    :any_of(parts) | :all_of(parts) => any part in parts { part.mentions(leaf) }
+    :at_least(rule) => any part in rule.of { part.mentions(leaf) }
+    :minus(rule) => rule.from.mentions(leaf) or rule.without.mentions(leaf)
+    :tagged(rule) => rule.of.mentions(leaf)
+    :delay(rule) => rule.of.mentions(leaf)
+  }
+}
 
+pub fn Definition.sources(self) -> Sources {
+  claim every id: FeedId { result.feeds.has(id) == @mentions(:feed(id)) }
+  claim every name: Name { result.authors.has(name) == @mentions(:author(name)) }
+  claim result.has_picks == @mentions(:picks)
+
+  var sources = Sources {}
+  sources.add(self)
   sources
+}
+
+spec fn Sources.has(self, leaf: Definition) -> Bool {
+  (leaf is :picks and @has_picks)
+    or (leaf is :author(name) and @authors.has(name))
+    or (leaf is :feed(id) and @feeds.has(id))
+}
+
+fn Sources.add(edit self, term: Definition) {
+  claim every leaf: Definition { @has(leaf) == ((old self).has(leaf) or term.mentions(leaf)) }
+
+  match term {
+    :picks => @has_picks = true
+    :author(name) => @authors.push_unique(name)
+    :feed(id) => @feeds.push_unique(id)
+    :any_of(parts) | :all_of(parts) => @add_each(parts)
+    :at_least(rule) => @add_each(rule.of)
+    :minus(rule) => {
+      @add(rule.from)
+      @add(rule.without)
+    }
+    :tagged(rule) => @add(rule.of)
+    :delay(rule) => @add(rule.of)
+  }
+}
+
+fn Sources.add_each(edit self, parts: [Definition]) {
+  claim every leaf: Definition {
+    @has(leaf) == ((old self).has(leaf) or any part in parts { part.mentions(leaf) })
+  }
+
+  for done, part in parts {
+    invariant every leaf: Definition {
+      @has(leaf) == ((old self).has(leaf) or any i in 0..done { parts[i].mentions(leaf) })
+    }
+
+    @add(part)
+  }
 }
 
 pub fn Definition.term_count(self) -> Int {

@@ -87,11 +87,8 @@ fn define(
     is_new = not state.feeds.has(id)
     if is_new { check_room(state, curator) }
 
-    feed = Feed { description: new.description, definition: new.definition }
-    state.feeds.put(id, feed)
-
-    // These look at the network as it would be. A refusal discards the edit.
-    if sources.feeds.first_where(input => not state.feeds.has(input)) is some(input) {
+    if sources.feeds.first_where(input => input != id and not state.feeds.has(input))
+        is some(input) {
       return refusal(422, Refusal { error: "no_such_feed", message: "there's no feed {input}" })
     }
 
@@ -103,13 +100,41 @@ fn define(
       })
     }
 
-    if network.find_loop(state, id) is some(path) {
+    feed = Feed { description: new.description, definition: new.definition }
+    if put_unless_loop(edit state, id, feed) is some(path) {
       message = "{id} would depend on itself: {path.map(step => "{step}").join(" -> ")}"
       return refusal(409, Refusal { error: "loop", message, feeds: path })
     }
 
     reply_for(if is_new { 201 } else { 200 }, id, feed)
   })
+}
+
+// Saves the feed, or else returns the loop that it would make.
+pub fn put_unless_loop(edit state: State, id: FeedId, feed: Feed) -> List<FeedId>? {
+  claim if network.has_no_loop(old state) { network.has_no_loop(state) }
+  claim state.feeds.differs_only_at(old state.feeds, id)
+  claim state.feeds.row(id) == if result is none { some(feed) } else { old state.feeds.row(id) }
+
+  // The loop begins and ends with this feed, and each feed in it would read the next.
+  claim if result is some(path) {
+    path.size >= 2 and path[0] == id and path[path.size - 1] == id and every i in 1..path.size {
+      if path[i - 1] == id {
+        feed.definition.mentions(:feed(path[i]))
+      } else {
+        network.reads(old state, path[i - 1], path[i])
+      }
+    }
+  }
+
+  spec before = state
+  previous = state.feeds.get(id)
+  state.feeds.put(id, feed)
+  proof network.new_loop_has_a_changed_feed(before, state)
+  path = try network.find_loop(state, id)
+  if previous is some(row) { state.feeds.put(id, row) } else { state.feeds.remove(id) }
+  proof network.new_loop_has_a_changed_feed(before, state)
+  path
 }
 
 fn delete(caller: SignedIn<Text>, request: Request, curator: Name, name: Name) -> Response {

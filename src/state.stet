@@ -33,10 +33,36 @@ pub data FeedIndexes { curator: Index<Name>, reads_feed: Index<FeedId>, reads_au
 
 pub FeedIndexes is store.Indexes<FeedId, Feed> {
   fn add_keys(edit self, id: FeedId, feed: Feed) {
+    claim every key: Name {
+      @curator.has(key) == ((old @curator).has(key) or key == id.curator)
+    }
+
+    claim every key: FeedId {
+      @reads_feed.has(key) == ((old @reads_feed).has(key) or feed.definition.mentions(:feed(key)))
+    }
+
+    claim every key: Name {
+      @reads_author.has(key)
+        == ((old @reads_author).has(key) or feed.definition.mentions(:author(key)))
+    }
+
     @curator.add(id.curator)
     sources = feed.definition.sources()
-    for input in sources.feeds { @reads_feed.add(input) }
-    for name in sources.authors { @reads_author.add(name) }
+    for done, input in sources.feeds {
+      invariant every key: FeedId {
+        @reads_feed.has(key) == ((old @reads_feed).has(key) or sources.feeds[..done].has(key))
+      }
+
+      @reads_feed.add(input)
+    }
+
+    for done, name in sources.authors {
+      invariant every key: Name {
+        @reads_author.has(key) == ((old @reads_author).has(key) or sources.authors[..done].has(key))
+      }
+
+      @reads_author.add(name)
+    }
   }
 }
 
@@ -178,9 +204,11 @@ pub State is saved_state.Stored {
     proved require kept_only_curator
 
     // A new loop has to pass through a feed that changed.
-    no_loop =
-      feeds.all_changes(before.feeds, (id, _, _) => not network.depends_on_itself(after, id))
+    no_loop = feeds.all_changes(before.feeds, (id, _, _) => network.find_loop(after, id) is none)
     tx.guard_rule("no feed depends on itself", no_loop)
+    if not tx.skips_proof {
+      proved require if network.has_no_loop(before) { network.has_no_loop(after) }
+    }
 
     inputs_exist = feeds.all_changes(before.feeds, (id, _, row) => match row {
       some(feed) => feed.definition.sources().feeds.all(input => feeds.has(input))

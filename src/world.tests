@@ -76,8 +76,6 @@ fn World.define(edit self, feed: FeedId, definition: Definition) {
   var changed = copy @state
   changed.feeds.put(feed, Feed { definition })
   would_loop = @model.leads_to(definition, feed)
-  expect network.depends_on_itself(changed, feed) == would_loop
-
   if network.find_loop(changed, feed) is some(path) {
     expect would_loop and path.size >= 2 and path.first() == feed and path.last() == feed
     for i in 1..path.size { expect network.inputs(changed, path[i - 1]).has(path[i]) }

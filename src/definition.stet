@@ -28,6 +28,39 @@ pub data Delay { seconds: DelaySeconds, of: Definition }
 pub const max_terms = 100
 pub const max_nesting = 16
 
+// The number of terms, for proofs by induction.
+pub spec fn Definition.weight(self) -> Int {
+  claim result >= 1
+
+  match self {
+    :picks | :author(_) | :feed(_) => 1
+    :any_of(parts) | :all_of(parts) => 1 + parts.sum(part => part.weight())
+    :at_least(rule) => 1 + rule.of.sum(part => part.weight())
+    :minus(rule) => 1 + rule.from.weight() + rule.without.weight()
+    :tagged(rule) => 1 + rule.of.weight()
+    :delay(rule) => 1 + rule.of.weight()
+  }
+}
+
+// The terms that are directly inside this one, in the order that they're written.
+pub spec fn Definition.parts(self) -> [Definition] {
+  claim every part in result { part.weight() < @weight() }
+  claim every part in result {
+    every leaf: Definition {
+      if part.mentions(leaf) { @mentions(leaf) }
+    }
+  }
+
+  match self {
+    :picks | :author(_) | :feed(_) => []
+    :any_of(parts) | :all_of(parts) => parts
+    :at_least(rule) => rule.of
+    :minus(rule) => [rule.from, rule.without]
+    :tagged(rule) => [rule.of]
+    :delay(rule) => [rule.of]
+  }
+}
+
 // All that a definition can depend on, for one release in one feed.
 pub data Facts {
   author: Name,

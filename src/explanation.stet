@@ -48,7 +48,7 @@ pub fn of(state: State, asked: [FeedId], id: ReleaseId, now: Moment) -> Explanat
   while feeds.size < min(order.size, max_feeds_explained) {
     feed = order[feeds.size]
     current = recipe.of(state, feed) else panic("only feeds that exist are read")
-    facts = current.facts(state, id, input => seen.entry(state, input, id))
+    facts = current.facts(state, seen, id)
     feeds.push(FeedReason { feed, reason: reason_for(current.definition, facts, now) })
     for input in current.sources.feeds {
       if not named.has(input) { order.push(input) }

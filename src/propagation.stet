@@ -10,12 +10,14 @@
 import system
 import server/http
 import server/jobs
+import ./consistency
 import ./names { FeedId }
 import ./network
 import ./recipe
 import ./release { ReleaseId }
 import ./state { Cell, Rebuild, State, Waiting, database }
 import ./timeline { Timeline }
+import ./view
 
 pub data Budget {
   effort: Int = 200_000,  // for one change, in which a table lookup counts as `lookup_effort`
@@ -170,9 +172,21 @@ fn settle(edit state: State, cells: [Cell], clock: Moment, budget: Budget) {
 
 // Returns the cell's timeline, and about how much effort that took.
 fn work_out(state: State, cell: Cell) -> (Timeline, Int) {
+  claim every time: Moment {
+    result.0.covers(time) == consistency.should_have(state, view.as_saved(), cell.0, cell.1, time)
+  }
+
   (feed, release) = cell
   current = recipe.of(state, feed) else return (timeline.empty(), lookup_effort)
-  facts = current.facts(state, release, input => saved_entry(state, (input, release)))
+  facts = current.facts(state, view.as_saved(), release)
+  proof consistency.true_facts_give_the_same(
+    facts,
+    state,
+    view.as_saved(),
+    current.definition,
+    feed,
+    release,
+  )
 
   var spans = facts.picked.spans.size
   for _, entry in facts.feeds { spans += entry.spans.size }

@@ -31,13 +31,14 @@ pub data Release {
 }
 
 pub fn Release.published(self) -> Timeline {
-  claim every time: Moment {
-    result.covers(time)
-      == (@posted_at <= time < timeline.end_of_time and not @is_withdrawn_by(time))
-  }
+  claim every time: Moment { result.covers(time) == @is_out(time) }
 
   posted = timeline.starting(@posted_at)
   posted.ended_at(@withdrawn_at else return posted)
+}
+
+pub spec fn Release.is_out(self, time: Moment) -> Bool {
+  @posted_at <= time < timeline.end_of_time and not @is_withdrawn_by(time)
 }
 
 pub spec fn Release.is_withdrawn_by(self, time: Moment) -> Bool {

@@ -10,6 +10,18 @@ import ./timeline { Timeline }
 // The true timelines of the cells whose saved entries are wrong. Usually there are none.
 pub type View { corrections: Map<FeedId, Map<ReleaseId, Timeline>> = Map() }
 
+// The entries just as they're saved.
+pub fn as_saved() -> View { View {} }
+
+pub spec fn View.shows(self, state: State, feed: FeedId, release: ReleaseId, time: Moment) -> Bool {
+  (@correction(feed, release) else state.entries.row((feed, release))) is some(entry)
+    and entry.covers(time)
+}
+
+pub spec fn View.correction(self, feed: FeedId, release: ReleaseId) -> Timeline? {
+  (try @corrections.get(feed)).get(release)
+}
+
 // A view of every release in these feeds, and in the feeds that they depend on.
 pub fn of_feeds(state: State, feeds: [FeedId]) -> View {
   correct(state, feeds, feed => propagation.unsettled(state, feed))
@@ -30,7 +42,7 @@ fn correct(state: State, feeds: [FeedId], unsettled_in: fn(FeedId) -> List<Relea
     for input in current.sources.feeds { doubtful.extend(view.corrected(input)) }
 
     for release in doubtful {
-      facts = current.facts(state, release, input => view.entry(state, input, release))
+      facts = current.facts(state, view, release)
       entry = current.definition.evaluate(facts)
       if entry != propagation.saved_entry(state, (feed, release)) {
         view.corrections.get_or_insert(feed, Map())[release] = entry
@@ -42,6 +54,8 @@ fn correct(state: State, feeds: [FeedId], unsettled_in: fn(FeedId) -> List<Relea
 }
 
 pub fn View.entry(self, state: State, feed: FeedId, release: ReleaseId) -> Timeline {
+  claim every time: Moment { result.covers(time) == @shows(state, feed, release, time) }
+
   if @corrections.get(feed)?.get(release) is some(entry) { return entry }
   propagation.saved_entry(state, (feed, release))
 }

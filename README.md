@@ -83,6 +83,15 @@ background, and reads meanwhile work out what they need for themselves (src/view
 **Proved**
 - Given a release's history and its timelines in the feeds that a definition names, evaluating the
   definition gives what the table above says, at every moment, and nothing once it's withdrawn.
+- When a feed's entry for a release is worked out, it's from that release, its picks and the saved
+  entries of just the feeds that the definition names.
+- Passing a change on loses no work: given every entry that the change touched, each entry then
+  follows from those that it reads, or is waiting for background work. Finding the entries that were
+  touched, and a rebuild's next batch, are only tested.
+- The search for a loop refuses a definition exactly when it would make one. The loop that it gives
+  begins and ends with the feed, and each feed in it would read the next. No route or job saves a
+  loop. That the search ends, and that the reply shows its loop, are only tested.
+- The saved time never goes back, and no withdrawal is dated after it.
 - Merging feeds' timelines for an inbox has a release exactly when one of them does.
 - Given the same facts, each term's `present` in an explanation is what that term means.
 - No route or job changes another member's name, releases, feeds, picks or subscriptions, and a
@@ -92,9 +101,10 @@ background, and reads meanwhile work out what they need for themselves (src/view
 that a definition names exists.
 
 **Only tested**
-- That the right facts reach those proved steps. So that whole feeds, inboxes and explanations equal
+- Reading past unfinished work, and an explanation's `parts` and its own fields. That whole feeds, inboxes and explanations equal
   what the definitions produce from scratch is tested, against a plain model, after each step of
-  random histories, with and without background work left over. So are paging, and the loop shown.
+  random histories, with and without background work left over. So is paging.
+- That delays stand still when the clock is set back, also across a restart.
 - The wording of explanations, the quotas, and that subscriptions are private.
 - That acknowledged changes survive crashes and disk faults, and that concurrent changes are safe.
 - Size: test/run.stet runs the built server with a million entries, a chain of 2,000 feeds, and

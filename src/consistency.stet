@@ -153,6 +153,32 @@ proof fn same_sources_give_the_same(
   }
 }
 
+// An entry is consistent if it was worked out earlier, and nothing that it reads has changed since.
+pub proof fn becomes_consistent(
+  before: State,
+  was_seen: View,
+  after: State,
+  seen: View,
+  feed: FeedId,
+  id: ReleaseId,
+) {
+  require every time: Moment {
+    seen.shows(after, feed, id, time) == should_have(before, was_seen, feed, id, time)
+  }
+
+  require after.feeds.row(feed)?.definition == before.feeds.row(feed)?.definition
+  require if before.feeds.row(feed) is some(row) {
+    has_same_sources(before, was_seen, after, seen, row.definition, feed, id)
+  }
+
+  claim is_consistent(after, seen, feed, id)
+
+  unfold is_consistent(after, seen, feed, id)
+  if before.feeds.row(feed) is some(row) {
+    same_sources_give_the_same(before, was_seen, after, seen, row.definition, feed, id)
+  }
+}
+
 // An entry stays consistent while neither it, its definition nor anything that it reads changes.
 pub proof fn stays_consistent(
   before: State,
@@ -175,44 +201,5 @@ pub proof fn stays_consistent(
   claim is_consistent(after, seen, feed, id)
 
   unfold is_consistent(before, was_seen, feed, id)
-  unfold is_consistent(after, seen, feed, id)
-  if before.feeds.row(feed) is some(row) {
-    same_sources_give_the_same(before, was_seen, after, seen, row.definition, feed, id)
-  }
-}
-
-// The release isn't picked, isn't by an author that the term names, and is in no feed that it
-// names.
-pub spec fn has_no_source(
-  state: State,
-  seen: View,
-  term: Definition,
-  feed: FeedId,
-  id: ReleaseId,
-) -> Bool {
-  state.picks.row((feed, id)) is none
-    and not (state.releases.row(id) is some(release) and term.mentions(:author(release.author)))
-    and every input: FeedId {
-      every time: Moment {
-        not (term.mentions(:feed(input)) and seen.shows(state, input, id, time))
-      }
-    }
-}
-
-pub proof fn nothing_comes_from_nowhere(
-  state: State,
-  seen: View,
-  term: Definition,
-  feed: FeedId,
-  id: ReleaseId,
-) {
-  require has_no_source(state, seen, term, feed, id)
-  decreases term.weight()
-  claim every time: Moment { not gives(state, seen, term, feed, id, time) } by { cases term }
-
-  prove every part in term.parts() {
-    every time: Moment { not gives(state, seen, part, feed, id, time) }
-  } by {
-    nothing_comes_from_nowhere(state, seen, part, feed, id)
-  }
+  becomes_consistent(before, was_seen, after, seen, feed, id)
 }

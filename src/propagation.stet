@@ -30,6 +30,30 @@ pub data Budget {
 
 const lookup_effort = 20
 
+pub spec fn is_settled(state: State, feed: FeedId, id: ReleaseId) -> Bool {
+  consistency.is_consistent(state, view.as_saved(), feed, id)
+}
+
+spec fn is_tracked(state: State, feed: FeedId, id: ReleaseId) -> Bool {
+  is_settled(state, feed, id)
+    or state.backlog.row((feed, id)) is not none
+    or (state.rebuilds.row(feed) is some(rebuild) and id > rebuild.done)
+}
+
+// Each saved entry follows from those that it reads, or else there's work waiting for it.
+pub spec fn no_work_is_lost(state: State) -> Bool {
+  every feed: FeedId {
+    every id: ReleaseId { is_tracked(state, feed, id) }
+  }
+}
+
+// The same, apart from these cells.
+spec fn tracks_all_but(state: State, cells: [Cell]) -> Bool {
+  every feed: FeedId {
+    every id: ReleaseId { is_tracked(state, feed, id) or cells.has((feed, id)) }
+  }
+}
+
 pub fn add_jobs(edit router: http.Router<Text>) {
   router.background(
     () => jobs.when_due(
@@ -78,6 +102,8 @@ pub fn follow(before: State, edit after: State, clock: Moment, budget: Budget) {
 }
 
 pub fn work_on_backlog(edit state: State, first: Cell, clock: Moment, budget: Budget) {
+  claim if no_work_is_lost(old state) { no_work_is_lost(state) }
+
   others = state.backlog.all_by(it => it.due.index).limit(budget.batch).keys()
   settle(edit state, [first] + others, clock, budget)
 }
@@ -142,32 +168,94 @@ fn candidates(state: State, feed: FeedId, done: ReleaseId, limit: Int) -> List<R
 // Works out these cells, and then the readers of any that change, until the budget is spent. It
 // always does the first. The rest go to the backlog.
 fn settle(edit state: State, cells: [Cell], clock: Moment, budget: Budget) {
+  spec was_tracked = tracks_all_but(old state, cells)
+  claim if was_tracked { no_work_is_lost(state) }
+
   var queue = Queue {}, spent = 0
   for cell in cells { queue.add(cell) }
   while spent < budget.effort and queue.next() is some(cell) {
-    (entry, effort) = work_out(state, cell)
-    spent += effort
-    if entry.spans.size > budget.max_spans {
-      state.backlog.put(cell, Waiting { due: none })
-      continue
-    }
+    invariant if was_tracked { queue.has_the_rest(state) }
 
-    state.backlog.remove(cell)
-    if entry == saved_entry(state, cell) { continue }
-    if entry.is_empty() { state.entries.remove(cell) } else { state.entries.put(cell, entry) }
-
-    (feed, release) = cell
-    for reader in network.readers(state, feed) {
-      queue.add((reader, release))
-      spent += lookup_effort
-    }
+    spent += settle_one(edit state, edit queue, cell, budget)
   }
 
   while queue.next() is some(cell) {
-    if state.backlog.get(cell)?.due is none {
-      state.backlog.put(cell, Waiting { due: soon(clock) })
+    invariant if was_tracked { queue.has_the_rest(state) }
+
+    if state.backlog.get(cell)?.due is none { put_off(edit state, cell, soon(clock)) }
+  }
+}
+
+// Works out a cell, and queues its readers if it has changed. Returns the effort that took.
+fn settle_one(edit state: State, edit queue: Queue, cell: Cell, budget: Budget) -> Int {
+  claim every feed: FeedId {
+    every id: ReleaseId {
+      if (feed, id) == cell
+          or is_tracked(old state, feed, id)
+          or (old queue).waiting.has((feed, id)) {
+        is_tracked(state, feed, id) or queue.waiting.has((feed, id))
+      }
     }
   }
+
+  (entry, effort) = work_out(state, cell)
+  if entry.spans.size > budget.max_spans {
+    put_off(edit state, cell, none)
+    return effort
+  }
+
+  (feed, release) = cell
+  if not save(edit state, cell, entry) { return effort }
+
+  readers = network.readers(state, feed)
+  for done, reader in readers {
+    invariant every i in 0..done { queue.waiting.has((readers[i], release)) }
+    invariant every other: Cell {
+      if (old queue).waiting.has(other) { queue.waiting.has(other) }
+    }
+
+    queue.add((reader, release))
+  }
+
+  effort + readers.size * lookup_effort
+}
+
+// Saves a cell's entry and takes it off the backlog. Returns whether the entry changed.
+fn save(edit state: State, cell: Cell, take entry: Timeline) -> Bool {
+  proved require every time: Moment {
+    entry.covers(time) == consistency.should_have(state, view.as_saved(), cell.0, cell.1, time)
+  }
+
+  claim every feed: FeedId {
+    every id: ReleaseId {
+      if (feed, id) == cell or is_tracked(old state, feed, id) {
+        is_tracked(state, feed, id)
+          or (result and id == cell.1 and network.reads(state, feed, cell.0))
+      }
+    }
+  }
+
+  spec before = state
+  state.backlog.remove(cell)
+  has_changed = entry != saved_entry(state, cell)
+  if has_changed {
+    if entry.is_empty() { state.entries.remove(cell) } else { state.entries.put(cell, entry) }
+  }
+
+  proof saving_settles(before, state, cell.0, cell.1, has_changed)
+  has_changed
+}
+
+fn put_off(edit state: State, cell: Cell, due: Moment?) {
+  claim every feed: FeedId {
+    every id: ReleaseId {
+      if (feed, id) == cell or is_tracked(old state, feed, id) { is_tracked(state, feed, id) }
+    }
+  }
+
+  spec before = state
+  state.backlog.put(cell, Waiting { due })
+  proof untouched_cells_stay_settled(before, state)
 }
 
 // Returns the cell's timeline, and about how much effort that took.
@@ -204,15 +292,79 @@ fn soon(clock: Moment) -> Moment { clock + 1ms }
 
 // Cells in the order that they were added. One that's already waiting isn't added again.
 type Queue { order: Deque<Cell> = Deque(), waiting: Set<Cell> = Set() }
+  claim every cell in @waiting { @order.items().has(cell) }
+
+spec fn Queue.has_the_rest(self, state: State) -> Bool {
+  every feed: FeedId {
+    every id: ReleaseId { is_tracked(state, feed, id) or @waiting.has((feed, id)) }
+  }
+}
 
 fn Queue.add(edit self, cell: Cell) {
+  claim every other: Cell {
+    @waiting.has(other) == (other == cell or (old @waiting).has(other))
+  }
+
   if @waiting.has(cell) { return }
   @waiting.add(cell)
   @order.push_back(cell)
 }
 
 fn Queue.next(edit self) -> Cell? {
+  claim every other: Cell {
+    if (old @waiting).has(other) {
+      result is some(taken) and (other == taken or @waiting.has(other))
+    }
+  }
+
   cell = try @order.pop_front()
   _ = @waiting.swap_remove(cell)
   cell
+}
+
+proof fn untouched_cells_stay_settled(before: State, after: State) {
+  require identical(before.entries, after.entries) and identical(before.feeds, after.feeds)
+  require identical(before.releases, after.releases) and identical(before.picks, after.picks)
+  claim every feed: FeedId {
+    every id: ReleaseId {
+      if is_settled(before, feed, id) { is_settled(after, feed, id) }
+    }
+  } by {
+    consistency.stays_consistent(before, view.as_saved(), after, view.as_saved(), feed, id)
+  }
+}
+
+// Saving what a cell should have settles it, and can only unsettle its readers.
+proof fn saving_settles(
+  before: State,
+  after: State,
+  saved: FeedId,
+  release: ReleaseId,
+  has_changed: Bool,
+) {
+  spec seen = view.as_saved()
+
+  require identical(before.feeds, after.feeds)
+  require identical(before.releases, after.releases) and identical(before.picks, after.picks)
+  require every cell: Cell {
+    (has_changed and cell == (saved, release))
+      or after.entries.row(cell) == before.entries.row(cell)
+  }
+
+  require every time: Moment {
+    seen.shows(after, saved, release, time)
+      == consistency.should_have(before, seen, saved, release, time)
+  }
+
+  claim every feed: FeedId {
+    every id: ReleaseId {
+      if ((feed == saved and id == release) or is_settled(before, feed, id))
+          and not (has_changed and id == release and network.reads(after, feed, saved)) {
+        is_settled(after, feed, id)
+      }
+    }
+  } by {
+    unfold consistency.is_consistent(before, seen, feed, id)
+    consistency.becomes_consistent(before, seen, after, seen, feed, id)
+  }
 }

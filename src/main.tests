@@ -567,3 +567,20 @@ test "no route lets one member change another's data" with scenarios {
 test "no sequence of requests breaks a rule" (seed: request_search.Seed) with scenarios {
   request_search.run(with_server, seed, set_up_customer)
 }
+
+// The access test reports a case of `definition` that it couldn't get to work. What it makes up for
+// a term inside another, as in any_of, isn't a term, and rightly gets 400. This covers every case.
+test "no kind of term lets one member define another's feed" with scenarios {
+  with_server(() => {
+    (ann, bo) = (curator_with_picks("ann"), sign_up("bo"))
+    expect define(ann, "a", `{"any_of":["picks","picks"]}`).status() == 201
+    for term in each_term + [`"picks"`] {
+      body = "\{\"definition\":{term.replace("NAME", "ann")}}"
+      before = ann.get("/feeds/ann/a").body
+      expect bo.put("/feeds/ann/a", body).status() == 403
+      expect anonymous().put("/feeds/ann/a", body).status() == 401
+      expect ann.get("/feeds/ann/a").body == before
+      expect ann.put("/feeds/ann/a", body).status() == 200
+    }
+  })
+}

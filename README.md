@@ -104,6 +104,7 @@ that a definition names exists.
 - Reading past unfinished work, and an explanation's `parts` and its own fields. That whole feeds, inboxes and explanations equal
   what the definitions produce from scratch is tested, against a plain model, after each step of
   random histories, with and without background work left over. So is paging.
+- That the routes agree with that model, over random histories of a dozen releases or more.
 - That delays stand still when the clock is set back, also across a restart.
 - The wording of explanations, the quotas, and that subscriptions are private.
 - That acknowledged changes survive crashes and disk faults, and that concurrent changes are safe.

@@ -1,5 +1,6 @@
 // These tests run the real server on a simulated network, disk and clock.
 import json
+import random
 import tasks
 import server/access_test { Customer }
 import server/request_search
@@ -8,6 +9,8 @@ import server/scenarios {
   wait,
 }
 import server/two_worlds
+import ./model { Model, Posted }
+import ./names { FeedId }
 
 fn with_server(scenario: fn()) { scenarios.run(main, scenario) }
 
@@ -581,6 +584,111 @@ test "no kind of term lets one member define another's feed" with scenarios {
       expect anonymous().put("/feeds/ann/a", body).status() == 401
       expect ann.get("/feeds/ann/a").body == before
       expect ann.put("/feeds/ann/a", body).status() == 200
+    }
+  })
+}
+
+// A history that's made through the routes, and in the model. The first member is the subscriber.
+data History {
+  members: List<TestClient>,
+  plain: Model = Model {},
+  ids: List<Text> = [],
+  subscribed: List<FeedId> = [],
+}
+
+fn History.post(edit self, who: Int, has_tag: Bool) {
+  tags: List<Text> = if has_tag { ["trains"] } else { [] }
+  body = json.object().put("addon", "a").put("version", "{@ids.size}").put("tags", tags).finish()
+  @ids.push(@members[who].post("/releases", body).text_at("id"))
+  @plain.releases.push(Posted { author: model.authors[who], has_tag, at: @plain.now })
+}
+
+fn History.step(edit self, edit rng: random.Rng) {
+  (number, release) = (rng.below(model.feed_count), rng.below(@ids.size))
+  (feed, curator) = (model.feed_id(number), copy @members[number % 2])
+  exists = @plain.feeds.has(feed)
+  match rng.below(16) {
+    0 => @post(rng.below(2), rng.below(2) == 0)
+    1 => {
+      author = if @plain.releases[release].author == "ann" { 0 } else { 1 }
+      expect @members[author].post("/releases/{@ids[release]}/withdraw", "").status() == 200
+      @plain.releases[release].withdrawn = @plain.releases[release].withdrawn else @plain.now
+    }
+    2..=5 => {
+      rule = model.random_definition(edit rng, @plain.feeds.keys())
+      reply = define(curator, feed.name, json.encode_deep(rule))
+      if @plain.leads_to(rule, feed) {
+        expect reply.text_at("error") == "loop"
+      } else {
+        expect reply.status() == if exists { 200 } else { 201 }
+        @plain.feeds[feed] = rule
+      }
+    }
+    6..=10 => {
+      may_pick = exists
+        and @plain.releases[release].withdrawn is none
+        and json.encode_deep(@plain.feeds[feed]).contains(`"picks"`)
+      expect (pick(curator, feed.name, @ids[release]).status() == 204) == may_pick
+      if may_pick { @plain.set_picked(feed, release, true) }
+    }
+    11 => if exists {
+      expect take_back(curator, feed.name, @ids[release]).status() == 204
+      @plain.set_picked(feed, release, false)
+    }
+    12 => if exists {
+      status = if @plain.delete(feed) { 204 } else { 409 }
+      expect curator.delete("/feeds/{feed}").status() == status
+    }
+    13 => {
+      expect @members[0].delete("/subscriptions/{feed}").status() == 204
+      @subscribed.retain(other => other != feed)
+    }
+    else => if exists {
+      subscribe(@members[0], "{feed}")
+      @subscribed.push_unique(feed)
+    }
+  }
+}
+
+// Compares every page of a list, and one release's explanation, with the model.
+fn History.compare(self, suppliers: [FeedId], list: Str, why: Str, release: Int) {
+  var listed = List<Text>(), from = ""
+  loop {
+    page = @members[0].get("{list}?limit=5&from={from}")
+    listed.append(ids_in(page))
+    if not page.contains(`"next"`) { break }
+    from = page.text_at("next")
+  }
+
+  expect listed == @plain.supplied(suppliers).map(it => copy @ids[it.1])
+  expect @members[0].get("{why}/{@ids[release]}").json_at("present")
+    == "{listed.has(@ids[release])}"
+}
+
+// Starts a tick, and sets the clock back so that the service's time stands still during it. Ticks
+// are a little over the model's, so a delay of whole ticks ends just before one starts.
+fn History.freeze_time(self) {
+  move_clock(model.tick + 11m)
+  _ = inbox_of(@members[0])
+  move_clock(-10m)
+}
+
+test "through the routes, feeds and inboxes are what the model makes from scratch" (seed: u32)
+    with scenarios {
+  set_time_limit(5m)
+  with_server(() => {
+    var rng = random.new(seed), run = History { members: [sign_up("ann"), sign_up("bo")] }
+    run.freeze_time()
+    for _ in 0..12 { run.post(rng.below(2), rng.below(2) == 0) }
+    for _ in 0..5 {
+      for _ in 0..14 { run.step(edit rng) }
+      run.compare(run.subscribed, "/inbox", "/inbox/why", rng.below(run.ids.size))
+      for feed in run.plain.feeds.keys() {
+        run.compare([feed], "/feeds/{feed}/entries", "/feeds/{feed}/why", rng.below(run.ids.size))
+      }
+
+      run.freeze_time()
+      run.plain.now += 1
     }
   })
 }

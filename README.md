@@ -93,7 +93,9 @@ background, and reads meanwhile work out what they need for themselves (src/view
   loop. That the search ends, and that the reply shows its loop, are only tested.
 - The saved time never goes back, and no withdrawal is dated after it.
 - Merging feeds' timelines for an inbox has a release exactly when one of them does.
-- Given the same facts, each term's `present` in an explanation is what that term means.
+- Given the same facts, each term's `present` in an explanation is what that term means, and
+  its `parts` are the terms inside it, in order. The answer is `present` exactly when `supplied_by`
+  names a feed, and its `arrives_at` and `leaves_at` are in the future.
 - No route or job changes another member's name, releases, feeds, picks or subscriptions, and a
   release never changes except to be withdrawn for good. This trusts the library's sign-in and store.
 
@@ -101,7 +103,7 @@ background, and reads meanwhile work out what they need for themselves (src/view
 that a definition names exists.
 
 **Only tested**
-- Reading past unfinished work, and an explanation's `parts` and its own fields. That whole feeds, inboxes and explanations equal
+- Reading past unfinished work, and an explanation's exact suppliers and times. That whole feeds, inboxes and explanations equal
   what the definitions produce from scratch is tested, against a plain model, after each step of
   random histories, with and without background work left over. So is paging.
 - That the routes agree with that model, over random histories of a dozen releases or more.

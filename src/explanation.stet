@@ -43,6 +43,11 @@ pub data Reason {
 
 // Explains what these feeds supply between them.
 pub fn of(state: State, asked: [FeedId], id: ReleaseId, now: Moment) -> Explanation {
+  claim result.present == not result.supplied_by.is_empty()
+  claim every feed in result.supplied_by { asked.has(feed) }
+  claim if result.arrives_at is some(time) { not result.present and time > now }
+  claim if result.leaves_at is some(time) { time > now }
+
   seen = view.of_release(state, asked, id)
   var named = Set.of(asked), order = copy asked, feeds = List<FeedReason>()
   while feeds.size < min(order.size, max_feeds_explained) {
@@ -87,6 +92,10 @@ pub fn of(state: State, asked: [FeedId], id: ReleaseId, now: Moment) -> Explanat
 
 fn reason_for(rule: Definition, facts: Facts, now: Moment) -> Reason {
   claim result.present == rule.admits(facts, now)
+  claim (result.parts?.size else 0) == rule.parts().size
+  claim if result.parts is some(reasons) {
+    every i, part in rule.parts() { reasons.get(i)?.present == part.admits(facts, now) }
+  }
 
   parts = match rule {
     :picks | :author(_) | :feed(_) => List<Reason>()

@@ -92,6 +92,7 @@ background, and reads meanwhile work out what they need for themselves (src/view
   begins and ends with the feed, and each feed in it would read the next. No route or job saves a
   loop. That the search ends, and that the reply shows its loop, are only tested.
 - The saved time never goes back, and no withdrawal is dated after it.
+- No one page of a feed or an inbox has a release twice.
 - Merging feeds' timelines for an inbox has a release exactly when one of them does.
 - Given the same facts, each term's `present` in an explanation is what that term means, and
   its `parts` are the terms inside it, in order. The answer is `present` exactly when `supplied_by`
@@ -105,7 +106,7 @@ that a definition names exists.
 **Only tested**
 - Reading past unfinished work, and an explanation's exact suppliers and times. That whole feeds, inboxes and explanations equal
   what the definitions produce from scratch is tested, against a plain model, after each step of
-  random histories, with and without background work left over. So is paging.
+  random histories, with and without background work left over. So is the rest of paging.
 - That the routes agree with that model, over random histories of a dozen releases or more.
 - That delays stand still when the clock is set back, also across a restart.
 - The wording of explanations, the quotas, and that subscriptions are private.

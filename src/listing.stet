@@ -44,6 +44,11 @@ fn is_later(a: Arrival, b: Arrival) -> Bool { a.position > b.position }
 // the feeds' arrivals, and keeps those that began a stay which is still going on.
 pub fn page(state: State, feeds: [FeedId], now: Moment, from: Position?, limit: Int) -> Page {
   require limit >= 1
+  claim every j in 0..result.items.size {
+    every i in 0..j {
+      result.items[i].position.release != result.items[j].position.release
+    }
+  }
 
   seen = view.of_feeds(state, feeds)
   var last = from else Position { since: now + 1us, release: "" }
@@ -61,6 +66,15 @@ pub fn page(state: State, feeds: [FeedId], now: Moment, from: Position?, limit: 
   }
 
   while arrivals.pop(is_later) is some(Arrival { position, feed }) {
+    invariant every item in items {
+      item.position >= last
+        and stay_began(state, seen, feeds, item.position.release, now) == item.position.since
+    }
+
+    invariant every j in 0..items.size {
+      every i in 0..j { items[i].position.release != items[j].position.release }
+    }
+
     if feed is some(source) and arrival_before(state, source, position) is some(earlier) {
       arrivals.push(earlier, is_later)
     }
@@ -81,6 +95,16 @@ pub fn page(state: State, feeds: [FeedId], now: Moment, from: Position?, limit: 
   }
 
   Page { items, next: none }
+}
+
+spec fn stay_began(
+  state: State,
+  seen: view.View,
+  feeds: [FeedId],
+  id: ReleaseId,
+  now: Moment,
+) -> Moment? {
+  supplied(feeds.map(each => seen.entry(state, each, id))).since(now)
 }
 
 fn arrival_before(state: State, feed: FeedId, position: Position) -> Arrival? {

@@ -665,8 +665,7 @@ fn History.compare(self, suppliers: [FeedId], list: Str, why: Str, release: Int)
     == "{listed.has(@ids[release])}"
 }
 
-// Starts a tick, and sets the clock back so that the service's time stands still during it. Ticks
-// are a little over the model's, so a delay of whole ticks ends just before one starts.
+// Goes on by a little over a tick, and sets the clock back so that the service's time stands still.
 fn History.freeze_time(self) {
   move_clock(model.tick + 11m)
   _ = inbox_of(@members[0])
@@ -682,13 +681,19 @@ test "through the routes, feeds and inboxes are what the model makes from scratc
     for _ in 0..12 { run.post(rng.below(2), rng.below(2) == 0) }
     for _ in 0..5 {
       for _ in 0..14 { run.step(edit rng) }
-      run.compare(run.subscribed, "/inbox", "/inbox/why", rng.below(run.ids.size))
-      for feed in run.plain.feeds.keys() {
-        run.compare([feed], "/feeds/{feed}/entries", "/feeds/{feed}/why", rng.below(run.ids.size))
-      }
 
-      run.freeze_time()
-      run.plain.now += 1
+      // These ticks aren't exact, so the last wait outlasts any chain of delays. Otherwise one could
+      // end just before a change, where the model has a tie. listing.tests covers those ties.
+      for ticks in [1, 1, 19] {
+        run.compare(run.subscribed, "/inbox", "/inbox/why", rng.below(run.ids.size))
+        for feed in run.plain.feeds.keys() {
+          run.compare([feed], "/feeds/{feed}/entries", "/feeds/{feed}/why", rng.below(run.ids.size))
+        }
+
+        move_clock((ticks - 1) * model.tick)
+        run.freeze_time()
+        run.plain.now += ticks
+      }
     }
   })
 }

@@ -682,8 +682,8 @@ test "through the routes, feeds and inboxes are what the model makes from scratc
     for _ in 0..5 {
       for _ in 0..14 { run.step(edit rng) }
 
-      // These ticks aren't exact, so the last wait outlasts any chain of delays. Otherwise one could
-      // end just before a change, where the model has a tie. listing.tests covers those ties.
+      // These ticks aren't exact, so the last wait outlasts any chain of delays. Otherwise one
+      // could end just before a change, where the model has a tie. listing.tests covers those ties.
       for ticks in [1, 1, 19] {
         run.compare(run.subscribed, "/inbox", "/inbox/why", rng.below(run.ids.size))
         for feed in run.plain.feeds.keys() {

@@ -24,9 +24,9 @@ fn check(holds: Bool, what: Str) {
 }
 
 // Starts the server, and waits until it says that it's ready.
-fn start() -> exec.Child {
+fn start(take variables: List<exec.EnvVar> = []) -> exec.Child {
   program = settings.program("PROGRAM") else panic("PROGRAM isn't set")
-  options = exec.Start { output: :pipe, overrides: exec.any_environment() }
+  options = exec.Start { output: :pipe, settings: variables, overrides: exec.any_environment() }
   :started(server) = exec.start(program, options) else panic("the server didn't start")
   check(Exec.stream(server, :output)?.next() is not none, "the server starts")
   server
@@ -134,21 +134,45 @@ fn pass_down_a_chain() {
   check(json.decode<Refusal>(refused.body).feeds.size == 2_001, "the whole loop is shown")
 }
 
-// Each of these feeds cuts every stay in the one before in two, so the last has millions.
+// Makes the feeds "0" to `last`. Each cuts every stay in the one before in two.
+fn Member.define_doubling(self, source: Str, last: Int) {
+  @define("0", minus(source, delay(1 << 24, source)))
+  for level in 1..=last {
+    (before, half) = (feed("{@name}/{level - 1}"), (1 << (24 - level)) - 1)
+    @define("{level}", minus(before, minus(delay(half, before), delay(half + 1, before))))
+  }
+}
+
+// The vandal's last feed has millions of stays for each release.
 fn withstand_doubling() {
   (victim, vandal) = (join("victim"), join("vandal"))
   victim.define("all", author(victim.name))
-  vandal.define("0", minus(feed("victim/all"), delay(1 << 24, feed("victim/all"))))
-  for level in 1..=22 {
-    (before, half) = (feed("vandal/{level - 1}"), (1 << (24 - level)) - 1)
-    vandal.define("{level}", minus(before, minus(delay(half, before), delay(half + 1, before))))
-  }
+  vandal.define_doubling(feed("victim/all"), 22)
 
   release = victim.post(1)
   check(victim.entries("all").size == 1, "the author can still post")
   check(vandal.entries("12").size == 1, "a timeline that's too long to save is still read")
   victim.withdraw(release)
   check(vandal.entries("22").is_empty(), "the author can still withdraw")
+}
+
+// The vandal's feeds have 64 stays for each of 5,000 releases, which would take gigabytes to save.
+fn withstand_hoarding() {
+  server = start([
+    exec.EnvVar { name: "STET_MEMORY", value: "256M" },
+    exec.EnvVar { name: "DATA", value: "small" },
+  ])
+
+  (victim, vandal) = (join("victim"), join("vandal"))
+  _ = tasks.map_index(4_999, max_tasks: 16, version => victim.post(version))
+  vandal.define_doubling(author(victim.name), 6)
+  for number in 7..100 { _ = vandal.try_define("{number}", feed("vandal/6")) }
+  _ = tasks.sleep(5s)  // for the background work
+
+  release = victim.post(5_000)
+  join("newcomer").define("all", author(victim.name))
+  check(vandal.entries("99")[0].release.id == release, "the vandal's last feed is up to date")
+  check(exec.stop(server, :term, 20s) is :exited(0), "the server stops cleanly")
 }
 
 fn main() {
@@ -169,4 +193,6 @@ fn main() {
   pass_down_a_chain()
   withstand_doubling()
   check(exec.stop(server, :term, 20s) is :exited(0), "the server stops cleanly")
+
+  withstand_hoarding()
 }

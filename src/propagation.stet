@@ -26,6 +26,9 @@ pub data Budget {
   // Definitions can be built that double a timeline's length at each feed. Such a cell stays in the
   // backlog, where it's only a cost to those who read it.
   max_spans: Int = 64,
+
+  // The most that's saved for one curator's feeds, counting each span and each cell in the backlog.
+  room_per_curator: Int = 1_000_000,
 }
 
 const lookup_effort = 20

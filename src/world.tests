@@ -22,12 +22,14 @@ pub fn World.now(self) -> Moment { time_of(@model.now) }
 
 // The small budgets leave work over after nearly every change, and refuse to save some timelines.
 pub fn random_budget(edit rng: random.Rng) -> Budget {
-  match rng.below(4) {
+  budget = match rng.below(4) {
     0 => Budget {}
     1 => Budget { effort: 1, batch: 1 }
     2 => Budget { effort: 400, batch: 2 }
     else => Budget { effort: 400, batch: 2, max_spans: 1 }
   }
+
+  if rng.below(3) == 0 { Budget { ..budget, room_per_curator: rng.below(8) } } else { budget }
 }
 
 pub fn World.step(edit self, edit rng: random.Rng) {

@@ -9,6 +9,9 @@
   agree, and a new feed with a week's delay has at once whatever has qualified for a week.
 - **Can a feed be private?** Here every release, feed and pick is public, since anyone may build on
   it. Only subscriptions and inboxes are private.
+- **How large may one curator's feeds be?** Here a million stays of releases are saved for each
+  curator, which takes up to about 300 MB. Past that, their feeds are worked out at each read, which
+  is slower, and fails with a 5xx at about a million more. Saving is tried again each hour.
 
 ## Rules that must always hold
 1. A feed has exactly what its definition would produce from scratch, whenever I look.

@@ -12,6 +12,11 @@ fn is_name(text: Str) -> Bool {
 expect is_name("rail-fan_2") and is_name("a".repeat(40))
 expect not is_name(each("", "Ann", "a/b", "a b", "..", "аnn", "a".repeat(41)))
 
+pub const first: Name = "-"
+pub const last: Name = "z".repeat(40)
+
+test "every name is from first to last" (name: Name) { expect first <= name <= last }
+
 // A feed is written as its curator's name and its own, as in "ann/trains".
 pub data FeedId { curator: Name, name: Name }
 

@@ -15,6 +15,7 @@ import ./names { FeedId }
 import ./network
 import ./recipe
 import ./release { ReleaseId }
+import ./room { Room }
 import ./state { Cell, Rebuild, State, Waiting, database }
 import ./timeline { Timeline }
 import ./view
@@ -28,10 +29,13 @@ pub data Budget {
   max_spans: Int = 64,
 
   // The most that's saved for one curator's feeds, counting each span and each cell in the backlog.
+  // A feed that needs more is left to a later rebuild, so it too is only a cost to those who read
+  // it.
   room_per_curator: Int = 1_000_000,
 }
 
 const lookup_effort = 20
+const wait_for_room = 1h
 
 pub spec fn is_settled(state: State, feed: FeedId, id: ReleaseId) -> Bool {
   consistency.is_consistent(state, view.as_saved(), feed, id)
@@ -174,23 +178,32 @@ fn settle(edit state: State, cells: [Cell], clock: Moment, budget: Budget) {
   spec was_tracked = tracks_all_but(old state, cells)
   claim if was_tracked { no_work_is_lost(state) }
 
-  var queue = Queue {}, spent = 0
+  var queue = Queue {}, room = Room(budget.room_per_curator), spent = 0
   for cell in cells { queue.add(cell) }
   while spent < budget.effort and queue.next() is some(cell) {
     invariant if was_tracked { queue.has_the_rest(state) }
 
-    spent += settle_one(edit state, edit queue, cell, budget)
+    spent += settle_one(edit state, edit queue, edit room, cell, clock, budget)
   }
 
   while queue.next() is some(cell) {
     invariant if was_tracked { queue.has_the_rest(state) }
 
-    if state.backlog.get(cell)?.due is none { put_off(edit state, cell, soon(clock)) }
+    if state.backlog.get(cell)?.due is none {
+      put_off(edit state, edit room, cell, soon(clock), clock)
+    }
   }
 }
 
 // Works out a cell, and queues its readers if it has changed. Returns the effort that took.
-fn settle_one(edit state: State, edit queue: Queue, cell: Cell, budget: Budget) -> Int {
+fn settle_one(
+  edit state: State,
+  edit queue: Queue,
+  edit room: Room,
+  cell: Cell,
+  clock: Moment,
+  budget: Budget,
+) -> Int {
   claim every feed: FeedId {
     every id: ReleaseId {
       if (feed, id) == cell
@@ -203,11 +216,16 @@ fn settle_one(edit state: State, edit queue: Queue, cell: Cell, budget: Budget) 
 
   (entry, effort) = work_out(state, cell)
   if entry.spans.size > budget.max_spans {
-    put_off(edit state, cell, none)
+    put_off(edit state, edit room, cell, none, clock)
     return effort
   }
 
   (feed, release) = cell
+  if not room.reserve(state, feed.curator, entry.spans.size - saved_entry(state, cell).spans.size) {
+    leave_to_rebuild(edit state, cell, clock)
+    return effort
+  }
+
   if not save(edit state, cell, entry) { return effort }
 
   readers = network.readers(state, feed)
@@ -249,7 +267,25 @@ fn save(edit state: State, cell: Cell, take entry: Timeline) -> Bool {
   has_changed
 }
 
-fn put_off(edit state: State, cell: Cell, due: Moment?) {
+fn put_off(edit state: State, edit room: Room, cell: Cell, due: Moment?, clock: Moment) {
+  claim every feed: FeedId {
+    every id: ReleaseId {
+      if (feed, id) == cell or is_tracked(old state, feed, id) { is_tracked(state, feed, id) }
+    }
+  }
+
+  if not state.backlog.has(cell) and not room.reserve(state, cell.0.curator, 1) {
+    return leave_to_rebuild(edit state, cell, clock)
+  }
+
+  spec before = state
+  state.backlog.put(cell, Waiting { due })
+  proof untouched_cells_stay_settled(before, state)
+}
+
+// Has the cell's feed rebuilt later from there on, which takes one row however many cells there's
+// no room for. Until then, each read works those out for itself.
+fn leave_to_rebuild(edit state: State, cell: Cell, clock: Moment) {
   claim every feed: FeedId {
     every id: ReleaseId {
       if (feed, id) == cell or is_tracked(old state, feed, id) { is_tracked(state, feed, id) }
@@ -257,7 +293,13 @@ fn put_off(edit state: State, cell: Cell, due: Moment?) {
   }
 
   spec before = state
-  state.backlog.put(cell, Waiting { due })
+  previous = state.entries.all().under(cell.0).before(cell).reversed().limit(1).keys()
+  var done: ReleaseId = previous.first()?.1 else ""
+  if done >= cell.1 { panic("a release's id isn't empty, and keys are in order") }
+  if state.rebuilds.get(cell.0) is some(rebuild) and rebuild.done < done { done = rebuild.done }
+
+  state.backlog.remove(cell)
+  state.rebuilds.put(cell.0, Rebuild { done, due: clock + wait_for_room })
   proof untouched_cells_stay_settled(before, state)
 }
 

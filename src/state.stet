@@ -98,7 +98,8 @@ pub BacklogIndexes is store.Indexes<Cell, Waiting> {
   fn add_keys(edit self, _cell: Cell, waiting: Waiting) { @due.add(waiting.due) }
 }
 
-// A feed whose definition has changed. Its entries after `done` may be out of date.
+// A feed whose definition has changed, or that there was no room to save. Its entries after `done`
+// may be out of date.
 pub data Rebuild { done: ReleaseId, due: Moment }
 pub data RebuildIndexes { due: store.Due }
 

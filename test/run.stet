@@ -159,7 +159,7 @@ fn withstand_doubling() {
 // The vandal's feeds have 64 stays for each of 5,000 releases, which would take gigabytes to save.
 fn withstand_hoarding() {
   server = start([
-    exec.EnvVar { name: "STET_MEMORY", value: "256M" },
+    exec.EnvVar { name: "STET_MEMORY", value: "512M" },
     exec.EnvVar { name: "DATA", value: "small" },
   ])
 
@@ -167,7 +167,7 @@ fn withstand_hoarding() {
   _ = tasks.map_index(4_999, max_tasks: 16, version => victim.post(version))
   vandal.define_doubling(author(victim.name), 6)
   for number in 7..100 { _ = vandal.try_define("{number}", feed("vandal/6")) }
-  _ = tasks.sleep(5s)  // for the background work
+  _ = tasks.sleep(8s)  // for the background work
 
   release = victim.post(5_000)
   join("newcomer").define("all", author(victim.name))

@@ -1,0 +1,86 @@
+// How the scripts start the built server, and call it as its members.
+//
+// A script starts in an empty folder, with the program's path in PROGRAM, a free port in PORT, and
+// its address in URL.
+import exec
+import json { Json }
+import settings
+import web
+
+data Login is Json { name: Text, password: Text }
+data Joined is Json { token: Text }
+pub data Release is Json { id: Text }
+pub data Entry is Json { release: Release, supplied_by: List<Text> }
+data Page is Json { entries: List<Entry>, next: Text? }
+
+pub data Member { name: Text, api: web.Client }
+
+pub fn check(holds: Bool, what: Str) {
+  if not holds { panic("expected that {what}") }
+}
+
+// Starts the server, and waits until it says that it's ready.
+pub fn start(take variables: List<exec.EnvVar> = []) -> exec.Child {
+  program = settings.program("PROGRAM") else panic("PROGRAM isn't set")
+  options = exec.Start { output: :pipe, settings: variables, overrides: exec.any_environment() }
+  :started(server) = exec.start(program, options) else panic("the server didn't start")
+  check(Exec.stream(server, :output)?.next() is not none, "the server starts")
+  server
+}
+
+pub fn join(name: Str) -> Member {
+  url = settings.url("URL") else panic("URL isn't set")
+  var api = web.Client { site: web.site(url) }
+  login = Login { name, password: "a long password" }
+  api.auth = web.bearer_from_secret(api.post_json<Joined>("/join", json.encode(login)).token, url)
+  Member { name, api }
+}
+
+pub fn Member.post(self, version: Int) -> Text {
+  body =
+    json.object().put("addon", "rails").put("version", "{version}").put("notes", "n".repeat(2_000))
+  @api.post_json<Release>("/releases", body.finish()).id
+}
+
+pub fn Member.withdraw(self, release: Str) { _ = @api.post("/releases/{release}/withdraw", :empty) }
+
+pub fn Member.try_define(self, feed: Str, definition: Str) -> web.Response {
+  body: Text = "\{\"definition\":{definition}}"
+  sent = @api.send("/feeds/{@name}/{feed}", web.Request { method: "PUT", body: :json(body) })
+  :response(response) = sent else panic("the server didn't reply")
+  response
+}
+
+pub fn Member.define(self, feed: Str, definition: Str) {
+  check(@try_define(feed, definition).status == 201, "{feed} is defined")
+}
+
+pub fn Member.entries(self, feed: Str) -> List<Entry> {
+  @api.get_json<Page>("/feeds/{@name}/{feed}/entries").entries
+}
+
+pub fn Member.inbox(self) -> List<Entry> {
+  var entries = List<Entry>(), from = ""
+  loop {
+    page = @api.get_json<Page>("/inbox?limit=200&from={from}")
+    entries.extend(page.entries)
+    from = page.next else return entries
+  }
+}
+
+pub fn feed(id: Str) -> Text { json.object().put("feed", id).finish() }
+pub fn author(name: Str) -> Text { json.object().put("author", name).finish() }
+pub fn delay(seconds: Int, of: Str) -> Text { "\{\"delay\":\{\"seconds\":{seconds},\"of\":{of}}}" }
+
+pub fn minus(from: Str, without: Str) -> Text {
+  "\{\"minus\":\{\"from\":{from},\"without\":{without}}}"
+}
+
+// Makes the feeds "0" to `last`. Each cuts every stay in the one before in two.
+pub fn Member.define_doubling(self, source: Str, last: Int) {
+  @define("0", minus(source, delay(1 << 24, source)))
+  for level in 1..=last {
+    (before, half) = (feed("{@name}/{level - 1}"), (1 << (24 - level)) - 1)
+    @define("{level}", minus(before, minus(delay(half, before), delay(half + 1, before))))
+  }
+}

@@ -1,7 +1,9 @@
 // Runs the built server with little memory.
 import exec
+import json
 import tasks
-import ./members { author, check, feed, join, start }
+import web
+import ./members { Member, author, check, delay, feed, join, minus, start }
 
 // The vandal's feeds have 64 stays for each of 5,000 releases, which would take gigabytes to save.
 fn withstand_hoarding() {
@@ -22,4 +24,61 @@ fn withstand_hoarding() {
   check(exec.stop(server, :term, 20s) is :exited(0), "the server stops cleanly")
 }
 
-fn main() { withstand_hoarding() }
+// Returns false if there's no room for it.
+fn try_post(member: Member, version: Int) -> Bool {
+  body =
+    json.object().put("addon", "filler").put("version", "{version}").put("notes", "n".repeat(2_000))
+  sent = member.api.send("/releases", web.Request { method: "POST", body: :json(body.finish()) })
+  check(sent.status() is some(201) | some(507), "a release is posted, or there's no room")
+  sent.status() == some(201)
+}
+
+// Posts until there's no room, and returns how many releases that took.
+fn post_until_refused(member: Member, first: Int) -> Int {
+  var count = 0
+  while try_post(member, first + count) { count += 1 }
+  count
+}
+
+// The server may free some memory soon after it first refuses, so this goes on until it stays full.
+fn fill_the_store() {
+  fillers = List.filled_by(7, number => join("filler{number}"))
+  _ = tasks.map(fillers[1..], filler => post_until_refused(filler, 0))
+  var posted = 0
+  loop {
+    _ = tasks.sleep(1s)
+    more = post_until_refused(fillers[0], posted)
+    if more == 0 { return }
+    posted += more
+  }
+}
+
+// Taking back this pick adds an entry to each of Bo's feeds.
+fn take_out_when_full() {
+  server = start([
+    exec.EnvVar { name: "STET_MEMORY", value: "64M" },
+    exec.EnvVar { name: "DATA", value: "full" },
+  ])
+
+  (ann, bo) = (join("ann"), join("bo"))
+  release = ann.post(1)
+  pick: Url = "/feeds/ann/blocked/picks/{release}"
+  ann.define("blocked", `"picks"`)
+  _ = ann.api.request(pick, web.Request { method: "PUT" })
+  for number in 0..10 {
+    bo.define("{number}", minus(author("ann"), delay(1, feed("ann/blocked"))))
+  }
+
+  fill_the_store()
+  check(bo.entries("0").is_empty(), "the pick keeps the release out")
+  _ = ann.api.request(pick, web.Request { method: "DELETE" })
+  check(bo.entries("0").size == 1, "a pick can still be taken back")
+  ann.withdraw(release)
+  check(bo.entries("0").is_empty(), "a release can still be withdrawn")
+  check(exec.stop(server, :term, 20s) is :exited(0), "the server stops cleanly")
+}
+
+fn main() {
+  withstand_hoarding()
+  take_out_when_full()
+}

@@ -49,6 +49,8 @@
   were taken back count. The service may have 20,000 feeds.
 - A definition may have 100 terms, nested 16 deep, and a delay may be from a second to 366 days. A
   release may have 10 tags, 2,000 bytes of notes and an https link of 500. A description has 500 bytes.
-- What others build on my feeds and releases can't stop me changing them, apart from deleting a feed
-  that's in use. A feed that's built to be too expensive fails to be read, with a 5xx, and so do the
-  feeds and inboxes that depend on it.
+- What others build on my feeds and releases can't stop me changing them, unless I'm deleting a
+  feed that's in use, or the store is full. A feed that's built to be too expensive fails to be read,
+  with a 5xx, and so do the feeds and inboxes that depend on it.
+- Once the store is full, a change that adds data gets 507. A withdrawal, or taking a pick back, still
+  works if it adds no more than a few KB to the feeds that it passes through.

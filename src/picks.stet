@@ -71,6 +71,7 @@ fn remove(
 ) -> Response {
   clock = service_clock.read()
   database.write(request, caller, (state, tx) => {
+    tx.allow_when_full()
     id = feeds.existing(state, feeds.own_id(state, tx, curator, name))
     if not state.releases.has(release) { fail error.not_found() }
     now = state.date_change(tx, clock)

@@ -91,6 +91,7 @@ fn post(caller: SignedIn<Text>, request: Request, new: NewRelease) -> Response {
 fn withdraw(caller: SignedIn<Text>, request: Request, id: ReleaseId) -> Response {
   clock = service_clock.read()
   database.write(request, caller, (state, tx) => {
+    tx.allow_when_full()
     var release = error.found(state.releases.get(id))
     if release.author != state.writer(tx) {
       fail error.forbidden("only its author can withdraw a release", code: "not_yours")

@@ -1,4 +1,5 @@
 import random
+import tasks
 import ./world { World, release_id, time_of }
 
 fn all_pages(run: World, feeds: [FeedId], limit: Int) -> List<Item> {
@@ -33,4 +34,22 @@ test "after every step, whatever work is left over, lists are what the model mak
     several = feeds.filter(_ => rng.below(2) == 0)
     expect all_pages(run, several, 1 + rng.below(3)) == expected_items(run, several)
   }
+}
+
+// Each release arrives in the first feed, and then in each of the others a minute later.
+test "an inbox is quick to read when its feeds bring the same releases at different times" {
+  feeds = List.filled_by(200, number => FeedId { curator: "ann", name: "{number}" })
+  var state = State {}
+  for at, feed in feeds {
+    for number in 0..50 {
+      arrival = Moment.epoch() + at * 1m + number * 1s
+      state.entries.put((feed, release_id(number)), timeline.starting(arrival))
+    }
+  }
+
+  found = tasks.isolated(limits: tasks.Limits { cpu: :total(1s) }, () => {
+    page(state, feeds, time_of(24), none, 2)
+  })
+
+  expect found.items.map(item => copy item.position.release) == ["r49", "r48"]
 }

@@ -53,3 +53,35 @@ test "an inbox is quick to read when its feeds bring the same releases at differ
 
   expect found.items.map(item => copy item.position.release) == ["r49", "r48"]
 }
+
+// Feeds whose releases come and go at random. The higher `spread` is, the fewer times are tied.
+fn scattered(edit rng: random.Rng, feeds: [FeedId], spread: Int) -> State {
+  (releases, most_stays) = (1 + rng.below(20), 1 + rng.below(4))
+  var state = State {}
+  for feed in feeds {
+    for number in 0..releases {
+      var entry = timeline.empty(), ticks = 0
+      for change in 0..1 + rng.below(2 * most_stays) {
+        ticks += 1 + rng.below(spread)
+        at = time_of(ticks)
+        entry = if change % 2 == 0 { entry.or_from(at) } else { entry.ended_at(at) }
+      }
+
+      state.entries.put((feed, release_id(number)), entry)
+    }
+  }
+
+  state
+}
+
+test "a page takes time in proportion to the stays in its feeds, however they overlap" (seed: u32) {
+  var rng = random.new(seed)
+  feeds = List.filled_by(1 + rng.below(200), number => FeedId { curator: "ann", name: "{number}" })
+  spread = 1 << rng.below(12)
+  state = scattered(edit rng, feeds, spread)
+  stays = feeds.map(feed => state.entries.all_by(it => it.arrival).under(feed).count()).sum()
+  (now, limit) = (time_of(rng.below(10 * spread)), 1 + rng.below(20))
+  _ = tasks.isolated(limits: tasks.Limits { cpu: :total(1ms + stays * 20us) }, () => {
+    page(state, feeds, now, none, limit)
+  })
+}

@@ -28,11 +28,17 @@ pub data Page { items: List<Item>, next: Position? }
 
 // When a release is supplied, given its timeline in each feed.
 pub fn supplied(entries: [Timeline]) -> Timeline {
+  claim terminates
   claim every time: Moment {
     result.covers(time) == entries.any(entry => entry.covers(time))
   }
 
-  timeline.at_least(1, entries)
+  // Merging them all at once would look at every feed for each change in any of them.
+  if entries.size <= 2 { return timeline.at_least(1, entries) }
+  half = entries.size / 2
+
+  // allow(deep-input): the list is halved each time.
+  timeline.at_least(1, [supplied(entries[..half]), supplied(entries[half..])])
 }
 
 // A time at which a release may have arrived, and the feed whose index it came from, if any.
@@ -53,6 +59,7 @@ pub fn page(state: State, feeds: [FeedId], now: Moment, from: Position?, limit: 
   seen = view.of_feeds(state, feeds)
   var last = from else Position { since: now + 1us, release: "" }
   var arrivals = Heap<Arrival>(), items = List<Item>()
+  var began = Map<ReleaseId, Moment?>()  // A release comes up again for each of its arrivals.
   for feed in feeds {
     if arrival_before(state, feed, last) is some(arrival) { arrivals.push(arrival, is_later) }
     for release in seen.corrected(feed) {
@@ -71,6 +78,10 @@ pub fn page(state: State, feeds: [FeedId], now: Moment, from: Position?, limit: 
         and stay_began(state, seen, feeds, item.position.release, now) == item.position.since
     }
 
+    invariant every id: ReleaseId {
+      if began.has(id) { began[id] == stay_began(state, seen, feeds, id, now) }
+    }
+
     invariant every j in 0..items.size {
       every i in 0..j { items[i].position.release != items[j].position.release }
     }
@@ -82,15 +93,15 @@ pub fn page(state: State, feeds: [FeedId], now: Moment, from: Position?, limit: 
     if position >= last { continue }
     last = position
 
-    entries = feeds.map(each => seen.entry(state, each, position.release))
-    if supplied(entries).since(now) != position.since { continue }
-    if items.size == limit { return Page { next: items[limit - 1].position, items } }
-
-    var suppliers = List<FeedId>()
-    for at, entry in entries {
-      if entry.has(now) { suppliers.push(feeds[at]) }
+    id = position.release
+    if not began.has(id) {
+      began[id] = supplied(feeds.map(each => seen.entry(state, each, id))).since(now)
     }
 
+    if began[id] != position.since { continue }
+    if items.size == limit { return Page { next: items[limit - 1].position, items } }
+
+    suppliers = feeds.filter(each => seen.entry(state, each, id).has(now))
     items.push(Item { position, suppliers })
   }
 

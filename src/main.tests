@@ -316,6 +316,26 @@ test "a delay stands still while the clock catches up, and isn't cut short" with
   })
 }
 
+test "taking a pick back restarts its delay, even while the clock is catching up" with scenarios {
+  with_server(() => {
+    ann = waiting_for_own_picks()
+    id = post_release(ann, "1")
+    expect pick(ann, "picks", id).status() == 204
+    wait(2h)
+    expect inbox_of(ann) == [id]
+    move_clock(-30m)
+    expect take_back(ann, "picks", id).status() == 204 and inbox_of(ann).is_empty()
+    wait(10m)
+    expect pick(ann, "picks", id).status() == 204
+    expect inbox_of(ann).is_empty()
+
+    wait(20m + 59m)
+    expect inbox_of(ann).is_empty()
+    wait(2m)
+    expect inbox_of(ann) == [id]
+  })
+}
+
 test "entries come in pages, with the latest arrival first" with scenarios {
   with_server(() => {
     ann = curator_with_picks("ann")

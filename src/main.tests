@@ -609,14 +609,16 @@ test "no kind of term lets one member define another's feed" with scenarios {
 }
 
 // A history that's made through the routes, and in the model. The first member is the subscriber.
+// Each step has a moment of its own, and there are too few steps to add up to a tick.
 data History {
   members: List<TestClient>,
-  plain: Model = Model {},
+  plain: Model = Model { per_tick: 1_000 },
   ids: List<Text> = [],
   subscribed: List<FeedId> = [],
 }
 
 fn History.post(edit self, who: Int, has_tag: Bool) {
+  @plain.now += 1
   tags: List<Text> = if has_tag { ["trains"] } else { [] }
   body = json.object().put("addon", "a").put("version", "{@ids.size}").put("tags", tags).finish()
   @ids.push(@members[who].post("/releases", body).text_at("id"))
@@ -624,6 +626,7 @@ fn History.post(edit self, who: Int, has_tag: Bool) {
 }
 
 fn History.step(edit self, edit rng: random.Rng) {
+  @plain.now += 1
   (number, release) = (rng.below(model.feed_count), rng.below(@ids.size))
   (feed, curator) = (model.feed_id(number), copy @members[number % 2])
   exists = @plain.feeds.has(feed)
@@ -700,11 +703,10 @@ test "through the routes, feeds and inboxes are what the model makes from scratc
     run.freeze_time()
     for _ in 0..12 { run.post(rng.below(2), rng.below(2) == 0) }
     for _ in 0..5 {
-      for _ in 0..14 { run.step(edit rng) }
-
-      // These ticks aren't exact, so the last wait outlasts any chain of delays. Otherwise one
-      // could end just before a change, where the model has a tie. listing.tests covers those ties.
-      for ticks in [1, 1, 19] {
+      // The later steps come while delays are running, and the last wait outlasts any chain of
+      // them.
+      for (steps, ticks) in [(14, 1), (3, 1), (3, 19)] {
+        for _ in 0..steps { run.step(edit rng) }
         run.compare(run.subscribed, "/inbox", "/inbox/why", rng.below(run.ids.size))
         for feed in run.plain.feeds.keys() {
           run.compare([feed], "/feeds/{feed}/entries", "/feeds/{feed}/why", rng.below(run.ids.size))
@@ -712,7 +714,7 @@ test "through the routes, feeds and inboxes are what the model makes from scratc
 
         move_clock((ticks - 1) * model.tick)
         run.freeze_time()
-        run.plain.now += ticks
+        run.plain.now += ticks * run.plain.per_tick
       }
     }
   })

@@ -1,5 +1,5 @@
-// A slow, plain model of the spec, in a small world where time passes in whole ticks. It keeps a
-// log of what people did, and answers each question from scratch, with none of the program's code.
+// A slow, plain model of the spec, in a small world where a delay lasts whole ticks. It keeps a log
+// of what people did, and answers each question from scratch, with none of the program's code.
 import random
 import ./definition { AtLeast, Definition, Delay, Minus, Tagged }
 import ./names { FeedId, Name }
@@ -14,6 +14,7 @@ pub data Posted { author: Name, has_tag: Bool, at: Int, withdrawn: Int? = none }
 data Picking { feed: FeedId, release: Int, is_picked: Bool, at: Int }
 
 pub data Model {
+  per_tick: Int = 1,  // how many of the model's moments make a tick
   now: Int = 0,
   releases: List<Posted> = [],
   pickings: List<Picking> = [],
@@ -53,22 +54,40 @@ pub fn Model.passes(self, rule: Definition, feed: FeedId, release: Int, at: Int)
       @passes(pair.from, feed, release, at) and not @passes(pair.without, feed, release, at)
     :tagged(filter) => posted.has_tag and @passes(filter.of, feed, release, at)
     :delay(delay) => {
-      for earlier in at - delay.seconds / tick.seconds()..=at {
-        if not @passes(delay.of, feed, release, earlier) { return false }
-      }
-
-      true
+      from = at - delay.seconds / tick.seconds() * @per_tick
+      @turns(release, from, at).all(earlier => @passes(delay.of, feed, release, earlier))
     }
   }
 }
 
-// The releases that any of these feeds has now, each with the tick since which one always has.
+// `from`, and each later moment up to `last` at which this release may come or go, latest first.
+// Those are when someone acted on it, and whole ticks after that.
+fn Model.turns(self, release: Int, from: Int, last: Int) -> List<Int> {
+  posted = @releases[release]
+  picked = @pickings.filter(it => it.release == release).map(it => it.at)
+  var found = Set.of([from])
+  for acted in picked + [posted.at, posted.withdrawn else posted.at] {
+    var at = acted
+    while at <= last {
+      if at > from { found.add(at) }
+      at += @per_tick
+    }
+  }
+
+  found.into_list().sorted().reversed()
+}
+
+// The releases that any of these feeds has now, each with the moment since which one always has.
 // The latest arrival is first.
 pub fn Model.supplied(self, feeds: [FeedId]) -> List<(Int, Int)> {
   var found = List<(Int, Int)>()
   for release in 0..@releases.size {
     var since = @now + 1
-    while feeds.any(feed => @has(feed, release, since - 1)) { since -= 1 }
+    for at in @turns(release, 0, @now) {
+      if not feeds.any(feed => @has(feed, release, at)) { break }
+      since = at
+    }
+
     if since <= @now { found.push((since, release)) }
   }
 

@@ -135,7 +135,10 @@ pub const database = saved_state.Database<State>.new()
 pub fn State.now(self, clock: Reading) -> Moment { max(clock.time, @last_change) }
 
 // Returns the time at which this change takes effect, and keeps later reads from being before it.
+// No two changes share a time, or the second would erase the break that the first had made.
 pub fn State.date_change(edit self, tx: Tx, clock: Reading) -> Moment {
+  claim result > old @last_change and result >= clock.time and result == @last_change
+
   @last_change = max(@now(clock), tx.now)
   @last_change
 }

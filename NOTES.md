@@ -42,8 +42,9 @@
   curator makes another feed of that name.
 - An explanation covers the nearest 250 feeds, and names the next ones in `unexplained`.
 - The service's time never goes back past its last change or its last answer. If the machine's clock
-  is set back, delays stand still until it has caught up. An answer's time is saved about a second
-  later, so a crash can forget the time of answers that weren't yet saved.
+  is set back, delays stand still until it has caught up, and each change is dated a microsecond after
+  the last. An answer's time is saved about a second later, so a crash can forget the time of answers
+  that weren't yet saved.
 - Quotas get 409 `quota`. A member may have 5,000 releases, 100 feeds, 50,000 picks and 200
   subscriptions, and may pick one release for one feed 20 times. Withdrawn releases and picks that
   were taken back count. The service may have 20,000 feeds.

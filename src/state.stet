@@ -137,9 +137,10 @@ pub fn State.now(self, clock: Reading) -> Moment { max(clock.time, @last_change)
 // Returns the time at which this change takes effect, and keeps later reads from being before it.
 // No two changes share a time, or the second would erase the break that the first had made.
 pub fn State.date_change(edit self, tx: Tx, clock: Reading) -> Moment {
-  claim result > old @last_change and result >= clock.time and result == @last_change
+  claim result == @last_change and result >= clock.time
+  claim if timeline.is_in_time(old @last_change) { result > old @last_change }
 
-  @last_change = max(@now(clock), tx.now)
+  @last_change = max(max(clock.time, tx.now), @last_change + 1us)
   @last_change
 }
 

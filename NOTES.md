@@ -6,12 +6,21 @@
   wait: a withdrawal passes through a delay at once.
 - **What is "from scratch" for a delay, which needs a past?** Here it's today's definitions, applied
   to the whole history of posts, picks and withdrawals. So two feeds with the same definition always
-  agree, and a new feed with a week's delay has at once whatever has qualified for a week.
+  agree, and a new feed with a week's delay has at once whatever has qualified for a week. It
+  also means that a curator upstream can get a release past my delay, by redefining their feed.
 - **Can a feed be private?** Here every release, feed and pick is public, since anyone may build on
   it. Only subscriptions and inboxes are private.
 - **How large may one curator's feeds be?** Here a million stays of releases are saved for each
   curator, which takes up to about 300 MB. Past that, their feeds are worked out at each read, which
   is slower, and fails with a 5xx at about a million more. Saving is tried again each hour.
+- **Should one feed that's too expensive fail a whole inbox?** Here it does, until I unsubscribe, and
+  any curator upstream can cause that. The alternative is to leave that feed out and say so, which
+  would bend rule 3.
+- **Who may join?** Here anyone, with as many accounts as they like. So a few hundred accounts can use
+  up the service's 20,000 feeds, and fewer may fill its memory. Invitations would stop that.
+- **What if the machine's clock jumps forward by mistake?** Here delays end early, and once it's put
+  right they all stand still until it reaches that time again. Nothing resets the service's time,
+  since that could undo a withdrawal.
 
 ## Rules that must always hold
 1. A feed has exactly what its definition would produce from scratch, whenever I look.

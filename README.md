@@ -76,7 +76,8 @@ previous page's `next`. An error is `{"error": CODE, "message": TEXT}`. A write 
 For each release, a feed saves a *timeline*: the spans of time in which it has that release, including
 those that a delay has yet to begin (src/timeline.stet). A change works out again just the timelines
 that it affects (src/propagation.stet). If there are too many for one change, the rest are done in the
-background, and reads meanwhile work out what they need for themselves (src/view.stet).
+background, and reads meanwhile work out what they need for themselves (src/view.stet). They do the
+same for feeds that their curator has no room left to save (src/room.stet).
 
 ## What's proved, and what isn't
 
@@ -85,13 +86,16 @@ background, and reads meanwhile work out what they need for themselves (src/view
   definition gives what the table above says, at every moment, and nothing once it's withdrawn.
 - When a feed's entry for a release is worked out, it's from that release, its picks and the saved
   entries of just the feeds that the definition names.
-- Passing a change on loses no work: given every entry that the change touched, each entry then
-  follows from those that it reads, or is waiting for background work. Finding the entries that were
-  touched, and a rebuild's next batch, are only tested.
+- Working through the backlog loses no work: if each entry followed from those that it reads, or was
+  waiting for background work, that's still so afterward. The same holds for passing a change on, if
+  it's given every entry that the change put out of date. Finding those entries, and a rebuild's next
+  batch, are only tested. So is passing on a withdrawal, which puts a release out of date in every
+  feed at once, and starts from just the first ones.
 - The search for a loop refuses a definition exactly when it would make one. The loop that it gives
   begins and ends with the feed, and each feed in it would read the next. No route or job saves a
   loop. That the search ends, and that the reply shows its loop, are only tested.
-- The saved time never goes back, and no withdrawal is dated after it.
+- The saved time never goes back, and no withdrawal is dated after it. Each date that's given out for
+  a change is later than the saved time. That the routes use those dates is only tested.
 - No one page of a feed or an inbox has a release twice.
 - Merging feeds' timelines for an inbox has a release exactly when one of them does.
 - Given the same facts, each term's `present` in an explanation is what that term means, and
@@ -107,9 +111,12 @@ that a definition names exists.
 - Reading past unfinished work, and an explanation's exact suppliers and times. That whole feeds, inboxes and explanations equal
   what the definitions produce from scratch is tested, against a plain model, after each step of
   random histories, with and without background work left over. So is the rest of paging.
-- That the routes agree with that model, over random histories of a dozen releases or more.
+- That the routes agree with that model, over random histories of a dozen releases or more, with
+  changes during delays.
 - That delays stand still when the clock is set back, also across a restart.
-- The wording of explanations, the quotas, and that subscriptions are private.
+- The wording of explanations, the quotas, each curator's room, and that subscriptions are private.
 - That acknowledged changes survive crashes and disk faults, and that concurrent changes are safe.
 - Size: test/run.stet runs the built server with a million entries, a chain of 2,000 feeds, and
-  definitions that are built to be expensive.
+  definitions that are built to be expensive. test/memory.stet runs it with little memory, against a
+  member who tries to fill the store, and with a store that's full. src/listing.tests holds a page
+  to a time that's in proportion to the saved stays in its feeds.

@@ -1,5 +1,5 @@
-// The step between the saved entries and scratch.stet, for proofs. An entry is *consistent* if it's
-// what its feed's definition makes of the entries that it reads.
+// What the saved entries should be, for proofs. An entry is *consistent* if it's what its feed's
+// definition makes of the entries that it reads.
 import ./definition { Definition, Facts }
 import ./names { FeedId }
 import ./release { ReleaseId }

@@ -93,8 +93,6 @@ pub proof fn true_facts_give_the_same(
   decreases term.weight()
   claim every time: Moment {
     term.admits(facts, time) == gives(state, seen, term, feed, id, time)
-  } by {
-    cases term
   }
 
   prove every part in term.parts() {
@@ -140,8 +138,6 @@ proof fn same_sources_give_the_same(
   decreases term.weight()
   claim every time: Moment {
     gives(after, seen, term, feed, id, time) == gives(before, was_seen, term, feed, id, time)
-  } by {
-    cases term
   }
 
   prove every part in term.parts() {
@@ -173,7 +169,6 @@ pub proof fn becomes_consistent(
 
   claim is_consistent(after, seen, feed, id)
 
-  unfold is_consistent(after, seen, feed, id)
   if before.feeds.row(feed) is some(row) {
     same_sources_give_the_same(before, was_seen, after, seen, row.definition, feed, id)
   }
@@ -200,6 +195,5 @@ pub proof fn stays_consistent(
 
   claim is_consistent(after, seen, feed, id)
 
-  unfold is_consistent(before, was_seen, feed, id)
   becomes_consistent(before, was_seen, after, seen, feed, id)
 }

@@ -193,6 +193,7 @@ fn Sources.add_each(edit self, parts: [Definition]) {
   }
 
   for done, part in parts {
+    // It has what it began with, and whatever the parts so far mention.
     invariant every leaf: Definition {
       @has(leaf) == ((old self).has(leaf) or any i in 0..done { parts[i].mentions(leaf) })
     }

@@ -130,6 +130,8 @@ pub fn put_unless_loop(edit state: State, id: FeedId, feed: Feed) -> List<FeedId
   spec before = state
   previous = state.feeds.get(id)
   state.feeds.put(id, feed)
+
+  // Only this feed has changed, so it's enough to search from it.
   proof network.new_loop_has_a_changed_feed(before, state)
   path = try network.find_loop(state, id)
   if previous is some(row) { state.feeds.put(id, row) } else { state.feeds.remove(id) }

@@ -102,7 +102,6 @@ pub fn find_loop(state: State, id: FeedId) -> List<FeedId>? {
     found = inputs(state, reader)
     spec queued = queue
     for at, input in found {
-      invariant queued.is_prefix_of(queue)
       invariant every known, by in read_by { reads(state, by, known) and queue.has(known) }
       invariant every i in 0..at { read_by.has(found[i]) }
       invariant every i in 0..done {
@@ -129,7 +128,6 @@ fn trace_back(_state: State, id: FeedId, read_by: Map<FeedId, FeedId>) -> List<F
 
   var path: List<FeedId> = [id]
   loop {
-    invariant path.size >= 1 and path[0] == id
     invariant every i in 1..path.size { reads(_state, path[i], path[i - 1]) }
 
     reader = read_by[path[path.size - 1]]
@@ -151,24 +149,6 @@ pub proof fn new_loop_has_a_changed_feed(before: State, after: State) {
 proof fn unread_is_in_no_loop(state: State, id: FeedId) {
   require every reader: FeedId { not reads(state, reader, id) }
   claim is_in_no_loop(state, id)
-
-  prove every trail: Trail {
-    if is_loop(state, trail.feeds) { not trail.feeds.has(id) }
-  } by {
-    each_is_read(state, trail.feeds, id)
-  }
-}
-
-proof fn each_is_read(state: State, path: [FeedId], id: FeedId) {
-  require is_loop(state, path)
-  claim if path.has(id) {
-    any reader in path { reads(state, reader, id) }
-  }
-
-  if path.find(id) is some(at) {
-    before = if at == 0 { path.size - 2 } else { at - 1 }
-    prove reads(state, path[before], path[before + 1])
-  }
 }
 
 // A loop through the feed could never leave those that were searched, and none of them reads it.
@@ -183,7 +163,6 @@ proof fn search_rules_out_loops(state: State, id: FeedId, searched: [FeedId]) {
     if trail.feeds.find(id) is some(at) {
       path_stays_in(state, trail.feeds, searched, at)
       path_stays_in(state, trail.feeds, searched, 0)
-      each_is_read(state, trail.feeds, id)
     }
   }
 }
@@ -194,8 +173,5 @@ proof fn path_stays_in(state: State, path: [FeedId], closed: [FeedId], from: Int
   decreases path.size - from
   claim every i in from..path.size { closed.has(path[i]) }
 
-  if from + 1 < path.size {
-    prove reads(state, path[from], path[from + 1])
-    path_stays_in(state, path, closed, from + 1)
-  }
+  if from + 1 < path.size { path_stays_in(state, path, closed, from + 1) }
 }

@@ -181,6 +181,7 @@ fn settle(edit state: State, cells: [Cell], clock: Moment, budget: Budget) {
   var queue = Queue {}, room = Room(budget.room_per_curator), spent = 0
   for cell in cells { queue.add(cell) }
   while spent < budget.effort and queue.next() is some(cell) {
+    // Whatever is out of date, and not saved as work to do, is still in the queue.
     invariant if was_tracked { queue.has_the_rest(state) }
 
     spent += settle_one(edit state, edit queue, edit room, cell, clock, budget)
@@ -409,7 +410,6 @@ proof fn saving_settles(
       }
     }
   } by {
-    unfold consistency.is_consistent(before, seen, feed, id)
     consistency.becomes_consistent(before, seen, after, seen, feed, id)
   }
 }

@@ -55,6 +55,10 @@ pub fn Member.define(self, feed: Str, definition: Str) {
   check(@try_define(feed, definition).status == 201, "{feed} is defined")
 }
 
+pub fn Member.subscribe(self, curator: Member, feed: Str) {
+  _ = @api.request("/subscriptions/{curator.name}/{feed}", web.Request { method: "PUT" })
+}
+
 pub fn Member.entries(self, feed: Str) -> List<Entry> {
   @api.get_json<Page>("/feeds/{@name}/{feed}/entries").entries
 }

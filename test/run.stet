@@ -15,9 +15,7 @@ fn fill_an_inbox(ann: Member, reader: Member) {
   for curator in [join("left"), join("right")] {
     for number in 0..100 {
       curator.define("{number}", author(ann.name))
-      _ = reader.api.request("/subscriptions/{curator.name}/{number}", web.Request {
-        method: "PUT",
-      })
+      reader.subscribe(curator, "{number}")
     }
   }
 

@@ -12,8 +12,10 @@ import ./releases { PageSize, ReleaseReply }
 import ./service_clock { Reading }
 import ./state { State, database }
 
-// A read that comes during a large rebuild does that work for itself, so it may need longer.
-pub const may_be_slow = http.Options { slow: :cut }
+// A read that comes during a large rebuild does that work for itself, so it may need longer. This
+// is more than a request's 30 s in all, so only that limit ends one. `slow` wouldn't do, since it
+// doesn't cover a request whose CPU time runs out just after `database.read` returns.
+pub const may_be_slow = http.Options { cpu: 60s }
 
 pub fn add_routes(edit router: http.Router<Text>) {
   router.with(may_be_slow, group => {

@@ -16,6 +16,10 @@
 - **Should one feed that's too expensive fail a whole inbox?** Here it does, until I unsubscribe, and
   any curator upstream can cause that. The alternative is to leave that feed out and say so, which
   would bend rule 3.
+- **How much reading may one caller ask for?** Here any amount, even without signing in, and each read
+  of entries or of an explanation may take 30 seconds. On a server with 512 MB, eight callers who keep
+  reading a feed that's too expensive can hold up other reads for seconds, and 200 can make them fail.
+  Changes still work. The alternative is to require sign-in, and limit each member's reads at once.
 - **Who may join?** Here anyone, with as many accounts as they like. So a few hundred accounts can use
   up the service's 20,000 feeds, and fewer may fill its memory. Invitations would stop that.
 - **What if the machine's clock jumps forward by mistake?** Here delays end early, and once it's put

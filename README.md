@@ -119,4 +119,5 @@ that a definition names exists.
 - Size: test/run.stet runs the built server with a million entries, a chain of 2,000 feeds, and
   definitions that are built to be expensive. test/memory.stet runs it with little memory, against a
   member who tries to fill the store, and with a store that's full. src/listing.tests holds a page
-  to a time that's in proportion to the saved stays in its feeds.
+  to a time that's in proportion to the saved stays in its feeds. test/slow_reads.stet checks that
+  an inbox is answered when it takes about as long as the library's usual limit on CPU time.

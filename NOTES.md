@@ -1,30 +1,9 @@
 # Notes
 
 ## Open questions about the spec
-- **What does a delay count from?** Here, from when the release qualified, and it has to keep
-  qualifying for the whole wait. It doesn't count from when the release was posted. Only additions
-  wait: a withdrawal passes through a delay at once.
-- **What is "from scratch" for a delay, which needs a past?** Here it's today's definitions, applied
-  to the whole history of posts, picks and withdrawals. So two feeds with the same definition always
-  agree, and a new feed with a week's delay has at once whatever has qualified for a week. It
-  also means that a curator upstream can get a release past my delay, by redefining their feed.
-- **Can a feed be private?** Here every release, feed and pick is public, since anyone may build on
-  it. Only subscriptions and inboxes are private.
-- **How large may one curator's feeds be?** Here a million stays of releases are saved for each
-  curator, which takes up to about 300 MB. Past that, their feeds are worked out at each read, which
-  is slower, and fails with a 5xx at about a million more. Saving is tried again each hour.
 - **Should one feed that's too expensive fail a whole inbox?** Here it does, until I unsubscribe, and
   any curator upstream can cause that. The alternative is to leave that feed out and say so, which
   would bend rule 3.
-- **How much reading may one caller ask for?** Here any amount, even without signing in, and each read
-  of entries or of an explanation may take 30 seconds. On a server with 512 MB, eight callers who keep
-  reading a feed that's too expensive can hold up other reads for seconds, and 200 can make them fail.
-  Changes still work. The alternative is to require sign-in, and limit each member's reads at once.
-- **Who may join?** Here anyone, with as many accounts as they like. So a few hundred accounts can use
-  up the service's 20,000 feeds, and fewer may fill its memory. Invitations would stop that.
-- **What if the machine's clock jumps forward by mistake?** Here delays end early, and once it's put
-  right they all stand still until it reaches that time again. Nothing resets the service's time,
-  since that could undo a withdrawal.
 
 ## Rules that must always hold
 1. A feed has exactly what its definition would produce from scratch, whenever I look.
@@ -40,6 +19,14 @@
 ## Other rules
 - Any member may be an author, a curator and a subscriber. An account can't be renamed or deleted,
   since definitions refer to people by name.
+- Anyone may join, with as many accounts as they like.
+- Every release, feed and pick is public. Reading them needs no sign-in, and has no limit for each
+  caller. Only subscriptions and inboxes are private.
+- A delay counts from when the release qualified, and it has to keep qualifying for the whole wait.
+  Only additions wait: a withdrawal passes through a delay at once.
+- "From scratch" is today's definitions, applied to the whole history of posts, picks and withdrawals.
+  So a new feed with a week's delay has at once whatever has qualified for a week, and a redefinition
+  upstream can get a release past a delay.
 - The name of a member, a feed, an add-on or a tag has 1 to 40 of a-z, 0-9, - and _.
 - Each version of an add-on is its own release, and a newer one doesn't replace an older one. An
   author can't edit a release, or post the same version again, even after withdrawing it.
@@ -51,6 +38,8 @@
 - An entry's `since` is when its present stay began under today's definitions and subscriptions. So a
   new subscription or definition brings in older releases at their own places, and not at the top,
   and may move an entry across a cursor that a client is holding.
+- The search for a loop may refuse a definition that has about 10,000 densely linked feeds upstream.
+- A feed that another names can't be deleted, whoever owns the other.
 - Deleting a feed deletes its picks. Its subscriptions are listed as `deleted`, and work again if the
   curator makes another feed of that name.
 - An explanation covers the nearest 250 feeds, and names the next ones in `unexplained`.
@@ -58,6 +47,10 @@
   is set back, delays stand still until it has caught up, and each change is dated a microsecond after
   the last. An answer's time is saved about a second later, so a crash can forget the time of answers
   that weren't yet saved.
+- If the clock jumps forward, delays end early. Once it's put right, they stand still until it
+  catches up.
+- A million stays of releases are saved for each curator. Past that, their feeds are worked out at
+  each read, which is slower. Saving is tried again each hour.
 - Quotas get 409 `quota`. A member may have 5,000 releases, 100 feeds, 50,000 picks and 200
   subscriptions, and may pick one release for one feed 20 times. Withdrawn releases and picks that
   were taken back count. The service may have 20,000 feeds.

@@ -2,7 +2,7 @@
 
 An HTTP service where curators of game add-ons build feeds from each other's feeds. Authors post
 releases, curators pick them and combine feeds, and subscribers get one inbox. Anyone can ask why a
-release is present or missing. NOTES.md has the decisions that the spec left open.
+release is present or missing. NOTES.md has the rules that the spec left open.
 
     stet build    # writes tmp/main
     tmp/main      # serves http://127.0.0.1:8080, and saves in data/. Set HOST, PORT or DATA to change those.
@@ -70,6 +70,11 @@ Those marked * need `Authorization: Bearer TOKEN`.
 Lists of releases, feeds, picks and entries take `limit` (50, or up to 200) and `from`, which is the
 previous page's `next`. An error is `{"error": CODE, "message": TEXT}`. A write may have an
 `Idempotency-Key` header.
+
+## Limits
+
+The search for a loop has about a second. So a definition with about 10,000 densely linked feeds
+upstream, depending on the machine, may be refused with 422. NOTES.md has the quotas.
 
 ## How it works
 

@@ -271,6 +271,20 @@ test "a withdrawn release stays out, even if the clock is set back" with scenari
   })
 }
 
+test "a withdrawal reaches all 60 feeds that picked the release" with scenarios {
+  with_server(() => {
+    (ann, bo) = (sign_up("ann"), sign_up("bo"))
+    id = post_release(ann, "1")
+    for number in 0..60 {
+      expect define(bo, "{number}", `"picks"`).status() == 201
+      expect pick(bo, "{number}", id).status() == 204 and entries_of("bo/{number}") == [id]
+    }
+
+    expect ann.post("/releases/{id}/withdraw", "").status() == 200
+    for number in 0..60 { expect entries_of("bo/{number}").is_empty() }
+  })
+}
+
 // Ann subscribes to "ann/late", which has her picks after an hour's delay.
 fn waiting_for_own_picks() -> TestClient {
   ann = curator_with_picks("ann")

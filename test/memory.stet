@@ -55,11 +55,7 @@ fn fill_the_store() {
 
 // Taking back this pick adds an entry to each of Bo's feeds.
 fn take_out_when_full() {
-  server = start([
-    exec.EnvVar { name: "STET_MEMORY", value: "64M" },
-    exec.EnvVar { name: "DATA", value: "full" },
-  ])
-
+  server = start_small("full")
   (ann, bo) = (join("ann"), join("bo"))
   release = ann.post(1)
   pick: Url = "/feeds/ann/blocked/picks/{release}"
@@ -78,7 +74,64 @@ fn take_out_when_full() {
   check(exec.stop(server, :term, 20s) is :exited(0), "the server stops cleanly")
 }
 
+fn start_small(data: Setting) -> exec.Child {
+  start([
+    exec.EnvVar { name: "STET_MEMORY", value: "64M" },
+    exec.EnvVar { name: "DATA", value: data },
+  ])
+}
+
+fn kill_and_restart(server: exec.Child, data: Setting) -> exec.Child {
+  _ = exec.stop(server, :kill, 0s)
+  start_small(data)
+}
+
+fn all_have(curator: Member, feeds: Int, entries: Int) -> Bool {
+  every number in 0..feeds { curator.entries("{number}").size == entries }
+}
+
+fn withdraw_from_2000_feeds() {
+  server = start_small("followed")
+  ann = join("ann")
+  release = ann.post(1)
+  curators = List.filled_by(20, number => join("curator{number}"))
+  _ = tasks.map(
+    curators,
+    curator => for number in 0..100 { curator.define("{number}", author("ann")) },
+  )
+
+  fill_the_store()
+  check(curators.all(curator => all_have(curator, 100, 1)), "every feed has the release")
+  ann.withdraw(release)
+  check(curators.all(curator => all_have(curator, 100, 0)), "every feed is empty at once")
+  restarted = kill_and_restart(server, "followed")
+  check(curators.all(curator => all_have(curator, 100, 0)), "they're empty after a kill")
+  check(exec.stop(restarted, :term, 20s) is :exited(0), "the server stops cleanly")
+}
+
+fn take_back_what_50_feeds_subtract() {
+  server = start_small("subtracted")
+  (ann, bo, di) = (join("ann"), join("bo"), join("di"))
+  pick: Url = "/feeds/di/blocked/picks/{ann.post(1)}"
+  _ = ann.post(2)
+  di.define("blocked", `"picks"`)
+  _ = di.api.request(pick, web.Request { method: "PUT" })
+  for number in 0..50 {
+    bo.define("{number}", minus(author("ann"), feed("di/blocked")))
+  }
+
+  fill_the_store()
+  check(all_have(bo, 50, 1), "the pick keeps the release out")
+  check(di.api.request(pick, web.Request { method: "DELETE" }).status == 204, "it's taken back")
+  check(all_have(bo, 50, 2), "every feed has both releases at once")
+  restarted = kill_and_restart(server, "subtracted")
+  check(all_have(bo, 50, 2), "they have both after a kill")
+  check(exec.stop(restarted, :term, 20s) is :exited(0), "the server stops cleanly")
+}
+
 fn main() {
   withstand_hoarding()
   take_out_when_full()
+  withdraw_from_2000_feeds()
+  take_back_what_50_feeds_subtract()
 }

@@ -1,5 +1,7 @@
 import random
 import ./model { feed_count, feed_id }
+import ./picks
+import ./release { Release }
 import ./world { World, release_id, time_of }
 
 test "once the jobs are done, every saved entry is what the model makes from scratch" (seed: u32) {
@@ -40,5 +42,47 @@ test "whatever anyone builds, no curator's feeds take more than their room" (see
       waiting = run.state.backlog.all().keys().count(((feed, _)) => feed.curator == curator)
       expect entries.sum(((_, entry)) => entry.spans.size) + waiting <= room
     }
+  }
+}
+
+fn saved_cells(state: State) -> List<Cell> {
+  state.entries.all().keys() + state.backlog.all().keys()
+}
+
+// How many rows of entries or of waiting work were added, edited or removed.
+fn rows_written(before: State, after: State) -> Int {
+  cells = Set.of(saved_cells(before) + saved_cells(after))
+  rebuilt = Set.of(before.rebuilds.all().keys() + after.rebuilds.all().keys())
+  cells.count(cell => before.entries.get(cell) != after.entries.get(cell))
+    + cells.count(cell => before.backlog.get(cell) != after.backlog.get(cell))
+    + rebuilt.count(feed => before.rebuilds.get(feed) != after.rebuilds.get(feed))
+}
+
+fn busy_world(seed: u32) -> World {
+  var rng = random.new(seed)
+  var run = World { budget: world.random_budget(edit rng) }
+  for _ in 0..40 + rng.below(80) { run.step(edit rng) }
+  run.model.now += 1
+  run
+}
+
+// A full store has only a small reserve, so these two mustn't write more as more is built on them.
+test "whatever anyone builds, taking a pick back writes at most one other row" (seed: u32) {
+  run = busy_world(seed)
+  for cell in run.state.picks.all().keys() {
+    var after = copy run.state
+    picks.take_back(edit after, cell, run.now())
+    follow(run.state, edit after, run.now(), run.budget)
+    expect rows_written(run.state, after) <= 1
+  }
+}
+
+test "whatever anyone builds, a withdrawal writes no other row" (seed: u32) {
+  run = busy_world(seed)
+  for id, release in run.state.releases.all().to_map() {
+    var after = copy run.state
+    after.releases.put(id, Release { ..release, withdrawn_at: release.withdrawn_at else run.now() })
+    follow(run.state, edit after, run.now(), run.budget)
+    expect rows_written(run.state, after) == 0
   }
 }

@@ -82,9 +82,10 @@ pub fn add_jobs(edit router: http.Router<Text>) {
 // Passes on whatever a change did to releases, picks and definitions. It runs at the end of every
 // change, so no route has to remember it.
 pub fn follow(before: State, edit after: State, clock: Moment, budget: Budget) {
-  var cells = List<Cell>(), redefined = List<FeedId>()
-  _ = after.picks.all_changes(before.picks, (cell, _, _) => {
-    if after.feeds.has(cell.0) { cells.push(cell) }  // A deleted feed is left to its rebuild.
+  var cells = List<Cell>(), taken_back = List<Cell>(), redefined = List<FeedId>()
+  _ = after.picks.all_changes(before.picks, (cell, _, row) => {
+    picked = row else return true  // A deleted feed is left to its rebuild.
+    if picked.is_open() { cells.push(cell) } else { taken_back.push(cell) }
     true
   })
 
@@ -106,6 +107,9 @@ pub fn follow(before: State, edit after: State, clock: Moment, budget: Budget) {
   }
 
   settle(edit after, cells, clock, budget)
+
+  // Taking a pick back has to fit in a full store's reserve, so it goes straight to the backlog.
+  settle(edit after, taken_back, clock, Budget { ..budget, effort: 0 })
 }
 
 pub fn work_on_backlog(edit state: State, first: Cell, clock: Moment, budget: Budget) {
@@ -172,8 +176,8 @@ fn candidates(state: State, feed: FeedId, done: ReleaseId, limit: Int) -> List<R
   sorted
 }
 
-// Works out these cells, and then the readers of any that change, until the budget is spent. It
-// always does the first. The rest go to the backlog.
+// Works out these cells, and then the readers of any that change, until the budget is spent. The
+// rest go to the backlog.
 fn settle(edit state: State, cells: [Cell], clock: Moment, budget: Budget) {
   spec was_tracked = tracks_all_but(old state, cells)
   claim if was_tracked { no_work_is_lost(state) }

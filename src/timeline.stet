@@ -37,6 +37,9 @@ pub fn starting(from: Moment) -> Timeline {
 
 pub fn Timeline.is_empty(self) -> Bool { @spans.is_empty() }
 
+// Whether its last stay has no end.
+pub fn Timeline.is_open(self) -> Bool { @spans.last()?.until == end_of_time }
+
 // The span that has this time, or else the next one.
 pub fn Timeline.span_from(self, time: Moment) -> Span? {
   claim match result {

@@ -30,6 +30,11 @@ data EntryReply is Json { release: ReleaseReply, since: Moment, supplied_by: Lis
 pub data EntryPage is Json { entries: List<EntryReply>, next: Position? }
 
 pub fn page_of(state: State, suppliers: [FeedId], clock: Reading, wanted: Wanted) -> EntryPage {
+  // `State.rules` dates each withdrawal no later than the last change.
+  claim every entry in result.entries {
+    not (entry.release.withdrawn_at is some(time) and time <= state.last_change)
+  }
+
   page = listing.page(state, suppliers, state.now(clock), wanted.from, wanted.limit)
   entries = page.items.map(item => {
     Position { since, release: id } = item.position

@@ -44,6 +44,7 @@ pub data Reason {
 // Explains what these feeds supply between them.
 pub fn of(state: State, asked: [FeedId], id: ReleaseId, now: Moment) -> Explanation {
   claim result.present == not result.supplied_by.is_empty()
+  claim if state.is_withdrawn_by(id, now) { not result.present and result.arrives_at is none }
   claim every feed in result.supplied_by { asked.has(feed) }
   claim if result.arrives_at is some(time) { not result.present and time > now }
   claim if result.leaves_at is some(time) { time > now }

@@ -50,6 +50,7 @@ fn is_later(a: Arrival, b: Arrival) -> Bool { a.position > b.position }
 // the feeds' arrivals, and keeps those that began a stay which is still going on.
 pub fn page(state: State, feeds: [FeedId], now: Moment, from: Position?, limit: Int) -> Page {
   require limit >= 1
+  claim every item in result.items { not state.is_withdrawn_by(item.position.release, now) }
   claim every j in 0..result.items.size {
     every i in 0..j {
       result.items[i].position.release != result.items[j].position.release

@@ -144,6 +144,10 @@ pub fn State.date_change(edit self, tx: Tx, clock: Reading) -> Moment {
   @last_change
 }
 
+pub spec fn State.is_withdrawn_by(self, id: ReleaseId, time: Moment) -> Bool {
+  @releases.row(id) is some(release) and release.is_withdrawn_by(time)
+}
+
 // The name of the member that a signed-in route's change is for.
 pub fn State.writer(self, tx: Tx) -> Name {
   @members.get(tx.user_id) else panic("every member was given a name as they signed up")

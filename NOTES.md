@@ -15,6 +15,8 @@
 5. When I ask why a release is present or missing, the answer agrees with the feed or the inbox.
 6. Nobody else can change my releases, feeds, picks or subscriptions, or see what I subscribe to.
 7. What the service has acknowledged survives a crash.
+8. What others have built never keeps me from withdrawing my release or taking back my pick, even
+   when the store is full.
 
 ## Other rules
 - Any member may be an author, a curator and a subscriber. An account can't be renamed or deleted,
@@ -59,5 +61,5 @@
 - What others build on my feeds and releases can't stop me changing them, unless I'm deleting a
   feed that's in use, or the store is full. A feed that's built to be too expensive fails to be read,
   with a 5xx, and so do the feeds and inboxes that depend on it.
-- Once the store is full, a change that adds data gets 507. A withdrawal, or taking a pick back, still
-  works if it adds no more than a few KB to the feeds that it passes through.
+- Once the store is full, a change that adds data gets 507. Background work that would add data
+  waits for room, and reads meanwhile work it out for themselves.

@@ -84,6 +84,11 @@ that it affects (src/propagation.stet). If there are too many for one change, th
 background, and reads meanwhile work out what they need for themselves (src/view.stet). They do the
 same for feeds that their curator has no room left to save (src/room.stet).
 
+Taking something out has to work in a full store, so it never writes to other people's feeds. A pick
+that's taken back is left to the background. A withdrawal only changes the release, and each read
+cuts that release's timelines off there (src/listing.stet). Builds from before that was so would list
+withdrawn releases, so don't go back to one on newer data.
+
 ## What's proved, and what isn't
 
 **Proved**
@@ -94,15 +99,18 @@ same for feeds that their curator has no room left to save (src/room.stet).
 - Working through the backlog loses no work: if each entry followed from those that it reads, or was
   waiting for background work, that's still so afterward. The same holds for passing a change on, if
   it's given every entry that the change put out of date. Finding those entries, and a rebuild's next
-  batch, are only tested. So is passing on a withdrawal, which puts a release out of date in every
-  feed at once, and starts from just the first ones.
+  batch, are only tested.
+- No page of a feed or an inbox has a withdrawn release, and no explanation says that one is present
+  or will arrive, whatever is saved and however many feeds had it. A withdrawal leaves each saved
+  entry right about the time before it.
 - The search for a loop refuses a definition exactly when it would make one. The loop that it gives
   begins and ends with the feed, and each feed in it would read the next. No route or job saves a
   loop. That the search ends, and that the reply shows its loop, are only tested.
 - The saved time never goes back, and no withdrawal is dated after it. Each date that's given out for
   a change is later than the saved time. That the routes use those dates is only tested.
 - No one page of a feed or an inbox has a release twice.
-- Merging feeds' timelines for an inbox has a release exactly when one of them does.
+- Merging feeds' timelines for an inbox has a release exactly when one of them does, until it's
+  withdrawn.
 - Given the same facts, each term's `present` in an explanation is what that term means, and
   its `parts` are the terms inside it, in order. The answer is `present` exactly when `supplied_by`
   names a feed, and its `arrives_at` and `leaves_at` are in the future.

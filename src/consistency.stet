@@ -1,8 +1,8 @@
 // What the saved entries should be, for proofs. An entry is *consistent* if it's what its feed's
-// definition makes of the entries that it reads.
+// definition makes of the entries that it reads, until the release is withdrawn.
 import ./definition { Definition, Facts }
 import ./names { FeedId }
-import ./release { ReleaseId }
+import ./release { Release, ReleaseId }
 import ./state { Cell, State }
 import ./view { View }
 
@@ -50,7 +50,8 @@ pub spec fn is_consistent(state: State, seen: View, feed: FeedId, id: ReleaseId)
   opaque
 
   every time: Moment {
-    seen.shows(state, feed, id, time) == should_have(state, seen, feed, id, time)
+    state.is_withdrawn_by(id, time)
+      or seen.shows(state, feed, id, time) == should_have(state, seen, feed, id, time)
   }
 }
 
@@ -159,7 +160,8 @@ pub proof fn becomes_consistent(
   id: ReleaseId,
 ) {
   require every time: Moment {
-    seen.shows(after, feed, id, time) == should_have(before, was_seen, feed, id, time)
+    after.is_withdrawn_by(id, time)
+      or seen.shows(after, feed, id, time) == should_have(before, was_seen, feed, id, time)
   }
 
   require after.feeds.row(feed)?.definition == before.feeds.row(feed)?.definition
@@ -184,6 +186,7 @@ pub proof fn stays_consistent(
   id: ReleaseId,
 ) {
   require is_consistent(before, was_seen, feed, id)
+  require after.releases.row(id) == before.releases.row(id)
   require after.feeds.row(feed)?.definition == before.feeds.row(feed)?.definition
   require every time: Moment {
     seen.shows(after, feed, id, time) == was_seen.shows(before, feed, id, time)
@@ -196,4 +199,58 @@ pub proof fn stays_consistent(
   claim is_consistent(after, seen, feed, id)
 
   becomes_consistent(before, was_seen, after, seen, feed, id)
+}
+
+// Whether the one difference between two states' sources is that this release was withdrawn.
+pub spec fn is_withdrawal(before: State, after: State, id: ReleaseId) -> Bool {
+  identical(before.feeds, after.feeds)
+    and identical(before.picks, after.picks)
+    and identical(before.entries, after.entries)
+    and after.releases.differs_only_at(before.releases, id)
+    and after.releases.row(id) is some(release)
+    and before.releases.row(id) == Release { ..release, withdrawn_at: none }
+}
+
+proof fn withdrawing_keeps_the_past(
+  before: State,
+  after: State,
+  seen: View,
+  term: Definition,
+  feed: FeedId,
+  id: ReleaseId,
+) {
+  require is_withdrawal(before, after, id)
+  decreases term.weight()
+  claim every time: Moment {
+    after.is_withdrawn_by(id, time)
+      or gives(after, seen, term, feed, id, time) == gives(before, seen, term, feed, id, time)
+  }
+
+  prove every part in term.parts() {
+    every time: Moment {
+      after.is_withdrawn_by(id, time)
+        or gives(after, seen, part, feed, id, time) == gives(before, seen, part, feed, id, time)
+    }
+  } by {
+    withdrawing_keeps_the_past(before, after, seen, part, feed, id)
+  }
+}
+
+// A withdrawal puts no entry out of date, so there's nothing to pass on.
+pub proof fn withdrawing_unsettles_nothing(
+  before: State,
+  after: State,
+  seen: View,
+  withdrawn: ReleaseId,
+  feed: FeedId,
+  id: ReleaseId,
+) {
+  require is_withdrawal(before, after, withdrawn) and is_consistent(before, seen, feed, id)
+  claim is_consistent(after, seen, feed, id)
+
+  if id != withdrawn {
+    stays_consistent(before, seen, after, seen, feed, id)
+  } else if before.feeds.row(feed) is some(row) {
+    withdrawing_keeps_the_past(before, after, seen, row.definition, feed, id)
+  }
 }

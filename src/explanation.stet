@@ -63,9 +63,9 @@ pub fn of(state: State, asked: [FeedId], id: ReleaseId, now: Moment) -> Explanat
   }
 
   release = state.releases.get(id) else panic("the route has looked it up")
-  supplied = listing.supplied(asked.map(feed => seen.entry(state, feed, id)))
-  supplied_by = asked.filter(feed => seen.entry(state, feed, id).has(now))
+  supplied = listing.supply(state, seen, asked, id)
   present = supplied.has(now)
+  supplied_by = asked.filter(feed => present and seen.entry(state, feed, id).has(now))
   stay = supplied.span_from(now)
   because = if release.withdrawn_at is some(time) {
     "its author withdrew it at {time}"

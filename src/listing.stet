@@ -3,7 +3,7 @@ import ./names { FeedId }
 import ./release { ReleaseId }
 import ./state { State }
 import ./timeline { Timeline }
-import ./view
+import ./view { View }
 
 // A place in a list, which is also the cursor for the page after it.
 pub data Position { since: Moment, release: ReleaseId }
@@ -26,8 +26,21 @@ pub Position is FromText {
 pub data Item { position: Position, suppliers: List<FeedId> }
 pub data Page { items: List<Item>, next: Position? }
 
-// When a release is supplied, given its timeline in each feed.
-pub fn supplied(entries: [Timeline]) -> Timeline {
+// When these feeds supply a release between them. This is where a withdrawal takes effect.
+pub fn supply(state: State, seen: View, feeds: [FeedId], id: ReleaseId) -> Timeline {
+  claim every time: Moment {
+    result.covers(time)
+      == (not state.is_withdrawn_by(id, time)
+        and any feed in feeds { seen.shows(state, feed, id, time) })
+  }
+
+  merged = merge(feeds.map(feed => seen.entry(state, feed, id)))
+  some(some(withdrawn_at)) =
+    state.releases.read(id, release => release.withdrawn_at) else return merged
+  merged.ended_at(withdrawn_at)
+}
+
+fn merge(entries: [Timeline]) -> Timeline {
   claim terminates
   claim every time: Moment {
     result.covers(time) == entries.any(entry => entry.covers(time))
@@ -38,7 +51,7 @@ pub fn supplied(entries: [Timeline]) -> Timeline {
   half = entries.size / 2
 
   // allow(deep-input): the list is halved each time.
-  timeline.at_least(1, [supplied(entries[..half]), supplied(entries[half..])])
+  timeline.at_least(1, [merge(entries[..half]), merge(entries[half..])])
 }
 
 // A time at which a release may have arrived, and the feed whose index it came from, if any.
@@ -79,8 +92,12 @@ pub fn page(state: State, feeds: [FeedId], now: Moment, from: Position?, limit: 
         and stay_began(state, seen, feeds, item.position.release, now) == item.position.since
     }
 
+    invariant every item in items { not state.is_withdrawn_by(item.position.release, now) }
     invariant every id: ReleaseId {
-      if began.has(id) { began[id] == stay_began(state, seen, feeds, id, now) }
+      if began.has(id) {
+        began[id] == stay_began(state, seen, feeds, id, now)
+          and (began[id] is none or not state.is_withdrawn_by(id, now))
+      }
     }
 
     invariant every j in 0..items.size {
@@ -95,9 +112,7 @@ pub fn page(state: State, feeds: [FeedId], now: Moment, from: Position?, limit: 
     last = position
 
     id = position.release
-    if not began.has(id) {
-      began[id] = supplied(feeds.map(each => seen.entry(state, each, id))).since(now)
-    }
+    if not began.has(id) { began[id] = supply(state, seen, feeds, id).since(now) }
 
     if began[id] != position.since { continue }
     if items.size == limit { return Page { next: items[limit - 1].position, items } }
@@ -111,12 +126,12 @@ pub fn page(state: State, feeds: [FeedId], now: Moment, from: Position?, limit: 
 
 spec fn stay_began(
   state: State,
-  seen: view.View,
+  seen: View,
   feeds: [FeedId],
   id: ReleaseId,
   now: Moment,
 ) -> Moment? {
-  supplied(feeds.map(each => seen.entry(state, each, id))).since(now)
+  supply(state, seen, feeds, id).since(now)
 }
 
 fn arrival_before(state: State, feed: FeedId, position: Position) -> Arrival? {

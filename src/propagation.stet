@@ -1,12 +1,15 @@
-// Passes additions and withdrawals through the network of definitions.
+// Passes changes through the network of definitions.
 //
 // Each cell's timeline is saved in `entries`, and is worked out again when something that it reads
 // has changed. One change does a bounded amount of that, so that no network, however large, can
-// keep an author from withdrawing a release. What's left is saved, and done in the background.
+// hold it up. What's left is saved, and done in the background.
 //
 // So after every change, each entry is what its feed's definition makes of the entries that it
 // reads, unless it's *unsettled*: in the backlog, or not yet reached by its feed's rebuild. Read
 // entries through view.stet, which allows for those.
+//
+// A withdrawal isn't passed on, so it needs no room in the store. It ends the release in every feed
+// at one moment and changes nothing earlier, so `listing.supply` just cuts off what's saved there.
 import system
 import server/http
 import server/jobs
@@ -89,11 +92,12 @@ pub fn follow(before: State, edit after: State, clock: Moment, budget: Budget) {
     true
   })
 
-  _ = after.releases.all_changes(before.releases, (id, _, row) => {
-    release = row else return true  // `State.rules` is about to refuse this change.
-    followers = after.feeds.all_with_key(it => it.reads_author, release.author).keys()
-    cells.append(followers.map(feed => (feed, id)))
-    cells.append(after.picks.all_with_key(it => it.release, id).keys())
+  _ = after.releases.all_changes(before.releases, (id, was, row) => {
+    if was is none and row is some(posted) {
+      followers = after.feeds.all_with_key(it => it.reads_author, posted.author).keys()
+      cells.append(followers.map(feed => (feed, id)))
+    }
+
     true
   })
 

@@ -1,4 +1,5 @@
 import random
+import ./listing
 import ./model { feed_count, feed_id }
 import ./picks
 import ./release { Release }
@@ -19,7 +20,7 @@ test "once the jobs are done, every saved entry is what the model makes from scr
 
     for number in 0..feed_count {
       for release in 0..run.model.releases.size {
-        entry = saved_entry(run.state, (feed_id(number), release_id(release)))
+        entry = listing.supply(run.state, view.as_saved(), [feed_id(number)], release_id(release))
 
         // This goes past the present, since an entry also says when a delay will end.
         for at in 0..run.model.now + 5 {

@@ -69,14 +69,10 @@ pub FeedIndexes is store.Indexes<FeedId, Feed> {
 // One release in one feed.
 pub type Cell = (FeedId, ReleaseId)
 
-pub data PickIndexes { curator: Index<Name>, release: Index<ReleaseId> }
+pub data PickIndexes { curator: Index<Name> }
 
 pub PickIndexes is store.Indexes<Cell, Timeline> {
-  fn add_keys(edit self, cell: Cell, _picked: Timeline) {
-    (feed, release) = cell
-    @curator.add(feed.curator)
-    @release.add(release)
-  }
+  fn add_keys(edit self, cell: Cell, _picked: Timeline) { @curator.add(cell.0.curator) }
 }
 
 pub data Subscription {}

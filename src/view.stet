@@ -7,7 +7,8 @@ import ./release { ReleaseId }
 import ./state { State }
 import ./timeline { Timeline }
 
-// The true timelines of the cells whose saved entries are wrong. Usually there are none.
+// The true timelines of the cells whose saved entries are wrong. Usually there are none. Like a
+// saved entry, what a view shows is only true until the release is withdrawn.
 pub type View { corrections: Map<FeedId, Map<ReleaseId, Timeline>> = Map() }
 
 // The entries just as they're saved.

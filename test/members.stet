@@ -55,6 +55,15 @@ pub fn Member.define(self, feed: Str, definition: Str) {
   check(@try_define(feed, definition).status == 201, "{feed} is defined")
 }
 
+pub fn Member.pick(self, feed: Str, release: Str) {
+  _ = @api.request("/feeds/{@name}/{feed}/picks/{release}", web.Request { method: "PUT" })
+}
+
+pub fn Member.take_back(self, feed: Str, release: Str) {
+  reply = @api.request("/feeds/{@name}/{feed}/picks/{release}", web.Request { method: "DELETE" })
+  check(reply.status == 204, "the pick is taken back")
+}
+
 pub fn Member.subscribe(self, curator: Member, feed: Str) {
   _ = @api.request("/subscriptions/{curator.name}/{feed}", web.Request { method: "PUT" })
 }

@@ -58,16 +58,15 @@ fn take_out_when_full() {
   server = start_small("full")
   (ann, bo) = (join("ann"), join("bo"))
   release = ann.post(1)
-  pick: Url = "/feeds/ann/blocked/picks/{release}"
   ann.define("blocked", `"picks"`)
-  _ = ann.api.request(pick, web.Request { method: "PUT" })
+  ann.pick("blocked", release)
   for number in 0..10 {
     bo.define("{number}", minus(author("ann"), delay(1, feed("ann/blocked"))))
   }
 
   fill_the_store()
   check(bo.entries("0").is_empty(), "the pick keeps the release out")
-  _ = ann.api.request(pick, web.Request { method: "DELETE" })
+  ann.take_back("blocked", release)
   check(bo.entries("0").size == 1, "a pick can still be taken back")
   ann.withdraw(release)
   check(bo.entries("0").is_empty(), "a release can still be withdrawn")
@@ -112,21 +111,40 @@ fn withdraw_from_2000_feeds() {
 fn take_back_what_50_feeds_subtract() {
   server = start_small("subtracted")
   (ann, bo, di) = (join("ann"), join("bo"), join("di"))
-  pick: Url = "/feeds/di/blocked/picks/{ann.post(1)}"
+  release = ann.post(1)
   _ = ann.post(2)
   di.define("blocked", `"picks"`)
-  _ = di.api.request(pick, web.Request { method: "PUT" })
+  di.pick("blocked", release)
   for number in 0..50 {
     bo.define("{number}", minus(author("ann"), feed("di/blocked")))
   }
 
   fill_the_store()
   check(all_have(bo, 50, 1), "the pick keeps the release out")
-  check(di.api.request(pick, web.Request { method: "DELETE" }).status == 204, "it's taken back")
+  di.take_back("blocked", release)
   check(all_have(bo, 50, 2), "every feed has both releases at once")
   restarted = kill_and_restart(server, "subtracted")
   check(all_have(bo, 50, 2), "they have both after a kill")
   check(exec.stop(restarted, :term, 20s) is :exited(0), "the server stops cleanly")
+}
+
+// Each pick that the vandal takes back would add an entry, so none can be passed on.
+fn take_back_after_a_vandal() {
+  server = start_small("taken-back")
+  (ann, vandal) = (join("ann"), join("vandal"))
+  releases = tasks.map_index(5_000, max_tasks: 16, version => ann.post(version))
+  for number in 0..6 { vandal.define("{number}", minus(author("ann"), `"picks"`)) }
+
+  ann.define("0", minus(author("ann"), `"picks"`))
+  picks = List.filled_by(30_000, at => ("{at % 6}", copy releases[at / 6]))
+  _ = tasks.map(picks, max_tasks: 16, ((name, id)) => vandal.pick(name, id))
+  ann.pick("0", releases[4_999])
+
+  fill_the_store()
+  _ = tasks.map(picks, max_tasks: 16, ((name, id)) => vandal.take_back(name, id))
+  ann.take_back("0", releases[4_999])
+  check(ann.entries("0")[0].release.id == releases[4_999], "Ann's pick is taken back")
+  check(exec.stop(server, :term, 20s) is :exited(0), "the server stops cleanly")
 }
 
 fn main() {
@@ -134,4 +152,5 @@ fn main() {
   take_out_when_full()
   withdraw_from_2000_feeds()
   take_back_what_50_feeds_subtract()
+  take_back_after_a_vandal()
 }

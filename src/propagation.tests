@@ -67,14 +67,14 @@ fn busy_world(seed: u32) -> World {
   run
 }
 
-// A full store has only a small reserve, so these two mustn't write more as more is built on them.
-test "whatever anyone builds, taking a pick back writes at most one other row" (seed: u32) {
+// Others can use up a full store's reserve, so these two have to work without it.
+test "whatever anyone builds, taking a pick back writes no other row" (seed: u32) {
   run = busy_world(seed)
   for cell in run.state.picks.all().keys() {
     var after = copy run.state
     picks.take_back(edit after, cell, run.now())
     follow(run.state, edit after, run.now(), run.budget)
-    expect rows_written(run.state, after) <= 1
+    expect rows_written(run.state, after) == 0
   }
 }
 

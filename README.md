@@ -84,8 +84,8 @@ that it affects (src/propagation.stet). If there are too many for one change, th
 background, and reads meanwhile work out what they need for themselves (src/view.stet). They do the
 same for feeds that their curator has no room left to save (src/room.stet).
 
-Taking something out has to work in a full store, so it never writes to other people's feeds. A pick
-that's taken back is left to the background. A withdrawal only changes the release, and each read
+Taking something out has to work in a full store, so it adds no row. A pick that's taken back is left
+to the background, which finds it by its time. A withdrawal only changes the release, and each read
 cuts that release's timelines off there (src/listing.stet). Builds from before that was so would list
 withdrawn releases, so don't go back to one on newer data.
 
@@ -96,7 +96,7 @@ withdrawn releases, so don't go back to one on newer data.
   definition gives what the table above says, at every moment, and nothing once it's withdrawn.
 - When a feed's entry for a release is worked out, it's from that release, its picks and the saved
   entries of just the feeds that the definition names.
-- Working through the backlog loses no work: if each entry followed from those that it reads, or was
+- Working through the backlog, or the picks that were taken back, loses no work: if each entry followed from those that it reads, or was
   waiting for background work, that's still so afterward. The same holds for passing a change on, if
   it's given every entry that the change put out of date. Finding those entries, and a rebuild's next
   batch, are only tested.

@@ -559,6 +559,27 @@ test "work that's too much for one change is finished in the background, even af
   })
 }
 
+test "a pick that's taken back is passed on in the background, even after a kill" with scenarios {
+  with_server(() => {
+    ann = curator_with_picks("ann")
+    id = post_release(ann, "1")
+    expect pick(ann, "picks", id).status() == 204
+    rest = `{"minus":{"from":{"author":"ann"},"without":{"feed":"ann/picks"}}}`
+    expect define(ann, "rest", `{"delay":{"seconds":1,"of":REST}}`.replace("REST", rest)).status()
+      == 201
+    saved = stored_rows("entries").size
+
+    expect take_back(ann, "picks", id).status() == 204
+    if each(false, true) {
+      kill()
+      start([])
+    }
+
+    wait(1m)
+    expect stored_rows("entries").size == saved + 1 and entries_of("ann/rest") == [id]
+  })
+}
+
 const each_term: List<Text> = [
   `{"author":"NAME"}`,
   `{"feed":"NAME/picks"}`,

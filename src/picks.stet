@@ -82,8 +82,8 @@ fn remove(
 
 // Picking what's already picked changes nothing, so it doesn't restart a delay.
 pub fn pick(edit state: State, cell: Cell, now: Moment) {
-  if not state.picks.has(cell)
-      and state.picks.count_by(it => it.curator, cell.0.curator) >= max_picks_per_curator {
+  made = state.picks.all_by(it => it.feed_and_end).under(cell.0.curator).count()
+  if not state.picks.has(cell) and made >= max_picks_per_curator {
     fail error.conflict("a curator may make {max_picks_per_curator} picks", code: "quota")
   }
 

@@ -5,14 +5,16 @@
 // hold it up. What's left is saved, and done in the background.
 //
 // So after every change, each entry is what its feed's definition makes of the entries that it
-// reads, unless it's *unsettled*: in the backlog, or not yet reached by its feed's rebuild. Read
-// entries through view.stet, which allows for those.
+// reads, unless it's *unsettled*: in the backlog, not yet reached by its feed's rebuild, or with a
+// pick that was lately taken back. Read entries through view.stet, which allows for those.
 //
 // A withdrawal isn't passed on, so it needs no room in the store. It ends the release in every feed
 // at one moment and changes nothing earlier, so `listing.supply` just cuts off what's saved there.
 import system
+import tasks
 import server/http
 import server/jobs
+import server/rules
 import ./consistency
 import ./names { FeedId }
 import ./network
@@ -20,12 +22,12 @@ import ./recipe
 import ./release { ReleaseId }
 import ./room { Room }
 import ./state { Cell, Rebuild, State, Waiting, database }
-import ./timeline { Timeline }
+import ./timeline { Timeline, end_of_time }
 import ./view
 
 pub data Budget {
   effort: Int = 200_000,  // for one change, in which a table lookup counts as `lookup_effort`
-  batch: Int = 500,       // how many cells a change takes from a rebuild or from the backlog
+  batch: Int = 500,       // how many cells a change takes from the waiting work
 
   // Definitions can be built that double a timeline's length at each feed. Such a cell stays in the
   // backlog, where it's only a cost to those who read it.
@@ -48,6 +50,9 @@ spec fn is_tracked(state: State, feed: FeedId, id: ReleaseId) -> Bool {
   is_settled(state, feed, id)
     or state.backlog.row((feed, id)) is not none
     or (state.rebuilds.row(feed) is some(rebuild) and id > rebuild.done)
+    or (state.taken_back_since is some(since)
+      and state.picks.row((feed, id)) is some(picked)
+      and since <= picked.end() < end_of_time)
 }
 
 // Each saved entry follows from those that it reads, or else there's work waiting for it.
@@ -80,17 +85,36 @@ pub fn add_jobs(edit router: http.Router<Text>) {
       (state, tx, feed) => work_on_rebuild(edit state, feed, tx.now, Budget {}),
     )
   )
+
+  router.background(() => watch_taken_back())
+}
+
+// While the store is too full for the work, this fails, and the router starts it again later.
+fn watch_taken_back() {
+  loop {
+    news = database.watch(state => state.taken_back_since is not none)
+    if not news.key.wait_until(forever, () => news.is_due()) or tasks.is_canceled() { return }
+    if database.state().taken_back_since is none { continue }
+    database.change(
+      rules.no_caller(),
+      (state, tx) => work_on_taken_back(edit state, tx.now, Budget {}),
+    )
+  }
 }
 
 // Passes on whatever a change did to releases, picks and definitions. It runs at the end of every
 // change, so no route has to remember it.
 pub fn follow(before: State, edit after: State, clock: Moment, budget: Budget) {
-  var cells = List<Cell>(), taken_back = List<Cell>(), redefined = List<FeedId>()
+  var cells = List<Cell>(), redefined = List<FeedId>(), since = after.taken_back_since
   _ = after.picks.all_changes(before.picks, (cell, _, row) => {
     picked = row else return true  // A deleted feed is left to its rebuild.
-    if picked.is_open() { cells.push(cell) } else { taken_back.push(cell) }
+    end = picked.end()
+    if end == end_of_time { cells.push(cell) } else { since = min(since else end, end) }
     true
   })
+
+  // Taking a pick back has to work in a full store, so it adds no row, not even to the backlog.
+  after.taken_back_since = since
 
   _ = after.releases.all_changes(before.releases, (id, was, row) => {
     if was is none and row is some(posted) {
@@ -111,9 +135,6 @@ pub fn follow(before: State, edit after: State, clock: Moment, budget: Budget) {
   }
 
   settle(edit after, cells, clock, budget)
-
-  // Taking a pick back has to fit in a full store's reserve, so it goes straight to the backlog.
-  settle(edit after, taken_back, clock, Budget { ..budget, effort: 0 })
 }
 
 pub fn work_on_backlog(edit state: State, first: Cell, clock: Moment, budget: Budget) {
@@ -129,9 +150,45 @@ pub fn work_on_rebuild(edit state: State, feed: FeedId, clock: Moment, budget: B
   settle(edit state, cells, clock, budget)
 }
 
+// Passes on the earliest of the picks that were taken back.
+pub fn work_on_taken_back(edit state: State, clock: Moment, budget: Budget) {
+  claim if no_work_is_lost(old state) { no_work_is_lost(state) }
+
+  since = state.taken_back_since else return
+  batch =
+    state.picks.all_by(it => it.end).from(since).before(end_of_time).limit(budget.batch).values()
+  until = if batch.size == budget.batch { batch[batch.size - 1].end() + 1us } else { end_of_time }
+  cells = ended_between(state, since, until)
+
+  spec before = state
+  state.taken_back_since = if until < end_of_time { until } else { none }
+  proof untouched_cells_stay_settled(before, state)
+  settle(edit state, cells, clock, budget)
+}
+
+fn ended_between(state: State, from: Moment, until: Moment) -> List<Cell> {
+  claim every cell: Cell {
+    if state.picks.row(cell) is some(picked) and from <= picked.end() < until { result.has(cell) }
+  }
+
+  state.picks.all_by(it => it.end).from(from).before(until).keys()
+}
+
+// Whether every entry is settled.
+pub fn is_idle(state: State) -> Bool {
+  state.backlog.size() == 0 and state.rebuilds.size() == 0 and state.taken_back_since is none
+}
+
 // The releases whose entries in this feed may be out of date. Some may be listed twice.
 pub fn unsettled(state: State, feed: FeedId) -> List<ReleaseId> {
-  waiting = state.backlog.all().under(feed).keys().map(cell => copy cell.1)
+  var cells = state.backlog.all().under(feed).keys()
+  if state.taken_back_since is some(since) {
+    FeedId { curator, name } = feed
+    ended = state.picks.all_by(it => it.feed_and_end).from((curator, name, since))
+    cells.append(ended.before((curator, name, end_of_time)).keys())
+  }
+
+  waiting = cells.map(cell => copy cell.1)
   rebuild = state.rebuilds.get(feed) else return waiting
   waiting + candidates(state, feed, rebuild.done, system.no_limit)
 }
@@ -180,8 +237,8 @@ fn candidates(state: State, feed: FeedId, done: ReleaseId, limit: Int) -> List<R
   sorted
 }
 
-// Works out these cells, and then the readers of any that change, until the budget is spent. The
-// rest go to the backlog.
+// Works out these cells, and then the readers of any that change, until the budget is spent. It
+// always does the first. The rest go to the backlog.
 fn settle(edit state: State, cells: [Cell], clock: Moment, budget: Budget) {
   spec was_tracked = tracks_all_but(old state, cells)
   claim if was_tracked { no_work_is_lost(state) }

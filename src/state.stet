@@ -69,10 +69,14 @@ pub FeedIndexes is store.Indexes<FeedId, Feed> {
 // One release in one feed.
 pub type Cell = (FeedId, ReleaseId)
 
-pub data PickIndexes { curator: Index<Name> }
+// A pick that hasn't ended has these keys too, so that taking it back needs no more room.
+pub data PickIndexes { end: Index<Moment>, feed_and_end: Index<(Name, Name, Moment)> }
 
 pub PickIndexes is store.Indexes<Cell, Timeline> {
-  fn add_keys(edit self, cell: Cell, _picked: Timeline) { @curator.add(cell.0.curator) }
+  fn add_keys(edit self, cell: Cell, picked: Timeline) {
+    @end.add(picked.end())
+    @feed_and_end.add((cell.0.curator, cell.0.name, picked.end()))
+  }
 }
 
 pub data Subscription {}
@@ -114,10 +118,12 @@ pub type State {
   // By member id and feed. One outlasts its feed, so deleting a feed edits nobody else's rows.
   pub subscriptions: Table<(Text, FeedId), Subscription> = Table(),
 
-  // These three follow from the others, and only propagation.stet edits them.
+  // These four follow from the others, and only propagation.stet edits them.
   pub entries: Table<Cell, Timeline, InMemory, EntryIndexes> = Table(),
   pub backlog: Table<Cell, Waiting, InMemory, BacklogIndexes> = Table(),
   pub rebuilds: Table<FeedId, Rebuild, InMemory, RebuildIndexes> = Table(),
+  // A pick that was taken back at this time or later may not have been passed on yet.
+  pub taken_back_since: Moment? = none,
 
   pub last_change: Moment = Moment.epoch(),
 }
@@ -168,6 +174,7 @@ pub State is saved_state.Stored {
       entries: _,
       backlog: _,
       rebuilds: _,
+      taken_back_since: _,
       last_change,
     } = after
 

@@ -37,8 +37,8 @@ pub fn starting(from: Moment) -> Timeline {
 
 pub fn Timeline.is_empty(self) -> Bool { @spans.is_empty() }
 
-// Whether its last stay has no end.
-pub fn Timeline.is_open(self) -> Bool { @spans.last()?.until == end_of_time }
+// When its last stay ends, which is the end of time if that's still open.
+pub fn Timeline.end(self) -> Moment { @spans.last()?.until else start_of_time }
 
 // The span that has this time, or else the next one.
 pub fn Timeline.span_from(self, time: Moment) -> Span? {

@@ -35,7 +35,7 @@ pub fn of_release(state: State, feeds: [FeedId], release: ReleaseId) -> View {
 
 fn correct(state: State, feeds: [FeedId], unsettled_in: fn(FeedId) -> List<ReleaseId>) -> View {
   var view = View {}
-  if state.backlog.size() == 0 and state.rebuilds.size() == 0 { return view }
+  if propagation.is_idle(state) { return view }
 
   for feed in network.upstream(state, feeds) {
     current = recipe.of(state, feed) else panic("only feeds that exist are read")

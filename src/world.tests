@@ -92,13 +92,16 @@ fn World.define(edit self, feed: FeedId, definition: Definition) {
 pub fn World.run_job(edit self, edit rng: random.Rng) -> Bool {
   cells = @state.backlog.all_by(it => it.due.index).keys()
   rebuilds = @state.rebuilds.all().keys()
-  if cells.is_empty() and rebuilds.is_empty() { return false }
+  jobs = cells.size + rebuilds.size + if @state.taken_back_since is none { 0 } else { 1 }
+  if jobs == 0 { return false }
 
-  chosen = rng.below(cells.size + rebuilds.size)
+  chosen = rng.below(jobs)
   if chosen < cells.size {
     propagation.work_on_backlog(edit @state, cells[chosen], @now(), @budget)
+  } else if rebuilds.get(chosen - cells.size) is some(feed) {
+    propagation.work_on_rebuild(edit @state, feed, @now(), @budget)
   } else {
-    propagation.work_on_rebuild(edit @state, rebuilds[chosen - cells.size], @now(), @budget)
+    propagation.work_on_taken_back(edit @state, @now(), @budget)
   }
 
   true

@@ -1,8 +1,7 @@
 // Runs the built server with little memory.
 import exec
-import json
 import tasks
-import web
+import ./full_store { fill_the_store, start_small }
 import ./members { Member, author, check, delay, feed, join, minus, start }
 
 // The vandal's feeds have 64 stays for each of 5,000 releases, which would take gigabytes to save.
@@ -24,35 +23,6 @@ fn withstand_hoarding() {
   check(exec.stop(server, :term, 20s) is :exited(0), "the server stops cleanly")
 }
 
-// Returns false if there's no room for it.
-fn try_post(member: Member, version: Int) -> Bool {
-  body =
-    json.object().put("addon", "filler").put("version", "{version}").put("notes", "n".repeat(2_000))
-  sent = member.api.send("/releases", web.Request { method: "POST", body: :json(body.finish()) })
-  check(sent.status() is some(201) | some(507), "a release is posted, or there's no room")
-  sent.status() == some(201)
-}
-
-// Posts until there's no room, and returns how many releases that took.
-fn post_until_refused(member: Member, first: Int) -> Int {
-  var count = 0
-  while try_post(member, first + count) { count += 1 }
-  count
-}
-
-// The server may free some memory soon after it first refuses, so this goes on until it stays full.
-fn fill_the_store() {
-  fillers = List.filled_by(7, number => join("filler{number}"))
-  _ = tasks.map(fillers[1..], filler => post_until_refused(filler, 0))
-  var posted = 0
-  loop {
-    _ = tasks.sleep(1s)
-    more = post_until_refused(fillers[0], posted)
-    if more == 0 { return }
-    posted += more
-  }
-}
-
 // Taking back this pick adds an entry to each of Bo's feeds.
 fn take_out_when_full() {
   server = start_small("full")
@@ -71,13 +41,6 @@ fn take_out_when_full() {
   ann.withdraw(release)
   check(bo.entries("0").is_empty(), "a release can still be withdrawn")
   check(exec.stop(server, :term, 20s) is :exited(0), "the server stops cleanly")
-}
-
-fn start_small(data: Setting) -> exec.Child {
-  start([
-    exec.EnvVar { name: "STET_MEMORY", value: "64M" },
-    exec.EnvVar { name: "DATA", value: data },
-  ])
 }
 
 fn kill_and_restart(server: exec.Child, data: Setting) -> exec.Child {
@@ -128,29 +91,9 @@ fn take_back_what_50_feeds_subtract() {
   check(exec.stop(restarted, :term, 20s) is :exited(0), "the server stops cleanly")
 }
 
-// Each pick that the vandal takes back would add an entry, so none can be passed on.
-fn take_back_after_a_vandal() {
-  server = start_small("taken-back")
-  (ann, vandal) = (join("ann"), join("vandal"))
-  releases = tasks.map_index(5_000, max_tasks: 16, version => ann.post(version))
-  for number in 0..6 { vandal.define("{number}", minus(author("ann"), `"picks"`)) }
-
-  ann.define("0", minus(author("ann"), `"picks"`))
-  picks = List.filled_by(30_000, at => ("{at % 6}", copy releases[at / 6]))
-  _ = tasks.map(picks, max_tasks: 16, ((name, id)) => vandal.pick(name, id))
-  ann.pick("0", releases[4_999])
-
-  fill_the_store()
-  _ = tasks.map(picks, max_tasks: 16, ((name, id)) => vandal.take_back(name, id))
-  ann.take_back("0", releases[4_999])
-  check(ann.entries("0")[0].release.id == releases[4_999], "Ann's pick is taken back")
-  check(exec.stop(server, :term, 20s) is :exited(0), "the server stops cleanly")
-}
-
 fn main() {
   withstand_hoarding()
   take_out_when_full()
   withdraw_from_2000_feeds()
   take_back_what_50_feeds_subtract()
-  take_back_after_a_vandal()
 }

@@ -1,0 +1,42 @@
+// How the scripts start a server with a small store, and fill it.
+import exec
+import json
+import tasks
+import web
+import ./members { Member, check, join, start }
+
+pub fn start_small(data: Setting) -> exec.Child {
+  start([
+    exec.EnvVar { name: "STET_MEMORY", value: "64M" },
+    exec.EnvVar { name: "DATA", value: data },
+  ])
+}
+
+// Returns false if there's no room for it.
+fn try_post(member: Member, version: Int) -> Bool {
+  body =
+    json.object().put("addon", "filler").put("version", "{version}").put("notes", "n".repeat(2_000))
+  sent = member.api.send("/releases", web.Request { method: "POST", body: :json(body.finish()) })
+  check(sent.status() is some(201) | some(507), "a release is posted, or there's no room")
+  sent.status() == some(201)
+}
+
+// Posts until there's no room, and returns how many releases that took.
+fn post_until_refused(member: Member, first: Int) -> Int {
+  var count = 0
+  while try_post(member, first + count) { count += 1 }
+  count
+}
+
+// The server may free some memory soon after it first refuses, so this goes on until it stays full.
+pub fn fill_the_store() {
+  fillers = List.filled_by(7, number => join("filler{number}"))
+  _ = tasks.map(fillers[1..], filler => post_until_refused(filler, 0))
+  var posted = 0
+  loop {
+    _ = tasks.sleep(1s)
+    more = post_until_refused(fillers[0], posted)
+    if more == 0 { return }
+    posted += more
+  }
+}

@@ -68,6 +68,10 @@ pub fn Member.subscribe(self, curator: Member, feed: Str) {
   _ = @api.request("/subscriptions/{curator.name}/{feed}", web.Request { method: "PUT" })
 }
 
+pub fn Member.unsubscribe(self, curator: Member, feed: Str) {
+  _ = @api.request("/subscriptions/{curator.name}/{feed}", web.Request { method: "DELETE" })
+}
+
 pub fn Member.entries(self, feed: Str) -> List<Entry> {
   @api.get_json<Page>("/feeds/{@name}/{feed}/entries").entries
 }

@@ -1,0 +1,25 @@
+// Runs the built server with a feed that's far too expensive to read.
+import exec
+import ./blame { check_refused, define_halving }
+import ./members { author, check, feed, join, start }
+
+fn main() {
+  server = start()
+  (ann, eve, sam) = (join("ann"), join("eve"), join("sam"))
+  release = ann.post(1)
+  ann.define("all", author("ann"))
+  define_halving(eve, "f", author("ann"), 24)
+  eve.define("top", feed("eve/f24"))
+  sam.subscribe(ann, "all")
+  sam.subscribe(eve, "top")
+
+  check_refused(sam, "/inbox", "eve/top")
+  check_refused(sam, "/inbox/why/{release}", "eve/top")
+  check_refused(sam, "/feeds/eve/top/entries", "eve/top")
+  check_refused(sam, "/feeds/eve/top/why/{release}", "eve/top")
+
+  sam.unsubscribe(eve, "top")
+  [entry] = sam.inbox() else panic("expected that the inbox has one release")
+  check(entry.release.id == release and entry.supplied_by == ["ann/all"], "ann/all supplies it")
+  check(exec.stop(server, :term, 20s) is :exited(0), "the server stops cleanly")
+}

@@ -1,0 +1,86 @@
+// Runs the built server with each kind of feed that costs too much, among others that are harmless.
+// The costly one has to be blamed, wherever it comes among the subscriptions.
+import exec
+import random
+import tasks
+import ./blame { any_of, check_refused, define_halving }
+import ./members { Member, author, check, delay, feed, join, start }
+
+type Kind = many_releases | only_together | slow_to_explain
+
+// Makes the curator's feed "costly", and subscribes the reader to whatever else this kind needs.
+// Returns the path that's too expensive.
+fn build(kind: Kind, curator: Member, reader: Member) -> Url {
+  (source, own) = (author(curator.name), curator.name)
+  release = curator.post(0)
+  match kind {
+    :many_releases => {
+      _ = tasks.map_index(2_000, max_tasks: 16, version => curator.post(version + 1))
+      define_halving(curator, "f", source, 13)
+      curator.define("costly", feed("{own}/f13"))
+      "/inbox"
+    }
+    :only_together => {
+      define_halving(curator, "f", source, 18)
+      curator.define("costly", feed("{own}/f18"))
+      for number in 0..70 {
+        curator.define("{number}", staggered(feed("{own}/f14"), 12))
+        reader.subscribe(curator, "{number}")
+      }
+
+      "/inbox"
+    }
+    :slow_to_explain => {
+      // These have few enough stays to be saved.
+      define_halving(curator, "f", source, 6)
+      var nested = staggered(feed("{own}/f6"), 42)
+      for _ in 0..13 { nested = any_of([nested]) }
+      for number in 0..90 { curator.define("{number}", nested) }
+      curator.define("costly", any_of(List.filled_by(90, number => feed("{own}/{number}"))))
+      "/inbox/why/{release}"
+    }
+  }
+}
+
+fn staggered(source: Str, count: Int) -> Text {
+  any_of(List.filled_by(count, number => delay(number + 1, source)))
+}
+
+// Makes a feed that looks far worse than it is: each of 40 levels reads the one before twice.
+fn define_decoy(curator: Member) -> Text {
+  _ = curator.post(0)
+  define_halving(curator, "f", author(curator.name), 8)
+  var last = "f8"
+  for level in 0..40 {
+    curator.define("{level}", staggered(feed("{curator.name}/{last}"), 2))
+    last = "{level}"
+  }
+
+  last
+}
+
+fn main() {
+  server = start()
+  var rng = random.new(1)
+  decoy = join("m-decoy")
+  decoy_feed = define_decoy(decoy)
+  for kind in Kind.all {
+    (reader, curator) = (join("reader-{kind}"), join("{["a", "z"][rng.below(2)]}-{kind}"))
+    path = build(kind, curator, reader)
+
+    // The reader's feed is some way downstream of the cost.
+    go_between = join("{["b", "y"][rng.below(2)]}-{kind}")
+    var last = "{curator.name}/costly"
+    length = 1 + rng.below(20)
+    for number in 1..=length {
+      go_between.define("{number}", feed(last))
+      last = "{go_between.name}/{number}"
+    }
+
+    reader.subscribe(go_between, "{length}")
+    reader.subscribe(decoy, decoy_feed)
+    check_refused(reader, path, last)
+  }
+
+  check(exec.stop(server, :term, 20s) is :exited(0), "the server stops cleanly")
+}

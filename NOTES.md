@@ -1,9 +1,7 @@
 # Notes
 
 ## Open questions about the spec
-- **Should one feed that's too expensive fail a whole inbox?** Here it does, until I unsubscribe, and
-  any curator upstream can cause that. The alternative is to leave that feed out and say so, which
-  would bend rule 3.
+None.
 
 ## Rules that must always hold
 1. A feed has exactly what its definition would produce from scratch, whenever I look.
@@ -17,6 +15,7 @@
 7. What the service has acknowledged survives a crash.
 8. What others have built never keeps me from withdrawing my release or taking back my pick, even
    when the store is full.
+9. An inbox that's answered is complete. A refusal for cost names a feed that I subscribe to.
 
 ## Other rules
 - Any member may be an author, a curator and a subscriber. An account can't be renamed or deleted,
@@ -59,7 +58,7 @@
 - A definition may have 100 terms, nested 16 deep, and a delay may be from a second to 366 days. A
   release may have 10 tags, 2,000 bytes of notes and an https link of 500. A description has 500 bytes.
 - What others build on my feeds and releases can't stop me changing them, unless I'm deleting a
-  feed that's in use, or the store is full. A feed that's built to be too expensive fails to be read,
-  with a 5xx, and so do the feeds and inboxes that depend on it.
+  feed that's in use, or the store is full. A feed that's built to be too expensive can't be read,
+  and nor can the feeds and inboxes that depend on it.
 - Once the store is full, a change that adds data gets 507. Background work that would add data
   waits for room, and reads meanwhile work it out for themselves.

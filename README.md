@@ -73,6 +73,13 @@ previous page's `next`. An error is `{"error": CODE, "message": TEXT}`. A write 
 
 ## Limits
 
+A read of entries or of an explanation may take **4 seconds of CPU time**, in the 256 MiB that any
+request may use, or less if the store leaves less. Past that it gets 503 `too_expensive`, within 10
+seconds on an idle server. Its `feeds` names one feed: the one that was read, or for an inbox the
+subscription to blame, even if the cost is upstream of it. To find that, the subscriptions are read
+one at a time for a few seconds, the likeliest first (src/suspects.stet). It's the first that's too
+much alone, or else the costliest of those that there was time to try.
+
 The search for a loop has about a second. So a definition with about 10,000 densely linked feeds
 upstream, depending on the machine, may be refused with 422. NOTES.md has the quotas.
 
@@ -114,6 +121,8 @@ withdrawn releases, so don't go back to one on newer data.
 - Given the same facts, each term's `present` in an explanation is what that term means, and
   its `parts` are the terms inside it, in order. The answer is `present` exactly when `supplied_by`
   names a feed, and its `arrives_at` and `leaves_at` are in the future.
+- A refusal for cost names exactly one of the feeds that were to be read. That those are the caller's
+  subscriptions, and that it's the right one, are only tested.
 - No route or job changes another member's name, releases, feeds, picks or subscriptions, and a
   release never changes except to be withdrawn for good. This trusts the library's sign-in and store.
 
@@ -129,6 +138,10 @@ that a definition names exists.
 - That delays stand still when the clock is set back, also across a restart.
 - The wording of explanations, the quotas, each curator's room, and that subscriptions are private.
 - That acknowledged changes survive crashes and disk faults, and that concurrent changes are safe.
+- That a withdrawal, or taking a pick back, adds no row, and works with the store full and after a
+  kill (test/memory.stet, test/reserve.stet).
+- That a read which costs too much is refused in time, and no feed is left out instead
+  (test/costly.stet, test/costs.stet).
 - Size: test/run.stet runs the built server with a million entries, a chain of 2,000 feeds, and
   definitions that are built to be expensive. test/memory.stet runs it with little memory, against a
   member who tries to fill the store, and with a store that's full. src/listing.tests holds a page

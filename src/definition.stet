@@ -208,6 +208,12 @@ pub fn Definition.term_count(self) -> Int {
   count
 }
 
+pub fn Definition.delay_count(self) -> Int {
+  var count = 0
+  @each_term(1, (term, _) => if term is :delay(_) { count += 1 })
+  count
+}
+
 pub type Flaw = too_many_terms | too_deep | count_too_high | repeated_part
 
 // Why this definition can't be accepted, whatever other feeds there are.

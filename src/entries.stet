@@ -3,6 +3,7 @@ import error
 import json { Json }
 import server/http { Anyone, Request, Response }
 import server/verbs { Verbs }
+import ./cost
 import ./explanation
 import ./feeds
 import ./listing { Position }
@@ -12,13 +13,8 @@ import ./releases { PageSize, ReleaseReply }
 import ./service_clock { Reading }
 import ./state { State, database }
 
-// A read that comes during a large rebuild does that work for itself, so it may need longer. This
-// is more than a request's 30 s in all, so only that limit ends one. `slow` wouldn't do, since it
-// doesn't cover a request whose CPU time runs out just after `database.read` returns.
-pub const may_be_slow = http.Options { cpu: 60s }
-
 pub fn add_routes(edit router: http.Router<Text>) {
-  router.with(may_be_slow, group => {
+  router.with(cost.may_be_slow, group => {
     group.read("GET /feeds/:curator/:name/entries", list)
     group.read("GET /feeds/:curator/:name/why/:release", why)
   })
@@ -45,11 +41,15 @@ pub fn page_of(state: State, suppliers: [FeedId], clock: Reading, wanted: Wanted
   EntryPage { entries, next: page.next }
 }
 
-fn list(_: Anyone, request: Request, curator: Name, name: Name, wanted: Wanted) -> EntryPage {
-  clock = service_clock.read()
-  database.read(request, state => {
-    page_of(state, [feeds.existing(state, FeedId { curator, name })], clock, wanted)
-  })
+fn list(_: Anyone, request: Request, curator: Name, name: Name, wanted: Wanted) -> Response {
+  (clock, saved) = (service_clock.read(), database.state())
+  feed = feeds.existing(saved, FeedId { curator, name })
+  cost.answer(
+    request,
+    saved,
+    [feed],
+    (state, asked) => http.json_of(200, page_of(state, asked, clock, wanted)),
+  )
 }
 
 pub fn why_in(state: State, suppliers: [FeedId], release: ReleaseId, clock: Reading) -> Response {
@@ -61,8 +61,7 @@ pub fn why_in(state: State, suppliers: [FeedId], release: ReleaseId, clock: Read
 }
 
 fn why(_: Anyone, request: Request, curator: Name, name: Name, release: ReleaseId) -> Response {
-  clock = service_clock.read()
-  database.read(request, state => {
-    why_in(state, [feeds.existing(state, FeedId { curator, name })], release, clock)
-  })
+  (clock, saved) = (service_clock.read(), database.state())
+  feed = feeds.existing(saved, FeedId { curator, name })
+  cost.answer(request, saved, [feed], (state, asked) => why_in(state, asked, release, clock))
 }

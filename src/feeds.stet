@@ -181,6 +181,6 @@ fn flaw_error(flaw: Flaw) -> error.Error {
 }
 
 // An error that names feeds. It has the shape of the library's errors, which can't hold names.
-data Refusal is Json { error: Text, message: Text, feeds: List<FeedId>? = none }
+pub data Refusal is Json { error: Text, message: Text, feeds: List<FeedId>? = none }
 
-fn refusal(status: u16, body: Refusal) -> Response { http.json(status, json.encode(body)) }
+pub fn refusal(status: u16, body: Refusal) -> Response { http.json(status, json.encode(body)) }

@@ -4,7 +4,8 @@ import error
 import json { Json }
 import server/http { Request, Response, SignedIn }
 import server/verbs { Verbs }
-import ./entries { EntryPage, Wanted }
+import ./cost
+import ./entries { Wanted }
 import ./feeds
 import ./names { FeedId, Name }
 import ./release { ReleaseId }
@@ -17,7 +18,7 @@ pub fn add_routes(edit router: http.Router<Text>) {
   router.read("GET /subscriptions", list_subscriptions)
   router.write("PUT /subscriptions/:curator/:name", subscribe)
   router.write("DELETE /subscriptions/:curator/:name", unsubscribe)
-  router.with(entries.may_be_slow, group => {
+  router.with(cost.may_be_slow, group => {
     group.read("GET /inbox", list_entries)
     group.read("GET /inbox/why/:release", why)
   })
@@ -63,12 +64,16 @@ fn unsubscribe(caller: SignedIn<Text>, request: Request, curator: Name, name: Na
   })
 }
 
-fn list_entries(caller: SignedIn<Text>, request: Request, wanted: Wanted) -> EntryPage {
-  clock = service_clock.read()
-  database.read(request, state => entries.page_of(state, suppliers(state, caller), clock, wanted))
+fn list_entries(caller: SignedIn<Text>, request: Request, wanted: Wanted) -> Response {
+  (clock, saved) = (service_clock.read(), database.state())
+  cost.answer(request, saved, suppliers(saved, caller), (state, asked) => {
+    http.json_of(200, entries.page_of(state, asked, clock, wanted))
+  })
 }
 
 fn why(caller: SignedIn<Text>, request: Request, release: ReleaseId) -> Response {
-  clock = service_clock.read()
-  database.read(request, state => entries.why_in(state, suppliers(state, caller), release, clock))
+  (clock, saved) = (service_clock.read(), database.state())
+  cost.answer(request, saved, suppliers(saved, caller), (state, asked) => {
+    entries.why_in(state, asked, release, clock)
+  })
 }

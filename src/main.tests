@@ -70,6 +70,33 @@ test "a version is posted once, and withdrawn only by its author" with scenarios
   })
 }
 
+fn post_with_link(author: TestClient, version: Str, url: Str) -> Reply {
+  body = json.object().put("addon", "rails").put("version", version).put("url", url).finish()
+  author.post("/releases", body)
+}
+
+test "a link that nobody could follow is refused" with scenarios {
+  with_server(() => {
+    ann = sign_up("ann")
+    for url in [
+      "https://",
+      "https:///a",
+      "https://?a",
+      "https://a.example/b c",
+      "https://a.example/\n",
+    ] {
+      refused = post_with_link(ann, "1", url)
+      expect refused.status() == 400 and refused.text_at("field") == "url"
+    }
+
+    expect anonymous().get("/releases").int_at("releases.size") == 0
+    good = "https://a.example/b%20c?d=1#e"
+    posted = post_with_link(ann, "1", good)
+    expect posted.status() == 201 and posted.text_at("url") == good
+    expect anonymous().get("/releases").text_at("releases.0.url") == good
+  })
+}
+
 fn define(curator: TestClient, name: Str, definition: Str) -> Reply {
   curator.put("/feeds/{curator.name}/{name}", "\{\"definition\":{definition}}")
 }

@@ -97,6 +97,32 @@ test "a link that nobody could follow is refused" with scenarios {
   })
 }
 
+test "each character is accepted in a link just where it can be followed" with scenarios {
+  with_server(() => {
+    ann = sign_up("ann")
+    for code in 0..256 {
+      char = "{Char(u8(code))}"
+      is_visible = code > 32 and code != 127
+      may_begin_host = is_visible and not "/?#".contains(char)
+      for at, (url, is_good) in [
+        ("https://{char}", may_begin_host),
+        ("https://{char}a.example", may_begin_host),
+        ("https://a.example/{char}b", is_visible),
+        ("https://a.example/{char}", is_visible),
+        ("{char}https://a.example", false),
+      ] {
+        reply = post_with_link(ann, "{code}.{at}", url)
+        expect reply.status() == if is_good { 201 } else { 400 }
+        expect if is_good { reply.text_at("url") == url } else { reply.text_at("field") == "url" }
+      }
+    }
+
+    longest = "https://" + "a".repeat(492)
+    expect post_with_link(ann, "long", longest + "a").status() == 400
+    expect post_with_link(ann, "long", longest).status() == 201
+  })
+}
+
 fn define(curator: TestClient, name: Str, definition: Str) -> Reply {
   curator.put("/feeds/{curator.name}/{name}", "\{\"definition\":{definition}}")
 }

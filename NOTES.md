@@ -57,6 +57,8 @@ None.
   were taken back count. The service may have 20,000 feeds.
 - A definition may have 100 terms, nested 16 deep, and a delay may be from a second to 366 days. A
   release may have 10 tags, 2,000 bytes of notes and an https link of 500. A description has 500 bytes.
+- A new release's link can't have a space or an ASCII control character, and `https://` can't be
+  followed by nothing, `/`, `?` or `#`. Releases that were saved with such links keep them.
 - What others build on my feeds and releases can't stop me changing them, unless I'm deleting a
   feed that's in use, or the store is full. A feed that's built to be too expensive can't be read,
   and nor can the feeds and inboxes that depend on it.

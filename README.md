@@ -136,7 +136,8 @@ that a definition names exists.
 - That the routes agree with that model, over random histories of a dozen releases or more, with
   changes during delays.
 - That delays stand still when the clock is set back, also across a restart.
-- The wording of explanations, the quotas, each curator's room, and that subscriptions are private.
+- The wording of explanations, the quotas, the rule for links, each curator's room, and that
+  subscriptions are private.
 - That acknowledged changes survive crashes and disk faults, and that concurrent changes are safe.
 - That a withdrawal, or taking a pick back, adds no row, and works with the store full and after a
   kill (test/memory.stet, test/reserve.stet).

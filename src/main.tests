@@ -9,8 +9,10 @@ import server/scenarios {
   wait,
 }
 import server/two_worlds
+import server/verbs { Verbs }
 import ./model { Model, Posted }
 import ./names { FeedId }
+import ./release { Release }
 
 fn with_server(scenario: fn()) { scenarios.run(main, scenario) }
 
@@ -120,6 +122,58 @@ test "each character is accepted in a link just where it can be followed" with s
     longest = "https://" + "a".repeat(492)
     expect post_with_link(ann, "long", longest + "a").status() == 400
     expect post_with_link(ann, "long", longest).status() == 201
+  })
+}
+
+fn either_build() -> u8 {
+  if Env.get("BUILD") != "old" { return main() }
+  serve_as_before() catch _ { return 1 }
+  0
+}
+
+// A server that saves a link which builds used to accept.
+fn serve_as_before() {
+  with saved_state.Store = database.open() {
+    http.serve(
+      "127.0.0.1",
+      8090,
+      http.Config {},
+      sign_in,
+      http.coded_errors,
+      add_old_routes,
+      store: database.upkeep(),
+    )
+  }
+}
+
+fn add_old_routes(edit router: http.Router<Text>) {
+  accounts.add_routes(edit router)
+  router.write("POST /releases", post_bare_link)
+}
+
+fn post_bare_link(caller: http.SignedIn<Text>, request: http.Request) -> http.Response {
+  database.write(request, caller, (state, tx) => {
+    author = state.writer(tx)
+    release = Release { author, addon: "rails", version: "1", url: "https://", posted_at: tx.now }
+    state.releases.insert(tx.new_id(), release)
+    http.empty(204)
+  })
+}
+
+test "a release that was saved with a bad link is still listed, and can be withdrawn"
+    with scenarios {
+  scenarios.run(either_build, settings: ["BUILD=old"], () => {
+    ann = sign_up("ann")
+    expect ann.post("/releases", "").status() == 204
+    kill()
+    start(["BUILD=new"])
+
+    listed = anonymous().get("/releases")
+    expect listed.text_at("releases.0.url") == "https://"
+    expect define(ann, "all", `{"author":"ann"}`).status() == 201
+    expect ann.get("/feeds/ann/all/entries").text_at("entries.0.release.url") == "https://"
+    expect ann.post("/releases/{listed.text_at("releases.0.id")}/withdraw", "").status() == 200
+    expect entries_of("ann/all").is_empty()
   })
 }
 

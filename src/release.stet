@@ -13,9 +13,18 @@ pub type Version = Text
 
 pub type Tags = List<Name> where it.size <= 10
 
+// Any link that's saved. An older one may not be a `GoodLink`.
 pub type Link = Text
   where it.size <= 500 and it.starts_with("https://"),
     "must start with https://, and have at most 500 bytes"
+
+pub type GoodLink = Link
+  where can_be_followed(it), "must have a host after https://, and no space or control character"
+
+fn can_be_followed(link: Str) -> Bool {
+  first = link.strip_prefix("https://")?.get(0) else return false
+  first is not '/' | '?' | '#' and link.bytes.all(byte => byte > ' ' and byte != 0x7f)
+}
 
 pub type Notes = Text where it.size <= 2_000
 

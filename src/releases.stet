@@ -4,7 +4,7 @@ import json { Json }
 import server/http { Anyone, Request, Response, SignedIn }
 import server/verbs { Verbs }
 import ./names { Name }
-import ./release { Link, Notes, Release, ReleaseId, Tags, Version }
+import ./release { GoodLink, Link, Notes, Release, ReleaseId, Tags, Version }
 import ./service_clock
 import ./state { database }
 
@@ -63,7 +63,7 @@ data NewRelease is Json {
   addon: Name,
   version: Version,
   tags: Tags = [],
-  url: Link?,
+  url: GoodLink?,
   notes: Notes = "",
 }
 

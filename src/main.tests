@@ -392,6 +392,20 @@ test "a withdrawal reaches all 60 feeds that picked the release" with scenarios 
   })
 }
 
+test "a post and its withdrawal reach all 60 feeds that follow the author" with scenarios {
+  with_server(() => {
+    (ann, bo) = (sign_up("ann"), sign_up("bo"))
+    for number in 0..60 {
+      expect define(bo, "{number}", `{"author":"ann"}`).status() == 201
+    }
+
+    id = post_release(ann, "1")
+    for number in 0..60 { expect entries_of("bo/{number}") == [id] }
+    expect ann.post("/releases/{id}/withdraw", "").status() == 200
+    for number in 0..60 { expect entries_of("bo/{number}").is_empty() }
+  })
+}
+
 // Ann subscribes to "ann/late", which has her picks after an hour's delay.
 fn waiting_for_own_picks() -> TestClient {
   ann = curator_with_picks("ann")

@@ -51,7 +51,7 @@ None.
 - If the clock jumps forward, delays end early. Once it's put right, they stand still until it
   catches up.
 - A million stays of releases are saved for each curator. Past that, their feeds are worked out at
-  each read, which is slower. Saving is tried again each hour.
+  each read, which is slower. Saving is tried again each hour. A withdrawal frees none of them.
 - Quotas get 409 `quota`. A member may have 5,000 releases, 100 feeds, 50,000 picks and 200
   subscriptions, and may pick one release for one feed 20 times. Withdrawn releases and picks that
   were taken back count. The service may have 20,000 feeds.
@@ -63,4 +63,5 @@ None.
   feed that's in use, or the store is full. A feed that's built to be too expensive can't be read,
   and nor can the feeds and inboxes that depend on it.
 - Once the store is full, a change that adds data gets 507. Background work that would add data
-  waits for room, and reads meanwhile work it out for themselves.
+  waits for room, and reads meanwhile work it out for themselves, in what memory is left. If the store
+  is fuller still, logging in gets 507 too, and only those who are signed in can take things out.

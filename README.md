@@ -107,9 +107,9 @@ withdrawn releases, so don't go back to one on newer data.
   waiting for background work, that's still so afterward. The same holds for passing a change on, if
   it's given every entry that the change put out of date. Finding those entries, and a rebuild's next
   batch, are only tested.
-- No page of a feed or an inbox has a withdrawn release, and no explanation says that one is present
-  or will arrive, whatever is saved and however many feeds had it. A withdrawal leaves each saved
-  entry right about the time before it.
+- No page of a feed or an inbox has a withdrawn release, whatever entries are saved and however many
+  feeds had it. Nor does an explanation, for any time from the withdrawal on, say that it's present or
+  will arrive. An entry that was up to date stays right about the time before a withdrawal.
 - The search for a loop refuses a definition exactly when it would make one. The loop that it gives
   begins and ends with the feed, and each feed in it would read the next. No route or job saves a
   loop. That the search ends, and that the reply shows its loop, are only tested.

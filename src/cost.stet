@@ -42,9 +42,9 @@ pub fn answer(
   } else {
     guesses = attempt(request, state, guess_limits, it => suspects.guess_work(it, asked)) else Map()
     deadline = max(began + time_to_refuse, Clock.monotonic() + shortest_search)
-    suspects.costliest(asked, guesses, feed => try_alone(request, state, deadline, it => read(it, [
-      feed,
-    ])))
+    suspects.costliest(asked, guesses, feed => {
+      try_alone(request, state, deadline, it => read(it, [feed]))
+    })
   }
 
   message = "{blamed} costs too much to work out"

@@ -32,9 +32,14 @@ fn build(kind: Kind, curator: Member, reader: Member) -> Url {
     }
     :slow_to_explain => {
       // These have few enough stays to be saved.
-      define_halving(curator, "f", source, 6)
-      var nested = staggered(feed("{own}/f6"), 42)
-      for _ in 0..13 { nested = any_of([nested]) }
+      helper = join("helper")
+      define_halving(helper, "f", source, 6)
+      for number in 0..84 {
+        helper.define("{number}", delay(number + 1, feed("helper/f6")))
+      }
+
+      var nested = any_of(List.filled_by(84, number => feed("helper/{number}")))
+      for _ in 0..14 { nested = delay(1, nested) }
       for number in 0..90 { curator.define("{number}", nested) }
       curator.define("costly", any_of(List.filled_by(90, number => feed("{own}/{number}"))))
       "/inbox/why/{release}"

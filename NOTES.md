@@ -16,6 +16,9 @@ None.
 8. What others have built never keeps me from withdrawing my release or taking back my pick, even
    when the store is full.
 9. An inbox that's answered is complete. A refusal for cost names a feed that I subscribe to.
+10. A `newest` term has exactly one release of each add-on that its part has: never two and never
+    none, even as versions change over, or with the store full.
+11. While I have an add-on picked, my picks miss none of its releases but the withdrawn ones.
 
 ## Other rules
 - Any member may be an author, a curator and a subscriber. An account can't be renamed or deleted,
@@ -29,10 +32,16 @@ None.
   So a new feed with a week's delay has at once whatever has qualified for a week, and a redefinition
   upstream can get a release past a delay.
 - The name of a member, a feed, an add-on or a tag has 1 to 40 of a-z, 0-9, - and _.
-- Each version of an add-on is its own release, and a newer one doesn't replace an older one. An
-  author can't edit a release, or post the same version again, even after withdrawing it.
-- A pick is refused if the release is withdrawn, or the feed's definition has no `"picks"`. A feed
-  keeps its picks when it's redefined, and its list of picks still shows one whose release was withdrawn.
+- Each version of an add-on is its own release, and a newer one replaces an older one only in a
+  `newest` term. An inbox has both if two subscriptions supply them. An author can't edit a release,
+  or post the same version again, even after withdrawing it.
+- A pick of either kind is refused if the feed's definition has no `"picks"`. A withdrawn release
+  can't be picked, but an add-on whose releases are all withdrawn can. One that never had a release
+  gets 404, also when taking the pick back.
+- A feed keeps its picks when it's redefined, and its list of picks still shows one whose release was
+  withdrawn. That list has only the releases that were picked one by one.
+- A release's pick and its add-on's are independent. It stays while either holds, and passing from
+  one to the other without a break restarts no delay. While both hold, its reason gives both.
 - Picking again what's already picked doesn't restart a delay. Taking it back and picking it again does.
 - A definition may only name feeds and authors that exist. `at_least` can't list a part twice, or ask
   for more than it lists.
@@ -41,8 +50,8 @@ None.
   and may move an entry across a cursor that a client is holding.
 - The search for a loop may refuse a definition that has about 10,000 densely linked feeds upstream.
 - A feed that another names can't be deleted, whoever owns the other.
-- Deleting a feed deletes its picks. Its subscriptions are listed as `deleted`, and work again if the
-  curator makes another feed of that name.
+- Deleting a feed deletes its picks of both kinds. Its subscriptions are listed as `deleted`, and
+  work again if the curator makes another feed of that name.
 - An explanation covers the nearest 250 feeds, and names the next ones in `unexplained`.
 - The service's time never goes back past its last change or its last answer. If the machine's clock
   is set back, delays stand still until it has caught up, and each change is dated a microsecond after
@@ -53,8 +62,8 @@ None.
 - A million stays of releases are saved for each curator. Past that, their feeds are worked out at
   each read, which is slower. Saving is tried again each hour. A withdrawal frees none of them.
 - Quotas get 409 `quota`. A member may have 5,000 releases, 100 feeds, 50,000 picks and 200
-  subscriptions, and may pick one release for one feed 20 times. Withdrawn releases and picks that
-  were taken back count. The service may have 20,000 feeds.
+  subscriptions, and may pick one release or add-on for one feed 20 times. An add-on counts as one
+  pick. Withdrawn releases and picks that were taken back count. The service may have 20,000 feeds.
 - A definition may have 100 terms, nested 16 deep, and a delay may be from a second to 366 days. A
   release may have 10 tags, 2,000 bytes of notes and an https link of 500. A description has 500 bytes.
 - A new release's link can't have a space or an ASCII control character, and `https://` can't be

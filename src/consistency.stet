@@ -18,7 +18,8 @@ pub spec fn gives(
   release = state.releases.row(id) else return false
   if not release.is_out(time) { return false }
   match term {
-    :picks => state.picks.row((feed, id)) is some(picked) and picked.covers(time)
+    :picks => (state.picks.row((feed, id)) is some(picked) and picked.covers(time))
+      or (state.addon_picks.row((feed, release.addon_id())) is some(whole) and whole.covers(time))
     :author(name) => release.author == name
     :feed(input) => seen.shows(state, input, id, time)
     :any_of(parts) => parts.count(part => gives(state, seen, part, feed, id, time)) >= 1
@@ -72,6 +73,10 @@ pub spec fn are_facts_for(
       facts.picked.covers(time)
         == (state.picks.row((feed, id)) is some(picked) and picked.covers(time))
     })
+    and (every time: Moment {
+      facts.addon_picked.covers(time)
+        == (state.addon_picks.row((feed, release.addon_id())) is some(whole) and whole.covers(time))
+    })
     and every input: FeedId {
       every time: Moment {
         if term.mentions(:feed(input)) {
@@ -117,6 +122,7 @@ pub spec fn has_same_sources(
 ) -> Bool {
   after.releases.row(id) == before.releases.row(id)
     and after.picks.row((feed, id)) == before.picks.row((feed, id))
+    and identical(before.addon_picks, after.addon_picks)
     and every input: FeedId {
       every time: Moment {
         if term.mentions(:feed(input)) {
@@ -205,6 +211,7 @@ pub proof fn stays_consistent(
 pub spec fn is_withdrawal(before: State, after: State, id: ReleaseId) -> Bool {
   identical(before.feeds, after.feeds)
     and identical(before.picks, after.picks)
+    and identical(before.addon_picks, after.addon_picks)
     and identical(before.entries, after.entries)
     and after.releases.differs_only_at(before.releases, id)
     and after.releases.row(id) is some(release)

@@ -4,7 +4,7 @@ import ./names { FeedId, Name }
 import ./timeline { Timeline }
 
 pub type Definition =
-  | picks  // what the feed's own curator has picked for it
+  | picks  // what the feed's own curator has picked for it, by release or by add-on
   | author(Name)
   | feed(FeedId)
   | any_of(Parts)
@@ -67,6 +67,7 @@ pub data Facts {
   tags: List<Name>,
   published: Timeline,  // from when it was posted until it's withdrawn
   picked: Timeline,
+  addon_picked: Timeline,
   feeds: Map<FeedId, Timeline>,  // A feed that never has the release is left out.
 }
 
@@ -76,7 +77,8 @@ pub spec fn Definition.admits(self, facts: Facts, time: Moment) -> Bool {
   claim if result { facts.published.covers(time) }
 
   match self {
-    :picks => facts.published.covers(time) and facts.picked.covers(time)
+    :picks => facts.published.covers(time)
+      and (facts.picked.covers(time) or facts.addon_picked.covers(time))
     :author(name) => facts.published.covers(time) and facts.author == name
     :feed(id) =>
       facts.published.covers(time) and facts.feeds.has(id) and facts.feeds[id].covers(time)
@@ -95,7 +97,7 @@ pub fn Definition.evaluate(self, facts: Facts) -> Timeline {
   claim every time: Moment { result.covers(time) == @admits(facts, time) }
 
   match self {
-    :picks => facts.picked.during(facts.published)
+    :picks => facts.picked.or_during(facts.addon_picked).during(facts.published)
     :author(name) => if facts.author == name { copy facts.published } else { timeline.empty() }
     :feed(id) => (facts.feeds.get(id) else return timeline.empty()).during(facts.published)
     :any_of(parts) => chosen_by(1, parts, facts)

@@ -18,6 +18,7 @@ fn chosen(days: [(Name, Int)]) -> Facts {
     tags: ["trains"],
     published: timeline.starting(day(0)),
     picked: timeline.empty(),
+    addon_picked: timeline.empty(),
     feeds: Map.of(days, ((name, number)) => (feed(name), timeline.starting(day(number)))),
   }
 }

@@ -136,7 +136,7 @@ table term_name(rule: Definition) -> Str {
 // Why a term has or lacks a release that isn't withdrawn.
 fn sentence(rule: Definition, facts: Facts, now: Moment, present: Bool, parts: [Reason]) -> Text {
   match rule {
-    :picks => pick_sentence(facts.picked, now)
+    :picks => pick_sentence(facts, now)
     :author(name) => if present {
       "it's by {name}"
     } else {
@@ -164,10 +164,17 @@ fn sentence(rule: Definition, facts: Facts, now: Moment, present: Bool, parts: [
   }
 }
 
-fn pick_sentence(picked: Timeline, now: Moment) -> Text {
-  if picked.since(now) is some(since) { return "the curator picked it at {since}" }
-  last = picked.spans.last() else return "the curator hasn't picked it"
-  "the curator took the pick back at {last.until}"
+fn pick_sentence(facts: Facts, now: Moment) -> Text {
+  match (facts.picked.since(now), facts.addon_picked.since(now)) {
+    (some(own), none) => "the curator picked it at {own}"
+    (none, some(whole)) => "the curator picked its add-on at {whole}"
+    (some(own), some(whole)) => "the curator picked it at {own}, and its add-on at {whole}"
+    (none, none) => {
+      picked = Definition.picks.evaluate(facts)
+      last = picked.spans.last() else return "the curator hasn't picked it"
+      "the curator took the pick back at {last.until}"
+    }
+  }
 }
 
 fn vote_sentence(needed: Int, parts: [Reason]) -> Text {

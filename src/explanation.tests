@@ -69,6 +69,7 @@ test "each term says why in words" {
     tags: ["trains"],
     published: timeline.starting(time_of(0)),
     picked: timeline.starting(time_of(0)).ended_at(time_of(1)),
+    addon_picked: timeline.empty(),
     feeds: Map.of_pairs([(FeedId { curator: "bo", name: "a" }, timeline.starting(time_of(1)))]),
   }
 
@@ -101,4 +102,27 @@ test "each term says why in words" {
   )
 
   expect reason_for(json.decode<Definition>(rule), facts, time_of(2)).because == words
+}
+
+test "a reason for picks says which kind of pick has the release" {
+  (unpicked, open) = (timeline.empty(), timeline.starting(time_of(0)))
+  (picked, addon_picked, words) = each(
+    (unpicked, open, "the curator picked its add-on at 1970-01-01T00:00:00.000Z"),
+    (open, open.ended_at(time_of(3)), "the curator picked it at 1970-01-01T00:00:00.000Z"),
+    (
+      timeline.starting(time_of(3)),
+      open,
+      "the curator picked it at 1970-01-01T03:00:00.000Z, and its add-on at 1970-01-01T00:00:00.000Z",
+    ),
+    (
+      unpicked,
+      open.ended_at(time_of(3)),
+      "the curator took the pick back at 1970-01-01T03:00:00.000Z",
+    ),
+    (unpicked, open.ended_at(time_of(1)), "the curator hasn't picked it"),
+  )
+
+  published = timeline.starting(time_of(2))
+  facts = Facts { author: "ann", tags: [], published, picked, addon_picked, feeds: Map() }
+  expect reason_for(:picks, facts, time_of(4)).because == words
 }

@@ -157,6 +157,7 @@ fn delete(caller: SignedIn<Text>, request: Request, curator: Name, name: Name) -
 pub fn remove(edit state: State, id: FeedId) {
   state.feeds.remove(id)
   _ = state.picks.remove_range(:under(id))
+  _ = state.addon_picks.remove_range(:under(id))
 }
 
 fn check_room(state: State, curator: Name) {

@@ -773,12 +773,18 @@ data History {
   subscribed: List<FeedId> = [],
 }
 
-fn History.post(edit self, who: Int, has_tag: Bool) {
+fn History.author_of(self, posted: Posted) -> TestClient {
+  copy @members[if posted.addon.author == "ann" { 0 } else { 1 }]
+}
+
+fn History.post(edit self, edit rng: random.Rng) {
   @plain.now += 1
-  tags: List<Text> = if has_tag { ["trains"] } else { [] }
-  body = json.object().put("addon", "a").put("version", "{@ids.size}").put("tags", tags).finish()
-  @ids.push(@members[who].post("/releases", body).text_at("id"))
-  @plain.releases.push(Posted { author: model.authors[who], has_tag, at: @plain.now })
+  posted = @plain.random_post(edit rng)
+  tags: List<Text> = if posted.has_tag { ["trains"] } else { [] }
+  body =
+    json.object().put("addon", posted.addon.name).put("version", posted.version).put("tags", tags)
+  @ids.push(@author_of(posted).post("/releases", body.finish()).text_at("id"))
+  @plain.releases.push(posted)
 }
 
 fn History.step(edit self, edit rng: random.Rng) {
@@ -787,10 +793,10 @@ fn History.step(edit self, edit rng: random.Rng) {
   (feed, curator) = (model.feed_id(number), copy @members[number % 2])
   exists = @plain.feeds.has(feed)
   match rng.below(16) {
-    0 => @post(rng.below(2), rng.below(2) == 0)
+    0 => @post(edit rng)
     1 => {
-      author = if @plain.releases[release].author == "ann" { 0 } else { 1 }
-      expect @members[author].post("/releases/{@ids[release]}/withdraw", "").status() == 200
+      author = @author_of(@plain.releases[release])
+      expect author.post("/releases/{@ids[release]}/withdraw", "").status() == 200
       @plain.releases[release].withdrawn = @plain.releases[release].withdrawn else @plain.now
     }
     2..=5 => {
@@ -808,11 +814,11 @@ fn History.step(edit self, edit rng: random.Rng) {
         and @plain.releases[release].withdrawn is none
         and json.encode_deep(@plain.feeds[feed]).contains(`"picks"`)
       expect (pick(curator, feed.name, @ids[release]).status() == 204) == may_pick
-      if may_pick { @plain.set_picked(feed, release, true) }
+      if may_pick { @plain.set_picked(feed, :release(release), true) }
     }
     11 => if exists {
       expect take_back(curator, feed.name, @ids[release]).status() == 204
-      @plain.set_picked(feed, release, false)
+      @plain.set_picked(feed, :release(release), false)
     }
     12 => if exists {
       status = if @plain.delete(feed) { 204 } else { 409 }
@@ -857,7 +863,7 @@ test "through the routes, feeds and inboxes are what the model makes from scratc
   with_server(() => {
     var rng = random.new(seed), run = History { members: [sign_up("ann"), sign_up("bo")] }
     run.freeze_time()
-    for _ in 0..12 { run.post(rng.below(2), rng.below(2) == 0) }
+    for _ in 0..12 { run.post(edit rng) }
     for _ in 0..5 {
       // The later steps come while delays are running, and the last wait outlasts any chain of
       // them.

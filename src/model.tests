@@ -2,7 +2,7 @@
 // of what people did, and answers each question from scratch, with none of the program's code.
 import random
 import ./definition { AtLeast, Definition, Delay, Minus, Tagged }
-import ./names { FeedId, Name }
+import ./names { AddonId, FeedId, Name }
 
 pub const tick = 1h
 pub const feed_count = 5
@@ -10,8 +10,9 @@ pub const authors: List<Name> = ["ann", "bo"]
 
 pub fn feed_id(number: Int) -> FeedId { FeedId { curator: authors[number % 2], name: "f{number}" } }
 
-pub data Posted { author: Name, has_tag: Bool, at: Int, withdrawn: Int? = none }
-data Picking { feed: FeedId, release: Int, is_picked: Bool, at: Int }
+pub data Posted { addon: AddonId, version: Text, has_tag: Bool, at: Int, withdrawn: Int? = none }
+pub type Choice = release(Int) | addon(AddonId)
+data Picking { feed: FeedId, choice: Choice, is_picked: Bool, at: Int }
 
 pub data Model {
   per_tick: Int = 1,  // how many of the model's moments make a tick
@@ -21,8 +22,20 @@ pub data Model {
   feeds: Map<FeedId, Definition> = Map(),
 }
 
-pub fn Model.set_picked(edit self, feed: FeedId, release: Int, is_picked: Bool) {
-  @pickings.push(Picking { feed, release, is_picked, at: @now })
+// A release that could be posted now. Most are of one add-on.
+pub fn Model.random_post(self, edit rng: random.Rng) -> Posted {
+  name: Name = if rng.below(5) == 0 { "roads" } else { "rails" }
+  addon = AddonId { author: authors[rng.below(3) / 2], name }
+  Posted { addon, version: "{@releases.size}", has_tag: rng.below(2) == 0, at: @now }
+}
+
+pub fn Model.set_picked(edit self, feed: FeedId, choice: Choice, is_picked: Bool) {
+  @pickings.push(Picking { feed, choice, is_picked, at: @now })
+}
+
+fn Model.is_picked(self, feed: FeedId, choice: Choice, at: Int) -> Bool {
+  latest = @pickings.last_where(it => it.feed == feed and it.choice == choice and it.at <= at)
+  latest is some(picking) and picking.is_picked
 }
 
 // Returns false if another feed is made from this one.
@@ -41,11 +54,8 @@ pub fn Model.passes(self, rule: Definition, feed: FeedId, release: Int, at: Int)
   posted = @releases[release]
   if at < posted.at or (posted.withdrawn is some(withdrawn) and withdrawn <= at) { return false }
   match rule {
-    :picks => {
-      latest = @pickings.last_where(it => it.feed == feed and it.release == release and it.at <= at)
-      latest is some(picking) and picking.is_picked
-    }
-    :author(name) => posted.author == name
+    :picks => @is_picked(feed, :release(release), at) or @is_picked(feed, :addon(posted.addon), at)
+    :author(name) => posted.addon.author == name
     :feed(other) => @has(other, release, at)
     :any_of(parts) => parts.any(part => @passes(part, feed, release, at))
     :all_of(parts) => parts.all(part => @passes(part, feed, release, at))
@@ -64,7 +74,9 @@ pub fn Model.passes(self, rule: Definition, feed: FeedId, release: Int, at: Int)
 // Those are when someone acted on it, and whole ticks after that.
 fn Model.turns(self, release: Int, from: Int, last: Int) -> List<Int> {
   posted = @releases[release]
-  picked = @pickings.filter(it => it.release == release).map(it => it.at)
+  picked = @pickings
+    .filter(it => it.choice == :release(release) or it.choice == :addon(posted.addon))
+    .map(it => it.at)
   var found = Set.of([from])
   for acted in picked + [posted.at, posted.withdrawn else posted.at] {
     var at = acted

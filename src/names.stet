@@ -37,3 +37,8 @@ pub FeedId is FromText {
 
 expect FeedId.read("ann/trains") == FeedId { curator: "ann", name: "trains" }
 expect FeedId.read(each("ann", "ann/", "/trains", "ann/trains/old")) is none
+
+// Two authors' add-ons are different, even if they have the same name.
+pub data AddonId { author: Name, name: Name }
+
+pub AddonId is Ordered

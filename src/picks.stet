@@ -4,12 +4,12 @@ import json { Json }
 import server/http { Anyone, Request, Response, SignedIn }
 import server/verbs { Verbs }
 import ./feeds
-import ./names { FeedId, Name }
+import ./names { AddonId, FeedId, Name }
 import ./release { ReleaseId }
 import ./releases { PageSize }
 import ./service_clock
 import ./state { Cell, State, database }
-import ./timeline
+import ./timeline { Timeline }
 
 // Both count picks that have been taken back, since those are kept.
 const max_picks_per_curator = 50_000
@@ -80,22 +80,40 @@ fn remove(
   })
 }
 
-// Picking what's already picked changes nothing, so it doesn't restart a delay.
 pub fn pick(edit state: State, cell: Cell, now: Moment) {
-  made = state.picks.all_by(it => it.feed_and_end).under(cell.0.curator).count()
-  if not state.picks.has(cell) and made >= max_picks_per_curator {
+  state.picks.put(cell, picked_again(state, cell.0.curator, state.picks.get(cell), now))
+}
+
+pub fn pick_addon(edit state: State, feed: FeedId, addon: AddonId, now: Moment) {
+  earlier = state.addon_picks.get((feed, addon))
+  state.addon_picks.put((feed, addon), picked_again(state, feed.curator, earlier, now))
+}
+
+// Picking what's already picked changes nothing, so it doesn't restart a delay.
+fn picked_again(state: State, curator: Name, earlier: Timeline?, now: Moment) -> Timeline {
+  made = state.picks.all_by(it => it.feed_and_end).under(curator).count()
+    + state.addon_picks.all_by(it => it.feed_and_end).under(curator).count()
+  if earlier is none and made >= max_picks_per_curator {
     fail error.conflict("a curator may make {max_picks_per_curator} picks", code: "quota")
   }
 
-  picked = (state.picks.get(cell) else timeline.empty()).or_from(now)
+  picked = (earlier else timeline.empty()).or_from(now)
   if picked.spans.size > max_times_picked {
-    fail error.conflict("a feed may pick one release {max_times_picked} times", code: "quota")
+    fail error.conflict(
+      "a feed may pick one release or add-on {max_times_picked} times",
+      code: "quota",
+    )
   }
 
-  state.picks.put(cell, picked)
+  picked
 }
 
 pub fn take_back(edit state: State, cell: Cell, now: Moment) {
   picked = state.picks.get(cell) else return
   state.picks.put(cell, picked.ended_at(now))
+}
+
+pub fn take_back_addon(edit state: State, feed: FeedId, addon: AddonId, now: Moment) {
+  picked = state.addon_picks.get((feed, addon)) else return
+  state.addon_picks.put((feed, addon), picked.ended_at(now))
 }

@@ -16,7 +16,7 @@ import server/http
 import server/jobs
 import server/rules
 import ./consistency
-import ./names { FeedId }
+import ./names { AddonId, FeedId }
 import ./network
 import ./recipe
 import ./release { ReleaseId }
@@ -50,9 +50,15 @@ spec fn is_tracked(state: State, feed: FeedId, id: ReleaseId) -> Bool {
   is_settled(state, feed, id)
     or state.backlog.row((feed, id)) is not none
     or (state.rebuilds.row(feed) is some(rebuild) and id > rebuild.done)
-    or (state.taken_back_since is some(since)
-      and state.picks.row((feed, id)) is some(picked)
-      and since <= picked.end() < end_of_time)
+    or (state.taken_back_since is some(since) and is_ended(state, feed, id, since, end_of_time))
+}
+
+// Whether a pick of the release, or of its add-on, was last taken back between these times.
+spec fn is_ended(state: State, feed: FeedId, id: ReleaseId, from: Moment, until: Moment) -> Bool {
+  (state.picks.row((feed, id)) is some(picked) and from <= picked.end() < until)
+    or (state.releases.row(id) is some(release)
+      and state.addon_picks.row((feed, release.addon_id())) is some(whole)
+      and from <= whole.end() < until)
 }
 
 // Each saved entry follows from those that it reads, or else there's work waiting for it.
@@ -113,6 +119,17 @@ pub fn follow(before: State, edit after: State, clock: Moment, budget: Budget) {
     true
   })
 
+  _ = after.addon_picks.all_changes(before.addon_picks, (key, _, row) => {
+    end = (row else return true).end()
+    if end == end_of_time {
+      cells.append(cells_of(after, key))
+    } else {
+      since = min(since else end, end)
+    }
+
+    true
+  })
+
   // Taking a pick back has to work in a full store, so it adds no row, not even to the backlog.
   after.taken_back_since = since
 
@@ -120,6 +137,8 @@ pub fn follow(before: State, edit after: State, clock: Moment, budget: Budget) {
     if was is none and row is some(posted) {
       followers = after.feeds.all_with_key(it => it.reads_author, posted.author).keys()
       cells.append(followers.map(feed => (feed, id)))
+      pickers = after.addon_picks.all_with_key(it => it.addon, posted.addon_id()).keys()
+      cells.append(pickers.map(((feed, _)) => (feed, id)))
     }
 
     true
@@ -135,6 +154,11 @@ pub fn follow(before: State, edit after: State, clock: Moment, budget: Budget) {
   }
 
   settle(edit after, cells, clock, budget)
+}
+
+// The cells that a feed's pick of an add-on concerns.
+fn cells_of(state: State, pick: (FeedId, AddonId)) -> List<Cell> {
+  state.releases_of(pick.1).map(id => (pick.0, id))
 }
 
 pub fn work_on_backlog(edit state: State, first: Cell, clock: Moment, budget: Budget) {
@@ -155,9 +179,7 @@ pub fn work_on_taken_back(edit state: State, clock: Moment, budget: Budget) {
   claim if no_work_is_lost(old state) { no_work_is_lost(state) }
 
   since = state.taken_back_since else return
-  batch =
-    state.picks.all_by(it => it.end).from(since).before(end_of_time).limit(budget.batch).values()
-  until = if batch.size == budget.batch { batch[batch.size - 1].end() + 1us } else { end_of_time }
+  until = end_of_batch(state, since, budget)
   cells = ended_between(state, since, until)
 
   spec before = state
@@ -166,12 +188,23 @@ pub fn work_on_taken_back(edit state: State, clock: Moment, budget: Budget) {
   settle(edit state, cells, clock, budget)
 }
 
+// A batch stops after the first add-on, since that may have thousands of releases.
+fn end_of_batch(state: State, since: Moment, budget: Budget) -> Moment {
+  batch =
+    state.picks.all_by(it => it.end).from(since).before(end_of_time).limit(budget.batch).values()
+  until = if batch.size == budget.batch { batch[batch.size - 1].end() + 1us } else { end_of_time }
+  addons = state.addon_picks.all_by(it => it.end).from(since).before(until).limit(1).values()
+  (addons.first() else return until).end() + 1us
+}
+
 fn ended_between(state: State, from: Moment, until: Moment) -> List<Cell> {
   claim every cell: Cell {
-    if state.picks.row(cell) is some(picked) and from <= picked.end() < until { result.has(cell) }
+    if is_ended(state, cell.0, cell.1, from, until) { result.has(cell) }
   }
 
+  addons = state.addon_picks.all_by(it => it.end).from(from).before(until).keys()
   state.picks.all_by(it => it.end).from(from).before(until).keys()
+    + addons.flat_map(pick => cells_of(state, pick))
 }
 
 // Whether every entry is settled.
@@ -186,6 +219,10 @@ pub fn unsettled(state: State, feed: FeedId) -> List<ReleaseId> {
     FeedId { curator, name } = feed
     ended = state.picks.all_by(it => it.feed_and_end).from((curator, name, since))
     cells.append(ended.before((curator, name, end_of_time)).keys())
+    addons = state.addon_picks.all_by(it => it.feed_and_end).from((curator, name, since))
+    for row in addons.before((curator, name, end_of_time)) {
+      cells.append(cells_of(state, row.key()))
+    }
   }
 
   waiting = cells.map(cell => copy cell.1)
@@ -217,7 +254,7 @@ fn candidates(state: State, feed: FeedId, done: ReleaseId, limit: Int) -> List<R
   cells.append(state.backlog.all().under(feed).after((feed, done)).limit(limit).keys())
   cells.append(state.picks.all().under(feed).after((feed, done)).limit(limit).keys())
 
-  var found = Set<ReleaseId>()
+  var found = Set.of(in_picked_addons(state, feed, done, limit))
   if recipe.of(state, feed)?.sources is some(sources) {
     for input in sources.feeds {
       cells.append(state.entries.all().under(input).after((input, done)).limit(limit).keys())
@@ -235,6 +272,30 @@ fn candidates(state: State, feed: FeedId, done: ReleaseId, limit: Int) -> List<R
   var sorted = found.keys().sorted()
   sorted.truncate(limit)
   sorted
+}
+
+// The first releases after `done` of the add-ons that a feed has picked. There may be 50,000 of
+// those, so it only goes on with the one whose next release is earliest.
+fn in_picked_addons(state: State, feed: FeedId, done: ReleaseId, limit: Int) -> List<ReleaseId> {
+  var heads = Heap<(ReleaseId, AddonId)>(), found = List<ReleaseId>()
+  for row in state.addon_picks.all().under(feed) { push_next(edit heads, state, row.key().1, done) }
+  while found.size < limit and heads.pop((a, b) => a < b) is some((id, addon)) {
+    push_next(edit heads, state, addon, id)
+    found.push(id)
+  }
+
+  found
+}
+
+fn push_next(
+  edit heads: Heap<(ReleaseId, AddonId)>,
+  state: State,
+  addon: AddonId,
+  done: ReleaseId,
+) {
+  for row in state.releases.all_with_key(it => it.addon, addon).after(done).limit(1) {
+    heads.push((row.key(), addon), (a, b) => a < b)
+  }
 }
 
 // Works out these cells, and then the readers of any that change, until the budget is spent. It
@@ -387,7 +448,7 @@ fn work_out(state: State, cell: Cell) -> (Timeline, Int) {
     release,
   )
 
-  var spans = facts.picked.spans.size
+  var spans = facts.picked.spans.size + facts.addon_picked.spans.size
   for _, entry in facts.feeds { spans += entry.spans.size }
 
   effort = 5 * lookup_effort + current.definition.term_count() * (lookup_effort + spans)
@@ -436,6 +497,7 @@ fn Queue.next(edit self) -> Cell? {
 proof fn untouched_cells_stay_settled(before: State, after: State) {
   require identical(before.entries, after.entries) and identical(before.feeds, after.feeds)
   require identical(before.releases, after.releases) and identical(before.picks, after.picks)
+  require identical(before.addon_picks, after.addon_picks)
   claim every feed: FeedId {
     every id: ReleaseId {
       if is_settled(before, feed, id) { is_settled(after, feed, id) }
@@ -455,7 +517,7 @@ proof fn saving_settles(
 ) {
   spec seen = view.as_saved()
 
-  require identical(before.feeds, after.feeds)
+  require identical(before.feeds, after.feeds) and identical(before.addon_picks, after.addon_picks)
   require identical(before.releases, after.releases) and identical(before.picks, after.picks)
   require every cell: Cell {
     (has_changed and cell == (saved, release))

@@ -76,6 +76,13 @@ test "whatever anyone builds, taking a pick back writes no other row" (seed: u32
     follow(run.state, edit after, run.now(), run.budget)
     expect rows_written(run.state, after) == 0
   }
+
+  for (feed, addon) in run.state.addon_picks.all().keys() {
+    var after = copy run.state
+    picks.take_back_addon(edit after, feed, addon, run.now())
+    follow(run.state, edit after, run.now(), run.budget)
+    expect rows_written(run.state, after) == 0
+  }
 }
 
 test "whatever anyone builds, a withdrawal writes no other row" (seed: u32) {

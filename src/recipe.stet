@@ -47,6 +47,7 @@ pub fn Recipe.facts(self, state: State, seen: View, id: ReleaseId) -> Facts {
     tags: release.tags,
     published: release.published(),
     picked: state.picks.get((@feed, id)) else timeline.empty(),
+    addon_picked: state.addon_picks.get((@feed, release.addon_id())) else timeline.empty(),
     feeds,
   }
 }

@@ -1,5 +1,5 @@
 // One version of an add-on.
-import ./names { Name }
+import ./names { AddonId, Name }
 import ./timeline { Timeline }
 
 pub type ReleaseId = Text
@@ -38,6 +38,8 @@ pub data Release {
   posted_at: Moment,
   withdrawn_at: Moment? = none,
 }
+
+pub fn Release.addon_id(self) -> AddonId { AddonId { author: @author, name: @addon } }
 
 pub fn Release.published(self) -> Timeline {
   claim every time: Moment { result.covers(time) == @is_out(time) }

@@ -2,7 +2,7 @@
 import server/saved_state { Tx }
 import server/store { InMemory, Index, Table }
 import ./definition { Definition }
-import ./names { FeedId, Name }
+import ./names { AddonId, FeedId, Name }
 import ./network
 import ./propagation
 import ./release { Release, ReleaseId, Version }
@@ -15,11 +15,16 @@ pub MemberIndexes is store.Indexes<Text, Name> {
   fn add_keys(edit self, _id: Text, name: Name) { @name.add_unique(name) }
 }
 
-pub data ReleaseIndexes { author: Index<Name>, version: Index<(Name, Name, Version)> }
+pub data ReleaseIndexes {
+  author: Index<Name>,
+  addon: Index<AddonId>,
+  version: Index<(Name, Name, Version)>,
+}
 
 pub ReleaseIndexes is store.Indexes<ReleaseId, Release> {
   fn add_keys(edit self, _id: ReleaseId, release: Release) {
     @author.add(release.author)
+    @addon.add(release.addon_id())
     @version.add_unique((release.author, release.addon, release.version))
   }
 }
@@ -79,6 +84,21 @@ pub PickIndexes is store.Indexes<Cell, Timeline> {
   }
 }
 
+pub data AddonPickIndexes {
+  addon: Index<AddonId>,
+  end: Index<Moment>,
+  feed_and_end: Index<(Name, Name, Moment)>,
+}
+
+pub AddonPickIndexes is store.Indexes<(FeedId, AddonId), Timeline> {
+  fn add_keys(edit self, key: (FeedId, AddonId), picked: Timeline) {
+    (feed, addon) = key
+    @addon.add(addon)
+    @end.add(picked.end())
+    @feed_and_end.add((feed.curator, feed.name, picked.end()))
+  }
+}
+
 pub data Subscription {}
 
 pub data EntryIndexes { arrival: Index<(FeedId, Moment, ReleaseId)> }
@@ -114,6 +134,7 @@ pub type State {
   pub feeds: Table<FeedId, Feed, InMemory, FeedIndexes> = Table(),
   // A pick that has ended is kept, since a delay further on may depend on when it did.
   pub picks: Table<Cell, Timeline, InMemory, PickIndexes> = Table(),
+  pub addon_picks: Table<(FeedId, AddonId), Timeline, InMemory, AddonPickIndexes> = Table(),
 
   // By member id and feed. One outlasts its feed, so deleting a feed edits nobody else's rows.
   pub subscriptions: Table<(Text, FeedId), Subscription> = Table(),
@@ -150,6 +171,15 @@ pub spec fn State.is_withdrawn_by(self, id: ReleaseId, time: Moment) -> Bool {
   @releases.row(id) is some(release) and release.is_withdrawn_by(time)
 }
 
+// All of an add-on's releases, including those that are withdrawn.
+pub fn State.releases_of(self, addon: AddonId) -> List<ReleaseId> {
+  claim every id: ReleaseId {
+    result.has(id) == (@releases.row(id) is some(release) and release.addon_id() == addon)
+  }
+
+  @releases.all_with_key(it => it.addon, addon).keys()
+}
+
 // The name of the member that a signed-in route's change is for.
 pub fn State.writer(self, tx: Tx) -> Name {
   @members.get(tx.user_id) else panic("every member was given a name as they signed up")
@@ -170,6 +200,7 @@ pub State is saved_state.Stored {
       releases,
       feeds,
       picks,
+      addon_picks,
       subscriptions,
       entries: _,
       backlog: _,
@@ -230,6 +261,7 @@ pub State is saved_state.Stored {
     tx.guard_rule("every feed that a definition names exists", inputs_exist)
 
     only_own_picks = picks.all_changes(before.picks, ((feed, _), _, _) => writer == feed.curator)
+      and addon_picks.all_changes(before.addon_picks, ((feed, _), _, _) => writer == feed.curator)
     kept_only_own_picks = tx.keeps_rule("only its curator picks for a feed", only_own_picks)
     proved require kept_only_own_picks
 

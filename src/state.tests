@@ -80,6 +80,9 @@ test "only its curator picks for a feed" {
   name = each("ann", "bo")
   picked = timeline.starting(Moment.epoch())
   expect is_allowed(name, state => state.picks.put((base, "live"), picked)) == (name == "ann")
+
+  rails = AddonId { author: "ann", name: "rails" }
+  expect is_allowed(name, state => state.addon_picks.put((base, rails), picked)) == (name == "ann")
 }
 
 test "only its subscriber changes a subscription" {

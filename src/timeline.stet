@@ -141,6 +141,13 @@ pub fn Timeline.without(self, other: Timeline) -> Timeline {
   found
 }
 
+pub fn Timeline.or_during(self, other: Timeline) -> Timeline {
+  claim every time: Moment { result.covers(time) == (@covers(time) or other.covers(time)) }
+
+  if other.is_empty() { return copy self }
+  at_least(1, [self, other])
+}
+
 pub fn Timeline.or_from(self, from: Moment) -> Timeline {
   require start_of_time <= from < end_of_time
   claim every time: Moment {

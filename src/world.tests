@@ -1,7 +1,7 @@
 // Takes random steps in both the model and a State, with no server around it.
 import random
 import ./feeds
-import ./model { Model, Posted, authors, feed_count, feed_id, tick }
+import ./model { Model, Posted, feed_count, feed_id, tick }
 import ./network
 import ./picks
 import ./propagation { Budget }
@@ -37,33 +37,48 @@ pub fn World.step(edit self, edit rng: random.Rng) {
   feed = feed_id(rng.below(feed_count))
   release = rng.below(max_releases)
   can_pick = @model.feeds.has(feed) and release < @model.releases.size
-  match rng.below(21) {
-    0..=1 => if @model.releases.size < max_releases {
-      @post(authors[rng.below(2)], rng.below(2) == 0)
-    }
+  match rng.below(24) {
+    0..=1 => if @model.releases.size < max_releases { @post(@model.random_post(edit rng)) }
     2 => if release < @model.releases.size and rng.below(3) == 0 { @withdraw(release) }
     3..=6 => @define(feed, model.random_definition(edit rng, @model.feeds.keys()))
     7..=11 => if can_pick {
-      @model.set_picked(feed, release, true)
+      @model.set_picked(feed, :release(release), true)
       picks.pick(edit @state, (feed, release_id(release)), @now())
     }
     12..=13 => if can_pick {
-      @model.set_picked(feed, release, false)
+      @model.set_picked(feed, :release(release), false)
       picks.take_back(edit @state, (feed, release_id(release)), @now())
     }
     14..=16 => @model.now += 1
     17 => if @model.delete(feed) { feeds.remove(edit @state, feed) }
+    18..=19 => if can_pick {
+      addon = copy @model.releases[release].addon
+      @model.set_picked(feed, :addon(addon), true)
+      picks.pick_addon(edit @state, feed, addon, @now())
+    }
+    20 => if can_pick {
+      addon = copy @model.releases[release].addon
+      @model.set_picked(feed, :addon(addon), false)
+      picks.take_back_addon(edit @state, feed, addon, @now())
+    }
     else => _ = @run_job(edit rng)
   }
 
   propagation.follow(before, edit @state, @now(), @budget)
 }
 
-fn World.post(edit self, author: Name, has_tag: Bool) {
+fn World.post(edit self, posted: Posted) {
   number = @model.releases.size
-  @model.releases.push(Posted { author, has_tag, at: @model.now })
-  tags: List<Name> = if has_tag { ["trains"] } else { [] }
-  release = Release { author, addon: "rails", version: "{number}", tags, posted_at: @now() }
+  @model.releases.push(posted)
+  tags: List<Name> = if posted.has_tag { ["trains"] } else { [] }
+  release = Release {
+    author: posted.addon.author,
+    addon: posted.addon.name,
+    version: posted.version,
+    tags,
+    posted_at: @now(),
+  }
+
   @state.releases.insert(release_id(number), release)
 }
 

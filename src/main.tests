@@ -37,8 +37,8 @@ test "a name is plain, and stays with whoever took it first" with scenarios {
 }
 
 // Returns the new release's id.
-fn post_release(author: TestClient, version: Str) -> Text {
-  body = json.object().put("addon", "rails").put("version", version).finish()
+fn post_release(author: TestClient, version: Str, addon: Str = "rails") -> Text {
+  body = json.object().put("addon", addon).put("version", version).finish()
   author.post("/releases", body).text_at("id")
 }
 
@@ -701,6 +701,131 @@ test "a pick that's taken back is passed on in the background, even after a kill
   })
 }
 
+fn pick_addon(curator: TestClient, feed: Str, addon: Str) -> Reply {
+  curator.put("/feeds/{curator.name}/{feed}/addons/{addon}", "")
+}
+
+fn take_back_addon(curator: TestClient, feed: Str, addon: Str) -> Reply {
+  curator.delete("/feeds/{curator.name}/{feed}/addons/{addon}")
+}
+
+// Each release on a page of entries, with its `since`.
+fn stays_in(page: Reply) -> List<(Text, Text)> {
+  List.filled_by(page.int_at("entries.size"), i => {
+    (page.text_at("entries.{i}.release.id"), page.text_at("entries.{i}.since"))
+  })
+}
+
+fn stays_of(feed: Str) -> List<(Text, Text)> { stays_in(anonymous().get("/feeds/{feed}/entries")) }
+
+fn posted_at(release: Str) -> Text { anonymous().get("/releases/{release}").text_at("posted_at") }
+
+// Returns the time of the withdrawal.
+fn withdraw(author: TestClient, release: Str) -> Text {
+  author.post("/releases/{release}/withdraw", "").text_at("withdrawn_at")
+}
+
+test "a pick of an add-on has its old and new releases, apart from any pick of those"
+    with scenarios {
+  with_server(() => {
+    (ann, bo, ed) = (curator_with_picks("ann"), sign_up("bo"), sign_up("ed"))
+    (first, second) = (post_release(ed, "1.0"), post_release(ed, "1.1"))
+    _ = post_release(ed, "1", "roads")
+    _ = post_release(sign_up("flo"), "5")
+    wait(1m)
+    expect pick_addon(ann, "picks", "ed/rails").status() == 204
+    listed = anonymous().get("/feeds/ann/picks/addons")
+    since = listed.text_at("addons.0.since")
+    expect listed.body
+      == `{"addons":[{"author":"ed","addon":"rails","since":"T"}]}`.replace("T", since)
+    expect stays_of("ann/picks") == [(second, since), (first, since)]
+    expect ann.get("/feeds/ann/picks/why/{first}").text_at("feeds.0.reason.because")
+      == "the curator picked its add-on at {since}"
+
+    wait(1m)
+    expect pick_addon(ann, "picks", "ed/rails").status() == 204
+    third = post_release(ed, "1.2")
+    expect stays_of("ann/picks") == [(third, posted_at(third)), (second, since), (first, since)]
+
+    expect pick(ann, "picks", second).status() == 204
+    for _ in 0..2 {
+      expect take_back_addon(ann, "picks", "ed/rails").status() == 204
+    }
+
+    expect stays_of("ann/picks") == [(second, since)]
+    expect anonymous().get("/feeds/ann/picks/addons").body == `{"addons":[]}`
+    expect pick_addon(ann, "picks", "ed/boats").status() == 404
+    expect bo.put("/feeds/ann/picks/addons/ed/rails", "").status() == 403
+  })
+}
+
+test "the rules for picks apply to add-ons" with scenarios {
+  with_server(() => {
+    (ann, ed) = (curator_with_picks("ann"), sign_up("ed"))
+    _ = withdraw(ed, post_release(ed, "1"))
+    expect ed.delete("/feeds/ann/picks/addons/ed/rails").status() == 403
+    expect pick_addon(ann, "other", "ed/rails").status() == 404
+    expect take_back_addon(ann, "picks", "ed/boats").status() == 404
+    expect anonymous().get("/feeds/ann/other/addons").status() == 404
+
+    // It may be picked though its only release is withdrawn, and a redefinition keeps the pick.
+    expect pick_addon(ann, "picks", "ed/rails").status() == 204
+    expect define(ann, "picks", `{"author":"ann"}`).status() == 200
+    id = post_release(ed, "2")
+    expect pick_addon(ann, "picks", "ed/rails").text_at("error") == "no_picks"
+    expect entries_of("ann/picks").is_empty()
+    expect define(ann, "picks", `"picks"`).status() == 200 and entries_of("ann/picks") == [id]
+
+    expect ann.delete("/feeds/ann/picks").status() == 204
+    expect define(ann, "picks", `"picks"`).status() == 201 and entries_of("ann/picks").is_empty()
+    for _ in 0..20 {
+      expect pick_addon(ann, "picks", "ed/rails").status() == 204
+      expect take_back_addon(ann, "picks", "ed/rails").status() == 204
+    }
+
+    expect pick_addon(ann, "picks", "ed/rails").text_at("error") == "quota"
+  })
+}
+
+test "picked add-ons are listed by author and then by name, in pages" with scenarios {
+  with_server(() => {
+    ann = curator_with_picks("ann")
+    for author in [sign_up("ed-"), sign_up("ed"), sign_up("di")] {
+      for addon in ["b", "c", "aa"] {
+        _ = post_release(author, "1", addon)
+        expect pick_addon(ann, "picks", "{author.name}/{addon}").status() == 204
+      }
+
+      expect take_back_addon(ann, "picks", "{author.name}/c").status() == 204
+    }
+
+    var listed = List<Text>(), from = ""
+    loop {
+      page = anonymous().get("/feeds/ann/picks/addons?limit=4&from={from}")
+      for i in 0..page.int_at("addons.size") {
+        listed.push(page.text_at("addons.{i}.author") + "/" + page.text_at("addons.{i}.addon"))
+      }
+
+      if not page.contains(`"next"`) { break }
+      from = page.text_at("next")
+    }
+
+    expect listed == ["di/aa", "di/b", "ed/aa", "ed/b", "ed-/aa", "ed-/b"]
+  })
+}
+
+test "a release that's posted just as its add-on is picked isn't missed" with scenarios {
+  with_server(() => {
+    (ann, ed) = (curator_with_picks("ann"), sign_up("ed"))
+    _ = post_release(ed, "1")
+    _ = simulate(only: [], () => tasks.map_index(2, task => {
+      if task == 0 { _ = post_release(ed, "2") } else { _ = pick_addon(ann, "picks", "ed/rails") }
+    }))
+
+    expect entries_of("ann/picks").size == 2
+  })
+}
+
 const each_term: List<Text> = [
   `{"author":"NAME"}`,
   `{"feed":"NAME/picks"}`,
@@ -718,6 +843,10 @@ fn set_up_customer(name: Str) -> Customer {
   id = post_release(owner, "1")
   expect pick(owner, "picks", id).status() == 204
   expect pick(owner, "picks", post_release(owner, "2")).status() == 204
+  _ = post_release(owner, "1", "roads")
+  expect pick_addon(owner, "picks", "{name}/roads").status() == 204
+  expect take_back_addon(owner, "picks", "{name}/rails").status() == 204
+  _ = withdraw(owner, entries_of("{name}/picks")[0])
   for i, term in each_term {
     expect define(owner, "term-{i}", term.replace("NAME", name)).status() == 201
   }
@@ -738,6 +867,7 @@ test "no route lets one member change another's data" with scenarios {
     :shared_input("PUT /feeds/:curator/:name", "feed"),
     :shared_input("PUT /feeds/:curator/:name/picks/:release", "release"),
     :shared_input("DELETE /feeds/:curator/:name/picks/:release", "release"),
+    :shared_input("/feeds/:curator/:name/addons/:author/:addon", "author"),
     :shared_input("GET /inbox/why/:release", "release"),
     :shared_input("/subscriptions/:curator/:name", "curator"),
   ])
@@ -792,7 +922,9 @@ fn History.step(edit self, edit rng: random.Rng) {
   (number, release) = (rng.below(model.feed_count), rng.below(@ids.size))
   (feed, curator) = (model.feed_id(number), copy @members[number % 2])
   exists = @plain.feeds.has(feed)
-  match rng.below(16) {
+  uses_picks = exists and json.encode_deep(@plain.feeds[feed]).contains(`"picks"`)
+  addon = copy @plain.releases[release].addon
+  match rng.below(19) {
     0 => @post(edit rng)
     1 => {
       author = @author_of(@plain.releases[release])
@@ -810,9 +942,7 @@ fn History.step(edit self, edit rng: random.Rng) {
       }
     }
     6..=10 => {
-      may_pick = exists
-        and @plain.releases[release].withdrawn is none
-        and json.encode_deep(@plain.feeds[feed]).contains(`"picks"`)
+      may_pick = uses_picks and @plain.releases[release].withdrawn is none
       expect (pick(curator, feed.name, @ids[release]).status() == 204) == may_pick
       if may_pick { @plain.set_picked(feed, :release(release), true) }
     }
@@ -827,6 +957,15 @@ fn History.step(edit self, edit rng: random.Rng) {
     13 => {
       expect @members[0].delete("/subscriptions/{feed}").status() == 204
       @subscribed.retain(other => other != feed)
+    }
+    14..=15 => {
+      reply = pick_addon(curator, feed.name, "{addon.author}/{addon.name}")
+      expect (reply.status() == 204) == uses_picks
+      if uses_picks { @plain.set_picked(feed, :addon(addon), true) }
+    }
+    16 => if exists {
+      expect take_back_addon(curator, feed.name, "{addon.author}/{addon.name}").status() == 204
+      @plain.set_picked(feed, :addon(addon), false)
     }
     else => if exists {
       subscribe(@members[0], "{feed}")

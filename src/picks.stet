@@ -1,4 +1,4 @@
-// The routes by which a curator picks releases for a feed by hand, and takes picks back.
+// The routes by which a curator picks releases or whole add-ons for a feed, and takes picks back.
 import error
 import json { Json }
 import server/http { Anyone, Request, Response, SignedIn }
@@ -8,7 +8,7 @@ import ./names { AddonId, FeedId, Name }
 import ./release { ReleaseId }
 import ./releases { PageSize }
 import ./service_clock
-import ./state { Cell, State, database }
+import ./state { Cell, Feed, State, database }
 import ./timeline { Timeline }
 
 // Both count picks that have been taken back, since those are kept.
@@ -19,6 +19,9 @@ pub fn add_routes(edit router: http.Router<Text>) {
   router.read("GET /feeds/:curator/:name/picks", list)
   router.write("PUT /feeds/:curator/:name/picks/:release", add)
   router.write("DELETE /feeds/:curator/:name/picks/:release", remove)
+  router.read("GET /feeds/:curator/:name/addons", list_addons)
+  router.write("PUT /feeds/:curator/:name/addons/:author/:addon", add_addon)
+  router.write("DELETE /feeds/:curator/:name/addons/:author/:addon", remove_addon)
 }
 
 data Wanted is http.Query { from: Text = "", limit: PageSize = 50 }
@@ -52,10 +55,7 @@ fn add(
       fail error.conflict("its author has withdrawn that release", code: "withdrawn")
     }
 
-    if not feed.definition.sources().has_picks {
-      fail error.conflict("this feed's definition doesn't use picks", code: "no_picks")
-    }
-
+    check_uses_picks(feed)
     now = state.date_change(tx, clock)
     pick(edit state, (id, release), now)
     http.empty(204)
@@ -78,6 +78,83 @@ fn remove(
     take_back(edit state, (id, release), now)
     http.empty(204)
   })
+}
+
+data AddonReply is Json { author: Name, addon: Name, since: Moment }
+data AddonPage is Json { addons: List<AddonReply>, next: Text? }
+
+fn list_addons(
+  _: Anyone,
+  request: Request,
+  curator: Name,
+  name: Name,
+  wanted: Wanted,
+) -> AddonPage {
+  clock = service_clock.read()
+  database.read(request, state => {
+    rows = state.addon_picks.all().under(feeds.existing(state, FeedId { curator, name }))
+    page = rows.page(wanted.from, wanted.limit, ((_, addon), picked) => {
+      AddonReply {
+        author: addon.author,
+        addon: addon.name,
+        since: try picked.since(state.now(clock)),
+      }
+    })
+
+    AddonPage { addons: page.items, next: page.next }
+  })
+}
+
+fn add_addon(
+  caller: SignedIn<Text>,
+  request: Request,
+  curator: Name,
+  name: Name,
+  author: Name,
+  addon: Name,
+) -> Response {
+  clock = service_clock.read()
+  database.write(request, caller, (state, tx) => {
+    id = feeds.own_id(state, tx, curator, name)
+    feed = error.found(state.feeds.get(id))
+    chosen = existing_addon(state, author, addon)
+    check_uses_picks(feed)
+    now = state.date_change(tx, clock)
+    pick_addon(edit state, id, chosen, now)
+    http.empty(204)
+  })
+}
+
+fn remove_addon(
+  caller: SignedIn<Text>,
+  request: Request,
+  curator: Name,
+  name: Name,
+  author: Name,
+  addon: Name,
+) -> Response {
+  clock = service_clock.read()
+  database.write(request, caller, (state, tx) => {
+    tx.allow_when_full()
+    id = feeds.existing(state, feeds.own_id(state, tx, curator, name))
+    chosen = existing_addon(state, author, addon)
+    now = state.date_change(tx, clock)
+    take_back_addon(edit state, id, chosen, now)
+    http.empty(204)
+  })
+}
+
+// Fails with 404 unless the add-on has had a release.
+fn existing_addon(state: State, author: Name, name: Name) -> AddonId {
+  addon = AddonId { author, name }
+  if state.releases.count_by(it => it.addon, addon) == 0 { fail error.not_found() }
+  addon
+}
+
+fn check_uses_picks(feed: Feed) {
+  if not feed.definition.sources().has_picks {
+    fail error.conflict("this feed's definition doesn't use picks", code: "no_picks")
+  }
 }
 
 pub fn pick(edit state: State, cell: Cell, now: Moment) {

@@ -142,3 +142,34 @@ pub fn random_definition(edit rng: random.Rng, feeds: [FeedId], depth: Int = 2) 
     else => :delay(Delay { seconds: (1 + rng.below(2)) * tick.seconds(), of: first })
   }
 }
+
+// The numbers that a version begins with, and whether a `-` comes straight after them.
+fn numbers_in(version: Str) -> (List<Int>, Bool) {
+  var numbers = List<Int>()
+  for part in (version.strip_prefix("v") else version.strip_prefix("V") else version).split('.') {
+    size = part.bytes.find_where(byte => not byte.is_digit()) else part.size
+    numbers.push(part[..size].to_int() else break)
+    if size < part.size { return (numbers, part[size] == '-') }
+  }
+
+  (numbers, false)
+}
+
+// Whether one version is newer than another, whichever was posted later.
+pub fn is_higher(version: Str, other: Str) -> Bool {
+  ((ours, has_dash), (theirs, other_has_dash)) = (numbers_in(version), numbers_in(other))
+  for i in 0..max(ours.size, theirs.size) {
+    (our, their) = (ours.get(i) else 0, theirs.get(i) else 0)
+    if our != their { return our > their }
+  }
+
+  other_has_dash and not has_dash
+}
+
+const version_pieces: List<Text> = ["0", "1", "1", "2", "9", ".", ".", ".0", "-", "+", "v", "V", "x"]
+
+pub fn random_version(edit rng: random.Rng) -> Text {
+  var version = ""
+  for _ in 0..1 + rng.below(6) { version.add(version_pieces[rng.below(version_pieces.size)]) }
+  version
+}

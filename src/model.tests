@@ -166,7 +166,9 @@ pub fn is_higher(version: Str, other: Str) -> Bool {
   other_has_dash and not has_dash
 }
 
-const version_pieces: List<Text> = ["0", "1", "1", "2", "9", ".", ".", ".0", "-", "+", "v", "V", "x"]
+const version_pieces: List<Text> = [
+  "0", "1", "1", "2", "9", ".", ".", ".0", "-", "+", "v", "V", "x",
+]
 
 pub fn random_version(edit rng: random.Rng) -> Text {
   var version = ""

@@ -133,8 +133,13 @@ pub fn Timeline.without(self, other: Timeline) -> Timeline {
 
   var found = Timeline {}, from = start_of_time
   while from < end_of_time {
-    until = other.next_change(from, @next_change(from, end_of_time))
-    if @has(from) and not other.has(from) { found.append(from, until) }
+    // It skips this one's gaps, however often the other changes in them.
+    var until = @next_change(from, end_of_time)
+    if @has(from) {
+      until = other.next_change(from, until)
+      if not other.has(from) { found.append(from, until) }
+    }
+
     from = until
   }
 
@@ -170,6 +175,53 @@ pub fn Timeline.during(self, other: Timeline) -> Timeline {
   }
 
   @without(@without(other))
+}
+
+// Gives each moment to just the first of these timelines that has it.
+pub fn first_at_each_time(take timelines: List<Timeline>) -> List<Timeline> {
+  claim result.size == (old timelines).size
+  claim every i in 0..result.size {
+    every time: Moment {
+      result[i].covers(time) == is_first(old timelines, 0, i, time)
+    }
+  }
+
+  if not timelines.is_empty() { _ = keep_firsts(edit timelines, 0, timelines.size) }
+  timelines
+}
+
+// Whether the timeline at `at` has this time, and none before it does, starting at `from`.
+pub spec fn is_first(timelines: [Timeline], from: Size, at: Size, time: Moment) -> Bool {
+  at < timelines.size
+    and timelines[at].covers(time)
+    and every i in from..at { not timelines[i].covers(time) }
+}
+
+// Does that for a range of them, and returns the times that any of those had. Taking them one at a
+// time would go through all the earlier ones' spans for each.
+fn keep_firsts(edit timelines: List<Timeline>, from: Size, until: Size) -> Timeline {
+  require from < until <= timelines.size
+  claim terminates
+  claim timelines.size == (old timelines).size
+  claim every i in 0..timelines.size { from <= i < until or timelines[i] == (old timelines)[i] }
+  claim every i in from..until {
+    every time: Moment {
+      timelines[i].covers(time) == is_first(old timelines, from, i, time)
+    }
+  }
+
+  claim every time: Moment {
+    result.covers(time) == any i in from..until { (old timelines)[i].covers(time) }
+  }
+
+  if until - from == 1 { return copy timelines[from] }
+  middle = (from + until) / 2
+
+  // allow(deep-input): the range is halved each time.
+  earlier = keep_firsts(edit timelines, from, middle)
+  later = keep_firsts(edit timelines, middle, until)
+  for i in middle..until { timelines[i] = timelines[i].without(earlier) }
+  earlier.or_during(later)
 }
 
 pub spec fn Timeline.has_lasted(self, delay: Duration, time: Moment) -> Bool {

@@ -1,3 +1,5 @@
+import tasks
+
 fn day(number: Int) -> Moment { Moment.epoch() + number * 24h }
 
 // Reads a picture with a character for each day, in which # means that the release is there.
@@ -38,4 +40,19 @@ test "a span includes its start and not its end" {
 
 test "a delay that goes past the end of time never ends" {
   expect starting(end_of_time - 1h).delayed(2h).is_empty()
+}
+
+test "each moment goes to the first timeline that has it" {
+  pictures = ["..##....", "........", ".#####..", "..#.....", "####.###"]
+  firsts = ["..##....", "........", ".#..##..", "........", "#.....##"]
+  size = each(0..=5)
+  expect first_at_each_time(pictures[..size].map(drawn)) == firsts[..size].map(drawn)
+}
+
+test "that's quick even if no two of an author's 5,000 releases overlap" {
+  apart = List.filled_by(5_000, number => starting(day(2 * number)).ended_at(day(2 * number + 1)))
+  expect tasks.isolated(
+    limits: tasks.Limits { cpu: :total(500ms) },
+    () => first_at_each_time(apart),
+  ) == apart
 }

@@ -98,12 +98,12 @@ pub proof fn true_facts_give_the_same(
   require are_facts_for(facts, state, seen, term, feed, id)
   decreases term.weight()
   claim every time: Moment {
-    term.admits(facts, time) == gives(state, seen, term, feed, id, time)
+    term.admits([facts], 0, time) == gives(state, seen, term, feed, id, time)
   }
 
   prove every part in term.parts() {
     every time: Moment {
-      part.admits(facts, time) == gives(state, seen, part, feed, id, time)
+      part.admits([facts], 0, time) == gives(state, seen, part, feed, id, time)
     }
   } by {
     true_facts_give_the_same(facts, state, seen, part, feed, id)

@@ -1,4 +1,4 @@
-// What a curator may write to define a feed, and what it means for one release.
+// What a curator may write to define a feed, and what it means for an add-on's releases.
 import json { Json }
 import ./names { FeedId, Name }
 import ./timeline { Timeline }
@@ -71,55 +71,78 @@ pub data Facts {
   feeds: Map<FeedId, Timeline>,  // A feed that never has the release is left out.
 }
 
-// The meaning of a definition, one moment at a time.
-pub spec fn Definition.admits(self, facts: Facts, time: Moment) -> Bool {
+// The meaning of a definition for one of an add-on's versions, one moment at a time.
+pub spec fn Definition.admits(self, versions: [Facts], at: Size, time: Moment) -> Bool {
   // Nothing that a curator writes can bring in a release that's withdrawn.
-  claim if result { facts.published.covers(time) }
+  claim if result { at < versions.size and versions[at].published.covers(time) }
 
+  facts = versions.get(at) else return false
   match self {
     :picks => facts.published.covers(time)
       and (facts.picked.covers(time) or facts.addon_picked.covers(time))
     :author(name) => facts.published.covers(time) and facts.author == name
     :feed(id) =>
       facts.published.covers(time) and facts.feeds.has(id) and facts.feeds[id].covers(time)
-    :any_of(parts) => parts.count(part => part.admits(facts, time)) >= 1
-    :all_of(parts) => parts.count(part => part.admits(facts, time)) >= parts.size
-    :at_least(rule) => rule.of.count(part => part.admits(facts, time)) >= rule.count
-    :minus(rule) => rule.from.admits(facts, time) and not rule.without.admits(facts, time)
-    :tagged(rule) => facts.tags.has(rule.tag) and rule.of.admits(facts, time)
+    :any_of(parts) => parts.count(part => part.admits(versions, at, time)) >= 1
+    :all_of(parts) => parts.count(part => part.admits(versions, at, time)) >= parts.size
+    :at_least(rule) => rule.of.count(part => part.admits(versions, at, time)) >= rule.count
+    :minus(rule) =>
+      rule.from.admits(versions, at, time) and not rule.without.admits(versions, at, time)
+    :tagged(rule) => facts.tags.has(rule.tag) and rule.of.admits(versions, at, time)
     :delay(rule) => every earlier: Moment {
-      if 0s <= time - earlier <= rule.seconds * 1s { rule.of.admits(facts, earlier) }
+      if 0s <= time - earlier <= rule.seconds * 1s { rule.of.admits(versions, at, earlier) }
     }
   }
 }
 
-pub fn Definition.evaluate(self, facts: Facts) -> Timeline {
-  claim every time: Moment { result.covers(time) == @admits(facts, time) }
+// Returns a timeline for each of the versions.
+pub fn Definition.evaluate(self, versions: [Facts]) -> List<Timeline> {
+  claim result.size == versions.size
+  claim every at in 0..versions.size {
+    every time: Moment { result[at].covers(time) == @admits(versions, at, time) }
+  }
 
   match self {
-    :picks => facts.picked.or_during(facts.addon_picked).during(facts.published)
-    :author(name) => if facts.author == name { copy facts.published } else { timeline.empty() }
-    :feed(id) => (facts.feeds.get(id) else return timeline.empty()).during(facts.published)
-    :any_of(parts) => chosen_by(1, parts, facts)
-    :all_of(parts) => chosen_by(parts.size, parts, facts)
-    :at_least(rule) => chosen_by(rule.count, rule.of, facts)
-    :minus(rule) => rule.from.evaluate(facts).without(rule.without.evaluate(facts))
-    :tagged(rule) => if facts.tags.has(rule.tag) {
-      rule.of.evaluate(facts)
-    } else {
-      timeline.empty()
+    :picks =>
+      versions.map(facts => facts.picked.or_during(facts.addon_picked).during(facts.published))
+    :author(name) => versions.map(facts => {
+      if facts.author == name { copy facts.published } else { timeline.empty() }
+    })
+    :feed(id) => versions.map(facts => {
+      (facts.feeds.get(id) else return timeline.empty()).during(facts.published)
+    })
+    :any_of(parts) => chosen_by(1, parts, versions)
+    :all_of(parts) => chosen_by(parts.size, parts, versions)
+    :at_least(rule) => chosen_by(rule.count, rule.of, versions)
+    :minus(rule) => {
+      (from, without) = (rule.from.evaluate(versions), rule.without.evaluate(versions))
+      List.filled_by(versions.size, at => from[at].without(without[at]))
     }
-    :delay(rule) => rule.of.evaluate(facts).delayed(rule.seconds * 1s)
+    :tagged(rule) => {
+      if not versions.any(facts => facts.tags.has(rule.tag)) {
+        return versions.map(_ => timeline.empty())
+      }
+
+      inner = rule.of.evaluate(versions)
+      List.filled_by(versions.size, at => {
+        if versions[at].tags.has(rule.tag) { copy inner[at] } else { timeline.empty() }
+      })
+    }
+    :delay(rule) => rule.of.evaluate(versions).map(inner => inner.delayed(rule.seconds * 1s))
   }
 }
 
-fn chosen_by(count: Int, parts: [Definition], facts: Facts) -> Timeline {
+fn chosen_by(count: Int, parts: [Definition], versions: [Facts]) -> List<Timeline> {
   require count >= 1
-  claim every time: Moment {
-    result.covers(time) == (parts.count(part => part.admits(facts, time)) >= count)
+  claim result.size == versions.size
+  claim every at in 0..versions.size {
+    every time: Moment {
+      result[at].covers(time) == (parts.count(part => part.admits(versions, at, time)) >= count)
+    }
   }
 
-  timeline.at_least(count, parts.map(part => part.evaluate(facts)))
+  votes = parts.map(part => part.evaluate(versions))
+  List.filled_by(versions.size, at => timeline.at_least(count, votes.map(vote => copy vote[at])))
 }
 
 // Calls `visit` on this term and on each one inside it, along with how deep that one is.

@@ -23,23 +23,25 @@ fn chosen(days: [(Name, Int)]) -> Facts {
   }
 }
 
+fn Definition.for_one(self, facts: Facts) -> Timeline { copy @evaluate([facts])[0] }
+
 test "the spec's example waits a week from the second vote, and ends at a veto" {
   rule = parse(example)
-  expect rule.evaluate(chosen([("a", 1)])).is_empty()
-  expect rule.evaluate(chosen([("a", 1), ("c", 3), ("b", 5)])) == timeline.starting(day(10))
-  expect rule.evaluate(chosen([("a", 1), ("c", 3), ("d", 10)])).is_empty()
-  expect rule.evaluate(chosen([("a", 1), ("c", 3), ("d", 12)])).spans
+  expect rule.for_one(chosen([("a", 1)])).is_empty()
+  expect rule.for_one(chosen([("a", 1), ("c", 3), ("b", 5)])) == timeline.starting(day(10))
+  expect rule.for_one(chosen([("a", 1), ("c", 3), ("d", 10)])).is_empty()
+  expect rule.for_one(chosen([("a", 1), ("c", 3), ("d", 12)])).spans
     == [timeline.Span { from: day(10), until: day(12) }]
 }
 
 test "releases are filtered by author and by tag" {
   expect parse(`{"tagged": {"tag": "trains", "of": {"author": "ann"}}}`)
-    .evaluate(chosen([]))
+    .for_one(chosen([]))
     .has(day(0))
   expect parse(`{"tagged": {"tag": "boats", "of": {"author": "ann"}}}`)
-    .evaluate(chosen([]))
+    .for_one(chosen([]))
     .is_empty()
-  expect parse(`{"author": "bo"}`).evaluate(chosen([])).is_empty()
+  expect parse(`{"author": "bo"}`).for_one(chosen([])).is_empty()
 }
 
 test "sources are found wherever they are, once each" {

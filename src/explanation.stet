@@ -55,7 +55,7 @@ pub fn of(state: State, asked: [FeedId], id: ReleaseId, now: Moment) -> Explanat
     feed = order[feeds.size]
     current = recipe.of(state, feed) else panic("only feeds that exist are read")
     facts = current.facts(state, seen, id)
-    feeds.push(FeedReason { feed, reason: reason_for(current.definition, facts, now) })
+    feeds.push(FeedReason { feed, reason: reason_for(current.definition, [facts], 0, now) })
     for input in current.sources.feeds {
       if not named.has(input) { order.push(input) }
       named.add(input)
@@ -91,28 +91,32 @@ pub fn of(state: State, asked: [FeedId], id: ReleaseId, now: Moment) -> Explanat
   }
 }
 
-fn reason_for(rule: Definition, facts: Facts, now: Moment) -> Reason {
-  claim result.present == rule.admits(facts, now)
+fn reason_for(rule: Definition, versions: [Facts], at: Size, now: Moment) -> Reason {
+  require at < versions.size
+  claim result.present == rule.admits(versions, at, now)
   claim (result.parts?.size else 0) == rule.parts().size
   claim if result.parts is some(reasons) {
-    every i, part in rule.parts() { reasons.get(i)?.present == part.admits(facts, now) }
+    every i, part in rule.parts() { reasons.get(i)?.present == part.admits(versions, at, now) }
   }
 
   parts = match rule {
     :picks | :author(_) | :feed(_) => List<Reason>()
-    :any_of(inner) | :all_of(inner) => inner.map(part => reason_for(part, facts, now))
-    :at_least(vote) => vote.of.map(part => reason_for(part, facts, now))
-    :minus(pair) => [reason_for(pair.from, facts, now), reason_for(pair.without, facts, now)]
-    :tagged(filter) => [reason_for(filter.of, facts, now)]
-    :delay(delay) => [reason_for(delay.of, facts, now)]
+    :any_of(inner) | :all_of(inner) => inner.map(part => reason_for(part, versions, at, now))
+    :at_least(vote) => vote.of.map(part => reason_for(part, versions, at, now))
+    :minus(pair) => [
+      reason_for(pair.from, versions, at, now),
+      reason_for(pair.without, versions, at, now),
+    ]
+    :tagged(filter) => [reason_for(filter.of, versions, at, now)]
+    :delay(delay) => [reason_for(delay.of, versions, at, now)]
   }
 
-  present = rule.evaluate(facts).has(now)
+  present = rule.evaluate(versions)[at].has(now)
   Reason {
     term: term_name(rule),
     present,
-    because: if facts.published.has(now) {
-      sentence(rule, facts, now, present, parts)
+    because: if versions[at].published.has(now) {
+      sentence(rule, versions, at, now, present, parts)
     } else {
       "it's withdrawn"
     },
@@ -134,7 +138,15 @@ table term_name(rule: Definition) -> Str {
 }
 
 // Why a term has or lacks a release that isn't withdrawn.
-fn sentence(rule: Definition, facts: Facts, now: Moment, present: Bool, parts: [Reason]) -> Text {
+fn sentence(
+  rule: Definition,
+  versions: [Facts],
+  at: Size,
+  now: Moment,
+  present: Bool,
+  parts: [Reason],
+) -> Text {
+  facts = versions[at]
   match rule {
     :picks => pick_sentence(facts, now)
     :author(name) => if present {
@@ -157,7 +169,7 @@ fn sentence(rule: Definition, facts: Facts, now: Moment, present: Bool, parts: [
       (true, true) => "it's tagged {filter.tag}, and {parts[0].because}"
     }
     :delay(delay) => {
-      since = delay.of.evaluate(facts).since(now) else return copy parts[0].because
+      since = delay.of.evaluate(versions)[at].since(now) else return copy parts[0].because
       end = since + delay.seconds * 1s
       "it has qualified since {since}, {if present { "and its wait ended at" } else { "but has to wait until" }} {end}"
     }
@@ -170,7 +182,7 @@ fn pick_sentence(facts: Facts, now: Moment) -> Text {
     (none, some(whole)) => "the curator picked its add-on at {whole}"
     (some(own), some(whole)) => "the curator picked it at {own}, and its add-on at {whole}"
     (none, none) => {
-      picked = Definition.picks.evaluate(facts)
+      picked = Definition.picks.evaluate([facts])[0]
       last = picked.spans.last() else return "the curator hasn't picked it"
       "the curator took the pick back at {last.until}"
     }

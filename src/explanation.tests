@@ -101,7 +101,7 @@ test "each term says why in words" {
     ),
   )
 
-  expect reason_for(json.decode<Definition>(rule), facts, time_of(2)).because == words
+  expect reason_for(json.decode<Definition>(rule), [facts], 0, time_of(2)).because == words
 }
 
 test "a reason for picks says which kind of pick has the release" {
@@ -124,5 +124,5 @@ test "a reason for picks says which kind of pick has the release" {
 
   published = timeline.starting(time_of(2))
   facts = Facts { author: "ann", tags: [], published, picked, addon_picked, feeds: Map() }
-  expect reason_for(:picks, facts, time_of(4)).because == words
+  expect reason_for(:picks, [facts], 0, time_of(4)).because == words
 }

@@ -452,7 +452,7 @@ fn work_out(state: State, cell: Cell) -> (Timeline, Int) {
   for _, entry in facts.feeds { spans += entry.spans.size }
 
   effort = 5 * lookup_effort + current.definition.term_count() * (lookup_effort + spans)
-  (current.definition.evaluate(facts), effort)
+  (copy current.definition.evaluate([facts])[0], effort)
 }
 
 pub fn saved_entry(state: State, cell: Cell) -> Timeline {

@@ -44,7 +44,7 @@ fn correct(state: State, feeds: [FeedId], unsettled_in: fn(FeedId) -> List<Relea
 
     for release in doubtful {
       facts = current.facts(state, view, release)
-      entry = current.definition.evaluate(facts)
+      entry = current.definition.evaluate([facts])[0]
       if entry != propagation.saved_entry(state, (feed, release)) {
         view.corrections.get_or_insert(feed, Map())[release] = entry
       }

@@ -2,6 +2,7 @@
 // definition makes of the entries that it reads, until the release is withdrawn.
 import ./definition { Definition, Facts }
 import ./names { FeedId }
+import ./rank
 import ./release { Release, ReleaseId }
 import ./state { Cell, State }
 import ./view { View }
@@ -32,6 +33,9 @@ pub spec fn gives(
       if 0s <= time - earlier <= rule.seconds * 1s {
         gives(state, seen, rule.of, feed, id, earlier)
       }
+    }
+    :newest(of) => gives(state, seen, of, feed, id, time) and every other: ReleaseId {
+      if rank.supersedes(state, other, id) { not gives(state, seen, of, feed, other, time) }
     }
   }
 }

@@ -13,6 +13,7 @@ pub type Definition =
   | minus(Minus)
   | tagged(Tagged)
   | delay(Delay)
+  | newest(Definition)
 
 pub Definition is Json
 
@@ -39,6 +40,7 @@ pub spec fn Definition.weight(self) -> Int {
     :minus(rule) => 1 + rule.from.weight() + rule.without.weight()
     :tagged(rule) => 1 + rule.of.weight()
     :delay(rule) => 1 + rule.of.weight()
+    :newest(of) => 1 + of.weight()
   }
 }
 
@@ -58,6 +60,7 @@ pub spec fn Definition.parts(self) -> [Definition] {
     :minus(rule) => [rule.from, rule.without]
     :tagged(rule) => [rule.of]
     :delay(rule) => [rule.of]
+    :newest(of) => [of]
   }
 }
 
@@ -71,7 +74,8 @@ pub data Facts {
   feeds: Map<FeedId, Timeline>,  // A feed that never has the release is left out.
 }
 
-// The meaning of a definition for one of an add-on's versions, one moment at a time.
+// The meaning of a definition for one of an add-on's versions, one moment at a time. The
+// versions are in order, from the newest.
 pub spec fn Definition.admits(self, versions: [Facts], at: Size, time: Moment) -> Bool {
   // Nothing that a curator writes can bring in a release that's withdrawn.
   claim if result { at < versions.size and versions[at].published.covers(time) }
@@ -92,6 +96,8 @@ pub spec fn Definition.admits(self, versions: [Facts], at: Size, time: Moment) -
     :delay(rule) => every earlier: Moment {
       if 0s <= time - earlier <= rule.seconds * 1s { rule.of.admits(versions, at, earlier) }
     }
+    :newest(of) => of.admits(versions, at, time)
+      and every newer in 0..at { not of.admits(versions, newer, time) }
   }
 }
 
@@ -129,6 +135,7 @@ pub fn Definition.evaluate(self, versions: [Facts]) -> List<Timeline> {
       })
     }
     :delay(rule) => rule.of.evaluate(versions).map(inner => inner.delayed(rule.seconds * 1s))
+    :newest(of) => timeline.first_at_each_time(of.evaluate(versions))
   }
 }
 
@@ -158,13 +165,20 @@ fn Definition.each_term(self, depth: Int, visit: fn(Definition, Int)) {
     }
     :tagged(rule) => rule.of.each_term(depth + 1, visit)
     :delay(rule) => rule.of.each_term(depth + 1, visit)
+    :newest(of) => of.each_term(depth + 1, visit)
   }
 }
 
 // What a definition reads, each once and in the order that it's written.
-pub data Sources { feeds: List<FeedId> = [], authors: List<Name> = [], has_picks: Bool = false }
+pub data Sources {
+  feeds: List<FeedId> = [],
+  authors: List<Name> = [],
+  has_picks: Bool = false,
+  has_newest: Bool = false,
+}
 
 // Whether this is `leaf`, or has it somewhere inside. A leaf is "picks", an author or a feed.
+// Any `newest` term also counts as one, and stands for them all.
 pub spec fn Definition.mentions(self, leaf: Definition) -> Bool {
   match self {
     :picks => leaf is :picks
@@ -175,13 +189,17 @@ pub spec fn Definition.mentions(self, leaf: Definition) -> Bool {
     :minus(rule) => rule.from.mentions(leaf) or rule.without.mentions(leaf)
     :tagged(rule) => rule.of.mentions(leaf)
     :delay(rule) => rule.of.mentions(leaf)
+    :newest(of) => leaf is :newest(_) or of.mentions(leaf)
   }
 }
+
+pub spec fn Definition.has_newest(self) -> Bool { @mentions(:newest(:picks)) }
 
 pub fn Definition.sources(self) -> Sources {
   claim every id: FeedId { result.feeds.has(id) == @mentions(:feed(id)) }
   claim every name: Name { result.authors.has(name) == @mentions(:author(name)) }
   claim result.has_picks == @mentions(:picks)
+  claim result.has_newest == @has_newest()
 
   var sources = Sources {}
   sources.add(self)
@@ -190,6 +208,7 @@ pub fn Definition.sources(self) -> Sources {
 
 spec fn Sources.has(self, leaf: Definition) -> Bool {
   (leaf is :picks and @has_picks)
+    or (leaf is :newest(_) and @has_newest)
     or (leaf is :author(name) and @authors.has(name))
     or (leaf is :feed(id) and @feeds.has(id))
 }
@@ -209,6 +228,10 @@ fn Sources.add(edit self, term: Definition) {
     }
     :tagged(rule) => @add(rule.of)
     :delay(rule) => @add(rule.of)
+    :newest(of) => {
+      @has_newest = true
+      @add(of)
+    }
   }
 }
 

@@ -54,8 +54,10 @@ pub fn of(state: State, asked: [FeedId], id: ReleaseId, now: Moment) -> Explanat
   while feeds.size < min(order.size, max_feeds_explained) {
     feed = order[feeds.size]
     current = recipe.of(state, feed) else panic("only feeds that exist are read")
-    facts = current.facts(state, seen, id)
-    feeds.push(FeedReason { feed, reason: reason_for(current.definition, [facts], 0, now) })
+    rivals = current.rivals(state, id)
+    at = rivals.find(id) else panic("a release is its own rival")
+    versions = rivals[..=at].map(each => current.facts(state, seen, each))  // No older one matters.
+    feeds.push(FeedReason { feed, reason: reason_for(current.definition, versions, at, now) })
     for input in current.sources.feeds {
       if not named.has(input) { order.push(input) }
       named.add(input)
@@ -109,6 +111,7 @@ fn reason_for(rule: Definition, versions: [Facts], at: Size, now: Moment) -> Rea
     ]
     :tagged(filter) => [reason_for(filter.of, versions, at, now)]
     :delay(delay) => [reason_for(delay.of, versions, at, now)]
+    :newest(inner) => [reason_for(inner, versions, at, now)]
   }
 
   present = rule.evaluate(versions)[at].has(now)
@@ -135,6 +138,7 @@ table term_name(rule: Definition) -> Str {
   :minus(_)    => "minus"
   :tagged(_)   => "tagged"
   :delay(_)    => "delay"
+  :newest(_)   => "newest"
 }
 
 // Why a term has or lacks a release that isn't withdrawn.
@@ -172,6 +176,11 @@ fn sentence(
       since = delay.of.evaluate(versions)[at].since(now) else return copy parts[0].because
       end = since + delay.seconds * 1s
       "it has qualified since {since}, {if present { "and its wait ended at" } else { "but has to wait until" }} {end}"
+    }
+    :newest(_) => match (parts[0].present, present) {
+      (false, _) => copy parts[0].because
+      (true, false) => "it's superseded by a newer version"
+      (true, true) => "it's the newest version that qualifies: {parts[0].because}"
     }
   }
 }

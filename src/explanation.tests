@@ -12,6 +12,7 @@ fn check_reason(reason: Reason, rule: Definition, plain: Model, feed: FeedId, re
     :minus(pair) => [pair.from, pair.without]
     :tagged(filter) => [filter.of]
     :delay(delay) => [delay.of]
+    :newest(of) => [of]
   }
 
   reasons = reason.parts else []

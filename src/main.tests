@@ -835,6 +835,7 @@ const each_term: List<Text> = [
   `{"minus":{"from":{"author":"NAME"},"without":{"feed":"NAME/picks"}}}`,
   `{"tagged":{"tag":"trains","of":"picks"}}`,
   `{"delay":{"seconds":60,"of":{"feed":"NAME/picks"}}}`,
+  `{"newest":"picks"}`,
 ]
 
 // The next two tests find each route by themselves, starting from these requests.

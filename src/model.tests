@@ -26,7 +26,12 @@ pub data Model {
 pub fn Model.random_post(self, edit rng: random.Rng) -> Posted {
   name: Name = if rng.below(5) == 0 { "roads" } else { "rails" }
   addon = AddonId { author: authors[rng.below(3) / 2], name }
-  Posted { addon, version: "{@releases.size}", has_tag: rng.below(2) == 0, at: @now }
+  Posted {
+    addon,
+    version: "{random_version(edit rng)}_{@releases.size}",
+    has_tag: rng.below(2) == 0,
+    at: @now,
+  }
 }
 
 pub fn Model.set_picked(edit self, feed: FeedId, choice: Choice, is_picked: Bool) {
@@ -67,18 +72,36 @@ pub fn Model.passes(self, rule: Definition, feed: FeedId, release: Int, at: Int)
       from = at - delay.seconds / tick.seconds() * @per_tick
       @turns(release, from, at).all(earlier => @passes(delay.of, feed, release, earlier))
     }
+    :newest(of) => @passes(of, feed, release, at) and @newest(of, feed, posted.addon, at) == release
   }
 }
 
+// The newest of the add-on's releases that pass a rule.
+pub fn Model.newest(self, rule: Definition, feed: FeedId, addon: AddonId, at: Int) -> Int? {
+  var best: Int? = none
+  for release, posted in @releases {
+    if best is some(earlier) and is_higher(@releases[earlier].version, posted.version) { continue }
+    if posted.addon == addon and @passes(rule, feed, release, at) { best = release }
+  }
+
+  best
+}
+
 // `from`, and each later moment up to `last` at which this release may come or go, latest first.
-// Those are when someone acted on it, and whole ticks after that.
+// Those are when someone acted on its add-on, and whole ticks after that.
 fn Model.turns(self, release: Int, from: Int, last: Int) -> List<Int> {
-  posted = @releases[release]
-  picked = @pickings
-    .filter(it => it.choice == :release(release) or it.choice == :addon(posted.addon))
-    .map(it => it.at)
+  addon = @releases[release].addon
+  var times = @pickings.filter_map(it => match it.choice {
+    :release(other) => if @releases[other].addon == addon { it.at } else { none }
+    :addon(other) => if other == addon { it.at } else { none }
+  })
+
+  for posted in @releases {
+    if posted.addon == addon { times.extend([posted.at, posted.withdrawn else posted.at]) }
+  }
+
   var found = Set.of([from])
-  for acted in picked + [posted.at, posted.withdrawn else posted.at] {
+  for acted in times {
     var at = acted
     while at <= last {
       if at > from { found.add(at) }
@@ -116,6 +139,7 @@ pub fn Model.leads_to(self, rule: Definition, target: FeedId) -> Bool {
     :minus(pair) => @leads_to(pair.from, target) or @leads_to(pair.without, target)
     :tagged(filter) => @leads_to(filter.of, target)
     :delay(delay) => @leads_to(delay.of, target)
+    :newest(of) => @leads_to(of, target)
   }
 }
 
@@ -129,7 +153,7 @@ pub fn random_definition(edit rng: random.Rng, feeds: [FeedId], depth: Int = 2) 
 
   first = random_definition(edit rng, feeds, depth - 1)
   second = random_definition(edit rng, feeds, depth - 1)
-  match rng.below(9) {
+  match rng.below(12) {
     0 | 1 => :any_of([first, second])
     2 => :all_of([first, second])
     3 => {
@@ -139,6 +163,7 @@ pub fn random_definition(edit rng: random.Rng, feeds: [FeedId], depth: Int = 2) 
     }
     4 | 5 => :minus(Minus { from: first, without: second })
     6 => :tagged(Tagged { tag: "trains", of: first })
+    7..=9 => :newest(first)
     else => :delay(Delay { seconds: (1 + rng.below(2)) * tick.seconds(), of: first })
   }
 }

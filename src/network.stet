@@ -51,6 +51,17 @@ pub fn readers(state: State, id: FeedId) -> List<FeedId> {
   state.feeds.all_with_key(it => it.reads_feed, id).keys()
 }
 
+// The feeds whose definitions have a `newest` term.
+pub fn with_newest(state: State) -> List<FeedId> {
+  claim every id: FeedId { result.has(id) == has_newest(state, id) }
+
+  state.feeds.all_with_key(it => it.has_term, "newest").keys()
+}
+
+pub spec fn has_newest(state: State, id: FeedId) -> Bool {
+  state.feeds.row(id) is some(feed) and feed.definition.has_newest()
+}
+
 // These feeds and all that they depend on, each after the feeds that it reads.
 pub fn upstream(state: State, feeds: [FeedId]) -> List<FeedId> {
   var edges = List<(FeedId, FeedId)>()

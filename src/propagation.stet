@@ -5,20 +5,23 @@
 // hold it up. What's left is saved, and done in the background.
 //
 // So after every change, each entry is what its feed's definition makes of the entries that it
-// reads, unless it's *unsettled*: in the backlog, not yet reached by its feed's rebuild, or with a
-// pick that was lately taken back. Read entries through view.stet, which allows for those.
+// reads, unless it's *unsettled*: not yet reached by its feed's rebuild, or with a rival (see
+// recipe.stet) that's in the backlog, or was lately taken back or withdrawn. Read entries through
+// view.stet, which allows for those.
 //
-// A withdrawal isn't passed on, so it needs no room in the store. It ends the release in every feed
-// at one moment and changes nothing earlier, so `listing.supply` just cuts off what's saved there.
+// A withdrawal needs no room in the store. It ends the release in every feed at one moment and
+// changes nothing earlier, so `listing.supply` just cuts off what's saved there. The older versions
+// that take its place are left to the background, as a pick that's taken back is.
 import system
 import tasks
 import server/http
 import server/jobs
 import server/rules
 import ./consistency
+import ./definition { Facts }
 import ./names { AddonId, FeedId }
 import ./network
-import ./recipe
+import ./recipe { Recipe }
 import ./release { ReleaseId }
 import ./room { Room }
 import ./state { Cell, Rebuild, State, Waiting, database }
@@ -32,6 +35,9 @@ pub data Budget {
   // Definitions can be built that double a timeline's length at each feed. Such a cell stays in the
   // backlog, where it's only a cost to those who read it.
   max_spans: Int = 64,
+
+  // So does one whose rivals take more effort than this, since a change can't do just some of them.
+  max_effort: Int = 4_000_000,
 
   // The most that's saved for one curator's feeds, counting each span and each cell in the backlog.
   // A feed that needs more is left to a later rebuild, so it too is only a cost to those who read
@@ -130,9 +136,6 @@ pub fn follow(before: State, edit after: State, clock: Moment, budget: Budget) {
     true
   })
 
-  // Taking a pick back has to work in a full store, so it adds no row, not even to the backlog.
-  after.taken_back_since = since
-
   _ = after.releases.all_changes(before.releases, (id, was, row) => {
     if was is none and row is some(posted) {
       followers = after.feeds.all_with_key(it => it.reads_author, posted.author).keys()
@@ -141,8 +144,15 @@ pub fn follow(before: State, edit after: State, clock: Moment, budget: Budget) {
       cells.append(pickers.map(((feed, _)) => (feed, id)))
     }
 
+    if row?.withdrawn_at is some(end) and after.feeds.count_by(it => it.has_term, "newest") > 0 {
+      since = min(since else end, end)
+    }
+
     true
   })
+
+  // Taking something out has to work in a full store, so it adds no row, not even to the backlog.
+  after.taken_back_since = since
 
   _ = after.feeds.all_changes(before.feeds, (id, was, row) => {
     if was?.definition != row?.definition { redefined.push(id) }
@@ -174,13 +184,15 @@ pub fn work_on_rebuild(edit state: State, feed: FeedId, clock: Moment, budget: B
   settle(edit state, cells, clock, budget)
 }
 
-// Passes on the earliest of the picks that were taken back.
+// Passes on the earliest of the picks that were taken back, and of the withdrawals.
 pub fn work_on_taken_back(edit state: State, clock: Moment, budget: Budget) {
   claim if no_work_is_lost(old state) { no_work_is_lost(state) }
 
   since = state.taken_back_since else return
   until = end_of_batch(state, since, budget)
-  cells = ended_between(state, since, until)
+  withdrawn = state.releases.all_by(it => it.end).from(since).before(until).keys()
+  cells =
+    ended_between(state, since, until) + withdrawn.flat_map(id => vacated_by(state, id, budget))
 
   spec before = state
   state.taken_back_since = if until < end_of_time { until } else { none }
@@ -188,13 +200,41 @@ pub fn work_on_taken_back(edit state: State, clock: Moment, budget: Budget) {
   settle(edit state, cells, clock, budget)
 }
 
-// A batch stops after the first add-on, since that may have thousands of releases.
+// A batch stops after the first add-on or withdrawal, since either may concern thousands of cells.
 fn end_of_batch(state: State, since: Moment, budget: Budget) -> Moment {
   batch =
     state.picks.all_by(it => it.end).from(since).before(end_of_time).limit(budget.batch).values()
-  until = if batch.size == budget.batch { batch[batch.size - 1].end() + 1us } else { end_of_time }
-  addons = state.addon_picks.all_by(it => it.end).from(since).before(until).limit(1).values()
-  (addons.first() else return until).end() + 1us
+  var until = if batch.size == budget.batch {
+    batch[batch.size - 1].end() + 1us
+  } else {
+    end_of_time
+  }
+
+  for row in state.addon_picks.all_by(it => it.end).from(since).before(until).limit(1) {
+    until = row.walk_key() + 1us
+  }
+
+  for row in state.releases.all_by(it => it.end).from(since).before(until).limit(1) {
+    until = row.walk_key() + 1us
+  }
+
+  until
+}
+
+// A withdrawn release's cells in the feeds where an older version may take its place. If there are
+// too many feeds to look into, the rest are all included.
+fn vacated_by(state: State, id: ReleaseId, budget: Budget) -> List<Cell> {
+  var cells = List<Cell>(), spent = 0
+  for feed in network.with_newest(state) {
+    if spent < budget.max_effort and recipe.of(state, feed) is some(current) {
+      spent += (5 + current.definition.term_count()) * lookup_effort
+      if not current.draws_on(state, id) { continue }
+    }
+
+    cells.push((feed, id))
+  }
+
+  cells
 }
 
 fn ended_between(state: State, from: Moment, until: Moment) -> List<Cell> {
@@ -212,7 +252,8 @@ pub fn is_idle(state: State) -> Bool {
   state.backlog.size() == 0 and state.rebuilds.size() == 0 and state.taken_back_since is none
 }
 
-// The releases whose entries in this feed may be out of date. Some may be listed twice.
+// The releases whose entries in this feed, or whose rivals', may be out of date. Some may be listed
+// twice.
 pub fn unsettled(state: State, feed: FeedId) -> List<ReleaseId> {
   var cells = state.backlog.all().under(feed).keys()
   if state.taken_back_since is some(since) {
@@ -222,6 +263,12 @@ pub fn unsettled(state: State, feed: FeedId) -> List<ReleaseId> {
     addons = state.addon_picks.all_by(it => it.feed_and_end).from((curator, name, since))
     for row in addons.before((curator, name, end_of_time)) {
       cells.append(cells_of(state, row.key()))
+    }
+
+    if recipe.of(state, feed) is some(current) and current.sources.has_newest {
+      for row in state.releases.all_by(it => it.end).from(since).before(end_of_time) {
+        if current.draws_on(state, row.key()) { cells.push((feed, row.key())) }
+      }
     }
   }
 
@@ -341,57 +388,74 @@ fn settle_one(
     }
   }
 
-  (entry, effort) = work_out(state, cell)
-  if entry.spans.size > budget.max_spans {
+  (feed, release) = cell
+  current = recipe.of(state, feed)
+  rivals = current?.rivals(state, release) else [release]
+
+  // From here on this cell stands for its rivals, so that they aren't each worked out again.
+  for id in rivals {
+    if id == release { continue }
+    queue.drop((feed, id))
+    state.backlog.remove((feed, id))
+  }
+
+  (worked_out, effort) = work_out(state, current, rivals, budget)
+  if worked_out is not some(entries) or entries.any(entry => entry.spans.size > budget.max_spans) {
     put_off(edit state, edit room, cell, none, clock)
     return effort
   }
 
-  (feed, release) = cell
-  if not room.reserve(state, feed.curator, entry.spans.size - saved_entry(state, cell).spans.size) {
+  var changes = changes_to(state, feed, rivals, entries)
+  readers = if changes.is_empty() { [] } else { network.readers(state, feed) }
+
+  // Thousands of versions may have changed, and each may have thousands of readers.
+  effort_each = (1 + readers.size) * lookup_effort
+  most = max(1, budget.effort / effort_each)
+  is_all = changes.size <= most
+  changes.truncate(most)
+
+  growth =
+    changes.sum(it => it.entry.spans.size - saved_entry(state, (feed, it.release)).spans.size)
+  if not room.reserve(state, feed.curator, growth) {
     leave_to_rebuild(edit state, cell, clock)
     return effort
   }
 
-  if not save(edit state, cell, entry) { return effort }
-
-  readers = network.readers(state, feed)
-  for done, reader in readers {
-    invariant every i in 0..done { queue.waiting.has((readers[i], release)) }
-    invariant every other: Cell {
-      if (old queue).waiting.has(other) { queue.waiting.has(other) }
-    }
-
-    queue.add((reader, release))
+  save(edit state, feed, changes)
+  for change in changes {
+    for reader in readers { queue.add((reader, change.release)) }
   }
 
-  effort + readers.size * lookup_effort
+  if is_all {
+    state.backlog.remove(cell)
+  } else {
+    put_off(edit state, edit room, cell, soon(clock), clock)
+  }
+
+  effort + changes.size * effort_each
 }
 
-// Saves a cell's entry and takes it off the backlog. Returns whether the entry changed.
-fn save(edit state: State, cell: Cell, take entry: Timeline) -> Bool {
-  proved require every time: Moment {
-    entry.covers(time) == consistency.should_have(state, view.as_saved(), cell.0, cell.1, time)
-  }
+data Change { release: ReleaseId, entry: Timeline }
 
-  claim every feed: FeedId {
-    every id: ReleaseId {
-      if (feed, id) == cell or is_tracked(old state, feed, id) {
-        is_tracked(state, feed, id)
-          or (result and id == cell.1 and network.reads(state, feed, cell.0))
-      }
+// Those of the releases' entries that aren't what's saved.
+fn changes_to(state: State, feed: FeedId, ids: [ReleaseId], entries: [Timeline]) -> List<Change> {
+  require entries.size == ids.size
+
+  var changes = List<Change>()
+  for at, release in ids {
+    if entries[at] != saved_entry(state, (feed, release)) {
+      changes.push(Change { release, entry: entries[at] })
     }
   }
 
-  spec before = state
-  state.backlog.remove(cell)
-  has_changed = entry != saved_entry(state, cell)
-  if has_changed {
+  changes
+}
+
+fn save(edit state: State, feed: FeedId, changes: [Change]) {
+  for Change { release, entry } in changes {
+    cell = (feed, release)
     if entry.is_empty() { state.entries.remove(cell) } else { state.entries.put(cell, entry) }
   }
-
-  proof saving_settles(before, state, cell.0, cell.1, has_changed)
-  has_changed
 }
 
 fn put_off(edit state: State, edit room: Room, cell: Cell, due: Moment?, clock: Moment) {
@@ -422,6 +486,7 @@ fn leave_to_rebuild(edit state: State, cell: Cell, clock: Moment) {
   spec before = state
   previous = state.entries.all().under(cell.0).before(cell).reversed().limit(1).keys()
   var done: ReleaseId = previous.first()?.1 else ""
+  if recipe.of(state, cell.0)?.sources.has_newest == true { done = "" }  // A rival may be anywhere.
   if done >= cell.1 { panic("a release's id isn't empty, and keys are in order") }
   if state.rebuilds.get(cell.0) is some(rebuild) and rebuild.done < done { done = rebuild.done }
 
@@ -430,29 +495,36 @@ fn leave_to_rebuild(edit state: State, cell: Cell, clock: Moment) {
   proof untouched_cells_stay_settled(before, state)
 }
 
-// Returns the cell's timeline, and about how much effort that took.
-fn work_out(state: State, cell: Cell) -> (Timeline, Int) {
-  claim every time: Moment {
-    result.0.covers(time) == consistency.should_have(state, view.as_saved(), cell.0, cell.1, time)
+// Returns the rivals' timelines, unless that's too much for a change, and about how much effort it
+// took. A feed that has no recipe has been deleted.
+fn work_out(
+  state: State,
+  current: Recipe?,
+  rivals: [ReleaseId],
+  budget: Budget,
+) -> (List<Timeline>?, Int) {
+  known = current else return (rivals.map(_ => timeline.empty()), lookup_effort)
+  terms = known.definition.term_count()
+
+  // Each delay may add as many spans again as were read.
+  limit = if rivals.size == 1 {
+    system.no_limit
+  } else {
+    budget.max_effort / (1 + known.definition.delay_count())
   }
 
-  (feed, release) = cell
-  current = recipe.of(state, feed) else return (timeline.empty(), lookup_effort)
-  facts = current.facts(state, view.as_saved(), release)
-  proof consistency.true_facts_give_the_same(
-    facts,
-    state,
-    view.as_saved(),
-    current.definition,
-    feed,
-    release,
-  )
+  var versions = List<Facts>(), effort = rivals.size * (5 + terms) * lookup_effort
+  for id in rivals {
+    facts = known.facts(state, view.as_saved(), id)
+    var spans = facts.picked.spans.size + facts.addon_picked.spans.size
+    for _, entry in facts.feeds { spans += entry.spans.size }
 
-  var spans = facts.picked.spans.size + facts.addon_picked.spans.size
-  for _, entry in facts.feeds { spans += entry.spans.size }
+    effort += terms * spans
+    if effort > limit { return (none, effort) }
+    versions.push(facts)
+  }
 
-  effort = 5 * lookup_effort + current.definition.term_count() * (lookup_effort + spans)
-  (copy current.definition.evaluate([facts])[0], effort)
+  (known.definition.evaluate(versions), effort)
 }
 
 pub fn saved_entry(state: State, cell: Cell) -> Timeline {
@@ -489,10 +561,13 @@ fn Queue.next(edit self) -> Cell? {
     }
   }
 
-  cell = try @order.pop_front()
-  _ = @waiting.swap_remove(cell)
-  cell
+  loop {
+    cell = try @order.pop_front()
+    if @waiting.swap_remove(cell) { return cell }
+  }
 }
+
+fn Queue.drop(edit self, cell: Cell) { _ = @waiting.swap_remove(cell) }
 
 proof fn untouched_cells_stay_settled(before: State, after: State) {
   require identical(before.entries, after.entries) and identical(before.feeds, after.feeds)

@@ -7,7 +7,12 @@ import ./world { World, release_id, time_of }
 
 test "once the jobs are done, every saved entry is what the model makes from scratch" (seed: u32) {
   var rng = random.new(seed)
-  budget = Budget { ..world.random_budget(edit rng), max_spans: 64 }
+  budget = Budget {
+    ..world.random_budget(edit rng),
+    max_spans: 64,
+    max_effort: Budget {}.max_effort,
+  }
+
   var run = World { budget }
   for _ in 0..4 {
     run.budget = budget

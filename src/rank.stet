@@ -1,5 +1,7 @@
 // The order of an add-on's releases, from the oldest version to the newest.
+import ./names { AddonId }
 import ./release { Release, ReleaseId }
+import ./state { State }
 
 // The id only settles a tie between two posts at one moment, so that no two releases rank the same.
 pub data Rank { numbers: Text, is_final: Bool, posted_at: Moment, id: ReleaseId }
@@ -11,6 +13,25 @@ pub fn of(id: ReleaseId, release: Release) -> Rank {
 
   (numbers, is_final) = read_version(release.version)
   Rank { numbers, is_final, posted_at: release.posted_at, id }
+}
+
+// Whether one release is a newer version of the same add-on as another.
+pub spec fn supersedes(state: State, newer: ReleaseId, older: ReleaseId) -> Bool {
+  state.releases.row(newer) is some(high)
+    and state.releases.row(older) is some(low)
+    and high.addon_id() == low.addon_id()
+    and of(newer, high) > of(older, low)
+}
+
+pub fn newest_first(state: State, addon: AddonId) -> List<ReleaseId> {
+  var ranks = state.releases_of(addon).map(id => {
+    state.releases.read(id, release => of(id, release))
+      else panic("an index has only rows that exist")
+  })
+
+  ranks.sort()
+  ranks.reverse()
+  ranks.map(rank => copy rank.id)
 }
 
 const digits = ascii_set("0123456789")

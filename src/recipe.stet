@@ -1,7 +1,12 @@
 // Works out one cell from the stored rows and from the cells that it reads.
+//
+// In a feed with a `newest` term, all of an add-on's releases are *rivals*: each one's entry
+// depends on what the others read too, so they're worked out together. Elsewhere a release is its
+// only rival.
 import ./consistency
 import ./definition { Definition, Facts, Sources }
 import ./names { FeedId, Name }
+import ./rank
 import ./release { ReleaseId }
 import ./state { State }
 import ./timeline { Timeline }
@@ -16,6 +21,7 @@ pub type Recipe {
   claim every name: Name {
     @sources.authors.has(name) == @definition.mentions(:author(name))
   }
+  claim @sources.has_newest == @definition.has_newest()
 
 pub fn of(state: State, feed: FeedId) -> Recipe? {
   claim result?.definition == state.feeds.row(feed)?.definition
@@ -23,6 +29,21 @@ pub fn of(state: State, feed: FeedId) -> Recipe? {
 
   definition = (try state.feeds.get(feed)).definition
   Recipe { feed, sources: definition.sources(), definition }
+}
+
+// A release's rivals, from the newest.
+pub fn Recipe.rivals(self, state: State, id: ReleaseId) -> List<ReleaseId> {
+  if not @sources.has_newest { return [id] }
+  rank.newest_first(state, state.addon_of(id))
+}
+
+// Whether anything that the definition names has ever had the release, going by the saved entries.
+pub fn Recipe.draws_on(self, state: State, id: ReleaseId) -> Bool {
+  addon = state.addon_of(id)
+  @sources.authors.has(addon.author)
+    or state.picks.has((@feed, id))
+    or state.addon_picks.has((@feed, addon))
+    or @sources.feeds.any(input => state.entries.has((input, id)))
 }
 
 pub fn Recipe.facts(self, state: State, seen: View, id: ReleaseId) -> Facts {
@@ -41,13 +62,12 @@ pub fn Recipe.facts(self, state: State, seen: View, id: ReleaseId) -> Facts {
     if not entry.is_empty() { feeds[input] = entry }
   }
 
-  release = state.releases.get(id) else panic("a release is never removed")
-  Facts {
+  state.releases.read(id, release => Facts {
     author: release.author,
     tags: release.tags,
     published: release.published(),
     picked: state.picks.get((@feed, id)) else timeline.empty(),
     addon_picked: state.addon_picks.get((@feed, release.addon_id())) else timeline.empty(),
     feeds,
-  }
+  }) else panic("a release is never removed")
 }

@@ -7,7 +7,7 @@ import ./network
 import ./propagation
 import ./release { Release, ReleaseId, Version }
 import ./service_clock { Reading }
-import ./timeline { Timeline }
+import ./timeline { Timeline, end_of_time }
 
 pub data MemberIndexes { name: Index<Name> }
 
@@ -19,6 +19,9 @@ pub data ReleaseIndexes {
   author: Index<Name>,
   addon: Index<AddonId>,
   version: Index<(Name, Name, Version)>,
+
+  // When it was withdrawn. One that's still out has a key too, so withdrawing needs no more room.
+  end: Index<Moment>,
 }
 
 pub ReleaseIndexes is store.Indexes<ReleaseId, Release> {
@@ -26,6 +29,7 @@ pub ReleaseIndexes is store.Indexes<ReleaseId, Release> {
     @author.add(release.author)
     @addon.add(release.addon_id())
     @version.add_unique((release.author, release.addon, release.version))
+    @end.add(release.withdrawn_at else end_of_time)
   }
 }
 
@@ -34,7 +38,12 @@ pub type Description = Text where it.size <= 500
 pub data Feed { description: Description = "", definition: Definition }
 
 // The readers of a feed or of an author are the feeds whose definitions name them.
-pub data FeedIndexes { curator: Index<Name>, reads_feed: Index<FeedId>, reads_author: Index<Name> }
+pub data FeedIndexes {
+  curator: Index<Name>,
+  reads_feed: Index<FeedId>,
+  reads_author: Index<Name>,
+  has_term: Index<Text>,
+}
 
 pub FeedIndexes is store.Indexes<FeedId, Feed> {
   fn add_keys(edit self, id: FeedId, feed: Feed) {
@@ -51,8 +60,14 @@ pub FeedIndexes is store.Indexes<FeedId, Feed> {
         == ((old @reads_author).has(key) or feed.definition.mentions(:author(key)))
     }
 
+    claim every key: Text {
+      @has_term.has(key)
+        == ((old @has_term).has(key) or (key == "newest" and feed.definition.has_newest()))
+    }
+
     @curator.add(id.curator)
     sources = feed.definition.sources()
+    if sources.has_newest { @has_term.add("newest") }
     for done, input in sources.feeds {
       invariant every key: FeedId {
         @reads_feed.has(key) == ((old @reads_feed).has(key) or sources.feeds[..done].has(key))
@@ -110,7 +125,8 @@ pub EntryIndexes is store.Indexes<Cell, Timeline> {
   }
 }
 
-// A cell whose entry may be out of date. It has no time if its timeline is too long to save.
+// A cell whose entry may be out of date, as may its rivals'. It has no time if it's too much to
+// save.
 pub data Waiting { due: Moment? }
 pub data BacklogIndexes { due: store.Due }
 
@@ -143,7 +159,8 @@ pub type State {
   pub entries: Table<Cell, Timeline, InMemory, EntryIndexes> = Table(),
   pub backlog: Table<Cell, Waiting, InMemory, BacklogIndexes> = Table(),
   pub rebuilds: Table<FeedId, Rebuild, InMemory, RebuildIndexes> = Table(),
-  // A pick that was taken back at this time or later may not have been passed on yet.
+  // A pick that was taken back at this time or later may not have been passed on yet, and nor may a
+  // withdrawal, to the feeds in which an older version takes the release's place.
   pub taken_back_since: Moment? = none,
 
   pub last_change: Moment = Moment.epoch(),
@@ -169,6 +186,10 @@ pub fn State.date_change(edit self, tx: Tx, clock: Reading) -> Moment {
 
 pub spec fn State.is_withdrawn_by(self, id: ReleaseId, time: Moment) -> Bool {
   @releases.row(id) is some(release) and release.is_withdrawn_by(time)
+}
+
+pub fn State.addon_of(self, id: ReleaseId) -> AddonId {
+  @releases.read(id, release => release.addon_id()) else panic("a release is never removed")
 }
 
 // All of an add-on's releases, including those that are withdrawn.

@@ -28,9 +28,17 @@ pub fn of_feeds(state: State, feeds: [FeedId]) -> View {
   correct(state, feeds, feed => propagation.unsettled(state, feed))
 }
 
-// A view of just one release in those feeds.
+// A view of just one release in those feeds, and of its add-on wherever a `newest` term reads that.
 pub fn of_release(state: State, feeds: [FeedId], release: ReleaseId) -> View {
-  correct(state, feeds, _ => [release])
+  if propagation.is_idle(state) { return View {} }
+
+  choosers = network.upstream(state, feeds)
+    .filter(feed => recipe.of(state, feed)?.sources.has_newest == true)
+  (compared, addon) = (Set.of(network.upstream(state, choosers)), state.addon_of(release))
+  correct(state, feeds, feed => {
+    if not compared.has(feed) { return [release] }
+    propagation.unsettled(state, feed).filter(id => state.addon_of(id) == addon)
+  })
 }
 
 fn correct(state: State, feeds: [FeedId], unsettled_in: fn(FeedId) -> List<ReleaseId>) -> View {
@@ -42,11 +50,15 @@ fn correct(state: State, feeds: [FeedId], unsettled_in: fn(FeedId) -> List<Relea
     var doubtful = Set.of(unsettled_in(feed))
     for input in current.sources.feeds { doubtful.extend(view.corrected(input)) }
 
-    for release in doubtful {
-      facts = current.facts(state, view, release)
-      entry = current.definition.evaluate([facts])[0]
-      if entry != propagation.saved_entry(state, (feed, release)) {
-        view.corrections.get_or_insert(feed, Map())[release] = entry
+    for first in doubtful.keys() {
+      if not doubtful.has(first) { continue }
+      rivals = current.rivals(state, first)
+      entries = current.definition.evaluate(rivals.map(id => current.facts(state, view, id)))
+      for at, release in rivals {
+        _ = doubtful.swap_remove(release)
+        if entries[at] != propagation.saved_entry(state, (feed, release)) {
+          view.corrections.get_or_insert(feed, Map())[release] = entries[at]
+        }
       }
     }
   }

@@ -25,7 +25,7 @@ pub fn random_budget(edit rng: random.Rng) -> Budget {
   budget = match rng.below(4) {
     0 => Budget {}
     1 => Budget { effort: 1, batch: 1 }
-    2 => Budget { effort: 400, batch: 2 }
+    2 => Budget { effort: 400, batch: 2, max_effort: 200 + rng.below(1_000) }
     else => Budget { effort: 400, batch: 2, max_spans: 1 }
   }
 

@@ -1,6 +1,7 @@
 // What a curator may write to define a feed, and what it means for an add-on's releases.
 import json { Json }
 import ./names { FeedId, Name }
+import ./release { ReleaseId, Version }
 import ./timeline { Timeline }
 
 pub type Definition =
@@ -66,6 +67,8 @@ pub spec fn Definition.parts(self) -> [Definition] {
 
 // All that a definition can depend on, for one release in one feed.
 pub data Facts {
+  id: ReleaseId,
+  version: Version,
   author: Name,
   tags: List<Name>,
   published: Timeline,  // from when it was posted until it's withdrawn

@@ -14,6 +14,8 @@ fn feed(name: Name) -> FeedId { FeedId { curator: "x", name } }
 // A release that Ann posted on day 0, and the day on which each feed took it.
 fn chosen(days: [(Name, Int)]) -> Facts {
   Facts {
+    id: "r0",
+    version: "1",
     author: "ann",
     tags: ["trains"],
     published: timeline.starting(day(0)),

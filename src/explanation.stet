@@ -38,6 +38,7 @@ pub data Reason {
   present: Bool,
   because: Text,
   feed: FeedId? = none,
+  superseded_by: ReleaseId? = none,
   parts: List<Reason>? = none,
 }
 
@@ -101,6 +102,14 @@ fn reason_for(rule: Definition, versions: [Facts], at: Size, now: Moment) -> Rea
     every i, part in rule.parts() { reasons.get(i)?.present == part.admits(versions, at, now) }
   }
 
+  claim (result.superseded_by is not none)
+    == (rule is :newest(inner) and inner.admits(versions, at, now) and not result.present)
+  claim if result.superseded_by is some(id) {
+    any newer in 0..at {
+      versions[newer].id == id and rule.admits(versions, newer, now)
+    }
+  }
+
   parts = match rule {
     :picks | :author(_) | :feed(_) => List<Reason>()
     :any_of(inner) | :all_of(inner) => inner.map(part => reason_for(part, versions, at, now))
@@ -114,16 +123,26 @@ fn reason_for(rule: Definition, versions: [Facts], at: Size, now: Moment) -> Rea
     :newest(inner) => [reason_for(inner, versions, at, now)]
   }
 
-  present = rule.evaluate(versions)[at].has(now)
+  entries = rule.evaluate(versions)
+  present = entries[at].has(now)
+  winner = if rule is :newest(_) and parts[0].present {
+    entries[..at].find_where(entry => entry.has(now))
+  } else {
+    none
+  }
+
   Reason {
     term: term_name(rule),
     present,
-    because: if versions[at].published.has(now) {
+    because: if winner is some(newer) {
+      "it's superseded by version {versions[newer].version}"
+    } else if versions[at].published.has(now) {
       sentence(rule, versions, at, now, present, parts)
     } else {
       "it's withdrawn"
     },
     feed: if rule is :feed(id) { id } else { none },
+    superseded_by: winner.map(newer => copy versions[newer].id),
     parts: if parts.is_empty() { none } else { parts },
   }
 }
@@ -141,7 +160,7 @@ table term_name(rule: Definition) -> Str {
   :newest(_)   => "newest"
 }
 
-// Why a term has or lacks a release that isn't withdrawn.
+// Why a term has or lacks a release that isn't withdrawn or superseded.
 fn sentence(
   rule: Definition,
   versions: [Facts],
@@ -177,10 +196,10 @@ fn sentence(
       end = since + delay.seconds * 1s
       "it has qualified since {since}, {if present { "and its wait ended at" } else { "but has to wait until" }} {end}"
     }
-    :newest(_) => match (parts[0].present, present) {
-      (false, _) => copy parts[0].because
-      (true, false) => "it's superseded by a newer version"
-      (true, true) => "it's the newest version that qualifies: {parts[0].because}"
+    :newest(_) => if present {
+      "it's the newest version that qualifies: {parts[0].because}"
+    } else {
+      copy parts[0].because
     }
   }
 }

@@ -15,6 +15,19 @@ fn check_reason(reason: Reason, rule: Definition, plain: Model, feed: FeedId, re
     :newest(of) => [of]
   }
 
+  winner = if rule is :newest(of)
+      and plain.passes(of, feed, release, plain.now)
+      and not reason.present {
+    plain.newest(of, feed, plain.releases[release].addon, plain.now)
+  } else {
+    none
+  }
+
+  expect reason.superseded_by == winner.map(release_id)
+  if winner is some(newer) {
+    expect reason.because == "it's superseded by version {plain.releases[newer].version}"
+  }
+
   reasons = reason.parts else []
   expect reasons.size == inner.size
   for i, part in inner { check_reason(reasons[i], part, plain, feed, release) }
@@ -66,6 +79,8 @@ test "an explanation agrees with the model, in every term and about what's to co
 
 test "each term says why in words" {
   facts = Facts {
+    id: "r0",
+    version: "1",
     author: "ann",
     tags: ["trains"],
     published: timeline.starting(time_of(0)),
@@ -91,6 +106,8 @@ test "each term says why in words" {
       "it's tagged trains, but it isn't in bo/b",
     ),
     (`{"tagged":{"tag":"trains","of":{"author":"ann"}}}`, "it's tagged trains, and it's by ann"),
+    (`{"newest":{"feed":"bo/a"}}`, "it's the newest version that qualifies: it's in bo/a"),
+    (`{"newest":{"feed":"bo/b"}}`, "it isn't in bo/b"),
     (`{"delay":{"seconds":1,"of":{"feed":"bo/b"}}}`, "it isn't in bo/b"),
     (
       `{"delay":{"seconds":3600,"of":{"feed":"bo/a"}}}`,
@@ -124,6 +141,16 @@ test "a reason for picks says which kind of pick has the release" {
   )
 
   published = timeline.starting(time_of(2))
-  facts = Facts { author: "ann", tags: [], published, picked, addon_picked, feeds: Map() }
+  facts = Facts {
+    id: "r0",
+    version: "1",
+    author: "ann",
+    tags: [],
+    published,
+    picked,
+    addon_picked,
+    feeds: Map(),
+  }
+
   expect reason_for(:picks, [facts], 0, time_of(4)).because == words
 }

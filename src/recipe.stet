@@ -63,6 +63,8 @@ pub fn Recipe.facts(self, state: State, seen: View, id: ReleaseId) -> Facts {
   }
 
   state.releases.read(id, release => Facts {
+    id,
+    version: release.version,
     author: release.author,
     tags: release.tags,
     published: release.published(),

@@ -64,6 +64,18 @@ pub fn Member.take_back(self, feed: Str, release: Str) {
   check(reply.status == 204, "the pick is taken back")
 }
 
+pub fn Member.pick_addon(self, feed: Str, owner: Member) {
+  _ = @api.request("/feeds/{@name}/{feed}/addons/{owner.name}/rails", web.Request { method: "PUT" })
+}
+
+pub fn Member.take_back_addon(self, feed: Str, owner: Member) {
+  reply = @api.request("/feeds/{@name}/{feed}/addons/{owner.name}/rails", web.Request {
+    method: "DELETE",
+  })
+
+  check(reply.status == 204, "the add-on's pick is taken back")
+}
+
 pub fn Member.subscribe(self, curator: Member, feed: Str) {
   _ = @api.request("/subscriptions/{curator.name}/{feed}", web.Request { method: "PUT" })
 }
@@ -74,6 +86,10 @@ pub fn Member.unsubscribe(self, curator: Member, feed: Str) {
 
 pub fn Member.entries(self, feed: Str) -> List<Entry> {
   @api.get_json<Page>("/feeds/{@name}/{feed}/entries").entries
+}
+
+pub fn Member.has_just(self, feed: Str, release: Str) -> Bool {
+  @entries(feed) is [entry] and entry.release.id == release
 }
 
 pub fn Member.inbox(self) -> List<Entry> {
@@ -87,6 +103,7 @@ pub fn Member.inbox(self) -> List<Entry> {
 
 pub fn feed(id: Str) -> Text { json.object().put("feed", id).finish() }
 pub fn author(name: Str) -> Text { json.object().put("author", name).finish() }
+pub fn newest(of: Str) -> Text { "\{\"newest\":{of}}" }
 pub fn delay(seconds: Int, of: Str) -> Text { "\{\"delay\":\{\"seconds\":{seconds},\"of\":{of}}}" }
 
 pub fn minus(from: Str, without: Str) -> Text {

@@ -146,9 +146,11 @@ fn remove_addon(
 
 // Fails with 404 unless the add-on has had a release.
 fn existing_addon(state: State, author: Name, name: Name) -> AddonId {
-  addon = AddonId { author, name }
-  if state.releases.count_by(it => it.addon, addon) == 0 { fail error.not_found() }
-  addon
+  if state.releases.all_by(it => it.version).under((author, name)).count() == 0 {
+    fail error.not_found()
+  }
+
+  AddonId { author, name }
 }
 
 fn check_uses_picks(feed: Feed) {

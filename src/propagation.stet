@@ -19,7 +19,7 @@ import server/jobs
 import server/rules
 import ./consistency
 import ./definition { Facts }
-import ./names { AddonId, FeedId }
+import ./names { AddonId, FeedId, Name }
 import ./network
 import ./recipe { Recipe }
 import ./release { ReleaseId }
@@ -295,13 +295,14 @@ fn take_batch(
   batch.map(release => (feed, release))
 }
 
-// The first releases after `done` that the feed has, or that its definition could give it.
+// The first releases after `done` that the feed has, or that its definition could give it. It
+// may include some others.
 fn candidates(state: State, feed: FeedId, done: ReleaseId, limit: Int) -> List<ReleaseId> {
   var cells = state.entries.all().under(feed).after((feed, done)).limit(limit).keys()
   cells.append(state.backlog.all().under(feed).after((feed, done)).limit(limit).keys())
   cells.append(state.picks.all().under(feed).after((feed, done)).limit(limit).keys())
 
-  var found = Set.of(in_picked_addons(state, feed, done, limit))
+  var found = Set.of(by_picked_authors(state, feed, done, limit))
   if recipe.of(state, feed)?.sources is some(sources) {
     for input in sources.feeds {
       cells.append(state.entries.all().under(input).after((input, done)).limit(limit).keys())
@@ -321,27 +322,23 @@ fn candidates(state: State, feed: FeedId, done: ReleaseId, limit: Int) -> List<R
   sorted
 }
 
-// The first releases after `done` of the add-ons that a feed has picked. There may be 50,000 of
-// those, so it only goes on with the one whose next release is earliest.
-fn in_picked_addons(state: State, feed: FeedId, done: ReleaseId, limit: Int) -> List<ReleaseId> {
-  var heads = Heap<(ReleaseId, AddonId)>(), found = List<ReleaseId>()
-  for row in state.addon_picks.all().under(feed) { push_next(edit heads, state, row.key().1, done) }
-  while found.size < limit and heads.pop((a, b) => a < b) is some((id, addon)) {
-    push_next(edit heads, state, addon, id)
+// The first releases after `done` by the authors whose add-ons a feed has picked. There may be
+// 50,000 of those, so it only goes on with the one whose next release is earliest.
+fn by_picked_authors(state: State, feed: FeedId, done: ReleaseId, limit: Int) -> List<ReleaseId> {
+  var authors = Set<Name>(), heads = Heap<(ReleaseId, Name)>(), found = List<ReleaseId>()
+  for row in state.addon_picks.all().under(feed) { authors.add(row.key().1.author) }
+  for author in authors { push_next(edit heads, state, author, done) }
+  while found.size < limit and heads.pop((a, b) => a < b) is some((id, author)) {
+    push_next(edit heads, state, author, id)
     found.push(id)
   }
 
   found
 }
 
-fn push_next(
-  edit heads: Heap<(ReleaseId, AddonId)>,
-  state: State,
-  addon: AddonId,
-  done: ReleaseId,
-) {
-  for row in state.releases.all_with_key(it => it.addon, addon).after(done).limit(1) {
-    heads.push((row.key(), addon), (a, b) => a < b)
+fn push_next(edit heads: Heap<(ReleaseId, Name)>, state: State, author: Name, done: ReleaseId) {
+  for row in state.releases.all_with_key(it => it.author, author).after(done).limit(1) {
+    heads.push((row.key(), author), (a, b) => a < b)
   }
 }
 

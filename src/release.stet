@@ -37,6 +37,10 @@ pub data Release {
   notes: Notes = "",
   posted_at: Moment,
   withdrawn_at: Moment? = none,
+
+  // Whether it has its key in the index of withdrawals from the start, so that withdrawing it needs
+  // no more room. Those that older builds saved don't, or a store that they filled wouldn't fit.
+  holds_room: Bool = false,
 }
 
 pub fn Release.addon_id(self) -> AddonId { AddonId { author: @author, name: @addon } }

@@ -30,7 +30,7 @@ pub data ReleaseReply is Json {
 }
 
 pub fn reply_for(id: ReleaseId, release: Release) -> ReleaseReply {
-  Release { author, addon, version, tags, url, notes, posted_at, withdrawn_at } = release
+  Release { author, addon, version, tags, url, notes, posted_at, withdrawn_at, .. } = release
   ReleaseReply { id, author, addon, version, tags, url, notes, posted_at, withdrawn_at }
 }
 
@@ -77,7 +77,7 @@ fn post(caller: SignedIn<Text>, request: Request, new: NewRelease) -> Response {
 
     NewRelease { addon, version, tags, url, notes } = new
     posted_at = state.date_change(tx, clock)
-    release = Release { author, addon, version, tags, url, notes, posted_at }
+    release = Release { author, addon, version, tags, url, notes, posted_at, holds_room: true }
     id = tx.new_id()
     if state.releases.has_conflict(id, release) {
       fail error.conflict("you've already posted that version", code: "version_taken")

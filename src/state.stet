@@ -17,19 +17,17 @@ pub MemberIndexes is store.Indexes<Text, Name> {
 
 pub data ReleaseIndexes {
   author: Index<Name>,
-  addon: Index<AddonId>,
   version: Index<(Name, Name, Version)>,
-
-  // When it was withdrawn. One that's still out has a key too, so withdrawing needs no more room.
-  end: Index<Moment>,
+  end: Index<Moment>,  // when it was withdrawn
 }
 
 pub ReleaseIndexes is store.Indexes<ReleaseId, Release> {
   fn add_keys(edit self, _id: ReleaseId, release: Release) {
     @author.add(release.author)
-    @addon.add(release.addon_id())
     @version.add_unique((release.author, release.addon, release.version))
-    @end.add(release.withdrawn_at else end_of_time)
+    if release.withdrawn_at is not none or release.holds_room {
+      @end.add(release.withdrawn_at else end_of_time)
+    }
   }
 }
 
@@ -198,7 +196,7 @@ pub fn State.releases_of(self, addon: AddonId) -> List<ReleaseId> {
     result.has(id) == (@releases.row(id) is some(release) and release.addon_id() == addon)
   }
 
-  @releases.all_with_key(it => it.addon, addon).keys()
+  @releases.all_by(it => it.version).under((addon.author, addon.name)).keys()
 }
 
 // The name of the member that a signed-in route's change is for.

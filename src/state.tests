@@ -101,3 +101,13 @@ test "time never goes back" {
   expect is_allowed("ann", state => state.last_change += 1us)
   expect not is_allowed("ann", state => state.last_change -= 1us)
 }
+
+test "a release that holds room is withdrawn without a new key, and an older one has none till then" {
+  var state = State {}
+  holds_room = each(true, false)
+  state.releases.insert("new", Release { ..release_by("ann", "1"), holds_room })
+  expect state.releases.all_by(it => it.end).count() == if holds_room { 1 } else { 0 }
+  set_withdrawn(edit state, "new", Moment.epoch())
+  expect state.releases.all_by(it => it.end).count() == 1
+  expect state.releases.all_with_key(it => it.end, Moment.epoch()).keys() == ["new"]
+}

@@ -77,6 +77,7 @@ fn World.post(edit self, posted: Posted) {
     version: posted.version,
     tags,
     posted_at: @now(),
+    holds_room: number % 2 == 0,
   }
 
   @state.releases.insert(release_id(number), release)

@@ -146,11 +146,9 @@ fn remove_addon(
 
 // Fails with 404 unless the add-on has had a release.
 fn existing_addon(state: State, author: Name, name: Name) -> AddonId {
-  if state.releases.all_by(it => it.version).under((author, name)).count() == 0 {
-    fail error.not_found()
-  }
-
-  AddonId { author, name }
+  addon = AddonId { author, name }
+  if state.count_releases(addon) == 0 { fail error.not_found() }
+  addon
 }
 
 fn check_uses_picks(feed: Feed) {

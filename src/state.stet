@@ -199,6 +199,10 @@ pub fn State.releases_of(self, addon: AddonId) -> List<ReleaseId> {
   @releases.all_by(it => it.version).under((addon.author, addon.name)).keys()
 }
 
+pub fn State.count_releases(self, addon: AddonId) -> Int {
+  @releases.all_by(it => it.version).under((addon.author, addon.name)).count()
+}
+
 // The name of the member that a signed-in route's change is for.
 pub fn State.writer(self, tx: Tx) -> Name {
   @members.get(tx.user_id) else panic("every member was given a name as they signed up")

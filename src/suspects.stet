@@ -2,7 +2,7 @@
 import ./names { FeedId }
 import ./network
 import ./propagation
-import ./recipe
+import ./recipe { Recipe }
 import ./state { State }
 
 // How a read of just one feed went.
@@ -41,7 +41,7 @@ pub fn guess_work(state: State, feeds: [FeedId]) -> Map<FeedId, F64> {
   var guesses = Map<FeedId, Guess>()
   for feed in network.upstream(state, feeds) {
     current = recipe.of(state, feed) else panic("only feeds that exist are read")
-    var stays = F64(propagation.unsettled(state, feed).size), upstream = 0.0
+    var stays = F64(count_unsettled(state, current)), upstream = 0.0
     for input in current.sources.feeds {
       stays += guesses[input].stays
       upstream += guesses[input].work
@@ -56,4 +56,13 @@ pub fn guess_work(state: State, feeds: [FeedId]) -> Map<FeedId, F64> {
     saved = state.entries.all_by(it => it.arrival).under(feed).count()
     (feed, guesses[feed].work + F64(saved))
   })
+}
+
+// How many of a feed's entries a read has to work out, counting their rivals.
+fn count_unsettled(state: State, current: Recipe) -> Int {
+  waiting = propagation.unsettled(state, current.feed)
+  if not current.sources.has_newest { return waiting.size }
+
+  addons = Set.of(waiting.map(id => state.addon_of(id)))
+  addons.keys().sum(addon => state.count_releases(addon))
 }

@@ -1,5 +1,6 @@
 import random
 import ./definition { Definition, Delay }
+import ./release { Release }
 import ./state { Feed, Waiting }
 
 fn feed_id(name: Str) -> FeedId { FeedId { curator: "ann", name } }
@@ -55,4 +56,23 @@ test "a guess follows the work that's waiting upstream, and how far it may grow"
   feeds: List<FeedId> = [settled, short, busy, long, endless]
   guesses = guess_work(state, feeds)
   for i in 1..feeds.size { expect guesses[feeds[i - 1]] < guesses[feeds[i]] }
+}
+
+test "a guess counts all the versions that one waiting release brings with it" {
+  var state = State {}
+  for number in 0..100 {
+    release = Release {
+      author: "ed",
+      addon: "rails",
+      version: "{number}",
+      posted_at: Moment.epoch(),
+    }
+
+    state.releases.insert("r{number}", release)
+  }
+
+  (busy, newest) = (add_chain(edit state, "busy", 0, 10), add_chain(edit state, "newest", 0, 1))
+  state.feeds.put(newest, Feed { definition: :newest(:picks) })
+  guesses = guess_work(state, [busy, newest])
+  expect guesses[busy] < guesses[newest]
 }

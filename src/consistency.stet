@@ -70,6 +70,7 @@ pub spec fn are_facts_for(
   id: ReleaseId,
 ) -> Bool {
   state.releases.row(id) is some(release)
+    and facts.id == id
     and facts.author == release.author
     and facts.tags == release.tags
     and (every time: Moment { facts.published.covers(time) == release.is_out(time) })
@@ -91,30 +92,44 @@ pub spec fn are_facts_for(
     }
 }
 
+// Whether what a term makes of one release may depend on what it reads of the other.
+pub spec fn are_rivals(state: State, term: Definition, id: ReleaseId, other: ReleaseId) -> Bool {
+  other == id or (term.has_newest() and state.share_an_addon(id, other))
+}
+
 pub proof fn true_facts_give_the_same(
-  facts: Facts,
+  versions: [Facts],
   state: State,
   seen: View,
   term: Definition,
   feed: FeedId,
-  id: ReleaseId,
+  ids: [ReleaseId],
 ) {
-  require are_facts_for(facts, state, seen, term, feed, id)
+  require versions.size == ids.size
+  require every at in 0..ids.size {
+    are_facts_for(versions[at], state, seen, term, feed, ids[at])
+  }
+
+  require if term.has_newest() { rank.is_in_order(state, ids) }
   decreases term.weight()
-  claim every time: Moment {
-    term.admits([facts], 0, time) == gives(state, seen, term, feed, id, time)
+  claim every at in 0..ids.size {
+    every time: Moment {
+      term.admits(versions, at, time) == gives(state, seen, term, feed, ids[at], time)
+    }
   }
 
   prove every part in term.parts() {
-    every time: Moment {
-      part.admits([facts], 0, time) == gives(state, seen, part, feed, id, time)
+    every at in 0..ids.size {
+      every time: Moment {
+        part.admits(versions, at, time) == gives(state, seen, part, feed, ids[at], time)
+      }
     }
   } by {
-    true_facts_give_the_same(facts, state, seen, part, feed, id)
+    true_facts_give_the_same(versions, state, seen, part, feed, ids)
   }
 }
 
-// Whether all that a term reads is the same in two states and their views.
+// Whether all that a term reads for a release is the same in two states and their views.
 pub spec fn has_same_sources(
   before: State,
   was_seen: View,
@@ -125,12 +140,19 @@ pub spec fn has_same_sources(
   id: ReleaseId,
 ) -> Bool {
   after.releases.row(id) == before.releases.row(id)
-    and after.picks.row((feed, id)) == before.picks.row((feed, id))
+    and (not term.has_newest() or identical(before.releases, after.releases))
     and identical(before.addon_picks, after.addon_picks)
-    and every input: FeedId {
-      every time: Moment {
-        if term.mentions(:feed(input)) {
-          seen.shows(after, input, id, time) == was_seen.shows(before, input, id, time)
+    and (every rival: ReleaseId {
+      if are_rivals(before, term, id, rival) {
+        after.picks.row((feed, rival)) == before.picks.row((feed, rival))
+      }
+    })
+    and every rival: ReleaseId {
+      every input: FeedId {
+        every time: Moment {
+          if are_rivals(before, term, id, rival) and term.mentions(:feed(input)) {
+            seen.shows(after, input, rival, time) == was_seen.shows(before, input, rival, time)
+          }
         }
       }
     }
@@ -157,6 +179,19 @@ proof fn same_sources_give_the_same(
     }
   } by {
     same_sources_give_the_same(before, was_seen, after, seen, part, feed, id)
+  }
+
+  if term is :newest(of) {
+    prove every other: ReleaseId {
+      if rank.supersedes(before, other, id) {
+        every time: Moment {
+          gives(after, seen, of, feed, other, time)
+            == gives(before, was_seen, of, feed, other, time)
+        }
+      }
+    } by {
+      same_sources_give_the_same(before, was_seen, after, seen, of, feed, other)
+    }
   }
 }
 
@@ -222,33 +257,108 @@ pub spec fn is_withdrawal(before: State, after: State, id: ReleaseId) -> Bool {
     and before.releases.row(id) == Release { ..release, withdrawn_at: none }
 }
 
+// Whether anything that a term of this feed names has ever had the release.
+pub spec fn draws_on(
+  state: State,
+  seen: View,
+  term: Definition,
+  feed: FeedId,
+  id: ReleaseId,
+) -> Bool {
+  state.releases.row(id) is some(release)
+    and (term.mentions(:author(release.author))
+      or state.picks.row((feed, id)) is not none
+      or state.addon_picks.row((feed, release.addon_id())) is not none
+      or any input: FeedId {
+        term.mentions(:feed(input)) and seen.has_entry(state, input, id)
+      })
+}
+
+proof fn gives_only_what_it_draws_on(
+  state: State,
+  seen: View,
+  term: Definition,
+  feed: FeedId,
+  id: ReleaseId,
+) {
+  require not draws_on(state, seen, term, feed, id)
+  decreases term.weight()
+  claim every time: Moment { not gives(state, seen, term, feed, id, time) }
+
+  prove every part in term.parts() {
+    every time: Moment { not gives(state, seen, part, feed, id, time) }
+  } by {
+    gives_only_what_it_draws_on(state, seen, part, feed, id)
+  }
+}
+
+// Whether withdrawing one release may change what a term makes of another, or of that one.
+pub spec fn is_affected(
+  state: State,
+  seen: View,
+  term: Definition,
+  feed: FeedId,
+  withdrawn: ReleaseId,
+  id: ReleaseId,
+) -> Bool {
+  are_rivals(state, term, id, withdrawn) and draws_on(state, seen, term, feed, withdrawn)
+}
+
 proof fn withdrawing_keeps_the_past(
   before: State,
   after: State,
   seen: View,
   term: Definition,
   feed: FeedId,
+  withdrawn: ReleaseId,
   id: ReleaseId,
 ) {
-  require is_withdrawal(before, after, id)
+  require is_withdrawal(before, after, withdrawn)
   decreases term.weight()
   claim every time: Moment {
-    after.is_withdrawn_by(id, time)
+    (after.is_withdrawn_by(withdrawn, time) and is_affected(after, seen, term, feed, withdrawn, id))
       or gives(after, seen, term, feed, id, time) == gives(before, seen, term, feed, id, time)
+  }
+
+  if id == withdrawn and not draws_on(after, seen, term, feed, id) {
+    gives_only_what_it_draws_on(before, seen, term, feed, id)
+    gives_only_what_it_draws_on(after, seen, term, feed, id)
+    return
   }
 
   prove every part in term.parts() {
     every time: Moment {
-      after.is_withdrawn_by(id, time)
+      (after.is_withdrawn_by(withdrawn, time)
+          and is_affected(after, seen, term, feed, withdrawn, id))
         or gives(after, seen, part, feed, id, time) == gives(before, seen, part, feed, id, time)
     }
   } by {
-    withdrawing_keeps_the_past(before, after, seen, part, feed, id)
+    withdrawing_keeps_the_past(before, after, seen, part, feed, withdrawn, id)
+  }
+
+  if term is :newest(of) {
+    prove every other: ReleaseId {
+      rank.supersedes(after, other, id) == rank.supersedes(before, other, id)
+    }
+
+    prove every other: ReleaseId {
+      if rank.supersedes(after, other, id) {
+        every time: Moment {
+          (after.is_withdrawn_by(withdrawn, time)
+              and is_affected(after, seen, term, feed, withdrawn, id))
+            or gives(after, seen, of, feed, other, time)
+              == gives(before, seen, of, feed, other, time)
+        }
+      }
+    } by {
+      withdrawing_keeps_the_past(before, after, seen, of, feed, withdrawn, other)
+    }
   }
 }
 
-// A withdrawal puts no entry out of date, so there's nothing to pass on.
-pub proof fn withdrawing_unsettles_nothing(
+// A withdrawal changes nothing about the time before it. It only puts the release's other versions
+// out of date, and only in feeds that have a `newest` term and draw on it.
+pub proof fn withdrawing_unsettles_only_rivals(
   before: State,
   after: State,
   seen: View,
@@ -258,10 +368,16 @@ pub proof fn withdrawing_unsettles_nothing(
 ) {
   require is_withdrawal(before, after, withdrawn) and is_consistent(before, seen, feed, id)
   claim is_consistent(after, seen, feed, id)
+    or (id != withdrawn
+      and after.feeds.row(feed) is some(row)
+      and is_affected(after, seen, row.definition, feed, withdrawn, id))
+  claim every time: Moment {
+    after.is_withdrawn_by(withdrawn, time)
+      or after.is_withdrawn_by(id, time)
+      or seen.shows(after, feed, id, time) == should_have(after, seen, feed, id, time)
+  }
 
-  if id != withdrawn {
-    stays_consistent(before, seen, after, seen, feed, id)
-  } else if before.feeds.row(feed) is some(row) {
-    withdrawing_keeps_the_past(before, after, seen, row.definition, feed, id)
+  if before.feeds.row(feed) is some(row) {
+    withdrawing_keeps_the_past(before, after, seen, row.definition, feed, withdrawn, id)
   }
 }

@@ -155,6 +155,39 @@ fn chosen_by(count: Int, parts: [Definition], versions: [Facts]) -> List<Timelin
   List.filled_by(versions.size, at => timeline.at_least(count, votes.map(vote => copy vote[at])))
 }
 
+// At any moment, a `newest` term has exactly one version if its part has any, and otherwise none.
+pub proof fn newest_has_exactly_one(part: Definition, versions: [Facts], time: Moment) {
+  spec term = Definition.newest(part)
+
+  claim every at in 0..versions.size {
+    if part.admits(versions, at, time) {
+      any kept in 0..=at { term.admits(versions, kept, time) }
+    }
+  } by {
+    newest_keeps_one(part, versions, at, time)
+  }
+
+  claim every at in 0..versions.size {
+    if term.admits(versions, at, time) {
+      part.admits(versions, at, time) and every other in 0..versions.size {
+        other == at or not term.admits(versions, other, time)
+      }
+    }
+  }
+}
+
+proof fn newest_keeps_one(part: Definition, versions: [Facts], at: Size, time: Moment) {
+  require part.admits(versions, at, time)
+  decreases at
+  claim any kept in 0..=at { Definition.newest(part).admits(versions, kept, time) }
+
+  if range_list(0, at).find_where(newer => part.admits(versions, newer, time)) is some(newer) {
+    newest_keeps_one(part, versions, newer, time)
+  } else {
+    prove Definition.newest(part).admits(versions, at, time)
+  }
+}
+
 // Calls `visit` on this term and on each one inside it, along with how deep that one is.
 fn Definition.each_term(self, depth: Int, visit: fn(Definition, Int)) {
   visit(self, depth)

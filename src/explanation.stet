@@ -125,6 +125,10 @@ fn reason_for(rule: Definition, versions: [Facts], at: Size, now: Moment) -> Rea
 
   entries = rule.evaluate(versions)
   present = entries[at].has(now)
+  if rule is :newest(inner) and parts[0].present {
+    proof definition.newest_has_exactly_one(inner, versions, now)
+  }
+
   winner = if rule is :newest(_) and parts[0].present {
     entries[..at].find_where(entry => entry.has(now))
   } else {

@@ -21,6 +21,7 @@ import ./consistency
 import ./definition { Facts }
 import ./names { AddonId, FeedId, Name }
 import ./network
+import ./rank
 import ./recipe { Recipe }
 import ./release { ReleaseId }
 import ./room { Room }
@@ -52,19 +53,39 @@ pub spec fn is_settled(state: State, feed: FeedId, id: ReleaseId) -> Bool {
   consistency.is_consistent(state, view.as_saved(), feed, id)
 }
 
+spec fn are_rivals(state: State, feed: FeedId, id: ReleaseId, other: ReleaseId) -> Bool {
+  other == id or (network.has_newest(state, feed) and state.share_an_addon(id, other))
+}
+
 spec fn is_tracked(state: State, feed: FeedId, id: ReleaseId) -> Bool {
   is_settled(state, feed, id)
-    or state.backlog.row((feed, id)) is not none
     or (state.rebuilds.row(feed) is some(rebuild) and id > rebuild.done)
+    or any rival: ReleaseId {
+      are_rivals(state, feed, id, rival) and is_waiting(state, feed, rival)
+    }
+}
+
+spec fn is_waiting(state: State, feed: FeedId, id: ReleaseId) -> Bool {
+  state.backlog.row((feed, id)) is not none
     or (state.taken_back_since is some(since) and is_ended(state, feed, id, since, end_of_time))
 }
 
-// Whether a pick of the release, or of its add-on, was last taken back between these times.
+// Whether a pick of the release or of its add-on was last taken back between these times, or it was
+// withdrawn then and an older version may take its place.
 spec fn is_ended(state: State, feed: FeedId, id: ReleaseId, from: Moment, until: Moment) -> Bool {
   (state.picks.row((feed, id)) is some(picked) and from <= picked.end() < until)
     or (state.releases.row(id) is some(release)
       and state.addon_picks.row((feed, release.addon_id())) is some(whole)
       and from <= whole.end() < until)
+    or (state.releases.row(id)?.withdrawn_at is some(end)
+      and from <= end < until
+      and may_vacate(state, feed, id))
+}
+
+spec fn may_vacate(state: State, feed: FeedId, id: ReleaseId) -> Bool {
+  state.feeds.row(feed) is some(row)
+    and row.definition.has_newest()
+    and consistency.draws_on(state, view.as_saved(), row.definition, feed, id)
 }
 
 // Each saved entry follows from those that it reads, or else there's work waiting for it.
@@ -74,10 +95,14 @@ pub spec fn no_work_is_lost(state: State) -> Bool {
   }
 }
 
-// The same, apart from these cells.
+// The same, apart from these cells and their rivals.
 spec fn tracks_all_but(state: State, cells: [Cell]) -> Bool {
   every feed: FeedId {
-    every id: ReleaseId { is_tracked(state, feed, id) or cells.has((feed, id)) }
+    every id: ReleaseId {
+      is_tracked(state, feed, id) or any rival: ReleaseId {
+        are_rivals(state, feed, id, rival) and cells.has((feed, rival))
+      }
+    }
   }
 }
 
@@ -168,6 +193,12 @@ pub fn follow(before: State, edit after: State, clock: Moment, budget: Budget) {
 
 // The cells that a feed's pick of an add-on concerns.
 fn cells_of(state: State, pick: (FeedId, AddonId)) -> List<Cell> {
+  claim every id: ReleaseId {
+    if state.releases.row(id) is some(release) and release.addon_id() == pick.1 {
+      result.has((pick.0, id))
+    }
+  }
+
   state.releases_of(pick.1).map(id => (pick.0, id))
 }
 
@@ -190,9 +221,7 @@ pub fn work_on_taken_back(edit state: State, clock: Moment, budget: Budget) {
 
   since = state.taken_back_since else return
   until = end_of_batch(state, since, budget)
-  withdrawn = state.releases.all_by(it => it.end).from(since).before(until).keys()
-  cells =
-    ended_between(state, since, until) + withdrawn.flat_map(id => vacated_by(state, id, budget))
+  cells = ended_between(state, since, until, budget)
 
   spec before = state
   state.taken_back_since = if until < end_of_time { until } else { none }
@@ -224,8 +253,17 @@ fn end_of_batch(state: State, since: Moment, budget: Budget) -> Moment {
 // A withdrawn release's cells in the feeds where an older version may take its place. If there are
 // too many feeds to look into, the rest are all included.
 fn vacated_by(state: State, id: ReleaseId, budget: Budget) -> List<Cell> {
+  claim every feed: FeedId {
+    if may_vacate(state, feed, id) { result.has((feed, id)) }
+  }
+
   var cells = List<Cell>(), spent = 0
-  for feed in network.with_newest(state) {
+  feeds = network.with_newest(state)
+  for done, feed in feeds {
+    invariant every i in 0..done {
+      if may_vacate(state, feeds[i], id) { cells.has((feeds[i], id)) }
+    }
+
     if spent < budget.max_effort and recipe.of(state, feed) is some(current) {
       spent += (5 + current.definition.term_count()) * lookup_effort
       if not current.draws_on(state, id) { continue }
@@ -237,14 +275,81 @@ fn vacated_by(state: State, id: ReleaseId, budget: Budget) -> List<Cell> {
   cells
 }
 
-fn ended_between(state: State, from: Moment, until: Moment) -> List<Cell> {
+fn ended_between(state: State, from: Moment, until: Moment, budget: Budget) -> List<Cell> {
   claim every cell: Cell {
     if is_ended(state, cell.0, cell.1, from, until) { result.has(cell) }
   }
 
-  addons = state.addon_picks.all_by(it => it.end).from(from).before(until).keys()
+  picks_ended(state, from, until)
+    + addon_picks_ended(state, from, until)
+    + vacated(state, from, until, budget)
+}
+
+fn picks_ended(state: State, from: Moment, until: Moment) -> List<Cell> {
+  claim every cell: Cell {
+    if state.picks.row(cell) is some(picked) and from <= picked.end() < until { result.has(cell) }
+  }
+
   state.picks.all_by(it => it.end).from(from).before(until).keys()
-    + addons.flat_map(pick => cells_of(state, pick))
+}
+
+fn addon_picks_ended(state: State, from: Moment, until: Moment) -> List<Cell> {
+  claim every cell: Cell {
+    if state.releases.row(cell.1) is some(release)
+        and state.addon_picks.row((cell.0, release.addon_id())) is some(whole)
+        and from <= whole.end() < until {
+      result.has(cell)
+    }
+  }
+
+  picks = state.addon_picks.all_by(it => it.end).from(from).before(until).keys()
+  prove every pick: (FeedId, AddonId) {
+    if state.addon_picks.row(pick) is some(whole) and from <= whole.end() < until {
+      picks.has(pick)
+    }
+  }
+
+  var cells = List<Cell>()
+  for done, pick in picks {
+    invariant every cell: Cell {
+      if state.releases.row(cell.1) is some(release)
+          and picks[..done].has((cell.0, release.addon_id())) {
+        cells.has(cell)
+      }
+    }
+
+    cells.append(cells_of(state, pick))
+  }
+
+  cells
+}
+
+fn vacated(state: State, from: Moment, until: Moment, budget: Budget) -> List<Cell> {
+  claim every cell: Cell {
+    if state.releases.row(cell.1)?.withdrawn_at is some(end)
+        and from <= end < until
+        and may_vacate(state, cell.0, cell.1) {
+      result.has(cell)
+    }
+  }
+
+  withdrawn = state.releases.all_by(it => it.end).from(from).before(until).keys()
+  prove every id: ReleaseId {
+    if state.releases.row(id)?.withdrawn_at is some(end) and from <= end < until {
+      withdrawn.has(id)
+    }
+  }
+
+  var cells = List<Cell>()
+  for done, id in withdrawn {
+    invariant every cell: Cell {
+      if withdrawn[..done].has(cell.1) and may_vacate(state, cell.0, cell.1) { cells.has(cell) }
+    }
+
+    cells.append(vacated_by(state, id, budget))
+  }
+
+  cells
 }
 
 // Whether every entry is settled.
@@ -350,6 +455,7 @@ fn settle(edit state: State, cells: [Cell], clock: Moment, budget: Budget) {
 
   var queue = Queue {}, room = Room(budget.room_per_curator), spent = 0
   for cell in cells { queue.add(cell) }
+  prove every cell in cells { queue.waiting.has(cell) }
   while spent < budget.effort and queue.next() is some(cell) {
     // Whatever is out of date, and not saved as work to do, is still in the queue.
     invariant if was_tracked { queue.has_the_rest(state) }
@@ -377,10 +483,8 @@ fn settle_one(
 ) -> Int {
   claim every feed: FeedId {
     every id: ReleaseId {
-      if (feed, id) == cell
-          or is_tracked(old state, feed, id)
-          or (old queue).waiting.has((feed, id)) {
-        is_tracked(state, feed, id) or queue.waiting.has((feed, id))
+      if stands_for(old state, cell, feed, id) or (old queue).covers(old state, feed, id) {
+        queue.covers(state, feed, id)
       }
     }
   }
@@ -388,21 +492,15 @@ fn settle_one(
   (feed, release) = cell
   current = recipe.of(state, feed)
   rivals = current?.rivals(state, release) else [release]
+  forget_rivals(edit state, edit queue, cell, rivals)
 
-  // From here on this cell stands for its rivals, so that they aren't each worked out again.
-  for id in rivals {
-    if id == release { continue }
-    queue.drop((feed, id))
-    state.backlog.remove((feed, id))
-  }
-
-  (worked_out, effort) = work_out(state, current, rivals, budget)
-  if worked_out is not some(entries) or entries.any(entry => entry.spans.size > budget.max_spans) {
+  (worked_out, effort) = work_out(state, feed, current, rivals, budget)
+  if worked_out is not some(found) or found.any(it => it.timeline.spans.size > budget.max_spans) {
     put_off(edit state, edit room, cell, none, clock)
     return effort
   }
 
-  var changes = changes_to(state, feed, rivals, entries)
+  var changes = changes_among(state, feed, found)
   readers = if changes.is_empty() { [] } else { network.readers(state, feed) }
 
   // Thousands of versions may have changed, and each may have thousands of readers.
@@ -412,19 +510,17 @@ fn settle_one(
   changes.truncate(most)
 
   growth =
-    changes.sum(it => it.entry.spans.size - saved_entry(state, (feed, it.release)).spans.size)
+    changes.sum(it => it.timeline.spans.size - saved_entry(state, (feed, it.release)).spans.size)
   if not room.reserve(state, feed.curator, growth) {
     leave_to_rebuild(edit state, cell, clock)
     return effort
   }
 
-  save(edit state, feed, changes)
-  for change in changes {
-    for reader in readers { queue.add((reader, change.release)) }
-  }
-
+  save(edit state, edit queue, feed, changes, readers)
   if is_all {
+    spec saved = state
     state.backlog.remove(cell)
+    proof untouched_cells_stay_settled(saved, state)
   } else {
     put_off(edit state, edit room, cell, soon(clock), clock)
   }
@@ -432,33 +528,120 @@ fn settle_one(
   effort + changes.size * effort_each
 }
 
-data Change { release: ReleaseId, entry: Timeline }
+spec fn stands_for(state: State, cell: Cell, feed: FeedId, id: ReleaseId) -> Bool {
+  feed == cell.0 and are_rivals(state, feed, cell.1, id)
+}
 
-// Those of the releases' entries that aren't what's saved.
-fn changes_to(state: State, feed: FeedId, ids: [ReleaseId], entries: [Timeline]) -> List<Change> {
-  require entries.size == ids.size
-
-  var changes = List<Change>()
-  for at, release in ids {
-    if entries[at] != saved_entry(state, (feed, release)) {
-      changes.push(Change { release, entry: entries[at] })
+// Leaves a cell to stand for its rivals, so that they aren't each worked out again.
+fn forget_rivals(edit state: State, edit queue: Queue, cell: Cell, rivals: [ReleaseId]) {
+  proved require every id in rivals { are_rivals(state, cell.0, cell.1, id) }
+  claim every feed: FeedId {
+    every id: ReleaseId {
+      if (old queue).covers(old state, feed, id) {
+        queue.covers(state, feed, id) or stands_for(state, cell, feed, id)
+      }
     }
   }
 
-  changes
+  spec before = state
+  for id in rivals {
+    invariant every other: Cell {
+      stands_for(before, cell, other.0, other.1)
+        or (state.backlog.row(other) == before.backlog.row(other)
+          and queue.waiting.has(other) == (old queue).waiting.has(other))
+    }
+
+    if id == cell.1 { continue }
+    queue.drop((cell.0, id))
+    state.backlog.remove((cell.0, id))
+  }
+
+  proof untouched_cells_stay_settled(before, state)
 }
 
-fn save(edit state: State, feed: FeedId, changes: [Change]) {
-  for Change { release, entry } in changes {
-    cell = (feed, release)
-    if entry.is_empty() { state.entries.remove(cell) } else { state.entries.put(cell, entry) }
+data Entry { release: ReleaseId, timeline: Timeline }
+
+// Whether this is what the feed's definition makes of the saved entries that it reads.
+spec fn is_right(state: State, feed: FeedId, found: Entry) -> Bool {
+  every time: Moment {
+    found.timeline.covers(time)
+      == consistency.should_have(state, view.as_saved(), feed, found.release, time)
   }
+}
+
+// Those that aren't what's saved.
+fn changes_among(state: State, feed: FeedId, found: [Entry]) -> List<Entry> {
+  proved require every entry in found { is_right(state, feed, entry) }
+  claim every change in result { is_right(state, feed, change) }
+  claim every entry in found { is_settled(state, feed, entry.release) or result.has(entry) }
+
+  prove every it in found {
+    if it.timeline == saved_entry(state, (feed, it.release)) { is_settled(state, feed, it.release) }
+  } by {
+    consistency.becomes_consistent(state, view.as_saved(), state, view.as_saved(), feed, it.release)
+  }
+
+  found.filter(it => it.timeline != saved_entry(state, (feed, it.release)))
+}
+
+// Saves a feed's new entries, and queues the cells that read them.
+fn save(edit state: State, edit queue: Queue, saved: FeedId, changes: [Entry], readers: [FeedId]) {
+  proved require every change in changes { is_right(state, saved, change) }
+  proved require every reader: FeedId {
+    if network.reads(state, reader, saved) { changes.is_empty() or readers.has(reader) }
+  }
+
+  claim every feed: FeedId {
+    every id: ReleaseId {
+      if (old queue).covers(old state, feed, id) { queue.covers(state, feed, id) }
+    }
+  }
+
+  claim every id: ReleaseId {
+    if is_settled(old state, saved, id) or any change in changes { change.release == id } {
+      is_settled(state, saved, id) or queue.has_rival(state, saved, id)
+    }
+  }
+
+  spec before = state
+  for done, Entry { release, timeline: entry } in changes {
+    invariant has_saved(before, state, saved, changes[..done])
+    invariant every other: Cell {
+      if (old queue).waiting.has(other) { queue.waiting.has(other) }
+    }
+
+    invariant every i in 0..done {
+      every reader in readers { queue.waiting.has((reader, changes[i].release)) }
+    }
+
+    cell = (saved, release)
+    if entry.is_empty() { state.entries.remove(cell) } else { state.entries.put(cell, entry) }
+    queue.add_each(readers, release)
+  }
+
+  proof saving_settles(before, state, saved, changes)
+}
+
+// Whether these entries are now what they should have been, and the others are as they were.
+spec fn has_saved(before: State, after: State, feed: FeedId, changes: [Entry]) -> Bool {
+  (every cell: Cell {
+    after.entries.row(cell) == before.entries.row(cell)
+      or (cell.0 == feed and any change in changes { change.release == cell.1 })
+  })
+    and every change in changes {
+      every time: Moment {
+        view.as_saved().shows(after, feed, change.release, time)
+          == consistency.should_have(before, view.as_saved(), feed, change.release, time)
+      }
+    }
 }
 
 fn put_off(edit state: State, edit room: Room, cell: Cell, due: Moment?, clock: Moment) {
   claim every feed: FeedId {
     every id: ReleaseId {
-      if (feed, id) == cell or is_tracked(old state, feed, id) { is_tracked(state, feed, id) }
+      if stands_for(old state, cell, feed, id) or is_tracked(old state, feed, id) {
+        is_tracked(state, feed, id)
+      }
     }
   }
 
@@ -476,7 +659,9 @@ fn put_off(edit state: State, edit room: Room, cell: Cell, due: Moment?, clock: 
 fn leave_to_rebuild(edit state: State, cell: Cell, clock: Moment) {
   claim every feed: FeedId {
     every id: ReleaseId {
-      if (feed, id) == cell or is_tracked(old state, feed, id) { is_tracked(state, feed, id) }
+      if stands_for(old state, cell, feed, id) or is_tracked(old state, feed, id) {
+        is_tracked(state, feed, id)
+      }
     }
   }
 
@@ -484,7 +669,10 @@ fn leave_to_rebuild(edit state: State, cell: Cell, clock: Moment) {
   previous = state.entries.all().under(cell.0).before(cell).reversed().limit(1).keys()
   var done: ReleaseId = previous.first()?.1 else ""
   if recipe.of(state, cell.0)?.sources.has_newest == true { done = "" }  // A rival may be anywhere.
-  if done >= cell.1 { panic("a release's id isn't empty, and keys are in order") }
+  if done >= cell.1 or state.releases.has("") {
+    panic("a release's id isn't empty, and keys are in order")
+  }
+
   if state.rebuilds.get(cell.0) is some(rebuild) and rebuild.done < done { done = rebuild.done }
 
   state.backlog.remove(cell)
@@ -492,27 +680,55 @@ fn leave_to_rebuild(edit state: State, cell: Cell, clock: Moment) {
   proof untouched_cells_stay_settled(before, state)
 }
 
-// Returns the rivals' timelines, unless that's too much for a change, and about how much effort it
-// took. A feed that has no recipe has been deleted.
+// Returns the rivals' entries, unless that's too much for a change, and about how much effort it
+// took.
 fn work_out(
   state: State,
-  current: Recipe?,
+  feed: FeedId,
+  known: Recipe?,
   rivals: [ReleaseId],
   budget: Budget,
-) -> (List<Timeline>?, Int) {
-  known = current else return (rivals.map(_ => timeline.empty()), lookup_effort)
-  terms = known.definition.term_count()
+) -> (List<Entry>?, Int) {
+  proved require state.feeds.row(feed)?.definition == known?.definition
+  proved require if known is some(it) {
+    it.feed == feed and if it.definition.has_newest() { rank.is_in_order(state, rivals) }
+  }
+
+  claim if result.0 is some(found) {
+    (every entry in found { is_right(state, feed, entry) }) and every id in rivals {
+      any entry in found { entry.release == id }
+    }
+  }
+
+  // A feed that's been deleted has nothing.
+  current = known
+    else return (
+      rivals.map(release => Entry { release, timeline: timeline.empty() }),
+      lookup_effort,
+    )
+  terms = current.definition.term_count()
 
   // Each delay may add as many spans again as were read.
   limit = if rivals.size == 1 {
     system.no_limit
   } else {
-    budget.max_effort / (1 + known.definition.delay_count())
+    budget.max_effort / (1 + current.definition.delay_count())
   }
 
   var versions = List<Facts>(), effort = rivals.size * (5 + terms) * lookup_effort
-  for id in rivals {
-    facts = known.facts(state, view.as_saved(), id)
+  for done, id in rivals {
+    invariant versions.size == done and every at in 0..done {
+      consistency.are_facts_for(
+        versions[at],
+        state,
+        view.as_saved(),
+        current.definition,
+        current.feed,
+        rivals[at],
+      )
+    }
+
+    facts = current.facts(state, view.as_saved(), id)
     var spans = facts.picked.spans.size + facts.addon_picked.spans.size
     for _, entry in facts.feeds { spans += entry.spans.size }
 
@@ -521,7 +737,16 @@ fn work_out(
     versions.push(facts)
   }
 
-  (known.definition.evaluate(versions), effort)
+  proof consistency.true_facts_give_the_same(
+    versions,
+    state,
+    view.as_saved(),
+    current.definition,
+    current.feed,
+    rivals,
+  )
+  entries = current.definition.evaluate(versions)
+  (List.filled_by(rivals.size, at => Entry { release: rivals[at], timeline: entries[at] }), effort)
 }
 
 pub fn saved_entry(state: State, cell: Cell) -> Timeline {
@@ -535,9 +760,19 @@ fn soon(clock: Moment) -> Moment { clock + 1ms }
 type Queue { order: Deque<Cell> = Deque(), waiting: Set<Cell> = Set() }
   claim every cell in @waiting { @order.items().has(cell) }
 
+spec fn Queue.has_rival(self, state: State, feed: FeedId, id: ReleaseId) -> Bool {
+  any rival: ReleaseId {
+    are_rivals(state, feed, id, rival) and @waiting.has((feed, rival))
+  }
+}
+
+spec fn Queue.covers(self, state: State, feed: FeedId, id: ReleaseId) -> Bool {
+  is_tracked(state, feed, id) or @has_rival(state, feed, id)
+}
+
 spec fn Queue.has_the_rest(self, state: State) -> Bool {
   every feed: FeedId {
-    every id: ReleaseId { is_tracked(state, feed, id) or @waiting.has((feed, id)) }
+    every id: ReleaseId { @covers(state, feed, id) }
   }
 }
 
@@ -549,6 +784,15 @@ fn Queue.add(edit self, cell: Cell) {
   if @waiting.has(cell) { return }
   @waiting.add(cell)
   @order.push_back(cell)
+}
+
+fn Queue.add_each(edit self, feeds: [FeedId], release: ReleaseId) {
+  claim every feed in feeds { @waiting.has((feed, release)) }
+  claim every other: Cell {
+    if (old @waiting).has(other) { @waiting.has(other) }
+  }
+
+  for feed in feeds { @add((feed, release)) }
 }
 
 fn Queue.next(edit self) -> Cell? {
@@ -579,32 +823,21 @@ proof fn untouched_cells_stay_settled(before: State, after: State) {
   }
 }
 
-// Saving what a cell should have settles it, and can only unsettle its readers.
-proof fn saving_settles(
-  before: State,
-  after: State,
-  saved: FeedId,
-  release: ReleaseId,
-  has_changed: Bool,
-) {
+// Saving what cells should have settles them, and can only unsettle the cells that read them or
+// their rivals.
+proof fn saving_settles(before: State, after: State, saved: FeedId, changes: [Entry]) {
   spec seen = view.as_saved()
 
   require identical(before.feeds, after.feeds) and identical(before.addon_picks, after.addon_picks)
   require identical(before.releases, after.releases) and identical(before.picks, after.picks)
-  require every cell: Cell {
-    (has_changed and cell == (saved, release))
-      or after.entries.row(cell) == before.entries.row(cell)
-  }
-
-  require every time: Moment {
-    seen.shows(after, saved, release, time)
-      == consistency.should_have(before, seen, saved, release, time)
-  }
+  require has_saved(before, after, saved, changes)
 
   claim every feed: FeedId {
     every id: ReleaseId {
-      if ((feed == saved and id == release) or is_settled(before, feed, id))
-          and not (has_changed and id == release and network.reads(after, feed, saved)) {
+      if (is_settled(before, feed, id)
+            or (feed == saved and any change in changes { change.release == id }))
+          and not (network.reads(after, feed, saved)
+            and any change in changes { are_rivals(after, feed, id, change.release) }) {
         is_settled(after, feed, id)
       }
     }

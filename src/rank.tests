@@ -1,11 +1,7 @@
 import random
 import ./model
-import ./release { Version }
 
-fn rank_of(version: Version, minute: Int) -> Rank {
-  posted_at = Moment.epoch() + minute * 1m
-  of("", Release { author: "ed", addon: "rails", version, posted_at })
-}
+fn rank_of(version: Version, minute: Int) -> Rank { of(version, Moment.epoch() + minute * 1m) }
 
 // From the oldest to the newest. The versions in one row tie.
 const ladder: List<List<Version>> = [

@@ -33,12 +33,20 @@ pub fn of(state: State, feed: FeedId) -> Recipe? {
 
 // A release's rivals, from the newest.
 pub fn Recipe.rivals(self, state: State, id: ReleaseId) -> List<ReleaseId> {
+  claim every other: ReleaseId {
+    result.has(other) == consistency.are_rivals(state, @definition, id, other)
+  }
+
+  claim if @definition.has_newest() { rank.is_in_order(state, result) }
+
   if not @sources.has_newest { return [id] }
   rank.newest_first(state, state.addon_of(id))
 }
 
 // Whether anything that the definition names has ever had the release, going by the saved entries.
 pub fn Recipe.draws_on(self, state: State, id: ReleaseId) -> Bool {
+  claim result == consistency.draws_on(state, view.as_saved(), @definition, @feed, id)
+
   addon = state.addon_of(id)
   @sources.authors.has(addon.author)
     or state.picks.has((@feed, id))

@@ -186,7 +186,15 @@ pub spec fn State.is_withdrawn_by(self, id: ReleaseId, time: Moment) -> Bool {
   @releases.row(id) is some(release) and release.is_withdrawn_by(time)
 }
 
+pub spec fn State.share_an_addon(self, first: ReleaseId, second: ReleaseId) -> Bool {
+  @releases.row(first) is some(one)
+    and @releases.row(second) is some(other)
+    and one.addon_id() == other.addon_id()
+}
+
 pub fn State.addon_of(self, id: ReleaseId) -> AddonId {
+  claim @releases.row(id) is some(release) and result == release.addon_id()
+
   @releases.read(id, release => release.addon_id()) else panic("a release is never removed")
 }
 

@@ -202,6 +202,7 @@ pub spec fn is_first(timelines: [Timeline], from: Size, at: Size, time: Moment) 
 fn keep_firsts(edit timelines: List<Timeline>, from: Size, until: Size) -> Timeline {
   require from < until <= timelines.size
   claim terminates
+  decreases until - from
   claim timelines.size == (old timelines).size
   claim every i in 0..timelines.size { from <= i < until or timelines[i] == (old timelines)[i] }
   claim every i in from..until {

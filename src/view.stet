@@ -19,6 +19,10 @@ pub spec fn View.shows(self, state: State, feed: FeedId, release: ReleaseId, tim
     and entry.covers(time)
 }
 
+pub spec fn View.has_entry(self, state: State, feed: FeedId, release: ReleaseId) -> Bool {
+  @correction(feed, release) is not none or state.entries.row((feed, release)) is not none
+}
+
 pub spec fn View.correction(self, feed: FeedId, release: ReleaseId) -> Timeline? {
   (try @corrections.get(feed)).get(release)
 }

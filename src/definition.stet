@@ -183,8 +183,6 @@ proof fn newest_keeps_one(part: Definition, versions: [Facts], at: Size, time: M
 
   if range_list(0, at).find_where(newer => part.admits(versions, newer, time)) is some(newer) {
     newest_keeps_one(part, versions, newer, time)
-  } else {
-    prove Definition.newest(part).admits(versions, at, time)
   }
 }
 

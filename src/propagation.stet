@@ -517,6 +517,16 @@ fn settle_one(
   }
 
   save(edit state, edit queue, feed, changes, readers)
+
+  // With every change saved, each rival is settled or queued, so the cell needn't stand for them.
+  prove if is_all {
+    every id: ReleaseId {
+      if are_rivals(state, feed, release, id) {
+        is_settled(state, feed, id) or queue.has_rival(state, feed, id)
+      }
+    }
+  }
+
   if is_all {
     spec saved = state
     state.backlog.remove(cell)
@@ -574,12 +584,6 @@ fn changes_among(state: State, feed: FeedId, found: [Entry]) -> List<Entry> {
   proved require every entry in found { is_right(state, feed, entry) }
   claim every change in result { is_right(state, feed, change) }
   claim every entry in found { is_settled(state, feed, entry.release) or result.has(entry) }
-
-  prove every it in found {
-    if it.timeline == saved_entry(state, (feed, it.release)) { is_settled(state, feed, it.release) }
-  } by {
-    consistency.becomes_consistent(state, view.as_saved(), state, view.as_saved(), feed, it.release)
-  }
 
   found.filter(it => it.timeline != saved_entry(state, (feed, it.release)))
 }

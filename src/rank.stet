@@ -21,7 +21,6 @@ pub fn of(version: Version, posted_at: Moment) -> Rank {
   var at: Size = if text.get(0) is some('v' | 'V') { 1 } else { 0 }
   var numbers = List<u8>(), kept: Size = 0, next: u8? = none
   while text.get(at) is some('0'..='9') {
-    invariant numbers.size <= at <= text.size
     decreases text.size - at
 
     first = text.skip(at, zero)
@@ -87,13 +86,6 @@ fn sort_by_rank(state: State, ids: [ReleaseId]) -> List<ReleaseId> {
 
   // There are no repeats to drop, but a proof doesn't know that of an index.
   var ranked = Set.of(ids).into_list().map(id => (stored_rank(state, id), id))
-  prove every j in 0..ranked.size {
-    every i in 0..j { ranked[i].1 != ranked[j].1 }
-  }
-
-  prove every id in ids {
-    any pair in ranked { pair.1 == id }
-  }
 
   ranked.sort()
   prove every j in 0..ranked.size {
@@ -105,15 +97,9 @@ fn sort_by_rank(state: State, ids: [ReleaseId]) -> List<ReleaseId> {
   }
 
   prove every pair in ranked { pair.0 == rank_in(state, pair.1) and ids.has(pair.1) }
-  prove every id in ids {
-    any pair in ranked { pair.1 == id }
-  }
 
   oldest_first = ranked.map(((_, id)) => id)
   prove every id: ReleaseId { oldest_first.has(id) == ids.has(id) }
-  prove every j in 0..ranked.size {
-    every i in 0..j { is_above(state, oldest_first[j], oldest_first[i]) }
-  }
 
   oldest_first.reversed()
 }

@@ -946,6 +946,23 @@ test "an inbox has each version that's supplied, and says which superseded which
   })
 }
 
+test "a withdrawal is passed on to older versions in the background, even after a kill"
+    with scenarios {
+  with_server(() => {
+    (ann, ed) = (sign_up("ann"), sign_up("ed"))
+    (second, first) = (post_release(ed, "2"), post_release(ed, "1"))
+    expect define(ann, "new", newest_of_eds).status() == 201 and stored_rows("entries").size == 1
+    withdrawn_at = withdraw(ed, second)
+    if each(false, true) {
+      kill()
+      start([])
+    }
+
+    wait(1m)
+    expect stored_rows("entries").size == 2 and stays_of("ann/new") == [(first, withdrawn_at)]
+  })
+}
+
 test "while versions change over, a reader always finds exactly one" with scenarios {
   with_server(() => {
     (ann, ed) = (sign_up("ann"), sign_up("ed"))

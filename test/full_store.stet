@@ -12,6 +12,11 @@ pub fn start_small(data: Setting) -> exec.Child {
   ])
 }
 
+pub fn kill_and_restart(server: exec.Child, data: Setting) -> exec.Child {
+  _ = exec.stop(server, :kill, 0s)
+  start_small(data)
+}
+
 // Returns false if there's no room for it.
 fn try_post(member: Member, version: Int) -> Bool {
   body =

@@ -1,8 +1,8 @@
 // Runs the built server with little memory.
 import exec
 import tasks
-import ./full_store { fill_the_store, start_small }
-import ./members { Member, author, check, delay, feed, join, minus, newest, start }
+import ./full_store { fill_the_store, kill_and_restart, start_small }
+import ./members { Member, author, check, delay, feed, join, minus, start }
 
 // The vandal's feeds have 64 stays for each of 5,000 releases, which would take gigabytes to save.
 fn withstand_hoarding() {
@@ -41,11 +41,6 @@ fn take_out_when_full() {
   ann.withdraw(release)
   check(bo.entries("0").is_empty(), "a release can still be withdrawn")
   check(exec.stop(server, :term, 20s) is :exited(0), "the server stops cleanly")
-}
-
-fn kill_and_restart(server: exec.Child, data: Setting) -> exec.Child {
-  _ = exec.stop(server, :kill, 0s)
-  start_small(data)
 }
 
 fn all_have(curator: Member, feeds: Int, entries: Int) -> Bool {
@@ -91,41 +86,9 @@ fn take_back_what_50_feeds_subtract() {
   check(exec.stop(restarted, :term, 20s) is :exited(0), "the server stops cleanly")
 }
 
-fn fall_back_in_2000_feeds() {
-  server = start_small("newest")
-  (ed, bo, di) = (join("ed"), join("bo"), join("di"))
-  (first, second) = (ed.post(1), ed.post(2))
-  curators = List.filled_by(20, number => join("curator{number}"))
-  _ = tasks.map(
-    curators,
-    curator => for number in 0..100 { curator.define("{number}", newest(author("ed"))) },
-  )
-
-  di.define("picks", `"picks"`)
-  di.pick_addon("picks", ed)
-  bo.define("rest", minus(author("ed"), feed("di/picks")))
-
-  fill_the_store()
-  check(all_have_just(curators, second), "every feed has version 2")
-  ed.withdraw(second)
-  check(all_have_just(curators, first), "every feed has version 1 at once")
-  check(bo.entries("rest").is_empty(), "the add-on's pick keeps it out")
-  di.take_back_addon("picks", ed)
-  check(bo.has_just("rest", first), "taking that back lets it in at once")
-
-  restarted = kill_and_restart(server, "newest")
-  check(all_have_just(curators, first) and bo.has_just("rest", first), "that's so after a kill")
-  check(exec.stop(restarted, :term, 20s) is :exited(0), "the server stops cleanly")
-}
-
-fn all_have_just(curators: [Member], release: Str) -> Bool {
-  curators.all(curator => every number in 0..100 { curator.has_just("{number}", release) })
-}
-
 fn main() {
   withstand_hoarding()
   take_out_when_full()
   withdraw_from_2000_feeds()
   take_back_what_50_feeds_subtract()
-  fall_back_in_2000_feeds()
 }

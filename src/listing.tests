@@ -36,6 +36,26 @@ test "after every step, whatever work is left over, lists are what the model mak
   }
 }
 
+test "as versions are withdrawn, the model's older ones take their places at once and for good" (
+  seed: u32,
+) {
+  var rng = random.new(seed)
+  var run = World { budget: world.random_budget(edit rng) }
+  run.start_with_rivals(edit rng)
+  for release in 0..run.model.releases.size {
+    for _ in 0..10 { run.step(edit rng) }
+    run.model.now += 1
+    run.withdraw_and_follow(release)
+    for _ in 0..2 {
+      for feed in run.model.feeds.keys() {
+        expect all_pages(run, [feed], 2) == expected_items(run, [feed])
+      }
+
+      for _ in 0..20 { _ = run.run_job(edit rng) }
+    }
+  }
+}
+
 // Each release arrives in the first feed, and then in each of the others a minute later.
 test "an inbox is quick to read when its feeds bring the same releases at different times" {
   feeds = List.filled_by(200, number => FeedId { curator: "ann", name: "{number}" })

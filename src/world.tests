@@ -67,6 +67,24 @@ pub fn World.step(edit self, edit rng: random.Rng) {
   propagation.follow(before, edit @state, @now(), @budget)
 }
 
+// Begins with all the releases posted, and with feeds in which they compete.
+pub fn World.start_with_rivals(edit self, edit rng: random.Rng) {
+  before = copy @state
+  while @model.releases.size < max_releases { @post(@model.random_post(edit rng)) }
+  for number in 0..3 {
+    other = model.random_definition(edit rng, @model.feeds.keys(), 1)
+    @define(feed_id(number), :newest(:any_of([:author("ann"), other])))
+  }
+
+  propagation.follow(before, edit @state, @now(), @budget)
+}
+
+pub fn World.withdraw_and_follow(edit self, release: Int) {
+  before = copy @state
+  @withdraw(release)
+  propagation.follow(before, edit @state, @now(), @budget)
+}
+
 fn World.post(edit self, posted: Posted) {
   number = @model.releases.size
   @model.releases.push(posted)

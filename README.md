@@ -1,8 +1,8 @@
 # Feeds made from other feeds
 
 An HTTP service where curators of game add-ons build feeds from each other's feeds. Authors post
-releases, curators pick them and combine feeds, and subscribers get one inbox. Anyone can ask why a
-release is present or missing. NOTES.md has the rules that the spec left open.
+releases, curators pick those or whole add-ons and combine feeds, and subscribers get one inbox. Anyone
+can ask why a release is present or missing. NOTES.md has the rules that the spec left open.
 
     stet build    # writes tmp/main
     tmp/main      # serves http://127.0.0.1:8080, and saves in data/. Set HOST, PORT or DATA to change those.
@@ -22,6 +22,13 @@ release is present or missing. NOTES.md has the rules that the spec left open.
     curl $url/inbox/why/$id -H "$ann"    # it's missing, and has to wait until `arrives_at`
     sleep 5; curl $url/inbox -H "$ann"   # it's there
 
+    # Pick the whole add-on, and keep only its newest version
+    curl -X PUT $url/feeds/ann/best/addons/ann/rails -H "$ann"
+    curl -X PUT $url/feeds/ann/latest -H "$ann" --json '{"definition":{"newest":{"feed":"ann/best"}}}'
+    curl $url/releases -H "$ann" --json '{"addon":"rails","version":"1.1"}'
+    curl $url/feeds/ann/latest/entries   # just 1.1
+    curl $url/feeds/ann/latest/why/$id   # 1.0 is `superseded_by` it
+
     # This is refused: ann/best -> ann/settled -> ann/best
     curl -X PUT $url/feeds/ann/best -H "$ann" --json '{"definition":{"feed":"ann/settled"}}'
 
@@ -31,7 +38,7 @@ A definition is one of these terms, where each `D` is another.
 
 | Term | It has |
 |-|-|
-| `"picks"` | what the curator has picked for this feed |
+| `"picks"` | the releases that the curator has picked for this feed, and every release of the add-ons that they have |
 | `{"author": "ann"}` | that author's releases |
 | `{"feed": "ann/best"}` | what that feed has |
 | `{"any_of": [D, …]}`, `{"all_of": [D, …]}` | what any of them has, or all of them |
@@ -39,6 +46,7 @@ A definition is one of these terms, where each `D` is another.
 | `{"minus": {"from": D, "without": D}}` | what the first has and the second doesn't |
 | `{"tagged": {"tag": "trains", "of": D}}` | those of its releases that have the tag |
 | `{"delay": {"seconds": 604800, "of": D}}` | what it has had for that long, without a break |
+| `{"newest": D}` | just the newest release of each add-on, among those that it has |
 
 So "anything chosen by two of these three, minus that one, after a week's delay" is:
 
@@ -46,6 +54,24 @@ So "anything chosen by two of these three, minus that one, after a week's delay"
       "from": {"at_least": {"count": 2, "of": [
         {"feed": "ann/picks"}, {"feed": "bo/picks"}, {"feed": "cy/picks"}]}},
       "without": {"feed": "di/picks"}}}}}
+
+An add-on is an author and a name, so ed/rails and flo/rails are different. While one is picked,
+`"picks"` has each of its releases that isn't withdrawn, from the later of the pick and the post.
+
+### The order of versions
+
+1. Take the whole numbers, separated by dots, that each version begins with, after an optional `v` or
+   `V`. A version without any counts as plain `0`.
+2. Compare them from the left, by value, however long, with missing ones as 0.
+3. If they tie, a version with `-` straight after those numbers is older than one without.
+4. If they still tie, the later post is newer.
+
+So `nightly`, `1.9`, `1.9.5`, `1.10`, `v2.0-rc1` and `2.0` go from older to newer. Of `2.0-rc1` and
+`2.0-rc2`, or of `2.0` and `2.0.0+fix`, the newer is whichever was posted later.
+
+When the newest leaves `D`, the next newest takes its place at that moment, and begins a new stay. So
+the newest of a delay keeps the old version until the new one has waited, while a delay of the newest
+has neither during the wait.
 
 ## Routes
 
@@ -62,13 +88,15 @@ Those marked * need `Authorization: Bearer TOKEN`.
 | `GET /feeds?curator=`, `GET /feeds/:curator/:name` | |
 | `PUT`* or `DELETE`* `/feeds/:curator/:name/picks/:release` | Picks a release, or takes the pick back |
 | `GET /feeds/:curator/:name/picks` | |
+| `PUT`* or `DELETE`* `/feeds/:curator/:name/addons/:author/:addon` | Picks an add-on, or takes the pick back |
+| `GET /feeds/:curator/:name/addons` | The picked `addons`, each with `author`, `addon` and `since`, by author and then by add-on |
 | `PUT`* or `DELETE`* `/subscriptions/:curator/:name`, `GET /subscriptions`* | |
 | `GET /feeds/:curator/:name/entries`, `GET /inbox`* | The latest arrival is first. Each has `release`, `since` and `supplied_by` |
-| `GET /feeds/:curator/:name/why/:release`, `GET /inbox/why/:release`* | Gives `present` and `because`, `arrives_at` and `leaves_at` if a delay will change that, and in `feeds` a reason for each term of each feed involved |
+| `GET /feeds/:curator/:name/why/:release`, `GET /inbox/why/:release`* | Gives `present` and `because`, `arrives_at` and `leaves_at` if a delay will change that, and in `feeds` a reason for each term of each feed involved. If a newer version wins a `newest` term, its reason has that one's id in `superseded_by` |
 | `GET /healthz` | |
 
-Lists of releases, feeds, picks and entries take `limit` (50, or up to 200) and `from`, which is the
-previous page's `next`. An error is `{"error": CODE, "message": TEXT}`. A write may have an
+Lists of releases, feeds, picks, add-ons and entries take `limit` (50, or up to 200) and `from`, which
+is the previous page's `next`. An error is `{"error": CODE, "message": TEXT}`. A write may have an
 `Idempotency-Key` header.
 
 ## Limits
@@ -96,20 +124,31 @@ to the background, which finds it by its time. A withdrawal only changes the rel
 cuts that release's timelines off there (src/listing.stet). Builds from before that was so would list
 withdrawn releases, so don't go back to one on newer data.
 
+In a feed with a `newest` term, all of an add-on's versions are worked out together (src/recipe.stet).
+The background finds a withdrawal by its time too, and lets the older versions in. If an add-on's
+versions are too much for one change, as thousands are under a wide definition, each read works them
+out. So does a read in a full store, and with 64 MB that leaves room for about 1,000 versions of the
+add-on. Past that it gets 503 `too_expensive`.
+
 ## What's proved, and what isn't
 
 **Proved**
-- Given a release's history and its timelines in the feeds that a definition names, evaluating the
-  definition gives what the table above says, at every moment, and nothing once it's withdrawn.
-- When a feed's entry for a release is worked out, it's from that release, its picks and the saved
-  entries of just the feeds that the definition names.
-- Working through the backlog, or the picks that were taken back, loses no work: if each entry followed from those that it reads, or was
-  waiting for background work, that's still so afterward. The same holds for passing a change on, if
-  it's given every entry that the change put out of date. Finding those entries, and a rebuild's next
-  batch, are only tested.
+- Given the histories of an add-on's releases, newest first, and their timelines in the feeds that a
+  definition names, evaluating the definition gives what the table above says, at every moment, and
+  nothing of a release once it's withdrawn. So `"picks"` misses no other release of a picked add-on,
+  and a `newest` term has exactly one of the releases that its part has, if that has any.
+- When a feed's entry for a release is worked out, it's from that release, its picks, its add-on's and
+  the saved entries of just the feeds that the definition names. With a `newest` term, it's from the
+  same for all of the add-on's releases, in order of their rank. That ranks follow the order of
+  versions above is only tested.
+- Working through the backlog, the picks that were taken back or the withdrawals loses no work: if
+  each entry followed from those that it reads, or was waiting for background work, that's still so
+  afterward. The same holds for passing a change on, if it's given every entry that the change put out
+  of date. Finding those entries, and a rebuild's next batch, are only tested.
 - No page of a feed or an inbox has a withdrawn release, whatever entries are saved and however many
   feeds had it. Nor does an explanation, for any time from the withdrawal on, say that it's present or
-  will arrive. An entry that was up to date stays right about the time before a withdrawal.
+  will arrive. An entry that was up to date stays right about the time before a withdrawal. It stays
+  right altogether, unless it's another version of that add-on in a feed with a `newest` term.
 - The search for a loop refuses a definition exactly when it would make one. The loop that it gives
   begins and ends with the feed, and each feed in it would read the next. No route or job saves a
   loop. That the search ends, and that the reply shows its loop, are only tested.
@@ -119,8 +158,10 @@ withdrawn releases, so don't go back to one on newer data.
 - Merging feeds' timelines for an inbox has a release exactly when one of them does, until it's
   withdrawn.
 - Given the same facts, each term's `present` in an explanation is what that term means, and
-  its `parts` are the terms inside it, in order. The answer is `present` exactly when `supplied_by`
-  names a feed, and its `arrives_at` and `leaves_at` are in the future.
+  its `parts` are the terms inside it, in order. It has `superseded_by` exactly when it's a `newest`
+  term whose part has the release and it doesn't, and that's the release which it has instead. The
+  answer is `present` exactly when `supplied_by` names a feed, and its `arrives_at` and `leaves_at`
+  are in the future.
 - A refusal for cost names exactly one of the feeds that were to be read. That those are the caller's
   subscriptions, and that it's the right one, are only tested.
 - No route or job changes another member's name, releases, feeds, picks or subscriptions, and a
@@ -140,7 +181,8 @@ that a definition names exists.
   subscriptions are private.
 - That acknowledged changes survive crashes and disk faults, and that concurrent changes are safe.
 - That a withdrawal, or taking a pick back, adds no row, and works with the store full and after a
-  kill (test/memory.stet, test/reserve.stet).
+  kill (test/memory.stet, test/reserve.stet), and that older versions then come in at once
+  (test/fall_back.stet).
 - That a read which costs too much is refused in time, and no feed is left out instead
   (test/costly.stet, test/costs.stet).
 - Size: test/run.stet runs the built server with a million entries, a chain of 2,000 feeds, and
@@ -148,3 +190,4 @@ that a definition names exists.
   member who tries to fill the store, and with a store that's full. src/listing.tests holds a page
   to a time that's in proportion to the saved stays in its feeds. test/slow_reads.stet checks that
   an inbox is answered when it takes about as long as the library's usual limit on CPU time.
+  test/versions.stet runs it with 5,000 versions of an add-on.

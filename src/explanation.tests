@@ -18,7 +18,7 @@ fn check_reason(reason: Reason, rule: Definition, plain: Model, feed: FeedId, re
   winner = if rule is :newest(of)
       and plain.passes(of, feed, release, plain.now)
       and not reason.present {
-    plain.newest(of, feed, plain.releases[release].addon, plain.now)
+    plain.newer_than(release).first_where(other => plain.passes(rule, feed, other, plain.now))
   } else {
     none
   }

@@ -51,75 +51,131 @@ pub fn Model.delete(edit self, feed: FeedId) -> Bool {
   true
 }
 
+// The answers so far to one question. Without them, each delay or `newest` inside another would
+// multiply the work.
+data Memo {
+  has: Map<(FeedId, Int, Int), Bool> = Map(),
+  turns: Map<(FeedId, Int, Bool), List<Int>> = Map(),
+}
+
 pub fn Model.has(self, feed: FeedId, release: Int, at: Int) -> Bool {
-  @feeds.get(feed) is some(rule) and @passes(rule, feed, release, at)
+  @passes(:feed(feed), feed, release, at)
 }
 
 pub fn Model.passes(self, rule: Definition, feed: FeedId, release: Int, at: Int) -> Bool {
+  var memo = Memo {}
+  @check(edit memo, rule, feed, release, at)
+}
+
+fn Model.check(
+  self,
+  edit memo: Memo,
+  rule: Definition,
+  feed: FeedId,
+  release: Int,
+  at: Int,
+) -> Bool {
   posted = @releases[release]
   if at < posted.at or (posted.withdrawn is some(withdrawn) and withdrawn <= at) { return false }
   match rule {
     :picks => @is_picked(feed, :release(release), at) or @is_picked(feed, :addon(posted.addon), at)
     :author(name) => posted.addon.author == name
-    :feed(other) => @has(other, release, at)
-    :any_of(parts) => parts.any(part => @passes(part, feed, release, at))
-    :all_of(parts) => parts.all(part => @passes(part, feed, release, at))
-    :at_least(vote) => vote.of.count(part => @passes(part, feed, release, at)) >= vote.count
-    :minus(pair) =>
-      @passes(pair.from, feed, release, at) and not @passes(pair.without, feed, release, at)
-    :tagged(filter) => posted.has_tag and @passes(filter.of, feed, release, at)
-    :delay(delay) => {
-      from = at - delay.seconds / tick.seconds() * @per_tick
-      @turns(release, from, at).all(earlier => @passes(delay.of, feed, release, earlier))
+    :feed(other) => {
+      if memo.has.get((other, release, at)) is some(known) { return known }
+      found = @feeds.get(other) is some(inner) and @check(edit memo, inner, other, release, at)
+      memo.has[(other, release, at)] = found
+      found
     }
-    :newest(of) => @passes(of, feed, release, at) and @newest(of, feed, posted.addon, at) == release
+    :any_of(parts) => parts.any(part => @check(edit memo, part, feed, release, at))
+    :all_of(parts) => parts.all(part => @check(edit memo, part, feed, release, at))
+    :at_least(vote) =>
+      vote.of.count(part => @check(edit memo, part, feed, release, at)) >= vote.count
+    :minus(pair) => @check(edit memo, pair.from, feed, release, at)
+      and not @check(edit memo, pair.without, feed, release, at)
+    :tagged(filter) => posted.has_tag and @check(edit memo, filter.of, feed, release, at)
+    :delay(delay) => {
+      from = at - @moments_in(delay)
+      turns = @turns(edit memo, delay.of, feed, release, false).filter(it => from < it <= at)
+      ([from] + turns).all(earlier => @check(edit memo, delay.of, feed, release, earlier))
+    }
+    :newest(of) => @check(edit memo, of, feed, release, at)
+      and not @newer_than(release).any(other => @check(edit memo, of, feed, other, at))
   }
 }
 
-// The newest of the add-on's releases that pass a rule.
-pub fn Model.newest(self, rule: Definition, feed: FeedId, addon: AddonId, at: Int) -> Int? {
-  var best: Int? = none
-  for release, posted in @releases {
-    if best is some(earlier) and is_higher(@releases[earlier].version, posted.version) { continue }
-    if posted.addon == addon and @passes(rule, feed, release, at) { best = release }
-  }
+fn Model.moments_in(self, delay: Delay) -> Int { delay.seconds / tick.seconds() * @per_tick }
 
-  best
+// The newer releases of the same add-on.
+pub fn Model.newer_than(self, release: Int) -> List<Int> {
+  ours = @releases[release]
+  List.filled_by(@releases.size, other => other).filter(other => {
+    theirs = @releases[other]
+    theirs.addon == ours.addon
+      and (is_higher(theirs.version, ours.version)
+        or (other > release and not is_higher(ours.version, theirs.version)))
+  })
 }
 
-// `from`, and each later moment up to `last` at which this release may come or go, latest first.
-// Those are when someone acted on its add-on, and whole ticks after that.
-fn Model.turns(self, release: Int, from: Int, last: Int) -> List<Int> {
+// The moments at which the release may begin or cease to pass a rule, or with `any_version`, at
+// which any of its add-on's may. Those are when someone acted on it, and when a delay from then
+// ends.
+fn Model.turns(
+  self,
+  edit memo: Memo,
+  rule: Definition,
+  feed: FeedId,
+  release: Int,
+  any_version: Bool,
+) -> List<Int> {
   addon = @releases[release].addon
-  var times = @pickings.filter_map(it => match it.choice {
-    :release(other) => if @releases[other].addon == addon { it.at } else { none }
-    :addon(other) => if other == addon { it.at } else { none }
+  var found = Set<Int>()
+  for other, posted in @releases {
+    if other != release and not (any_version and posted.addon == addon) { continue }
+    found.extend([posted.at, posted.withdrawn else posted.at])
+    if rule is not :picks { continue }
+    for it in @pickings {
+      if it.feed == feed and (it.choice == :release(other) or it.choice == :addon(addon)) {
+        found.add(it.at)
+      }
+    }
+  }
+
+  found.extend(match rule {
+    :picks | :author(_) => List<Int>()
+    :feed(other) => {
+      key = (other, release, any_version)
+      if not memo.turns.has(key) {
+        inner = @turns(edit memo, @feeds.get(other) else :picks, other, release, any_version)
+        memo.turns[key] = inner
+      }
+
+      copy memo.turns[key]
+    }
+    :any_of(parts) | :all_of(parts) =>
+      parts.flat_map(part => @turns(edit memo, part, feed, release, any_version))
+    :at_least(vote) => @turns(edit memo, :any_of(vote.of), feed, release, any_version)
+    :minus(pair) =>
+      @turns(edit memo, :any_of([pair.from, pair.without]), feed, release, any_version)
+    :tagged(filter) => @turns(edit memo, filter.of, feed, release, any_version)
+    :delay(delay) => {
+      inner = @turns(edit memo, delay.of, feed, release, any_version)
+      inner + inner.map(at => at + @moments_in(delay))
+    }
+    :newest(of) => @turns(edit memo, of, feed, release, true)
   })
 
-  for posted in @releases {
-    if posted.addon == addon { times.extend([posted.at, posted.withdrawn else posted.at]) }
-  }
-
-  var found = Set.of([from])
-  for acted in times {
-    var at = acted
-    while at <= last {
-      if at > from { found.add(at) }
-      at += @per_tick
-    }
-  }
-
-  found.into_list().sorted().reversed()
+  found.into_list()
 }
 
 // The releases that any of these feeds has now, each with the moment since which one always has.
 // The latest arrival is first.
 pub fn Model.supplied(self, feeds: [FeedId]) -> List<(Int, Int)> {
-  var found = List<(Int, Int)>()
+  var found = List<(Int, Int)>(), memo = Memo {}
   for release in 0..@releases.size {
     var since = @now + 1
-    for at in @turns(release, 0, @now) {
-      if not feeds.any(feed => @has(feed, release, at)) { break }
+    turns = feeds.flat_map(feed => @turns(edit memo, :feed(feed), feed, release, false))
+    for at in turns.filter(it => it <= @now).sorted().reversed() {
+      if not feeds.any(feed => @check(edit memo, :feed(feed), feed, release, at)) { break }
       since = at
     }
 

@@ -71,6 +71,8 @@ None.
 - What others build on my feeds and releases can't stop me changing them, unless I'm deleting a
   feed that's in use, or the store is full. A feed that's built to be too expensive can't be read,
   and nor can the feeds and inboxes that depend on it.
+- A `newest` term that needs more versions worked out than a full store leaves memory for gets 503
+  `too_expensive`, and never an answer with two versions or none.
 - Once the store is full, a change that adds data gets 507. Background work that would add data
   waits for room, and reads meanwhile work it out for themselves, in what memory is left. If the store
   is fuller still, logging in gets 507 too, and only those who are signed in can take things out.

@@ -1,7 +1,9 @@
 # Notes
 
 ## Open questions about the spec
-None.
+- Does a correction of tags count from when it's made, or from the post? The ticket doesn't say what
+  it does to a `tagged` term. It counts from when it's made, since otherwise an author could get an old
+  release past a curator's delay by tagging it, and it would arrive far down an inbox, unseen.
 
 ## Rules that must always hold
 1. A feed has exactly what its definition would produce from scratch, whenever I look.
@@ -19,6 +21,8 @@ None.
 10. A `newest` term has exactly one release of each add-on that its part has: never two and never
     none, even as versions change over, or with the store full.
 11. While I have an add-on picked, my picks miss none of its releases but the withdrawn ones.
+12. Only I can change my release's tags, and its other fields stay as they were.
+13. A correction that's refused changes nothing.
 
 ## Other rules
 - Any member may be an author, a curator and a subscriber. An account can't be renamed or deleted,
@@ -28,13 +32,18 @@ None.
   caller. Only subscriptions and inboxes are private.
 - A delay counts from when the release qualified, and it has to keep qualifying for the whole wait.
   Only additions wait: a withdrawal passes through a delay at once.
-- "From scratch" is today's definitions, applied to the whole history of posts, picks and withdrawals.
-  So a new feed with a week's delay has at once whatever has qualified for a week, and a redefinition
-  upstream can get a release past a delay.
+- "From scratch" is today's definitions, applied to the whole history of posts, corrections, picks and
+  withdrawals. So a new feed with a week's delay has at once whatever has qualified for a week, and a
+  redefinition upstream can get a release past a delay.
+- A release has a tag from the correction that adds it until the one that drops it, and every feed and
+  inbox follows at once. So adding a tag begins a stay in a `tagged` term, and a delay around that term
+  starts then. A tag that's in both lists has no break. Dropping one and adding it again makes a break.
+- The same tags in another order are a change, and count as one. A bad list gets 400 whatever the
+  release is, even one that's withdrawn, unknown or someone else's.
 - The name of a member, a feed, an add-on or a tag has 1 to 40 of a-z, 0-9, - and _.
 - Each version of an add-on is its own release, and a newer one replaces an older one only in a
-  `newest` term. An inbox has both if two subscriptions supply them. An author can't edit a release,
-  or post the same version again, even after withdrawing it.
+  `newest` term. An inbox has both if two subscriptions supply them. An author can only edit a
+  release's tags, and can't post the same version again, even after withdrawing it.
 - A pick of either kind is refused if the feed's definition has no `"picks"`. A withdrawn release
   can't be picked, but an add-on whose releases are all withdrawn can. One that never had a release
   gets 404, also when taking the pick back.
@@ -63,7 +72,8 @@ None.
   each read, which is slower. Saving is tried again each hour. A withdrawal frees none of them.
 - Quotas get 409 `quota`. A member may have 5,000 releases, 100 feeds, 50,000 picks and 200
   subscriptions, and may pick one release or add-on for one feed 20 times. An add-on counts as one
-  pick. Withdrawn releases and picks that were taken back count. The service may have 20,000 feeds.
+  pick. Withdrawn releases and picks that were taken back count. A release's tags may be changed 20
+  times. The service may have 20,000 feeds.
 - A definition may have 100 terms, nested 16 deep, and a delay may be from a second to 366 days. A
   release may have 10 tags, 2,000 bytes of notes and an https link of 500. A description has 500 bytes.
 - A new release's link can't have a space or an ASCII control character, and `https://` can't be
@@ -73,6 +83,7 @@ None.
   and nor can the feeds and inboxes that depend on it.
 - A `newest` term that needs more versions worked out than a full store leaves memory for gets 503
   `too_expensive`, and never an answer with two versions or none.
-- Once the store is full, a change that adds data gets 507. Background work that would add data
-  waits for room, and reads meanwhile work it out for themselves, in what memory is left. If the store
-  is fuller still, logging in gets 507 too, and only those who are signed in can take things out.
+- Once the store is full, a change that adds data gets 507. A correction does, since the old tags are
+  kept. Background work that would add data waits for room, and reads meanwhile work it out for
+  themselves, in what memory is left. If the store is fuller still, logging in gets 507 too, and only
+  those who are signed in can take things out.

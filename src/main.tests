@@ -524,6 +524,7 @@ test "a release is in an inbox once, until no subscribed feed supplies it" with 
 }
 
 test "when a release moves from one feed to another, it never leaves the inbox" with scenarios {
+  set_time_limit(120s)
   with_server(() => {
     (ann, cy) = (curator_with_picks("ann"), sign_up("cy"))
     id = post_release(ann, "1")

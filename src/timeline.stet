@@ -81,7 +81,7 @@ fn Timeline.next_change(self, time: Moment, limit: Moment) -> Moment {
 }
 
 // Adds a span after all the others, and joins it to the last one if they touch.
-fn Timeline.append(edit self, from: Moment, until: Moment) {
+pub fn Timeline.append(edit self, from: Moment, until: Moment) {
   proved require start_of_time <= from < until <= end_of_time
   proved require every span in @spans { span.until <= from }
   claim every span in @spans { span.until <= until }

@@ -5,6 +5,7 @@ import ./names { FeedId }
 import ./rank
 import ./release { Release, ReleaseId }
 import ./state { Cell, State }
+import ./tags
 import ./view { View }
 
 // What a term of this feed's definition makes of the entries in a view.
@@ -28,7 +29,8 @@ pub spec fn gives(
     :at_least(rule) => rule.of.count(part => gives(state, seen, part, feed, id, time)) >= rule.count
     :minus(rule) => gives(state, seen, rule.from, feed, id, time)
       and not gives(state, seen, rule.without, feed, id, time)
-    :tagged(rule) => release.tags.has(rule.tag) and gives(state, seen, rule.of, feed, id, time)
+    :tagged(rule) => tags.had(rule.tag, release.tags, state.corrections_of(id), time)
+      and gives(state, seen, rule.of, feed, id, time)
     :delay(rule) => every earlier: Moment {
       if 0s <= time - earlier <= rule.seconds * 1s {
         gives(state, seen, rule.of, feed, id, earlier)
@@ -73,6 +75,7 @@ pub spec fn are_facts_for(
     and facts.id == id
     and facts.author == release.author
     and facts.tags == release.tags
+    and (not term.has_tagged() or facts.corrections == state.corrections_of(id))
     and (every time: Moment { facts.published.covers(time) == release.is_out(time) })
     and (every time: Moment {
       facts.picked.covers(time)

@@ -2,6 +2,7 @@
 import json { Json }
 import ./names { FeedId, Name }
 import ./release { ReleaseId, Version }
+import ./tags { Correction }
 import ./timeline { Timeline }
 
 pub type Definition =
@@ -71,7 +72,8 @@ pub data Facts {
   version: Version,
   author: Name,
   tags: List<Name>,
-  published: Timeline,  // from when it was posted until it's withdrawn
+  corrections: List<Correction>,  // These may be left out if there's no `tagged` term.
+  published: Timeline,            // from when it was posted until it's withdrawn
   picked: Timeline,
   addon_picked: Timeline,
   feeds: Map<FeedId, Timeline>,  // A feed that never has the release is left out.
@@ -95,7 +97,8 @@ pub spec fn Definition.admits(self, versions: [Facts], at: Size, time: Moment) -
     :at_least(rule) => rule.of.count(part => part.admits(versions, at, time)) >= rule.count
     :minus(rule) =>
       rule.from.admits(versions, at, time) and not rule.without.admits(versions, at, time)
-    :tagged(rule) => facts.tags.has(rule.tag) and rule.of.admits(versions, at, time)
+    :tagged(rule) =>
+      tags.had(rule.tag, facts.tags, facts.corrections, time) and rule.of.admits(versions, at, time)
     :delay(rule) => every earlier: Moment {
       if 0s <= time - earlier <= rule.seconds * 1s { rule.of.admits(versions, at, earlier) }
     }
@@ -128,18 +131,29 @@ pub fn Definition.evaluate(self, versions: [Facts]) -> List<Timeline> {
       List.filled_by(versions.size, at => from[at].without(without[at]))
     }
     :tagged(rule) => {
-      if not versions.any(facts => facts.tags.has(rule.tag)) {
+      if versions.all(facts => facts.corrections.is_empty() and not facts.tags.has(rule.tag)) {
         return versions.map(_ => timeline.empty())
       }
 
       inner = rule.of.evaluate(versions)
-      List.filled_by(versions.size, at => {
-        if versions[at].tags.has(rule.tag) { copy inner[at] } else { timeline.empty() }
-      })
+      List.filled_by(versions.size, at => while_tagged(inner[at], rule.tag, versions[at]))
     }
     :delay(rule) => rule.of.evaluate(versions).map(inner => inner.delayed(rule.seconds * 1s))
     :newest(of) => timeline.first_at_each_time(of.evaluate(versions))
   }
+}
+
+fn while_tagged(inner: Timeline, tag: Name, facts: Facts) -> Timeline {
+  claim every time: Moment {
+    result.covers(time)
+      == (inner.covers(time) and tags.had(tag, facts.tags, facts.corrections, time))
+  }
+
+  if not facts.corrections.is_empty() {
+    return inner.during(tags.times_with(tag, facts.tags, facts.corrections))
+  }
+
+  if facts.tags.has(tag) { copy inner } else { timeline.empty() }
 }
 
 fn chosen_by(count: Int, parts: [Definition], versions: [Facts]) -> List<Timeline> {
@@ -209,10 +223,11 @@ pub data Sources {
   authors: List<Name> = [],
   has_picks: Bool = false,
   has_newest: Bool = false,
+  has_tagged: Bool = false,
 }
 
 // Whether this is `leaf`, or has it somewhere inside. A leaf is "picks", an author or a feed.
-// Any `newest` term also counts as one, and stands for them all.
+// Any `newest` or `tagged` term also counts as one, and stands for all of its kind.
 pub spec fn Definition.mentions(self, leaf: Definition) -> Bool {
   match self {
     :picks => leaf is :picks
@@ -221,7 +236,7 @@ pub spec fn Definition.mentions(self, leaf: Definition) -> Bool {
     :any_of(parts) | :all_of(parts) => any part in parts { part.mentions(leaf) }
     :at_least(rule) => any part in rule.of { part.mentions(leaf) }
     :minus(rule) => rule.from.mentions(leaf) or rule.without.mentions(leaf)
-    :tagged(rule) => rule.of.mentions(leaf)
+    :tagged(rule) => leaf is :tagged(_) or rule.of.mentions(leaf)
     :delay(rule) => rule.of.mentions(leaf)
     :newest(of) => leaf is :newest(_) or of.mentions(leaf)
   }
@@ -229,11 +244,16 @@ pub spec fn Definition.mentions(self, leaf: Definition) -> Bool {
 
 pub spec fn Definition.has_newest(self) -> Bool { @mentions(:newest(:picks)) }
 
+pub spec fn Definition.has_tagged(self) -> Bool {
+  @mentions(:tagged(Tagged { tag: names.first, of: :picks }))
+}
+
 pub fn Definition.sources(self) -> Sources {
   claim every id: FeedId { result.feeds.has(id) == @mentions(:feed(id)) }
   claim every name: Name { result.authors.has(name) == @mentions(:author(name)) }
   claim result.has_picks == @mentions(:picks)
   claim result.has_newest == @has_newest()
+  claim result.has_tagged == @has_tagged()
 
   var sources = Sources {}
   sources.add(self)
@@ -243,6 +263,7 @@ pub fn Definition.sources(self) -> Sources {
 spec fn Sources.has(self, leaf: Definition) -> Bool {
   (leaf is :picks and @has_picks)
     or (leaf is :newest(_) and @has_newest)
+    or (leaf is :tagged(_) and @has_tagged)
     or (leaf is :author(name) and @authors.has(name))
     or (leaf is :feed(id) and @feeds.has(id))
 }
@@ -260,7 +281,10 @@ fn Sources.add(edit self, term: Definition) {
       @add(rule.from)
       @add(rule.without)
     }
-    :tagged(rule) => @add(rule.of)
+    :tagged(rule) => {
+      @has_tagged = true
+      @add(rule.of)
+    }
     :delay(rule) => @add(rule.of)
     :newest(of) => {
       @has_newest = true

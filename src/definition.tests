@@ -18,6 +18,7 @@ fn chosen(days: [(Name, Int)]) -> Facts {
     version: "1",
     author: "ann",
     tags: ["trains"],
+    corrections: [],
     published: timeline.starting(day(0)),
     picked: timeline.empty(),
     addon_picked: timeline.empty(),
@@ -46,6 +47,18 @@ test "releases are filtered by author and by tag" {
   expect parse(`{"author": "bo"}`).for_one(chosen([])).is_empty()
 }
 
+test "a delay around a tagged term waits from the correction, and one inside it doesn't" {
+  facts = Facts { ..chosen([]), corrections: [Correction { replaced: ["trians"], at: day(30) }] }
+  around =
+    `{"delay": {"seconds": 86400, "of": {"tagged": {"tag": "trains", "of": {"author": "ann"}}}}}`
+  inside =
+    `{"tagged": {"tag": "trains", "of": {"delay": {"seconds": 86400, "of": {"author": "ann"}}}}}`
+  expect parse(around).for_one(facts) == timeline.starting(day(31))
+  expect parse(inside).for_one(facts) == timeline.starting(day(30))
+  expect parse(around.replace("trains", "trians")).for_one(facts).spans
+    == [timeline.Span { from: day(1), until: day(30) }]
+}
+
 test "sources are found wherever they are, once each" {
   expect parse(example).sources() == Sources { feeds: [feed("a"), feed("b"), feed("c"), feed("d")] }
 
@@ -53,7 +66,8 @@ test "sources are found wherever they are, once each" {
     {"any_of": ["picks", {"author": "ann"},
       {"tagged": {"tag": "t", "of": {"all_of": [{"author": "ann"}, {"feed": "x/a"}]}}}]}
     `)
-  expect rule.sources() == Sources { feeds: [feed("a")], authors: ["ann"], has_picks: true }
+  expect rule.sources()
+    == Sources { feeds: [feed("a")], authors: ["ann"], has_picks: true, has_tagged: true }
 }
 
 test "what makes no sense can't be read" {

@@ -83,6 +83,7 @@ test "each term says why in words" {
     version: "1",
     author: "ann",
     tags: ["trains"],
+    corrections: [],
     published: timeline.starting(time_of(0)),
     picked: timeline.starting(time_of(0)).ended_at(time_of(1)),
     addon_picked: timeline.empty(),
@@ -146,6 +147,7 @@ test "a reason for picks says which kind of pick has the release" {
     version: "1",
     author: "ann",
     tags: [],
+    corrections: [],
     published,
     picked,
     addon_picked,

@@ -1,5 +1,6 @@
 import random
 import tasks
+import ./model
 import ./world { World, release_id, time_of }
 
 fn all_pages(run: World, feeds: [FeedId], limit: Int) -> List<Item> {
@@ -53,6 +54,24 @@ test "as versions are withdrawn, the model's older ones take their places at onc
 
       for _ in 0..20 { _ = run.run_job(edit rng) }
     }
+  }
+}
+
+test "as tags are corrected, lists follow the model's at once, whatever work is left over" (
+  seed: u32,
+) {
+  var rng = random.new(seed)
+  var run = World { budget: world.random_budget(edit rng) }
+  run.start_with_filters(edit rng)
+  for _ in 0..30 {
+    run.step(edit rng)
+    run.model.now += rng.below(2)
+    run.correct_and_follow(rng.below(run.model.releases.size), model.random_tags(edit rng))
+    for feed in run.model.feeds.keys() {
+      expect all_pages(run, [feed], 2) == expected_items(run, [feed])
+    }
+
+    for _ in 0..rng.below(10) { _ = run.run_job(edit rng) }
   }
 }
 

@@ -1066,9 +1066,10 @@ fn History.author_of(self, posted: Posted) -> TestClient {
 fn History.post(edit self, edit rng: random.Rng) {
   @plain.now += 1
   posted = @plain.random_post(edit rng)
-  tags: List<Text> = if posted.has_tag { ["trains"] } else { [] }
-  body =
-    json.object().put("addon", posted.addon.name).put("version", posted.version).put("tags", tags)
+  body = json.object()
+    .put("addon", posted.addon.name)
+    .put("version", posted.version)
+    .put("tags", posted.tags)
   @ids.push(@author_of(posted).post("/releases", body.finish()).text_at("id"))
   @plain.releases.push(posted)
 }

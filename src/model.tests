@@ -10,15 +10,17 @@ pub const authors: List<Name> = ["ann", "bo"]
 
 pub fn feed_id(number: Int) -> FeedId { FeedId { curator: authors[number % 2], name: "f{number}" } }
 
-pub data Posted { addon: AddonId, version: Text, has_tag: Bool, at: Int, withdrawn: Int? = none }
+pub data Posted { addon: AddonId, version: Text, tags: List<Name>, at: Int, withdrawn: Int? = none }
 pub type Choice = release(Int) | addon(AddonId)
 data Picking { feed: FeedId, choice: Choice, is_picked: Bool, at: Int }
+data Tagging { release: Int, tags: List<Name>, at: Int }
 
 pub data Model {
   per_tick: Int = 1,  // how many of the model's moments make a tick
   now: Int = 0,
   releases: List<Posted> = [],
   pickings: List<Picking> = [],
+  taggings: List<Tagging> = [],
   feeds: Map<FeedId, Definition> = Map(),
 }
 
@@ -29,9 +31,33 @@ pub fn Model.random_post(self, edit rng: random.Rng) -> Posted {
   Posted {
     addon,
     version: "{random_version(edit rng)}_{@releases.size}",
-    has_tag: rng.below(2) == 0,
+    tags: random_tags(edit rng),
     at: @now,
   }
+}
+
+pub fn random_tag(edit rng: random.Rng) -> Name {
+  if rng.below(2) == 0 { "trains" } else { "maps" }
+}
+
+// They're in any order, and may repeat.
+pub fn random_tags(edit rng: random.Rng) -> List<Name> {
+  List.filled_by(rng.below(4), _ => random_tag(edit rng))
+}
+
+// Returns the code that the correction is refused with, if it is.
+pub fn Model.correct(edit self, release: Int, tags: [Name]) -> Text? {
+  if @releases[release].withdrawn is not none { return "withdrawn" }
+  if @tags_at(release, @now) == tags { return none }
+  if @taggings.count(it => it.release == release) == 20 { return "quota" }
+  @taggings.push(Tagging { release, tags, at: @now })
+  none
+}
+
+pub fn Model.tags_at(self, release: Int, at: Int) -> [Name] {
+  latest = @taggings.last_where(it => it.release == release and it.at <= at)
+    else return @releases[release].tags
+  latest.tags
 }
 
 pub fn Model.set_picked(edit self, feed: FeedId, choice: Choice, is_picked: Bool) {
@@ -92,7 +118,8 @@ fn Model.check(
       vote.of.count(part => @check(edit memo, part, feed, release, at)) >= vote.count
     :minus(pair) => @check(edit memo, pair.from, feed, release, at)
       and not @check(edit memo, pair.without, feed, release, at)
-    :tagged(filter) => posted.has_tag and @check(edit memo, filter.of, feed, release, at)
+    :tagged(filter) =>
+      @tags_at(release, at).has(filter.tag) and @check(edit memo, filter.of, feed, release, at)
     :delay(delay) => {
       from = at - @moments_in(delay)
       turns = @turns(edit memo, delay.of, feed, release, false).filter(it => from < it <= at)
@@ -132,6 +159,10 @@ fn Model.turns(
   for other, posted in @releases {
     if other != release and not (any_version and posted.addon == addon) { continue }
     found.extend([posted.at, posted.withdrawn else posted.at])
+    for it in @taggings {
+      if rule is :tagged(_) and it.release == other { found.add(it.at) }
+    }
+
     if rule is not :picks { continue }
     for it in @pickings {
       if it.feed == feed and (it.choice == :release(other) or it.choice == :addon(addon)) {
@@ -209,7 +240,7 @@ pub fn random_definition(edit rng: random.Rng, feeds: [FeedId], depth: Int = 2) 
 
   first = random_definition(edit rng, feeds, depth - 1)
   second = random_definition(edit rng, feeds, depth - 1)
-  match rng.below(12) {
+  match rng.below(13) {
     0 | 1 => :any_of([first, second])
     2 => :all_of([first, second])
     3 => {
@@ -218,8 +249,8 @@ pub fn random_definition(edit rng: random.Rng, feeds: [FeedId], depth: Int = 2) 
       :at_least(AtLeast { count: 2, of: [first, :any_of([second]), :all_of([third])] })
     }
     4 | 5 => :minus(Minus { from: first, without: second })
-    6 => :tagged(Tagged { tag: "trains", of: first })
-    7..=9 => :newest(first)
+    6 | 7 => :tagged(Tagged { tag: random_tag(edit rng), of: first })
+    8..=10 => :newest(first)
     else => :delay(Delay { seconds: (1 + rng.below(2)) * tick.seconds(), of: first })
   }
 }

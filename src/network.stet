@@ -62,6 +62,17 @@ pub spec fn has_newest(state: State, id: FeedId) -> Bool {
   state.feeds.row(id) is some(feed) and feed.definition.has_newest()
 }
 
+// The feeds whose definitions have a `tagged` term.
+pub fn with_tagged(state: State) -> List<FeedId> {
+  claim every id: FeedId { result.has(id) == has_tagged(state, id) }
+
+  state.feeds.all_with_key(it => it.has_term, "tagged").keys()
+}
+
+pub spec fn has_tagged(state: State, id: FeedId) -> Bool {
+  state.feeds.row(id) is some(feed) and feed.definition.has_tagged()
+}
+
 // These feeds and all that they depend on, each after the feeds that it reads.
 pub fn upstream(state: State, feeds: [FeedId]) -> List<FeedId> {
   var edges = List<(FeedId, FeedId)>()

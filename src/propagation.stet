@@ -83,8 +83,11 @@ spec fn is_ended(state: State, feed: FeedId, id: ReleaseId, from: Moment, until:
 }
 
 spec fn may_vacate(state: State, feed: FeedId, id: ReleaseId) -> Bool {
+  network.has_newest(state, feed) and draws_on(state, feed, id)
+}
+
+spec fn draws_on(state: State, feed: FeedId, id: ReleaseId) -> Bool {
   state.feeds.row(feed) is some(row)
-    and row.definition.has_newest()
     and consistency.draws_on(state, view.as_saved(), row.definition, feed, id)
 }
 
@@ -176,6 +179,11 @@ pub fn follow(before: State, edit after: State, clock: Moment, budget: Budget) {
     true
   })
 
+  _ = after.corrections.all_changes(before.corrections, (id, _, _) => {
+    cells.append(retagged(after, id, budget))
+    true
+  })
+
   // Taking something out has to work in a full store, so it adds no row, not even to the backlog.
   after.taken_back_since = since
 
@@ -200,6 +208,15 @@ fn cells_of(state: State, pick: (FeedId, AddonId)) -> List<Cell> {
   }
 
   state.releases_of(pick.1).map(id => (pick.0, id))
+}
+
+// A release's cells in the feeds where its tags may matter.
+fn retagged(state: State, id: ReleaseId, budget: Budget) -> List<Cell> {
+  claim every feed: FeedId {
+    if network.has_tagged(state, feed) and draws_on(state, feed, id) { result.has((feed, id)) }
+  }
+
+  cells_among(state, network.with_tagged(state), id, budget)
 }
 
 pub fn work_on_backlog(edit state: State, first: Cell, clock: Moment, budget: Budget) {
@@ -250,18 +267,26 @@ fn end_of_batch(state: State, since: Moment, budget: Budget) -> Moment {
   until
 }
 
-// A withdrawn release's cells in the feeds where an older version may take its place. If there are
-// too many feeds to look into, the rest are all included.
+// A withdrawn release's cells in the feeds where an older version may take its place.
 fn vacated_by(state: State, id: ReleaseId, budget: Budget) -> List<Cell> {
   claim every feed: FeedId {
     if may_vacate(state, feed, id) { result.has((feed, id)) }
   }
 
+  cells_among(state, network.with_newest(state), id, budget)
+}
+
+// A release's cells in those of these feeds that draw on it. If there are too many feeds to look
+// into, the rest are all included.
+fn cells_among(state: State, feeds: [FeedId], id: ReleaseId, budget: Budget) -> List<Cell> {
+  claim every feed in feeds {
+    if draws_on(state, feed, id) { result.has((feed, id)) }
+  }
+
   var cells = List<Cell>(), spent = 0
-  feeds = network.with_newest(state)
   for done, feed in feeds {
     invariant every i in 0..done {
-      if may_vacate(state, feeds[i], id) { cells.has((feeds[i], id)) }
+      if draws_on(state, feeds[i], id) { cells.has((feeds[i], id)) }
     }
 
     if spent < budget.max_effort and recipe.of(state, feed) is some(current) {
@@ -736,7 +761,7 @@ fn work_out(
     var spans = facts.picked.spans.size + facts.addon_picked.spans.size
     for _, entry in facts.feeds { spans += entry.spans.size }
 
-    effort += terms * spans
+    effort += terms * spans + (terms + lookup_effort) * facts.corrections.size
     if effort > limit { return (none, effort) }
     versions.push(facts)
   }

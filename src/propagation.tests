@@ -1,8 +1,10 @@
 import random
+import ./definition { Definition, Tagged }
 import ./listing
 import ./model { feed_count, feed_id }
 import ./picks
 import ./release { Release }
+import ./state { Feed }
 import ./world { World, release_id, time_of }
 
 test "once the jobs are done, every saved entry is what the model makes from scratch" (seed: u32) {
@@ -98,4 +100,24 @@ test "whatever anyone builds, a withdrawal writes no other row" (seed: u32) {
     follow(run.state, edit after, run.now(), run.budget)
     expect rows_written(run.state, after) == 0
   }
+}
+
+test "a correction leaves no work for feeds that have no tagged term, or never had the release" {
+  var state = State {}
+  state.releases.insert("r0", Release {
+    author: "ed",
+    addon: "rails",
+    version: "1",
+    posted_at: time_of(0),
+  })
+
+  for number, rule in [
+    Definition.author("ed"),
+    :tagged(Tagged { tag: "trains", of: :author("flo") }),
+    :tagged(Tagged { tag: "trains", of: :author("ed") }),
+  ] {
+    state.feeds.insert(feed_id(number), Feed { definition: rule })
+  }
+
+  expect retagged(state, "r0", Budget {}) == [(feed_id(2), "r0")]
 }

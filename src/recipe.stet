@@ -22,6 +22,7 @@ pub type Recipe {
     @sources.authors.has(name) == @definition.mentions(:author(name))
   }
   claim @sources.has_newest == @definition.has_newest()
+  claim @sources.has_tagged == @definition.has_tagged()
 
 pub fn of(state: State, feed: FeedId) -> Recipe? {
   claim result?.definition == state.feeds.row(feed)?.definition
@@ -75,6 +76,7 @@ pub fn Recipe.facts(self, state: State, seen: View, id: ReleaseId) -> Facts {
     version: release.version,
     author: release.author,
     tags: release.tags,
+    corrections: if @sources.has_tagged { state.corrections_of(id) } else { [] },
     published: release.published(),
     picked: state.picks.get((@feed, id)) else timeline.empty(),
     addon_picked: state.addon_picks.get((@feed, release.addon_id())) else timeline.empty(),

@@ -6,7 +6,8 @@ import server/verbs { Verbs }
 import ./names { Name }
 import ./release { GoodLink, Link, Notes, Release, ReleaseId, Tags, Version }
 import ./service_clock
-import ./state { database }
+import ./state { State, database }
+import ./tags { Correction, max_corrections }
 
 const max_releases_per_author = 5_000
 
@@ -104,4 +105,21 @@ fn withdraw(caller: SignedIn<Text>, request: Request, id: ReleaseId) -> Response
 
     http.json_of(200, reply_for(id, release))
   })
+}
+
+// Replaces a release's tags from this time on. The list that it already has changes nothing.
+pub fn correct(edit state: State, id: ReleaseId, new_tags: Tags, now: Moment) {
+  release = error.found(state.releases.get(id))
+  if release.withdrawn_at is not none {
+    fail error.conflict("you've withdrawn that release", code: "withdrawn")
+  }
+
+  if release.tags == new_tags { return }
+  earlier = state.corrections_of(id)
+  if earlier.size >= max_corrections {
+    fail error.conflict("a release's tags may be changed {max_corrections} times", code: "quota")
+  }
+
+  state.corrections.put(id, earlier + [Correction { replaced: release.tags, at: now }])
+  state.releases.put(id, Release { ..release, tags: new_tags })
 }

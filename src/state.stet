@@ -7,6 +7,7 @@ import ./network
 import ./propagation
 import ./release { Release, ReleaseId, Version }
 import ./service_clock { Reading }
+import ./tags { Corrections }
 import ./timeline { Timeline, end_of_time }
 
 pub data MemberIndexes { name: Index<Name> }
@@ -60,12 +61,15 @@ pub FeedIndexes is store.Indexes<FeedId, Feed> {
 
     claim every key: Text {
       @has_term.has(key)
-        == ((old @has_term).has(key) or (key == "newest" and feed.definition.has_newest()))
+        == ((old @has_term).has(key)
+          or (key == "newest" and feed.definition.has_newest())
+          or (key == "tagged" and feed.definition.has_tagged()))
     }
 
     @curator.add(id.curator)
     sources = feed.definition.sources()
     if sources.has_newest { @has_term.add("newest") }
+    if sources.has_tagged { @has_term.add("tagged") }
     for done, input in sources.feeds {
       invariant every key: FeedId {
         @reads_feed.has(key) == ((old @reads_feed).has(key) or sources.feeds[..done].has(key))
@@ -145,6 +149,8 @@ pub type State {
   // Each member's name, by the id that they sign in as.
   pub members: Table<Text, Name, InMemory, MemberIndexes> = Table(),
   pub releases: Table<ReleaseId, Release, InMemory, ReleaseIndexes> = Table(),
+  // These are apart from the releases, so that only `tagged` terms pay for reading them.
+  pub corrections: Table<ReleaseId, Corrections> = Table(),
   pub feeds: Table<FeedId, Feed, InMemory, FeedIndexes> = Table(),
   // A pick that has ended is kept, since a delay further on may depend on when it did.
   pub picks: Table<Cell, Timeline, InMemory, PickIndexes> = Table(),
@@ -198,6 +204,8 @@ pub fn State.addon_of(self, id: ReleaseId) -> AddonId {
   @releases.read(id, release => release.addon_id()) else panic("a release is never removed")
 }
 
+pub fn State.corrections_of(self, id: ReleaseId) -> Corrections { @corrections.get(id) else [] }
+
 // All of an add-on's releases, including those that are withdrawn.
 pub fn State.releases_of(self, addon: AddonId) -> List<ReleaseId> {
   claim every id: ReleaseId {
@@ -229,6 +237,7 @@ pub State is saved_state.Stored {
     State {
       members,
       releases,
+      corrections: _,
       feeds,
       picks,
       addon_picks,

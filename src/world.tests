@@ -1,4 +1,5 @@
 // Takes random steps in both the model and a State, with no server around it.
+import error
 import random
 import ./feeds
 import ./model { Model, Posted, feed_count, feed_id, tick }
@@ -6,9 +7,10 @@ import ./network
 import ./picks
 import ./propagation { Budget }
 import ./release { Release, ReleaseId }
+import ./releases
 import ./state { Feed, State }
 import ./names { FeedId, Name }
-import ./definition { Definition }
+import ./definition { Definition, Delay, Tagged }
 
 const max_releases = 5
 
@@ -37,7 +39,7 @@ pub fn World.step(edit self, edit rng: random.Rng) {
   feed = feed_id(rng.below(feed_count))
   release = rng.below(max_releases)
   can_pick = @model.feeds.has(feed) and release < @model.releases.size
-  match rng.below(24) {
+  match rng.below(27) {
     0..=1 => if @model.releases.size < max_releases { @post(@model.random_post(edit rng)) }
     2 => if release < @model.releases.size and rng.below(3) == 0 { @withdraw(release) }
     3..=6 => @define(feed, model.random_definition(edit rng, @model.feeds.keys()))
@@ -61,6 +63,7 @@ pub fn World.step(edit self, edit rng: random.Rng) {
       @model.set_picked(feed, :addon(addon), false)
       picks.take_back_addon(edit @state, feed, addon, @now())
     }
+    21..=23 => if release < @model.releases.size { @correct(release, model.random_tags(edit rng)) }
     else => _ = @run_job(edit rng)
   }
 
@@ -79,6 +82,31 @@ pub fn World.start_with_rivals(edit self, edit rng: random.Rng) {
   propagation.follow(before, edit @state, @now(), @budget)
 }
 
+// Begins with all the releases posted, and with feeds that filter them by tag in several ways.
+pub fn World.start_with_filters(edit self, edit rng: random.Rng) {
+  before = copy @state
+  while @model.releases.size < max_releases { @post(@model.random_post(edit rng)) }
+  for number in 0..feed_count {
+    other = model.random_definition(edit rng, @model.feeds.keys(), 1)
+    source = if number == 0 { Definition.author("ann") } else { :feed(feed_id(rng.below(number))) }
+    filter =
+      Definition.tagged(Tagged { tag: model.random_tag(edit rng), of: :any_of([source, other]) })
+    @define(feed_id(number), match rng.below(3) {
+      0 => filter
+      1 => :newest(filter)
+      else => :delay(Delay { seconds: tick.seconds(), of: filter })
+    })
+  }
+
+  propagation.follow(before, edit @state, @now(), @budget)
+}
+
+pub fn World.correct_and_follow(edit self, release: Int, tags: [Name]) {
+  before = copy @state
+  @correct(release, tags)
+  propagation.follow(before, edit @state, @now(), @budget)
+}
+
 pub fn World.withdraw_and_follow(edit self, release: Int) {
   before = copy @state
   @withdraw(release)
@@ -88,17 +116,25 @@ pub fn World.withdraw_and_follow(edit self, release: Int) {
 fn World.post(edit self, posted: Posted) {
   number = @model.releases.size
   @model.releases.push(posted)
-  tags: List<Name> = if posted.has_tag { ["trains"] } else { [] }
   release = Release {
     author: posted.addon.author,
     addon: posted.addon.name,
     version: posted.version,
-    tags,
+    tags: posted.tags,
     posted_at: @now(),
     holds_room: number % 2 == 0,
   }
 
   @state.releases.insert(release_id(number), release)
+}
+
+fn World.correct(edit self, number: Int, tags: [Name]) {
+  (id, now) = (release_id(number), @now())
+  if @model.correct(number, tags) is none {
+    releases.correct(edit @state, id, tags, now)
+  } else {
+    expect releases.correct(edit @state, id, tags, now) fails error.Error { status: 409, .. }
+  }
 }
 
 fn World.withdraw(edit self, number: Int) {

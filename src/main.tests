@@ -524,7 +524,6 @@ test "a release is in an inbox once, until no subscribed feed supplies it" with 
 }
 
 test "when a release moves from one feed to another, it never leaves the inbox" with scenarios {
-  set_time_limit(120s)
   with_server(() => {
     (ann, cy) = (curator_with_picks("ann"), sign_up("cy"))
     id = post_release(ann, "1")
@@ -551,6 +550,7 @@ test "when a release moves from one feed to another, it never leaves the inbox" 
 }
 
 test "nobody else can tell what Cy subscribes to" with scenarios {
+  set_time_limit(120s)
   two_worlds.run(with_server, worlds => {
     (ann, cy) = (curator_with_picks("ann"), sign_up("cy"))
     expect pick(ann, "picks", post_release(ann, "1")).status() == 204

@@ -981,6 +981,131 @@ test "while versions change over, a reader always finds exactly one" with scenar
   })
 }
 
+fn correct(author: TestClient, release: Str, tags: [Text]) -> Reply {
+  author.put("/releases/{release}/tags", json.object().put("tags", tags).finish())
+}
+
+fn tags_of(release: Str) -> Text { anonymous().get("/releases/{release}").json_at("tags") }
+
+fn is_refused(reply: Reply, status: Int, code: Str) -> Bool {
+  reply.status() == status and reply.text_at("error") == code
+}
+
+// Returns Ed, and the id of a release that he has posted with a misspelled tag.
+fn misspelled() -> (TestClient, Text) {
+  ed = sign_up("ed")
+  body = `
+    {"addon": "rails", "version": "1.0", "tags": ["trians", "maps"], "url": "https://a.example",
+      "notes": "Lays track."}
+    `
+  (ed, ed.post("/releases", body).text_at("id"))
+}
+
+test "a correction replaces the tags, and nothing else" with scenarios {
+  with_server(() => {
+    (ed, id) = misspelled()
+    expected = ed.get("/releases/{id}").body.replace("trians", "trains")
+    wait(1m)
+    reply = correct(ed, id, ["trains", "maps"])
+    expect reply.status() == 200 and reply.body == expected
+    expect anonymous().get("/releases/{id}").body == expected
+    expect anonymous().get("/releases?author=ed").json_at("releases") == "[{expected}]"
+
+    expect correct(ed, id, []).status() == 200 and tags_of(id) == "[]"
+    expect is_refused(
+      ed.post("/releases", `{"addon":"rails","version":"1.0"}`),
+      409,
+      "version_taken",
+    )
+  })
+}
+
+test "a corrected release keeps its picks and its place" with scenarios {
+  with_server(() => {
+    (ed, id) = misspelled()
+    (ann, sam) = (sign_up("ann"), sign_up("sam"))
+    expect define(ann, "best", `"picks"`).status() == 201 and pick(ann, "best", id).status() == 204
+    subscribe(sam, "ann/best")
+    since = sam.get("/inbox").text_at("entries.0.since")
+
+    wait(1m)
+    expect correct(ed, id, ["trains"]).status() == 200
+    for (path, entry) in [
+      ("/feeds/ann/best/entries", "entries.0."),
+      ("/inbox", "entries.0."),
+      ("/inbox/why/{id}", ""),
+    ] {
+      shown = sam.get(path)
+      expect shown.json_at("{entry}release.tags") == `["trains"]`
+      expect shown.text_at("{entry}since") == since
+    }
+
+    expect sam.get("/feeds/ann/best/picks").text_at("picks.0.since") == since
+  })
+}
+
+test "a correction has to be the author's, and have just a good list" with scenarios {
+  with_server(() => {
+    (ed, id) = misspelled()
+    ann = sign_up("ann")
+    expect is_refused(correct(ann, id, ["trains"]), 403, "not_yours")
+    expect is_refused(correct(ann, id, ["trians", "maps"]), 403, "not_yours")
+    expect correct(anonymous(), id, ["trains"]).status() == 401
+    expect correct(ed, "none", ["trains"]).status() == 404
+    for body in [
+      `{}`,
+      `{"tags":null}`,
+      `{"tags":"trains"}`,
+      `{"tags":["Trains"]}`,
+      `{"tags":["trains"],"notes":"x"}`,
+    ] {
+      expect ed.put("/releases/{id}/tags", body).status() == 400
+    }
+
+    eleven = List.filled_by(11, number => "t{number}")
+    expect correct(ed, id, eleven).status() == 400
+    expect tags_of(id) == `["trians","maps"]` and stored_rows("corrections").is_empty()
+    expect correct(ed, id, eleven[..10]).status() == 200
+  })
+}
+
+test "a release's tags are changed at most 20 times, and the same list isn't a change"
+    with scenarios {
+  with_server(() => {
+    (ed, id) = misspelled()
+    expect correct(ed, id, ["t1"]).status() == 200
+    for number in 1..=20 { expect correct(ed, id, ["t{number}"]).status() == 200 }
+    expect is_refused(correct(ed, id, ["t21"]), 409, "quota")
+    expect correct(ed, id, ["t20"]).status() == 200 and tags_of(id) == `["t20"]`
+
+    expect correct(ed, post_release(ed, "1.1"), ["t21"]).status() == 200
+    expect ed.post("/releases/{id}/withdraw", "").status() == 200
+    expect is_refused(correct(ed, id, ["t21"]), 409, "withdrawn")
+  })
+}
+
+test "a withdrawn release can't be corrected, even to the tags that it has" with scenarios {
+  with_server(() => {
+    (ed, id) = misspelled()
+    expect correct(ed, id, ["trains"]).status() == 200
+    withdrawn_at = withdraw(ed, id)
+    expect is_refused(correct(ed, id, ["maps"]), 409, "withdrawn")
+    expect is_refused(correct(ed, id, ["trains"]), 409, "withdrawn")
+    expect tags_of(id) == `["trains"]`
+    expect ed.get("/releases/{id}").text_at("withdrawn_at") == withdrawn_at
+  })
+}
+
+test "corrections and their count outlast a kill" with scenarios {
+  with_server(() => {
+    (ed, id) = misspelled()
+    for number in 1..=20 { expect correct(ed, id, ["t{number}"]).status() == 200 }
+    kill()
+    start([])
+    expect tags_of(id) == `["t20"]` and is_refused(correct(ed, id, ["t21"]), 409, "quota")
+  })
+}
+
 const each_term: List<Text> = [
   `{"author":"NAME"}`,
   `{"feed":"NAME/picks"}`,
@@ -997,6 +1122,7 @@ const each_term: List<Text> = [
 fn set_up_customer(name: Str) -> Customer {
   (owner, spare) = (curator_with_picks(name), log_in(name))
   id = post_release(owner, "1")
+  expect correct(owner, id, ["trains"]).status() == 200
   expect pick(owner, "picks", id).status() == 204
   expect pick(owner, "picks", post_release(owner, "2")).status() == 204
   _ = post_release(owner, "1", "roads")

@@ -1,4 +1,4 @@
-// The routes by which authors post and withdraw releases, and anyone looks them up.
+// The routes by which authors post, correct and withdraw releases, and anyone looks them up.
 import error
 import json { Json }
 import server/http { Anyone, Request, Response, SignedIn }
@@ -16,6 +16,7 @@ pub fn add_routes(edit router: http.Router<Text>) {
   router.read("GET /releases/:id", show)
   router.write("POST /releases", post)
   router.write("POST /releases/:id/withdraw", withdraw)
+  router.write("PUT /releases/:id/tags", set_tags)
 }
 
 pub data ReleaseReply is Json {
@@ -107,19 +108,36 @@ fn withdraw(caller: SignedIn<Text>, request: Request, id: ReleaseId) -> Response
   })
 }
 
-// Replaces a release's tags from this time on. The list that it already has changes nothing.
-pub fn correct(edit state: State, id: ReleaseId, new_tags: Tags, now: Moment) {
+data NewTags is Json { tags: Tags }
+
+fn set_tags(caller: SignedIn<Text>, request: Request, id: ReleaseId, new: NewTags) -> Response {
+  clock = service_clock.read()
+  database.write(request, caller, (state, tx) => {
+    if error.found(state.releases.get(id)).author != state.writer(tx) {
+      fail error.forbidden("only its author can correct a release's tags", code: "not_yours")
+    }
+
+    now = state.date_change(tx, clock)
+    http.json_of(200, reply_for(id, correct(edit state, id, new.tags, now)))
+  })
+}
+
+// Replaces a release's tags from this time on, and returns the release. The list that it already
+// has changes nothing.
+pub fn correct(edit state: State, id: ReleaseId, new_tags: Tags, now: Moment) -> Release {
   release = error.found(state.releases.get(id))
   if release.withdrawn_at is not none {
     fail error.conflict("you've withdrawn that release", code: "withdrawn")
   }
 
-  if release.tags == new_tags { return }
+  if release.tags == new_tags { return release }
   earlier = state.corrections_of(id)
   if earlier.size >= max_corrections {
     fail error.conflict("a release's tags may be changed {max_corrections} times", code: "quota")
   }
 
   state.corrections.put(id, earlier + [Correction { replaced: release.tags, at: now }])
-  state.releases.put(id, Release { ..release, tags: new_tags })
+  corrected = Release { ..release, tags: new_tags }
+  state.releases.put(id, corrected)
+  corrected
 }

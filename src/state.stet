@@ -7,7 +7,7 @@ import ./network
 import ./propagation
 import ./release { Release, ReleaseId, Version }
 import ./service_clock { Reading }
-import ./tags { Corrections }
+import ./tags { Correction, Corrections }
 import ./timeline { Timeline, end_of_time }
 
 pub data MemberIndexes { name: Index<Name> }
@@ -224,6 +224,14 @@ pub fn State.writer(self, tx: Tx) -> Name {
   @members.get(tx.user_id) else panic("every member was given a name as they signed up")
 }
 
+// Whether a change added one correction if it gave this release other tags, and otherwise none.
+fn is_recorded(before: State, after: State, id: ReleaseId) -> Bool {
+  (earlier, later) = (before.corrections_of(id), after.corrections_of(id))
+  replaced = before.releases.get(id)?.tags else return later == earlier
+  if after.releases.get(id)?.tags == replaced { return later == earlier }
+  later == earlier + [Correction { replaced, at: after.last_change }]
+}
+
 pub State is saved_state.Stored {
   keeps_members = true
 
@@ -237,7 +245,7 @@ pub State is saved_state.Stored {
     State {
       members,
       releases,
-      corrections: _,
+      corrections,
       feeds,
       picks,
       addon_picks,
@@ -261,19 +269,26 @@ pub State is saved_state.Stored {
       row is some(release) and writer == release.author
     })
 
-    kept_only_author = tx.keeps_rule("only its author posts or withdraws a release", only_author)
+    kept_only_author = tx.keeps_rule("only its author posts or changes a release", only_author)
     proved require kept_only_author
 
-    // Curators vouch for a release as it was when they picked it.
-    only_withdrawn = releases.all_changes(before.releases, (_, was, row) => match (was, row) {
+    // Curators vouch for a release as it was when they picked it, apart from its tags.
+    rest_is_fixed = releases.all_changes(before.releases, (_, was, row) => match (was, row) {
       (none, _) => true
       (some(_), none) => false
-      (some(earlier), some(later)) => earlier == Release { ..later, withdrawn_at: none }
+      (some(earlier), some(later)) => earlier
+        == Release { ..later, tags: earlier.tags, withdrawn_at: none }
     })
 
-    kept_only_withdrawn =
-      tx.keeps_rule("a release never changes, except to be withdrawn for good", only_withdrawn)
-    proved require kept_only_withdrawn
+    kept_rest_is_fixed =
+      tx.keeps_rule("only a release's tags change, until it's withdrawn for good", rest_is_fixed)
+    proved require kept_rest_is_fixed
+
+    // Feeds follow the corrections, and the limit counts them.
+    recorded = releases.all_changes(before.releases, (id, _, _) => is_recorded(before, after, id))
+      and corrections.all_changes(before.corrections, (id, _, _) => is_recorded(before, after, id))
+    kept_recorded = tx.keeps_rule("each change of tags is recorded once, as it's made", recorded)
+    proved require kept_recorded
 
     at_once = releases.all_changes(before.releases, (_, _, row) => {
       (row?.withdrawn_at else last_change) <= last_change

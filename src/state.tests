@@ -8,9 +8,11 @@ fn release_by(author: Name, version: Version) -> Release {
 const base = FeedId { curator: "ann", name: "base" }
 const top = FeedId { curator: "ann", name: "top" }
 
+const changed_at = Moment.epoch() + 1h
+
 // Its last change is an hour ahead of the clock, as if that had been set back.
 fn sample() -> State {
-  var state = State { last_change: Moment.epoch() + 1h }
+  var state = State { last_change: changed_at }
   state.members.insert("ann's id", "ann")
   state.members.insert("bo's id", "bo")
   state.releases.insert("live", release_by("ann", "1"))
@@ -41,20 +43,45 @@ fn set_withdrawn(edit state: State, id: Str, time: Moment?) {
   expect state.releases.update(id, release => { release.withdrawn_at = time })
 }
 
-test "only its author posts or withdraws a release" {
+// Gives a release that has no tags one, and records that at this time.
+fn add_tag(edit state: State, id: Str, at: Moment) {
+  expect state.releases.update(id, release => { release.tags = ["trains"] })
+  state.corrections.put(id, [Correction { replaced: [], at }])
+}
+
+test "only its author posts or changes a release" {
   name = each("ann", "bo", "nobody")
   is_author = name == "ann"
   expect is_allowed(name, state => state.releases.insert("new", release_by("ann", "3")))
     == is_author
   expect is_allowed(name, state => set_withdrawn(edit state, "live", Moment.epoch())) == is_author
+  expect is_allowed(name, state => add_tag(edit state, "live", changed_at)) == is_author
 }
 
-test "a release never changes, except to be withdrawn for good" {
+test "only a release's tags change, until it's withdrawn for good" {
   expect not is_allowed("ann", state => set_withdrawn(edit state, "gone", none))
   expect not is_allowed("ann", state => set_withdrawn(edit state, "gone", Moment.epoch() + 1h))
   expect not is_allowed("ann", state => state.releases.put("live", release_by("ann", "3")))
   expect not is_allowed("bo", state => state.releases.put("live", release_by("bo", "1")))
   expect not is_allowed("ann", state => state.releases.remove("live"))
+  expect not is_allowed("ann", state => add_tag(edit state, "gone", changed_at))
+  expect not is_allowed("ann", state => {
+    add_tag(edit state, "live", changed_at)
+    expect state.releases.update("live", release => { release.notes = "x" })
+  })
+}
+
+test "each change of tags is recorded once, as it's made" {
+  expect not is_allowed("ann", state => add_tag(edit state, "live", changed_at - 1us))
+  expect not is_allowed("ann", state => add_tag(edit state, "live", changed_at + 1us))
+
+  right = Correction { replaced: [], at: changed_at }
+  expect not is_allowed("ann", state => state.corrections.put("live", [right]))
+  wrong: Corrections = each([], [right, right], [Correction { ..right, replaced: ["maps"] }])
+  expect not is_allowed("ann", state => {
+    add_tag(edit state, "live", changed_at)
+    state.corrections.put("live", wrong)
+  })
 }
 
 test "only its curator changes a feed" {

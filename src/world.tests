@@ -131,7 +131,7 @@ fn World.post(edit self, posted: Posted) {
 fn World.correct(edit self, number: Int, tags: [Name]) {
   (id, now) = (release_id(number), @now())
   if @model.correct(number, tags) is none {
-    releases.correct(edit @state, id, tags, now)
+    expect releases.correct(edit @state, id, tags, now).tags == tags
   } else {
     expect releases.correct(edit @state, id, tags, now) fails error.Error { status: 409, .. }
   }

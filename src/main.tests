@@ -161,7 +161,7 @@ fn post_bare_link(caller: http.SignedIn<Text>, request: http.Request) -> http.Re
   })
 }
 
-test "a release that was saved with a bad link is still listed, and can be withdrawn"
+test "a release that was saved with a bad link is still listed, and can be corrected and withdrawn"
     with scenarios {
   scenarios.run(either_build, settings: ["BUILD=old"], () => {
     ann = sign_up("ann")
@@ -173,6 +173,7 @@ test "a release that was saved with a bad link is still listed, and can be withd
     expect listed.text_at("releases.0.url") == "https://"
     expect define(ann, "all", `{"author":"ann"}`).status() == 201
     expect ann.get("/feeds/ann/all/entries").text_at("entries.0.release.url") == "https://"
+    expect correct(ann, listed.text_at("releases.0.id"), ["trains"]).text_at("url") == "https://"
     expect ann.post("/releases/{listed.text_at("releases.0.id")}/withdraw", "").status() == 200
     expect entries_of("ann/all").is_empty()
   })
@@ -1106,6 +1107,112 @@ test "corrections and their count outlast a kill" with scenarios {
   })
 }
 
+// A definition that has Ed's releases with this tag.
+fn eds_tagged(tag: Str) -> Text {
+  `{"tagged":{"tag":"TAG","of":{"author":"ed"}}}`.replace("TAG", tag)
+}
+
+test "a correction moves a release between feeds at once, and keeps its place where a tag stays"
+    with scenarios {
+  with_server(() => {
+    (ed, id) = misspelled()
+    (ann, sam) = (sign_up("ann"), sign_up("sam"))
+    for tag in ["trains", "trians", "maps"] {
+      expect define(ann, tag, eds_tagged(tag)).status() == 201
+    }
+
+    expect define(ann, "rest", `{"minus":{"from":{"author":"ed"},"without":{"feed":"ann/trains"}}}`)
+        .status()
+      == 201
+    subscribe(sam, "ann/trains")
+    later = post_release(ed, "1", "roads")
+    expect correct(ed, later, ["trains"]).status() == 200
+    expect inbox_of(sam) == [later] and entries_of("ann/rest") == [id]
+
+    wait(1h)
+    expect correct(ed, id, ["maps", "trains"]).status() == 200
+    expect inbox_of(sam) == [id, later]
+    expect entries_of("ann/trians").is_empty() and entries_of("ann/rest").is_empty()
+    expect stays_of("ann/maps") == [(id, posted_at(id))]
+    expect sam.get("/inbox/why/{id}").text_at("because")
+      == "ann/trains has it: it's tagged trains, and it's by ed"
+    expect sam.get("/feeds/ann/trians/why/{id}").text_at("because")
+      == "ann/trians doesn't have it: it isn't tagged trians"
+
+    // A feed that's defined later agrees.
+    expect define(sam, "trains", eds_tagged("trains")).status() == 201
+    expect stays_of("sam/trains") == stays_of("ann/trains")
+  })
+}
+
+test "a correction doesn't get a release past a delay, even if the clock is set back"
+    with scenarios {
+  with_server(() => {
+    (ed, id) = misspelled()
+    ann = sign_up("ann")
+    late = `{"delay":{"seconds":3600,"of":PART}}`.replace("PART", eds_tagged("trains"))
+    expect define(ann, "late", late).status() == 201
+    wait(day)
+    expect correct(ed, id, ["trains"]).status() == 200
+    wait(59m)
+    expect correct(ed, id, ["maps", "trains"]).status() == 200 and entries_of("ann/late").is_empty()
+    wait(2m)
+    expect entries_of("ann/late") == [id]
+
+    move_clock(-10m)
+    expect correct(ed, id, []).status() == 200 and entries_of("ann/late").is_empty()
+    expect correct(ed, id, ["trains"]).status() == 200
+    wait(10m + 59m)
+    expect entries_of("ann/late").is_empty()
+    wait(2m)
+    expect entries_of("ann/late") == [id]
+  })
+}
+
+test "when the newest version loses its tag, the next takes its place, with no gap" with scenarios {
+  with_server(() => {
+    (ed, first) = misspelled()
+    (ann, second) = (sign_up("ann"), post_release(ed, "1.1"))
+    expect define(ann, "new", `{"newest":PART}`.replace("PART", eds_tagged("maps"))).status() == 201
+    expect correct(ed, second, ["maps"]).status() == 200 and entries_of("ann/new") == [second]
+    expect ann.get("/feeds/ann/new/why/{first}").text_at("feeds.0.reason.superseded_by") == second
+    _ = simulate(only: [], () => tasks.map_index(2, task => {
+      if task == 0 {
+        expect correct(ed, second, []).status() == 200
+      } else {
+        for _ in 0..3 { expect entries_of("ann/new").size == 1 }
+      }
+    }))
+
+    expect entries_of("ann/new") == [first]
+  })
+}
+
+test "when two corrections race for the last change, one is refused" with scenarios {
+  with_server(() => {
+    (ed, id) = misspelled()
+    for number in 1..20 { expect correct(ed, id, ["t{number}"]).status() == 200 }
+    statuses =
+      simulate(only: [], () => tasks.map_index(2, task => correct(ed, id, ["last{task}"]).status()))
+    expect statuses.sorted() == [200, 409]
+    expect tags_of(id) == if statuses[0] == 200 { `["last0"]` } else { `["last1"]` }
+  })
+}
+
+test "whatever fails, an acknowledged correction is kept, and feeds agree with the tags"
+    with scenarios {
+  with_server(() => {
+    (ed, id) = misspelled()
+    for tag in ["trains", "trians"] { expect define(ed, tag, eds_tagged(tag)).status() == 201 }
+    reply = simulate(() => correct(ed, id, ["trains"]))
+
+    is_corrected = tags_of(id) == `["trains"]`
+    expect is_corrected or (tags_of(id) == `["trians","maps"]` and reply.end is not :status(200))
+    expect entries_of("ed/trains").has(id) == is_corrected
+    expect entries_of("ed/trians").has(id) == not is_corrected
+  })
+}
+
 const each_term: List<Text> = [
   `{"author":"NAME"}`,
   `{"feed":"NAME/picks"}`,
@@ -1207,7 +1314,7 @@ fn History.step(edit self, edit rng: random.Rng) {
   exists = @plain.feeds.has(feed)
   uses_picks = exists and json.encode_deep(@plain.feeds[feed]).contains(`"picks"`)
   addon = copy @plain.releases[release].addon
-  match rng.below(19) {
+  match rng.below(22) {
     0 => @post(edit rng)
     1 => {
       author = @author_of(@plain.releases[release])
@@ -1249,6 +1356,14 @@ fn History.step(edit self, edit rng: random.Rng) {
     16 => if exists {
       expect take_back_addon(curator, feed.name, "{addon.author}/{addon.name}").status() == 204
       @plain.set_picked(feed, :addon(addon), false)
+    }
+    17..=19 => {
+      tags = model.random_tags(edit rng)
+      reply = correct(@author_of(@plain.releases[release]), @ids[release], tags)
+      match @plain.correct(release, tags) {
+        some(code) => expect is_refused(reply, 409, code)
+        none => expect reply.status() == 200 and reply.json_at("tags") == json.encode(tags)
+      }
     }
     else => if exists {
       subscribe(@members[0], "{feed}")

@@ -44,6 +44,12 @@ pub fn Member.post(self, version: Int) -> Text {
 
 pub fn Member.withdraw(self, release: Str) { _ = @api.post("/releases/{release}/withdraw", :empty) }
 
+// Returns the status.
+pub fn Member.correct(self, release: Str, tags: [Text]) -> Int? {
+  body = json.object().put("tags", tags).finish()
+  @api.send("/releases/{release}/tags", web.Request { method: "PUT", body: :json(body) }).status()
+}
+
 pub fn Member.try_define(self, feed: Str, definition: Str) -> web.Response {
   body: Text = "\{\"definition\":{definition}}"
   sent = @api.send("/feeds/{@name}/{feed}", web.Request { method: "PUT", body: :json(body) })
@@ -105,6 +111,8 @@ pub fn feed(id: Str) -> Text { json.object().put("feed", id).finish() }
 pub fn author(name: Str) -> Text { json.object().put("author", name).finish() }
 pub fn newest(of: Str) -> Text { "\{\"newest\":{of}}" }
 pub fn delay(seconds: Int, of: Str) -> Text { "\{\"delay\":\{\"seconds\":{seconds},\"of\":{of}}}" }
+
+pub fn tagged(tag: Str, of: Str) -> Text { "\{\"tagged\":\{\"tag\":\"{tag}\",\"of\":{of}}}" }
 
 pub fn minus(from: Str, without: Str) -> Text {
   "\{\"minus\":\{\"from\":{from},\"without\":{without}}}"

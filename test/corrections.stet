@@ -1,0 +1,65 @@
+// Runs the built server with corrections that concern thousands of feeds or versions, and with a
+// full store.
+import exec
+import tasks
+import ./blame { any_of }
+import ./full_store { fill_the_store, kill_and_restart, start_small }
+import ./members { Member, author, check, delay, join, newest, start, tagged }
+
+// The longest list of tags, which has none in common with another round's.
+fn longest(round: Int) -> List<Text> { List.filled_by(10, at => "{round}-{at}-".pad_end(40, 'x')) }
+
+fn all_have(curators: [Member], entries: Int) -> Bool {
+  curators.all(curator => every number in 0..100 { curator.entries("{number}").size == entries })
+}
+
+fn reach_2000_feeds_and_fill_the_store() {
+  server = start_small("filtered")
+  ed = join("ed")
+  (release, other) = (ed.post(1), ed.post(2))
+  curators = List.filled_by(20, number => join("curator{number}"))
+  rule = tagged(longest(20)[0], author("ed"))
+  _ = tasks.map(curators, curator => for number in 0..100 { curator.define("{number}", rule) })
+
+  for round in 1..20 {
+    check(ed.correct(release, longest(round)) == 200, "it's corrected")
+  }
+
+  check(all_have(curators, 0), "no feed has it before it has the tag")
+  check(ed.correct(release, longest(20)) == 200, "it's corrected a 20th time")
+  restarted = kill_and_restart(server, "filtered")
+  check(all_have(curators, 1), "every feed has it, though the server was killed at once")
+
+  fill_the_store()
+  check(ed.correct(other, longest(20)) == 507, "a full store has no room for a correction")
+  check(ed.correct(release, longest(20)) == 200, "the same list needs no room")
+  check(all_have(curators, 1), "neither changed a feed")
+  ed.withdraw(release)
+  check(all_have(curators, 0), "a release with 20 corrections can still be withdrawn")
+  check(exec.stop(restarted, :term, 20s) is :exited(0), "the server stops cleanly")
+}
+
+// The vandal's feed can't be worked out in one change, and has to be for each correction.
+fn choose_among_5000_versions() {
+  server = start()
+  (ed, ann, vandal) = (join("ed"), join("ann"), join("vandal"))
+  releases = tasks.map_index(5_000, max_tasks: 16, version => ed.post(version))
+  _ = tasks.map(releases[..4_999], max_tasks: 16, release => {
+    check(ed.correct(release, ["stable"]) == 200, "each version is corrected")
+  })
+
+  source = tagged("stable", author("ed"))
+  ann.define("new", newest(source))
+  vandal.define("wide", newest(any_of(List.filled_by(32, number => delay(number + 1, source)))))
+  check(ann.has_just("new", releases[4_998]), "the newest version with the tag is kept")
+  check(ed.correct(releases[4_999], ["stable"]) == 200, "the author can still add a tag")
+  check(ann.has_just("new", releases[4_999]), "that version takes over at once")
+  check(ed.correct(releases[4_999], []) == 200, "the author can still drop a tag")
+  check(ann.has_just("new", releases[4_998]), "the older version is back at once")
+  check(exec.stop(server, :term, 20s) is :exited(0), "the server stops cleanly")
+}
+
+fn main() {
+  reach_2000_feeds_and_fill_the_store()
+  choose_among_5000_versions()
+}

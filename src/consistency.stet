@@ -145,6 +145,7 @@ pub spec fn has_same_sources(
   after.releases.row(id) == before.releases.row(id)
     and (not term.has_newest() or identical(before.releases, after.releases))
     and identical(before.addon_picks, after.addon_picks)
+    and identical(before.corrections, after.corrections)
     and (every rival: ReleaseId {
       if are_rivals(before, term, id, rival) {
         after.picks.row((feed, rival)) == before.picks.row((feed, rival))
@@ -254,6 +255,7 @@ pub spec fn is_withdrawal(before: State, after: State, id: ReleaseId) -> Bool {
   identical(before.feeds, after.feeds)
     and identical(before.picks, after.picks)
     and identical(before.addon_picks, after.addon_picks)
+    and identical(before.corrections, after.corrections)
     and identical(before.entries, after.entries)
     and after.releases.differs_only_at(before.releases, id)
     and after.releases.row(id) is some(release)

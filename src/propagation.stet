@@ -843,6 +843,7 @@ proof fn untouched_cells_stay_settled(before: State, after: State) {
   require identical(before.entries, after.entries) and identical(before.feeds, after.feeds)
   require identical(before.releases, after.releases) and identical(before.picks, after.picks)
   require identical(before.addon_picks, after.addon_picks)
+  require identical(before.corrections, after.corrections)
   claim every feed: FeedId {
     every id: ReleaseId {
       if is_settled(before, feed, id) { is_settled(after, feed, id) }
@@ -859,6 +860,7 @@ proof fn saving_settles(before: State, after: State, saved: FeedId, changes: [En
 
   require identical(before.feeds, after.feeds) and identical(before.addon_picks, after.addon_picks)
   require identical(before.releases, after.releases) and identical(before.picks, after.picks)
+  require identical(before.corrections, after.corrections)
   require has_saved(before, after, saved, changes)
 
   claim every feed: FeedId {

@@ -5,7 +5,7 @@ import ./names { FeedId }
 import ./rank
 import ./release { Release, ReleaseId }
 import ./state { Cell, State }
-import ./tags
+import ./tags { Correction }
 import ./view { View }
 
 // What a term of this feed's definition makes of the entries in a view.
@@ -297,16 +297,16 @@ proof fn gives_only_what_it_draws_on(
   }
 }
 
-// Whether withdrawing one release may change what a term makes of another, or of that one.
+// Whether a change to one release may change what a term makes of another, or of that one.
 pub spec fn is_affected(
   state: State,
   seen: View,
   term: Definition,
   feed: FeedId,
-  withdrawn: ReleaseId,
+  changed: ReleaseId,
   id: ReleaseId,
 ) -> Bool {
-  are_rivals(state, term, id, withdrawn) and draws_on(state, seen, term, feed, withdrawn)
+  are_rivals(state, term, id, changed) and draws_on(state, seen, term, feed, changed)
 }
 
 proof fn withdrawing_keeps_the_past(
@@ -384,5 +384,111 @@ pub proof fn withdrawing_unsettles_only_rivals(
 
   if before.feeds.row(feed) is some(row) {
     withdrawing_keeps_the_past(before, after, seen, row.definition, feed, withdrawn, id)
+  }
+}
+
+// Whether the one difference between two states' sources is that this release's tags were corrected
+// at this time.
+pub spec fn is_correction(before: State, after: State, id: ReleaseId, at: Moment) -> Bool {
+  identical(before.feeds, after.feeds)
+    and identical(before.picks, after.picks)
+    and identical(before.addon_picks, after.addon_picks)
+    and identical(before.entries, after.entries)
+    and after.releases.differs_only_at(before.releases, id)
+    and after.corrections.differs_only_at(before.corrections, id)
+    and before.releases.row(id) is some(earlier)
+    and after.releases.row(id) is some(later)
+    and earlier == Release { ..later, tags: earlier.tags }
+    and after.corrections_of(id)
+      == before.corrections_of(id) + [Correction { replaced: earlier.tags, at }]
+}
+
+proof fn correcting_keeps_the_past(
+  before: State,
+  after: State,
+  seen: View,
+  term: Definition,
+  feed: FeedId,
+  corrected: ReleaseId,
+  at: Moment,
+  id: ReleaseId,
+) {
+  require is_correction(before, after, corrected, at)
+  decreases term.weight()
+  claim every time: Moment {
+    (time >= at and term.has_tagged() and is_affected(after, seen, term, feed, corrected, id))
+      or gives(after, seen, term, feed, id, time) == gives(before, seen, term, feed, id, time)
+  }
+
+  if id == corrected and not draws_on(after, seen, term, feed, id) {
+    gives_only_what_it_draws_on(before, seen, term, feed, id)
+    gives_only_what_it_draws_on(after, seen, term, feed, id)
+    return
+  }
+
+  prove every part in term.parts() {
+    every time: Moment {
+      (time >= at and term.has_tagged() and is_affected(after, seen, term, feed, corrected, id))
+        or gives(after, seen, part, feed, id, time) == gives(before, seen, part, feed, id, time)
+    }
+  } by {
+    correcting_keeps_the_past(before, after, seen, part, feed, corrected, at, id)
+  }
+
+  if term is :tagged(rule)
+      and before.releases.row(corrected) is some(earlier)
+      and after.releases.row(corrected) is some(later) {
+    tags.correcting_changes_only_later(
+      rule.tag,
+      earlier.tags,
+      later.tags,
+      before.corrections_of(corrected),
+      at,
+    )
+  }
+
+  if term is :newest(of) {
+    prove every other: ReleaseId {
+      rank.supersedes(after, other, id) == rank.supersedes(before, other, id)
+    }
+
+    prove every other: ReleaseId {
+      if rank.supersedes(after, other, id) {
+        every time: Moment {
+          (time >= at and term.has_tagged() and is_affected(after, seen, term, feed, corrected, id))
+            or gives(after, seen, of, feed, other, time)
+              == gives(before, seen, of, feed, other, time)
+        }
+      }
+    } by {
+      correcting_keeps_the_past(before, after, seen, of, feed, corrected, at, other)
+    }
+  }
+}
+
+// A correction changes nothing about the time before it, so it can't shorten a delay. It only puts
+// entries out of date in feeds that have a `tagged` term and draw on the release.
+pub proof fn correcting_unsettles_only_filters(
+  before: State,
+  after: State,
+  seen: View,
+  corrected: ReleaseId,
+  at: Moment,
+  feed: FeedId,
+  id: ReleaseId,
+) {
+  require is_correction(before, after, corrected, at) and is_consistent(before, seen, feed, id)
+  claim is_consistent(after, seen, feed, id)
+    or (after.feeds.row(feed) is some(row)
+      and row.definition.has_tagged()
+      and is_affected(after, seen, row.definition, feed, corrected, id))
+  claim every time: Moment {
+    time >= at
+      or after.is_withdrawn_by(id, time)
+      or seen.shows(after, feed, id, time) == should_have(after, seen, feed, id, time)
+  }
+
+  if before.feeds.row(feed) is some(row) {
+    correcting_keeps_the_past(before, after, seen, row.definition, feed, corrected, at, id)
   }
 }

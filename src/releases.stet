@@ -3,6 +3,7 @@ import error
 import json { Json }
 import server/http { Anyone, Request, Response, SignedIn }
 import server/verbs { Verbs }
+import ./consistency
 import ./names { Name }
 import ./release { GoodLink, Link, Notes, Release, ReleaseId, Tags, Version }
 import ./service_clock
@@ -125,6 +126,22 @@ fn set_tags(caller: SignedIn<Text>, request: Request, id: ReleaseId, new: NewTag
 // Replaces a release's tags from this time on, and returns the release. The list that it already
 // has changes nothing.
 pub fn correct(edit state: State, id: ReleaseId, new_tags: Tags, now: Moment) -> Release {
+  spec was = (old state).releases.row(id)
+  claim succeeds
+    == (was is some(it)
+      and it.withdrawn_at is none
+      and (it.tags == new_tags or (old state).corrections_of(id).size < 20))
+  claim if fails or was?.tags == new_tags { identical(state, old state) }
+  claim if succeeds {
+    was is some(it)
+      and result == Release { ..it, tags: new_tags }
+      and state.releases.row(id) == result
+  }
+
+  claim if succeeds and was?.tags != new_tags {
+    consistency.is_correction(old state, state, id, now)
+  }
+
   release = error.found(state.releases.get(id))
   if release.withdrawn_at is not none {
     fail error.conflict("you've withdrawn that release", code: "withdrawn")

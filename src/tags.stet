@@ -39,3 +39,26 @@ pub fn times_with(tag: Name, current: [Name], corrections: [Correction]) -> Time
   if current.has(tag) { found.append(from, end_of_time) }
   found
 }
+
+// A correction leaves the time before it alone, and makes no break in a tag that's in both lists.
+pub proof fn correcting_changes_only_later(
+  tag: Name,
+  replaced: Tags,
+  current: [Name],
+  earlier: [Correction],
+  at: Moment,
+) {
+  require at < end_of_time
+
+  spec later = earlier + [Correction { replaced, at }]
+
+  claim every time: Moment {
+    if time < at or replaced.has(tag) == current.has(tag) {
+      had(tag, current, later, time) == had(tag, replaced, earlier, time)
+    }
+  }
+
+  claim every time: Moment {
+    if every it in later { it.at <= time } { had(tag, current, later, time) == current.has(tag) }
+  }
+}

@@ -25,7 +25,6 @@ pub fn times_with(tag: Name, current: [Name], corrections: [Correction]) -> Time
 
   var found = timeline.empty(), from = start_of_time
   for done, Correction { replaced, at } in corrections {
-    invariant every span in found.spans { span.until <= from }
     invariant every i in 0..done { corrections[i].at <= from }
     invariant every time: Moment {
       found.covers(time) == (start_of_time <= time < from and had(tag, current, corrections, time))

@@ -87,3 +87,4 @@
   kept. Background work that would add data waits for room, and reads meanwhile work it out for
   themselves, in what memory is left. If the store is fuller still, logging in gets 507 too, and only
   those who are signed in can take things out.
+- A nearly full store may refuse a correction with 503, if many thousands of feeds have `tagged` terms.

@@ -29,6 +29,9 @@ can ask why a release is present or missing. NOTES.md has the rules that the spe
     curl $url/feeds/ann/latest/entries   # just 1.1
     curl $url/feeds/ann/latest/why/$id   # 1.0 is `superseded_by` it
 
+    # Correct a release's tags
+    curl -X PUT $url/releases/$id/tags -H "$ann" --json '{"tags":["trains","maps"]}'
+
     # This is refused: ann/best -> ann/settled -> ann/best
     curl -X PUT $url/feeds/ann/best -H "$ann" --json '{"definition":{"feed":"ann/settled"}}'
 
@@ -58,6 +61,9 @@ So "anything chosen by two of these three, minus that one, after a week's delay"
 An add-on is an author and a name, so ed/rails and flo/rails are different. While one is picked,
 `"picks"` has each of its releases that isn't withdrawn, from the later of the pick and the post.
 
+A correction of tags counts from when it's made. So a release that's given a tag arrives in a `tagged`
+term then, and a delay around that term starts then. A tag that it keeps has no break.
+
 ### The order of versions
 
 1. Take the whole numbers, separated by dots, that each version begins with, after an optional `v` or
@@ -81,6 +87,7 @@ Those marked * need `Authorization: Bearer TOKEN`.
 |-|-|
 | `POST /join`, `POST /login`, `POST /logout`* | The first two take `name` and `password`, and give a `token` |
 | `POST /releases`* | Takes `addon` and `version`, and optionally `tags`, `url` and `notes` |
+| `PUT /releases/:id/tags`* | Replaces its `tags`, and gives the release. Anyone but its author gets 403 `not_yours`, a withdrawn release gets 409 `withdrawn`, and a 21st change gets 409 `quota`. The list that it already has isn't a change |
 | `POST /releases/:id/withdraw`* | Takes it out of every feed, for good |
 | `GET /releases?author=`, `GET /releases/:id` | |
 | `PUT /feeds/:curator/:name`* | Makes or replaces a feed, from a `definition` and an optional `description`. A loop gets 409 `loop`, with the path in `feeds` |
@@ -130,6 +137,10 @@ versions are too much for one change, as thousands are under a wide definition, 
 out. So does a read in a full store, and with 64 MB that leaves room for about 1,000 versions of the
 add-on. Past that it gets 503 `too_expensive`.
 
+A correction saves the tags that it replaced, and its time (src/tags.stet). It's passed on as a post
+is, to the feeds that have a `tagged` term and draw on the release. Builds from before corrections
+refuse data that has any.
+
 ## What's proved, and what isn't
 
 **Proved**
@@ -137,10 +148,10 @@ add-on. Past that it gets 503 `too_expensive`.
   definition names, evaluating the definition gives what the table above says, at every moment, and
   nothing of a release once it's withdrawn. So `"picks"` misses no other release of a picked add-on,
   and a `newest` term has exactly one of the releases that its part has, if that has any.
-- When a feed's entry for a release is worked out, it's from that release, its picks, its add-on's and
-  the saved entries of just the feeds that the definition names. With a `newest` term, it's from the
-  same for all of the add-on's releases, in order of their rank. That ranks follow the order of
-  versions above is only tested.
+- When a feed's entry for a release is worked out, it's from that release, its corrections, its picks,
+  its add-on's and the saved entries of just the feeds that the definition names. With a `newest`
+  term, it's from the same for all of the add-on's releases, in order of their rank. That ranks follow
+  the order of versions above is only tested.
 - Working through the backlog, the picks that were taken back or the withdrawals loses no work: if
   each entry followed from those that it reads, or was waiting for background work, that's still so
   afterward. The same holds for passing a change on, if it's given every entry that the change put out
@@ -149,6 +160,14 @@ add-on. Past that it gets 503 `too_expensive`.
   feeds had it. Nor does an explanation, for any time from the withdrawal on, say that it's present or
   will arrive. An entry that was up to date stays right about the time before a withdrawal. It stays
   right altogether, unless it's another version of that add-on in a feed with a `newest` term.
+- A correction is accepted exactly when the release exists and isn't withdrawn, and either has that
+  list already or has been changed fewer than 20 times. The release then has that list, and its other
+  fields are as they were. A refusal, or the list that it has, changes no row. That the route passes
+  on the list that was sent, and its statuses and replies, are only tested.
+- A correction changes nothing in a release's history before its time, and makes no break in a tag
+  that's in both lists. An entry that was up to date stays right about the time before it, and stays
+  right altogether unless its feed has a `tagged` term and draws on the release. The search for those
+  feeds misses none. That each correction is passed on to them is only tested.
 - The search for a loop refuses a definition exactly when it would make one. The loop that it gives
   begins and ends with the feed, and each feed in it would read the next. No route or job saves a
   loop. That the search ends, and that the reply shows its loop, are only tested.
@@ -164,8 +183,9 @@ add-on. Past that it gets 503 `too_expensive`.
   are in the future.
 - A refusal for cost names exactly one of the feeds that were to be read. That those are the caller's
   subscriptions, and that it's the right one, are only tested.
-- No route or job changes another member's name, releases, feeds, picks or subscriptions, and a
-  release never changes except to be withdrawn for good. This trusts the library's sign-in and store.
+- No route or job changes another member's name, releases, feeds, picks or subscriptions. A release
+  never changes except in its tags or to be withdrawn for good, and each change of tags is recorded
+  once, at the time of that change. This trusts the library's sign-in and store.
 
 **Checked on every change,** which is refused otherwise: no feed depends on itself, and every feed
 that a definition names exists.
@@ -177,7 +197,7 @@ that a definition names exists.
 - That the routes agree with that model, over random histories of a dozen releases or more, with
   changes during delays.
 - That delays stand still when the clock is set back, also across a restart.
-- The wording of explanations, the quotas, the rule for links, each curator's room, and that
+- The wording of explanations, the other quotas, the rule for links, each curator's room, and that
   subscriptions are private.
 - That acknowledged changes survive crashes and disk faults, and that concurrent changes are safe.
 - That a withdrawal, or taking a pick back, adds no row, and works with the store full and after a
@@ -190,4 +210,5 @@ that a definition names exists.
   member who tries to fill the store, and with a store that's full. src/listing.tests holds a page
   to a time that's in proportion to the saved stays in its feeds. test/slow_reads.stet checks that
   an inbox is answered when it takes about as long as the library's usual limit on CPU time.
-  test/versions.stet runs it with 5,000 versions of an add-on.
+  test/versions.stet runs it with 5,000 versions of an add-on, and test/corrections.stet corrects tags
+  with that many, with 2,000 feeds and with a full store.

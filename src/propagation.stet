@@ -142,8 +142,8 @@ fn watch_taken_back() {
   }
 }
 
-// Passes on whatever a change did to releases, their tags, picks and definitions. It runs at the end
-// of every change, so no route has to remember it.
+// Passes on whatever a change did to releases, their tags, picks and definitions. It runs at the
+// end of every change, so no route has to remember it.
 pub fn follow(before: State, edit after: State, clock: Moment, budget: Budget) {
   var cells = List<Cell>(), redefined = List<FeedId>(), since = after.taken_back_since
   _ = after.picks.all_changes(before.picks, (cell, _, row) => {

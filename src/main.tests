@@ -1199,6 +1199,22 @@ test "when two corrections race for the last change, one is refused" with scenar
   })
 }
 
+test "a correction that races a withdrawal either comes first, or is refused" with scenarios {
+  with_server(() => {
+    (ed, id) = misspelled()
+    replies = simulate(only: [], () => tasks.map_index(2, task => {
+      if task == 0 { correct(ed, id, []) } else { ed.post("/releases/{id}/withdraw", "") }
+    }))
+
+    expect ed.get("/releases/{id}").body == replies[1].body
+    if replies[0].status() == 200 {
+      expect tags_of(id) == "[]"
+    } else {
+      expect is_refused(replies[0], 409, "withdrawn") and tags_of(id) == `["trians","maps"]`
+    }
+  })
+}
+
 test "whatever fails, an acknowledged correction is kept, and feeds agree with the tags"
     with scenarios {
   with_server(() => {

@@ -143,57 +143,58 @@ refuse data that has any.
 
 ## What's proved, and what isn't
 
+That a feed always equals what its definition would produce from scratch is proved in parts, which are
+listed here. The whole is only tested, and so is that a feed's or an inbox's pages leave nothing out.
+The proofs trust the library's sign-in and store. None says that work ends in time or has room, so a
+request that they allow may still be refused for cost.
+
 **Proved**
-- Given the histories of an add-on's releases, newest first, and their timelines in the feeds that a
-  definition names, evaluating the definition gives what the table above says, at every moment, and
-  nothing of a release once it's withdrawn. So `"picks"` misses no other release of a picked add-on,
-  and a `newest` term has exactly one of the releases that its part has, if that has any.
-- When a feed's entry for a release is worked out, it's from that release, its corrections, its picks,
-  its add-on's and the saved entries of just the feeds that the definition names. With a `newest`
-  term, it's from the same for all of the add-on's releases, in order of their rank. That ranks follow
-  the order of versions above is only tested.
-- Working through the backlog, the picks that were taken back or the withdrawals loses no work: if
-  each entry followed from those that it reads, or was waiting for background work, that's still so
-  afterward. The same holds for passing a change on, if it's given every entry that the change put out
-  of date. Finding those entries, and a rebuild's next batch, are only tested.
-- No page of a feed or an inbox has a withdrawn release, whatever entries are saved and however many
-  feeds had it. Nor does an explanation, for any time from the withdrawal on, say that it's present or
-  will arrive. An entry that was up to date stays right about the time before a withdrawal. It stays
-  right altogether, unless it's another version of that add-on in a feed with a `newest` term.
-- A correction is accepted exactly when the release exists and isn't withdrawn, and either has that
-  list already or has been changed fewer than 20 times. The release then has that list, and its other
-  fields are as they were. A refusal, or the list that it has, changes no row. That the route passes
-  on the list that was sent, and its statuses and replies, are only tested.
-- A correction changes nothing in a release's history before its time, and makes no break in a tag
-  that's in both lists. An entry that was up to date stays right about the time before it, and stays
-  right altogether unless its feed has a `tagged` term and draws on the release. The search for those
-  feeds misses none. That each correction is passed on to them is only tested.
-- The search for a loop refuses a definition exactly when it would make one. The loop that it gives
-  begins and ends with the feed, and each feed in it would read the next. No route or job saves a
-  loop. That the search ends, and that the reply shows its loop, are only tested.
-- The saved time never goes back, and no withdrawal is dated after it. Each date that's given out for
-  a change is later than the saved time. That the routes use those dates is only tested.
-- No one page of a feed or an inbox has a release twice.
-- Merging feeds' timelines for an inbox has a release exactly when one of them does, until it's
-  withdrawn.
-- Given the same facts, each term's `present` in an explanation is what that term means, and
-  its `parts` are the terms inside it, in order. It has `superseded_by` exactly when it's a `newest`
-  term whose part has the release and it doesn't, and that's the release which it has instead. The
-  answer is `present` exactly when `supplied_by` names a feed, and its `arrives_at` and `leaves_at`
-  are in the future.
-- A refusal for cost names exactly one of the feeds that were to be read. That those are the caller's
-  subscriptions, and that it's the right one, are only tested.
-- No route or job changes another member's name, releases, feeds, picks or subscriptions. A release
-  never changes except in its tags or to be withdrawn for good, and each change of tags is recorded
-  once, at the time of that change. This trusts the library's sign-in and store.
+- **Definitions.** Given the histories of an add-on's releases, each term has just what the table above
+  says, at every moment. So `"picks"` has all of a picked add-on's releases but the withdrawn ones, and
+  a `newest` term has exactly one release of each add-on that its part has. Which version is the newer
+  is only tested.
+- **Saved entries.** Each is worked out from the right facts: the release, its corrections, its picks,
+  its add-on's picks, and the saved entries of the feeds that the definition names. A `newest` term
+  gets those for every version of the add-on.
+- **Passing changes on.** Once an entry is known to be out of date, it's either put right or left as
+  work for the background, and so are the entries that read it. Finding the entries that a post, a
+  pick, a correction or a new definition puts out of date is only tested.
+- **Withdrawals.** No page of a feed or an inbox has a withdrawn release, and no explanation says that
+  it's present or will arrive. A withdrawal leaves the time before it alone. It affects no other
+  release, except that add-on's other versions where there's a `newest` term.
+- **Correcting tags.** The step that makes an author's correction refuses only an unknown release, a
+  withdrawn one or a 21st change, and always refuses those. Otherwise the release gets the list, and
+  keeps its other fields. A refusal, or the list that it already has, changes nothing. That the route
+  hands that step the list that was sent, and what it replies, are only tested.
+- **Corrections in feeds.** A correction leaves the time before it alone, and makes no break in a tag
+  that's in both lists. It can only affect feeds that have a `tagged` term and draw on the release, and
+  the feeds made from those. The search for the first kind misses none.
+- **Loops.** The search finds a loop exactly when a definition would make one, and no route or job
+  saves one. The loop that it gives begins and ends with the feed, and each feed in it would read the
+  next. That the reply shows it is only tested.
+- **Time.** The saved time never goes back, and no withdrawal is dated after it. Each date that's given
+  out for a change is later than the last. That the routes use those dates is only tested.
+- **Inboxes.** No one page of a feed or an inbox has a release twice. Merging some feeds keeps a release
+  exactly while one of them has it and it isn't withdrawn. That an inbox merges just the feeds that
+  you subscribe to is only tested.
+- **Explanations.** Given the right facts, each term's `present` is what that term means, and its
+  `parts` follow the terms inside it, in order. A `newest` term has `superseded_by` exactly when it
+  passed over the release for another, and names that one. The whole answer is `present` exactly when
+  `supplied_by` names a feed, and its `arrives_at` and `leaves_at` are in the future. That it agrees
+  with its terms, and with the feed or the inbox, is only tested.
+- **Blame.** A read that's refused as `too_expensive` names exactly one of the feeds that were to be
+  read. That it's the right one is only tested.
+- **Ownership.** No route or job changes another member's name, releases, feeds, picks or
+  subscriptions. A release only changes in its tags, or by being withdrawn for good. Each change of
+  tags is recorded once, with its time.
 
 **Checked on every change,** which is refused otherwise: no feed depends on itself, and every feed
 that a definition names exists.
 
 **Only tested**
-- Reading past unfinished work, and an explanation's exact suppliers and times. That whole feeds, inboxes and explanations equal
-  what the definitions produce from scratch is tested, against a plain model, after each step of
-  random histories, with and without background work left over. So is the rest of paging.
+- That whole feeds, inboxes and explanations equal what the definitions produce from scratch, with
+  the right suppliers and times, over all their pages. They're compared with a plain model after each
+  step of random histories, with and without background work left over.
 - That the routes agree with that model, over random histories of a dozen releases or more, with
   changes during delays.
 - That delays stand still when the clock is set back, also across a restart.
@@ -205,6 +206,8 @@ that a definition names exists.
   (test/fall_back.stet).
 - That a read which costs too much is refused in time, and no feed is left out instead
   (test/costly.stet, test/costs.stet).
+- That other people's feeds can't stop an author from posting or correcting. REVIEWS.md has a case
+  in which they do.
 - Size: test/run.stet runs the built server with a million entries, a chain of 2,000 feeds, and
   definitions that are built to be expensive. test/memory.stet runs it with little memory, against a
   member who tries to fill the store, and with a store that's full. src/listing.tests holds a page

@@ -70,3 +70,74 @@ README.md or NOTES.md allows each of these. Each was seen, and could hurt a user
   200 `newest` feeds over 5,000 versions.
 
 Not tried: changing the machine's clock, and disk faults.
+
+## 2027-01-09, a second review, of bff8dad
+
+One new bug. The code hasn't changed since the review above, and its bug is still there. All of this
+was tried on the program that `stet build` makes, on 4 cores.
+
+### Bug: a stranger's withdrawals can make an inbox unreadable, though none of its feeds draws on them
+
+**Input.** On a fresh server with the usual settings:
+
+1. Ed posts rails `1`. Ann and Bo each define the feeds `n0` to `n99` as `{"newest":{"author":"ed"}}`.
+   Sam subscribes to all 200. His `GET /inbox` takes under 0.01 s.
+2. Eight accounts, `vic0` to `vic7`, each post junk `1` to `5000`. `vic0` defines `vic0/mine` as the
+   `newest` of an `any_of` of those eight authors. Nobody names that feed or subscribes to it.
+3. Once the server is idle, they withdraw all of those releases, 64 at a time, which takes 10 s.
+4. Sam sends `GET /inbox`.
+
+**The right answer** is 200 with rails `1`, about as quickly as before. Nothing that Sam's feeds read
+has changed, and they have one release between them. NOTES.md only says that an inbox can't be read if
+it depends on a feed that's built to be too expensive, and README.md that the refusal names the
+subscription to blame.
+
+**What it did.** It got 503 `too_expensive` after 8 s, with "ann/n0 costs too much to work out". That
+feed alone was read in 0.04 s. Every try failed for over a minute, and then the inbox came back by
+itself. In a second run, Sam dropped `ann/n0` and the server was restarted. `ann/n1` was then blamed,
+and 17 reads in a row failed, over two and a half minutes. So a subscriber who heeds the message drops
+good feeds, and still has no inbox.
+
+One account can be enough. With each of Sam's feeds as the `newest` of an `any_of` of 30 feeds that
+follow Ed, `vic0`'s 5,000 withdrawals alone gave that 503 in 2 runs of 3, and a read of 3.3 s in the
+other. A faster machine may need more withdrawals.
+
+### More on the first review's bug
+
+It also holds up withdrawals. I built its `vic/heavy` over Vic's own releases, and had 60 accounts each
+keep picking for a feed of that kind, with 120 requests at a time. Each of Ed's withdrawals then took
+28 to 30 s, though nobody had built on his releases. The same happened with 180 accounts. All ten got
+200 in the end. With just one account sending 100 costly changes at a time, they took under a second.
+
+### For the owner to decide
+
+README.md or NOTES.md allows each of these. Each was seen, and could hurt a user.
+
+- **One wrong reading of the clock stops every delay.** I put the clock a year forward, read a feed, and
+  put it right two seconds later. The next post was dated a year ahead, and a week's delay still held it
+  18 days on, after a restart. It would wait over a year, and no route or setting undoes that.
+- **An inbox of ordinary feeds can outgrow the limit on cost.** Sam followed the `newest` of each of 200
+  authors. With 100 versions from each, `GET /inbox?limit=200` took 0.8 s, and with 500 it got 503. It
+  blamed one feed, though all 200 were read one by one in 0.3 s. The first page of 50 still worked.
+- **Paging an inbox can miss releases that never left it.** Two feeds supplied three releases. After
+  Sam's first page of one, a curator redefined one feed. His next page was empty and had no `next`,
+  though the other feed still supplied all three.
+
+### Tried, and found right
+
+- 15 random histories against a model written afresh, each with over 1,300 releases, 24 feeds, kills,
+  and a clock that moved by hours. Six had a release with over 64 stays in a feed. About 5,000 whole
+  lists and 21,000 explanations agreed, with times compared to the hour. Ten began on the builds of
+  2d3e10e or 4fa7100, which were killed just after a redefinition and replaced by this one.
+- Setting the clock back past a week's delay, with a kill, with a clean stop just after the answer, and
+  with a full store. Starting with it at 1970.
+- Failed writes and syncs, once, now and then and for good. Nothing that was acknowledged was lost.
+- A data file that's cut in half, changed, emptied or missing is refused. So are a second server on the
+  same data, and an older build on data with corrections. A linked folder works.
+- A post, a correction and a pick that reach 12,000 different curators, each in under 0.1 s.
+- A store that feeds have filled: unsubscribing, redefining and deleting work, and deleting frees it.
+- 600 costly reads at once by a stranger, which didn't slow another member's inbox or withdrawals.
+- Eight curators closing a loop at once, and naming a feed as it's deleted, 60 times each.
+- Definitions 16 and 5,000 deep, very long ids and cursors, and the order of 14 odd versions.
+
+Not tried: backups, a disk that's really full, and the hourly retry past a curator's million stays.

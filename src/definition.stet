@@ -1,5 +1,6 @@
 // What a curator may write to define a feed, and what it means for an add-on's releases.
 import json { Json }
+import ./effort { Meter }
 import ./names { FeedId, Name }
 import ./release { ReleaseId, Version }
 import ./tags { Correction }
@@ -107,14 +108,27 @@ pub spec fn Definition.admits(self, versions: [Facts], at: Size, time: Moment) -
   }
 }
 
-// Returns a timeline for each of the versions.
+// Returns a timeline for each of the versions, however long that takes.
 pub fn Definition.evaluate(self, versions: [Facts]) -> List<Timeline> {
   claim result.size == versions.size
   claim every at in 0..versions.size {
     every time: Moment { result[at].covers(time) == @admits(versions, at, time) }
   }
 
-  match self {
+  var meter = Meter(Int.max_value())
+  @evaluate_within(versions, edit meter) catch _ { panic("no work reaches that limit") }
+}
+
+// The same, but it fails once the meter runs out. The cost can't be told beforehand, since it goes
+// by how many spans each term is given by those inside it.
+pub fn Definition.evaluate_within(self, versions: [Facts], edit meter: Meter) -> List<Timeline> {
+  claim if succeeds {
+    result.size == versions.size and every at in 0..versions.size {
+      every time: Moment { result[at].covers(time) == @admits(versions, at, time) }
+    }
+  }
+
+  found = match self {
     :picks =>
       versions.map(facts => facts.picked.or_during(facts.addon_picked).during(facts.published))
     :author(name) => versions.map(facts => {
@@ -123,11 +137,12 @@ pub fn Definition.evaluate(self, versions: [Facts]) -> List<Timeline> {
     :feed(id) => versions.map(facts => {
       (facts.feeds.get(id) else return timeline.empty()).during(facts.published)
     })
-    :any_of(parts) => chosen_by(1, parts, versions)
-    :all_of(parts) => chosen_by(parts.size, parts, versions)
-    :at_least(rule) => chosen_by(rule.count, rule.of, versions)
+    :any_of(parts) => chosen_by(1, parts, versions, edit meter)
+    :all_of(parts) => chosen_by(parts.size, parts, versions, edit meter)
+    :at_least(rule) => chosen_by(rule.count, rule.of, versions, edit meter)
     :minus(rule) => {
-      (from, without) = (rule.from.evaluate(versions), rule.without.evaluate(versions))
+      from = rule.from.evaluate_within(versions, edit meter)
+      without = rule.without.evaluate_within(versions, edit meter)
       List.filled_by(versions.size, at => from[at].without(without[at]))
     }
     :tagged(rule) => {
@@ -135,13 +150,28 @@ pub fn Definition.evaluate(self, versions: [Facts]) -> List<Timeline> {
         return versions.map(_ => timeline.empty())
       }
 
-      inner = rule.of.evaluate(versions)
+      inner = rule.of.evaluate_within(versions, edit meter)
+      meter.spend(versions.sum(facts => facts.corrections.size) * span_effort)
       List.filled_by(versions.size, at => while_tagged(inner[at], rule.tag, versions[at]))
     }
-    :delay(rule) => rule.of.evaluate(versions).map(inner => inner.delayed(rule.seconds * 1s))
-    :newest(of) => timeline.first_at_each_time(of.evaluate(versions))
+    :delay(rule) =>
+      rule.of.evaluate_within(versions, edit meter).map(inner => inner.delayed(rule.seconds * 1s))
+    :newest(of) => {
+      inner = of.evaluate_within(versions, edit meter)
+
+      // This goes through the spans again each time that it halves the versions.
+      meter.spend(count_spans(inner) * span_effort * versions.size.bit_width())
+      timeline.first_at_each_time(inner)
+    }
   }
+
+  meter.spend(count_spans(found) * span_effort)
+  found
 }
+
+const span_effort = 3
+
+fn count_spans(timelines: [Timeline]) -> Int { timelines.sum(it => it.spans.size) }
 
 fn while_tagged(inner: Timeline, tag: Name, facts: Facts) -> Timeline {
   claim every time: Moment {
@@ -156,16 +186,30 @@ fn while_tagged(inner: Timeline, tag: Name, facts: Facts) -> Timeline {
   if facts.tags.has(tag) { copy inner } else { timeline.empty() }
 }
 
-fn chosen_by(count: Int, parts: [Definition], versions: [Facts]) -> List<Timeline> {
+fn chosen_by(
+  count: Int,
+  parts: [Definition],
+  versions: [Facts],
+  edit meter: Meter,
+) -> List<Timeline> {
   require count >= 1
-  claim result.size == versions.size
-  claim every at in 0..versions.size {
-    every time: Moment {
-      result[at].covers(time) == (parts.count(part => part.admits(versions, at, time)) >= count)
+  claim if succeeds {
+    result.size == versions.size and every at in 0..versions.size {
+      every time: Moment {
+        result[at].covers(time) == (parts.count(part => part.admits(versions, at, time)) >= count)
+      }
     }
   }
 
-  votes = parts.map(part => part.evaluate(versions))
+  votes = parts.map(part => part.evaluate_within(versions, edit meter))
+  prove every i in 0..parts.size {
+    votes[i].size == versions.size and every at in 0..versions.size {
+      every time: Moment { votes[i][at].covers(time) == parts[i].admits(versions, at, time) }
+    }
+  }
+
+  // Every part is looked at wherever a span of any of them begins or ends.
+  meter.spend(votes.sum(vote => count_spans(vote)) * parts.size)
   List.filled_by(versions.size, at => timeline.at_least(count, votes.map(vote => copy vote[at])))
 }
 

@@ -19,6 +19,7 @@ import server/jobs
 import server/rules
 import ./consistency
 import ./definition { Facts }
+import ./effort { Meter }
 import ./names { AddonId, FeedId, Name }
 import ./network
 import ./rank
@@ -30,14 +31,15 @@ import ./timeline { Timeline, end_of_time }
 import ./view
 
 pub data Budget {
-  effort: Int = 200_000,  // for one change, in which a table lookup counts as `lookup_effort`
+  effort: Int = 200_000,  // for one change (see effort.stet)
   batch: Int = 500,       // how many cells a change takes from the waiting work
 
   // Definitions can be built that double a timeline's length at each feed. Such a cell stays in the
   // backlog, where it's only a cost to those who read it.
   max_spans: Int = 64,
 
-  // So does one whose rivals take more effort than this, since a change can't do just some of them.
+  // A change can't do just some of a cell's rivals, so a job may spend this much on one cell. A
+  // cell that takes more stays in the backlog too.
   max_effort: Int = 4_000_000,
 
   // The most that's saved for one curator's feeds, counting each span and each cell in the backlog.
@@ -46,7 +48,9 @@ pub data Budget {
   room_per_curator: Int = 1_000_000,
 }
 
-const lookup_effort = 20
+// A route's change leaves a costly cell to a job, so that what others build can't get it refused.
+type Worker = route | job
+
 const wait_for_room = 1h
 
 pub spec fn is_settled(state: State, feed: FeedId, id: ReleaseId) -> Bool {
@@ -196,7 +200,7 @@ pub fn follow(before: State, edit after: State, clock: Moment, budget: Budget) {
     cells.append(take_batch(edit after, feed, "", clock, budget))
   }
 
-  settle(edit after, cells, clock, budget)
+  settle(edit after, cells, :route, clock, budget)
 }
 
 // The cells that a feed's pick of an add-on concerns.
@@ -223,13 +227,13 @@ pub fn work_on_backlog(edit state: State, first: Cell, clock: Moment, budget: Bu
   claim if no_work_is_lost(old state) { no_work_is_lost(state) }
 
   others = state.backlog.all_by(it => it.due.index).limit(budget.batch).keys()
-  settle(edit state, [first] + others, clock, budget)
+  settle(edit state, [first] + others, :job, clock, budget)
 }
 
 pub fn work_on_rebuild(edit state: State, feed: FeedId, clock: Moment, budget: Budget) {
   rebuild = state.rebuilds.get(feed) else panic("a row that's due is there")
   cells = take_batch(edit state, feed, rebuild.done, clock, budget)
-  settle(edit state, cells, clock, budget)
+  settle(edit state, cells, :job, clock, budget)
 }
 
 // Passes on the earliest of the picks that were taken back, and of the withdrawals.
@@ -243,7 +247,7 @@ pub fn work_on_taken_back(edit state: State, clock: Moment, budget: Budget) {
   spec before = state
   state.taken_back_since = if until < end_of_time { until } else { none }
   proof untouched_cells_stay_settled(before, state)
-  settle(edit state, cells, clock, budget)
+  settle(edit state, cells, :job, clock, budget)
 }
 
 // A batch stops after the first add-on or withdrawal, since either may concern thousands of cells.
@@ -290,7 +294,7 @@ fn cells_among(state: State, feeds: [FeedId], id: ReleaseId, budget: Budget) -> 
     }
 
     if spent < budget.max_effort and recipe.of(state, feed) is some(current) {
-      spent += (5 + current.definition.term_count()) * lookup_effort
+      spent += (5 + current.definition.term_count()) * effort.lookup
       if not current.draws_on(state, id) { continue }
     }
 
@@ -472,9 +476,9 @@ fn push_next(edit heads: Heap<(ReleaseId, Name)>, state: State, author: Name, do
   }
 }
 
-// Works out these cells, and then the readers of any that change, until the budget is spent. It
+// Works out these cells, and then the readers of any that change, until the budget is spent. A job
 // always does the first. The rest go to the backlog.
-fn settle(edit state: State, cells: [Cell], clock: Moment, budget: Budget) {
+fn settle(edit state: State, cells: [Cell], worker: Worker, clock: Moment, budget: Budget) {
   spec was_tracked = tracks_all_but(old state, cells)
   claim if was_tracked { no_work_is_lost(state) }
 
@@ -485,7 +489,7 @@ fn settle(edit state: State, cells: [Cell], clock: Moment, budget: Budget) {
     // Whatever is out of date, and not saved as work to do, is still in the queue.
     invariant if was_tracked { queue.has_the_rest(state) }
 
-    spent += settle_one(edit state, edit queue, edit room, cell, clock, budget)
+    spent += settle_one(edit state, edit queue, edit room, cell, worker, clock, budget)
   }
 
   while queue.next() is some(cell) {
@@ -503,6 +507,7 @@ fn settle_one(
   edit queue: Queue,
   edit room: Room,
   cell: Cell,
+  worker: Worker,
   clock: Moment,
   budget: Budget,
 ) -> Int {
@@ -519,18 +524,20 @@ fn settle_one(
   rivals = current?.rivals(state, release) else [release]
   forget_rivals(edit state, edit queue, cell, rivals)
 
-  (worked_out, effort) = work_out(state, feed, current, rivals, budget)
-  if worked_out is not some(found) or found.any(it => it.timeline.spans.size > budget.max_spans) {
+  var meter = Meter(if worker is :job { budget.max_effort } else { budget.effort })
+  found = work_out(state, feed, current, rivals, edit meter) catch _ {
+    put_off(edit state, edit room, cell, if worker is :job { none } else { soon(clock) }, clock)
+    return budget.effort
+  }
+
+  if found.any(it => it.timeline.spans.size > budget.max_spans) {
     put_off(edit state, edit room, cell, none, clock)
-    return effort
+    return meter.spent
   }
 
   var changes = changes_among(state, feed, found)
   readers = if changes.is_empty() { [] } else { network.readers(state, feed) }
-
-  // Thousands of versions may have changed, and each may have thousands of readers.
-  effort_each = (1 + readers.size) * lookup_effort
-  most = max(1, budget.effort / effort_each)
+  (most, saving) = how_many_fit(state, feed, changes, readers.size, budget)
   is_all = changes.size <= most
   changes.truncate(most)
 
@@ -538,7 +545,7 @@ fn settle_one(
     changes.sum(it => it.timeline.spans.size - saved_entry(state, (feed, it.release)).spans.size)
   if not room.reserve(state, feed.curator, growth) {
     leave_to_rebuild(edit state, cell, clock)
-    return effort
+    return meter.spent
   }
 
   save(edit state, edit queue, feed, changes, readers)
@@ -560,7 +567,26 @@ fn settle_one(
     put_off(edit state, edit room, cell, soon(clock), clock)
   }
 
-  effort + changes.size * effort_each
+  meter.spent + saving
+}
+
+// How many of these to save in one change, and the effort that takes. Thousands of versions may
+// have changed, and each may have thousands of readers. Each span has a key in an index.
+fn how_many_fit(
+  state: State,
+  feed: FeedId,
+  changes: [Entry],
+  readers: Int,
+  budget: Budget,
+) -> (Size, Int) {
+  var spent = 0
+  for count, Entry { release, timeline: entry } in changes {
+    if spent >= budget.effort { return (count, spent) }
+    spans = entry.spans.size + saved_entry(state, (feed, release)).spans.size
+    spent += (1 + readers + spans) * effort.lookup
+  }
+
+  (changes.size, spent)
 }
 
 spec fn stands_for(state: State, cell: Cell, feed: FeedId, id: ReleaseId) -> Bool {
@@ -709,42 +735,30 @@ fn leave_to_rebuild(edit state: State, cell: Cell, clock: Moment) {
   proof untouched_cells_stay_settled(before, state)
 }
 
-// Returns the rivals' entries, unless that's too much for a change, and about how much effort it
-// took.
+// Returns the rivals' entries, or fails if the meter runs out.
 fn work_out(
   state: State,
   feed: FeedId,
   known: Recipe?,
   rivals: [ReleaseId],
-  budget: Budget,
-) -> (List<Entry>?, Int) {
+  edit meter: Meter,
+) -> List<Entry> {
   proved require state.feeds.row(feed)?.definition == known?.definition
   proved require if known is some(it) {
     it.feed == feed and if it.definition.has_newest() { rank.is_in_order(state, rivals) }
   }
 
-  claim if result.0 is some(found) {
-    (every entry in found { is_right(state, feed, entry) }) and every id in rivals {
-      any entry in found { entry.release == id }
+  claim if succeeds {
+    (every entry in result { is_right(state, feed, entry) }) and every id in rivals {
+      any entry in result { entry.release == id }
     }
   }
 
+  meter.spend(rivals.size * (5 + (known?.definition.term_count() else 0)) * effort.lookup)
+
   // A feed that's been deleted has nothing.
-  current = known
-    else return (
-      rivals.map(release => Entry { release, timeline: timeline.empty() }),
-      lookup_effort,
-    )
-  terms = current.definition.term_count()
-
-  // Each delay may add as many spans again as were read.
-  limit = if rivals.size == 1 {
-    system.no_limit
-  } else {
-    budget.max_effort / (1 + current.definition.delay_count())
-  }
-
-  var versions = List<Facts>(), effort = rivals.size * (5 + terms) * lookup_effort
+  current = known else return rivals.map(release => Entry { release, timeline: timeline.empty() })
+  var versions = List<Facts>()
   for done, id in rivals {
     invariant versions.size == done and every at in 0..done {
       consistency.are_facts_for(
@@ -761,8 +775,7 @@ fn work_out(
     var spans = facts.picked.spans.size + facts.addon_picked.spans.size
     for _, entry in facts.feeds { spans += entry.spans.size }
 
-    effort += terms * spans + (terms + lookup_effort) * facts.corrections.size
-    if effort > limit { return (none, effort) }
+    meter.spend(spans + facts.corrections.size * effort.lookup)
     versions.push(facts)
   }
 
@@ -774,8 +787,8 @@ fn work_out(
     current.feed,
     rivals,
   )
-  entries = current.definition.evaluate(versions)
-  (List.filled_by(rivals.size, at => Entry { release: rivals[at], timeline: entries[at] }), effort)
+  entries = current.definition.evaluate_within(versions, edit meter)
+  List.filled_by(rivals.size, at => Entry { release: rivals[at], timeline: entries[at] })
 }
 
 pub fn saved_entry(state: State, cell: Cell) -> Timeline {

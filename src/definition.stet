@@ -204,7 +204,9 @@ fn chosen_by(
   votes = parts.map(part => part.evaluate_within(versions, edit meter))
   prove every i in 0..parts.size {
     votes[i].size == versions.size and every at in 0..versions.size {
-      every time: Moment { votes[i][at].covers(time) == parts[i].admits(versions, at, time) }
+      every time: Moment {
+        votes[i][at].covers(time) == parts[i].admits(versions, at, time)
+      }
     }
   }
 

@@ -9,6 +9,7 @@ import ./names { FeedId, Name }
 import ./network
 import ./releases { PageSize }
 import ./state { Description, Feed, State, database }
+import ./turns
 
 const max_feeds_per_curator = 100
 
@@ -82,7 +83,7 @@ fn define(
   if new.definition.flaw() is some(flaw) { fail flaw_error(flaw) }
 
   sources = new.definition.sources()
-  database.write(request, caller, (state, tx) => {
+  turns.write(request, caller, :long, (state, tx) => {
     id = own_id(state, tx, curator, name)
     is_new = not state.feeds.has(id)
     if is_new { check_room(state, curator) }
@@ -140,7 +141,7 @@ pub fn put_unless_loop(edit state: State, id: FeedId, feed: Feed) -> List<FeedId
 }
 
 fn delete(caller: SignedIn<Text>, request: Request, curator: Name, name: Name) -> Response {
-  database.write(request, caller, (state, tx) => {
+  turns.write(request, caller, :long, (state, tx) => {
     id = existing(state, own_id(state, tx, curator, name))
     readers = network.readers(state, id)
     if not readers.is_empty() {

@@ -11,6 +11,7 @@ import ./names { FeedId, Name }
 import ./release { ReleaseId }
 import ./service_clock
 import ./state { State, Subscription, database }
+import ./turns
 
 const max_subscriptions = 200
 
@@ -43,7 +44,7 @@ fn list_subscriptions(caller: SignedIn<Text>, request: Request) -> SubscriptionL
 }
 
 fn subscribe(caller: SignedIn<Text>, request: Request, curator: Name, name: Name) -> Response {
-  database.write(request, caller, (state, tx) => {
+  turns.write(request, caller, :instant, (state, tx) => {
     key = (tx.user_id, feeds.existing(state, FeedId { curator, name }))
     if not state.subscriptions.has(key) {
       if state.subscriptions.count_under(tx.user_id) >= max_subscriptions {
@@ -58,7 +59,7 @@ fn subscribe(caller: SignedIn<Text>, request: Request, curator: Name, name: Name
 }
 
 fn unsubscribe(caller: SignedIn<Text>, request: Request, curator: Name, name: Name) -> Response {
-  database.write(request, caller, (state, tx) => {
+  turns.write(request, caller, :instant, (state, tx) => {
     state.subscriptions.remove((tx.user_id, FeedId { curator, name }))
     http.empty(204)
   })

@@ -9,6 +9,7 @@ import server/config
 import server/http
 import server/members
 import server/saved_state
+import server/slots
 import ./accounts
 import ./entries
 import ./feeds
@@ -44,7 +45,9 @@ fn main() {
 
   // Check the settings first, since opening the data may upgrade it, and that can't be undone.
   http_config.validate(host)
-  with saved_state.Store = database.open(), service_clock.Latest = service_clock.Mark.new() {
+  with saved_state.Store = database.open(),
+      service_clock.Latest = service_clock.Mark.new(),
+      slots.Slots = slots.SlotTable.new() {
     cores.each(config.core_count(port), _ => {
       http.serve(
         host,

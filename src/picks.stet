@@ -10,6 +10,7 @@ import ./releases { PageSize }
 import ./service_clock
 import ./state { Cell, Feed, State, database }
 import ./timeline { Timeline }
+import ./turns
 
 // Both count picks that have been taken back, since those are kept.
 const max_picks_per_curator = 50_000
@@ -48,7 +49,7 @@ fn add(
   release: ReleaseId,
 ) -> Response {
   clock = service_clock.read()
-  database.write(request, caller, (state, tx) => {
+  turns.write(request, caller, :short, (state, tx) => {
     id = feeds.own_id(state, tx, curator, name)
     feed = error.found(state.feeds.get(id))
     if error.found(state.releases.get(release)).withdrawn_at is not none {
@@ -70,7 +71,7 @@ fn remove(
   release: ReleaseId,
 ) -> Response {
   clock = service_clock.read()
-  database.write(request, caller, (state, tx) => {
+  turns.write(request, caller, :instant, (state, tx) => {
     tx.allow_when_full()
     id = feeds.existing(state, feeds.own_id(state, tx, curator, name))
     if not state.releases.has(release) { fail error.not_found() }
@@ -114,7 +115,7 @@ fn add_addon(
   addon: Name,
 ) -> Response {
   clock = service_clock.read()
-  database.write(request, caller, (state, tx) => {
+  turns.write(request, caller, :short, (state, tx) => {
     id = feeds.own_id(state, tx, curator, name)
     feed = error.found(state.feeds.get(id))
     chosen = existing_addon(state, author, addon)
@@ -134,7 +135,7 @@ fn remove_addon(
   addon: Name,
 ) -> Response {
   clock = service_clock.read()
-  database.write(request, caller, (state, tx) => {
+  turns.write(request, caller, :instant, (state, tx) => {
     tx.allow_when_full()
     id = feeds.existing(state, feeds.own_id(state, tx, curator, name))
     chosen = existing_addon(state, author, addon)

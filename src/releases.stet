@@ -9,6 +9,7 @@ import ./release { GoodLink, Link, Notes, Release, ReleaseId, Tags, Version }
 import ./service_clock
 import ./state { State, database }
 import ./tags { Correction, max_corrections }
+import ./turns
 
 const max_releases_per_author = 5_000
 
@@ -72,7 +73,7 @@ data NewRelease is Json {
 
 fn post(caller: SignedIn<Text>, request: Request, new: NewRelease) -> Response {
   clock = service_clock.read()
-  database.write(request, caller, (state, tx) => {
+  turns.write(request, caller, :short, (state, tx) => {
     author = state.writer(tx)
     if state.releases.count_by(it => it.author, author) >= max_releases_per_author {
       fail error.conflict("an author may post {max_releases_per_author} releases", code: "quota")
@@ -93,7 +94,7 @@ fn post(caller: SignedIn<Text>, request: Request, new: NewRelease) -> Response {
 
 fn withdraw(caller: SignedIn<Text>, request: Request, id: ReleaseId) -> Response {
   clock = service_clock.read()
-  database.write(request, caller, (state, tx) => {
+  turns.write(request, caller, :instant, (state, tx) => {
     tx.allow_when_full()
     var release = error.found(state.releases.get(id))
     if release.author != state.writer(tx) {
@@ -113,7 +114,7 @@ data NewTags is Json { tags: Tags }
 
 fn set_tags(caller: SignedIn<Text>, request: Request, id: ReleaseId, new: NewTags) -> Response {
   clock = service_clock.read()
-  database.write(request, caller, (state, tx) => {
+  turns.write(request, caller, :short, (state, tx) => {
     if error.found(state.releases.get(id)).author != state.writer(tx) {
       fail error.forbidden("only its author can correct a release's tags", code: "not_yours")
     }

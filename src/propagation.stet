@@ -22,6 +22,7 @@ import ./definition { Facts }
 import ./effort { Meter }
 import ./names { AddonId, FeedId, Name }
 import ./network
+import ./overlap { Finder }
 import ./rank
 import ./recipe { Recipe }
 import ./release { ReleaseId }
@@ -386,9 +387,18 @@ pub fn is_idle(state: State) -> Bool {
   state.backlog.size() == 0 and state.rebuilds.size() == 0 and state.taken_back_since is none
 }
 
+// Finds what's unsettled in each of the feeds that one read needs. Its cost goes by what those
+// feeds draw on, and not by how much other work is waiting.
+pub type Unsettled { withdrawn: Finder }
+
+pub fn Unsettled.new(state: State) -> Unsettled {
+  Unsettled { withdrawn: Finder(state, :withdrawn_since(state.taken_back_since else end_of_time)) }
+}
+
 // The releases whose entries in this feed, or whose rivals', may be out of date. Some may be listed
 // twice.
-pub fn unsettled(state: State, feed: FeedId) -> List<ReleaseId> {
+pub fn Unsettled.in_feed(edit self, state: State, current: Recipe) -> List<ReleaseId> {
+  feed = current.feed
   var cells = state.backlog.all().under(feed).keys()
   if state.taken_back_since is some(since) {
     FeedId { curator, name } = feed
@@ -398,15 +408,10 @@ pub fn unsettled(state: State, feed: FeedId) -> List<ReleaseId> {
     for row in addons.before((curator, name, end_of_time)) {
       cells.append(cells_of(state, row.key()))
     }
-
-    if recipe.of(state, feed) is some(current) and current.sources.has_newest {
-      for row in state.releases.all_by(it => it.end).from(since).before(end_of_time) {
-        if current.draws_on(state, row.key()) { cells.push((feed, row.key())) }
-      }
-    }
   }
 
-  waiting = cells.map(cell => copy cell.1)
+  var waiting = cells.map(cell => copy cell.1)
+  if current.sources.has_newest { waiting.append(@withdrawn.drawn_on_by(state, current)) }
   rebuild = state.rebuilds.get(feed) else return waiting
   waiting + candidates(state, feed, rebuild.done, system.no_limit)
 }

@@ -1,7 +1,7 @@
 // Finds the costliest of some feeds, when there may not be time to try them all.
 import ./names { FeedId }
 import ./network
-import ./propagation
+import ./propagation { Unsettled }
 import ./recipe { Recipe }
 import ./state { State }
 
@@ -38,10 +38,10 @@ data Guess { stays: F64, work: F64 }
 // Guesses how much work each of these feeds is to read. It only looks at definitions and at how
 // much is saved or waiting, so it's quick, and may be far out.
 pub fn guess_work(state: State, feeds: [FeedId]) -> Map<FeedId, F64> {
-  var guesses = Map<FeedId, Guess>()
+  var guesses = Map<FeedId, Guess>(), unsettled = Unsettled(state)
   for feed in network.upstream(state, feeds) {
     current = recipe.of(state, feed) else panic("only feeds that exist are read")
-    var stays = F64(count_unsettled(state, current)), upstream = 0.0
+    var stays = F64(count_unsettled(edit unsettled, state, current)), upstream = 0.0
     for input in current.sources.feeds {
       stays += guesses[input].stays
       upstream += guesses[input].work
@@ -59,8 +59,8 @@ pub fn guess_work(state: State, feeds: [FeedId]) -> Map<FeedId, F64> {
 }
 
 // How many of a feed's entries a read has to work out, counting their rivals.
-fn count_unsettled(state: State, current: Recipe) -> Int {
-  waiting = propagation.unsettled(state, current.feed)
+fn count_unsettled(edit unsettled: Unsettled, state: State, current: Recipe) -> Int {
+  waiting = unsettled.in_feed(state, current)
   if not current.sources.has_newest { return waiting.size }
 
   addons = Set.of(waiting.map(id => state.addon_of(id)))

@@ -1,8 +1,8 @@
 // Reads feeds as they'll be once the background work is done, so that nobody sees one half updated.
 import ./names { FeedId }
 import ./network
-import ./propagation
-import ./recipe
+import ./propagation { Unsettled }
+import ./recipe { Recipe }
 import ./release { ReleaseId }
 import ./state { State }
 import ./timeline { Timeline }
@@ -29,7 +29,8 @@ pub spec fn View.correction(self, feed: FeedId, release: ReleaseId) -> Timeline?
 
 // A view of every release in these feeds, and in the feeds that they depend on.
 pub fn of_feeds(state: State, feeds: [FeedId]) -> View {
-  correct(state, feeds, feed => propagation.unsettled(state, feed))
+  var unsettled = Unsettled(state)
+  correct(state, feeds, current => unsettled.in_feed(state, current))
 }
 
 // A view of just one release in those feeds, and of its add-on wherever a `newest` term reads that.
@@ -39,19 +40,20 @@ pub fn of_release(state: State, feeds: [FeedId], release: ReleaseId) -> View {
   choosers = network.upstream(state, feeds)
     .filter(feed => recipe.of(state, feed)?.sources.has_newest == true)
   (compared, addon) = (Set.of(network.upstream(state, choosers)), state.addon_of(release))
-  correct(state, feeds, feed => {
-    if not compared.has(feed) { return [release] }
-    propagation.unsettled(state, feed).filter(id => state.addon_of(id) == addon)
+  var unsettled = Unsettled(state)
+  correct(state, feeds, current => {
+    if not compared.has(current.feed) { return [release] }
+    unsettled.in_feed(state, current).filter(id => state.addon_of(id) == addon)
   })
 }
 
-fn correct(state: State, feeds: [FeedId], unsettled_in: fn(FeedId) -> List<ReleaseId>) -> View {
+fn correct(state: State, feeds: [FeedId], unsettled_in: fn(Recipe) -> List<ReleaseId>) -> View {
   var view = View {}
   if propagation.is_idle(state) { return view }
 
   for feed in network.upstream(state, feeds) {
     current = recipe.of(state, feed) else panic("only feeds that exist are read")
-    var doubtful = Set.of(unsettled_in(feed))
+    var doubtful = Set.of(unsettled_in(current))
     for input in current.sources.feeds { doubtful.extend(view.corrected(input)) }
 
     for first in doubtful.keys() {

@@ -9,12 +9,13 @@ import ./state { State }
 import ./timeline { end_of_time }
 
 // Releases whose change hasn't yet been passed on to the feeds that draw on them.
-pub type Pending = withdrawn_since(Moment)
+pub type Pending = withdrawn_since(Moment) | in_searches
 
 fn Pending.count(self, state: State) -> Int {
   match self {
     :withdrawn_since(since) =>
       state.releases.all_by(it => it.end).from(since).before(end_of_time).count()
+    :in_searches => state.searches.size()
   }
 }
 
@@ -22,6 +23,7 @@ fn Pending.list(self, state: State) -> List<ReleaseId> {
   match self {
     :withdrawn_since(since) =>
       state.releases.all_by(it => it.end).from(since).before(end_of_time).keys()
+    :in_searches => state.searches.all().keys()
   }
 }
 
@@ -29,6 +31,7 @@ fn Pending.has(self, state: State, id: ReleaseId) -> Bool {
   match self {
     :withdrawn_since(since) =>
       state.releases.read(id, release => release.withdrawn_at) is some(some(end)) and end >= since
+    :in_searches => state.searches.has(id)
   }
 }
 

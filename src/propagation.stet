@@ -6,8 +6,8 @@
 //
 // So after every change, each entry is what its feed's definition makes of the entries that it
 // reads, unless it's *unsettled*: not yet reached by its feed's rebuild, or with a rival (see
-// recipe.stet) that's in the backlog, or was lately taken back or withdrawn. Read entries through
-// view.stet, which allows for those.
+// recipe.stet) that's in the backlog, is being searched for, or was lately taken back or withdrawn.
+// Read entries through view.stet, which allows for those.
 //
 // A withdrawal needs no room in the store. It ends the release in every feed at one moment and
 // changes nothing earlier, so `listing.supply` just cuts off what's saved there. The older versions
@@ -27,7 +27,7 @@ import ./rank
 import ./recipe { Recipe }
 import ./release { ReleaseId }
 import ./room { Room }
-import ./state { Cell, Rebuild, State, Waiting, database }
+import ./state { Cell, Rebuild, Search, State, Waiting, database }
 import ./timeline { Timeline, end_of_time }
 import ./view
 
@@ -72,7 +72,16 @@ spec fn is_tracked(state: State, feed: FeedId, id: ReleaseId) -> Bool {
 
 spec fn is_waiting(state: State, feed: FeedId, id: ReleaseId) -> Bool {
   state.backlog.row((feed, id)) is not none
+    or (is_to_be_searched(state, feed, id) and draws_on(state, feed, id))
     or (state.taken_back_since is some(since) and is_ended(state, feed, id, since, end_of_time))
+}
+
+spec fn is_to_be_searched(state: State, feed: FeedId, id: ReleaseId) -> Bool {
+  state.searches.row(id) is some(search) and is_after(feed, search.done)
+}
+
+spec fn is_after(feed: FeedId, done: FeedId?) -> Bool {
+  if done is some(last) { feed > last }
 }
 
 // Whether a pick of the release or of its add-on was last taken back between these times, or it was
@@ -131,6 +140,14 @@ pub fn add_jobs(edit router: http.Router<Text>) {
     )
   )
 
+  router.background(
+    () => jobs.when_due(
+      database,
+      state => state.searches.times(it => it.due),
+      (state, tx, id) => work_on_search(edit state, id, tx.now, Budget {}),
+    )
+  )
+
   router.background(() => watch_taken_back())
 }
 
@@ -184,10 +201,13 @@ pub fn follow(before: State, edit after: State, clock: Moment, budget: Budget) {
     true
   })
 
+  var corrected = List<ReleaseId>()
   _ = after.corrections.all_changes(before.corrections, (id, _, _) => {
-    cells.append(retagged(after, id, budget))
+    corrected.push(id)
     true
   })
+
+  for id in corrected { cells.append(retagged(edit after, id, clock, budget)) }
 
   // Taking something out has to work in a full store, so it adds no row, not even to the backlog.
   after.taken_back_since = since
@@ -216,12 +236,14 @@ fn cells_of(state: State, pick: (FeedId, AddonId)) -> List<Cell> {
 }
 
 // A release's cells in the feeds where its tags may matter.
-fn retagged(state: State, id: ReleaseId, budget: Budget) -> List<Cell> {
+fn retagged(edit state: State, id: ReleaseId, clock: Moment, budget: Budget) -> List<Cell> {
   claim every feed: FeedId {
-    if network.has_tagged(state, feed) and draws_on(state, feed, id) { result.has((feed, id)) }
+    if network.has_tagged(state, feed) and draws_on(state, feed, id) {
+      result.has((feed, id)) or is_to_be_searched(state, feed, id)
+    }
   }
 
-  cells_among(state, network.with_tagged(state), id, budget)
+  cells_among(edit state, network.with_tagged(state), id, clock, budget)
 }
 
 pub fn work_on_backlog(edit state: State, first: Cell, clock: Moment, budget: Budget) {
@@ -237,15 +259,68 @@ pub fn work_on_rebuild(edit state: State, feed: FeedId, clock: Moment, budget: B
   settle(edit state, cells, :job, clock, budget)
 }
 
+// Moves a search past its next few feeds.
+pub fn work_on_search(edit state: State, id: ReleaseId, clock: Moment, budget: Budget) {
+  claim if no_work_is_lost(old state) { no_work_is_lost(state) }
+
+  search = state.searches.get(id) else panic("a row that's due is there")
+  last = state.feeds.all().after(search.done).limit(budget.batch).keys().get(budget.batch - 1)
+  cells = cells_between(state, id, search.done, last)
+
+  spec before = state
+  if last is none {
+    state.searches.remove(id)
+  } else {
+    state.searches.put(id, Search { done: last, due: soon(clock) })
+  }
+
+  proof untouched_cells_stay_settled(before, state)
+  settle(edit state, cells, :job, clock, budget)
+}
+
+// A release's cells in the feeds that draw on it, after `done` and up to `last`.
+fn cells_between(state: State, id: ReleaseId, done: FeedId?, last: FeedId?) -> List<Cell> {
+  claim every feed: FeedId {
+    if is_after(feed, done)
+        and (last is none or not is_after(feed, last))
+        and draws_on(state, feed, id) {
+      result.has((feed, id))
+    }
+  }
+
+  left = state.feeds.all().after(done)
+  feeds = if last is some(end) { left.through(end).keys() } else { left.keys() }
+  prove every feed: FeedId {
+    if is_after(feed, done)
+        and (last is none or not is_after(feed, last))
+        and state.feeds.row(feed) is not none {
+      feeds.has(feed)
+    }
+  }
+
+  var cells = List<Cell>()
+  for at, feed in feeds {
+    invariant every i in 0..at {
+      if draws_on(state, feeds[i], id) { cells.has((feeds[i], id)) }
+    }
+
+    if recipe.of(state, feed) is some(current) and current.draws_on(state, id) {
+      cells.push((feed, id))
+    }
+  }
+
+  cells
+}
+
 // Passes on the earliest of the picks that were taken back, and of the withdrawals.
 pub fn work_on_taken_back(edit state: State, clock: Moment, budget: Budget) {
   claim if no_work_is_lost(old state) { no_work_is_lost(state) }
 
   since = state.taken_back_since else return
   until = end_of_batch(state, since, budget)
-  cells = ended_between(state, since, until, budget)
 
   spec before = state
+  cells = ended_between(edit state, since, until, clock, budget)
   state.taken_back_since = if until < end_of_time { until } else { none }
   proof untouched_cells_stay_settled(before, state)
   settle(edit state, cells, :job, clock, budget)
@@ -273,20 +348,31 @@ fn end_of_batch(state: State, since: Moment, budget: Budget) -> Moment {
 }
 
 // A withdrawn release's cells in the feeds where an older version may take its place.
-fn vacated_by(state: State, id: ReleaseId, budget: Budget) -> List<Cell> {
+fn vacated_by(edit state: State, id: ReleaseId, clock: Moment, budget: Budget) -> List<Cell> {
+  claim keeps_searches(old state, state)
   claim every feed: FeedId {
-    if may_vacate(state, feed, id) { result.has((feed, id)) }
+    if may_vacate(state, feed, id) { result.has((feed, id)) or is_to_be_searched(state, feed, id) }
   }
 
-  cells_among(state, network.with_newest(state), id, budget)
+  cells_among(edit state, network.with_newest(state), id, clock, budget)
 }
 
 // A release's cells in those of these feeds that draw on it. If there are too many feeds to look
-// into, the rest are all included.
-fn cells_among(state: State, feeds: [FeedId], id: ReleaseId, budget: Budget) -> List<Cell> {
+// into, it begins a search instead.
+fn cells_among(
+  edit state: State,
+  feeds: [FeedId],
+  id: ReleaseId,
+  clock: Moment,
+  budget: Budget,
+) -> List<Cell> {
+  claim keeps_searches(old state, state)
   claim every feed in feeds {
-    if draws_on(state, feed, id) { result.has((feed, id)) }
+    if draws_on(state, feed, id) { result.has((feed, id)) or is_to_be_searched(state, feed, id) }
   }
+
+  // No feed is given work for a release that it has nothing to do with.
+  claim every cell in result { cell.1 == id and draws_on(state, cell.0, id) }
 
   var cells = List<Cell>(), spent = 0
   for done, feed in feeds {
@@ -294,25 +380,44 @@ fn cells_among(state: State, feeds: [FeedId], id: ReleaseId, budget: Budget) -> 
       if draws_on(state, feeds[i], id) { cells.has((feeds[i], id)) }
     }
 
-    if spent < budget.max_effort and recipe.of(state, feed) is some(current) {
-      spent += (5 + current.definition.term_count()) * effort.lookup
-      if not current.draws_on(state, id) { continue }
+    if spent >= budget.max_effort {
+      state.searches.put(id, Search { done: none, due: soon(clock) })
+      return []
     }
 
-    cells.push((feed, id))
+    current = recipe.of(state, feed) else continue
+    spent += (5 + current.definition.term_count()) * effort.lookup
+    if current.draws_on(state, id) { cells.push((feed, id)) }
   }
 
   cells
 }
 
-fn ended_between(state: State, from: Moment, until: Moment, budget: Budget) -> List<Cell> {
+// Whether the one difference is that more may be left to searches.
+spec fn keeps_searches(before: State, after: State) -> Bool {
+  identical(after, State { ..before, searches: after.searches }) and every cell: Cell {
+    if is_to_be_searched(before, cell.0, cell.1) { is_to_be_searched(after, cell.0, cell.1) }
+  }
+}
+
+fn ended_between(
+  edit state: State,
+  from: Moment,
+  until: Moment,
+  clock: Moment,
+  budget: Budget,
+) -> List<Cell> {
+  claim keeps_searches(old state, state)
   claim every cell: Cell {
-    if is_ended(state, cell.0, cell.1, from, until) { result.has(cell) }
+    if is_ended(state, cell.0, cell.1, from, until) {
+      result.has(cell)
+        or (is_to_be_searched(state, cell.0, cell.1) and draws_on(state, cell.0, cell.1))
+    }
   }
 
   picks_ended(state, from, until)
     + addon_picks_ended(state, from, until)
-    + vacated(state, from, until, budget)
+    + vacated(edit state, from, until, clock, budget)
 }
 
 fn picks_ended(state: State, from: Moment, until: Moment) -> List<Cell> {
@@ -354,12 +459,19 @@ fn addon_picks_ended(state: State, from: Moment, until: Moment) -> List<Cell> {
   cells
 }
 
-fn vacated(state: State, from: Moment, until: Moment, budget: Budget) -> List<Cell> {
+fn vacated(
+  edit state: State,
+  from: Moment,
+  until: Moment,
+  clock: Moment,
+  budget: Budget,
+) -> List<Cell> {
+  claim keeps_searches(old state, state)
   claim every cell: Cell {
     if state.releases.row(cell.1)?.withdrawn_at is some(end)
         and from <= end < until
         and may_vacate(state, cell.0, cell.1) {
-      result.has(cell)
+      result.has(cell) or is_to_be_searched(state, cell.0, cell.1)
     }
   }
 
@@ -372,11 +484,14 @@ fn vacated(state: State, from: Moment, until: Moment, budget: Budget) -> List<Ce
 
   var cells = List<Cell>()
   for done, id in withdrawn {
+    invariant keeps_searches(old state, state)
     invariant every cell: Cell {
-      if withdrawn[..done].has(cell.1) and may_vacate(state, cell.0, cell.1) { cells.has(cell) }
+      if withdrawn[..done].has(cell.1) and may_vacate(state, cell.0, cell.1) {
+        cells.has(cell) or is_to_be_searched(state, cell.0, cell.1)
+      }
     }
 
-    cells.append(vacated_by(state, id, budget))
+    cells.append(vacated_by(edit state, id, clock, budget))
   }
 
   cells
@@ -384,15 +499,21 @@ fn vacated(state: State, from: Moment, until: Moment, budget: Budget) -> List<Ce
 
 // Whether every entry is settled.
 pub fn is_idle(state: State) -> Bool {
-  state.backlog.size() == 0 and state.rebuilds.size() == 0 and state.taken_back_since is none
+  state.backlog.size() == 0
+    and state.rebuilds.size() == 0
+    and state.searches.size() == 0
+    and state.taken_back_since is none
 }
 
 // Finds what's unsettled in each of the feeds that one read needs. Its cost goes by what those
 // feeds draw on, and not by how much other work is waiting.
-pub type Unsettled { withdrawn: Finder }
+pub type Unsettled { withdrawn: Finder, searched: Finder }
 
 pub fn Unsettled.new(state: State) -> Unsettled {
-  Unsettled { withdrawn: Finder(state, :withdrawn_since(state.taken_back_since else end_of_time)) }
+  Unsettled {
+    withdrawn: Finder(state, :withdrawn_since(state.taken_back_since else end_of_time)),
+    searched: Finder(state, :in_searches),
+  }
 }
 
 // The releases whose entries in this feed, or whose rivals', may be out of date. Some may be listed
@@ -410,7 +531,7 @@ pub fn Unsettled.in_feed(edit self, state: State, current: Recipe) -> List<Relea
     }
   }
 
-  var waiting = cells.map(cell => copy cell.1)
+  var waiting = cells.map(cell => copy cell.1) + @searched.drawn_on_by(state, current)
   if current.sources.has_newest { waiting.append(@withdrawn.drawn_on_by(state, current)) }
   rebuild = state.rebuilds.get(feed) else return waiting
   waiting + candidates(state, feed, rebuild.done, system.no_limit)

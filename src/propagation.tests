@@ -61,9 +61,11 @@ fn saved_cells(state: State) -> List<Cell> {
 fn rows_written(before: State, after: State) -> Int {
   cells = Set.of(saved_cells(before) + saved_cells(after))
   rebuilt = Set.of(before.rebuilds.all().keys() + after.rebuilds.all().keys())
+  searched = Set.of(before.searches.all().keys() + after.searches.all().keys())
   cells.count(cell => before.entries.get(cell) != after.entries.get(cell))
     + cells.count(cell => before.backlog.get(cell) != after.backlog.get(cell))
     + rebuilt.count(feed => before.rebuilds.get(feed) != after.rebuilds.get(feed))
+    + searched.count(id => before.searches.get(id) != after.searches.get(id))
 }
 
 fn busy_world(seed: u32) -> World {
@@ -119,5 +121,30 @@ test "a correction leaves no work for feeds that have no tagged term, or never h
     state.feeds.insert(feed_id(number), Feed { definition: rule })
   }
 
-  expect retagged(state, "r0", Budget {}) == [(feed_id(2), "r0")]
+  expect retagged(edit state, "r0", time_of(0), Budget {}) == [(feed_id(2), "r0")]
+}
+
+test "a correction that has too many feeds to look into reaches them all in the background" (
+  seed: u32,
+) {
+  var rng = random.new(seed)
+  var run = World { budget: Budget {} }
+  run.start_with_filters(edit rng)
+  run.model.now += 1
+  run.budget = Budget { max_effort: 1 }
+  run.correct_and_follow(
+    0,
+    if run.model.releases[0].tags.is_empty() { ["maps", "trains"] } else { [] },
+  )
+  expect run.state.searches.has(release_id(0)) and run.state.backlog.size() == 0
+
+  run.budget = Budget { batch: 1 + rng.below(6) }
+  while run.run_job(edit rng) {}
+  expect is_idle(run.state)
+  for feed in run.model.feeds.keys() {
+    for release in 0..run.model.releases.size {
+      expect saved_entry(run.state, (feed, release_id(release))).has(run.now())
+        == run.model.has(feed, release, run.model.now)
+    }
+  }
 }

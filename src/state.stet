@@ -145,6 +145,15 @@ pub RebuildIndexes is store.Indexes<FeedId, Rebuild> {
   fn add_keys(edit self, _id: FeedId, rebuild: Rebuild) { @due.add(rebuild.due) }
 }
 
+// A release that was corrected or withdrawn when there were too many feeds to look into at once. In
+// those after `done` that draw on it, its entries and its rivals' may be out of date.
+pub data Search { done: FeedId?, due: Moment }
+pub data SearchIndexes { due: store.Due }
+
+pub SearchIndexes is store.Indexes<ReleaseId, Search> {
+  fn add_keys(edit self, _id: ReleaseId, search: Search) { @due.add(search.due) }
+}
+
 pub type State {
   // Each member's name, by the id that they sign in as.
   pub members: Table<Text, Name, InMemory, MemberIndexes> = Table(),
@@ -159,10 +168,11 @@ pub type State {
   // By member id and feed. One outlasts its feed, so deleting a feed edits nobody else's rows.
   pub subscriptions: Table<(Text, FeedId), Subscription> = Table(),
 
-  // These four follow from the others, and only propagation.stet edits them.
+  // These five follow from the others, and only propagation.stet edits them.
   pub entries: Table<Cell, Timeline, InMemory, EntryIndexes> = Table(),
   pub backlog: Table<Cell, Waiting, InMemory, BacklogIndexes> = Table(),
   pub rebuilds: Table<FeedId, Rebuild, InMemory, RebuildIndexes> = Table(),
+  pub searches: Table<ReleaseId, Search, InMemory, SearchIndexes> = Table(),
   // A pick that was taken back at this time or later may not have been passed on yet, and nor may a
   // withdrawal, to the feeds in which an older version takes the release's place.
   pub taken_back_since: Moment? = none,
@@ -253,6 +263,7 @@ pub State is saved_state.Stored {
       entries: _,
       backlog: _,
       rebuilds: _,
+      searches: _,
       taken_back_since: _,
       last_change,
     } = after

@@ -162,7 +162,11 @@ fn World.define(edit self, feed: FeedId, definition: Definition) {
 pub fn World.run_job(edit self, edit rng: random.Rng) -> Bool {
   cells = @state.backlog.all_by(it => it.due.index).keys()
   rebuilds = @state.rebuilds.all().keys()
-  jobs = cells.size + rebuilds.size + if @state.taken_back_since is none { 0 } else { 1 }
+  searches = @state.searches.all().keys()
+  jobs = cells.size
+    + rebuilds.size
+    + searches.size
+    + if @state.taken_back_since is none { 0 } else { 1 }
   if jobs == 0 { return false }
 
   chosen = rng.below(jobs)
@@ -170,6 +174,8 @@ pub fn World.run_job(edit self, edit rng: random.Rng) -> Bool {
     propagation.work_on_backlog(edit @state, cells[chosen], @now(), @budget)
   } else if rebuilds.get(chosen - cells.size) is some(feed) {
     propagation.work_on_rebuild(edit @state, feed, @now(), @budget)
+  } else if searches.get(chosen - cells.size - rebuilds.size) is some(id) {
+    propagation.work_on_search(edit @state, id, @now(), @budget)
   } else {
     propagation.work_on_taken_back(edit @state, @now(), @budget)
   }

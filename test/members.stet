@@ -28,13 +28,18 @@ pub fn start(take variables: List<exec.EnvVar> = []) -> exec.Child {
   server
 }
 
-pub fn join(name: Str) -> Member {
+pub fn join(name: Str) -> Member { sign_in("/join", name) }
+pub fn log_in(name: Str) -> Member { sign_in("/login", name) }
+
+fn sign_in(path: Url, name: Str) -> Member {
   url = settings.url("URL") else panic("URL isn't set")
   var api = web.Client { site: web.site(url) }
   login = Login { name, password: "a long password" }
-  api.auth = web.bearer_from_secret(api.post_json<Joined>("/join", json.encode(login)).token, url)
+  api.auth = web.bearer_from_secret(api.post_json<Joined>(path, json.encode(login)).token, url)
   Member { name, api }
 }
+
+pub fn Member.log_out(self) { _ = @api.post("/logout", :empty) }
 
 pub fn Member.post(self, version: Int) -> Text {
   body =

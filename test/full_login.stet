@@ -1,17 +1,73 @@
 // Runs the built server with a full store, and an author who has to log in to withdraw a release.
 import exec
-import ./full_store { fill_the_store, kill_and_restart, start_small }
-import ./members { check, join, log_in }
+import tasks
+import ./blame { any_of }
+import ./full_store { join_fillers, kill_and_restart, post_until_full, start_small }
+import ./members { author, check, feed, join, log_in }
 
-fn main() {
-  server = start_small("posts")
+// What takes most of the room, before posts take the rest.
+type Filling = posts | entries | definitions | corrections
+
+// Goes on until it's refused, or until there's more than enough.
+fn fill(filling: Filling) {
+  vandal = join("vandal")
+  match filling {
+    :posts => {}
+    :entries => {
+      // The background saves 64 stays of each of these for every feed.
+      vandal.define_doubling(author("vandal"), 6)
+      _ = tasks.map_index(100, max_tasks: 16, version => vandal.post(version))
+      for number in 7..100 { _ = vandal.try_define("{number}", feed("vandal/6")) }
+    }
+    :definitions => {
+      long = join("l".repeat(40))
+      long.define(long.name, `"picks"`)
+      widest = any_of(List.filled(99, feed("{long.name}/{long.name}")))
+      curators = List.filled_by(60, number => join("curator{number}"))
+      _ = tasks.map(
+        curators,
+        max_tasks: 4,
+        curator => for number in 0..100 {
+          if curator.try_define("{number}", widest).status != 201 { break }
+        },
+      )
+    }
+    :corrections => {
+      releases = tasks.map_index(4_000, max_tasks: 16, version => vandal.post(version))
+      _ = tasks.map(
+        releases,
+        max_tasks: 16,
+        release => for round in 0..20 {
+          tags = List.filled_by(10, at => "{round}-{at}-".pad_end(40, 'x'))
+          if vandal.correct(release, tags) != 200 { break }
+        },
+      )
+    }
+  }
+}
+
+fn log_in_when_full(data: Setting, memory: Setting, filling: Filling) {
+  server = start_small(data, memory)
   ed = join("ed")
   release = ed.post(1)
   ed.log_out()
 
-  fill_the_store()
+  fillers = join_fillers()
+  fill(filling)
+  post_until_full(fillers)
   log_in("ed").withdraw(release)
-  restarted = kill_and_restart(server, "posts")
+  restarted = kill_and_restart(server, data, memory)
   _ = log_in("ed")
   check(exec.stop(restarted, :term, 20s) is :exited(0), "the server stops cleanly")
+}
+
+fn main() {
+  log_in_when_full("posts", "64M", :posts)
+  log_in_when_full("entries", "64M", :entries)
+  log_in_when_full("definitions", "64M", :definitions)
+  log_in_when_full("corrections", "64M", :corrections)
+
+  // These are on either side of the size from which the library keeps memory for a login.
+  log_in_when_full("below", "111M", :posts)
+  log_in_when_full("above", "112M", :posts)
 }

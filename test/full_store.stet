@@ -5,16 +5,16 @@ import tasks
 import web
 import ./members { Member, check, join, start }
 
-pub fn start_small(data: Setting) -> exec.Child {
+pub fn start_small(data: Setting, memory: Setting = "64M") -> exec.Child {
   start([
-    exec.EnvVar { name: "STET_MEMORY", value: "64M" },
+    exec.EnvVar { name: "STET_MEMORY", value: memory },
     exec.EnvVar { name: "DATA", value: data },
   ])
 }
 
-pub fn kill_and_restart(server: exec.Child, data: Setting) -> exec.Child {
+pub fn kill_and_restart(server: exec.Child, data: Setting, memory: Setting = "64M") -> exec.Child {
   _ = exec.stop(server, :kill, 0s)
-  start_small(data)
+  start_small(data, memory)
 }
 
 // Returns false if there's no room for it.
@@ -33,9 +33,13 @@ fn post_until_refused(member: Member, first: Int) -> Int {
   count
 }
 
+pub fn fill_the_store() { post_until_full(join_fillers()) }
+
+// Their quotas are enough to fill 112 MB.
+pub fn join_fillers() -> List<Member> { List.filled_by(9, number => join("filler{number}")) }
+
 // The server may free some memory soon after it first refuses, so this goes on until it stays full.
-pub fn fill_the_store() {
-  fillers = List.filled_by(7, number => join("filler{number}"))
+pub fn post_until_full(fillers: [Member]) {
   _ = tasks.map(fillers[1..], filler => post_until_refused(filler, 0))
   var posted = 0
   loop {

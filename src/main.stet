@@ -13,6 +13,7 @@ import server/slots
 import ./accounts
 import ./entries
 import ./feeds
+import ./headroom
 import ./inbox
 import ./picks
 import ./propagation
@@ -29,6 +30,7 @@ fn add_routes(edit router: http.Router<Text>) {
   inbox.add_routes(edit router)
   propagation.add_jobs(edit router)
   service_clock.add_jobs(edit router)
+  headroom.add_jobs(edit router)
   router.health("/healthz", () => true)
 }
 

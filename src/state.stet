@@ -1,7 +1,8 @@
 // The stored data, and the rules that every change to it has to pass.
 import server/saved_state { Tx }
-import server/store { InMemory, Index, Table }
+import server/store { InMemory, Index, Table, Unsaved }
 import ./definition { Definition }
+import ./headroom { Shortage }
 import ./names { AddonId, FeedId, Name }
 import ./network
 import ./propagation
@@ -178,6 +179,9 @@ pub type State {
   pub taken_back_since: Moment? = none,
 
   pub last_change: Moment = Moment.epoch(),
+
+  // What the process is running short of, which only headroom.stet edits.
+  pub shortages: Table<Text, Shortage, Unsaved> = Table(),
 }
 
 pub State is store.Tables
@@ -247,7 +251,11 @@ pub State is saved_state.Stored {
 
   fn add_to_change(before: State, edit after: State, edit tx: Tx) {
     after.last_change = max(after.last_change, tx.now)
+
+    // Passing a change on takes memory too, so one that adds data itself is refused first.
+    headroom.check(before, after)
     propagation.follow(before, edit after, tx.now, propagation.Budget {})
+    headroom.check(before, after)
   }
 
   fn rules(before: State, after: State, edit tx: Tx) {
@@ -266,6 +274,7 @@ pub State is saved_state.Stored {
       searches: _,
       taken_back_since: _,
       last_change,
+      shortages: _,
     } = after
 
     writer = before.members.get(tx.user_id)

@@ -524,6 +524,74 @@ test "a release is in an inbox once, until no subscribed feed supplies it" with 
   })
 }
 
+// Sam's inbox has Ed's three releases from ann/all, and from bo/best, which got them later.
+data Overlapping {
+  ed: TestClient,
+  ann: TestClient,
+  bo: TestClient,
+  sam: TestClient,
+  ids: List<Text>,
+}
+
+fn overlapping_feeds() -> Overlapping {
+  (ed, ann, bo, sam) = (sign_up("ed"), sign_up("ann"), sign_up("bo"), sign_up("sam"))
+  ids = List.filled_by(3, at => post_release(ed, "{at + 1}"))
+  expect define(ann, "all", `{"author":"ed"}`).status() == 201
+  expect define(bo, "best", `"picks"`).status() == 201
+  for id in ids { expect pick(bo, "best", id).status() == 204 }
+  for feed in ["ann/all", "bo/best"] { subscribe(sam, feed) }
+  expect define(sam, "both", `{"any_of":[{"feed":"ann/all"},{"feed":"bo/best"}]}`).status() == 201
+  Overlapping { ed, ann, bo, sam, ids }
+}
+
+// Follows `next` from this page to the end, a release at a time. Returns none if that's stale.
+fn rest_after(page: Reply, reader: TestClient, list: Str) -> List<Text>? {
+  var rest = List<Text>(), last = copy page
+  while last.contains(`"next"`) {
+    last = reader.get("{list}?limit=1&from={last.text_at("next")}")
+    if is_refused(last, 409, "stale") { return none }
+    rest.append(ids_in(last))
+  }
+
+  rest
+}
+
+test "when a list's feeds change between pages, the next page is stale" with scenarios {
+  with_server(() => {
+    Overlapping { ann, sam, ids, .. } = overlapping_feeds()
+    (list, is_dropped) =
+      each(("/inbox", false), ("/inbox", true), ("/feeds/sam/both/entries", false))
+    first = sam.get("{list}?limit=1")
+    expect ids_in(first) == [ids[2]]
+    if is_dropped {
+      expect sam.delete("/subscriptions/ann/all").status() == 204
+    } else {
+      expect define(ann, "all", `"picks"`).status() == 200
+    }
+
+    expect rest_after(first, sam, list) is none
+    again = sam.get("{list}?limit=1")
+    expect ids_in(again) == [ids[2]] and rest_after(again, sam, list) == [ids[1], ids[0]]
+  })
+}
+
+test "no other change, and no restart, makes the next page stale" with scenarios {
+  with_server(() => {
+    Overlapping { ed, bo, sam, ids, .. } = overlapping_feeds()
+    first = sam.get("/inbox?limit=1")
+    vic = sign_up("vic")
+    expect define(vic, "copy", same_as("ann/all")).status() == 201
+    expect define(vic, "copy", `{"newest":{"feed":"ann/all"}}`).status() == 200
+    subscribe(sign_up("flo"), "ann/all")
+    _ = post_release(ed, "4")
+    expect correct(ed, ids[0], ["trains"]).status() == 200
+    expect take_back(bo, "best", ids[1]).status() == 204
+    kill()
+    start([])
+    expect rest_after(first, sam, "/inbox") == [ids[1], ids[0]]
+  })
+}
+
 test "when a release moves from one feed to another, it never leaves the inbox" with scenarios {
   with_server(() => {
     (ann, cy) = (curator_with_picks("ann"), sign_up("cy"))

@@ -11,6 +11,7 @@ import server/scenarios {
 }
 import server/two_worlds
 import server/verbs { Verbs }
+import ./definition { Definition }
 import ./model { Model, Posted }
 import ./names { FeedId }
 import ./release { Release }
@@ -1499,6 +1500,84 @@ test "through the routes, feeds and inboxes are what the model makes from scratc
         run.freeze_time()
         run.plain.now += ticks * run.plain.per_tick
       }
+    }
+  })
+}
+
+// The definitions that these feeds depend on.
+fn History.upstream_of(self, feeds: [FeedId]) -> Map<FeedId, Definition> {
+  var found = copy @plain.feeds
+  found.retain(
+    (feed, _) => feeds.any(top => @plain.feeds.has(top) and @plain.leads_to(:feed(top), feed))
+  )
+  found
+}
+
+fn History.ids_supplied(self, feeds: [FeedId]) -> List<Text> {
+  @plain.supplied(feeds).map(it => copy @ids[it.1])
+}
+
+// Subscribes to a feed that has most of the releases, which arrive when they're posted or right
+// now.
+fn History.add_supplier(edit self, edit rng: random.Rng) {
+  @plain.now += 1
+  (number, addon) = (rng.below(model.feed_count), copy @plain.releases[rng.below(@ids.size)].addon)
+  (feed, curator) = (model.feed_id(number), copy @members[number % 2])
+  rule: Definition = if rng.below(2) == 0 { :picks } else { :any_of([:picks, :author("ann")]) }
+  expect define(curator, feed.name, json.encode_deep(rule)).status() is 200 | 201
+  @plain.feeds[feed] = rule
+  expect pick_addon(curator, feed.name, "{addon.author}/{addon.name}").status() == 204
+  @plain.set_picked(feed, :addon(addon), true)
+  subscribe(@members[0], "{feed}")
+  @subscribed.push_unique(feed)
+}
+
+// Follows a list's pages while the history goes on. It's the inbox, if there's no feed.
+fn History.page_through(edit self, edit rng: random.Rng, feed: FeedId?) {
+  list = if feed is some(id) { "/feeds/{id}/entries" } else { "/inbox" }
+  feeds: List<FeedId> = if feed is some(id) { [id] } else { copy @subscribed }
+  definitions = @upstream_of(feeds)
+  var throughout = @ids_supplied(feeds), seen = List<Text>(), from = "", may_be_stale = false
+  loop {
+    page = @members[0].get("{list}?limit=2&from={from}")
+    if feed is some(id) and not @plain.feeds.has(id) {
+      expect page.status() == 404
+      return
+    }
+
+    if is_refused(page, 409, "stale") {
+      expect may_be_stale
+      return
+    }
+
+    seen.append(ids_in(page))
+    if not page.contains(`"next"`) { break }
+    from = page.text_at("next")
+    for _ in 0..rng.below(4) {
+      if rng.below(8) == 0 { @add_supplier(edit rng) } else { @step(edit rng) }
+      now = if feed is none { copy @subscribed } else { copy feeds }
+      may_be_stale = may_be_stale or now != feeds or @upstream_of(now) != definitions
+      present = @ids_supplied(now)
+      throughout.retain(id => present.has(id))
+    }
+  }
+
+  for id in throughout { expect seen.count(other => other == id) == 1 }
+}
+
+test "whatever happens between pages, each release that stays is seen once, or they're stale" (
+  seed: u32,
+) with scenarios {
+  set_time_limit(5m)
+  with_server(() => {
+    var rng = random.new(seed), run = History { members: [sign_up("ann"), sign_up("bo")] }
+    run.freeze_time()
+    for _ in 0..12 { run.post(edit rng) }
+    for _ in 0..15 {
+      run.add_supplier(edit rng)
+      for _ in 0..3 { run.step(edit rng) }
+      run.page_through(edit rng, none)
+      run.page_through(edit rng, rng.choice(run.plain.feeds.keys()))
     }
   })
 }

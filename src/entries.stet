@@ -4,6 +4,7 @@ import json { Json }
 import server/http { Anyone, Request, Response }
 import server/verbs { Verbs }
 import ./cost
+import ./cursor { Cursor }
 import ./explanation
 import ./feeds
 import ./listing { Position }
@@ -20,36 +21,47 @@ pub fn add_routes(edit router: http.Router<Text>) {
   })
 }
 
-pub data Wanted is http.Query { from: Position?, limit: PageSize = 50 }
+pub data Wanted is http.Query { from: Cursor?, limit: PageSize = 50 }
 
 data EntryReply is Json { release: ReleaseReply, since: Moment, supplied_by: List<FeedId> }
-pub data EntryPage is Json { entries: List<EntryReply>, next: Position? }
+data EntryPage is Json { entries: List<EntryReply>, next: Cursor? }
 
-pub fn page_of(state: State, suppliers: [FeedId], clock: Reading, wanted: Wanted) -> EntryPage {
+// Answers with a page of what these feeds supply between them.
+pub fn answer_page(
+  request: Request,
+  saved: Frozen<State>,
+  suppliers: [FeedId],
+  clock: Reading,
+  wanted: Wanted,
+) -> Response {
+  // This is outside the read, which may be tried with each feed alone, to find one to blame.
+  if wanted.from is some(cursor) { cursor.check_feeds(suppliers) }
+  cost.answer(request, saved, suppliers, (state, asked) => {
+    if wanted.from is some(cursor) { cursor.check_definitions(state, asked) }
+    http.json_of(200, page_of(state, asked, clock, wanted))
+  })
+}
+
+fn page_of(state: State, suppliers: [FeedId], clock: Reading, wanted: Wanted) -> EntryPage {
   // `State.rules` dates each withdrawal no later than the last change.
   claim every entry in result.entries {
     not (entry.release.withdrawn_at is some(time) and time <= state.last_change)
   }
 
-  page = listing.page(state, suppliers, state.now(clock), wanted.from, wanted.limit)
+  page = listing.page(state, suppliers, state.now(clock), wanted.from?.position, wanted.limit)
   entries = page.items.map(item => {
     Position { since, release: id } = item.position
     release = state.releases.get(id) else panic("a release is never removed")
     EntryReply { release: releases.reply_for(id, release), since, supplied_by: item.suppliers }
   })
 
-  EntryPage { entries, next: page.next }
+  EntryPage { entries, next: page.next.map(position => Cursor(state, suppliers, position)) }
 }
 
 fn list(_: Anyone, request: Request, curator: Name, name: Name, wanted: Wanted) -> Response {
   (clock, saved) = (service_clock.read(), database.state())
   feed = feeds.existing(saved, FeedId { curator, name })
-  cost.answer(
-    request,
-    saved,
-    [feed],
-    (state, asked) => http.json_of(200, page_of(state, asked, clock, wanted)),
-  )
+  answer_page(request, saved, [feed], clock, wanted)
 }
 
 pub fn why_in(state: State, suppliers: [FeedId], release: ReleaseId, clock: Reading) -> Response {

@@ -67,9 +67,7 @@ fn unsubscribe(caller: SignedIn<Text>, request: Request, curator: Name, name: Na
 
 fn list_entries(caller: SignedIn<Text>, request: Request, wanted: Wanted) -> Response {
   (clock, saved) = (service_clock.read(), database.state())
-  cost.answer(request, saved, suppliers(saved, caller), (state, asked) => {
-    http.json_of(200, entries.page_of(state, asked, clock, wanted))
-  })
+  entries.answer_page(request, saved, suppliers(saved, caller), clock, wanted)
 }
 
 fn why(caller: SignedIn<Text>, request: Request, release: ReleaseId) -> Response {

@@ -576,6 +576,24 @@ test "when a list's feeds change between pages, the next page is stale" with sce
   })
 }
 
+test "a feed that's deleted and made again as it was makes the next page stale" with scenarios {
+  with_server(() => {
+    Overlapping { bo, sam, .. } = overlapping_feeds()
+    expect sam.delete("/feeds/sam/both").status() == 204
+    first = sam.get("/inbox?limit=1")
+    expect bo.delete("/feeds/bo/best").status() == 204
+    if each(true, false) { expect define(bo, "best", `"picks"`).status() == 201 }
+    expect rest_after(first, sam, "/inbox") is none
+  })
+}
+
+test "a cursor from an older build is stale" with scenarios {
+  with_server(() => {
+    Overlapping { sam, ids, .. } = overlapping_feeds()
+    expect is_refused(sam.get("/inbox?from=1803891600116412.{ids[2]}"), 409, "stale")
+  })
+}
+
 test "no other change, and no restart, makes the next page stale" with scenarios {
   with_server(() => {
     Overlapping { ed, bo, sam, ids, .. } = overlapping_feeds()

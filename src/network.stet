@@ -73,6 +73,17 @@ pub spec fn has_tagged(state: State, id: FeedId) -> Bool {
   state.feeds.row(id) is some(feed) and feed.definition.has_tagged()
 }
 
+// The feeds that a change made, deleted or gave another definition.
+pub fn redefined(before: State, after: State) -> List<FeedId> {
+  var found = List<FeedId>()
+  _ = after.feeds.all_changes(before.feeds, (id, was, row) => {
+    if was?.definition != row?.definition { found.push(id) }
+    true
+  })
+
+  found
+}
+
 // These feeds and all that they depend on, each after the feeds that it reads.
 pub fn upstream(state: State, feeds: [FeedId]) -> List<FeedId> {
   var edges = List<(FeedId, FeedId)>()

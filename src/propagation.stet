@@ -167,7 +167,7 @@ fn watch_taken_back() {
 // Passes on whatever a change did to releases, their tags, picks and definitions. It runs at the
 // end of every change, so no route has to remember it.
 pub fn follow(before: State, edit after: State, clock: Moment, budget: Budget) {
-  var cells = List<Cell>(), redefined = List<FeedId>(), since = after.taken_back_since
+  var cells = List<Cell>(), since = after.taken_back_since
   _ = after.picks.all_changes(before.picks, (cell, _, row) => {
     picked = row else return true  // A deleted feed is left to its rebuild.
     end = picked.end()
@@ -212,12 +212,7 @@ pub fn follow(before: State, edit after: State, clock: Moment, budget: Budget) {
   // Taking something out has to work in a full store, so it adds no row, not even to the backlog.
   after.taken_back_since = since
 
-  _ = after.feeds.all_changes(before.feeds, (id, was, row) => {
-    if was?.definition != row?.definition { redefined.push(id) }
-    true
-  })
-
-  for feed in redefined {
+  for feed in network.redefined(before, after) {
     cells.append(take_batch(edit after, feed, "", clock, budget))
   }
 

@@ -1,6 +1,7 @@
 // The stored data, and the rules that every change to it has to pass.
 import server/saved_state { Tx }
 import server/store { InMemory, Index, Table, Unsaved }
+import ./cursor
 import ./definition { Definition }
 import ./headroom { Shortage }
 import ./names { AddonId, FeedId, Name }
@@ -178,6 +179,11 @@ pub type State {
   // withdrawal, to the feeds in which an older version takes the release's place.
   pub taken_back_since: Moment? = none,
 
+  // How many definitions have been made, and the number of each feed's, which cursor.stet keeps.
+  // One that an older build saved has none.
+  pub definitions_made: Int = 0,
+  pub defined: Table<FeedId, Int> = Table(),
+
   pub last_change: Moment = Moment.epoch(),
 
   // What the process is running short of, which only headroom.stet edits.
@@ -251,6 +257,7 @@ pub State is saved_state.Stored {
 
   fn add_to_change(before: State, edit after: State, edit tx: Tx) {
     after.last_change = max(after.last_change, tx.now)
+    cursor.number_definitions(before, edit after)
 
     // Passing a change on takes memory too, so one that adds data itself is refused first.
     headroom.check(before, after)
@@ -273,6 +280,8 @@ pub State is saved_state.Stored {
       rebuilds: _,
       searches: _,
       taken_back_since: _,
+      definitions_made: _,
+      defined: _,
       last_change,
       shortages: _,
     } = after

@@ -106,7 +106,29 @@ Lists of releases, feeds, picks, add-ons and entries take `limit` (50, or up to 
 is the previous page's `next`. An error is `{"error": CODE, "message": TEXT}`. A write may have an
 `Idempotency-Key` header.
 
+### Paging a feed's entries or an inbox
+
+If you follow `next` to the end without a refusal, you've seen each release that was there throughout,
+once. A later page gets **409 `stale`** if, since the page before, the inbox's subscriptions have
+changed, or a feed that the list draws on, however far upstream, was made, redefined or deleted. Start
+again from the first page then. Nothing else makes a page stale: not posts, picks, corrections or
+withdrawals, other people's feeds or subscriptions, a new description, or a restart. A cursor only
+works for its own list, and one from a build before this rule is always stale.
+
 ## Limits
+
+### Memory
+
+The server needs at least **64 MB** (`STET_MEMORY=64M`). A change that adds data gets 507 once the
+store is full, which is at three quarters of the memory, and logging in still works then.
+
+With 112 MB or more, the library keeps memory for checking a password. With less, the store counts as
+full 14 MB sooner, to leave room for that (src/headroom.stet), and there are two cases in which logging
+in can still get 503. One is a store that an older build had already filled. The other is one that's
+filled further by sessions, or by the replies that are kept for a day for each `Idempotency-Key`.
+Starting the server with 112 MB mends both.
+
+### Reads
 
 A read of entries or of an explanation may take **4 seconds of CPU time**, in the 256 MiB that any
 request may use, or less if the store leaves less. Past that it gets 503 `too_expensive`, within 10
@@ -115,16 +137,31 @@ subscription to blame, even if the cost is upstream of it. To find that, the sub
 one at a time for a few seconds, the likeliest first (src/suspects.stet). It's the first that's too
 much alone, or else the costliest of those that there was time to try.
 
+Ordinary feeds can add up to too much. An inbox of 200 `newest` feeds with 500 versions each may be
+refused a page of 200, with one of them blamed, though a page of 50 works.
+
+A read's cost goes by its own feeds and what they draw on. Strangers can still keep the background
+busy, so that what it has yet to save for those feeds is worked out by each read for longer.
+
+### Changes
+
+The store makes one change at a time. Posts, corrections and picks go to it eight at once, and
+definitions and deletions one at once, with members taking turns (src/turns.stet). One that gets no
+turn in 30 seconds gets 503. A withdrawal, taking a pick back or a subscription waits only for those
+that have begun, and for a step of the background's work.
+
 The search for a loop has about a second. So a definition with about 10,000 densely linked feeds
-upstream, depending on the machine, may be refused with 422. NOTES.md has the quotas.
+upstream, depending on the machine, may be refused with 422. NOTES.md has the quotas, and the limits
+that come from a wrong clock or from one person with many accounts.
 
 ## How it works
 
 For each release, a feed saves a *timeline*: the spans of time in which it has that release, including
 those that a delay has yet to begin (src/timeline.stet). A change works out again just the timelines
-that it affects (src/propagation.stet). If there are too many for one change, the rest are done in the
-background, and reads meanwhile work out what they need for themselves (src/view.stet). They do the
-same for feeds that their curator has no room left to save (src/room.stet).
+that it affects (src/propagation.stet), and counts that work as it goes (src/effort.stet). If there's
+too much for one change, the rest is done in the background, and reads meanwhile work out what they
+need for themselves (src/view.stet). They do the same for feeds that their curator has no room left to
+save (src/room.stet).
 
 Taking something out has to work in a full store, so it adds no row. A pick that's taken back is left
 to the background, which finds it by its time. A withdrawal only changes the release, and each read
@@ -132,14 +169,17 @@ cuts that release's timelines off there (src/listing.stet). Builds from before t
 withdrawn releases, so don't go back to one on newer data.
 
 In a feed with a `newest` term, all of an add-on's versions are worked out together (src/recipe.stet).
-The background finds a withdrawal by its time too, and lets the older versions in. If an add-on's
-versions are too much for one change, as thousands are under a wide definition, each read works them
-out. So does a read in a full store, and with 64 MB that leaves room for about 1,000 versions of the
-add-on. Past that it gets 503 `too_expensive`.
+The background finds a withdrawal by its time too, and lets the older versions in. A read looks for
+those that concern it among its own feeds' releases, if those are fewer (src/overlap.stet). If an
+add-on's versions are too much for one change, as thousands are under a wide definition, each read works
+them out. So does a read in a full store, which gets 503 `too_expensive` if too little memory is left.
 
 A correction saves the tags that it replaced, and its time (src/tags.stet). It's passed on as a post
-is, to the feeds that have a `tagged` term and draw on the release. Builds from before corrections
-refuse data that has any.
+is, to the feeds that have a `tagged` term and draw on the release. If there are too many feeds to look
+into at once, for a correction or for a withdrawal, the background searches them a few at a time.
+
+A cursor says which feeds its page was made from, and how many definitions had been made by then
+(src/cursor.stet). Builds from before that was so refuse this one's data.
 
 ## What's proved, and what isn't
 
@@ -168,7 +208,8 @@ request that they allow may still be refused for cost.
   hands that step the list that was sent, and what it replies, are only tested.
 - **Corrections in feeds.** A correction leaves the time before it alone, and makes no break in a tag
   that's in both lists. It can only affect feeds that have a `tagged` term and draw on the release, and
-  the feeds made from those. The search for the first kind misses none.
+  the feeds made from those. Each of the first kind is found, or else left to a search in the
+  background, which misses none.
 - **Loops.** The search finds a loop exactly when a definition would make one, and no route or job
   saves one. The loop that it gives begins and ends with the feed, and each feed in it would read the
   next. That the reply shows it is only tested.
@@ -206,8 +247,14 @@ that a definition names exists.
   (test/fall_back.stet).
 - That a read which costs too much is refused in time, and no feed is left out instead
   (test/costly.stet, test/costs.stet).
-- That other people's feeds can't stop an author from posting or correcting. REVIEWS.md has a case
-  in which they do.
+- That other people's feeds can't stop an author from posting or correcting (test/blocked_posts.stet),
+  since no change takes much more than its budget (src/budget.tests), and that their costly changes
+  don't hold up taking things out (test/blocked_withdrawals.stet).
+- That changes to strangers' releases don't make a read cost more (src/strangers.tests,
+  test/lost_inbox.stet).
+- That logging in works with the store full (test/full_login.stet).
+- That paging misses nothing and repeats nothing as things change between the pages, and that a page is
+  only stale when it may be.
 - Size: test/run.stet runs the built server with a million entries, a chain of 2,000 feeds, and
   definitions that are built to be expensive. test/memory.stet runs it with little memory, against a
   member who tries to fill the store, and with a store that's full. src/listing.tests holds a page

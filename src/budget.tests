@@ -70,7 +70,7 @@ fn steps() -> Int { runtime.read(:test_steps) else panic("this is a test") }
 
 fn check_cost(effort: Int, began: Int) { expect steps() - began <= steps_per_effort * effort }
 
-test "whatever anyone builds, a route's change is quick, and a job's isn't long" (seed: u32) {
+fn check_changes(seed: u32) {
   var rng = random.new(seed)
   var run = World { budget, state: with_many_stays(edit rng) }
   for change in 0..5 {
@@ -93,3 +93,9 @@ test "whatever anyone builds, a route's change is quick, and a job's isn't long"
     }
   }
 }
+
+test "whatever anyone builds, a route's change is quick, and a job's isn't long" (seed: u32) {
+  check_changes(seed)
+}
+
+test "a pass over a long timeline is charged for its searches" { check_changes(2_962_751) }

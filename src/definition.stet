@@ -160,18 +160,19 @@ pub fn Definition.evaluate_within(self, versions: [Facts], edit meter: Meter) ->
       inner = of.evaluate_within(versions, edit meter)
 
       // This goes through the spans again each time that it halves the versions.
-      meter.spend(count_spans(inner) * span_effort * versions.size.bit_width())
+      meter.spend(inner.sum(it => it.spans.size) * span_effort * versions.size.bit_width())
       timeline.first_at_each_time(inner)
     }
   }
 
-  meter.spend(count_spans(found) * span_effort)
+  meter.spend(found.sum(search_effort) * span_effort)
   found
 }
 
 const span_effort = 3
 
-fn count_spans(timelines: [Timeline]) -> Int { timelines.sum(it => it.spans.size) }
+// A pass over a timeline searches for each of its spans, which takes longer the more there are.
+fn search_effort(it: Timeline) -> Int { it.spans.size * it.spans.size.bit_width().ceil_div(2) }
 
 fn while_tagged(inner: Timeline, tag: Name, facts: Facts) -> Timeline {
   claim every time: Moment {
@@ -210,8 +211,8 @@ fn chosen_by(
     }
   }
 
-  // Every part is looked at wherever a span of any of them begins or ends.
-  meter.spend(votes.sum(vote => count_spans(vote)) * parts.size)
+  // Every part is searched wherever a span of any of them begins or ends.
+  meter.spend(votes.sum(vote => vote.sum(search_effort)) * parts.size)
   List.filled_by(versions.size, at => timeline.at_least(count, votes.map(vote => copy vote[at])))
 }
 

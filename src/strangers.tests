@@ -52,6 +52,9 @@ fn World.use_up(edit self, number: Int) {
   }
 }
 
+// Counting the work that's waiting takes up to about this many, even in a read of no feeds.
+const steps_to_count = 5_000
+
 fn steps() -> Int { runtime.read(:test_steps) else panic("this is a test") }
 
 // The steps that it takes to list all of the model's feeds together, and to explain a release.
@@ -70,13 +73,16 @@ test "ten times as many changes to a stranger's releases don't make a read cost 
   run.add_strangers_feeds(1 + rng.below(4))
   while run.run_job(edit rng) {}
 
-  run.budget = world.random_budget(edit rng)
+  // This leaves some of each kind of work waiting, since a read looks at its sources once for each.
+  run.budget = propagation.Budget { max_effort: 0 }
   for number in 0..8 { run.use_up(number) }
   usual = run.cost_of_reading()
+
+  run.budget = world.random_budget(edit rng)
   for number in 8..80 {
     if rng.below(8) == 0 { _ = run.run_job(edit rng) }
     run.use_up(number)
   }
 
-  expect run.cost_of_reading() <= usual * 3 / 2
+  expect run.cost_of_reading() <= usual * 3 / 2 + steps_to_count
 }

@@ -48,7 +48,7 @@ A definition is one of these terms, where each `D` is another.
 | `{"at_least": {"count": 2, "of": [D, …]}}` | what that many of them have |
 | `{"minus": {"from": D, "without": D}}` | what the first has and the second doesn't |
 | `{"tagged": {"tag": "trains", "of": D}}` | those of its releases that have the tag |
-| `{"delay": {"seconds": 604800, "of": D}}` | what it has had for that long, without a break |
+| `{"delay": {"seconds": 604800, "of": D}}` | what it has had for that long, without a break. Only additions wait, and a release that leaves it leaves at once |
 | `{"newest": D}` | just the newest release of each add-on, among those that it has |
 
 So "anything chosen by two of these three, minus that one, after a week's delay" is:
@@ -64,7 +64,10 @@ An add-on is an author and a name, so ed/rails and flo/rails are different. Whil
 A correction of tags counts from when it's made. So a release that's given a tag arrives in a `tagged`
 term then, and a delay around that term starts then. A tag that it keeps has no break.
 
-### The order of versions
+### Names and versions
+
+The name of a member, a feed, an add-on or a tag has 1 to 40 of a-z, 0-9, `-` and `_`. A version has 1
+to 40 of A-Z, a-z, 0-9, `.`, `-`, `+` and `_`. Versions are put in order like this:
 
 1. Take the whole numbers, separated by dots, that each version begins with, after an optional `v` or
    `V`. A version without any counts as plain `0`.
@@ -91,10 +94,10 @@ Those marked * need `Authorization: Bearer TOKEN`.
 | `POST /releases/:id/withdraw`* | Takes it out of every feed, for good |
 | `GET /releases?author=`, `GET /releases/:id` | |
 | `PUT /feeds/:curator/:name`* | Makes or replaces a feed, from a `definition` and an optional `description`. A loop gets 409 `loop`, with the path in `feeds` |
-| `DELETE /feeds/:curator/:name`* | Gets 409 `in_use`, with the readers in `feeds`, while other feeds name it |
+| `DELETE /feeds/:curator/:name`* | Deletes a feed. While other feeds name it, whoever owns them, this gets 409 `in_use`, with those in `feeds` |
 | `GET /feeds?curator=`, `GET /feeds/:curator/:name` | |
 | `PUT`* or `DELETE`* `/feeds/:curator/:name/picks/:release` | Picks a release, or takes the pick back |
-| `GET /feeds/:curator/:name/picks` | |
+| `GET /feeds/:curator/:name/picks` | Lists the releases that are picked one by one, even withdrawn ones. The latest post is first, whenever it was picked |
 | `PUT`* or `DELETE`* `/feeds/:curator/:name/addons/:author/:addon` | Picks an add-on, or takes the pick back |
 | `GET /feeds/:curator/:name/addons` | The picked `addons`, each with `author`, `addon` and `since`, by author and then by add-on |
 | `PUT`* or `DELETE`* `/subscriptions/:curator/:name`, `GET /subscriptions`* | |
@@ -109,18 +112,27 @@ is the previous page's `next`. An error is `{"error": CODE, "message": TEXT}`. A
 ### Paging a feed's entries or an inbox
 
 If you follow `next` to the end without a refusal, you've seen each release that was there throughout,
-once. A later page gets **409 `stale`** if, since the page before, the inbox's subscriptions have
-changed, or a feed that the list draws on, however far upstream, was made, redefined or deleted. Start
-again from the first page then. Nothing else makes a page stale: not posts, picks, corrections or
-withdrawals, other people's feeds or subscriptions, a new description, or a restart. A cursor only
-works for its own list, and one from a build before this rule is always stale.
+once. A later page gets **409 `stale`** in two cases, and you then start again from the first page.
+
+- **The list isn't made from the same feeds as the page before.** A feed's entries are made from just
+  that feed, and an inbox from the feeds that you subscribe to and that exist. Only the feeds at the
+  two moments count. So a new subscription makes a `next` stale, and dropping it makes that `next` work
+  again. A feed's `next` is stale for any other feed, but works in an inbox of just that feed.
+- **A feed that the list draws on, however far upstream, has been made or redefined since that page.**
+  That's so even if its definition has been put back. Saving the same definition again, with or without
+  a new description, doesn't redefine it.
+
+Posts, picks, corrections, withdrawals, other feeds, other people's subscriptions and restarts never
+make a page stale. A later page of a deleted feed's entries gets 404. A `next` from a build before this
+rule is always stale.
 
 ## Limits
 
 ### Memory
 
 The server needs at least **64 MB** (`STET_MEMORY=64M`). A change that adds data gets 507 once the
-store is full, which is at three quarters of the memory, and logging in still works then.
+store is full, which is at three quarters of the memory, and logging in still works then. Background
+work that would add data waits for room, and reads meanwhile work it out in what memory is left.
 
 With 112 MB or more, the library keeps memory for checking a password. With less, the store counts as
 full 14 MB sooner, to leave room for that (src/headroom.stet), and there are two cases in which logging
@@ -137,8 +149,10 @@ subscription to blame, even if the cost is upstream of it. To find that, the sub
 one at a time for a few seconds, the likeliest first (src/suspects.stet). It's the first that's too
 much alone, or else the costliest of those that there was time to try.
 
-Ordinary feeds can add up to too much. An inbox of 200 `newest` feeds with 500 versions each may be
-refused a page of 200, with one of them blamed, though a page of 50 works.
+A feed that's too costly can't be read, and nor can the feeds and inboxes that depend on it. So one
+curator can break a subscriber's whole inbox. Ordinary feeds can add up to too much as well. An inbox
+of 200 `newest` feeds with 500 versions each may be refused a page of 200, with one of them blamed,
+though a page of 50 works.
 
 A read's cost goes by its own feeds and what they draw on. Strangers can still keep the background
 busy, so that what it has yet to save for those feeds is worked out by each read for longer.

@@ -260,7 +260,7 @@ that a definition names exists.
   kill (test/memory.stet, test/reserve.stet), and that older versions then come in at once
   (test/fall_back.stet).
 - That a read which costs too much is refused in time, and no feed is left out instead
-  (test/costly.stet, test/costs.stet).
+  (test/too_expensive.stet, test/right_feed_blamed.stet).
 - That other people's feeds can't stop an author from posting or correcting (test/blocked_posts.stet),
   since no change takes much more than its budget (src/budget.tests), and that their costly changes
   don't hold up taking things out (test/blocked_withdrawals.stet).
@@ -269,7 +269,7 @@ that a definition names exists.
 - That logging in works with the store full (test/full_login.stet).
 - That paging misses nothing and repeats nothing as things change between the pages, and that a page is
   only stale when it may be.
-- Size: test/run.stet runs the built server with a million entries, a chain of 2,000 feeds, and
+- Size: test/large_networks.stet runs the built server with a million entries, a chain of 2,000 feeds, and
   definitions that are built to be expensive. test/memory.stet runs it with little memory, against a
   member who tries to fill the store, and with a store that's full. src/listing.tests holds a page
   to a time that's in proportion to the saved stays in its feeds. test/slow_reads.stet checks that

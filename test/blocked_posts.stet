@@ -3,8 +3,9 @@ import exec
 import json { Json }
 import tasks
 import web
-import ./heavy { define_stays, heavy_with, make_costly }
-import ./members { Entry, Member, author, check, join, start, tagged }
+import ./helpers/heavy_feeds { define_stays, heavy_with, make_costly }
+import ./helpers/members { Entry, Member, check, join, start }
+import ./helpers/terms { author, tagged }
 
 data Answer is Json { entries: List<Entry> = [], error: Text = "" }
 

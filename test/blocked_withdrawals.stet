@@ -3,9 +3,9 @@ import exec
 import json
 import tasks
 import web
-import ./blame { any_of }
-import ./heavy { define_stays, heavy_with, make_costly }
-import ./members { Member, author, check, delay, feed, join, start }
+import ./helpers/heavy_feeds { define_stays, heavy_with, make_costly }
+import ./helpers/members { Member, check, join, start }
+import ./helpers/terms { any_of, author, delay, feed }
 
 fn check_prompt<E>(what: Str, act: fn() fails E) {
   began = Clock.monotonic()

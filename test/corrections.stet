@@ -2,9 +2,9 @@
 // full store.
 import exec
 import tasks
-import ./blame { any_of }
-import ./full_store { fill_the_store, kill_and_restart, start_small }
-import ./members { Member, author, check, delay, join, newest, start, tagged }
+import ./helpers/full_store { fill_the_store, kill_and_restart, start_small }
+import ./helpers/members { Member, check, join, start }
+import ./helpers/terms { author, newest, staggered, tagged }
 
 // The longest list of tags, which has none in common with another round's.
 fn longest(round: Int) -> List<Text> { List.filled_by(10, at => "{round}-{at}-".pad_end(40, 'x')) }
@@ -50,7 +50,7 @@ fn choose_among_5000_versions() {
 
   source = tagged("stable", author("ed"))
   ann.define("new", newest(source))
-  vandal.define("wide", newest(any_of(List.filled_by(32, number => delay(number + 1, source)))))
+  vandal.define("wide", newest(staggered(32, source)))
   check(ann.has_just("new", releases[4_998]), "the newest version with the tag is kept")
   check(ed.correct(releases[4_999], ["stable"]) == 200, "the author can still add a tag")
   check(ann.has_just("new", releases[4_999]), "that version takes over at once")

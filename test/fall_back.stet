@@ -1,8 +1,9 @@
 // Runs the built server with a full store, in which 2,000 feeds fall back to an older version.
 import exec
 import tasks
-import ./full_store { fill_the_store, kill_and_restart, start_small }
-import ./members { Member, author, check, feed, join, minus, newest }
+import ./helpers/full_store { fill_the_store, kill_and_restart, start_small }
+import ./helpers/members { Member, check, join }
+import ./helpers/terms { author, feed, minus, newest }
 
 fn all_have_just(curators: [Member], release: Str) -> Bool {
   curators.all(curator => every number in 0..100 { curator.has_just("{number}", release) })

@@ -1,9 +1,9 @@
 // Runs the built server with a full store, and an author who has to log in to withdraw a release.
 import exec
 import tasks
-import ./blame { any_of }
-import ./full_store { join_fillers, kill_and_restart, post_until_full, start_small }
-import ./members { author, check, feed, join, log_in }
+import ./helpers/full_store { join_fillers, kill_and_restart, post_until_full, start_small }
+import ./helpers/members { check, join, log_in }
+import ./helpers/terms { any_of, author, feed }
 
 // What takes most of the room, before posts take the rest.
 type Filling = posts | entries | definitions | corrections

@@ -1,8 +1,8 @@
 // Runs the built server with 40,000 withdrawals that a subscriber's feeds have nothing to do with.
 import exec
 import tasks
-import ./blame { any_of }
-import ./members { Member, author, check, join, newest, start }
+import ./helpers/members { Member, check, join, start }
+import ./helpers/terms { any_of, author, newest }
 
 fn check_inbox(sam: Member, release: Str, when: Str) {
   began = Clock.monotonic()

@@ -1,8 +1,9 @@
 // Runs the built server with little memory.
 import exec
 import tasks
-import ./full_store { fill_the_store, kill_and_restart, start_small }
-import ./members { Member, author, check, delay, feed, join, minus, start }
+import ./helpers/full_store { fill_the_store, kill_and_restart, start_small }
+import ./helpers/members { Member, check, join, start }
+import ./helpers/terms { author, delay, feed, minus }
 
 // The vandal's feeds have 64 stays for each of 5,000 releases, which would take gigabytes to save.
 fn withstand_hoarding() {

@@ -1,8 +1,9 @@
 // Runs the built server with a full store, against a member who tries to use up its reserve.
 import exec
 import tasks
-import ./full_store { fill_the_store, start_small }
-import ./members { author, check, join, minus }
+import ./helpers/full_store { fill_the_store, start_small }
+import ./helpers/members { check, join }
+import ./helpers/terms { author, minus }
 
 // Each pick that the vandal takes back would add an entry, so none can be passed on.
 fn main() {

@@ -3,7 +3,8 @@
 import exec
 import tasks
 import web
-import ./members { Member, author, check, join, start }
+import ./helpers/members { Member, check, join, start }
+import ./helpers/terms { author }
 
 const usual_cpu_limit = 250ms
 

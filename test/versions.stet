@@ -2,8 +2,8 @@
 import exec
 import json { Json }
 import tasks
-import ./blame { any_of }
-import ./members { Member, author, check, delay, feed, join, minus, newest, start }
+import ./helpers/members { Member, check, join, start }
+import ./helpers/terms { author, delay, feed, minus, newest, staggered }
 
 data Reason is Json { superseded_by: Text? }
 data FeedReason is Json { reason: Reason }
@@ -41,12 +41,9 @@ fn withstand_wide_definitions() {
   releases = tasks.map_index(4_999, max_tasks: 16, version => victim.post(version))
   source = author(victim.name)
   vandal.define("brief", newest(minus(source, delay(1, source))))
-  vandal.define("wide", newest(any_of(List.filled_by(49, number => delay(number + 1, source)))))
+  vandal.define("wide", newest(staggered(49, source)))
   vandal.define_doubling(source, 6)
-  vandal.define(
-    "long",
-    newest(any_of(List.filled_by(49, number => delay(number + 1, feed("vandal/6"))))),
-  )
+  vandal.define("long", newest(staggered(49, feed("vandal/6"))))
 
   bo.define("new", newest(`"picks"`))
   bo.pick_addon("new", victim)

@@ -3,8 +3,9 @@
 import exec
 import random
 import tasks
-import ./blame { any_of, check_refused, define_halving }
-import ./members { Member, author, check, delay, feed, join, start }
+import ./helpers/blame { check_refused, define_halving }
+import ./helpers/members { Member, check, join, start }
+import ./helpers/terms { any_of, author, delay, feed, staggered }
 
 type Kind = many_releases | only_together | slow_to_explain
 
@@ -24,7 +25,7 @@ fn build(kind: Kind, curator: Member, reader: Member) -> Url {
       define_halving(curator, "f", source, 18)
       curator.define("costly", feed("{own}/f18"))
       for number in 0..70 {
-        curator.define("{number}", staggered(feed("{own}/f14"), 12))
+        curator.define("{number}", staggered(12, feed("{own}/f14")))
         reader.subscribe(curator, "{number}")
       }
 
@@ -47,17 +48,13 @@ fn build(kind: Kind, curator: Member, reader: Member) -> Url {
   }
 }
 
-fn staggered(source: Str, count: Int) -> Text {
-  any_of(List.filled_by(count, number => delay(number + 1, source)))
-}
-
 // Makes a feed that looks far worse than it is: each of 40 levels reads the one before twice.
 fn define_decoy(curator: Member) -> Text {
   _ = curator.post(0)
   define_halving(curator, "f", author(curator.name), 8)
   var last = "f8"
   for level in 0..40 {
-    curator.define("{level}", staggered(feed("{curator.name}/{last}"), 2))
+    curator.define("{level}", staggered(2, feed("{curator.name}/{last}")))
     last = "{level}"
   }
 

@@ -1,6 +1,6 @@
 // How the scripts build feeds that take about a second to work out for 450 versions.
-import ./blame { any_of }
-import ./members { Member, author, check, delay, feed, minus, newest }
+import ./members { Member, check }
+import ./terms { any_of, author, delay, feed, minus, newest }
 
 // Makes Vic's feeds b0 to b3, which give each of this author's releases 64 stays between them, and
 // vic/short, which doesn't read them yet.

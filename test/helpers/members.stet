@@ -6,6 +6,7 @@ import exec
 import json { Json }
 import settings
 import web
+import ./terms { delay, feed, minus }
 
 data Login is Json { name: Text, password: Text }
 data Joined is Json { token: Text }
@@ -110,17 +111,6 @@ pub fn Member.inbox(self) -> List<Entry> {
     entries.extend(page.entries)
     from = page.next else return entries
   }
-}
-
-pub fn feed(id: Str) -> Text { json.object().put("feed", id).finish() }
-pub fn author(name: Str) -> Text { json.object().put("author", name).finish() }
-pub fn newest(of: Str) -> Text { "\{\"newest\":{of}}" }
-pub fn delay(seconds: Int, of: Str) -> Text { "\{\"delay\":\{\"seconds\":{seconds},\"of\":{of}}}" }
-
-pub fn tagged(tag: Str, of: Str) -> Text { "\{\"tagged\":\{\"tag\":\"{tag}\",\"of\":{of}}}" }
-
-pub fn minus(from: Str, without: Str) -> Text {
-  "\{\"minus\":\{\"from\":{from},\"without\":{without}}}"
 }
 
 // Makes the feeds "0" to `last`. Each cuts every stay in the one before in two.

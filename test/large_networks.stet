@@ -4,7 +4,8 @@ import exec
 import json { Json }
 import tasks
 import web
-import ./members { Member, author, check, feed, join, start }
+import ./helpers/members { Member, check, join, start }
+import ./helpers/terms { at_least, author, feed }
 
 data Why is Json { present: Bool, unexplained: List<Text> }
 data Refusal is Json { feeds: List<Text> }
@@ -26,8 +27,7 @@ fn fill_an_inbox(ann: Member, reader: Member) {
 
   check(one_more.status() == some(409), "a 5,001st release is refused")
 
-  votes = List.filled_by(99, number => feed("left/{number}")).join(",")
-  ann.define("wide", "\{\"at_least\":\{\"count\":99,\"of\":[{votes}]}}")
+  ann.define("wide", at_least(99, List.filled_by(99, number => feed("left/{number}"))))
   too_many = reader.api.send("/subscriptions/ann/wide", web.Request { method: "PUT" })
   check(too_many.status() == some(409), "a 201st subscription is refused")
 

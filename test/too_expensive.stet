@@ -1,7 +1,8 @@
 // Runs the built server with a feed that's far too expensive to read.
 import exec
-import ./blame { check_refused, define_halving }
-import ./members { author, check, feed, join, start }
+import ./helpers/blame { check_refused, define_halving }
+import ./helpers/members { check, join, start }
+import ./helpers/terms { author, feed }
 
 fn main() {
   server = start()

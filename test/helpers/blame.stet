@@ -1,7 +1,8 @@
 // How the scripts build feeds that are too expensive, and check who is blamed.
 import json { Json }
 import web
-import ./members { Member, check, delay, feed, minus }
+import ./members { Member, check }
+import ./terms { any_of, delay, feed, minus }
 
 data Refusal is Json { error: Text, feeds: List<Text> = [] }
 
@@ -15,8 +16,6 @@ pub fn check_refused(reader: Member, path: Url, blamed: Str) {
   Refusal { error, feeds } = json.decode<Refusal>(reply.body)
   check(error == "too_expensive" and feeds == [blamed], "{blamed} is blamed, and not {feeds}")
 }
-
-pub fn any_of(parts: [Text]) -> Text { "\{\"any_of\":[{parts.join(",")}]}" }
 
 // Makes the feeds `prefix` 0 to `last`. Each has twice as many stays as the one before.
 pub fn define_halving(curator: Member, prefix: Str, source: Str, last: Int) {

@@ -1,10 +1,11 @@
 // Runs the built server with a stranger's costly feeds over an author's releases.
-import exec
 import json { Json }
 import tasks
 import web
+import ./helpers/check { check }
 import ./helpers/heavy_feeds { define_stays, heavy_with, make_costly }
-import ./helpers/members { Entry, Member, check, join, start }
+import ./helpers/members { Entry, Member, join }
+import ./helpers/server { start }
 import ./helpers/terms { author, tagged }
 
 data Answer is Json { entries: List<Entry> = [], error: Text = "" }
@@ -54,5 +55,5 @@ fn main() {
   server = start()
   for versions in [450, 300, 400, 500, 600, 2_000] { post_and_correct(versions) }
   post_meanwhile()
-  check(exec.stop(server, :term, 20s) is :exited(0), "the server stops cleanly")
+  server.stop()
 }

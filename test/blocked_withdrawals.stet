@@ -1,10 +1,11 @@
 // Runs the built server with many strangers who keep making costly changes.
-import exec
 import json
 import tasks
 import web
+import ./helpers/check { check }
 import ./helpers/heavy_feeds { define_stays, heavy_with, make_costly }
-import ./helpers/members { Member, check, join, start }
+import ./helpers/members { Member, join }
+import ./helpers/server { start }
 import ./helpers/terms { any_of, author, delay, feed }
 
 fn check_prompt<E>(what: Str, act: fn() fails E) {
@@ -95,5 +96,5 @@ fn main() {
   strangers = List.filled_by(60, number => join("stranger{number}"))
   pick_for_heavy_feeds(strangers)
   change_a_dense_network(strangers)
-  check(exec.stop(server, :term, 20s) is :exited(0), "the server stops cleanly")
+  server.stop()
 }

@@ -1,9 +1,10 @@
 // Runs the built server with corrections that concern thousands of feeds or versions, and with a
 // full store.
-import exec
 import tasks
-import ./helpers/full_store { fill_the_store, kill_and_restart, start_small }
-import ./helpers/members { Member, check, join, start }
+import ./helpers/check { check }
+import ./helpers/full_store { fill_the_store }
+import ./helpers/members { Member, join }
+import ./helpers/server { start, start_small }
 import ./helpers/terms { author, newest, staggered, tagged }
 
 // The longest list of tags, which has none in common with another round's.
@@ -14,7 +15,7 @@ fn all_have(curators: [Member], entries: Int) -> Bool {
 }
 
 fn reach_2000_feeds_and_fill_the_store() {
-  server = start_small("filtered")
+  var server = start_small("filtered")
   ed = join("ed")
   (release, other) = (ed.post(1), ed.post(2))
   curators = List.filled_by(20, number => join("curator{number}"))
@@ -27,7 +28,7 @@ fn reach_2000_feeds_and_fill_the_store() {
 
   check(all_have(curators, 0), "no feed has it before it has the tag")
   check(ed.correct(release, longest(20)) == 200, "it's corrected a 20th time")
-  restarted = kill_and_restart(server, "filtered")
+  server.kill_and_restart()
   check(all_have(curators, 1), "every feed has it, though the server was killed at once")
 
   fill_the_store()
@@ -36,7 +37,7 @@ fn reach_2000_feeds_and_fill_the_store() {
   check(all_have(curators, 1), "neither changed a feed")
   ed.withdraw(release)
   check(all_have(curators, 0), "a release with 20 corrections can still be withdrawn")
-  check(exec.stop(restarted, :term, 20s) is :exited(0), "the server stops cleanly")
+  server.stop()
 }
 
 // The vandal's feed can't be worked out in one change, and has to be for each correction.
@@ -56,7 +57,7 @@ fn choose_among_5000_versions() {
   check(ann.has_just("new", releases[4_999]), "that version takes over at once")
   check(ed.correct(releases[4_999], []) == 200, "the author can still drop a tag")
   check(ann.has_just("new", releases[4_998]), "the older version is back at once")
-  check(exec.stop(server, :term, 20s) is :exited(0), "the server stops cleanly")
+  server.stop()
 }
 
 fn main() {

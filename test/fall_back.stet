@@ -1,8 +1,9 @@
 // Runs the built server with a full store, in which 2,000 feeds fall back to an older version.
-import exec
 import tasks
-import ./helpers/full_store { fill_the_store, kill_and_restart, start_small }
-import ./helpers/members { Member, check, join }
+import ./helpers/check { check }
+import ./helpers/full_store { fill_the_store }
+import ./helpers/members { Member, join }
+import ./helpers/server { start_small }
 import ./helpers/terms { author, feed, minus, newest }
 
 fn all_have_just(curators: [Member], release: Str) -> Bool {
@@ -10,7 +11,7 @@ fn all_have_just(curators: [Member], release: Str) -> Bool {
 }
 
 fn main() {
-  server = start_small("newest")
+  var server = start_small("newest")
   (ed, bo, di) = (join("ed"), join("bo"), join("di"))
   (first, second) = (ed.post(1), ed.post(2))
   curators = List.filled_by(20, number => join("curator{number}"))
@@ -31,7 +32,7 @@ fn main() {
   di.take_back_addon("picks", ed)
   check(bo.has_just("rest", first), "taking that back lets it in at once")
 
-  restarted = kill_and_restart(server, "newest")
+  server.kill_and_restart()
   check(all_have_just(curators, first) and bo.has_just("rest", first), "that's so after a kill")
-  check(exec.stop(restarted, :term, 20s) is :exited(0), "the server stops cleanly")
+  server.stop()
 }

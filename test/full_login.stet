@@ -1,8 +1,8 @@
 // Runs the built server with a full store, and an author who has to log in to withdraw a release.
-import exec
 import tasks
-import ./helpers/full_store { join_fillers, kill_and_restart, post_until_full, start_small }
-import ./helpers/members { check, join, log_in }
+import ./helpers/full_store { join_fillers, post_until_full }
+import ./helpers/members { join, log_in }
+import ./helpers/server { start_small }
 import ./helpers/terms { any_of, author, feed }
 
 // What takes most of the room, before posts take the rest.
@@ -47,7 +47,7 @@ fn fill(filling: Filling) {
 }
 
 fn log_in_when_full(data: Setting, memory: Setting, filling: Filling) {
-  server = start_small(data, memory)
+  var server = start_small(data, memory)
   ed = join("ed")
   release = ed.post(1)
   ed.log_out()
@@ -56,9 +56,9 @@ fn log_in_when_full(data: Setting, memory: Setting, filling: Filling) {
   fill(filling)
   post_until_full(fillers)
   log_in("ed").withdraw(release)
-  restarted = kill_and_restart(server, data, memory)
+  server.kill_and_restart()
   _ = log_in("ed")
-  check(exec.stop(restarted, :term, 20s) is :exited(0), "the server stops cleanly")
+  server.stop()
 }
 
 fn main() {

@@ -1,10 +1,11 @@
 // Runs the built server on real sockets and files, with networks that are large or badly shaped.
 // Tests of behavior, races and failures are in src/.
-import exec
 import json { Json }
 import tasks
 import web
-import ./helpers/members { Member, check, join, start }
+import ./helpers/check { check }
+import ./helpers/members { Member, join }
+import ./helpers/server { start }
 import ./helpers/terms { at_least, author, feed }
 
 data Why is Json { present: Bool, unexplained: List<Text> }
@@ -80,8 +81,7 @@ fn main() {
   fill_an_inbox(ann, reader)
 
   // The kill is likely to come while the feeds are still being built in the background.
-  _ = exec.stop(server, :kill, 0s)
-  server = start()
+  server.kill_and_restart()
   inbox = reader.inbox()
   check(
     inbox.size == 4_999 and Set.of(inbox.map(entry => copy entry.release.id)).size == 4_999,
@@ -91,5 +91,5 @@ fn main() {
 
   pass_down_a_chain()
   withstand_doubling()
-  check(exec.stop(server, :term, 20s) is :exited(0), "the server stops cleanly")
+  server.stop()
 }

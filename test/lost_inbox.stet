@@ -1,7 +1,8 @@
 // Runs the built server with 40,000 withdrawals that a subscriber's feeds have nothing to do with.
-import exec
 import tasks
-import ./helpers/members { Member, check, join, start }
+import ./helpers/check { check }
+import ./helpers/members { Member, join }
+import ./helpers/server { start }
 import ./helpers/terms { any_of, author, newest }
 
 fn check_inbox(sam: Member, release: Str, when: Str) {
@@ -30,10 +31,9 @@ fn main() {
   tasks.each_index(junk.size, max_tasks: 64, at => strangers[at % 8].withdraw(junk[at]))
   check_inbox(sam, release, "straight afterwards")
 
-  _ = exec.stop(server, :kill, 0s)
-  server = start()
+  server.kill_and_restart()
   check_inbox(sam, release, "after a kill")
   ed.withdraw(ed.post(2))
   check_inbox(sam, release, "once rails 2 is withdrawn")
-  check(exec.stop(server, :term, 20s) is :exited(0), "the server stops cleanly")
+  server.stop()
 }

@@ -1,17 +1,14 @@
 // Runs the built server with little memory.
-import exec
 import tasks
-import ./helpers/full_store { fill_the_store, kill_and_restart, start_small }
-import ./helpers/members { Member, check, join, start }
+import ./helpers/check { check }
+import ./helpers/full_store { fill_the_store }
+import ./helpers/members { Member, join }
+import ./helpers/server { start_small }
 import ./helpers/terms { author, delay, feed, minus }
 
 // The vandal's feeds have 64 stays for each of 5,000 releases, which would take gigabytes to save.
 fn withstand_hoarding() {
-  server = start([
-    exec.EnvVar { name: "STET_MEMORY", value: "512M" },
-    exec.EnvVar { name: "DATA", value: "small" },
-  ])
-
+  server = start_small("small", "512M")
   (victim, vandal) = (join("victim"), join("vandal"))
   _ = tasks.map_index(4_999, max_tasks: 16, version => victim.post(version))
   vandal.define_doubling(author(victim.name), 6)
@@ -21,7 +18,7 @@ fn withstand_hoarding() {
   release = victim.post(5_000)
   join("newcomer").define("all", author(victim.name))
   check(vandal.entries("99")[0].release.id == release, "the vandal's last feed is up to date")
-  check(exec.stop(server, :term, 20s) is :exited(0), "the server stops cleanly")
+  server.stop()
 }
 
 // Taking back this pick adds an entry to each of Bo's feeds.
@@ -41,7 +38,7 @@ fn take_out_when_full() {
   check(bo.entries("0").size == 1, "a pick can still be taken back")
   ann.withdraw(release)
   check(bo.entries("0").is_empty(), "a release can still be withdrawn")
-  check(exec.stop(server, :term, 20s) is :exited(0), "the server stops cleanly")
+  server.stop()
 }
 
 fn all_have(curator: Member, feeds: Int, entries: Int) -> Bool {
@@ -49,7 +46,7 @@ fn all_have(curator: Member, feeds: Int, entries: Int) -> Bool {
 }
 
 fn withdraw_from_2000_feeds() {
-  server = start_small("followed")
+  var server = start_small("followed")
   ann = join("ann")
   release = ann.post(1)
   curators = List.filled_by(20, number => join("curator{number}"))
@@ -62,13 +59,13 @@ fn withdraw_from_2000_feeds() {
   check(curators.all(curator => all_have(curator, 100, 1)), "every feed has the release")
   ann.withdraw(release)
   check(curators.all(curator => all_have(curator, 100, 0)), "every feed is empty at once")
-  restarted = kill_and_restart(server, "followed")
+  server.kill_and_restart()
   check(curators.all(curator => all_have(curator, 100, 0)), "they're empty after a kill")
-  check(exec.stop(restarted, :term, 20s) is :exited(0), "the server stops cleanly")
+  server.stop()
 }
 
 fn take_back_what_50_feeds_subtract() {
-  server = start_small("subtracted")
+  var server = start_small("subtracted")
   (ann, bo, di) = (join("ann"), join("bo"), join("di"))
   release = ann.post(1)
   _ = ann.post(2)
@@ -82,9 +79,9 @@ fn take_back_what_50_feeds_subtract() {
   check(all_have(bo, 50, 1), "the pick keeps the release out")
   di.take_back("blocked", release)
   check(all_have(bo, 50, 2), "every feed has both releases at once")
-  restarted = kill_and_restart(server, "subtracted")
+  server.kill_and_restart()
   check(all_have(bo, 50, 2), "they have both after a kill")
-  check(exec.stop(restarted, :term, 20s) is :exited(0), "the server stops cleanly")
+  server.stop()
 }
 
 fn main() {

@@ -1,8 +1,9 @@
 // Runs the built server with a full store, against a member who tries to use up its reserve.
-import exec
 import tasks
-import ./helpers/full_store { fill_the_store, start_small }
-import ./helpers/members { check, join }
+import ./helpers/check { check }
+import ./helpers/full_store { fill_the_store }
+import ./helpers/members { join }
+import ./helpers/server { start_small }
 import ./helpers/terms { author, minus }
 
 // Each pick that the vandal takes back would add an entry, so none can be passed on.
@@ -26,5 +27,5 @@ fn main() {
   _ = tasks.map(picks, max_tasks: 3, ((name, id)) => vandal.take_back(name, id))
   bo.take_back("rest", own)
   check(bo.entries("rest").map(entry => copy entry.release.id) == [own], "Bo's feed shows it")
-  check(exec.stop(server, :term, 20s) is :exited(0), "the server stops cleanly")
+  server.stop()
 }

@@ -1,10 +1,10 @@
 // Runs the built server with each kind of feed that costs too much, among others that are harmless.
 // The costly one has to be blamed, wherever it comes among the subscriptions.
-import exec
 import random
 import tasks
 import ./helpers/blame { check_refused, define_halving }
-import ./helpers/members { Member, check, join, start }
+import ./helpers/members { Member, join }
+import ./helpers/server { start }
 import ./helpers/terms { any_of, author, delay, feed, staggered }
 
 type Kind = many_releases | only_together | slow_to_explain
@@ -84,5 +84,5 @@ fn main() {
     check_refused(reader, path, last)
   }
 
-  check(exec.stop(server, :term, 20s) is :exited(0), "the server stops cleanly")
+  server.stop()
 }

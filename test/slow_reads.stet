@@ -1,9 +1,10 @@
 // Runs the built server with reads that take about as long as the library's usual limit on CPU
 // time. Those have to be answered, just as quicker and slower ones are.
-import exec
 import tasks
 import web
-import ./helpers/members { Member, check, join, start }
+import ./helpers/check { check }
+import ./helpers/members { Member, join }
+import ./helpers/server { start }
 import ./helpers/terms { author }
 
 const usual_cpu_limit = 250ms
@@ -50,5 +51,5 @@ fn main() {
     }
   }
 
-  check(exec.stop(server, :term, 20s) is :exited(0), "the server stops cleanly")
+  server.stop()
 }

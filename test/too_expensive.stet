@@ -1,7 +1,8 @@
 // Runs the built server with a feed that's far too expensive to read.
-import exec
 import ./helpers/blame { check_refused, define_halving }
-import ./helpers/members { check, join, start }
+import ./helpers/check { check }
+import ./helpers/members { join }
+import ./helpers/server { start }
 import ./helpers/terms { author, feed }
 
 fn main() {
@@ -22,5 +23,5 @@ fn main() {
   sam.unsubscribe(eve, "top")
   [entry] = sam.inbox() else panic("expected that the inbox has one release")
   check(entry.release.id == release and entry.supplied_by == ["ann/all"], "ann/all supplies it")
-  check(exec.stop(server, :term, 20s) is :exited(0), "the server stops cleanly")
+  server.stop()
 }

@@ -1,8 +1,9 @@
 // Runs the built server with add-ons that have thousands of versions.
-import exec
 import json { Json }
 import tasks
-import ./helpers/members { Member, check, join, start }
+import ./helpers/check { check }
+import ./helpers/members { Member, join }
+import ./helpers/server { start }
 import ./helpers/terms { author, delay, feed, minus, newest, staggered }
 
 data Reason is Json { superseded_by: Text? }
@@ -60,5 +61,5 @@ fn main() {
   follow_the_newest(1_000)
   follow_the_newest(4_999)
   withstand_wide_definitions()
-  check(exec.stop(server, :term, 20s) is :exited(0), "the server stops cleanly")
+  server.stop()
 }

@@ -1,7 +1,8 @@
 // How the scripts build feeds that are too expensive, and check who is blamed.
 import json { Json }
 import web
-import ./members { Member, check }
+import ./check { check }
+import ./members { Member }
 import ./terms { any_of, delay, feed, minus }
 
 data Refusal is Json { error: Text, feeds: List<Text> = [] }

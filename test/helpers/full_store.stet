@@ -1,21 +1,9 @@
-// How the scripts start a server with a small store, and fill it.
-import exec
+// Fills the store of a server that has little memory.
 import json
 import tasks
 import web
-import ./members { Member, check, join, start }
-
-pub fn start_small(data: Setting, memory: Setting = "64M") -> exec.Child {
-  start([
-    exec.EnvVar { name: "STET_MEMORY", value: memory },
-    exec.EnvVar { name: "DATA", value: data },
-  ])
-}
-
-pub fn kill_and_restart(server: exec.Child, data: Setting, memory: Setting = "64M") -> exec.Child {
-  _ = exec.stop(server, :kill, 0s)
-  start_small(data, memory)
-}
+import ./check { check }
+import ./members { Member, join }
 
 // Returns false if there's no room for it.
 fn try_post(member: Member, version: Int) -> Bool {

@@ -1,5 +1,6 @@
 // How the scripts build feeds that take about a second to work out for 450 versions.
-import ./members { Member, check }
+import ./check { check }
+import ./members { Member }
 import ./terms { any_of, author, delay, feed, minus, newest }
 
 // Makes Vic's feeds b0 to b3, which give each of this author's releases 64 stays between them, and

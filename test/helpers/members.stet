@@ -1,11 +1,8 @@
-// How the scripts start the built server, and call it as its members.
-//
-// A script starts in an empty folder, with the program's path in PROGRAM, a free port in PORT, and
-// its address in URL.
-import exec
+// Calls the built server as its members.
 import json { Json }
 import settings
 import web
+import ./check { check }
 import ./terms { delay, feed, minus }
 
 data Login is Json { name: Text, password: Text }
@@ -15,19 +12,6 @@ pub data Entry is Json { release: Release, supplied_by: List<Text> }
 data Page is Json { entries: List<Entry>, next: Text? }
 
 pub data Member { name: Text, api: web.Client }
-
-pub fn check(holds: Bool, what: Str) {
-  if not holds { panic("expected that {what}") }
-}
-
-// Starts the server, and waits until it says that it's ready.
-pub fn start(take variables: List<exec.EnvVar> = []) -> exec.Child {
-  program = settings.program("PROGRAM") else panic("PROGRAM isn't set")
-  options = exec.Start { output: :pipe, settings: variables, overrides: exec.any_environment() }
-  :started(server) = exec.start(program, options) else panic("the server didn't start")
-  check(Exec.stream(server, :output)?.next() is not none, "the server starts")
-  server
-}
 
 pub fn join(name: Str) -> Member { sign_in("/join", name) }
 pub fn log_in(name: Str) -> Member { sign_in("/login", name) }

@@ -2,41 +2,33 @@
 // full store.
 import tasks
 import ./helpers/check { check }
-import ./helpers/full_store { fill_the_store }
-import ./helpers/members { Member, join }
+import ./helpers/full_store { fill_the_store, longest_tags }
+import ./helpers/many_feeds { define_2000_feeds }
+import ./helpers/members { join }
 import ./helpers/server { start, start_small }
 import ./helpers/terms { author, newest, staggered, tagged }
-
-// The longest list of tags, which has none in common with another round's.
-fn longest(round: Int) -> List<Text> { List.filled_by(10, at => "{round}-{at}-".pad_end(40, 'x')) }
-
-fn all_have(curators: [Member], entries: Int) -> Bool {
-  curators.all(curator => every number in 0..100 { curator.entries("{number}").size == entries })
-}
 
 fn reach_2000_feeds_and_fill_the_store() {
   var server = start_small("filtered")
   ed = join("ed")
   (release, other) = (ed.post(1), ed.post(2))
-  curators = List.filled_by(20, number => join("curator{number}"))
-  rule = tagged(longest(20)[0], author("ed"))
-  _ = tasks.map(curators, curator => for number in 0..100 { curator.define("{number}", rule) })
+  feeds = define_2000_feeds(tagged(longest_tags(20)[0], author("ed")))
 
   for round in 1..20 {
-    check(ed.correct(release, longest(round)) == 200, "it's corrected")
+    check(ed.correct(release, longest_tags(round)) == 200, "it's corrected")
   }
 
-  check(all_have(curators, 0), "no feed has it before it has the tag")
-  check(ed.correct(release, longest(20)) == 200, "it's corrected a 20th time")
+  check(feeds.all_have([]), "no feed has it before it has the tag")
+  check(ed.correct(release, longest_tags(20)) == 200, "it's corrected a 20th time")
   server.kill_and_restart()
-  check(all_have(curators, 1), "every feed has it, though the server was killed at once")
+  check(feeds.all_have([release]), "every feed has it, though the server was killed at once")
 
   fill_the_store()
-  check(ed.correct(other, longest(20)) == 507, "a full store has no room for a correction")
-  check(ed.correct(release, longest(20)) == 200, "the same list needs no room")
-  check(all_have(curators, 1), "neither changed a feed")
+  check(ed.correct(other, longest_tags(20)) == 507, "a full store has no room for a correction")
+  check(ed.correct(release, longest_tags(20)) == 200, "the same list needs no room")
+  check(feeds.all_have([release]), "neither changed a feed")
   ed.withdraw(release)
-  check(all_have(curators, 0), "a release with 20 corrections can still be withdrawn")
+  check(feeds.all_have([]), "a release with 20 corrections can still be withdrawn")
   server.stop()
 }
 

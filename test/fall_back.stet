@@ -1,38 +1,30 @@
 // Runs the built server with a full store, in which 2,000 feeds fall back to an older version.
-import tasks
 import ./helpers/check { check }
 import ./helpers/full_store { fill_the_store }
-import ./helpers/members { Member, join }
+import ./helpers/many_feeds { define_2000_feeds }
+import ./helpers/members { join }
 import ./helpers/server { start_small }
 import ./helpers/terms { author, feed, minus, newest }
-
-fn all_have_just(curators: [Member], release: Str) -> Bool {
-  curators.all(curator => every number in 0..100 { curator.has_just("{number}", release) })
-}
 
 fn main() {
   var server = start_small("newest")
   (ed, bo, di) = (join("ed"), join("bo"), join("di"))
   (first, second) = (ed.post(1), ed.post(2))
-  curators = List.filled_by(20, number => join("curator{number}"))
-  _ = tasks.map(
-    curators,
-    curator => for number in 0..100 { curator.define("{number}", newest(author("ed"))) },
-  )
+  feeds = define_2000_feeds(newest(author("ed")))
 
   di.define("picks", `"picks"`)
   di.pick_addon("picks", ed)
   bo.define("rest", minus(author("ed"), feed("di/picks")))
 
   fill_the_store()
-  check(all_have_just(curators, second), "every feed has version 2")
+  check(feeds.all_have([second]), "every feed has version 2")
   ed.withdraw(second)
-  check(all_have_just(curators, first), "every feed has version 1 at once")
+  check(feeds.all_have([first]), "every feed has version 1 at once")
   check(bo.entries("rest").is_empty(), "the add-on's pick keeps it out")
   di.take_back_addon("picks", ed)
   check(bo.has_just("rest", first), "taking that back lets it in at once")
 
   server.kill_and_restart()
-  check(all_have_just(curators, first) and bo.has_just("rest", first), "that's so after a kill")
+  check(feeds.all_have([first]) and bo.has_just("rest", first), "that's so after a kill")
   server.stop()
 }

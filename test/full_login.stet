@@ -1,6 +1,6 @@
 // Runs the built server with a full store, and an author who has to log in to withdraw a release.
 import tasks
-import ./helpers/full_store { join_fillers, post_until_full }
+import ./helpers/full_store { join_fillers, longest_tags, post_until_full }
 import ./helpers/members { join, log_in }
 import ./helpers/server { start_small }
 import ./helpers/terms { any_of, author, feed }
@@ -38,8 +38,7 @@ fn fill(filling: Filling) {
         releases,
         max_tasks: 16,
         release => for round in 0..20 {
-          tags = List.filled_by(10, at => "{round}-{at}-".pad_end(40, 'x'))
-          if vandal.correct(release, tags) != 200 { break }
+          if vandal.correct(release, longest_tags(round)) != 200 { break }
         },
       )
     }

@@ -2,7 +2,8 @@
 import tasks
 import ./helpers/check { check }
 import ./helpers/full_store { fill_the_store }
-import ./helpers/members { Member, join }
+import ./helpers/many_feeds { define_2000_feeds, define_many }
+import ./helpers/members { join }
 import ./helpers/server { start_small }
 import ./helpers/terms { author, delay, feed, minus }
 
@@ -41,46 +42,35 @@ fn take_out_when_full() {
   server.stop()
 }
 
-fn all_have(curator: Member, feeds: Int, entries: Int) -> Bool {
-  every number in 0..feeds { curator.entries("{number}").size == entries }
-}
-
 fn withdraw_from_2000_feeds() {
   var server = start_small("followed")
   ann = join("ann")
   release = ann.post(1)
-  curators = List.filled_by(20, number => join("curator{number}"))
-  _ = tasks.map(
-    curators,
-    curator => for number in 0..100 { curator.define("{number}", author("ann")) },
-  )
+  feeds = define_2000_feeds(author("ann"))
 
   fill_the_store()
-  check(curators.all(curator => all_have(curator, 100, 1)), "every feed has the release")
+  check(feeds.all_have([release]), "every feed has the release")
   ann.withdraw(release)
-  check(curators.all(curator => all_have(curator, 100, 0)), "every feed is empty at once")
+  check(feeds.all_have([]), "every feed is empty at once")
   server.kill_and_restart()
-  check(curators.all(curator => all_have(curator, 100, 0)), "they're empty after a kill")
+  check(feeds.all_have([]), "they're empty after a kill")
   server.stop()
 }
 
 fn take_back_what_50_feeds_subtract() {
   var server = start_small("subtracted")
   (ann, bo, di) = (join("ann"), join("bo"), join("di"))
-  release = ann.post(1)
-  _ = ann.post(2)
+  (release, other) = (ann.post(1), ann.post(2))
   di.define("blocked", `"picks"`)
   di.pick("blocked", release)
-  for number in 0..50 {
-    bo.define("{number}", minus(author("ann"), feed("di/blocked")))
-  }
+  feeds = define_many([bo], 50, minus(author("ann"), feed("di/blocked")))
 
   fill_the_store()
-  check(all_have(bo, 50, 1), "the pick keeps the release out")
+  check(feeds.all_have([other]), "the pick keeps the release out")
   di.take_back("blocked", release)
-  check(all_have(bo, 50, 2), "every feed has both releases at once")
+  check(feeds.all_have([release, other]), "every feed has both releases at once")
   server.kill_and_restart()
-  check(all_have(bo, 50, 2), "they have both after a kill")
+  check(feeds.all_have([release, other]), "they have both after a kill")
   server.stop()
 }
 

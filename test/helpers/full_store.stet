@@ -5,6 +5,11 @@ import web
 import ./check { check }
 import ./members { Member, join }
 
+// The longest list of tags, which has none in common with another round's.
+pub fn longest_tags(round: Int) -> List<Text> {
+  List.filled_by(10, at => "{round}-{at}-".pad_end(40, 'x'))
+}
+
 // Returns false if there's no room for it.
 fn try_post(member: Member, version: Int) -> Bool {
   body =

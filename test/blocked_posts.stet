@@ -3,7 +3,7 @@ import json { Json }
 import tasks
 import web
 import ./helpers/check { check }
-import ./helpers/heavy_feeds { define_stays, heavy_with, make_costly }
+import ./helpers/costly_feeds { define_stays, heavy_with, make_costly }
 import ./helpers/members { Entry, Member, join }
 import ./helpers/server { start }
 import ./helpers/terms { author, tagged }

@@ -1,5 +1,6 @@
 // Runs the built server with a full store, and an author who has to log in to withdraw a release.
 import tasks
+import ./helpers/costly_feeds { define_doubling }
 import ./helpers/full_store { join_fillers, longest_tags, post_until_full }
 import ./helpers/members { join, log_in }
 import ./helpers/server { start_small }
@@ -15,9 +16,9 @@ fn fill(filling: Filling) {
     :posts => {}
     :entries => {
       // The background saves 64 stays of each of these for every feed.
-      vandal.define_doubling(author("vandal"), 6)
+      define_doubling(vandal, author("vandal"), 6)
       _ = tasks.map_index(100, max_tasks: 16, version => vandal.post(version))
-      for number in 7..100 { _ = vandal.try_define("{number}", feed("vandal/6")) }
+      for number in 7..100 { _ = vandal.try_define("{number}", feed("vandal/f6")) }
     }
     :definitions => {
       long = join("l".repeat(40))

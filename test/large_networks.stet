@@ -4,6 +4,7 @@ import json { Json }
 import tasks
 import web
 import ./helpers/check { check }
+import ./helpers/costly_feeds { define_doubling }
 import ./helpers/members { Member, join }
 import ./helpers/server { start }
 import ./helpers/terms { at_least, author, feed }
@@ -66,13 +67,13 @@ fn pass_down_a_chain() {
 fn withstand_doubling() {
   (victim, vandal) = (join("victim"), join("vandal"))
   victim.define("all", author(victim.name))
-  vandal.define_doubling(feed("victim/all"), 22)
+  define_doubling(vandal, feed("victim/all"), 22)
 
   release = victim.post(1)
   check(victim.entries("all").size == 1, "the author can still post")
-  check(vandal.entries("12").size == 1, "a timeline that's too long to save is still read")
+  check(vandal.entries("f12").size == 1, "a timeline that's too long to save is still read")
   victim.withdraw(release)
-  check(vandal.entries("22").is_empty(), "the author can still withdraw")
+  check(vandal.entries("f22").is_empty(), "the author can still withdraw")
 }
 
 fn main() {

@@ -1,6 +1,7 @@
 // Runs the built server with little memory.
 import tasks
 import ./helpers/check { check }
+import ./helpers/costly_feeds { define_doubling }
 import ./helpers/full_store { fill_the_store }
 import ./helpers/many_feeds { define_2000_feeds, define_many }
 import ./helpers/members { join }
@@ -12,8 +13,8 @@ fn withstand_hoarding() {
   server = start_small("small", "512M")
   (victim, vandal) = (join("victim"), join("vandal"))
   _ = tasks.map_index(4_999, max_tasks: 16, version => victim.post(version))
-  vandal.define_doubling(author(victim.name), 6)
-  for number in 7..100 { _ = vandal.try_define("{number}", feed("vandal/6")) }
+  define_doubling(vandal, author(victim.name), 6)
+  for number in 7..100 { _ = vandal.try_define("{number}", feed("vandal/f6")) }
   _ = tasks.sleep(8s)  // for the background work
 
   release = victim.post(5_000)

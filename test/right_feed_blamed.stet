@@ -2,7 +2,8 @@
 // The costly one has to be blamed, wherever it comes among the subscriptions.
 import random
 import tasks
-import ./helpers/blame { check_refused, define_halving }
+import ./helpers/blame { check_refused }
+import ./helpers/costly_feeds { define_doubling }
 import ./helpers/members { Member, join }
 import ./helpers/server { start }
 import ./helpers/terms { any_of, author, delay, feed, staggered }
@@ -17,12 +18,12 @@ fn build(kind: Kind, curator: Member, reader: Member) -> Url {
   match kind {
     :many_releases => {
       _ = tasks.map_index(2_000, max_tasks: 16, version => curator.post(version + 1))
-      define_halving(curator, "f", source, 13)
+      define_doubling(curator, source, 13)
       curator.define("costly", feed("{own}/f13"))
       "/inbox"
     }
     :only_together => {
-      define_halving(curator, "f", source, 18)
+      define_doubling(curator, source, 18)
       curator.define("costly", feed("{own}/f18"))
       for number in 0..70 {
         curator.define("{number}", staggered(12, feed("{own}/f14")))
@@ -34,7 +35,7 @@ fn build(kind: Kind, curator: Member, reader: Member) -> Url {
     :slow_to_explain => {
       // These have few enough stays to be saved.
       helper = join("helper")
-      define_halving(helper, "f", source, 6)
+      define_doubling(helper, source, 6)
       for number in 0..84 {
         helper.define("{number}", delay(number + 1, feed("helper/f6")))
       }
@@ -51,7 +52,7 @@ fn build(kind: Kind, curator: Member, reader: Member) -> Url {
 // Makes a feed that looks far worse than it is: each of 40 levels reads the one before twice.
 fn define_decoy(curator: Member) -> Text {
   _ = curator.post(0)
-  define_halving(curator, "f", author(curator.name), 8)
+  define_doubling(curator, author(curator.name), 8)
   var last = "f8"
   for level in 0..40 {
     curator.define("{level}", staggered(2, feed("{curator.name}/{last}")))

@@ -3,6 +3,7 @@
 import tasks
 import web
 import ./helpers/check { check }
+import ./helpers/costly_feeds { define_doubling }
 import ./helpers/members { Member, join }
 import ./helpers/server { start }
 import ./helpers/terms { author }
@@ -36,8 +37,8 @@ fn main() {
   fill_a_page(reader)
 
   // This feed is too long to save, so each of Bo's releases makes every read a little slower.
-  bo.define_doubling(author(bo.name), 12)
-  reader.subscribe(bo, "12")
+  define_doubling(bo, author(bo.name), 12)
+  reader.subscribe(bo, "f12")
 
   // Bo posts and withdraws so as to keep the reads near the limit, however fast the machine is.
   var releases = List<Text>(), version = 0, slower_reads = 0

@@ -1,6 +1,7 @@
 // Runs the built server with a feed that's far too expensive to read.
-import ./helpers/blame { check_refused, define_halving }
+import ./helpers/blame { check_refused }
 import ./helpers/check { check }
+import ./helpers/costly_feeds { define_doubling }
 import ./helpers/members { join }
 import ./helpers/server { start }
 import ./helpers/terms { author, feed }
@@ -10,7 +11,7 @@ fn main() {
   (ann, eve, sam) = (join("ann"), join("eve"), join("sam"))
   release = ann.post(1)
   ann.define("all", author("ann"))
-  define_halving(eve, "f", author("ann"), 24)
+  define_doubling(eve, author("ann"), 24)
   eve.define("top", feed("eve/f24"))
   sam.subscribe(ann, "all")
   sam.subscribe(eve, "top")

@@ -2,6 +2,7 @@
 import json { Json }
 import tasks
 import ./helpers/check { check }
+import ./helpers/costly_feeds { define_doubling }
 import ./helpers/members { Member, join }
 import ./helpers/server { start }
 import ./helpers/terms { author, delay, feed, minus, newest, staggered }
@@ -43,8 +44,8 @@ fn withstand_wide_definitions() {
   source = author(victim.name)
   vandal.define("brief", newest(minus(source, delay(1, source))))
   vandal.define("wide", newest(staggered(49, source)))
-  vandal.define_doubling(source, 6)
-  vandal.define("long", newest(staggered(49, feed("vandal/6"))))
+  define_doubling(vandal, source, 6)
+  vandal.define("long", newest(staggered(49, feed("vandal/f6"))))
 
   bo.define("new", newest(`"picks"`))
   bo.pick_addon("new", victim)

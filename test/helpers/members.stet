@@ -3,7 +3,6 @@ import json { Json }
 import settings
 import web
 import ./check { check }
-import ./terms { delay, feed, minus }
 
 data Login is Json { name: Text, password: Text }
 data Joined is Json { token: Text }
@@ -94,14 +93,5 @@ pub fn Member.inbox(self) -> List<Entry> {
     page = @api.get_json<Page>("/inbox?limit=200&from={from}")
     entries.extend(page.entries)
     from = page.next else return entries
-  }
-}
-
-// Makes the feeds "0" to `last`. Each cuts every stay in the one before in two.
-pub fn Member.define_doubling(self, source: Str, last: Int) {
-  @define("0", minus(source, delay(1 << 24, source)))
-  for level in 1..=last {
-    (before, half) = (feed("{@name}/{level - 1}"), (1 << (24 - level)) - 1)
-    @define("{level}", minus(before, minus(delay(half, before), delay(half + 1, before))))
   }
 }

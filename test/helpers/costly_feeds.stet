@@ -1,7 +1,19 @@
-// How the scripts build feeds that take about a second to work out for 450 versions.
+// Builds feeds that are costly to work out.
 import ./check { check }
 import ./members { Member }
 import ./terms { any_of, author, delay, feed, minus, newest }
+
+// Makes the feeds f0, f1 and so on, up to `last`. Each gives a release twice as many stays as the
+// one before.
+pub fn define_doubling(curator: Member, source: Str, last: Int) {
+  curator.define("f0", minus(source, delay(1 << 24, source)))
+  for level in 1..=last {
+    (inside, seconds) = (feed("{curator.name}/f{level - 1}"), 1 << (24 - level))
+    outside = minus(source, inside)
+    halves = [minus(inside, delay(seconds, inside)), minus(outside, delay(seconds, outside))]
+    curator.define("f{level}", any_of(halves))
+  }
+}
 
 // Makes Vic's feeds b0 to b3, which give each of this author's releases 64 stays between them, and
 // vic/short, which doesn't read them yet.
@@ -25,7 +37,8 @@ pub fn heavy_with(vic: Member, part: Str) -> Text {
   any_of([Text(part)] + List.filled(7, nested))
 }
 
-// Has vic/short read those stays, which makes each heavy feed costly.
+// Has vic/short read those stays, so that each heavy feed takes about a second to work out for
+// 450 versions.
 pub fn make_costly(vic: Member) {
   rule = newest(any_of(List.filled_by(4, number => feed("{vic.name}/b{number}"))))
   check(vic.try_define("short", rule).status == 200, "vic/short is redefined")

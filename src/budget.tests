@@ -1,8 +1,8 @@
 // However feeds are built, a change takes no more than a fixed multiple of its budget. These tests
 // count the steps that it really takes, and not the effort that it thinks it has spent.
 import random
-import runtime
 import ./definition { Definition, Delay, Minus, Tagged }
+import ./helpers { steps }
 import ./model { feed_id }
 import ./picks
 import ./propagation { Budget }
@@ -66,8 +66,6 @@ fn random_tower(edit rng: random.Rng) -> Definition {
   :any_of([concerned] + List.filled(1 + rng.below(95 / rule.term_count()), rule))
 }
 
-fn steps() -> Int { runtime.read(:test_steps) else panic("this is a test") }
-
 fn check_cost(effort: Int, began: Int) { expect steps() - began <= steps_per_effort * effort }
 
 fn check_changes(seed: u32) {
@@ -75,16 +73,18 @@ fn check_changes(seed: u32) {
   var run = World { budget, state: with_many_stays(edit rng) }
   for change in 0..5 {
     run.model.now += 1
-    before = copy run.state
-    match change {
-      0 | 4 => run.state.feeds.put(tower, Feed { definition: random_tower(edit rng) })
-      1 => run.state.releases.insert("new", eds_release(100))
-      2 => _ = releases.correct(edit run.state, "r0", ["maps"], run.now())
-      else => picks.pick(edit run.state, (tower, "r0"), run.now())
-    }
+    var began = 0
+    run.change(it => {
+      match change {
+        0 | 4 => it.state.feeds.put(tower, Feed { definition: random_tower(edit rng) })
+        1 => it.state.releases.insert("new", eds_release(100))
+        2 => _ = releases.correct(edit it.state, "r0", ["maps"], it.now())
+        else => picks.pick(edit it.state, (tower, "r0"), it.now())
+      }
 
-    var began = steps()
-    propagation.follow(before, edit run.state, run.now(), budget)
+      began = steps()  // What's counted is passing the edit on.
+    })
+
     check_cost(budget.effort, began)
     for _ in 0..3 {
       began = steps()

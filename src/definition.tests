@@ -1,4 +1,4 @@
-fn day(number: Int) -> Moment { Moment.epoch() + number * 24h }
+import ./helpers { day }
 
 fn parse(text: Str) -> Definition { json.decode_strict<Definition>(text) }
 

@@ -35,26 +35,26 @@ test "only a shortage refuses a new member or subscription" {
   expect is_refused(before, after) == is_short
 }
 
+// Takes back every pick, and withdraws every release.
+fn take_all_out(edit state: State, now: Moment) {
+  for cell in state.picks.all().keys() { picks.take_back(edit state, cell, now) }
+  for (feed, addon) in state.addon_picks.all().keys() {
+    picks.take_back_addon(edit state, feed, addon, now)
+  }
+
+  for id, release in state.releases.all().to_map() {
+    state.releases.put(id, Release { ..release, withdrawn_at: release.withdrawn_at else now })
+  }
+}
+
 test "whatever anyone builds, a shortage lets things be taken out" (seed: u32) {
   var rng = random.new(seed)
-  run = in_shortage(edit rng)
-  var after = copy run.state
-  for cell in after.picks.all().keys() { picks.take_back(edit after, cell, run.now()) }
-  for (feed, addon) in after.addon_picks.all().keys() {
-    picks.take_back_addon(edit after, feed, addon, run.now())
-  }
+  var run = in_shortage(edit rng)
+  expect not is_refused(run.state, run.state_after(state => take_all_out(edit state, run.now())))
 
-  for id, release in after.releases.all().to_map() {
-    after.releases.put(id, Release { ..release, withdrawn_at: release.withdrawn_at else run.now() })
-  }
-
-  propagation.follow(run.state, edit after, run.now(), run.budget)
-  expect not is_refused(run.state, after)
-
+  run.budget = propagation.Budget {}
   for feed in run.model.feeds.keys() {
-    after = copy run.state
-    feeds.remove(edit after, feed)
-    propagation.follow(run.state, edit after, run.now(), propagation.Budget {})
+    after = run.state_after(state => feeds.remove(edit state, feed))
     if network.readers(run.state, feed).is_empty() { expect not is_refused(run.state, after) }
   }
 }

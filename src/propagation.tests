@@ -80,16 +80,12 @@ fn busy_world(seed: u32) -> World {
 test "whatever anyone builds, taking a pick back writes no other row" (seed: u32) {
   run = busy_world(seed)
   for cell in run.state.picks.all().keys() {
-    var after = copy run.state
-    picks.take_back(edit after, cell, run.now())
-    follow(run.state, edit after, run.now(), run.budget)
+    after = run.state_after(state => picks.take_back(edit state, cell, run.now()))
     expect rows_written(run.state, after) == 0
   }
 
   for (feed, addon) in run.state.addon_picks.all().keys() {
-    var after = copy run.state
-    picks.take_back_addon(edit after, feed, addon, run.now())
-    follow(run.state, edit after, run.now(), run.budget)
+    after = run.state_after(state => picks.take_back_addon(edit state, feed, addon, run.now()))
     expect rows_written(run.state, after) == 0
   }
 }
@@ -97,9 +93,8 @@ test "whatever anyone builds, taking a pick back writes no other row" (seed: u32
 test "whatever anyone builds, a withdrawal writes no other row" (seed: u32) {
   run = busy_world(seed)
   for id, release in run.state.releases.all().to_map() {
-    var after = copy run.state
-    after.releases.put(id, Release { ..release, withdrawn_at: release.withdrawn_at else run.now() })
-    follow(run.state, edit after, run.now(), run.budget)
+    withdrawn = Release { ..release, withdrawn_at: release.withdrawn_at else run.now() }
+    after = run.state_after(state => state.releases.put(id, withdrawn))
     expect rows_written(run.state, after) == 0
   }
 }

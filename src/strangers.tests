@@ -1,8 +1,8 @@
 // What happens to releases that some feeds can't draw on doesn't make those feeds costlier to read.
 import random
-import runtime
 import ./definition { Definition, Tagged }
 import ./explanation
+import ./helpers { steps }
 import ./listing
 import ./names { AddonId, FeedId }
 import ./picks
@@ -16,14 +16,13 @@ import ./world { World, release_id }
 fn strangers_feed(number: Int) -> FeedId { FeedId { curator: "a-stranger", name: "{number}" } }
 
 fn World.add_strangers_feeds(edit self, count: Int) {
-  before = copy @state
   source = Definition.any_of([:picks, :author("vic")])
   definition = Definition.newest(:tagged(Tagged { tag: "trains", of: source }))
-  for number in 0..count {
-    @state.feeds.put(strangers_feed(number), Feed { definition })
-  }
-
-  propagation.follow(before, edit @state, @now(), @budget)
+  @change(
+    it => for number in 0..count {
+      it.state.feeds.put(strangers_feed(number), Feed { definition })
+    }
+  )
 }
 
 // Vic posts a release, and he and the stranger do all that they can with it, down to withdrawing
@@ -33,29 +32,25 @@ fn World.use_up(edit self, number: Int) {
   addon = AddonId { author: "vic", name: "junk{number % 8}" }
   for change in 0..6 {
     @model.now += 1
-    (before, now) = (copy @state, @now())
-    match change {
-      0 => @state.releases.insert(id, Release {
+    now = @now()
+    @change(it => match change {
+      0 => it.state.releases.insert(id, Release {
         author: addon.author,
         addon: addon.name,
         version: "{number}",
         posted_at: now,
       })
-      1 => _ = releases.correct(edit @state, id, ["trains"], now)
-      2 => picks.pick(edit @state, (feed, id), now)
-      3 => picks.pick_addon(edit @state, feed, addon, now)
-      4 => picks.take_back_addon(edit @state, feed, addon, now)
-      else => expect @state.releases.update(id, release => { release.withdrawn_at = now })
-    }
-
-    propagation.follow(before, edit @state, now, @budget)
+      1 => _ = releases.correct(edit it.state, id, ["trains"], now)
+      2 => picks.pick(edit it.state, (feed, id), now)
+      3 => picks.pick_addon(edit it.state, feed, addon, now)
+      4 => picks.take_back_addon(edit it.state, feed, addon, now)
+      else => expect it.state.releases.update(id, release => { release.withdrawn_at = now })
+    })
   }
 }
 
 // Counting the work that's waiting takes up to about this many, even in a read of no feeds.
 const steps_to_count = 5_000
-
-fn steps() -> Int { runtime.read(:test_steps) else panic("this is a test") }
 
 // The steps that it takes to list all of the model's feeds together, and to explain a release.
 fn World.cost_of_reading(self) -> Int {

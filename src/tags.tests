@@ -1,6 +1,5 @@
+import ./helpers { day }
 import ./timeline { Span }
-
-fn day(number: Int) -> Moment { Moment.epoch() + number * 24h }
 
 test "a tag lasts from the correction that adds it until the one that drops it" {
   corrections = [

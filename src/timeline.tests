@@ -1,6 +1,5 @@
 import tasks
-
-fn day(number: Int) -> Moment { Moment.epoch() + number * 24h }
+import ./helpers { day }
 
 // Reads a picture with a character for each day, in which # means that the release is there.
 fn drawn(picture: Str) -> Timeline {

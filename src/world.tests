@@ -34,8 +34,23 @@ pub fn random_budget(edit rng: random.Rng) -> Budget {
   if rng.below(3) == 0 { Budget { ..budget, room_per_curator: rng.below(8) } } else { budget }
 }
 
-pub fn World.step(edit self, edit rng: random.Rng) {
+// Makes an edit and passes it on, as the end of each of the store's changes does.
+pub fn World.change(edit self, make_edit: fn(edit World)) {
   before = copy @state
+  make_edit(edit self)
+  propagation.follow(before, edit @state, @now(), @budget)
+}
+
+// The state that such a change would leave.
+pub fn World.state_after(self, make_edit: fn(edit State)) -> State {
+  var trial = copy self
+  trial.change(it => make_edit(edit it.state))
+  trial.state
+}
+
+pub fn World.step(edit self, edit rng: random.Rng) { @change(it => it.random_edit(edit rng)) }
+
+fn World.random_edit(edit self, edit rng: random.Rng) {
   feed = feed_id(rng.below(feed_count))
   release = rng.below(max_releases)
   can_pick = @model.feeds.has(feed) and release < @model.releases.size
@@ -66,52 +81,47 @@ pub fn World.step(edit self, edit rng: random.Rng) {
     21..=23 => if release < @model.releases.size { @correct(release, model.random_tags(edit rng)) }
     else => _ = @run_job(edit rng)
   }
-
-  propagation.follow(before, edit @state, @now(), @budget)
 }
 
 // Begins with all the releases posted, and with feeds in which they compete.
 pub fn World.start_with_rivals(edit self, edit rng: random.Rng) {
-  before = copy @state
-  while @model.releases.size < max_releases { @post(@model.random_post(edit rng)) }
-  for number in 0..3 {
-    other = model.random_definition(edit rng, @model.feeds.keys(), 1)
-    @define(feed_id(number), :newest(:any_of([:author("ann"), other])))
-  }
-
-  propagation.follow(before, edit @state, @now(), @budget)
+  @change(it => {
+    while it.model.releases.size < max_releases { it.post(it.model.random_post(edit rng)) }
+    for number in 0..3 {
+      other = model.random_definition(edit rng, it.model.feeds.keys(), 1)
+      it.define(feed_id(number), :newest(:any_of([:author("ann"), other])))
+    }
+  })
 }
 
 // Begins with all the releases posted, and with feeds that filter them by tag in several ways.
 pub fn World.start_with_filters(edit self, edit rng: random.Rng) {
-  before = copy @state
-  while @model.releases.size < max_releases { @post(@model.random_post(edit rng)) }
-  for number in 0..feed_count {
-    other = model.random_definition(edit rng, @model.feeds.keys(), 1)
-    source = if number == 0 { Definition.author("ann") } else { :feed(feed_id(rng.below(number))) }
-    filter =
-      Definition.tagged(Tagged { tag: model.random_tag(edit rng), of: :any_of([source, other]) })
-    @define(feed_id(number), match rng.below(3) {
-      0 => filter
-      1 => :newest(filter)
-      else => :delay(Delay { seconds: tick.seconds(), of: filter })
-    })
-  }
+  @change(it => {
+    while it.model.releases.size < max_releases { it.post(it.model.random_post(edit rng)) }
+    for number in 0..feed_count {
+      other = model.random_definition(edit rng, it.model.feeds.keys(), 1)
+      source = if number == 0 {
+        Definition.author("ann")
+      } else {
+        :feed(feed_id(rng.below(number)))
+      }
 
-  propagation.follow(before, edit @state, @now(), @budget)
+      filter =
+        Definition.tagged(Tagged { tag: model.random_tag(edit rng), of: :any_of([source, other]) })
+      it.define(feed_id(number), match rng.below(3) {
+        0 => filter
+        1 => :newest(filter)
+        else => :delay(Delay { seconds: tick.seconds(), of: filter })
+      })
+    }
+  })
 }
 
 pub fn World.correct_and_follow(edit self, release: Int, tags: [Name]) {
-  before = copy @state
-  @correct(release, tags)
-  propagation.follow(before, edit @state, @now(), @budget)
+  @change(it => it.correct(release, tags))
 }
 
-pub fn World.withdraw_and_follow(edit self, release: Int) {
-  before = copy @state
-  @withdraw(release)
-  propagation.follow(before, edit @state, @now(), @budget)
-}
+pub fn World.withdraw_and_follow(edit self, release: Int) { @change(it => it.withdraw(release)) }
 
 fn World.post(edit self, posted: Posted) {
   number = @model.releases.size

@@ -15,6 +15,7 @@ import ./definition { Definition }
 import ./model { Model, Posted }
 import ./names { FeedId }
 import ./release { Release }
+import /test/helpers/terms
 
 fn with_server(scenario: fn()) { scenarios.run(main, scenario) }
 
@@ -61,15 +62,18 @@ test "a version is posted once, and withdrawn only by its author" with scenarios
   with_server(() => {
     (ann, bo) = (sign_up("ann"), sign_up("bo"))
     id = post_release(ann, "1")
-    expect ann.post("/releases", `{"addon":"rails","version":"1"}`).text_at("error")
-      == "version_taken"
+    expect is_refused(
+      ann.post("/releases", `{"addon":"rails","version":"1"}`),
+      409,
+      "version_taken",
+    )
     expect ann.post("/releases", `{"addon":"a","version":"1","url":"javascript:x"}`).status() == 400
-    expect bo.post("/releases/{id}/withdraw", "").status() == 403
-    expect ann.post("/releases/{"f".repeat(4_000)}/withdraw", "").status() == 404
+    expect try_withdraw(bo, id).status() == 403
+    expect try_withdraw(ann, "f".repeat(4_000)).status() == 404
 
-    withdrawn_at = ann.post("/releases/{id}/withdraw", "").text_at("withdrawn_at")
+    withdrawn_at = withdraw(ann, id)
     wait(1h)
-    expect ann.post("/releases/{id}/withdraw", "").status() == 200
+    _ = withdraw(ann, id)
     expect anonymous().get("/releases/{id}").text_at("withdrawn_at") == withdrawn_at
   })
 }
@@ -175,7 +179,7 @@ test "a release that was saved with a bad link is still listed, and can be corre
     expect define(ann, "all", `{"author":"ann"}`).status() == 201
     expect ann.get("/feeds/ann/all/entries").text_at("entries.0.release.url") == "https://"
     expect correct(ann, listed.text_at("releases.0.id"), ["trains"]).text_at("url") == "https://"
-    expect ann.post("/releases/{listed.text_at("releases.0.id")}/withdraw", "").status() == 200
+    _ = withdraw(ann, listed.text_at("releases.0.id"))
     expect entries_of("ann/all").is_empty()
   })
 }
@@ -184,13 +188,10 @@ fn define(curator: TestClient, name: Str, definition: Str) -> Reply {
   curator.put("/feeds/{curator.name}/{name}", "\{\"definition\":{definition}}")
 }
 
-// A definition that has whatever this feed has.
-fn same_as(feed: Str) -> Text { json.object().put("feed", feed).finish() }
-
 test "a definition that would make a loop is refused, with the loop shown" with scenarios {
   with_server(() => {
     (ann, bo) = (sign_up("ann"), sign_up("bo"))
-    expect define(ann, "a", same_as("ann/a")).json_at("feeds") == `["ann/a","ann/a"]`
+    expect define(ann, "a", terms.feed("ann/a")).json_at("feeds") == `["ann/a","ann/a"]`
     expect anonymous().get("/feeds/ann/a").status() == 404
 
     expect define(ann, "a", `"picks"`).status() == 201
@@ -201,7 +202,7 @@ test "a definition that would make a loop is refused, with the loop shown" with 
     expect define(ann, "d", `{"all_of":[{"feed":"bo/c"},{"feed":"ann/a"}]}`).status() == 201
 
     refused = define(ann, "a", `{"any_of":["picks",{"feed":"bo/c"}]}`)
-    expect refused.status() == 409 and refused.text_at("error") == "loop"
+    expect is_refused(refused, 409, "loop")
     expect refused.json_at("feeds") == `["ann/a","bo/c","bo/b","ann/a"]`
     expect anonymous().get("/feeds/ann/a").text_at("definition") == "picks"
   })
@@ -212,7 +213,7 @@ test "when two curators close a loop at the same time, one is refused" with scen
     curators = [sign_up("ann"), sign_up("bo")]
     for curator in curators { expect define(curator, "a", `"picks"`).status() == 201 }
     statuses = simulate(only: [], () => tasks.map_index(2, i => {
-      define(curators[i], "a", same_as("{curators[1 - i].name}/a")).status()
+      define(curators[i], "a", terms.feed("{curators[1 - i].name}/a")).status()
     }))
 
     expect statuses.sorted() == [200, 409]
@@ -223,8 +224,8 @@ test "a definition has to be the curator's own, and make sense" with scenarios {
   with_server(() => {
     (ann, bo) = (sign_up("ann"), sign_up("bo"))
     expect bo.put("/feeds/ann/a", `{"definition":"picks"}`).status() == 403
-    expect define(ann, "a", same_as("bo/b")).text_at("error") == "no_such_feed"
-    expect define(ann, "a", `{"author":"cy"}`).text_at("error") == "no_such_author"
+    expect is_refused(define(ann, "a", terms.feed("bo/b")), 422, "no_such_feed")
+    expect is_refused(define(ann, "a", `{"author":"cy"}`), 422, "no_such_author")
     expect define(ann, "a", `{"at_least":{"count":2,"of":["picks"]}}`).status() == 400
     expect define(ann, "a", `{"any_of":[`.repeat(4_000) + `"picks"` + "]}".repeat(4_000)).status()
       == 400
@@ -234,7 +235,7 @@ test "a definition has to be the curator's own, and make sense" with scenarios {
 
 test "the deepest definition is read back after a restart, and explained" with scenarios {
   with_server(() => {
-    deepest = `{"at_least":{"count":1,"of":[`.repeat(15) + same_as("ann/a") + "]}}".repeat(15)
+    deepest = `{"at_least":{"count":1,"of":[`.repeat(15) + terms.feed("ann/a") + "]}}".repeat(15)
     ann = sign_up("ann")
     expect define(ann, "a", `"picks"`).status() == 201
     expect define(ann, "deep", deepest).status() == 201
@@ -249,7 +250,7 @@ test "a curator has at most 100 feeds, and can still change them" with scenarios
   with_server(() => {
     (ann, anna) = (sign_up("ann"), sign_up("anna"))
     for number in 0..100 { expect define(ann, "{number}", `"picks"`).status() == 201 }
-    expect define(ann, "more", `"picks"`).text_at("error") == "quota"
+    expect is_refused(define(ann, "more", `"picks"`), 409, "quota")
     expect define(ann, "0", `{"author":"ann"}`).status() == 200
     expect define(anna, "more", `"picks"`).status() == 201
     expect anonymous().get("/feeds?curator=ann&limit=200").int_at("feeds.size") == 100
@@ -286,13 +287,13 @@ test "a pick that would do nothing, or isn't the curator's, is refused" with sce
     (ann, bo) = (sign_up("ann"), sign_up("bo"))
     id = post_release(ann, "1")
     expect define(ann, "a", `"picks"`).status() == 201
-    expect define(ann, "b", same_as("ann/a")).status() == 201
+    expect define(ann, "b", terms.feed("ann/a")).status() == 201
     expect bo.put("/feeds/ann/a/picks/{id}", "").status() == 403
     expect bo.delete("/feeds/ann/a/picks/{id}").status() == 403
     expect pick(ann, "a", "unknown").status() == 404 and pick(ann, "c", id).status() == 404
-    expect pick(ann, "b", id).text_at("error") == "no_picks"
-    expect ann.post("/releases/{id}/withdraw", "").status() == 200
-    expect pick(ann, "a", id).text_at("error") == "withdrawn"
+    expect is_refused(pick(ann, "b", id), 409, "no_picks")
+    _ = withdraw(ann, id)
+    expect is_refused(pick(ann, "a", id), 409, "withdrawn")
   })
 }
 
@@ -308,7 +309,7 @@ test "a release is picked for a feed at most 20 times" with scenarios {
       wait(1s)
     }
 
-    expect pick(ann, "a", id).text_at("error") == "quota"
+    expect is_refused(pick(ann, "a", id), 409, "quota")
   })
 }
 
@@ -371,7 +372,7 @@ test "a withdrawn release stays out, even if the clock is set back" with scenari
     expect pick(ann, "picks", id).status() == 204
     wait(2h)
     expect entries_of("ann/picks") == [id]
-    expect ann.post("/releases/{id}/withdraw", "").status() == 200
+    _ = withdraw(ann, id)
     move_clock(-1h)
     expect entries_of("ann/picks").is_empty()
 
@@ -390,7 +391,7 @@ test "a withdrawal reaches all 60 feeds that picked the release" with scenarios 
       expect pick(bo, "{number}", id).status() == 204 and entries_of("bo/{number}") == [id]
     }
 
-    expect ann.post("/releases/{id}/withdraw", "").status() == 200
+    _ = withdraw(ann, id)
     for number in 0..60 { expect entries_of("bo/{number}").is_empty() }
   })
 }
@@ -404,7 +405,7 @@ test "a post and its withdrawal reach all 60 feeds that follow the author" with 
 
     id = post_release(ann, "1")
     for number in 0..60 { expect entries_of("bo/{number}") == [id] }
-    expect ann.post("/releases/{id}/withdraw", "").status() == 200
+    _ = withdraw(ann, id)
     for number in 0..60 { expect entries_of("bo/{number}").is_empty() }
   })
 }
@@ -545,16 +546,24 @@ fn overlapping_feeds() -> Overlapping {
   Overlapping { ed, ann, bo, sam, ids }
 }
 
-// Follows `next` from this page to the end, a release at a time. Returns none if that's stale.
-fn rest_after(page: Reply, reader: TestClient, list: Str) -> List<Text>? {
-  var rest = List<Text>(), last = copy page
-  while last.contains(`"next"`) {
-    last = reader.get("{list}?limit=1&from={last.text_at("next")}")
-    if is_refused(last, 409, "stale") { return none }
-    rest.append(ids_in(last))
-  }
+fn next_of(page: Reply) -> Text? {
+  if page.contains(`"next"`) { page.text_at("next") } else { none }
+}
 
-  rest
+// Follows `next` to a list's last page, or to a refusal.
+fn pages_of(reader: TestClient, list: Str, limit: Int, from: Str = "") -> List<Reply> {
+  var pages = List<Reply>(), next = Text(from)
+  loop {
+    page = reader.get("{list}?limit={limit}&from={next}")
+    pages.push(page)
+    next = next_of(page) else return pages
+  }
+}
+
+// The releases that follow this page, read one at a time. Returns none if that's stale.
+fn rest_after(page: Reply, reader: TestClient, list: Str) -> List<Text>? {
+  pages = pages_of(reader, list, 1, page.text_at("next"))
+  if pages.any(it => is_refused(it, 409, "stale")) { none } else { pages.flat_map(ids_in) }
 }
 
 test "when a list's feeds change between pages, the next page is stale" with scenarios {
@@ -599,7 +608,7 @@ test "no other change, and no restart, makes the next page stale" with scenarios
     Overlapping { ed, bo, sam, ids, .. } = overlapping_feeds()
     first = sam.get("/inbox?limit=1")
     vic = sign_up("vic")
-    expect define(vic, "copy", same_as("ann/all")).status() == 201
+    expect define(vic, "copy", terms.feed("ann/all")).status() == 201
     expect define(vic, "copy", `{"newest":{"feed":"ann/all"}}`).status() == 200
     subscribe(sign_up("flo"), "ann/all")
     _ = post_release(ed, "4")
@@ -615,9 +624,8 @@ test "when a release moves from one feed to another, it never leaves the inbox" 
   with_server(() => {
     (ann, cy) = (curator_with_picks("ann"), sign_up("cy"))
     id = post_release(ann, "1")
-    expect define(ann, "rest", `{"minus":{"from":{"author":"ann"},"without":{"feed":"ann/picks"}}}`)
-        .status()
-      == 201
+    rest = terms.minus(terms.author("ann"), terms.feed("ann/picks"))
+    expect define(ann, "rest", rest).status() == 201
     for feed in ["ann/picks", "ann/rest"] { subscribe(cy, feed) }
 
     _ = simulate(
@@ -681,7 +689,7 @@ test "a subscriber can ask why a release is missing, and why it's present" with 
       == "ann/safe doesn't have it: it's excluded: it's in di/picks"
     subscribe(cy, "di/picks")
     expect cy.get(why).text_at("because") == "it's in 1 of these 2 feeds"
-    expect ann.post("/releases/{id}/withdraw", "").status() == 200
+    _ = withdraw(ann, id)
     expect cy.get(why).text_at("because").starts_with("its author withdrew it at 2027-03-08")
   })
 }
@@ -691,12 +699,12 @@ test "a feed can be deleted once no other is made from it" with scenarios {
     (ann, bo) = (curator_with_picks("ann"), sign_up("bo"))
     id = post_release(ann, "1")
     expect pick(ann, "picks", id).status() == 204
-    expect define(bo, "copy", same_as("ann/picks")).status() == 201
+    expect define(bo, "copy", terms.feed("ann/picks")).status() == 201
     subscribe(bo, "ann/picks")
     expect bo.delete("/feeds/ann/picks").status() == 403
 
     refused = ann.delete("/feeds/ann/picks")
-    expect refused.status() == 409 and refused.json_at("feeds") == `["bo/copy"]`
+    expect is_refused(refused, 409, "in_use") and refused.json_at("feeds") == `["bo/copy"]`
     expect bo.delete("/feeds/bo/copy").status() == 204
       and ann.delete("/feeds/ann/picks").status() == 204
     expect ann.delete("/feeds/ann/picks").status() == 404
@@ -717,15 +725,11 @@ test "whatever fails, an acknowledged change is kept, and is in every feed or in
     (ann, bo) = (curator_with_picks("ann"), sign_up("bo"))
     (first, second) = (post_release(ann, "1"), post_release(ann, "2"))
     expect pick(ann, "picks", first).status() == 204
-    expect define(bo, "copy", same_as("ann/picks")).status() == 201
+    expect define(bo, "copy", terms.feed("ann/picks")).status() == 201
     subscribe(bo, "bo/copy")
 
     replies = simulate(() => tasks.map_index(2, task => {
-      if task == 0 {
-        ann.post("/releases/{first}/withdraw", "")
-      } else {
-        pick(ann, "picks", second)
-      }
+      if task == 0 { try_withdraw(ann, first) } else { pick(ann, "picks", second) }
     }))
 
     is_withdrawn = ann.get("/releases/{first}").contains("withdrawn_at")
@@ -738,15 +742,8 @@ test "whatever fails, an acknowledged change is kept, and is in every feed or in
   })
 }
 
-// Follows the pages to their end.
 fn count_entries(feed: Str) -> Int {
-  var count = 0, from = ""
-  loop {
-    page = anonymous().get("/feeds/{feed}/entries?limit=200&from={from}")
-    count += page.int_at("entries.size")
-    if not page.contains(`"next"`) { return count }
-    from = page.text_at("next")
-  }
+  pages_of(anonymous(), "/feeds/{feed}/entries", 200).sum(page => page.int_at("entries.size"))
 }
 
 test "work that's too much for one change is finished in the background, even after a power loss"
@@ -755,8 +752,8 @@ test "work that's too much for one change is finished in the background, even af
   with_server(() => {
     ann = curator_with_picks("ann")
     for version in 0..520 { _ = post_release(ann, "{version}") }
-    expect define(ann, "a", same_as("ann/picks")).status() == 201
-    expect define(ann, "b", same_as("ann/a")).status() == 201
+    expect define(ann, "a", terms.feed("ann/picks")).status() == 201
+    expect define(ann, "b", terms.feed("ann/a")).status() == 201
 
     expect define(ann, "picks", `{"author":"ann"}`).status() == 200
     power_loss()
@@ -776,8 +773,7 @@ test "a pick that's taken back is passed on in the background, even after a kill
     id = post_release(ann, "1")
     expect pick(ann, "picks", id).status() == 204
     rest = `{"minus":{"from":{"author":"ann"},"without":{"feed":"ann/picks"}}}`
-    expect define(ann, "rest", `{"delay":{"seconds":1,"of":REST}}`.replace("REST", rest)).status()
-      == 201
+    expect define(ann, "rest", terms.delay(1, rest)).status() == 201
     saved = stored_rows("entries").size
 
     expect take_back(ann, "picks", id).status() == 204
@@ -810,9 +806,15 @@ fn stays_of(feed: Str) -> List<(Text, Text)> { stays_in(anonymous().get("/feeds/
 
 fn posted_at(release: Str) -> Text { anonymous().get("/releases/{release}").text_at("posted_at") }
 
+fn try_withdraw(author: TestClient, release: Str) -> Reply {
+  author.post("/releases/{release}/withdraw", "")
+}
+
 // Returns the time of the withdrawal.
 fn withdraw(author: TestClient, release: Str) -> Text {
-  author.post("/releases/{release}/withdraw", "").text_at("withdrawn_at")
+  reply = try_withdraw(author, release)
+  expect reply.status() == 200
+  reply.text_at("withdrawn_at")
 }
 
 test "a pick of an add-on has its old and new releases, apart from any pick of those"
@@ -826,8 +828,7 @@ test "a pick of an add-on has its old and new releases, apart from any pick of t
     expect pick_addon(ann, "picks", "ed/rails").status() == 204
     listed = anonymous().get("/feeds/ann/picks/addons")
     since = listed.text_at("addons.0.since")
-    expect listed.body
-      == `{"addons":[{"author":"ed","addon":"rails","since":"T"}]}`.replace("T", since)
+    expect listed.body == `{"addons":[{"author":"ed","addon":"rails","since":"` + since + `"}]}`
     expect stays_of("ann/picks") == [(second, since), (first, since)]
     expect ann.get("/feeds/ann/picks/why/{first}").text_at("feeds.0.reason.because")
       == "the curator picked its add-on at {since}"
@@ -862,7 +863,7 @@ test "the rules for picks apply to add-ons" with scenarios {
     expect pick_addon(ann, "picks", "ed/rails").status() == 204
     expect define(ann, "picks", `{"author":"ann"}`).status() == 200
     id = post_release(ed, "2")
-    expect pick_addon(ann, "picks", "ed/rails").text_at("error") == "no_picks"
+    expect is_refused(pick_addon(ann, "picks", "ed/rails"), 409, "no_picks")
     expect entries_of("ann/picks").is_empty()
     expect define(ann, "picks", `"picks"`).status() == 200 and entries_of("ann/picks") == [id]
 
@@ -873,7 +874,7 @@ test "the rules for picks apply to add-ons" with scenarios {
       expect take_back_addon(ann, "picks", "ed/rails").status() == 204
     }
 
-    expect pick_addon(ann, "picks", "ed/rails").text_at("error") == "quota"
+    expect is_refused(pick_addon(ann, "picks", "ed/rails"), 409, "quota")
   })
 }
 
@@ -889,15 +890,11 @@ test "picked add-ons are listed by author and then by name, in pages" with scena
       expect take_back_addon(ann, "picks", "{author.name}/c").status() == 204
     }
 
-    var listed = List<Text>(), from = ""
-    loop {
-      page = anonymous().get("/feeds/ann/picks/addons?limit=4&from={from}")
+    var listed = List<Text>()
+    for page in pages_of(anonymous(), "/feeds/ann/picks/addons", 4) {
       for i in 0..page.int_at("addons.size") {
         listed.push(page.text_at("addons.{i}.author") + "/" + page.text_at("addons.{i}.addon"))
       }
-
-      if not page.contains(`"next"`) { break }
-      from = page.text_at("next")
     }
 
     expect listed == ["di/aa", "di/b", "ed/aa", "ed/b", "ed-/aa", "ed-/b"]
@@ -943,7 +940,7 @@ test "picks of an add-on count as votes and as vetoes, for each of its versions"
     expect entries_of("cy/safe") == [third]
 
     refused = define(ann, "picks", `{"newest":{"feed":"cy/safe"}}`)
-    expect refused.status() == 409 and refused.text_at("error") == "loop"
+    expect is_refused(refused, 409, "loop")
     expect refused.json_at("feeds") == `["ann/picks","cy/safe","ann/picks"]`
   })
 }
@@ -1167,7 +1164,7 @@ test "a release's tags are changed at most 20 times, and the same list isn't a c
     expect correct(ed, id, ["t20"]).status() == 200 and tags_of(id) == `["t20"]`
 
     expect correct(ed, post_release(ed, "1.1"), ["t21"]).status() == 200
-    expect ed.post("/releases/{id}/withdraw", "").status() == 200
+    _ = withdraw(ed, id)
     expect is_refused(correct(ed, id, ["t21"]), 409, "withdrawn")
   })
 }
@@ -1194,10 +1191,7 @@ test "corrections and their count outlast a kill" with scenarios {
   })
 }
 
-// A definition that has Ed's releases with this tag.
-fn eds_tagged(tag: Str) -> Text {
-  `{"tagged":{"tag":"TAG","of":{"author":"ed"}}}`.replace("TAG", tag)
-}
+fn eds_tagged(tag: Str) -> Text { terms.tagged(tag, terms.author("ed")) }
 
 test "a correction moves a release between feeds at once, and keeps its place where a tag stays"
     with scenarios {
@@ -1208,9 +1202,8 @@ test "a correction moves a release between feeds at once, and keeps its place wh
       expect define(ann, tag, eds_tagged(tag)).status() == 201
     }
 
-    expect define(ann, "rest", `{"minus":{"from":{"author":"ed"},"without":{"feed":"ann/trains"}}}`)
-        .status()
-      == 201
+    rest = terms.minus(terms.author("ed"), terms.feed("ann/trains"))
+    expect define(ann, "rest", rest).status() == 201
     subscribe(sam, "ann/trains")
     later = post_release(ed, "1", "roads")
     expect correct(ed, later, ["trains"]).status() == 200
@@ -1237,8 +1230,7 @@ test "a correction doesn't get a release past a delay, even if the clock is set 
   with_server(() => {
     (ed, id) = misspelled()
     ann = sign_up("ann")
-    late = `{"delay":{"seconds":3600,"of":PART}}`.replace("PART", eds_tagged("trains"))
-    expect define(ann, "late", late).status() == 201
+    expect define(ann, "late", terms.delay(3_600, eds_tagged("trains"))).status() == 201
     wait(day)
     expect correct(ed, id, ["trains"]).status() == 200
     wait(59m)
@@ -1260,7 +1252,7 @@ test "when the newest version loses its tag, the next takes its place, with no g
   with_server(() => {
     (ed, first) = misspelled()
     (ann, second) = (sign_up("ann"), post_release(ed, "1.1"))
-    expect define(ann, "new", `{"newest":PART}`.replace("PART", eds_tagged("maps"))).status() == 201
+    expect define(ann, "new", terms.newest(eds_tagged("maps"))).status() == 201
     expect correct(ed, second, ["maps"]).status() == 200 and entries_of("ann/new") == [second]
     expect ann.get("/feeds/ann/new/why/{first}").text_at("feeds.0.reason.superseded_by") == second
     _ = simulate(only: [], () => tasks.map_index(2, task => {
@@ -1290,7 +1282,7 @@ test "a correction that races a withdrawal either comes first, or is refused" wi
   with_server(() => {
     (ed, id) = misspelled()
     replies = simulate(only: [], () => tasks.map_index(2, task => {
-      if task == 0 { correct(ed, id, []) } else { ed.post("/releases/{id}/withdraw", "") }
+      if task == 0 { correct(ed, id, []) } else { try_withdraw(ed, id) }
     }))
 
     expect ed.get("/releases/{id}").body == replies[1].body
@@ -1316,17 +1308,21 @@ test "whatever fails, an acknowledged correction is kept, and feeds agree with t
   })
 }
 
-const each_term: List<Text> = [
-  `{"author":"NAME"}`,
-  `{"feed":"NAME/picks"}`,
-  `{"any_of":["picks"]}`,
-  `{"all_of":["picks"]}`,
-  `{"at_least":{"count":1,"of":["picks"]}}`,
-  `{"minus":{"from":{"author":"NAME"},"without":{"feed":"NAME/picks"}}}`,
-  `{"tagged":{"tag":"trains","of":"picks"}}`,
-  `{"delay":{"seconds":60,"of":{"feed":"NAME/picks"}}}`,
-  `{"newest":"picks"}`,
-]
+// A term of each kind but "picks", over this member's releases and their feed of picks.
+fn each_term(name: Str) -> List<Text> {
+  (picks, own, picked) = (`"picks"`, terms.author(name), terms.feed("{name}/picks"))
+  [
+    own,
+    picked,
+    terms.any_of([picks]),
+    terms.all_of([picks]),
+    terms.at_least(1, [picks]),
+    terms.minus(own, picked),
+    terms.tagged("trains", picks),
+    terms.delay(60, picked),
+    terms.newest(picks),
+  ]
+}
 
 // The next two tests find each route by themselves, starting from these requests.
 fn set_up_customer(name: Str) -> Customer {
@@ -1339,9 +1335,7 @@ fn set_up_customer(name: Str) -> Customer {
   expect pick_addon(owner, "picks", "{name}/roads").status() == 204
   expect take_back_addon(owner, "picks", "{name}/rails").status() == 204
   _ = withdraw(owner, entries_of("{name}/picks")[0])
-  for i, term in each_term {
-    expect define(owner, "term-{i}", term.replace("NAME", name)).status() == 201
-  }
+  for i, term in each_term(name) { expect define(owner, "term-{i}", term).status() == 201 }
 
   subscribe(owner, "{name}/picks")
   expect ids_in(owner.get("/inbox?from={owner.get("/inbox?limit=1").text_at("next")}")) == [id]
@@ -1375,8 +1369,8 @@ test "no kind of term lets one member define another's feed" with scenarios {
   with_server(() => {
     (ann, bo) = (curator_with_picks("ann"), sign_up("bo"))
     expect define(ann, "a", `{"any_of":["picks","picks"]}`).status() == 201
-    for term in each_term + [`"picks"`] {
-      body = "\{\"definition\":{term.replace("NAME", "ann")}}"
+    for term in each_term("ann") + [`"picks"`] {
+      body = "\{\"definition\":{term}}"
       before = ann.get("/feeds/ann/a").body
       expect bo.put("/feeds/ann/a", body).status() == 403
       expect anonymous().put("/feeds/ann/a", body).status() == 401
@@ -1420,15 +1414,14 @@ fn History.step(edit self, edit rng: random.Rng) {
   match rng.below(22) {
     0 => @post(edit rng)
     1 => {
-      author = @author_of(@plain.releases[release])
-      expect author.post("/releases/{@ids[release]}/withdraw", "").status() == 200
+      _ = withdraw(@author_of(@plain.releases[release]), @ids[release])
       @plain.releases[release].withdrawn = @plain.releases[release].withdrawn else @plain.now
     }
     2..=5 => {
       rule = model.random_definition(edit rng, @plain.feeds.keys())
       reply = define(curator, feed.name, json.encode_deep(rule))
       if @plain.leads_to(rule, feed) {
-        expect reply.text_at("error") == "loop"
+        expect is_refused(reply, 409, "loop")
       } else {
         expect reply.status() == if exists { 200 } else { 201 }
         @plain.feeds[feed] = rule
@@ -1477,15 +1470,8 @@ fn History.step(edit self, edit rng: random.Rng) {
 
 // Compares every page of a list, and one release's explanation, with the model.
 fn History.compare(self, suppliers: [FeedId], list: Str, why: Str, release: Int) {
-  var listed = List<Text>(), from = ""
-  loop {
-    page = @members[0].get("{list}?limit=5&from={from}")
-    listed.append(ids_in(page))
-    if not page.contains(`"next"`) { break }
-    from = page.text_at("next")
-  }
-
-  expect listed == @plain.supplied(suppliers).map(it => copy @ids[it.1])
+  listed = pages_of(@members[0], list, 5).flat_map(ids_in)
+  expect listed == @ids_supplied(suppliers)
   expect @members[0].get("{why}/{@ids[release]}").json_at("present")
     == "{listed.has(@ids[release])}"
 }
@@ -1569,8 +1555,7 @@ fn History.page_through(edit self, edit rng: random.Rng, feed: FeedId?) {
     }
 
     seen.append(ids_in(page))
-    if not page.contains(`"next"`) { break }
-    from = page.text_at("next")
+    from = next_of(page) else break
     for _ in 0..rng.below(4) {
       if rng.below(8) == 0 { @add_supplier(edit rng) } else { @step(edit rng) }
       now = if feed is none { copy @subscribed } else { copy feeds }

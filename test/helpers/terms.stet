@@ -1,9 +1,11 @@
-// Writes the terms of a definition, as the JSON that a curator sends.
+// Writes the terms of a definition, as the JSON that a curator sends. The scenes in src/ use it
+// too.
 import json
 
 pub fn author(name: Str) -> Text { json.object().put("author", name).finish() }
 pub fn feed(id: Str) -> Text { json.object().put("feed", id).finish() }
 pub fn any_of(parts: [Text]) -> Text { "\{\"any_of\":[{parts.join(",")}]}" }
+pub fn all_of(parts: [Text]) -> Text { "\{\"all_of\":[{parts.join(",")}]}" }
 
 pub fn at_least(count: Int, parts: [Text]) -> Text {
   "\{\"at_least\":\{\"count\":{count},\"of\":[{parts.join(",")}]}}"

@@ -6,8 +6,7 @@ import time
 import server/access_test { Customer }
 import server/request_search
 import server/scenarios {
-  Reply, TestClient, anonymous, as_user, day, kill, move_clock, power_loss, start, stored_rows,
-  wait,
+  Reply, TestClient, anonymous, day, kill, move_clock, power_loss, start, stored_rows, wait,
 }
 import server/two_worlds
 import server/verbs { Verbs }
@@ -15,18 +14,14 @@ import ./definition { Definition }
 import ./model { Model, Posted }
 import ./names { FeedId }
 import ./release { Release }
+import ./scenes/client {
+  correct, curator_with_picks, define, entries_of, ids_in, inbox_of, is_refused, log_in, next_of,
+  pages_of, pick, pick_addon, post_release, posted_at, sign_up, stays_in, stays_of, subscribe,
+  tags_of, take_back, take_back_addon, try_withdraw, two_of_three, withdraw,
+}
 import /test/helpers/terms
 
-fn with_server(scenario: fn()) { scenarios.run(main, scenario) }
-
-fn sign_up(name: Str) -> TestClient {
-  as_user(name).with_login(anonymous().post("/join", "name={name}&password={name}+password", :form))
-}
-
-fn log_in(name: Str) -> TestClient {
-  as_user(name)
-    .with_login(anonymous().post("/login", "name={name}&password={name}+password", :form))
-}
+pub fn with_server(scenario: fn()) { scenarios.run(main, scenario) }
 
 test "a name is plain, and stays with whoever took it first" with scenarios {
   with_server(() => {
@@ -37,12 +32,6 @@ test "a name is plain, and stays with whoever took it first" with scenarios {
     expect anonymous().post("/join", "name=Bo&password=another+password", :form).status() == 400
     expect log_in("ann").post("/logout", "").status() == 204
   })
-}
-
-// Returns the new release's id.
-fn post_release(author: TestClient, version: Str, addon: Str = "rails") -> Text {
-  body = json.object().put("addon", addon).put("version", version).finish()
-  author.post("/releases", body).text_at("id")
 }
 
 test "releases are listed newest first, by author and in pages" with scenarios {
@@ -184,10 +173,6 @@ test "a release that was saved with a bad link is still listed, and can be corre
   })
 }
 
-fn define(curator: TestClient, name: Str, definition: Str) -> Reply {
-  curator.put("/feeds/{curator.name}/{name}", "\{\"definition\":{definition}}")
-}
-
 test "a definition that would make a loop is refused, with the loop shown" with scenarios {
   with_server(() => {
     (ann, bo) = (sign_up("ann"), sign_up("bo"))
@@ -257,14 +242,6 @@ test "a curator has at most 100 feeds, and can still change them" with scenarios
   })
 }
 
-fn pick(curator: TestClient, feed: Str, release: Str) -> Reply {
-  curator.put("/feeds/{curator.name}/{feed}/picks/{release}", "")
-}
-
-fn take_back(curator: TestClient, feed: Str, release: Str) -> Reply {
-  curator.delete("/feeds/{curator.name}/{feed}/picks/{release}")
-}
-
 test "picking and taking back can both be repeated" with scenarios {
   with_server(() => {
     ann = sign_up("ann")
@@ -312,27 +289,6 @@ test "a release is picked for a feed at most 20 times" with scenarios {
     expect is_refused(pick(ann, "a", id), 409, "quota")
   })
 }
-
-// The ids of the releases on a page of entries.
-fn ids_in(page: Reply) -> List<Text> {
-  List.filled_by(page.int_at("entries.size"), i => page.text_at("entries.{i}.release.id"))
-}
-
-fn entries_of(feed: Str) -> List<Text> { ids_in(anonymous().get("/feeds/{feed}/entries")) }
-
-// Signs up a curator who has a feed of picks, called "picks".
-fn curator_with_picks(name: Str) -> TestClient {
-  curator = sign_up(name)
-  expect define(curator, "picks", `"picks"`).status() == 201
-  curator
-}
-
-const two_of_three = `
-  {"delay": {"seconds": 604800, "of": {"minus": {
-    "from": {"at_least": {"count": 2, "of": [
-      {"feed": "ann/picks"}, {"feed": "bo/picks"}, {"feed": "cy/picks"}]}},
-    "without": {"feed": "di/picks"}}}}}
-  `
 
 test "two of these three, minus that one, after a week's delay" with scenarios {
   with_server(() => {
@@ -492,12 +448,6 @@ test "entries come in pages, with the latest arrival first" with scenarios {
   })
 }
 
-fn subscribe(member: TestClient, feed: Str) {
-  expect member.put("/subscriptions/{feed}", "").status() == 204
-}
-
-fn inbox_of(member: TestClient) -> List<Text> { ids_in(member.get("/inbox")) }
-
 test "a release is in an inbox once, until no subscribed feed supplies it" with scenarios {
   with_server(() => {
     (ann, bo, cy) = (curator_with_picks("ann"), curator_with_picks("bo"), sign_up("cy"))
@@ -544,20 +494,6 @@ fn overlapping_feeds() -> Overlapping {
   for feed in ["ann/all", "bo/best"] { subscribe(sam, feed) }
   expect define(sam, "both", `{"any_of":[{"feed":"ann/all"},{"feed":"bo/best"}]}`).status() == 201
   Overlapping { ed, ann, bo, sam, ids }
-}
-
-fn next_of(page: Reply) -> Text? {
-  if page.contains(`"next"`) { page.text_at("next") } else { none }
-}
-
-// Follows `next` to a list's last page, or to a refusal.
-fn pages_of(reader: TestClient, list: Str, limit: Int, from: Str = "") -> List<Reply> {
-  var pages = List<Reply>(), next = Text(from)
-  loop {
-    page = reader.get("{list}?limit={limit}&from={next}")
-    pages.push(page)
-    next = next_of(page) else return pages
-  }
 }
 
 // The releases that follow this page, read one at a time. Returns none if that's stale.
@@ -785,36 +721,6 @@ test "a pick that's taken back is passed on in the background, even after a kill
     wait(1m)
     expect stored_rows("entries").size == saved + 1 and entries_of("ann/rest") == [id]
   })
-}
-
-fn pick_addon(curator: TestClient, feed: Str, addon: Str) -> Reply {
-  curator.put("/feeds/{curator.name}/{feed}/addons/{addon}", "")
-}
-
-fn take_back_addon(curator: TestClient, feed: Str, addon: Str) -> Reply {
-  curator.delete("/feeds/{curator.name}/{feed}/addons/{addon}")
-}
-
-// Each release on a page of entries, with its `since`.
-fn stays_in(page: Reply) -> List<(Text, Text)> {
-  List.filled_by(page.int_at("entries.size"), i => {
-    (page.text_at("entries.{i}.release.id"), page.text_at("entries.{i}.since"))
-  })
-}
-
-fn stays_of(feed: Str) -> List<(Text, Text)> { stays_in(anonymous().get("/feeds/{feed}/entries")) }
-
-fn posted_at(release: Str) -> Text { anonymous().get("/releases/{release}").text_at("posted_at") }
-
-fn try_withdraw(author: TestClient, release: Str) -> Reply {
-  author.post("/releases/{release}/withdraw", "")
-}
-
-// Returns the time of the withdrawal.
-fn withdraw(author: TestClient, release: Str) -> Text {
-  reply = try_withdraw(author, release)
-  expect reply.status() == 200
-  reply.text_at("withdrawn_at")
 }
 
 test "a pick of an add-on has its old and new releases, apart from any pick of those"
@@ -1064,16 +970,6 @@ test "while versions change over, a reader always finds exactly one" with scenar
 
     expect entries_of("ann/new") == [first]
   })
-}
-
-fn correct(author: TestClient, release: Str, tags: [Text]) -> Reply {
-  author.put("/releases/{release}/tags", json.object().put("tags", tags).finish())
-}
-
-fn tags_of(release: Str) -> Text { anonymous().get("/releases/{release}").json_at("tags") }
-
-fn is_refused(reply: Reply, status: Int, code: Str) -> Bool {
-  reply.status() == status and reply.text_at("error") == code
 }
 
 // Returns Ed, and the id of a release that he has posted with a misspelled tag.

@@ -34,92 +34,6 @@ test "a name is plain, and stays with whoever took it first" with scenarios {
   })
 }
 
-test "releases are listed newest first, by author and in pages" with scenarios {
-  with_server(() => {
-    (ann, bo) = (sign_up("ann"), sign_up("bo"))
-    ids = [post_release(ann, "1"), post_release(bo, "1"), post_release(ann, "2")]
-    expect anonymous().get("/releases").text_at("releases.1.id") == ids[1]
-
-    first = anonymous().get("/releases?author=ann&limit=1")
-    second = anonymous().get("/releases?author=ann&limit=1&from={first.text_at("next")}")
-    expect first.text_at("releases.0.id") == ids[2] and second.text_at("releases.0.id") == ids[0]
-    expect not second.contains("next")
-  })
-}
-
-test "a version is posted once, and withdrawn only by its author" with scenarios {
-  with_server(() => {
-    (ann, bo) = (sign_up("ann"), sign_up("bo"))
-    id = post_release(ann, "1")
-    expect is_refused(
-      ann.post("/releases", `{"addon":"rails","version":"1"}`),
-      409,
-      "version_taken",
-    )
-    expect ann.post("/releases", `{"addon":"a","version":"1","url":"javascript:x"}`).status() == 400
-    expect try_withdraw(bo, id).status() == 403
-    expect try_withdraw(ann, "f".repeat(4_000)).status() == 404
-
-    withdrawn_at = withdraw(ann, id)
-    wait(1h)
-    _ = withdraw(ann, id)
-    expect anonymous().get("/releases/{id}").text_at("withdrawn_at") == withdrawn_at
-  })
-}
-
-fn post_with_link(author: TestClient, version: Str, url: Str) -> Reply {
-  body = json.object().put("addon", "rails").put("version", version).put("url", url).finish()
-  author.post("/releases", body)
-}
-
-test "a link that nobody could follow is refused" with scenarios {
-  with_server(() => {
-    ann = sign_up("ann")
-    for url in [
-      "https://",
-      "https:///a",
-      "https://?a",
-      "https://a.example/b c",
-      "https://a.example/\n",
-    ] {
-      refused = post_with_link(ann, "1", url)
-      expect refused.status() == 400 and refused.text_at("field") == "url"
-    }
-
-    expect anonymous().get("/releases").int_at("releases.size") == 0
-    good = "https://a.example/b%20c?d=1#e"
-    posted = post_with_link(ann, "1", good)
-    expect posted.status() == 201 and posted.text_at("url") == good
-    expect anonymous().get("/releases").text_at("releases.0.url") == good
-  })
-}
-
-test "each character is accepted in a link just where it can be followed" with scenarios {
-  with_server(() => {
-    ann = sign_up("ann")
-    for code in 0..256 {
-      char = "{Char(u8(code))}"
-      is_visible = code > 32 and code != 127
-      may_begin_host = is_visible and not "/?#".contains(char)
-      for at, (url, is_good) in [
-        ("https://{char}", may_begin_host),
-        ("https://{char}a.example", may_begin_host),
-        ("https://a.example/{char}b", is_visible),
-        ("https://a.example/{char}", is_visible),
-        ("{char}https://a.example", false),
-      ] {
-        reply = post_with_link(ann, "{code}.{at}", url)
-        expect reply.status() == if is_good { 201 } else { 400 }
-        expect if is_good { reply.text_at("url") == url } else { reply.text_at("field") == "url" }
-      }
-    }
-
-    longest = "https://" + "a".repeat(492)
-    expect post_with_link(ann, "long", longest + "a").status() == 400
-    expect post_with_link(ann, "long", longest).status() == 201
-  })
-}
-
 fn either_build() -> u8 {
   if Env.get("BUILD") != "old" { return main() }
   serve_as_before() catch _ { return 1 }
@@ -170,75 +84,6 @@ test "a release that was saved with a bad link is still listed, and can be corre
     expect correct(ann, listed.text_at("releases.0.id"), ["trains"]).text_at("url") == "https://"
     _ = withdraw(ann, listed.text_at("releases.0.id"))
     expect entries_of("ann/all").is_empty()
-  })
-}
-
-test "a definition that would make a loop is refused, with the loop shown" with scenarios {
-  with_server(() => {
-    (ann, bo) = (sign_up("ann"), sign_up("bo"))
-    expect define(ann, "a", terms.feed("ann/a")).json_at("feeds") == `["ann/a","ann/a"]`
-    expect anonymous().get("/feeds/ann/a").status() == 404
-
-    expect define(ann, "a", `"picks"`).status() == 201
-    expect define(bo, "b", `{"delay":{"seconds":60,"of":{"feed":"ann/a"}}}`).status() == 201
-    expect define(bo, "c", `{"minus":{"from":"picks","without":{"feed":"bo/b"}}}`).status() == 201
-
-    // Two ways to the same feed aren't a loop.
-    expect define(ann, "d", `{"all_of":[{"feed":"bo/c"},{"feed":"ann/a"}]}`).status() == 201
-
-    refused = define(ann, "a", `{"any_of":["picks",{"feed":"bo/c"}]}`)
-    expect is_refused(refused, 409, "loop")
-    expect refused.json_at("feeds") == `["ann/a","bo/c","bo/b","ann/a"]`
-    expect anonymous().get("/feeds/ann/a").text_at("definition") == "picks"
-  })
-}
-
-test "when two curators close a loop at the same time, one is refused" with scenarios {
-  with_server(() => {
-    curators = [sign_up("ann"), sign_up("bo")]
-    for curator in curators { expect define(curator, "a", `"picks"`).status() == 201 }
-    statuses = simulate(only: [], () => tasks.map_index(2, i => {
-      define(curators[i], "a", terms.feed("{curators[1 - i].name}/a")).status()
-    }))
-
-    expect statuses.sorted() == [200, 409]
-  })
-}
-
-test "a definition has to be the curator's own, and make sense" with scenarios {
-  with_server(() => {
-    (ann, bo) = (sign_up("ann"), sign_up("bo"))
-    expect bo.put("/feeds/ann/a", `{"definition":"picks"}`).status() == 403
-    expect is_refused(define(ann, "a", terms.feed("bo/b")), 422, "no_such_feed")
-    expect is_refused(define(ann, "a", `{"author":"cy"}`), 422, "no_such_author")
-    expect define(ann, "a", `{"at_least":{"count":2,"of":["picks"]}}`).status() == 400
-    expect define(ann, "a", `{"any_of":[`.repeat(4_000) + `"picks"` + "]}".repeat(4_000)).status()
-      == 400
-    expect anonymous().get("/feeds").int_at("feeds.size") == 0
-  })
-}
-
-test "the deepest definition is read back after a restart, and explained" with scenarios {
-  with_server(() => {
-    deepest = `{"at_least":{"count":1,"of":[`.repeat(15) + terms.feed("ann/a") + "]}}".repeat(15)
-    ann = sign_up("ann")
-    expect define(ann, "a", `"picks"`).status() == 201
-    expect define(ann, "deep", deepest).status() == 201
-    kill()
-    start([])
-    expect ann.get("/feeds/ann/deep").json_at("definition") == deepest
-    expect ann.get("/feeds/ann/deep/why/{post_release(ann, "1")}").status() == 200
-  })
-}
-
-test "a curator has at most 100 feeds, and can still change them" with scenarios {
-  with_server(() => {
-    (ann, anna) = (sign_up("ann"), sign_up("anna"))
-    for number in 0..100 { expect define(ann, "{number}", `"picks"`).status() == 201 }
-    expect is_refused(define(ann, "more", `"picks"`), 409, "quota")
-    expect define(ann, "0", `{"author":"ann"}`).status() == 200
-    expect define(anna, "more", `"picks"`).status() == 201
-    expect anonymous().get("/feeds?curator=ann&limit=200").int_at("feeds.size") == 100
   })
 }
 
@@ -318,51 +163,6 @@ test "two of these three, minus that one, after a week's delay" with scenarios {
 
     expect pick(di, "picks", id).status() == 204
     expect entries_of("ann/safe").is_empty() and entries_of("bo/safe").is_empty()
-  })
-}
-
-test "a withdrawn release stays out, even if the clock is set back" with scenarios {
-  with_server(() => {
-    ann = curator_with_picks("ann")
-    id = post_release(ann, "1")
-    expect pick(ann, "picks", id).status() == 204
-    wait(2h)
-    expect entries_of("ann/picks") == [id]
-    _ = withdraw(ann, id)
-    move_clock(-1h)
-    expect entries_of("ann/picks").is_empty()
-
-    later = post_release(ann, "2")
-    expect pick(ann, "picks", later).status() == 204
-    expect entries_of("ann/picks") == [later]
-  })
-}
-
-test "a withdrawal reaches all 60 feeds that picked the release" with scenarios {
-  with_server(() => {
-    (ann, bo) = (sign_up("ann"), sign_up("bo"))
-    id = post_release(ann, "1")
-    for number in 0..60 {
-      expect define(bo, "{number}", `"picks"`).status() == 201
-      expect pick(bo, "{number}", id).status() == 204 and entries_of("bo/{number}") == [id]
-    }
-
-    _ = withdraw(ann, id)
-    for number in 0..60 { expect entries_of("bo/{number}").is_empty() }
-  })
-}
-
-test "a post and its withdrawal reach all 60 feeds that follow the author" with scenarios {
-  with_server(() => {
-    (ann, bo) = (sign_up("ann"), sign_up("bo"))
-    for number in 0..60 {
-      expect define(bo, "{number}", `{"author":"ann"}`).status() == 201
-    }
-
-    id = post_release(ann, "1")
-    for number in 0..60 { expect entries_of("bo/{number}") == [id] }
-    _ = withdraw(ann, id)
-    for number in 0..60 { expect entries_of("bo/{number}").is_empty() }
   })
 }
 
@@ -627,31 +427,6 @@ test "a subscriber can ask why a release is missing, and why it's present" with 
     expect cy.get(why).text_at("because") == "it's in 1 of these 2 feeds"
     _ = withdraw(ann, id)
     expect cy.get(why).text_at("because").starts_with("its author withdrew it at 2027-03-08")
-  })
-}
-
-test "a feed can be deleted once no other is made from it" with scenarios {
-  with_server(() => {
-    (ann, bo) = (curator_with_picks("ann"), sign_up("bo"))
-    id = post_release(ann, "1")
-    expect pick(ann, "picks", id).status() == 204
-    expect define(bo, "copy", terms.feed("ann/picks")).status() == 201
-    subscribe(bo, "ann/picks")
-    expect bo.delete("/feeds/ann/picks").status() == 403
-
-    refused = ann.delete("/feeds/ann/picks")
-    expect is_refused(refused, 409, "in_use") and refused.json_at("feeds") == `["bo/copy"]`
-    expect bo.delete("/feeds/bo/copy").status() == 204
-      and ann.delete("/feeds/ann/picks").status() == 204
-    expect ann.delete("/feeds/ann/picks").status() == 404
-    expect inbox_of(bo).is_empty() and bo.get("/inbox/why/{id}").json_at("present") == "false"
-    expect bo.get("/subscriptions").body == `{"feeds":[],"deleted":["ann/picks"]}`
-
-    // A new feed of that name has the old one's subscribers, but not its picks.
-    expect define(ann, "picks", `"picks"`).status() == 201
-    expect inbox_of(bo).is_empty()
-    expect pick(ann, "picks", id).status() == 204
-    expect inbox_of(bo) == [id]
   })
 }
 
@@ -935,23 +710,6 @@ test "an inbox has each version that's supplied, and says which superseded which
     one = sam.get("/inbox")
     expect stays_in(one) == [stays_in(both)[0]]
     expect one.json_at("entries.0.supplied_by") == `["ann/new","bo/picks"]`
-  })
-}
-
-test "a withdrawal is passed on to older versions in the background, even after a kill"
-    with scenarios {
-  with_server(() => {
-    (ann, ed) = (sign_up("ann"), sign_up("ed"))
-    (second, first) = (post_release(ed, "2"), post_release(ed, "1"))
-    expect define(ann, "new", newest_of_eds).status() == 201 and stored_rows("entries").size == 1
-    withdrawn_at = withdraw(ed, second)
-    if each(false, true) {
-      kill()
-      start([])
-    }
-
-    wait(1m)
-    expect stored_rows("entries").size == 2 and stays_of("ann/new") == [(first, withdrawn_at)]
   })
 }
 

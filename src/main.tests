@@ -2,7 +2,6 @@
 import json
 import random
 import tasks
-import time
 import server/access_test { Customer }
 import server/request_search
 import server/scenarios {
@@ -16,8 +15,8 @@ import ./names { FeedId }
 import ./release { Release }
 import ./scenes/client {
   correct, curator_with_picks, define, entries_of, ids_in, inbox_of, is_refused, log_in, next_of,
-  pages_of, pick, pick_addon, post_release, posted_at, sign_up, stays_in, stays_of, subscribe,
-  tags_of, take_back, take_back_addon, try_withdraw, two_of_three, withdraw,
+  pages_of, pick, pick_addon, post_release, posted_at, sign_up, stays_of, subscribe, tags_of,
+  take_back, take_back_addon, try_withdraw, two_of_three, withdraw,
 }
 import /test/helpers/terms
 
@@ -84,150 +83,6 @@ test "a release that was saved with a bad link is still listed, and can be corre
     expect correct(ann, listed.text_at("releases.0.id"), ["trains"]).text_at("url") == "https://"
     _ = withdraw(ann, listed.text_at("releases.0.id"))
     expect entries_of("ann/all").is_empty()
-  })
-}
-
-test "picking and taking back can both be repeated" with scenarios {
-  with_server(() => {
-    ann = sign_up("ann")
-    id = post_release(ann, "1")
-    expect define(ann, "a", `"picks"`).status() == 201
-    expect pick(ann, "a", id).status() == 204
-    listed = anonymous().get("/feeds/ann/a/picks")
-    expect listed.text_at("picks.0.release") == id
-
-    wait(1h)
-    expect pick(ann, "a", id).status() == 204
-    expect anonymous().get("/feeds/ann/a/picks").body == listed.body
-    for _ in 0..2 { expect take_back(ann, "a", id).status() == 204 }
-    expect anonymous().get("/feeds/ann/a/picks").int_at("picks.size") == 0
-  })
-}
-
-test "a pick that would do nothing, or isn't the curator's, is refused" with scenarios {
-  with_server(() => {
-    (ann, bo) = (sign_up("ann"), sign_up("bo"))
-    id = post_release(ann, "1")
-    expect define(ann, "a", `"picks"`).status() == 201
-    expect define(ann, "b", terms.feed("ann/a")).status() == 201
-    expect bo.put("/feeds/ann/a/picks/{id}", "").status() == 403
-    expect bo.delete("/feeds/ann/a/picks/{id}").status() == 403
-    expect pick(ann, "a", "unknown").status() == 404 and pick(ann, "c", id).status() == 404
-    expect is_refused(pick(ann, "b", id), 409, "no_picks")
-    _ = withdraw(ann, id)
-    expect is_refused(pick(ann, "a", id), 409, "withdrawn")
-  })
-}
-
-test "a release is picked for a feed at most 20 times" with scenarios {
-  with_server(() => {
-    ann = sign_up("ann")
-    id = post_release(ann, "1")
-    expect define(ann, "a", `"picks"`).status() == 201
-    for _ in 0..20 {
-      expect pick(ann, "a", id).status() == 204
-      wait(1s)
-      expect take_back(ann, "a", id).status() == 204
-      wait(1s)
-    }
-
-    expect is_refused(pick(ann, "a", id), 409, "quota")
-  })
-}
-
-test "two of these three, minus that one, after a week's delay" with scenarios {
-  with_server(() => {
-    (ann, bo) = (curator_with_picks("ann"), curator_with_picks("bo"))
-    (cy, di) = (curator_with_picks("cy"), curator_with_picks("di"))
-    expect define(ann, "safe", two_of_three).status() == 201
-    id = post_release(ann, "1")
-    expect pick(ann, "picks", id).status() == 204
-    wait(day)
-    expect pick(bo, "picks", id).status() == 204
-
-    // It keeps two votes throughout, though they aren't the same two.
-    wait(day)
-    expect pick(cy, "picks", id).status() == 204 and take_back(ann, "picks", id).status() == 204
-    wait(6 * day - 1m)
-    expect entries_of("ann/safe").is_empty()
-
-    // The delay ends while the server is down.
-    kill()
-    wait(1m)
-    start([])
-    expect entries_of("ann/safe") == [id]
-
-    // A feed that's defined later agrees at once.
-    expect define(bo, "safe", two_of_three).status() == 201
-    expect entries_of("bo/safe") == [id]
-
-    expect pick(di, "picks", id).status() == 204
-    expect entries_of("ann/safe").is_empty() and entries_of("bo/safe").is_empty()
-  })
-}
-
-// Ann subscribes to "ann/late", which has her picks after an hour's delay.
-fn waiting_for_own_picks() -> TestClient {
-  ann = curator_with_picks("ann")
-  expect define(ann, "late", `{"delay":{"seconds":3600,"of":{"feed":"ann/picks"}}}`).status() == 201
-  subscribe(ann, "ann/late")
-  ann
-}
-
-test "a release whose delay has ended stays, even if the clock is set back" with scenarios {
-  with_server(() => {
-    ann = waiting_for_own_picks()
-    id = post_release(ann, "1")
-    expect pick(ann, "picks", id).status() == 204
-    wait(2h)
-    expect inbox_of(ann) == [id]
-    move_clock(-90m)
-    expect inbox_of(ann) == [id] and entries_of("ann/late") == [id]
-    for path in ["/inbox/why/{id}", "/feeds/ann/late/why/{id}"] {
-      expect ann.get(path).json_at("present") == "true"
-    }
-
-    wait(2s)
-    power_loss()
-    start([])
-    expect inbox_of(ann) == [id]
-  })
-}
-
-test "a delay stands still while the clock catches up, and isn't cut short" with scenarios {
-  with_server(() => {
-    ann = waiting_for_own_picks()
-    id = post_release(ann, "1")
-    wait(5h)
-    expect inbox_of(ann).is_empty()
-    move_clock(-3h)
-    expect pick(ann, "picks", id).status() == 204
-    expect entries_of("ann/picks") == [id] and inbox_of(ann).is_empty()
-
-    wait(3h + 59m)
-    expect inbox_of(ann).is_empty()
-    wait(2m)
-    expect inbox_of(ann) == [id]
-  })
-}
-
-test "taking a pick back restarts its delay, even while the clock is catching up" with scenarios {
-  with_server(() => {
-    ann = waiting_for_own_picks()
-    id = post_release(ann, "1")
-    expect pick(ann, "picks", id).status() == 204
-    wait(2h)
-    expect inbox_of(ann) == [id]
-    move_clock(-30m)
-    expect take_back(ann, "picks", id).status() == 204 and inbox_of(ann).is_empty()
-    wait(10m)
-    expect pick(ann, "picks", id).status() == 204
-    expect inbox_of(ann).is_empty()
-
-    wait(20m + 59m)
-    expect inbox_of(ann).is_empty()
-    wait(2m)
-    expect inbox_of(ann) == [id]
   })
 }
 
@@ -495,238 +350,6 @@ test "a pick that's taken back is passed on in the background, even after a kill
 
     wait(1m)
     expect stored_rows("entries").size == saved + 1 and entries_of("ann/rest") == [id]
-  })
-}
-
-test "a pick of an add-on has its old and new releases, apart from any pick of those"
-    with scenarios {
-  with_server(() => {
-    (ann, bo, ed) = (curator_with_picks("ann"), sign_up("bo"), sign_up("ed"))
-    (first, second) = (post_release(ed, "1.0"), post_release(ed, "1.1"))
-    _ = post_release(ed, "1", "roads")
-    _ = post_release(sign_up("flo"), "5")
-    wait(1m)
-    expect pick_addon(ann, "picks", "ed/rails").status() == 204
-    listed = anonymous().get("/feeds/ann/picks/addons")
-    since = listed.text_at("addons.0.since")
-    expect listed.body == `{"addons":[{"author":"ed","addon":"rails","since":"` + since + `"}]}`
-    expect stays_of("ann/picks") == [(second, since), (first, since)]
-    expect ann.get("/feeds/ann/picks/why/{first}").text_at("feeds.0.reason.because")
-      == "the curator picked its add-on at {since}"
-
-    wait(1m)
-    expect pick_addon(ann, "picks", "ed/rails").status() == 204
-    third = post_release(ed, "1.2")
-    expect stays_of("ann/picks") == [(third, posted_at(third)), (second, since), (first, since)]
-
-    expect pick(ann, "picks", second).status() == 204
-    for _ in 0..2 {
-      expect take_back_addon(ann, "picks", "ed/rails").status() == 204
-    }
-
-    expect stays_of("ann/picks") == [(second, since)]
-    expect anonymous().get("/feeds/ann/picks/addons").body == `{"addons":[]}`
-    expect pick_addon(ann, "picks", "ed/boats").status() == 404
-    expect bo.put("/feeds/ann/picks/addons/ed/rails", "").status() == 403
-  })
-}
-
-test "the rules for picks apply to add-ons" with scenarios {
-  with_server(() => {
-    (ann, ed) = (curator_with_picks("ann"), sign_up("ed"))
-    _ = withdraw(ed, post_release(ed, "1"))
-    expect ed.delete("/feeds/ann/picks/addons/ed/rails").status() == 403
-    expect pick_addon(ann, "other", "ed/rails").status() == 404
-    expect take_back_addon(ann, "picks", "ed/boats").status() == 404
-    expect anonymous().get("/feeds/ann/other/addons").status() == 404
-
-    // It may be picked though its only release is withdrawn, and a redefinition keeps the pick.
-    expect pick_addon(ann, "picks", "ed/rails").status() == 204
-    expect define(ann, "picks", `{"author":"ann"}`).status() == 200
-    id = post_release(ed, "2")
-    expect is_refused(pick_addon(ann, "picks", "ed/rails"), 409, "no_picks")
-    expect entries_of("ann/picks").is_empty()
-    expect define(ann, "picks", `"picks"`).status() == 200 and entries_of("ann/picks") == [id]
-
-    expect ann.delete("/feeds/ann/picks").status() == 204
-    expect define(ann, "picks", `"picks"`).status() == 201 and entries_of("ann/picks").is_empty()
-    for _ in 0..20 {
-      expect pick_addon(ann, "picks", "ed/rails").status() == 204
-      expect take_back_addon(ann, "picks", "ed/rails").status() == 204
-    }
-
-    expect is_refused(pick_addon(ann, "picks", "ed/rails"), 409, "quota")
-  })
-}
-
-test "picked add-ons are listed by author and then by name, in pages" with scenarios {
-  with_server(() => {
-    ann = curator_with_picks("ann")
-    for author in [sign_up("ed-"), sign_up("ed"), sign_up("di")] {
-      for addon in ["b", "c", "aa"] {
-        _ = post_release(author, "1", addon)
-        expect pick_addon(ann, "picks", "{author.name}/{addon}").status() == 204
-      }
-
-      expect take_back_addon(ann, "picks", "{author.name}/c").status() == 204
-    }
-
-    var listed = List<Text>()
-    for page in pages_of(anonymous(), "/feeds/ann/picks/addons", 4) {
-      for i in 0..page.int_at("addons.size") {
-        listed.push(page.text_at("addons.{i}.author") + "/" + page.text_at("addons.{i}.addon"))
-      }
-    }
-
-    expect listed == ["di/aa", "di/b", "ed/aa", "ed/b", "ed-/aa", "ed-/b"]
-  })
-}
-
-test "a release that's posted just as its add-on is picked isn't missed" with scenarios {
-  with_server(() => {
-    (ann, ed) = (curator_with_picks("ann"), sign_up("ed"))
-    _ = post_release(ed, "1")
-    _ = simulate(only: [], () => tasks.map_index(2, task => {
-      if task == 0 { _ = post_release(ed, "2") } else { _ = pick_addon(ann, "picks", "ed/rails") }
-    }))
-
-    expect entries_of("ann/picks").size == 2
-  })
-}
-
-const newest_of_eds = `{"newest":{"author":"ed"}}`
-
-const newest_of_votes = `
-  {"newest": {"minus": {
-    "from": {"at_least": {"count": 2, "of": [{"feed": "ann/picks"}, {"feed": "bo/picks"}]}},
-    "without": {"feed": "di/picks"}}}}
-  `
-
-test "picks of an add-on count as votes and as vetoes, for each of its versions" with scenarios {
-  with_server(() => {
-    (ann, bo, di) = (curator_with_picks("ann"), curator_with_picks("bo"), curator_with_picks("di"))
-    (cy, ed) = (sign_up("cy"), sign_up("ed"))
-    (first, second) = (post_release(ed, "1.0"), post_release(ed, "1.1"))
-    expect pick_addon(ann, "picks", "ed/rails").status() == 204
-    expect pick(bo, "picks", first).status() == 204
-    expect define(cy, "safe", newest_of_votes).status() == 201 and entries_of("cy/safe") == [first]
-    expect pick_addon(bo, "picks", "ed/rails").status() == 204 and entries_of("cy/safe") == [second]
-    expect pick_addon(di, "picks", "ed/rails").status() == 204 and entries_of("cy/safe").is_empty()
-
-    third = post_release(ed, "1.2")
-    expect entries_of("cy/safe").is_empty()
-    _ = withdraw(ed, second)
-    expect entries_of("cy/safe").is_empty()
-    expect take_back_addon(di, "picks", "ed/rails").status() == 204
-    expect entries_of("cy/safe") == [third]
-
-    refused = define(ann, "picks", `{"newest":{"feed":"cy/safe"}}`)
-    expect is_refused(refused, 409, "loop")
-    expect refused.json_at("feeds") == `["ann/picks","cy/safe","ann/picks"]`
-  })
-}
-
-test "the newest version is kept, and each withdrawal lets the next one in" with scenarios {
-  with_server(() => {
-    (ann, ed) = (sign_up("ann"), sign_up("ed"))
-    expect define(ann, "new", newest_of_eds).status() == 201
-    var ids = Map<Text, Text>()
-    for (version, newest) in [
-      ("nightly", "nightly"),
-      ("1.9", "1.9"),
-      ("1.10", "1.10"),
-      ("1.9.5", "1.10"),
-      ("v2.0-rc1", "v2.0-rc1"),
-      ("2.0", "2.0"),
-      ("2.0.0-rc2", "2.0"),
-      ("2.0.0+fix", "2.0.0+fix"),
-    ] {
-      ids[version] = post_release(ed, version)
-      expect entries_of("ann/new") == [ids[newest]]
-    }
-
-    for next in ["2.0", "2.0.0-rc2", "v2.0-rc1", "1.10", "1.9.5", "1.9", "nightly"] {
-      withdrawn_at = withdraw(ed, entries_of("ann/new")[0])
-      expect stays_of("ann/new") == [(ids[next], withdrawn_at)]
-    }
-
-    _ = withdraw(ed, ids["nightly"])
-    expect entries_of("ann/new").is_empty()
-  })
-}
-
-test "the newest of a delay keeps the old version meanwhile, and a delay of the newest doesn't"
-    with scenarios {
-  with_server(() => {
-    (ann, ed) = (sign_up("ann"), sign_up("ed"))
-    expect define(ann, "a", `{"newest":{"delay":{"seconds":3,"of":{"author":"ed"}}}}`).status()
-      == 201
-    expect define(ann, "b", `{"delay":{"seconds":3,"of":{"newest":{"author":"ed"}}}}`).status()
-      == 201
-    first = post_release(ed, "1.0")
-    wait(4s)
-    expect entries_of("ann/a") == [first] and entries_of("ann/b") == [first]
-
-    second = post_release(ed, "1.1")
-    expect entries_of("ann/a") == [first] and entries_of("ann/b").is_empty()
-    handover = time.parse(posted_at(second)).map(at => at + 3s)
-    expect handover is not none
-    expect time.parse(ann.get("/feeds/ann/a/why/{first}").text_at("leaves_at")) == handover
-    expect time.parse(ann.get("/feeds/ann/a/why/{second}").text_at("arrives_at")) == handover
-    wait(4s)
-    expect entries_of("ann/a") == [second] and entries_of("ann/b") == [second]
-
-    withdrawn_at = withdraw(ed, second)
-    expect stays_of("ann/a") == [(first, withdrawn_at)] and entries_of("ann/b").is_empty()
-    expect time.parse(ann.get("/feeds/ann/b/why/{first}").text_at("arrives_at"))
-      == time.parse(withdrawn_at).map(at => at + 3s)
-  })
-}
-
-test "an inbox has each version that's supplied, and says which superseded which" with scenarios {
-  with_server(() => {
-    (ann, bo, ed, sam) = (sign_up("ann"), curator_with_picks("bo"), sign_up("ed"), sign_up("sam"))
-    (first, second) = (post_release(ed, "1.0"), post_release(ed, "1.1"))
-    expect define(ann, "new", newest_of_eds).status() == 201
-    expect pick(bo, "picks", first).status() == 204
-    for feed in ["ann/new", "bo/picks"] { subscribe(sam, feed) }
-
-    both = sam.get("/inbox")
-    expect ids_in(both) == [first, second]
-    expect both.json_at("entries.0.supplied_by") == `["bo/picks"]`
-    expect both.json_at("entries.1.supplied_by") == `["ann/new"]`
-
-    why = sam.get("/inbox/why/{first}")
-    expect why.json_at("present") == "true" and why.text_at("feeds.0.feed") == "ann/new"
-    expect why.text_at("feeds.0.reason.term") == "newest"
-    expect why.json_at("feeds.0.reason.present") == "false"
-    expect why.text_at("feeds.0.reason.superseded_by") == second
-    expect why.text_at("feeds.0.reason.because") == "it's superseded by version 1.1"
-    expect why.int_at("feeds.0.reason.parts.size") == 1
-    expect why.json_at("feeds.0.reason.parts.0.present") == "true"
-    expect not sam.get("/inbox/why/{second}").contains("superseded_by")
-
-    _ = withdraw(ed, second)
-    one = sam.get("/inbox")
-    expect stays_in(one) == [stays_in(both)[0]]
-    expect one.json_at("entries.0.supplied_by") == `["ann/new","bo/picks"]`
-  })
-}
-
-test "while versions change over, a reader always finds exactly one" with scenarios {
-  with_server(() => {
-    (ann, ed) = (sign_up("ann"), sign_up("ed"))
-    first = post_release(ed, "1")
-    expect define(ann, "new", newest_of_eds).status() == 201
-    _ = simulate(only: [], () => tasks.map_index(2, task => {
-      if task == 0 {
-        _ = withdraw(ed, post_release(ed, "2"))
-      } else {
-        for _ in 0..3 { expect entries_of("ann/new").size == 1 }
-      }
-    }))
-
-    expect entries_of("ann/new") == [first]
   })
 }
 

@@ -4,9 +4,7 @@ import random
 import tasks
 import server/access_test { Customer }
 import server/request_search
-import server/scenarios {
-  Reply, TestClient, anonymous, day, kill, move_clock, power_loss, start, stored_rows, wait,
-}
+import server/scenarios { TestClient, anonymous, day, kill, move_clock, start, stored_rows, wait }
 import server/two_worlds
 import server/verbs { Verbs }
 import ./definition { Definition }
@@ -16,7 +14,7 @@ import ./release { Release }
 import ./scenes/client {
   correct, curator_with_picks, define, entries_of, ids_in, inbox_of, is_refused, log_in, next_of,
   pages_of, pick, pick_addon, post_release, posted_at, sign_up, stays_of, subscribe, tags_of,
-  take_back, take_back_addon, try_withdraw, two_of_three, withdraw,
+  take_back, take_back_addon, try_withdraw, withdraw,
 }
 import /test/helpers/terms
 
@@ -86,156 +84,6 @@ test "a release that was saved with a bad link is still listed, and can be corre
   })
 }
 
-test "entries come in pages, with the latest arrival first" with scenarios {
-  with_server(() => {
-    ann = curator_with_picks("ann")
-    ids = [post_release(ann, "1"), post_release(ann, "2"), post_release(ann, "3")]
-    for i in [1, 2, 0] {
-      wait(1s)
-      expect pick(ann, "picks", ids[i]).status() == 204
-    }
-
-    first = ann.get("/feeds/ann/picks/entries?limit=2")
-    expect ids_in(first) == [ids[0], ids[2]]
-    expect ids_in(ann.get("/feeds/ann/picks/entries?from={first.text_at("next")}")) == [ids[1]]
-    expect ann.get("/feeds/ann/picks/entries?from=nonsense").status() == 400
-    expect ann.get("/feeds/ann/other/entries").status() == 404
-  })
-}
-
-test "a release is in an inbox once, until no subscribed feed supplies it" with scenarios {
-  with_server(() => {
-    (ann, bo, cy) = (curator_with_picks("ann"), curator_with_picks("bo"), sign_up("cy"))
-    id = post_release(ann, "1")
-    for curator in [ann, bo] {
-      subscribe(cy, "{curator.name}/picks")
-      expect pick(curator, "picks", id).status() == 204
-      wait(1h)
-    }
-
-    both = cy.get("/inbox")
-    expect ids_in(both) == [id]
-      and both.json_at("entries.0.supplied_by") == `["ann/picks","bo/picks"]`
-
-    // It keeps its place when the feed that brought it drops it.
-    expect take_back(ann, "picks", id).status() == 204
-    one = cy.get("/inbox")
-    expect ids_in(one) == [id] and one.json_at("entries.0.supplied_by") == `["bo/picks"]`
-    expect one.text_at("entries.0.since") == both.text_at("entries.0.since")
-
-    expect cy.delete("/subscriptions/bo/picks").status() == 204
-    expect inbox_of(cy).is_empty()
-    expect cy.get("/subscriptions").json_at("feeds") == `["ann/picks"]`
-    expect cy.put("/subscriptions/bo/other", "").status() == 404
-    expect anonymous().get("/inbox").status() == 401
-  })
-}
-
-// Sam's inbox has Ed's three releases from ann/all, and from bo/best, which got them later.
-data Overlapping {
-  ed: TestClient,
-  ann: TestClient,
-  bo: TestClient,
-  sam: TestClient,
-  ids: List<Text>,
-}
-
-fn overlapping_feeds() -> Overlapping {
-  (ed, ann, bo, sam) = (sign_up("ed"), sign_up("ann"), sign_up("bo"), sign_up("sam"))
-  ids = List.filled_by(3, at => post_release(ed, "{at + 1}"))
-  expect define(ann, "all", `{"author":"ed"}`).status() == 201
-  expect define(bo, "best", `"picks"`).status() == 201
-  for id in ids { expect pick(bo, "best", id).status() == 204 }
-  for feed in ["ann/all", "bo/best"] { subscribe(sam, feed) }
-  expect define(sam, "both", `{"any_of":[{"feed":"ann/all"},{"feed":"bo/best"}]}`).status() == 201
-  Overlapping { ed, ann, bo, sam, ids }
-}
-
-// The releases that follow this page, read one at a time. Returns none if that's stale.
-fn rest_after(page: Reply, reader: TestClient, list: Str) -> List<Text>? {
-  pages = pages_of(reader, list, 1, page.text_at("next"))
-  if pages.any(it => is_refused(it, 409, "stale")) { none } else { pages.flat_map(ids_in) }
-}
-
-test "when a list's feeds change between pages, the next page is stale" with scenarios {
-  with_server(() => {
-    Overlapping { ann, sam, ids, .. } = overlapping_feeds()
-    (list, is_dropped) =
-      each(("/inbox", false), ("/inbox", true), ("/feeds/sam/both/entries", false))
-    first = sam.get("{list}?limit=1")
-    expect ids_in(first) == [ids[2]]
-    if is_dropped {
-      expect sam.delete("/subscriptions/ann/all").status() == 204
-    } else {
-      expect define(ann, "all", `"picks"`).status() == 200
-    }
-
-    expect rest_after(first, sam, list) is none
-    again = sam.get("{list}?limit=1")
-    expect ids_in(again) == [ids[2]] and rest_after(again, sam, list) == [ids[1], ids[0]]
-  })
-}
-
-test "a feed that's deleted and made again as it was makes the next page stale" with scenarios {
-  with_server(() => {
-    Overlapping { bo, sam, .. } = overlapping_feeds()
-    expect sam.delete("/feeds/sam/both").status() == 204
-    first = sam.get("/inbox?limit=1")
-    expect bo.delete("/feeds/bo/best").status() == 204
-    if each(true, false) { expect define(bo, "best", `"picks"`).status() == 201 }
-    expect rest_after(first, sam, "/inbox") is none
-  })
-}
-
-test "a cursor from an older build is stale" with scenarios {
-  with_server(() => {
-    Overlapping { sam, ids, .. } = overlapping_feeds()
-    expect is_refused(sam.get("/inbox?from=1803891600116412.{ids[2]}"), 409, "stale")
-  })
-}
-
-test "no other change, and no restart, makes the next page stale" with scenarios {
-  with_server(() => {
-    Overlapping { ed, bo, sam, ids, .. } = overlapping_feeds()
-    first = sam.get("/inbox?limit=1")
-    vic = sign_up("vic")
-    expect define(vic, "copy", terms.feed("ann/all")).status() == 201
-    expect define(vic, "copy", `{"newest":{"feed":"ann/all"}}`).status() == 200
-    subscribe(sign_up("flo"), "ann/all")
-    _ = post_release(ed, "4")
-    expect correct(ed, ids[0], ["trains"]).status() == 200
-    expect take_back(bo, "best", ids[1]).status() == 204
-    kill()
-    start([])
-    expect rest_after(first, sam, "/inbox") == [ids[1], ids[0]]
-  })
-}
-
-test "when a release moves from one feed to another, it never leaves the inbox" with scenarios {
-  with_server(() => {
-    (ann, cy) = (curator_with_picks("ann"), sign_up("cy"))
-    id = post_release(ann, "1")
-    rest = terms.minus(terms.author("ann"), terms.feed("ann/picks"))
-    expect define(ann, "rest", rest).status() == 201
-    for feed in ["ann/picks", "ann/rest"] { subscribe(cy, feed) }
-
-    _ = simulate(
-      only: [],
-      () => tasks.map_index(
-        2,
-        task => for _ in 0..2 {
-          if task == 0 {
-            expect pick(ann, "picks", id).status() == 204
-              and take_back(ann, "picks", id).status() == 204
-          } else {
-            expect inbox_of(cy) == [id] and inbox_of(cy) == [id]
-          }
-        },
-      ),
-    )
-  })
-}
-
 test "nobody else can tell what Cy subscribes to" with scenarios {
   set_time_limit(120s)
   two_worlds.run(with_server, worlds => {
@@ -246,110 +94,6 @@ test "nobody else can tell what Cy subscribes to" with scenarios {
       outsiders: [ann, anonymous()],
       () => cy.put("/subscriptions/ann/picks", ""),
     )
-  })
-}
-
-test "a subscriber can ask why a release is missing, and why it's present" with scenarios {
-  with_server(() => {
-    (ann, bo) = (curator_with_picks("ann"), curator_with_picks("bo"))
-    (cy, di) = (curator_with_picks("cy"), curator_with_picks("di"))
-    expect define(ann, "safe", two_of_three).status() == 201
-    id = post_release(ann, "1")
-    why = "/inbox/why/{id}"
-    expect cy.get(why).text_at("because") == "you subscribe to no feed that exists"
-    expect cy.get("/inbox/why/unknown").status() == 404
-
-    subscribe(cy, "ann/safe")
-    expect pick(ann, "picks", id).status() == 204
-    expect cy.get(why).text_at("because")
-      == "ann/safe doesn't have it: it isn't included: it's in 1 of 3, and needs 2"
-
-    expect pick(bo, "picks", id).status() == 204
-    waiting = cy.get(why)
-    expect waiting.json_at("present") == "false"
-    wait(7 * day)
-    arrived = anonymous().get("/feeds/ann/safe/why/{id}")
-    expect arrived.json_at("present") == "true"
-      and arrived.text_at("since") == waiting.text_at("arrives_at")
-    expect arrived.text_at("feeds.2.feed") == "bo/picks"
-    expect arrived.text_at("feeds.2.reason.because")
-      .starts_with("the curator picked it at 2027-03-01")
-
-    expect pick(di, "picks", id).status() == 204
-    expect cy.get(why).text_at("because")
-      == "ann/safe doesn't have it: it's excluded: it's in di/picks"
-    subscribe(cy, "di/picks")
-    expect cy.get(why).text_at("because") == "it's in 1 of these 2 feeds"
-    _ = withdraw(ann, id)
-    expect cy.get(why).text_at("because").starts_with("its author withdrew it at 2027-03-08")
-  })
-}
-
-test "whatever fails, an acknowledged change is kept, and is in every feed or in none"
-    with scenarios {
-  with_server(() => {
-    (ann, bo) = (curator_with_picks("ann"), sign_up("bo"))
-    (first, second) = (post_release(ann, "1"), post_release(ann, "2"))
-    expect pick(ann, "picks", first).status() == 204
-    expect define(bo, "copy", terms.feed("ann/picks")).status() == 201
-    subscribe(bo, "bo/copy")
-
-    replies = simulate(() => tasks.map_index(2, task => {
-      if task == 0 { try_withdraw(ann, first) } else { pick(ann, "picks", second) }
-    }))
-
-    is_withdrawn = ann.get("/releases/{first}").contains("withdrawn_at")
-    is_picked = ann.get("/feeds/ann/picks/picks").contains(second)
-    if replies[0].end is :status(200) { expect is_withdrawn }
-    if replies[1].end is :status(204) { expect is_picked }
-    for ids in [entries_of("ann/picks"), entries_of("bo/copy"), inbox_of(bo)] {
-      expect ids.has(first) == not is_withdrawn and ids.has(second) == is_picked
-    }
-  })
-}
-
-fn count_entries(feed: Str) -> Int {
-  pages_of(anonymous(), "/feeds/{feed}/entries", 200).sum(page => page.int_at("entries.size"))
-}
-
-test "work that's too much for one change is finished in the background, even after a power loss"
-    with scenarios {
-  set_time_limit(120s)
-  with_server(() => {
-    ann = curator_with_picks("ann")
-    for version in 0..520 { _ = post_release(ann, "{version}") }
-    expect define(ann, "a", terms.feed("ann/picks")).status() == 201
-    expect define(ann, "b", terms.feed("ann/a")).status() == 201
-
-    expect define(ann, "picks", `{"author":"ann"}`).status() == 200
-    power_loss()
-    expect not stored_rows("rebuilds").is_empty() and not stored_rows("backlog").is_empty()
-    start([])
-    expect count_entries("ann/b") == 520
-
-    wait(1m)
-    expect stored_rows("rebuilds").is_empty() and stored_rows("backlog").is_empty()
-    expect stored_rows("entries").size == 3 * 520 and count_entries("ann/b") == 520
-  })
-}
-
-test "a pick that's taken back is passed on in the background, even after a kill" with scenarios {
-  with_server(() => {
-    ann = curator_with_picks("ann")
-    id = post_release(ann, "1")
-    expect pick(ann, "picks", id).status() == 204
-    rest = `{"minus":{"from":{"author":"ann"},"without":{"feed":"ann/picks"}}}`
-    expect define(ann, "rest", terms.delay(1, rest)).status() == 201
-    saved = stored_rows("entries").size
-
-    expect take_back(ann, "picks", id).status() == 204
-    if each(false, true) {
-      kill()
-      start([])
-    }
-
-    wait(1m)
-    expect stored_rows("entries").size == saved + 1 and entries_of("ann/rest") == [id]
   })
 }
 

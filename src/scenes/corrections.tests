@@ -103,6 +103,30 @@ test "a release's tags are changed at most 20 times, and the same list isn't a c
   })
 }
 
+test "the same tags in another order count as a change" with scenarios {
+  with_server(() => {
+    ed = sign_up("ed")
+    id = ed.post("/releases", `{"addon":"rails","version":"1","tags":["a","b"]}`).text_at("id")
+    for _ in 0..10 {
+      expect correct(ed, id, ["b", "a"]).status() == 200
+      expect correct(ed, id, ["a", "b"]).status() == 200
+    }
+
+    expect is_refused(correct(ed, id, ["b", "a"]), 409, "quota")
+  })
+}
+
+test "a bad list gets 400, even for a release that's someone else's, unknown or withdrawn"
+    with scenarios {
+  with_server(() => {
+    (ed, id) = misspelled()
+    expect correct(sign_up("ann"), id, ["Bad"]).status() == 400
+    expect correct(ed, "none", ["Bad"]).status() == 400
+    _ = withdraw(ed, id)
+    expect correct(ed, id, ["Bad"]).status() == 400
+  })
+}
+
 test "a withdrawn release can't be corrected, even to the tags that it has" with scenarios {
   with_server(() => {
     (ed, id) = misspelled()

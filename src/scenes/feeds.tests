@@ -1,4 +1,5 @@
 // Defining and deleting feeds.
+import json
 import tasks
 import server/scenarios { anonymous, kill, start }
 import ../main { with_server }
@@ -98,5 +99,15 @@ test "a feed can be deleted once no other is made from it" with scenarios {
     expect inbox_of(bo).is_empty()
     expect pick(ann, "picks", id).status() == 204
     expect inbox_of(bo) == [id]
+  })
+}
+
+test "a feed's description may have 500 bytes" with scenarios {
+  with_server(() => {
+    (ann, longest) = (sign_up("ann"), "é".repeat(250))
+    for (name, description, status) in [("a", longest, 201), ("b", longest + "n", 400)] {
+      body = json.object().put("definition", "picks").put("description", description).finish()
+      expect ann.put("/feeds/ann/{name}", body).status() == status
+    }
   })
 }

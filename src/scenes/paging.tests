@@ -27,6 +27,17 @@ fn overlapping_feeds() -> Overlapping {
   Overlapping { ed, ann, bo, sam, ids }
 }
 
+// Sam subscribes to ann/all, which has Ed's three releases. So does ann/copy, which is made from
+// it.
+fn feed_and_its_copy() -> (TestClient, TestClient, List<Text>) {
+  (ed, ann, sam) = (sign_up("ed"), sign_up("ann"), sign_up("sam"))
+  ids = List.filled_by(3, at => post_release(ed, "{at + 1}"))
+  expect define(ann, "all", `{"author":"ed"}`).status() == 201
+  expect define(ann, "copy", `{"feed":"ann/all"}`).status() == 201
+  subscribe(sam, "ann/all")
+  (ann, sam, ids)
+}
+
 // The releases that follow this page, read one at a time. Returns none if that's stale.
 fn rest_after(page: Reply, reader: TestClient, list: Str) -> List<Text>? {
   pages = pages_of(reader, list, 1, page.text_at("next"))
@@ -101,5 +112,36 @@ test "no other change, and no restart, makes the next page stale" with scenarios
     kill()
     start([])
     expect rest_after(first, sam, "/inbox") == [ids[1], ids[0]]
+  })
+}
+
+test "a cursor works in any list of just the same feeds, and after the same definition is saved"
+    with scenarios {
+  with_server(() => {
+    (ann, sam, ids) = feed_and_its_copy()
+    first = sam.get("/feeds/ann/all/entries?limit=1")
+    expect ids_in(first) == [ids[2]]
+    expect rest_after(first, sam, "/feeds/ann/copy/entries") is none
+    expect rest_after(first, sam, "/inbox") == [ids[1], ids[0]]
+
+    described = `{"definition":{"author":"ed"},"description":"All of Ed's"}`
+    expect ann.put("/feeds/ann/all", described).status() == 200
+    expect rest_after(first, sam, "/feeds/ann/all/entries") == [ids[1], ids[0]]
+  })
+}
+
+test "a cursor works again once subscriptions are put back, but not once a definition is"
+    with scenarios {
+  with_server(() => {
+    (ann, sam, ids) = feed_and_its_copy()
+    first = sam.get("/inbox?limit=1")
+    expect ids_in(first) == [ids[2]]
+    subscribe(sam, "ann/copy")
+    expect rest_after(first, sam, "/inbox") is none
+    expect sam.delete("/subscriptions/ann/copy").status() == 204
+    expect rest_after(first, sam, "/inbox") == [ids[1], ids[0]]
+
+    for rule in [`"picks"`, `{"author":"ed"}`] { expect define(ann, "all", rule).status() == 200 }
+    expect rest_after(first, sam, "/inbox") is none
   })
 }

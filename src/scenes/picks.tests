@@ -56,6 +56,23 @@ test "a release is picked for a feed at most 20 times" with scenarios {
   })
 }
 
+test "picks are listed by post, even if withdrawn, and entries by when they were picked"
+    with scenarios {
+  with_server(() => {
+    (ann, ed) = (curator_with_picks("ann"), sign_up("ed"))
+    ids = List.filled_by(3, at => post_release(ed, "{at + 1}"))
+    for at in [1, 2, 0] { expect pick(ann, "picks", ids[at]).status() == 204 }
+    _ = withdraw(ed, ids[2])
+
+    listed = pages_of(ann, "/feeds/ann/picks/picks", 2).map(page => {
+      List.filled_by(page.int_at("picks.size"), i => page.text_at("picks.{i}.release"))
+    })
+
+    expect listed == [[ids[2], ids[1]], [ids[0]]]
+    expect entries_of("ann/picks") == [ids[0], ids[1]]
+  })
+}
+
 test "a pick of an add-on has its old and new releases, apart from any pick of those"
     with scenarios {
   with_server(() => {

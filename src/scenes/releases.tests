@@ -1,12 +1,15 @@
 // Posting releases, and looking them up.
 import json
-import server/scenarios { Reply, TestClient, anonymous }
+import server/scenarios { Reply, TestClient, anonymous, kill, start }
 import ../main { with_server }
-import ./client { post_release, sign_up }
+import ./client { is_refused, post_release, sign_up }
+
+fn body_for(version: Str) -> json.Writer {
+  json.object().put("addon", "rails").put("version", version)
+}
 
 fn post_with_link(author: TestClient, version: Str, url: Str) -> Reply {
-  body = json.object().put("addon", "rails").put("version", version).put("url", url).finish()
-  author.post("/releases", body)
+  author.post("/releases", body_for(version).put("url", url).finish())
 }
 
 test "releases are listed newest first, by author and in pages" with scenarios {
@@ -67,5 +70,49 @@ test "each character is accepted in a link just where it can be followed" with s
     longest = "https://" + "a".repeat(492)
     expect post_with_link(ann, "long", longest + "a").status() == 400
     expect post_with_link(ann, "long", longest).status() == 201
+  })
+}
+
+test "a version has 1 to 40 letters, digits and a few marks" with scenarios {
+  with_server(() => {
+    ed = sign_up("ed")
+    for version in ["V1.0_b+X-2", "9".repeat(40)] {
+      expect ed.post("/releases", body_for(version).finish()).status() == 201
+    }
+
+    for version in ["", "9".repeat(41), "1 0", "1/0", "1.é"] {
+      refused = ed.post("/releases", body_for(version).finish())
+      expect refused.status() == 400 and refused.text_at("field") == "version"
+    }
+  })
+}
+
+test "a release's notes may have 2,000 bytes" with scenarios {
+  with_server(() => {
+    (ed, longest) = (sign_up("ed"), "é".repeat(1_000))
+    expect ed.post("/releases", body_for("1").put("notes", longest).finish()).status() == 201
+    expect ed.post("/releases", body_for("2").put("notes", longest + "n").finish()).status() == 400
+  })
+}
+
+test "a post that repeats its idempotency key gets the first reply, even after a kill"
+    with scenarios {
+  with_server(() => {
+    (ed, body) = (sign_up("ed"), body_for("1").finish())
+    keyed = ed.with_header("idempotency-key", "k1")
+    first = keyed.post("/releases", body)
+    expect first.status() == 201
+    for is_killed in [false, true] {
+      if is_killed {
+        kill()
+        start([])
+      }
+
+      again = keyed.post("/releases", body)
+      expect again.status() == 201 and again.body == first.body
+    }
+
+    expect is_refused(ed.post("/releases", body), 409, "version_taken")
+    expect ed.get("/releases").int_at("releases.size") == 1
   })
 }

@@ -45,7 +45,7 @@ fn reply_for(status: u16, id: FeedId, feed: Feed) -> Response {
   http.json(status, json.encode_deep(reply) catch _ { panic("a saved definition isn't that deep") })
 }
 
-data Search is http.Query { curator: Name?, from: Text = "", limit: PageSize = 50 }
+data Wanted is http.Query { curator: Name?, from: Text = "", limit: PageSize = 50 }
 data FeedSummary is Json { id: FeedId, description: Description }
 data FeedPage is Json { feeds: List<FeedSummary>, next: Text? }
 
@@ -53,13 +53,13 @@ fn summary_of(id: FeedId, feed: Feed) -> FeedSummary? {
   FeedSummary { id, description: feed.description }
 }
 
-fn list(_: Anyone, request: Request, search: Search) -> FeedPage {
+fn list(_: Anyone, request: Request, wanted: Wanted) -> FeedPage {
   database.read(request, state => {
-    page = match search.curator {
+    page = match wanted.curator {
       some(curator) => state.feeds
         .all_with_key(it => it.curator, curator)
-        .page(search.from, search.limit, summary_of)
-      none => state.feeds.all().page(search.from, search.limit, summary_of)
+        .page(wanted.from, wanted.limit, summary_of)
+      none => state.feeds.all().page(wanted.from, wanted.limit, summary_of)
     }
 
     FeedPage { feeds: page.items, next: page.next }
@@ -86,7 +86,7 @@ fn define(
   turns.write(request, caller, :long, (state, tx) => {
     id = own_id(state, tx, curator, name)
     is_new = not state.feeds.has(id)
-    if is_new { check_room(state, curator) }
+    if is_new { check_quotas(state, curator) }
 
     if sources.feeds.first_where(input => input != id and not state.feeds.has(input))
         is some(input) {
@@ -161,7 +161,7 @@ pub fn remove(edit state: State, id: FeedId) {
   _ = state.addon_picks.remove_range(:under(id))
 }
 
-fn check_room(state: State, curator: Name) {
+fn check_quotas(state: State, curator: Name) {
   if state.feeds.count_by(it => it.curator, curator) >= max_feeds_per_curator {
     fail error.conflict("a curator may have {max_feeds_per_curator} feeds", code: "quota")
   }

@@ -5,7 +5,7 @@ import ./state { State }
 import ./timeline { Timeline }
 import ./view { View }
 
-// A place in a list, which is also the cursor for the page after it.
+// A place in a list. A `Cursor` holds the one at which its page ended.
 pub data Position { since: Moment, release: ReleaseId }
 
 pub Position is Ordered
@@ -76,7 +76,7 @@ pub fn page(state: State, feeds: [FeedId], now: Moment, from: Position?, limit: 
   var began = Map<ReleaseId, Moment?>()  // A release comes up again for each of its arrivals.
   for feed in feeds {
     if arrival_before(state, feed, last) is some(arrival) { arrivals.push(arrival, is_later) }
-    for release in seen.corrected(feed) {
+    for release in seen.out_of_date(feed) {
       for span in seen.entry(state, feed, release).spans {
         arrivals.push(
           Arrival { position: Position { since: span.from, release }, feed: none },

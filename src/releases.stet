@@ -40,19 +40,19 @@ pub fn reply_for(id: ReleaseId, release: Release) -> ReleaseReply {
 
 pub type PageSize = Int where 1 <= it <= 200
 
-data Search is http.Query { author: Name?, from: Text = "", limit: PageSize = 50 }
+data Wanted is http.Query { author: Name?, from: Text = "", limit: PageSize = 50 }
 data ReleasePage is Json { releases: List<ReleaseReply>, next: Text? }
 
-fn list(_: Anyone, request: Request, search: Search) -> ReleasePage {
+fn list(_: Anyone, request: Request, wanted: Wanted) -> ReleasePage {
   database.read(request, state => {
-    page = match search.author {
+    page = match wanted.author {
       some(author) => state.releases
         .all_with_key(it => it.author, author)
         .reversed()
-        .page(search.from, search.limit, (id, release) => reply_for(id, release))
+        .page(wanted.from, wanted.limit, (id, release) => reply_for(id, release))
       none => state.releases.all()
         .reversed()
-        .page(search.from, search.limit, (id, release) => reply_for(id, release))
+        .page(wanted.from, wanted.limit, (id, release) => reply_for(id, release))
     }
 
     ReleasePage { releases: page.items, next: page.next }

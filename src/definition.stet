@@ -51,8 +51,8 @@ pub spec fn Definition.weight(self) -> Int {
 pub spec fn Definition.parts(self) -> [Definition] {
   claim every part in result { part.weight() < @weight() }
   claim every part in result {
-    every leaf: Definition {
-      if part.mentions(leaf) { @mentions(leaf) }
+    every sought: Mention {
+      if part.mentions(sought) { @mentions(sought) }
     }
   }
 
@@ -273,27 +273,29 @@ pub data Sources {
   has_tagged: Bool = false,
 }
 
-// Whether this is `leaf`, or has it somewhere inside. A leaf is "picks", an author or a feed.
-// Any `newest` or `tagged` term also counts as one, and stands for all of its kind.
-pub spec fn Definition.mentions(self, leaf: Definition) -> Bool {
+// The kinds of term that make a feed depend on more than a release's own entries. `newest` reads
+// its other versions too, and `tagged` its corrections.
+pub type TermKind = newest | tagged
+
+// What a definition may have somewhere inside it.
+pub type Mention = picks | author(Name) | feed(FeedId) | term(TermKind)
+
+pub spec fn Definition.mentions(self, sought: Mention) -> Bool {
   match self {
-    :picks => leaf is :picks
-    :author(name) => leaf is :author(other) and other == name
-    :feed(id) => leaf is :feed(other) and other == id
-    :any_of(parts) | :all_of(parts) => any part in parts { part.mentions(leaf) }
-    :at_least(rule) => any part in rule.of { part.mentions(leaf) }
-    :minus(rule) => rule.from.mentions(leaf) or rule.without.mentions(leaf)
-    :tagged(rule) => leaf is :tagged(_) or rule.of.mentions(leaf)
-    :delay(rule) => rule.of.mentions(leaf)
-    :newest(of) => leaf is :newest(_) or of.mentions(leaf)
+    :picks => sought is :picks
+    :author(name) => sought is :author(other) and other == name
+    :feed(id) => sought is :feed(other) and other == id
+    :any_of(parts) | :all_of(parts) => any part in parts { part.mentions(sought) }
+    :at_least(rule) => any part in rule.of { part.mentions(sought) }
+    :minus(rule) => rule.from.mentions(sought) or rule.without.mentions(sought)
+    :tagged(rule) => sought is :term(:tagged) or rule.of.mentions(sought)
+    :delay(rule) => rule.of.mentions(sought)
+    :newest(of) => sought is :term(:newest) or of.mentions(sought)
   }
 }
 
-pub spec fn Definition.has_newest(self) -> Bool { @mentions(:newest(:picks)) }
-
-pub spec fn Definition.has_tagged(self) -> Bool {
-  @mentions(:tagged(Tagged { tag: names.first, of: :picks }))
-}
+pub spec fn Definition.has_newest(self) -> Bool { @mentions(:term(:newest)) }
+pub spec fn Definition.has_tagged(self) -> Bool { @mentions(:term(:tagged)) }
 
 pub fn Definition.sources(self) -> Sources {
   claim every id: FeedId { result.feeds.has(id) == @mentions(:feed(id)) }
@@ -307,16 +309,20 @@ pub fn Definition.sources(self) -> Sources {
   sources
 }
 
-spec fn Sources.has(self, leaf: Definition) -> Bool {
-  (leaf is :picks and @has_picks)
-    or (leaf is :newest(_) and @has_newest)
-    or (leaf is :tagged(_) and @has_tagged)
-    or (leaf is :author(name) and @authors.has(name))
-    or (leaf is :feed(id) and @feeds.has(id))
+spec fn Sources.has(self, sought: Mention) -> Bool {
+  match sought {
+    :picks => @has_picks
+    :author(name) => @authors.has(name)
+    :feed(id) => @feeds.has(id)
+    :term(:newest) => @has_newest
+    :term(:tagged) => @has_tagged
+  }
 }
 
 fn Sources.add(edit self, term: Definition) {
-  claim every leaf: Definition { @has(leaf) == ((old self).has(leaf) or term.mentions(leaf)) }
+  claim every sought: Mention {
+    @has(sought) == ((old self).has(sought) or term.mentions(sought))
+  }
 
   match term {
     :picks => @has_picks = true
@@ -341,14 +347,14 @@ fn Sources.add(edit self, term: Definition) {
 }
 
 fn Sources.add_each(edit self, parts: [Definition]) {
-  claim every leaf: Definition {
-    @has(leaf) == ((old self).has(leaf) or any part in parts { part.mentions(leaf) })
+  claim every sought: Mention {
+    @has(sought) == ((old self).has(sought) or any part in parts { part.mentions(sought) })
   }
 
   for done, part in parts {
     // It has what it began with, and whatever the parts so far mention.
-    invariant every leaf: Definition {
-      @has(leaf) == ((old self).has(leaf) or any i in 0..done { parts[i].mentions(leaf) })
+    invariant every sought: Mention {
+      @has(sought) == ((old self).has(sought) or any i in 0..done { parts[i].mentions(sought) })
     }
 
     @add(part)

@@ -1,5 +1,6 @@
 // Which feeds depend on which. Nothing here is recursive, since a chain of feeds may be any length.
 import graph
+import ./definition { TermKind }
 import ./names { FeedId }
 import ./state { State }
 
@@ -51,26 +52,19 @@ pub fn readers(state: State, id: FeedId) -> List<FeedId> {
   state.feeds.all_with_key(it => it.reads_feed, id).keys()
 }
 
-// The feeds whose definitions have a `newest` term.
-pub fn with_newest(state: State) -> List<FeedId> {
-  claim every id: FeedId { result.has(id) == has_newest(state, id) }
-
-  state.feeds.all_with_key(it => it.has_term, "newest").keys()
+pub spec fn has_term(state: State, id: FeedId, kind: TermKind) -> Bool {
+  state.feeds.row(id) is some(feed) and feed.definition.mentions(:term(kind))
 }
 
-pub spec fn has_newest(state: State, id: FeedId) -> Bool {
-  state.feeds.row(id) is some(feed) and feed.definition.has_newest()
+// The feeds whose definitions have this kind of term.
+pub fn with_term(state: State, kind: TermKind) -> List<FeedId> {
+  claim every id: FeedId { result.has(id) == has_term(state, id, kind) }
+
+  state.feeds.all_with_key(it => it.has_term, kind.name).keys()
 }
 
-// The feeds whose definitions have a `tagged` term.
-pub fn with_tagged(state: State) -> List<FeedId> {
-  claim every id: FeedId { result.has(id) == has_tagged(state, id) }
-
-  state.feeds.all_with_key(it => it.has_term, "tagged").keys()
-}
-
-pub spec fn has_tagged(state: State, id: FeedId) -> Bool {
-  state.feeds.row(id) is some(feed) and feed.definition.has_tagged()
+pub fn any_has_term(state: State, kind: TermKind) -> Bool {
+  state.feeds.count_by(it => it.has_term, kind.name) > 0
 }
 
 // The feeds that a change made, deleted or gave another definition.

@@ -59,7 +59,7 @@ pub spec fn is_settled(state: State, feed: FeedId, id: ReleaseId) -> Bool {
 }
 
 spec fn are_rivals(state: State, feed: FeedId, id: ReleaseId, other: ReleaseId) -> Bool {
-  other == id or (network.has_newest(state, feed) and state.share_an_addon(id, other))
+  other == id or (network.has_term(state, feed, :newest) and state.share_an_addon(id, other))
 }
 
 spec fn is_tracked(state: State, feed: FeedId, id: ReleaseId) -> Bool {
@@ -97,7 +97,7 @@ spec fn is_ended(state: State, feed: FeedId, id: ReleaseId, from: Moment, until:
 }
 
 spec fn may_vacate(state: State, feed: FeedId, id: ReleaseId) -> Bool {
-  network.has_newest(state, feed) and draws_on(state, feed, id)
+  network.has_term(state, feed, :newest) and draws_on(state, feed, id)
 }
 
 spec fn draws_on(state: State, feed: FeedId, id: ReleaseId) -> Bool {
@@ -194,7 +194,7 @@ pub fn follow(before: State, edit after: State, clock: Moment, budget: Budget) {
       cells.append(pickers.map(((feed, _)) => (feed, id)))
     }
 
-    if row?.withdrawn_at is some(end) and after.feeds.count_by(it => it.has_term, "newest") > 0 {
+    if row?.withdrawn_at is some(end) and network.any_has_term(after, :newest) {
       since = min(since else end, end)
     }
 
@@ -233,12 +233,12 @@ fn cells_of(state: State, pick: (FeedId, AddonId)) -> List<Cell> {
 // A release's cells in the feeds where its tags may matter.
 fn retagged(edit state: State, id: ReleaseId, clock: Moment, budget: Budget) -> List<Cell> {
   claim every feed: FeedId {
-    if network.has_tagged(state, feed) and draws_on(state, feed, id) {
+    if network.has_term(state, feed, :tagged) and draws_on(state, feed, id) {
       result.has((feed, id)) or is_to_be_searched(state, feed, id)
     }
   }
 
-  cells_among(edit state, network.with_tagged(state), id, clock, budget)
+  cells_among(edit state, network.with_term(state, :tagged), id, clock, budget)
 }
 
 pub fn work_on_backlog(edit state: State, first: Cell, clock: Moment, budget: Budget) {
@@ -349,7 +349,7 @@ fn vacated_by(edit state: State, id: ReleaseId, clock: Moment, budget: Budget) -
     if may_vacate(state, feed, id) { result.has((feed, id)) or is_to_be_searched(state, feed, id) }
   }
 
-  cells_among(edit state, network.with_newest(state), id, clock, budget)
+  cells_among(edit state, network.with_term(state, :newest), id, clock, budget)
 }
 
 // A release's cells in those of these feeds that draw on it. If there are too many feeds to look

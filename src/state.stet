@@ -2,7 +2,7 @@
 import server/saved_state { Tx }
 import server/store { InMemory, Index, Table, Unsaved }
 import ./cursor
-import ./definition { Definition }
+import ./definition { Definition, TermKind }
 import ./headroom { Shortage }
 import ./names { AddonId, FeedId, Name }
 import ./network
@@ -43,7 +43,7 @@ pub data FeedIndexes {
   curator: Index<Name>,
   reads_feed: Index<FeedId>,
   reads_author: Index<Name>,
-  has_term: Index<Text>,
+  has_term: Index<Text>,  // by a TermKind's name, since a variant can't be a key
 }
 
 pub FeedIndexes is store.Indexes<FeedId, Feed> {
@@ -64,14 +64,14 @@ pub FeedIndexes is store.Indexes<FeedId, Feed> {
     claim every key: Text {
       @has_term.has(key)
         == ((old @has_term).has(key)
-          or (key == "newest" and feed.definition.has_newest())
-          or (key == "tagged" and feed.definition.has_tagged()))
+          or (key == TermKind.newest.name and feed.definition.has_newest())
+          or (key == TermKind.tagged.name and feed.definition.has_tagged()))
     }
 
     @curator.add(id.curator)
     sources = feed.definition.sources()
-    if sources.has_newest { @has_term.add("newest") }
-    if sources.has_tagged { @has_term.add("tagged") }
+    if sources.has_newest { @has_term.add(TermKind.newest.name) }
+    if sources.has_tagged { @has_term.add(TermKind.tagged.name) }
     for done, input in sources.feeds {
       invariant every key: FeedId {
         @reads_feed.has(key) == ((old @reads_feed).has(key) or sources.feeds[..done].has(key))

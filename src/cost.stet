@@ -4,8 +4,8 @@ import runtime
 import tasks
 import server/http { Request, Response }
 import server/saved_state
-import ./feeds { Refusal }
 import ./names { FeedId }
+import ./refusal { Refusal, refuse }
 import ./state { State }
 import ./suspects
 
@@ -29,7 +29,7 @@ pub fn answer(
   asked: [FeedId],
   read: pure fn(State, [FeedId]) -> Response fails error.Error,
 ) -> Response {
-  claim before feeds.refusal(_, body) { body.feeds is some([named]) and asked.has(named) }
+  claim before refuse(_, body) { body.feeds is some([named]) and asked.has(named) }
 
   began = Clock.monotonic()
   if attempt(request, state, read_limits, it => read(it, asked)) is some(reply) { return reply }
@@ -48,7 +48,7 @@ pub fn answer(
   }
 
   message = "{blamed} costs too much to work out"
-  feeds.refusal(503, Refusal { error: "too_expensive", message, feeds: [blamed] })
+  refuse(503, Refusal { error: "too_expensive", message, feeds: [blamed] })
 }
 
 fn try_alone(

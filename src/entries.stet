@@ -9,8 +9,9 @@ import ./explanation
 import ./feeds
 import ./listing { Position }
 import ./names { FeedId, Name }
+import ./page_size { PageSize, usual_page_size }
 import ./release { ReleaseId }
-import ./releases { PageSize, ReleaseReply }
+import ./releases { ReleaseReply }
 import ./service_clock { Reading }
 import ./state { State, database }
 
@@ -21,7 +22,7 @@ pub fn add_routes(edit router: http.Router<Text>) {
   })
 }
 
-pub data Wanted is http.Query { from: Cursor?, limit: PageSize = 50 }
+pub data Wanted is http.Query { from: Cursor?, limit: PageSize = usual_page_size }
 
 data EntryReply is Json { release: ReleaseReply, since: Moment, supplied_by: List<FeedId> }
 data EntryPage is Json { entries: List<EntryReply>, next: Cursor? }

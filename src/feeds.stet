@@ -7,7 +7,8 @@ import server/verbs { Verbs }
 import ./definition { Definition, Flaw, max_nesting, max_terms }
 import ./names { FeedId, Name }
 import ./network
-import ./releases { PageSize }
+import ./page_size { PageSize, usual_page_size }
+import ./refusal { Refusal, refuse }
 import ./state { Description, Feed, State, database }
 import ./turns
 
@@ -45,7 +46,7 @@ fn reply_for(status: u16, id: FeedId, feed: Feed) -> Response {
   http.json(status, json.encode_deep(reply) catch _ { panic("a saved definition isn't that deep") })
 }
 
-data Wanted is http.Query { curator: Name?, from: Text = "", limit: PageSize = 50 }
+data Wanted is http.Query { curator: Name?, from: Text = "", limit: PageSize = usual_page_size }
 data FeedSummary is Json { id: FeedId, description: Description }
 data FeedPage is Json { feeds: List<FeedSummary>, next: Text? }
 
@@ -90,21 +91,18 @@ fn define(
 
     if sources.feeds.first_where(input => input != id and not state.feeds.has(input))
         is some(input) {
-      return refusal(422, Refusal { error: "no_such_feed", message: "there's no feed {input}" })
+      return refuse(422, Refusal { error: "no_such_feed", message: "there's no feed {input}" })
     }
 
     if sources.authors.first_where(author => state.members.count_by(it => it.name, author) == 0)
         is some(author) {
-      return refusal(422, Refusal {
-        error: "no_such_author",
-        message: "there's no author {author}",
-      })
+      return refuse(422, Refusal { error: "no_such_author", message: "there's no author {author}" })
     }
 
     feed = Feed { description: new.description, definition: new.definition }
     if put_unless_loop(edit state, id, feed) is some(path) {
       message = "{id} would depend on itself: {path.map(step => "{step}").join(" -> ")}"
-      return refusal(409, Refusal { error: "loop", message, feeds: path })
+      return refuse(409, Refusal { error: "loop", message, feeds: path })
     }
 
     reply_for(if is_new { 201 } else { 200 }, id, feed)
@@ -146,7 +144,7 @@ fn delete(caller: SignedIn<Text>, request: Request, curator: Name, name: Name) -
     readers = network.readers(state, id)
     if not readers.is_empty() {
       message = "other feeds are made from {id}"
-      return refusal(409, Refusal { error: "in_use", message, feeds: readers })
+      return refuse(409, Refusal { error: "in_use", message, feeds: readers })
     }
 
     remove(edit state, id)
@@ -181,8 +179,3 @@ fn flaw_error(flaw: Flaw) -> error.Error {
 
   error.bad_request(reason, code: "bad_definition")
 }
-
-// An error that names feeds. It has the shape of the library's errors, which can't hold names.
-pub data Refusal is Json { error: Text, message: Text, feeds: List<FeedId>? = none }
-
-pub fn refusal(status: u16, body: Refusal) -> Response { http.json(status, json.encode(body)) }

@@ -5,8 +5,8 @@ import server/http { Anyone, Request, Response, SignedIn }
 import server/verbs { Verbs }
 import ./feeds
 import ./names { AddonId, FeedId, Name }
+import ./page_size { PageSize, usual_page_size }
 import ./release { ReleaseId }
-import ./releases { PageSize }
 import ./service_clock
 import ./state { Cell, Feed, State, database }
 import ./timeline { Timeline }
@@ -25,7 +25,7 @@ pub fn add_routes(edit router: http.Router<Text>) {
   router.write("DELETE /feeds/:curator/:name/addons/:author/:addon", remove_addon)
 }
 
-data Wanted is http.Query { from: Text = "", limit: PageSize = 50 }
+data Wanted is http.Query { from: Text = "", limit: PageSize = usual_page_size }
 data PickReply is Json { release: ReleaseId, since: Moment }
 data PickPage is Json { picks: List<PickReply>, next: Text? }
 

@@ -5,6 +5,7 @@ import server/http { Anyone, Request, Response, SignedIn }
 import server/verbs { Verbs }
 import ./consistency
 import ./names { Name }
+import ./page_size { PageSize, usual_page_size }
 import ./release { GoodLink, Link, Notes, Release, ReleaseId, Tags, Version }
 import ./service_clock
 import ./state { State, database }
@@ -38,9 +39,7 @@ pub fn reply_for(id: ReleaseId, release: Release) -> ReleaseReply {
   ReleaseReply { id, author, addon, version, tags, url, notes, posted_at, withdrawn_at }
 }
 
-pub type PageSize = Int where 1 <= it <= 200
-
-data Wanted is http.Query { author: Name?, from: Text = "", limit: PageSize = 50 }
+data Wanted is http.Query { author: Name?, from: Text = "", limit: PageSize = usual_page_size }
 data ReleasePage is Json { releases: List<ReleaseReply>, next: Text? }
 
 fn list(_: Anyone, request: Request, wanted: Wanted) -> ReleasePage {

@@ -52,8 +52,8 @@ fn page_of(state: State, suppliers: [FeedId], clock: Reading, wanted: Wanted) ->
   page = listing.page(state, suppliers, state.now(clock), wanted.from?.position, wanted.limit)
   entries = page.items.map(item => {
     Position { since, release: id } = item.position
-    release = state.releases.get(id) else panic("a release is never removed")
-    EntryReply { release: releases.reply_for(id, release), since, supplied_by: item.suppliers }
+    release = state.read_release(id, it => releases.reply_for(id, it))
+    EntryReply { release, since, supplied_by: item.suppliers }
   })
 
   EntryPage { entries, next: page.next.map(position => Cursor(state, suppliers, position)) }

@@ -65,7 +65,7 @@ pub fn of(state: State, asked: [FeedId], id: ReleaseId, now: Moment) -> Explanat
     }
   }
 
-  release = state.releases.get(id) else panic("the route has looked it up")
+  release = state.read_release(id, it => releases.reply_for(id, it))
   supplied = listing.supply(state, seen, asked, id)
   present = supplied.has(now)
   supplied_by = asked.filter(feed => present and seen.entry(state, feed, id).has(now))
@@ -82,7 +82,7 @@ pub fn of(state: State, asked: [FeedId], id: ReleaseId, now: Moment) -> Explanat
   }
 
   Explanation {
-    release: releases.reply_for(id, release),
+    release,
     present,
     because,
     since: supplied.since(now),

@@ -107,6 +107,5 @@ fn sort_by_rank(state: State, ids: [ReleaseId]) -> List<ReleaseId> {
 fn stored_rank(state: State, id: ReleaseId) -> Rank {
   claim result == rank_in(state, id)
 
-  state.releases.read(id, release => of(release.version, release.posted_at))
-    else panic("a release is never removed")
+  state.read_release(id, release => of(release.version, release.posted_at))
 }

@@ -71,7 +71,7 @@ pub fn Recipe.facts(self, state: State, seen: View, id: ReleaseId) -> Facts {
     if not entry.is_empty() { feeds[input] = entry }
   }
 
-  state.releases.read(id, release => Facts {
+  state.read_release(id, release => Facts {
     id,
     version: release.version,
     author: release.author,
@@ -81,5 +81,5 @@ pub fn Recipe.facts(self, state: State, seen: View, id: ReleaseId) -> Facts {
     picked: state.picks.get((@feed, id)) else timeline.empty(),
     addon_picked: state.addon_picks.get((@feed, release.addon_id())) else timeline.empty(),
     feeds,
-  }) else panic("a release is never removed")
+  })
 }

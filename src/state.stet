@@ -218,10 +218,15 @@ pub spec fn State.share_an_addon(self, first: ReleaseId, second: ReleaseId) -> B
     and one.addon_id() == other.addon_id()
 }
 
+// Calls `f` on a release that's known to exist, without copying it.
+pub inline fn State.read_release<T: Owned>(self, id: ReleaseId, f: fn(Release) -> T) -> T {
+  @releases.read(id, f) else panic("a release is never removed")
+}
+
 pub fn State.addon_of(self, id: ReleaseId) -> AddonId {
   claim @releases.row(id) is some(release) and result == release.addon_id()
 
-  @releases.read(id, release => release.addon_id()) else panic("a release is never removed")
+  @read_release(id, release => release.addon_id())
 }
 
 pub fn State.corrections_of(self, id: ReleaseId) -> Corrections { @corrections.get(id) else [] }

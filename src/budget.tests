@@ -79,7 +79,7 @@ fn check_changes(seed: u32) {
         0 | 4 => it.state.feeds.put(tower, Feed { definition: random_tower(edit rng) })
         1 => it.state.releases.insert("new", eds_release(100))
         2 => _ = releases.correct(edit it.state, "r0", ["maps"], it.now())
-        else => picks.pick(edit it.state, (tower, "r0"), it.now())
+        else => picks.pick(edit it.state, tower, :release("r0"), it.now())
       }
 
       began = steps()  // What's counted is passing the edit on.

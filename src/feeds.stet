@@ -24,13 +24,13 @@ pub fn add_routes(edit router: http.Router<Text>) {
   router.write("DELETE /feeds/:curator/:name", delete)
 }
 
-// The id of a feed that the change's member may edit. It needn't exist.
-pub fn own_id(state: State, tx: Tx, curator: Name, name: Name) -> FeedId {
-  if curator != state.writer(tx) {
+// Fails with 403 unless the feed is the change's member's. It needn't exist.
+pub fn own(state: State, tx: Tx, id: FeedId) -> FeedId {
+  if id.curator != state.writer(tx) {
     fail error.forbidden("only its curator can change a feed", code: "not_yours")
   }
 
-  FeedId { curator, name }
+  id
 }
 
 // Fails with 404 unless there's such a feed.
@@ -85,7 +85,7 @@ fn define(
 
   sources = new.definition.sources()
   turns.write(request, caller, :long, (state, tx) => {
-    id = own_id(state, tx, curator, name)
+    id = own(state, tx, FeedId { curator, name })
     is_new = not state.feeds.has(id)
     if is_new { check_quotas(state, curator) }
 
@@ -140,7 +140,7 @@ pub fn put_unless_loop(edit state: State, id: FeedId, feed: Feed) -> List<FeedId
 
 fn delete(caller: SignedIn<Text>, request: Request, curator: Name, name: Name) -> Response {
   turns.write(request, caller, :long, (state, tx) => {
-    id = existing(state, own_id(state, tx, curator, name))
+    id = existing(state, own(state, tx, FeedId { curator, name }))
     readers = network.readers(state, id)
     if not readers.is_empty() {
       message = "other feeds are made from {id}"

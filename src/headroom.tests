@@ -37,9 +37,12 @@ test "only a shortage refuses a new member or subscription" {
 
 // Takes back every pick, and withdraws every release.
 fn take_all_out(edit state: State, now: Moment) {
-  for cell in state.picks.all().keys() { picks.take_back(edit state, cell, now) }
+  for (feed, id) in state.picks.all().keys() {
+    picks.take_back(edit state, feed, :release(id), now)
+  }
+
   for (feed, addon) in state.addon_picks.all().keys() {
-    picks.take_back_addon(edit state, feed, addon, now)
+    picks.take_back(edit state, feed, :addon(addon), now)
   }
 
   for id, release in state.releases.all().to_map() {

@@ -8,7 +8,7 @@ import ./names { AddonId, FeedId, Name }
 import ./page_size { PageSize, usual_page_size }
 import ./release { ReleaseId }
 import ./service_clock
-import ./state { Cell, Feed, State, database }
+import ./state { State, database }
 import ./timeline { Timeline }
 import ./turns
 
@@ -16,10 +16,13 @@ import ./turns
 const max_picks_per_curator = 50_000
 const max_times_picked = 20
 
+// What a curator may pick.
+pub type Choice = release(ReleaseId) | addon(AddonId)
+
 pub fn add_routes(edit router: http.Router<Text>) {
-  router.read("GET /feeds/:curator/:name/picks", list)
-  router.write("PUT /feeds/:curator/:name/picks/:release", add)
-  router.write("DELETE /feeds/:curator/:name/picks/:release", remove)
+  router.read("GET /feeds/:curator/:name/picks", list_releases)
+  router.write("PUT /feeds/:curator/:name/picks/:release", add_release)
+  router.write("DELETE /feeds/:curator/:name/picks/:release", remove_release)
   router.read("GET /feeds/:curator/:name/addons", list_addons)
   router.write("PUT /feeds/:curator/:name/addons/:author/:addon", add_addon)
   router.write("DELETE /feeds/:curator/:name/addons/:author/:addon", remove_addon)
@@ -29,7 +32,13 @@ data Wanted is http.Query { from: Text = "", limit: PageSize = usual_page_size }
 data PickReply is Json { release: ReleaseId, since: Moment }
 data PickPage is Json { picks: List<PickReply>, next: Text? }
 
-fn list(_: Anyone, request: Request, curator: Name, name: Name, wanted: Wanted) -> PickPage {
+fn list_releases(
+  _: Anyone,
+  request: Request,
+  curator: Name,
+  name: Name,
+  wanted: Wanted,
+) -> PickPage {
   clock = service_clock.read()
   database.read(request, state => {
     rows = state.picks.all().under(feeds.existing(state, FeedId { curator, name })).reversed()
@@ -38,46 +47,6 @@ fn list(_: Anyone, request: Request, curator: Name, name: Name, wanted: Wanted) 
     })
 
     PickPage { picks: page.items, next: page.next }
-  })
-}
-
-fn add(
-  caller: SignedIn<Text>,
-  request: Request,
-  curator: Name,
-  name: Name,
-  release: ReleaseId,
-) -> Response {
-  clock = service_clock.read()
-  turns.write(request, caller, :short, (state, tx) => {
-    id = feeds.own_id(state, tx, curator, name)
-    feed = error.found(state.feeds.get(id))
-    if error.found(state.releases.get(release)).withdrawn_at is not none {
-      fail error.conflict("its author has withdrawn that release", code: "withdrawn")
-    }
-
-    check_uses_picks(feed)
-    now = state.date_change(tx, clock)
-    pick(edit state, (id, release), now)
-    http.empty(204)
-  })
-}
-
-fn remove(
-  caller: SignedIn<Text>,
-  request: Request,
-  curator: Name,
-  name: Name,
-  release: ReleaseId,
-) -> Response {
-  clock = service_clock.read()
-  turns.write(request, caller, :instant, (state, tx) => {
-    tx.allow_when_full()
-    id = feeds.existing(state, feeds.own_id(state, tx, curator, name))
-    if not state.releases.has(release) { fail error.not_found() }
-    now = state.date_change(tx, clock)
-    take_back(edit state, (id, release), now)
-    http.empty(204)
   })
 }
 
@@ -106,6 +75,26 @@ fn list_addons(
   })
 }
 
+fn add_release(
+  caller: SignedIn<Text>,
+  request: Request,
+  curator: Name,
+  name: Name,
+  release: ReleaseId,
+) -> Response {
+  add(caller, request, FeedId { curator, name }, :release(release))
+}
+
+fn remove_release(
+  caller: SignedIn<Text>,
+  request: Request,
+  curator: Name,
+  name: Name,
+  release: ReleaseId,
+) -> Response {
+  remove(caller, request, FeedId { curator, name }, :release(release))
+}
+
 fn add_addon(
   caller: SignedIn<Text>,
   request: Request,
@@ -114,16 +103,7 @@ fn add_addon(
   author: Name,
   addon: Name,
 ) -> Response {
-  clock = service_clock.read()
-  turns.write(request, caller, :short, (state, tx) => {
-    id = feeds.own_id(state, tx, curator, name)
-    feed = error.found(state.feeds.get(id))
-    chosen = existing_addon(state, author, addon)
-    check_uses_picks(feed)
-    now = state.date_change(tx, clock)
-    pick_addon(edit state, id, chosen, now)
-    http.empty(204)
-  })
+  add(caller, request, FeedId { curator, name }, :addon(AddonId { author, name: addon }))
 }
 
 fn remove_addon(
@@ -134,37 +114,74 @@ fn remove_addon(
   author: Name,
   addon: Name,
 ) -> Response {
+  remove(caller, request, FeedId { curator, name }, :addon(AddonId { author, name: addon }))
+}
+
+fn add(caller: SignedIn<Text>, request: Request, id: FeedId, choice: Choice) -> Response {
   clock = service_clock.read()
-  turns.write(request, caller, :instant, (state, tx) => {
-    tx.allow_when_full()
-    id = feeds.existing(state, feeds.own_id(state, tx, curator, name))
-    chosen = existing_addon(state, author, addon)
+  turns.write(request, caller, :short, (state, tx) => {
+    feed = error.found(state.feeds.get(feeds.own(state, tx, id)))
+    check_exists(state, choice)
+    if choice is :release(release)
+        and state.read_release(release, it => it.withdrawn_at is not none) {
+      fail error.conflict("its author has withdrawn that release", code: "withdrawn")
+    }
+
+    if not feed.definition.sources().has_picks {
+      fail error.conflict("this feed's definition doesn't use picks", code: "no_picks")
+    }
+
     now = state.date_change(tx, clock)
-    take_back_addon(edit state, id, chosen, now)
+    pick(edit state, id, choice, now)
     http.empty(204)
   })
 }
 
-// Fails with 404 unless the add-on has had a release.
-fn existing_addon(state: State, author: Name, name: Name) -> AddonId {
-  addon = AddonId { author, name }
-  if state.count_releases(addon) == 0 { fail error.not_found() }
-  addon
+fn remove(caller: SignedIn<Text>, request: Request, id: FeedId, choice: Choice) -> Response {
+  clock = service_clock.read()
+  turns.write(request, caller, :instant, (state, tx) => {
+    tx.allow_when_full()
+    feed = feeds.existing(state, feeds.own(state, tx, id))
+    check_exists(state, choice)
+    now = state.date_change(tx, clock)
+    take_back(edit state, feed, choice, now)
+    http.empty(204)
+  })
 }
 
-fn check_uses_picks(feed: Feed) {
-  if not feed.definition.sources().has_picks {
-    fail error.conflict("this feed's definition doesn't use picks", code: "no_picks")
+// Fails with 404 unless there's such a release, or the add-on has had one.
+fn check_exists(state: State, choice: Choice) {
+  exists = match choice {
+    :release(id) => state.releases.has(id)
+    :addon(addon) => state.count_releases(addon) > 0
+  }
+
+  if not exists { fail error.not_found() }
+}
+
+pub fn pick(edit state: State, feed: FeedId, choice: Choice, now: Moment) {
+  picked = picked_again(state, feed.curator, timeline_of(state, feed, choice), now)
+  save(edit state, feed, choice, picked)
+}
+
+pub fn take_back(edit state: State, feed: FeedId, choice: Choice, now: Moment) {
+  picked = timeline_of(state, feed, choice) else return
+  save(edit state, feed, choice, picked.ended_at(now))
+}
+
+// It's none if the feed has never picked that.
+fn timeline_of(state: State, feed: FeedId, choice: Choice) -> Timeline? {
+  match choice {
+    :release(id) => state.picks.get((feed, id))
+    :addon(addon) => state.addon_picks.get((feed, addon))
   }
 }
 
-pub fn pick(edit state: State, cell: Cell, now: Moment) {
-  state.picks.put(cell, picked_again(state, cell.0.curator, state.picks.get(cell), now))
-}
-
-pub fn pick_addon(edit state: State, feed: FeedId, addon: AddonId, now: Moment) {
-  earlier = state.addon_picks.get((feed, addon))
-  state.addon_picks.put((feed, addon), picked_again(state, feed.curator, earlier, now))
+fn save(edit state: State, feed: FeedId, choice: Choice, take picked: Timeline) {
+  match choice {
+    :release(id) => state.picks.put((feed, id), picked)
+    :addon(addon) => state.addon_picks.put((feed, addon), picked)
+  }
 }
 
 // Picking what's already picked changes nothing, so it doesn't restart a delay.
@@ -184,14 +201,4 @@ fn picked_again(state: State, curator: Name, earlier: Timeline?, now: Moment) ->
   }
 
   picked
-}
-
-pub fn take_back(edit state: State, cell: Cell, now: Moment) {
-  picked = state.picks.get(cell) else return
-  state.picks.put(cell, picked.ended_at(now))
-}
-
-pub fn take_back_addon(edit state: State, feed: FeedId, addon: AddonId, now: Moment) {
-  picked = state.addon_picks.get((feed, addon)) else return
-  state.addon_picks.put((feed, addon), picked.ended_at(now))
 }

@@ -79,13 +79,13 @@ fn busy_world(seed: u32) -> World {
 // Others can use up a full store's reserve, so these two have to work without it.
 test "whatever anyone builds, taking a pick back writes no other row" (seed: u32) {
   run = busy_world(seed)
-  for cell in run.state.picks.all().keys() {
-    after = run.state_after(state => picks.take_back(edit state, cell, run.now()))
+  for (feed, id) in run.state.picks.all().keys() {
+    after = run.state_after(state => picks.take_back(edit state, feed, :release(id), run.now()))
     expect rows_written(run.state, after) == 0
   }
 
   for (feed, addon) in run.state.addon_picks.all().keys() {
-    after = run.state_after(state => picks.take_back_addon(edit state, feed, addon, run.now()))
+    after = run.state_after(state => picks.take_back(edit state, feed, :addon(addon), run.now()))
     expect rows_written(run.state, after) == 0
   }
 }

@@ -41,9 +41,9 @@ fn World.use_up(edit self, number: Int) {
         posted_at: now,
       })
       1 => _ = releases.correct(edit it.state, id, ["trains"], now)
-      2 => picks.pick(edit it.state, (feed, id), now)
-      3 => picks.pick_addon(edit it.state, feed, addon, now)
-      4 => picks.take_back_addon(edit it.state, feed, addon, now)
+      2 => picks.pick(edit it.state, feed, :release(id), now)
+      3 => picks.pick(edit it.state, feed, :addon(addon), now)
+      4 => picks.take_back(edit it.state, feed, :addon(addon), now)
       else => expect it.state.releases.update(id, release => { release.withdrawn_at = now })
     })
   }

@@ -60,23 +60,23 @@ fn World.random_edit(edit self, edit rng: random.Rng) {
     3..=6 => @define(feed, model.random_definition(edit rng, @model.feeds.keys()))
     7..=11 => if can_pick {
       @model.set_picked(feed, :release(release), true)
-      picks.pick(edit @state, (feed, release_id(release)), @now())
+      picks.pick(edit @state, feed, :release(release_id(release)), @now())
     }
     12..=13 => if can_pick {
       @model.set_picked(feed, :release(release), false)
-      picks.take_back(edit @state, (feed, release_id(release)), @now())
+      picks.take_back(edit @state, feed, :release(release_id(release)), @now())
     }
     14..=16 => @model.now += 1
     17 => if @model.delete(feed) { feeds.remove(edit @state, feed) }
     18..=19 => if can_pick {
       addon = copy @model.releases[release].addon
       @model.set_picked(feed, :addon(addon), true)
-      picks.pick_addon(edit @state, feed, addon, @now())
+      picks.pick(edit @state, feed, :addon(addon), @now())
     }
     20 => if can_pick {
       addon = copy @model.releases[release].addon
       @model.set_picked(feed, :addon(addon), false)
-      picks.take_back_addon(edit @state, feed, addon, @now())
+      picks.take_back(edit @state, feed, :addon(addon), @now())
     }
     21..=23 => if release < @model.releases.size { @correct(release, model.random_tags(edit rng)) }
     else => _ = @run_job(edit rng)

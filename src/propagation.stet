@@ -73,7 +73,7 @@ spec fn is_tracked(state: State, feed: FeedId, id: ReleaseId) -> Bool {
 spec fn is_waiting(state: State, feed: FeedId, id: ReleaseId) -> Bool {
   state.backlog.row((feed, id)) is not none
     or (is_to_be_searched(state, feed, id) and draws_on(state, feed, id))
-    or (state.taken_back_since is some(since) and is_ended(state, feed, id, since, end_of_time))
+    or (state.endings_since is some(since) and is_ended(state, feed, id, since, end_of_time))
 }
 
 spec fn is_to_be_searched(state: State, feed: FeedId, id: ReleaseId) -> Bool {
@@ -148,18 +148,18 @@ pub fn add_jobs(edit router: http.Router<Text>) {
     )
   )
 
-  router.background(() => watch_taken_back())
+  router.background(() => watch_endings())
 }
 
 // While the store is too full for the work, this fails, and the router starts it again later.
-fn watch_taken_back() {
+fn watch_endings() {
   loop {
-    news = database.watch(state => state.taken_back_since is not none)
+    news = database.watch(state => state.endings_since is not none)
     if not news.key.wait_until(forever, () => news.is_due()) or tasks.is_canceled() { return }
-    if database.state().taken_back_since is none { continue }
+    if database.state().endings_since is none { continue }
     database.change(
       rules.no_caller(),
-      (state, tx) => work_on_taken_back(edit state, tx.now, Budget {}),
+      (state, tx) => work_on_endings(edit state, tx.now, Budget {}),
     )
   }
 }
@@ -167,7 +167,7 @@ fn watch_taken_back() {
 // Passes on whatever a change did to releases, their tags, picks and definitions. It runs at the
 // end of every change, so no route has to remember it.
 pub fn follow(before: State, edit after: State, clock: Moment, budget: Budget) {
-  var cells = List<Cell>(), since = after.taken_back_since
+  var cells = List<Cell>(), since = after.endings_since
   _ = after.picks.all_changes(before.picks, (cell, _, row) => {
     picked = row else return true  // A deleted feed is left to its rebuild.
     end = picked.end()
@@ -210,7 +210,7 @@ pub fn follow(before: State, edit after: State, clock: Moment, budget: Budget) {
   for id in corrected { cells.append(retagged(edit after, id, clock, budget)) }
 
   // Taking something out has to work in a full store, so it adds no row, not even to the backlog.
-  after.taken_back_since = since
+  after.endings_since = since
 
   for feed in network.redefined(before, after) {
     cells.append(take_batch(edit after, feed, "", clock, budget))
@@ -307,16 +307,16 @@ fn cells_between(state: State, id: ReleaseId, done: FeedId?, last: FeedId?) -> L
   cells
 }
 
-// Passes on the earliest of the picks that were taken back, and of the withdrawals.
-pub fn work_on_taken_back(edit state: State, clock: Moment, budget: Budget) {
+// Passes on the earliest of the endings: the picks that were taken back, and the withdrawals.
+pub fn work_on_endings(edit state: State, clock: Moment, budget: Budget) {
   claim if no_work_is_lost(old state) { no_work_is_lost(state) }
 
-  since = state.taken_back_since else return
+  since = state.endings_since else return
   until = end_of_batch(state, since, budget)
 
   spec before = state
   cells = ended_between(edit state, since, until, clock, budget)
-  state.taken_back_since = if until < end_of_time { until } else { none }
+  state.endings_since = if until < end_of_time { until } else { none }
   proof untouched_cells_stay_settled(before, state)
   settle(edit state, cells, :job, clock, budget)
 }
@@ -497,7 +497,7 @@ pub fn is_idle(state: State) -> Bool {
   state.backlog.size() == 0
     and state.rebuilds.size() == 0
     and state.searches.size() == 0
-    and state.taken_back_since is none
+    and state.endings_since is none
 }
 
 // Finds what's unsettled in each of the feeds that one read needs. Its cost goes by what those
@@ -506,7 +506,7 @@ pub type Unsettled { withdrawn: Finder, searched: Finder }
 
 pub fn Unsettled.new(state: State) -> Unsettled {
   Unsettled {
-    withdrawn: Finder(state, :withdrawn_since(state.taken_back_since else end_of_time)),
+    withdrawn: Finder(state, :withdrawn_since(state.endings_since else end_of_time)),
     searched: Finder(state, :in_searches),
   }
 }
@@ -516,7 +516,7 @@ pub fn Unsettled.new(state: State) -> Unsettled {
 pub fn Unsettled.in_feed(edit self, state: State, current: Recipe) -> List<ReleaseId> {
   feed = current.feed
   var cells = state.backlog.all().under(feed).keys()
-  if state.taken_back_since is some(since) {
+  if state.endings_since is some(since) {
     FeedId { curator, name } = feed
     ended = state.picks.all_by(it => it.feed_and_end).from((curator, name, since))
     cells.append(ended.before((curator, name, end_of_time)).keys())

@@ -175,9 +175,9 @@ pub type State {
   pub backlog: Table<Cell, Waiting, InMemory, BacklogIndexes> = Table(),
   pub rebuilds: Table<FeedId, Rebuild, InMemory, RebuildIndexes> = Table(),
   pub searches: Table<ReleaseId, Search, InMemory, SearchIndexes> = Table(),
-  // A pick that was taken back at this time or later may not have been passed on yet, and nor may a
-  // withdrawal, to the feeds in which an older version takes the release's place.
-  pub taken_back_since: Moment? = none,
+  // An *ending* is a pick that's taken back, or a withdrawal that may let an older version in.
+  // Those at this time or later may not have been passed on yet.
+  pub endings_since: Moment? = none,
 
   // How many definitions have been made, and the number of each feed's, which cursor.stet keeps.
   // One that an older build saved has none.
@@ -190,7 +190,7 @@ pub type State {
   pub shortages: Table<Text, Shortage, Unsaved> = Table(),
 }
 
-pub State is store.Tables
+pub State is store.Tables { endings_since as "taken_back_since" }
 
 pub const database = saved_state.Database<State>.new()
 
@@ -284,7 +284,7 @@ pub State is saved_state.Stored {
       backlog: _,
       rebuilds: _,
       searches: _,
-      taken_back_since: _,
+      endings_since: _,
       definitions_made: _,
       defined: _,
       last_change,

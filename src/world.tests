@@ -176,7 +176,7 @@ pub fn World.run_job(edit self, edit rng: random.Rng) -> Bool {
   jobs = cells.size
     + rebuilds.size
     + searches.size
-    + if @state.taken_back_since is none { 0 } else { 1 }
+    + if @state.endings_since is none { 0 } else { 1 }
   if jobs == 0 { return false }
 
   chosen = rng.below(jobs)
@@ -187,7 +187,7 @@ pub fn World.run_job(edit self, edit rng: random.Rng) -> Bool {
   } else if searches.get(chosen - cells.size - rebuilds.size) is some(id) {
     propagation.work_on_search(edit @state, id, @now(), @budget)
   } else {
-    propagation.work_on_taken_back(edit @state, @now(), @budget)
+    propagation.work_on_endings(edit @state, @now(), @budget)
   }
 
   true

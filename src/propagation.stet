@@ -30,6 +30,11 @@ import ./room { Room }
 import ./state { Cell, Rebuild, Search, State, Waiting, database }
 import ./timeline { Timeline, end_of_time }
 import ./view
+import ./propagation/queue { Queue }
+import ./propagation/tracking {
+  are_rivals, draws_on, is_after, is_ended, is_settled, is_to_be_searched, is_tracked, may_vacate,
+  no_work_is_lost, stands_for, tracks_all_but, untouched_cells_stay_settled,
+}
 
 pub data Budget {
   effort: Int = 200_000,  // for one change (see effort.stet)
@@ -53,75 +58,6 @@ pub data Budget {
 type Worker = route | job
 
 const wait_for_room = 1h
-
-pub spec fn is_settled(state: State, feed: FeedId, id: ReleaseId) -> Bool {
-  consistency.is_consistent(state, view.as_saved(), feed, id)
-}
-
-spec fn are_rivals(state: State, feed: FeedId, id: ReleaseId, other: ReleaseId) -> Bool {
-  other == id or (network.has_term(state, feed, :newest) and state.share_an_addon(id, other))
-}
-
-spec fn is_tracked(state: State, feed: FeedId, id: ReleaseId) -> Bool {
-  is_settled(state, feed, id)
-    or (state.rebuilds.row(feed) is some(rebuild) and id > rebuild.done)
-    or any rival: ReleaseId {
-      are_rivals(state, feed, id, rival) and is_waiting(state, feed, rival)
-    }
-}
-
-spec fn is_waiting(state: State, feed: FeedId, id: ReleaseId) -> Bool {
-  state.backlog.row((feed, id)) is not none
-    or (is_to_be_searched(state, feed, id) and draws_on(state, feed, id))
-    or (state.endings_since is some(since) and is_ended(state, feed, id, since, end_of_time))
-}
-
-spec fn is_to_be_searched(state: State, feed: FeedId, id: ReleaseId) -> Bool {
-  state.searches.row(id) is some(search) and is_after(feed, search.done)
-}
-
-spec fn is_after(feed: FeedId, done: FeedId?) -> Bool {
-  if done is some(last) { feed > last }
-}
-
-// Whether a pick of the release or of its add-on was last taken back between these times, or it was
-// withdrawn then and an older version may take its place.
-spec fn is_ended(state: State, feed: FeedId, id: ReleaseId, from: Moment, until: Moment) -> Bool {
-  (state.picks.row((feed, id)) is some(picked) and from <= picked.end() < until)
-    or (state.releases.row(id) is some(release)
-      and state.addon_picks.row((feed, release.addon_id())) is some(whole)
-      and from <= whole.end() < until)
-    or (state.releases.row(id)?.withdrawn_at is some(end)
-      and from <= end < until
-      and may_vacate(state, feed, id))
-}
-
-spec fn may_vacate(state: State, feed: FeedId, id: ReleaseId) -> Bool {
-  network.has_term(state, feed, :newest) and draws_on(state, feed, id)
-}
-
-spec fn draws_on(state: State, feed: FeedId, id: ReleaseId) -> Bool {
-  state.feeds.row(feed) is some(row)
-    and consistency.draws_on(state, view.as_saved(), row.definition, feed, id)
-}
-
-// Each saved entry follows from those that it reads, or else there's work waiting for it.
-pub spec fn no_work_is_lost(state: State) -> Bool {
-  every feed: FeedId {
-    every id: ReleaseId { is_tracked(state, feed, id) }
-  }
-}
-
-// The same, apart from these cells and their rivals.
-spec fn tracks_all_but(state: State, cells: [Cell]) -> Bool {
-  every feed: FeedId {
-    every id: ReleaseId {
-      is_tracked(state, feed, id) or any rival: ReleaseId {
-        are_rivals(state, feed, id, rival) and cells.has((feed, rival))
-      }
-    }
-  }
-}
 
 pub fn add_jobs(edit router: http.Router<Text>) {
   router.background(
@@ -603,7 +539,7 @@ fn settle(edit state: State, cells: [Cell], worker: Worker, clock: Moment, budge
   spec was_tracked = tracks_all_but(old state, cells)
   claim if was_tracked { no_work_is_lost(state) }
 
-  var queue = Queue {}, room = Room(budget.room_per_curator), spent = 0
+  var queue = Queue(), room = Room(budget.room_per_curator), spent = 0
   for cell in cells { queue.add(cell) }
   prove every cell in cells { queue.waiting.has(cell) }
   while spent < budget.effort and queue.next() is some(cell) {
@@ -663,7 +599,7 @@ fn settle_one(
   changes.truncate(most)
 
   growth =
-    changes.sum(it => it.timeline.spans.size - saved_entry(state, (feed, it.release)).spans.size)
+    changes.sum(it => it.timeline.spans.size - state.saved_entry((feed, it.release)).spans.size)
   if not room.reserve(state, feed.curator, growth) {
     leave_to_rebuild(edit state, cell, clock)
     return meter.spent
@@ -703,15 +639,11 @@ fn how_many_fit(
   var spent = 0
   for count, Entry { release, timeline: entry } in changes {
     if spent >= budget.effort { return (count, spent) }
-    spans = entry.spans.size + saved_entry(state, (feed, release)).spans.size
+    spans = entry.spans.size + state.saved_entry((feed, release)).spans.size
     spent += (1 + readers + spans) * effort.lookup
   }
 
   (changes.size, spent)
-}
-
-spec fn stands_for(state: State, cell: Cell, feed: FeedId, id: ReleaseId) -> Bool {
-  feed == cell.0 and are_rivals(state, feed, cell.1, id)
 }
 
 // Leaves a cell to stand for its rivals, so that they aren't each worked out again.
@@ -757,7 +689,7 @@ fn changes_among(state: State, feed: FeedId, found: [Entry]) -> List<Entry> {
   claim every change in result { is_right(state, feed, change) }
   claim every entry in found { is_settled(state, feed, entry.release) or result.has(entry) }
 
-  found.filter(it => it.timeline != saved_entry(state, (feed, it.release)))
+  found.filter(it => it.timeline != state.saved_entry((feed, it.release)))
 }
 
 // Saves a feed's new entries, and queues the cells that read them.
@@ -912,80 +844,8 @@ fn work_out(
   List.filled_by(rivals.size, at => Entry { release: rivals[at], timeline: entries[at] })
 }
 
-pub fn saved_entry(state: State, cell: Cell) -> Timeline {
-  state.entries.get(cell) else timeline.empty()
-}
-
 // A job's step has to change its row's time, even if it runs in the millisecond that it was due.
 fn soon(clock: Moment) -> Moment { clock + 1ms }
-
-// Cells in the order that they were added. One that's already waiting isn't added again.
-type Queue { order: Deque<Cell> = Deque(), waiting: Set<Cell> = Set() }
-  claim every cell in @waiting { @order.items().has(cell) }
-
-spec fn Queue.has_rival(self, state: State, feed: FeedId, id: ReleaseId) -> Bool {
-  any rival: ReleaseId {
-    are_rivals(state, feed, id, rival) and @waiting.has((feed, rival))
-  }
-}
-
-spec fn Queue.covers(self, state: State, feed: FeedId, id: ReleaseId) -> Bool {
-  is_tracked(state, feed, id) or @has_rival(state, feed, id)
-}
-
-spec fn Queue.has_the_rest(self, state: State) -> Bool {
-  every feed: FeedId {
-    every id: ReleaseId { @covers(state, feed, id) }
-  }
-}
-
-fn Queue.add(edit self, cell: Cell) {
-  claim every other: Cell {
-    @waiting.has(other) == (other == cell or (old @waiting).has(other))
-  }
-
-  if @waiting.has(cell) { return }
-  @waiting.add(cell)
-  @order.push_back(cell)
-}
-
-fn Queue.add_each(edit self, feeds: [FeedId], release: ReleaseId) {
-  claim every feed in feeds { @waiting.has((feed, release)) }
-  claim every other: Cell {
-    if (old @waiting).has(other) { @waiting.has(other) }
-  }
-
-  for feed in feeds { @add((feed, release)) }
-}
-
-fn Queue.next(edit self) -> Cell? {
-  claim every other: Cell {
-    if (old @waiting).has(other) {
-      result is some(taken) and (other == taken or @waiting.has(other))
-    }
-  }
-
-  loop {
-    cell = try @order.pop_front()
-    if @waiting.swap_remove(cell) { return cell }
-  }
-}
-
-fn Queue.drop(edit self, cell: Cell) { _ = @waiting.swap_remove(cell) }
-
-proof fn untouched_cells_stay_settled(before: State, after: State) {
-  require identical(before.entries, after.entries) and identical(before.feeds, after.feeds)
-  require identical(before.releases, after.releases) and identical(before.picks, after.picks)
-  require identical(before.addon_picks, after.addon_picks)
-  require identical(before.corrections, after.corrections)
-  claim every feed: FeedId {
-    every id: ReleaseId {
-      if is_settled(before, feed, id) { is_settled(after, feed, id) }
-    }
-  } by {
-    consistency.stays_consistent(before, view.as_saved(), after, view.as_saved(), feed, id)
-  }
-}
 
 // Saving what cells should have settles them, and can only unsettle the cells that read them or
 // their rivals.

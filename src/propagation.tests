@@ -138,7 +138,7 @@ test "a correction that has too many feeds to look into reaches them all in the 
   expect is_idle(run.state)
   for feed in run.model.feeds.keys() {
     for release in 0..run.model.releases.size {
-      expect saved_entry(run.state, (feed, release_id(release))).has(run.now())
+      expect run.state.saved_entry((feed, release_id(release))).has(run.now())
         == run.model.has(feed, release, run.model.now)
     }
   }

@@ -231,6 +231,9 @@ pub fn State.addon_of(self, id: ReleaseId) -> AddonId {
 
 pub fn State.corrections_of(self, id: ReleaseId) -> Corrections { @corrections.get(id) else [] }
 
+// This may be out of date, and goes on past a withdrawal, so routes read entries through view.stet.
+pub fn State.saved_entry(self, cell: Cell) -> Timeline { @entries.get(cell) else timeline.empty() }
+
 // All of an add-on's releases, including those that are withdrawn.
 pub fn State.releases_of(self, addon: AddonId) -> List<ReleaseId> {
   claim every id: ReleaseId {

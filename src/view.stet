@@ -63,7 +63,7 @@ fn refresh(state: State, feeds: [FeedId], unsettled_in: fn(Recipe) -> List<Relea
       entries = current.definition.evaluate(rivals.map(id => current.facts(state, view, id)))
       for at, release in rivals {
         _ = doubtful.swap_remove(release)
-        if entries[at] != propagation.saved_entry(state, (feed, release)) {
+        if entries[at] != state.saved_entry((feed, release)) {
           view.fresh.get_or_insert(feed, Map())[release] = entries[at]
         }
       }
@@ -77,7 +77,7 @@ pub fn View.entry(self, state: State, feed: FeedId, release: ReleaseId) -> Timel
   claim every time: Moment { result.covers(time) == @shows(state, feed, release, time) }
 
   if @fresh.get(feed)?.get(release) is some(entry) { return entry }
-  propagation.saved_entry(state, (feed, release))
+  state.saved_entry((feed, release))
 }
 
 // The releases that the saved entries, and so their index, have wrong for this feed.

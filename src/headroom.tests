@@ -3,7 +3,7 @@ import ./feeds
 import ./model
 import ./network
 import ./picks
-import ./propagation
+import ./propagation/budget { Budget }
 import ./release { Release }
 import ./state { Subscription }
 import ./world { World }
@@ -55,7 +55,7 @@ test "whatever anyone builds, a shortage lets things be taken out" (seed: u32) {
   var run = in_shortage(edit rng)
   expect not is_refused(run.state, run.state_after(state => take_all_out(edit state, run.now())))
 
-  run.budget = propagation.Budget {}
+  run.budget = Budget {}
   for feed in run.model.feeds.keys() {
     after = run.state_after(state => feeds.remove(edit state, feed))
     if network.readers(run.state, feed).is_empty() { expect not is_refused(run.state, after) }

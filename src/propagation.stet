@@ -12,7 +12,6 @@
 // A withdrawal needs no room in the store. It ends the release in every feed at one moment and
 // changes nothing earlier, so `listing.supply` just cuts off what's saved there. The older versions
 // that take its place are left to the background, as a pick that's taken back is.
-import system
 import tasks
 import server/http
 import server/jobs
@@ -20,44 +19,25 @@ import server/rules
 import ./consistency
 import ./definition { Facts }
 import ./effort { Meter }
-import ./names { AddonId, FeedId, Name }
+import ./names { AddonId, FeedId }
 import ./network
-import ./overlap { Finder }
 import ./rank
 import ./recipe { Recipe }
 import ./release { ReleaseId }
 import ./room { Room }
-import ./state { Cell, Rebuild, Search, State, Waiting, database }
+import ./state { Cell, Search, State, Waiting, database }
 import ./timeline { Timeline, end_of_time }
 import ./view
+import ./propagation/budget { Budget, soon }
 import ./propagation/queue { Queue }
+import ./propagation/rebuilds { leave_to_rebuild, take_batch }
 import ./propagation/tracking {
   are_rivals, draws_on, is_after, is_ended, is_settled, is_to_be_searched, is_tracked, may_vacate,
   no_work_is_lost, stands_for, tracks_all_but, untouched_cells_stay_settled,
 }
 
-pub data Budget {
-  effort: Int = 200_000,  // for one change (see effort.stet)
-  batch: Int = 500,       // how many cells a change takes from the waiting work
-
-  // Definitions can be built that double a timeline's length at each feed. Such a cell stays in the
-  // backlog, where it's only a cost to those who read it.
-  max_spans: Int = 64,
-
-  // A change can't do just some of a cell's rivals, so a job may spend this much on one cell. A
-  // cell that takes more stays in the backlog too.
-  max_effort: Int = 4_000_000,
-
-  // The most that's saved for one curator's feeds, counting each span and each cell in the backlog.
-  // A feed that needs more is left to a later rebuild, so it too is only a cost to those who read
-  // it.
-  room_per_curator: Int = 1_000_000,
-}
-
 // A route's change leaves a costly cell to a job, so that what others build can't get it refused.
 type Worker = route | job
-
-const wait_for_room = 1h
 
 pub fn add_jobs(edit router: http.Router<Text>) {
   router.background(
@@ -156,7 +136,7 @@ pub fn follow(before: State, edit after: State, clock: Moment, budget: Budget) {
 }
 
 // The cells that a feed's pick of an add-on concerns.
-fn cells_of(state: State, pick: (FeedId, AddonId)) -> List<Cell> {
+pub fn cells_of(state: State, pick: (FeedId, AddonId)) -> List<Cell> {
   claim every id: ReleaseId {
     if state.releases.row(id) is some(release) and release.addon_id() == pick.1 {
       result.has((pick.0, id))
@@ -428,111 +408,6 @@ fn vacated(
   cells
 }
 
-// Whether every entry is settled.
-pub fn is_idle(state: State) -> Bool {
-  state.backlog.size() == 0
-    and state.rebuilds.size() == 0
-    and state.searches.size() == 0
-    and state.endings_since is none
-}
-
-// Finds what's unsettled in each of the feeds that one read needs. Its cost goes by what those
-// feeds draw on, and not by how much other work is waiting.
-pub type Unsettled { withdrawn: Finder, searched: Finder }
-
-pub fn Unsettled.new(state: State) -> Unsettled {
-  Unsettled {
-    withdrawn: Finder(state, :withdrawn_since(state.endings_since else end_of_time)),
-    searched: Finder(state, :in_searches),
-  }
-}
-
-// The releases whose entries in this feed, or whose rivals', may be out of date. Some may be listed
-// twice.
-pub fn Unsettled.in_feed(edit self, state: State, current: Recipe) -> List<ReleaseId> {
-  feed = current.feed
-  var cells = state.backlog.all().under(feed).keys()
-  if state.endings_since is some(since) {
-    FeedId { curator, name } = feed
-    ended = state.picks.all_by(it => it.feed_and_end).from((curator, name, since))
-    cells.append(ended.before((curator, name, end_of_time)).keys())
-    addons = state.addon_picks.all_by(it => it.feed_and_end).from((curator, name, since))
-    for row in addons.before((curator, name, end_of_time)) {
-      cells.append(cells_of(state, row.key()))
-    }
-  }
-
-  var waiting = cells.map(cell => copy cell.1) + @searched.drawn_on_by(state, current)
-  if current.sources.has_newest { waiting.append(@withdrawn.drawn_on_by(state, current)) }
-  rebuild = state.rebuilds.get(feed) else return waiting
-  waiting + candidates(state, feed, rebuild.done, system.no_limit)
-}
-
-// Moves a rebuild past its next few cells, and returns them for the caller to settle.
-fn take_batch(
-  edit state: State,
-  feed: FeedId,
-  done: ReleaseId,
-  clock: Moment,
-  budget: Budget,
-) -> List<Cell> {
-  batch = candidates(state, feed, done, budget.batch)
-  if batch.size == budget.batch {
-    state.rebuilds.put(feed, Rebuild { done: batch[batch.size - 1], due: soon(clock) })
-  } else {
-    state.rebuilds.remove(feed)
-  }
-
-  batch.map(release => (feed, release))
-}
-
-// The first releases after `done` that the feed has, or that its definition could give it. It
-// may include some others.
-fn candidates(state: State, feed: FeedId, done: ReleaseId, limit: Int) -> List<ReleaseId> {
-  var cells = state.entries.all().under(feed).after((feed, done)).limit(limit).keys()
-  cells.append(state.backlog.all().under(feed).after((feed, done)).limit(limit).keys())
-  cells.append(state.picks.all().under(feed).after((feed, done)).limit(limit).keys())
-
-  var found = Set.of(by_picked_authors(state, feed, done, limit))
-  if recipe.of(state, feed)?.sources is some(sources) {
-    for input in sources.feeds {
-      cells.append(state.entries.all().under(input).after((input, done)).limit(limit).keys())
-    }
-
-    for author in sources.authors {
-      found.extend(
-        state.releases.all_with_key(it => it.author, author).after(done).limit(limit).keys()
-      )
-    }
-  }
-
-  for (_, release) in cells { found.add(release) }
-
-  var sorted = found.keys().sorted()
-  sorted.truncate(limit)
-  sorted
-}
-
-// The first releases after `done` by the authors whose add-ons a feed has picked. There may be
-// 50,000 of those, so it only goes on with the one whose next release is earliest.
-fn by_picked_authors(state: State, feed: FeedId, done: ReleaseId, limit: Int) -> List<ReleaseId> {
-  var authors = Set<Name>(), heads = Heap<(ReleaseId, Name)>(), found = List<ReleaseId>()
-  for row in state.addon_picks.all().under(feed) { authors.add(row.key().1.author) }
-  for author in authors { push_next(edit heads, state, author, done) }
-  while found.size < limit and heads.pop((a, b) => a < b) is some((id, author)) {
-    push_next(edit heads, state, author, id)
-    found.push(id)
-  }
-
-  found
-}
-
-fn push_next(edit heads: Heap<(ReleaseId, Name)>, state: State, author: Name, done: ReleaseId) {
-  for row in state.releases.all_with_key(it => it.author, author).after(done).limit(1) {
-    heads.push((row.key(), author), (a, b) => a < b)
-  }
-}
-
 // Works out these cells, and then the readers of any that change, until the budget is spent. A job
 // always does the first. The rest go to the backlog.
 fn settle(edit state: State, cells: [Cell], worker: Worker, clock: Moment, budget: Budget) {
@@ -762,32 +637,6 @@ fn put_off(edit state: State, edit room: Room, cell: Cell, due: Moment?, clock: 
   proof untouched_cells_stay_settled(before, state)
 }
 
-// Has the cell's feed rebuilt later from there on, which takes one row however many cells there's
-// no room for. Until then, each read works those out for itself.
-fn leave_to_rebuild(edit state: State, cell: Cell, clock: Moment) {
-  claim every feed: FeedId {
-    every id: ReleaseId {
-      if stands_for(old state, cell, feed, id) or is_tracked(old state, feed, id) {
-        is_tracked(state, feed, id)
-      }
-    }
-  }
-
-  spec before = state
-  previous = state.entries.all().under(cell.0).before(cell).reversed().limit(1).keys()
-  var done: ReleaseId = previous.first()?.1 else ""
-  if recipe.of(state, cell.0)?.sources.has_newest == true { done = "" }  // A rival may be anywhere.
-  if done >= cell.1 or state.releases.has("") {
-    panic("a release's id isn't empty, and keys are in order")
-  }
-
-  if state.rebuilds.get(cell.0) is some(rebuild) and rebuild.done < done { done = rebuild.done }
-
-  state.backlog.remove(cell)
-  state.rebuilds.put(cell.0, Rebuild { done, due: clock + wait_for_room })
-  proof untouched_cells_stay_settled(before, state)
-}
-
 // Returns the rivals' entries, or fails if the meter runs out.
 fn work_out(
   state: State,
@@ -843,9 +692,6 @@ fn work_out(
   entries = current.definition.evaluate_within(versions, edit meter)
   List.filled_by(rivals.size, at => Entry { release: rivals[at], timeline: entries[at] })
 }
-
-// A job's step has to change its row's time, even if it runs in the millisecond that it was due.
-fn soon(clock: Moment) -> Moment { clock + 1ms }
 
 // Saving what cells should have settles them, and can only unsettle the cells that read them or
 // their rivals.

@@ -1,8 +1,10 @@
 import random
+import system
 import ./definition { Definition, Tagged }
 import ./listing
 import ./model { feed_count, feed_id }
 import ./picks
+import ./propagation/unsettled { is_idle }
 import ./release { Release }
 import ./state { Feed }
 import ./world { World, release_id, time_of }

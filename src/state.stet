@@ -7,6 +7,7 @@ import ./headroom { Shortage }
 import ./names { AddonId, FeedId, Name }
 import ./network
 import ./propagation
+import ./propagation/budget { Budget }
 import ./release { Release, ReleaseId, Version }
 import ./service_clock { Reading }
 import ./tags { Correction, Corrections }
@@ -269,7 +270,7 @@ pub State is saved_state.Stored {
 
     // Passing a change on takes memory too, so one that adds data itself is refused first.
     headroom.check(before, after)
-    propagation.follow(before, edit after, tx.now, propagation.Budget {})
+    propagation.follow(before, edit after, tx.now, Budget {})
     headroom.check(before, after)
   }
 

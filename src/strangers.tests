@@ -6,7 +6,7 @@ import ./helpers { steps }
 import ./listing
 import ./names { AddonId, FeedId }
 import ./picks
-import ./propagation
+import ./propagation/budget { Budget }
 import ./release { Release }
 import ./releases
 import ./state { Feed }
@@ -62,14 +62,14 @@ fn World.cost_of_reading(self) -> Int {
 
 test "ten times as many changes to a stranger's releases don't make a read cost more" (seed: u32) {
   var rng = random.new(seed)
-  var run = World { budget: propagation.Budget {} }
+  var run = World { budget: Budget {} }
   if rng.below(2) == 0 { run.start_with_rivals(edit rng) } else { run.start_with_filters(edit rng) }
   for _ in 0..20 { run.step(edit rng) }
   run.add_strangers_feeds(1 + rng.below(4))
   while run.run_job(edit rng) {}
 
   // This leaves some of each kind of work waiting, since a read looks at its sources once for each.
-  run.budget = propagation.Budget { max_effort: 0 }
+  run.budget = Budget { max_effort: 0 }
   for number in 0..8 { run.use_up(number) }
   usual = run.cost_of_reading()
 

@@ -1,7 +1,7 @@
 // Finds the costliest of some feeds, when there may not be time to try them all.
 import ./names { FeedId }
 import ./network
-import ./propagation { Unsettled }
+import ./propagation/unsettled { Unsettled }
 import ./recipe { Recipe }
 import ./state { State }
 

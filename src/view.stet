@@ -1,7 +1,7 @@
 // Reads feeds as they'll be once the background work is done, so that nobody sees one half updated.
 import ./names { FeedId }
 import ./network
-import ./propagation { Unsettled }
+import ./propagation/unsettled { Unsettled, is_idle }
 import ./recipe { Recipe }
 import ./release { ReleaseId }
 import ./state { State }
@@ -35,7 +35,7 @@ pub fn of_feeds(state: State, feeds: [FeedId]) -> View {
 
 // A view of just one release in those feeds, and of its add-on wherever a `newest` term reads that.
 pub fn of_release(state: State, feeds: [FeedId], release: ReleaseId) -> View {
-  if propagation.is_idle(state) { return View {} }
+  if is_idle(state) { return View {} }
 
   choosers = network.upstream(state, feeds)
     .filter(feed => recipe.of(state, feed)?.sources.has_newest == true)
@@ -50,7 +50,7 @@ pub fn of_release(state: State, feeds: [FeedId], release: ReleaseId) -> View {
 // Works out again what's unsettled, and whatever reads an entry that turns out to have changed.
 fn refresh(state: State, feeds: [FeedId], unsettled_in: fn(Recipe) -> List<ReleaseId>) -> View {
   var view = View {}
-  if propagation.is_idle(state) { return view }
+  if is_idle(state) { return view }
 
   for feed in network.upstream(state, feeds) {
     current = recipe.of(state, feed) else panic("only feeds that exist are read")

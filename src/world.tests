@@ -5,7 +5,8 @@ import ./feeds
 import ./model { Model, Posted, feed_count, feed_id, tick }
 import ./network
 import ./picks
-import ./propagation { Budget }
+import ./propagation
+import ./propagation/budget { Budget }
 import ./release { Release, ReleaseId }
 import ./releases
 import ./state { Feed, State }

@@ -1,16 +1,15 @@
 // However feeds are built, a change takes no more than a fixed multiple of its budget. These tests
 // count the steps that it really takes, and not the effort that it thinks it has spent.
 import random
-import ./definition { Definition, Delay, Minus, Tagged }
-import ./helpers { steps }
-import ./model { feed_id }
-import ./picks
-import ./propagation { Budget }
-import ./release { Release }
-import ./releases
-import ./state { Feed, State }
-import ./timeline
-import ./world { World, release_id, time_of }
+import ../definition { Definition, Delay, Minus, Tagged }
+import ../helpers { steps }
+import ../model { feed_id }
+import ../picks
+import ../release { Release }
+import ../releases
+import ../state { Feed, State }
+import ../timeline
+import ../world { World, release_id, time_of }
 
 // A twentieth of the real one, to keep the tests quick.
 const budget = Budget { effort: 10_000, batch: 25, max_effort: 200_000 }

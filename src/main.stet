@@ -16,7 +16,7 @@ import ./feeds
 import ./headroom
 import ./inbox
 import ./picks
-import ./propagation
+import ./propagation/background
 import ./releases
 import ./service_clock
 import ./state { database }
@@ -28,7 +28,7 @@ fn add_routes(edit router: http.Router<Text>) {
   picks.add_routes(edit router)
   entries.add_routes(edit router)
   inbox.add_routes(edit router)
-  propagation.add_jobs(edit router)
+  background.add_jobs(edit router)
   service_clock.add_jobs(edit router)
   headroom.add_jobs(edit router)
   router.health("/healthz", () => true)

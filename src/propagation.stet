@@ -12,73 +12,29 @@
 // A withdrawal needs no room in the store. It ends the release in every feed at one moment and
 // changes nothing earlier, so `listing.supply` just cuts off what's saved there. The older versions
 // that take its place are left to the background, as a pick that's taken back is.
-import tasks
-import server/http
-import server/jobs
-import server/rules
 import ./consistency
 import ./definition { Facts }
 import ./effort { Meter }
-import ./names { AddonId, FeedId }
+import ./names { FeedId }
 import ./network
 import ./rank
 import ./recipe { Recipe }
 import ./release { ReleaseId }
 import ./room { Room }
-import ./state { Cell, Search, State, Waiting, database }
+import ./state { Cell, State, Waiting }
 import ./timeline { Timeline, end_of_time }
 import ./view
+import ./propagation/affected { cells_of, retagged }
 import ./propagation/budget { Budget, soon }
 import ./propagation/queue { Queue }
 import ./propagation/rebuilds { leave_to_rebuild, take_batch }
 import ./propagation/tracking {
-  are_rivals, draws_on, is_after, is_ended, is_settled, is_to_be_searched, is_tracked, may_vacate,
-  no_work_is_lost, stands_for, tracks_all_but, untouched_cells_stay_settled,
+  are_rivals, is_settled, is_tracked, no_work_is_lost, stands_for, tracks_all_but,
+  untouched_cells_stay_settled,
 }
 
 // A route's change leaves a costly cell to a job, so that what others build can't get it refused.
-type Worker = route | job
-
-pub fn add_jobs(edit router: http.Router<Text>) {
-  router.background(
-    () => jobs.when_due(
-      database,
-      state => state.backlog.times(it => it.due),
-      (state, tx, cell) => work_on_backlog(edit state, cell, tx.now, Budget {}),
-    )
-  )
-
-  router.background(
-    () => jobs.when_due(
-      database,
-      state => state.rebuilds.times(it => it.due),
-      (state, tx, feed) => work_on_rebuild(edit state, feed, tx.now, Budget {}),
-    )
-  )
-
-  router.background(
-    () => jobs.when_due(
-      database,
-      state => state.searches.times(it => it.due),
-      (state, tx, id) => work_on_search(edit state, id, tx.now, Budget {}),
-    )
-  )
-
-  router.background(() => watch_endings())
-}
-
-// While the store is too full for the work, this fails, and the router starts it again later.
-fn watch_endings() {
-  loop {
-    news = database.watch(state => state.endings_since is not none)
-    if not news.key.wait_until(forever, () => news.is_due()) or tasks.is_canceled() { return }
-    if database.state().endings_since is none { continue }
-    database.change(
-      rules.no_caller(),
-      (state, tx) => work_on_endings(edit state, tx.now, Budget {}),
-    )
-  }
-}
+pub type Worker = route | job
 
 // Passes on whatever a change did to releases, their tags, picks and definitions. It runs at the
 // end of every change, so no route has to remember it.
@@ -135,282 +91,9 @@ pub fn follow(before: State, edit after: State, clock: Moment, budget: Budget) {
   settle(edit after, cells, :route, clock, budget)
 }
 
-// The cells that a feed's pick of an add-on concerns.
-pub fn cells_of(state: State, pick: (FeedId, AddonId)) -> List<Cell> {
-  claim every id: ReleaseId {
-    if state.releases.row(id) is some(release) and release.addon_id() == pick.1 {
-      result.has((pick.0, id))
-    }
-  }
-
-  state.releases_of(pick.1).map(id => (pick.0, id))
-}
-
-// A release's cells in the feeds where its tags may matter.
-fn retagged(edit state: State, id: ReleaseId, clock: Moment, budget: Budget) -> List<Cell> {
-  claim every feed: FeedId {
-    if network.has_term(state, feed, :tagged) and draws_on(state, feed, id) {
-      result.has((feed, id)) or is_to_be_searched(state, feed, id)
-    }
-  }
-
-  cells_among(edit state, network.with_term(state, :tagged), id, clock, budget)
-}
-
-pub fn work_on_backlog(edit state: State, first: Cell, clock: Moment, budget: Budget) {
-  claim if no_work_is_lost(old state) { no_work_is_lost(state) }
-
-  others = state.backlog.all_by(it => it.due.index).limit(budget.batch).keys()
-  settle(edit state, [first] + others, :job, clock, budget)
-}
-
-pub fn work_on_rebuild(edit state: State, feed: FeedId, clock: Moment, budget: Budget) {
-  rebuild = state.rebuilds.get(feed) else panic("a row that's due is there")
-  cells = take_batch(edit state, feed, rebuild.done, clock, budget)
-  settle(edit state, cells, :job, clock, budget)
-}
-
-// Moves a search past its next few feeds.
-pub fn work_on_search(edit state: State, id: ReleaseId, clock: Moment, budget: Budget) {
-  claim if no_work_is_lost(old state) { no_work_is_lost(state) }
-
-  search = state.searches.get(id) else panic("a row that's due is there")
-  last = state.feeds.all().after(search.done).limit(budget.batch).keys().get(budget.batch - 1)
-  cells = cells_between(state, id, search.done, last)
-
-  spec before = state
-  if last is none {
-    state.searches.remove(id)
-  } else {
-    state.searches.put(id, Search { done: last, due: soon(clock) })
-  }
-
-  proof untouched_cells_stay_settled(before, state)
-  settle(edit state, cells, :job, clock, budget)
-}
-
-// A release's cells in the feeds that draw on it, after `done` and up to `last`.
-fn cells_between(state: State, id: ReleaseId, done: FeedId?, last: FeedId?) -> List<Cell> {
-  claim every feed: FeedId {
-    if is_after(feed, done)
-        and (last is none or not is_after(feed, last))
-        and draws_on(state, feed, id) {
-      result.has((feed, id))
-    }
-  }
-
-  left = state.feeds.all().after(done)
-  feeds = if last is some(end) { left.through(end).keys() } else { left.keys() }
-  prove every feed: FeedId {
-    if is_after(feed, done)
-        and (last is none or not is_after(feed, last))
-        and state.feeds.row(feed) is not none {
-      feeds.has(feed)
-    }
-  }
-
-  var cells = List<Cell>()
-  for at, feed in feeds {
-    invariant every i in 0..at {
-      if draws_on(state, feeds[i], id) { cells.has((feeds[i], id)) }
-    }
-
-    if recipe.of(state, feed) is some(current) and current.draws_on(state, id) {
-      cells.push((feed, id))
-    }
-  }
-
-  cells
-}
-
-// Passes on the earliest of the endings: the picks that were taken back, and the withdrawals.
-pub fn work_on_endings(edit state: State, clock: Moment, budget: Budget) {
-  claim if no_work_is_lost(old state) { no_work_is_lost(state) }
-
-  since = state.endings_since else return
-  until = end_of_batch(state, since, budget)
-
-  spec before = state
-  cells = ended_between(edit state, since, until, clock, budget)
-  state.endings_since = if until < end_of_time { until } else { none }
-  proof untouched_cells_stay_settled(before, state)
-  settle(edit state, cells, :job, clock, budget)
-}
-
-// A batch stops after the first add-on or withdrawal, since either may concern thousands of cells.
-fn end_of_batch(state: State, since: Moment, budget: Budget) -> Moment {
-  batch =
-    state.picks.all_by(it => it.end).from(since).before(end_of_time).limit(budget.batch).values()
-  var until = if batch.size == budget.batch {
-    batch[batch.size - 1].end() + 1us
-  } else {
-    end_of_time
-  }
-
-  for row in state.addon_picks.all_by(it => it.end).from(since).before(until).limit(1) {
-    until = row.walk_key() + 1us
-  }
-
-  for row in state.releases.all_by(it => it.end).from(since).before(until).limit(1) {
-    until = row.walk_key() + 1us
-  }
-
-  until
-}
-
-// A withdrawn release's cells in the feeds where an older version may take its place.
-fn vacated_by(edit state: State, id: ReleaseId, clock: Moment, budget: Budget) -> List<Cell> {
-  claim keeps_searches(old state, state)
-  claim every feed: FeedId {
-    if may_vacate(state, feed, id) { result.has((feed, id)) or is_to_be_searched(state, feed, id) }
-  }
-
-  cells_among(edit state, network.with_term(state, :newest), id, clock, budget)
-}
-
-// A release's cells in those of these feeds that draw on it. If there are too many feeds to look
-// into, it begins a search instead.
-fn cells_among(
-  edit state: State,
-  feeds: [FeedId],
-  id: ReleaseId,
-  clock: Moment,
-  budget: Budget,
-) -> List<Cell> {
-  claim keeps_searches(old state, state)
-  claim every feed in feeds {
-    if draws_on(state, feed, id) { result.has((feed, id)) or is_to_be_searched(state, feed, id) }
-  }
-
-  // No feed is given work for a release that it has nothing to do with.
-  claim every cell in result { cell.1 == id and draws_on(state, cell.0, id) }
-
-  var cells = List<Cell>(), spent = 0
-  for done, feed in feeds {
-    invariant every i in 0..done {
-      if draws_on(state, feeds[i], id) { cells.has((feeds[i], id)) }
-    }
-
-    if spent >= budget.max_effort {
-      state.searches.put(id, Search { done: none, due: soon(clock) })
-      return []
-    }
-
-    current = recipe.of(state, feed) else continue
-    spent += (5 + current.definition.term_count()) * effort.lookup
-    if current.draws_on(state, id) { cells.push((feed, id)) }
-  }
-
-  cells
-}
-
-// Whether the one difference is that more may be left to searches.
-spec fn keeps_searches(before: State, after: State) -> Bool {
-  identical(after, State { ..before, searches: after.searches }) and every cell: Cell {
-    if is_to_be_searched(before, cell.0, cell.1) { is_to_be_searched(after, cell.0, cell.1) }
-  }
-}
-
-fn ended_between(
-  edit state: State,
-  from: Moment,
-  until: Moment,
-  clock: Moment,
-  budget: Budget,
-) -> List<Cell> {
-  claim keeps_searches(old state, state)
-  claim every cell: Cell {
-    if is_ended(state, cell.0, cell.1, from, until) {
-      result.has(cell)
-        or (is_to_be_searched(state, cell.0, cell.1) and draws_on(state, cell.0, cell.1))
-    }
-  }
-
-  picks_ended(state, from, until)
-    + addon_picks_ended(state, from, until)
-    + vacated(edit state, from, until, clock, budget)
-}
-
-fn picks_ended(state: State, from: Moment, until: Moment) -> List<Cell> {
-  claim every cell: Cell {
-    if state.picks.row(cell) is some(picked) and from <= picked.end() < until { result.has(cell) }
-  }
-
-  state.picks.all_by(it => it.end).from(from).before(until).keys()
-}
-
-fn addon_picks_ended(state: State, from: Moment, until: Moment) -> List<Cell> {
-  claim every cell: Cell {
-    if state.releases.row(cell.1) is some(release)
-        and state.addon_picks.row((cell.0, release.addon_id())) is some(whole)
-        and from <= whole.end() < until {
-      result.has(cell)
-    }
-  }
-
-  picks = state.addon_picks.all_by(it => it.end).from(from).before(until).keys()
-  prove every pick: (FeedId, AddonId) {
-    if state.addon_picks.row(pick) is some(whole) and from <= whole.end() < until {
-      picks.has(pick)
-    }
-  }
-
-  var cells = List<Cell>()
-  for done, pick in picks {
-    invariant every cell: Cell {
-      if state.releases.row(cell.1) is some(release)
-          and picks[..done].has((cell.0, release.addon_id())) {
-        cells.has(cell)
-      }
-    }
-
-    cells.append(cells_of(state, pick))
-  }
-
-  cells
-}
-
-fn vacated(
-  edit state: State,
-  from: Moment,
-  until: Moment,
-  clock: Moment,
-  budget: Budget,
-) -> List<Cell> {
-  claim keeps_searches(old state, state)
-  claim every cell: Cell {
-    if state.releases.row(cell.1)?.withdrawn_at is some(end)
-        and from <= end < until
-        and may_vacate(state, cell.0, cell.1) {
-      result.has(cell) or is_to_be_searched(state, cell.0, cell.1)
-    }
-  }
-
-  withdrawn = state.releases.all_by(it => it.end).from(from).before(until).keys()
-  prove every id: ReleaseId {
-    if state.releases.row(id)?.withdrawn_at is some(end) and from <= end < until {
-      withdrawn.has(id)
-    }
-  }
-
-  var cells = List<Cell>()
-  for done, id in withdrawn {
-    invariant keeps_searches(old state, state)
-    invariant every cell: Cell {
-      if withdrawn[..done].has(cell.1) and may_vacate(state, cell.0, cell.1) {
-        cells.has(cell) or is_to_be_searched(state, cell.0, cell.1)
-      }
-    }
-
-    cells.append(vacated_by(edit state, id, clock, budget))
-  }
-
-  cells
-}
-
 // Works out these cells, and then the readers of any that change, until the budget is spent. A job
 // always does the first. The rest go to the backlog.
-fn settle(edit state: State, cells: [Cell], worker: Worker, clock: Moment, budget: Budget) {
+pub fn settle(edit state: State, cells: [Cell], worker: Worker, clock: Moment, budget: Budget) {
   spec was_tracked = tracks_all_but(old state, cells)
   claim if was_tracked { no_work_is_lost(state) }
 

@@ -1,12 +1,11 @@
 import random
 import system
-import ./definition { Definition, Tagged }
+import system
 import ./listing
 import ./model { feed_count, feed_id }
 import ./picks
 import ./propagation/unsettled { is_idle }
 import ./release { Release }
-import ./state { Feed }
 import ./world { World, release_id, time_of }
 
 test "once the jobs are done, every saved entry is what the model makes from scratch" (seed: u32) {
@@ -99,26 +98,6 @@ test "whatever anyone builds, a withdrawal writes no other row" (seed: u32) {
     after = run.state_after(state => state.releases.put(id, withdrawn))
     expect rows_written(run.state, after) == 0
   }
-}
-
-test "a correction leaves no work for feeds that have no tagged term, or never had the release" {
-  var state = State {}
-  state.releases.insert("r0", Release {
-    author: "ed",
-    addon: "rails",
-    version: "1",
-    posted_at: time_of(0),
-  })
-
-  for number, rule in [
-    Definition.author("ed"),
-    :tagged(Tagged { tag: "trains", of: :author("flo") }),
-    :tagged(Tagged { tag: "trains", of: :author("ed") }),
-  ] {
-    state.feeds.insert(feed_id(number), Feed { definition: rule })
-  }
-
-  expect retagged(edit state, "r0", time_of(0), Budget {}) == [(feed_id(2), "r0")]
 }
 
 test "a correction that has too many feeds to look into reaches them all in the background" (

@@ -6,6 +6,7 @@ import ./model { Model, Posted, feed_count, feed_id, tick }
 import ./network
 import ./picks
 import ./propagation
+import ./propagation/background
 import ./propagation/budget { Budget }
 import ./release { Release, ReleaseId }
 import ./releases
@@ -182,13 +183,13 @@ pub fn World.run_job(edit self, edit rng: random.Rng) -> Bool {
 
   chosen = rng.below(jobs)
   if chosen < cells.size {
-    propagation.work_on_backlog(edit @state, cells[chosen], @now(), @budget)
+    background.work_on_backlog(edit @state, cells[chosen], @now(), @budget)
   } else if rebuilds.get(chosen - cells.size) is some(feed) {
-    propagation.work_on_rebuild(edit @state, feed, @now(), @budget)
+    background.work_on_rebuild(edit @state, feed, @now(), @budget)
   } else if searches.get(chosen - cells.size - rebuilds.size) is some(id) {
-    propagation.work_on_search(edit @state, id, @now(), @budget)
+    background.work_on_search(edit @state, id, @now(), @budget)
   } else {
-    propagation.work_on_endings(edit @state, @now(), @budget)
+    background.work_on_endings(edit @state, @now(), @budget)
   }
 
   true

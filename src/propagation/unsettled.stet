@@ -6,7 +6,7 @@ import ../recipe { Recipe }
 import ../release { ReleaseId }
 import ../state { State }
 import ../timeline { end_of_time }
-import ../propagation { cells_of }
+import ./affected { cells_of }
 import ./rebuilds { candidates }
 
 // Whether every entry is settled.

@@ -6,6 +6,7 @@ import ./model { feed_count, feed_id }
 import ./picks
 import ./propagation/unsettled { is_idle }
 import ./release { Release }
+import ./view
 import ./world { World, release_id, time_of }
 
 test "once the jobs are done, every saved entry is what the model makes from scratch" (seed: u32) {

@@ -8,10 +8,10 @@ import ../names { FeedId }
 import ../release { ReleaseId }
 import ../state { Cell, Search, State, database }
 import ../timeline { end_of_time }
-import ../propagation { settle }
 import ./affected { cells_between, ended_between }
 import ./budget { Budget, soon }
 import ./rebuilds { take_batch }
+import ./settling { settle }
 import ./tracking { no_work_is_lost, untouched_cells_stay_settled }
 
 pub fn add_jobs(edit router: http.Router<Text>) {

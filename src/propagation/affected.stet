@@ -1,12 +1,19 @@
-// Finds the cells that a pick of an add-on, a correction or an ending affects.
+// Finds the cells that a post, a pick of an add-on, a correction or an ending affects.
 import ../effort
 import ../names { AddonId, FeedId }
 import ../network
 import ../recipe
-import ../release { ReleaseId }
+import ../release { Release, ReleaseId }
 import ../state { Cell, Search, State }
 import ./budget { Budget, soon }
 import ./tracking { draws_on, is_after, is_ended, is_to_be_searched, may_vacate }
+
+// A new release's cells in the feeds that name its author, or have picked its add-on.
+pub fn reached_by_post(state: State, id: ReleaseId, posted: Release) -> List<Cell> {
+  followers = state.feeds.all_with_key(it => it.reads_author, posted.author).keys()
+  pickers = state.addon_picks.all_with_key(it => it.addon, posted.addon_id()).keys()
+  followers.map(feed => (feed, id)) + pickers.map(((feed, _)) => (feed, id))
+}
 
 // The cells that a feed's pick of an add-on concerns.
 pub fn cells_of(state: State, pick: (FeedId, AddonId)) -> List<Cell> {

@@ -7,6 +7,9 @@ import ../state { Cell, Rebuild, State }
 import ./budget { Budget, soon }
 import ./tracking { is_tracked, stands_for, untouched_cells_stay_settled }
 
+// The `done` of a rebuild that has yet to begin. It's before every release's id.
+pub const from_the_start: ReleaseId = ""
+
 const wait_for_room = 1h
 
 // Moves a rebuild past its next few cells, and returns them for the caller to settle.

@@ -4,6 +4,13 @@
 // What it takes to look up, add or remove one of a table's rows or keys.
 pub const lookup = 20
 
+// Any cell reads its feed, its release, its corrections, its pick and its add-on's pick.
+const lookups_for_any_cell = 5
+
+// What it takes to read all that one cell depends on, if its definition has this many terms. Each
+// term may name a feed, whose entry is one more row.
+pub fn to_read_cell(terms: Int) -> Int { (lookups_for_any_cell + terms) * lookup }
+
 pub data TooMuch {}
 
 pub type Meter { pub readonly spent: Int = 0, limit: Int }

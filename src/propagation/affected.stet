@@ -76,7 +76,7 @@ fn cells_among(
     }
 
     current = recipe.of(state, feed) else continue
-    spent += (5 + current.definition.term_count()) * effort.lookup
+    spent += effort.to_read_cell(current.definition.term_count())
     if current.draws_on(state, id) { cells.push((feed, id)) }
   }
 

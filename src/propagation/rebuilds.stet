@@ -43,11 +43,15 @@ pub fn leave_to_rebuild(edit state: State, cell: Cell, clock: Moment) {
 
   spec before = state
   previous = state.entries.all().under(cell.0).before(cell).reversed().limit(1).keys()
-  var done: ReleaseId = previous.first()?.1 else ""
-  if recipe.of(state, cell.0)?.sources.has_newest == true { done = "" }  // A rival may be anywhere.
-  if done >= cell.1 or state.releases.has("") {
-    panic("a release's id isn't empty, and keys are in order")
-  }
+  var done: ReleaseId = previous.first()?.1 else from_the_start
+  if done >= cell.1 { panic("keys are in order, and a release's id isn't empty") }
+
+  // A rival may be anywhere.
+  if recipe.of(state, cell.0)?.sources.has_newest == true { done = from_the_start }
+
+  // A rebuild only reaches the ids after `done`, so it would miss a rival whose id was empty. No
+  // route makes one, but an id's type doesn't say so, and the claim above needs it.
+  if state.releases.has(from_the_start) { panic("a release's id isn't empty") }
 
   if state.rebuilds.get(cell.0) is some(rebuild) and rebuild.done < done { done = rebuild.done }
 

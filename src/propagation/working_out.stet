@@ -40,7 +40,7 @@ pub fn work_out(
     }
   }
 
-  meter.spend(rivals.size * (5 + (known?.definition.term_count() else 0)) * effort.lookup)
+  meter.spend(rivals.size * effort.to_read_cell(known?.definition.term_count() else 0))
 
   // A feed that's been deleted has nothing.
   current = known else return rivals.map(release => Entry { release, timeline: timeline.empty() })

@@ -30,6 +30,11 @@ pub fn how_many_fit(
   (changes.size, spent)
 }
 
+// How many more spans are saved once these changes are. It may be negative.
+pub fn spans_added(state: State, feed: FeedId, changes: [Entry]) -> Int {
+  changes.sum(it => it.timeline.spans.size - state.saved_entry((feed, it.release)).spans.size)
+}
+
 // Saves a feed's new entries, and queues the cells that read them.
 pub fn save(
   edit state: State,

@@ -277,8 +277,8 @@ pub data Sources {
 // its other versions too, and `tagged` its corrections.
 pub type TermKind = newest | tagged
 
-// What a definition may have somewhere inside it.
-pub type Mention = picks | author(Name) | feed(FeedId) | term(TermKind)
+// What a definition may have somewhere inside it, for proofs.
+pub spec type Mention = picks | author(Name) | feed(FeedId) | term(TermKind)
 
 pub spec fn Definition.mentions(self, sought: Mention) -> Bool {
   match self {

@@ -1,5 +1,5 @@
 // A service where curators build feeds of add-on releases from each other's feeds. NOTES.md lists
-// the rules that must always hold, and README.md says what checks each of them.
+// the rules that must always hold, and README.md says what's proved and what's only tested.
 
 import cores
 import settings

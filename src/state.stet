@@ -171,7 +171,7 @@ pub type State {
   // By member id and feed. One outlasts its feed, so deleting a feed edits nobody else's rows.
   pub subscriptions: Table<(Text, FeedId), Subscription> = Table(),
 
-  // These five follow from the others, and only propagation.stet edits them.
+  // These five follow from the others, and only propagation.stet and propagation/ edit them.
   pub entries: Table<Cell, Timeline, InMemory, EntryIndexes> = Table(),
   pub backlog: Table<Cell, Waiting, InMemory, BacklogIndexes> = Table(),
   pub rebuilds: Table<FeedId, Rebuild, InMemory, RebuildIndexes> = Table(),

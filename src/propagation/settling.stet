@@ -78,7 +78,7 @@ fn Round.most_for_one_cell(self) -> Int {
   if @worker is :job { @budget.max_effort } else { @budget.effort }
 }
 
-// What's too much for a job is never tried again, but is left to each read.
+// What's too much for a job is left to each read, until another change affects it.
 fn Round.next_try_if_too_costly(self) -> Moment? {
   if @worker is :job { none } else { soon(@clock) }
 }

@@ -31,7 +31,8 @@ None.
   since definitions refer to people by name.
 - Anyone may join, with as many accounts as they like. So one person can fill the store or use up the
   service's feeds, and no route removes someone else's feed.
-- Every release, feed and pick is public, and reading them has no limit for each caller.
+- Every release, feed and pick is public, and reading them has no limit for each caller. Only
+  subscriptions and inboxes are private.
 
 ### Releases
 - Each version of an add-on is its own release, and a newer one replaces an older one only in a
@@ -48,8 +49,8 @@ None.
   redefinition upstream can get a release past a delay.
 - An entry's `since` is when its present stay began under today's definitions and subscriptions. So a
   new subscription or definition brings in older releases at their own places, and not at the top.
-- A `tagged` term follows a correction at once. Dropping a tag and adding it again makes a break. A
-  delay inside the term doesn't restart, so tagging an old release gets it past that one at once.
+- Dropping a tag and adding it again makes a break in a `tagged` term. A delay inside that term doesn't
+  restart, so tagging an old release gets it past that one at once.
 - A definition may only name feeds and authors that exist. `at_least` can't list a part twice, or ask
   for more than it lists.
 - Deleting a feed deletes its picks of both kinds. Its subscriptions are listed as `deleted`, and

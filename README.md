@@ -151,9 +151,9 @@ full 14 MB sooner, to leave room for that. Sessions, and the replies that are ke
 A read of entries or of an explanation may take **4 seconds of CPU time**, in the 256 MiB that any
 request may use, or less if the store leaves less. Past that it gets 503 `too_expensive`, within 10
 seconds on an idle server. Its `feeds` names one feed: the one that was read, or for an inbox the
-subscription to blame, even if the cost is upstream of it. To find that, the subscriptions are read
-one at a time for a few seconds, the likeliest first. It's the first that's too
-much alone, or else the costliest of those that there was time to try.
+subscription to blame, even if the cost is upstream of it. To find that, the subscriptions are read one
+at a time for a few seconds, the likeliest first. It's the first that's too much alone, or else the
+costliest of those that there was time to try.
 
 A feed that's too costly can't be read, and nor can the feeds and inboxes that depend on it. So one
 curator can break a subscriber's whole inbox. Ordinary feeds can add up to too much as well. An inbox
@@ -169,9 +169,9 @@ busy, so that what it has yet to save for those feeds is worked out by each read
 ### Changes
 
 The store makes one change at a time. Posts, corrections and picks go to it eight at once, and
-definitions and deletions one at once, with members taking turns. One that gets no
-turn in 30 seconds gets 503. A withdrawal, taking a pick back or a subscription waits only for those
-that have begun, and for a step of the background's work.
+definitions and deletions one at once, with members taking turns. One that gets no turn in 30 seconds
+gets 503. A withdrawal, taking a pick back or a subscription waits only for those that have begun, and
+for a step of the background's work.
 
 The search for a loop has about a second. So a definition with about 10,000 densely linked feeds
 upstream, depending on the machine, may be refused with 422.

@@ -134,6 +134,8 @@ pub fn put_unless_loop(edit state: State, id: FeedId, feed: Feed) -> List<FeedId
   proof network.new_loop_has_a_changed_feed(before, state)
   path = try network.find_loop(state, id)
   if previous is some(row) { state.feeds.put(id, row) } else { state.feeds.remove(id) }
+
+  // No feed differs now, so there's no new loop.
   proof network.new_loop_has_a_changed_feed(before, state)
   path
 }

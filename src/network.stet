@@ -106,6 +106,7 @@ pub fn find_loop(state: State, id: FeedId) -> List<FeedId>? {
   claim if result is none { is_in_no_loop(state, id) }
 
   if not has_readers(state, id) {
+    // In a loop, the feed before this one would read it.
     proof unread_is_in_no_loop(state, id)
     return none
   }
